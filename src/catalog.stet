@@ -1,0 +1,72 @@
+// The files that the server publishes, with their recipes and checksums. It's read once, at the
+// start, and never changes.
+import cores
+import io
+import sha256 { Sha256 }
+import ./recipes { Listing, Recipe }
+
+pub const piece_size = 64 << 10
+const max_total_size = 1 << 40
+
+pub type Checksum = [u8; 32]  // SHA-256
+
+// A file's position in the catalog. A recipe's inputs have lower ids than its output.
+pub type FileId = Size
+
+pub data File {
+  name: Text,
+  size: Size,
+  checksum: Checksum,
+  piece_checksums: List<Checksum>,  // An empty file has one piece, which is empty.
+  recipe: Recipe?,
+}
+
+pub type Catalog { pub readonly files: List<File>, ids: Map<Text, FileId> }
+
+pub fn Catalog.new(take files: List<File>) -> Catalog {
+  var ids = Map<Text, FileId>()
+  for id, file in files { ids[file.name] = id }
+
+  Catalog { files, ids }
+}
+
+pub fn Catalog.find(self, name: Str) -> FileId? { @ids.get(name) }
+
+pub type LoadError = too_large | shrank(name: Text)
+
+pub LoadError is Shown {
+  fn text(self) -> LogLine {
+    match self {
+      :too_large => "the files add up to over 1 TiB"
+      :shrank(name) => "the file {name} shrank while it was being read"
+    }
+  }
+}
+
+fn scan(folder: io.Folder, listing: Listing) -> File {
+  opened = folder.open(listing.name)
+  size = opened.size()
+  if size > max_total_size { fail LoadError.too_large }
+
+  var whole = Sha256.new(), piece_checksums = List<Checksum>()
+  for offset in 0..max(size, 1) by piece_size {
+    piece = opened.read_exact(offset, min(piece_size, size - offset))
+      else fail LoadError.shrank(listing.name)
+    whole.add(piece)
+    piece_checksums.push(sha256.sha256(piece))
+  }
+
+  File {
+    name: listing.name,
+    size,
+    checksum: whole.digest(),
+    piece_checksums,
+    recipe: listing.recipe,
+  }
+}
+
+pub fn load(folder: io.Folder, recipes_text: Str) -> Catalog {
+  files = cores.map(recipes.parse(recipes_text), listing => scan(folder, listing))
+  if files.sum(file => file.size) > max_total_size { fail LoadError.too_large }
+  Catalog.new(files)
+}

@@ -1,0 +1,160 @@
+// What a plan has to achieve, and how long one takes. The link downloads one file at a time, while
+// the processor builds one at a time.
+
+pub type Micros = Size
+
+// A position in Problem.items.
+pub type ItemId = Size
+
+// A file that the workstation doesn't have yet.
+pub data Item {
+  download_time: Micros,
+  build_time: Micros? = none,  // none if it can only be downloaded
+  inputs: List<ItemId> = [],   // only those that are missing too, which all have lower ids
+}
+
+pub data Problem { items: List<Item>, wanted: List<ItemId> }
+
+// What the link does and what the processor does, each in order.
+pub data Schedule { downloads: List<ItemId>, builds: List<ItemId> }
+
+pub spec fn link_time(problem: Problem, downloads: [ItemId]) -> Int {
+  downloads.sum(id => problem.items.get(id)?.download_time else 0)
+}
+
+// Whether the item is downloaded, or is built before position `at` of the builds.
+pub spec fn comes_before(schedule: Schedule, id: Int, at: Size) -> Bool {
+  schedule.downloads.has(id) or schedule.builds.first_items(at).has(id)
+}
+
+pub spec fn can_start(problem: Problem, schedule: Schedule, at: Size) -> Bool {
+  schedule.builds.get(at) is some(id)
+    and problem.items.get(id) is some(item)
+    and item.build_time is not none
+    and every input in item.inputs { comes_before(schedule, input, at) }
+}
+
+// Every wanted file arrives, and each build's inputs are downloaded or built before it.
+pub spec fn is_workable(problem: Problem, schedule: Schedule) -> Bool {
+  (every id in problem.wanted { schedule.downloads.has(id) or schedule.builds.has(id) })
+    and every at in 0..schedule.builds.size { can_start(problem, schedule, at) }
+}
+
+// Returns when the last download or build ends, or none if the schedule doesn't work. A build
+// starts once the processor is free and its last input has arrived.
+pub fn finish_time(problem: Problem, schedule: Schedule) -> Micros? {
+  claim if result is not none { is_workable(problem, schedule) }
+  claim if result is some(time) { time >= link_time(problem, schedule.downloads) }
+  claim if result is some(time) and schedule.builds.is_empty() {
+    time == link_time(problem, schedule.downloads)
+  }
+
+  var arrivals = List<Micros?>.filled(problem.items.size, none)
+  var link_free_at: Micros = 0
+  for id in schedule.downloads {
+    invariant every other, time in arrivals { time is none or schedule.downloads.has(other) }
+
+    link_free_at += problem.items[id].download_time
+    arrivals[id] = link_free_at
+  }
+
+  var processor_free_at: Micros = 0
+  for at, id in schedule.builds {
+    invariant every other, time in arrivals { time is none or comes_before(schedule, other, at) }
+    invariant every earlier in 0..at { can_start(problem, schedule, earlier) }
+
+    item = problem.items[id]
+    for input in item.inputs {
+      processor_free_at = max(processor_free_at, try arrivals[input])
+    }
+
+    processor_free_at += try item.build_time
+    arrivals[id] = processor_free_at
+  }
+
+  if problem.wanted.any(id => arrivals[id] is none) { return none }
+  max(link_free_at, processor_free_at)
+}
+
+// Returns the items that have to arrive if those marked in `builds` are built.
+pub fn needed_items(problem: Problem, builds: [Bool]) -> List<Bool> {
+  var is_needed = List.filled(problem.items.size, false)
+  for id in problem.wanted { is_needed[id] = true }
+  for id, item in reverse problem.items {
+    if is_needed[id] and builds[id] {
+      for input in item.inputs { is_needed[input] = true }
+    }
+  }
+
+  is_needed
+}
+
+// What it takes to get an item. The two shares split each input evenly among the builds using it.
+data Demand { link_share: Int, processor_share: Int, largest_download: Int }
+
+// Sorts builds by Johnson's rule for two machines. Those that give the processor more work than
+// they give the link come first, the quickest to start at the front. The rest follow, longest
+// first.
+fn Demand.urgency(self) -> (Int, Int) {
+  if @link_share < @processor_share { (0, @largest_download) } else { (1, -@processor_share) }
+}
+
+fn demands(problem: Problem, built: [ItemId]) -> List<Demand> {
+  var user_counts = List.filled(problem.items.size, 0)
+  for id in built {
+    for input in problem.items[id].inputs { user_counts[input] += 1 }
+  }
+
+  var all = problem.items.map(item => Demand {
+    link_share: item.download_time,
+    processor_share: 0,
+    largest_download: item.download_time,
+  })
+
+  for id in built {
+    item = problem.items[id]
+    build_time = item.build_time else panic("only an item with a build time is built")
+    var demand = Demand { link_share: 0, processor_share: build_time, largest_download: 0 }
+    for input in item.inputs {
+      demand.link_share += all[input].link_share / user_counts[input]
+      demand.processor_share += all[input].processor_share / user_counts[input]
+      demand.largest_download = max(demand.largest_download, all[input].largest_download)
+    }
+
+    all[id] = demand
+  }
+
+  all
+}
+
+// Orders the work, given which items to build if they're needed. Inputs are downloaded first, so
+// that the processor works while the link fetches the rest.
+pub fn arrange(problem: Problem, builds: [Bool]) -> Schedule {
+  var downloaded = List<ItemId>(), built = List<ItemId>()
+  for id, is_needed in needed_items(problem, builds) {
+    if is_needed and builds[id] { built.push(id) } else if is_needed { downloaded.push(id) }
+  }
+
+  // Each download takes the rank of the most urgent build that depends on it.
+  item_demands = demands(problem, built)
+  var ranks = List.filled(problem.items.size, built.size)
+  for rank, id in built.sorted_by(id => item_demands[id].urgency()) { ranks[id] = rank }
+  for _, id in reverse built {
+    for input in problem.items[id].inputs { ranks[input] = min(ranks[input], ranks[id]) }
+  }
+
+  downloaded.sort_by_int(id => ranks[id])
+
+  // Each build comes in the order of the last download that it depends on, so the processor never
+  // waits while there's something that it could build. The sort is stable, so inputs stay first.
+  var last_downloads = List.filled(problem.items.size, -1)
+  for position, id in downloaded { last_downloads[id] = position }
+  for id in built {
+    for input in problem.items[id].inputs {
+      last_downloads[id] = max(last_downloads[id], last_downloads[input])
+    }
+  }
+
+  built.sort_by_int(id => last_downloads[id])
+  Schedule { downloads: downloaded, builds: built }
+}

@@ -1,0 +1,77 @@
+// Chooses what to download and what to build. The search only proposes, and `choose` decides.
+import ./pricing { Market, max_price }
+import ./schedule { Micros, Problem, Schedule, arrange, finish_time, is_workable, link_time }
+
+pub data Plan { schedule: Schedule, time: Micros, download_only_time: Micros }
+
+pub fn choose(problem: Problem) -> Plan {
+  claim is_workable(problem, result.schedule)
+  claim finish_time(problem, result.schedule) == result.time
+  claim result.download_only_time == link_time(problem, problem.wanted)
+  claim result.time <= result.download_only_time
+
+  download_only = Schedule { downloads: problem.wanted, builds: [] }
+  download_only_time = finish_time(problem, download_only) else panic("any file can be downloaded")
+  proposal = arrange(problem, search(problem))
+  if finish_time(problem, proposal) is some(time) and time < download_only_time {
+    return Plan { schedule: proposal, time, download_only_time }
+  }
+
+  Plan { schedule: download_only, time: download_only_time, download_only_time }
+}
+
+// A choice of builds, and how it turns out.
+data Trial { builds: List<Bool>, time: Micros, is_processor_last: Bool }
+
+fn try_out(problem: Problem, take builds: List<Bool>) -> Trial {
+  schedule = arrange(problem, builds)
+  time = finish_time(problem, schedule) else panic("an arranged schedule works")
+  link_done_at = schedule.downloads.sum(id => problem.items[id].download_time)
+  Trial { builds, time, is_processor_last: time > link_done_at }
+}
+
+fn Trial.keep_if_faster(edit self, other: Trial) {
+  if other.time < @time { self = other }
+}
+
+// Looks for the point at which the link and the processor finish together.
+fn search(problem: Problem) -> List<Bool> {
+  var best = try_out(problem, List.filled(problem.items.size, false))
+  if problem.items.all(item => item.build_time is none) { return best.builds }
+
+  // Raising the price of the processor moves work from it to the link.
+  market = Market.new(problem)
+  var low_price = 0, high_price = max_price
+  var too_few = best.builds, too_many: List<Bool>? = none
+  while high_price - low_price > 1 {
+    price = (low_price + high_price) / 2
+    trial = try_out(problem, market.worthwhile_builds(problem, price))
+    best.keep_if_faster(trial)
+    if trial.is_processor_last {
+      low_price = price
+      too_many = trial.builds
+    } else {
+      high_price = price
+      too_few = trial.builds
+    }
+  }
+
+  if too_many is some(builds) { split_difference(problem, too_few, builds, edit best) }
+  best.builds
+}
+
+// Similar files all change sides at one price, so the balance may be partway through them. They're
+// added in the order that they'd be built, which keeps together those that share an input.
+fn split_difference(problem: Problem, too_few: [Bool], too_many: [Bool], edit best: Trial) {
+  extra = arrange(problem, too_many).builds.filter(id => not too_few[id])
+  var low = 0, high = extra.size
+  while high - low > 1 {
+    count = (low + high) / 2
+    var builds = copy too_few
+    for id in extra[..count] { builds[id] = true }
+
+    trial = try_out(problem, builds)
+    best.keep_if_faster(trial)
+    if trial.is_processor_last { high = count } else { low = count }
+  }
+}

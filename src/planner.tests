@@ -1,0 +1,70 @@
+import random
+import ./problems { Sketch, derived, problem_from, source }
+import ./schedule { Item }
+
+// Wants every item but the first `source_count`.
+fn wanting_rest(source_count: Size, take items: List<Item>) -> Problem {
+  Problem { wanted: List.filled_by(items.size - source_count, i => source_count + i), items }
+}
+
+expect choose(Problem { items: [], wanted: [] }).time == 0
+
+test "a file is built if that's quicker, and downloaded if it's slower or a tie" {
+  (build_time, time, build_count) = each((20, 30, 1), (90, 100, 0), (500, 100, 0))
+  plan = choose(wanting_rest(1, [source(10), derived(100, build_time, [0])]))
+  expect plan.time == time and plan.schedule.builds.size == build_count
+  expect plan.download_only_time == 100
+}
+
+test "identical files are split between the link and the processor" {
+  plan = choose(wanting_rest(0, List.filled(900, derived(10, 20, []))))
+  expect plan.schedule.builds.size == 300 and plan.time == 6000
+}
+
+test "a shared input is downloaded once, if enough files use it" {
+  few = choose(wanting_rest(1, List.filled(1, source(500)) + List.filled(4, derived(100, 1, [0]))))
+  expect few.schedule.builds.is_empty() and few.time == 400
+
+  many = choose(wanting_rest(1, List.filled(1, source(500)) + List.filled(9, derived(100, 1, [0]))))
+  expect many.schedule.downloads == [0] and many.time == 509
+}
+
+test "an input that's wanted anyway costs nothing more" {
+  plan = choose(wanting_rest(0, [source(500), derived(100, 10, [0])]))
+  expect plan.schedule == Schedule { downloads: [0], builds: [1] } and plan.time == 510
+}
+
+test "the middle of a chain is downloaded if it's small and slow to build" {
+  items: List<Item> = [source(5), derived(10, 900, [0]), derived(800, 20, [1])]
+  expect choose(wanting_rest(2, items)).schedule == Schedule { downloads: [1], builds: [2] }
+}
+
+test "no plan is slower than downloading, or fetches a file twice" (sketches: List<Sketch>) {
+  problem = problem_from(sketches)
+  plan = choose(problem)
+  expect plan.time <= problem.wanted.sum(id => problem.items[id].download_time)
+  all = plan.schedule.downloads + plan.schedule.builds
+  expect Set.of(all).size == all.size
+}
+
+// Small models, and shapes that are built from one or two earlier files.
+fn random_problem(seed: u64, source_count: Size, shape_count: Size) -> Problem {
+  var rng = random.new(seed), problem = Problem { items: [], wanted: [] }
+  for _ in 0..source_count { problem.items.push(source(1 + rng.below(400))) }
+  for id in source_count..source_count + shape_count {
+    inputs: List<Size> = List.filled_by(1 + rng.below(2), _ => rng.below(id))
+    problem.items.push(derived(1 + rng.below(1000), 1 + rng.below(600), inputs))
+    if rng.below(4) > 0 { problem.wanted.push(id) }
+  }
+
+  problem
+}
+
+test "a large plan keeps the link and the processor busy to the end" {
+  problem = random_problem(each(1, 2, 3), 300, 1500)
+  plan = choose(problem)
+  link_busy = plan.schedule.downloads.sum(id => problem.items[id].download_time)
+  processor_busy = plan.schedule.builds.sum(id => problem.items[id].build_time else panic("built"))
+  expect min(link_busy, processor_busy) * 100 >= plan.time * 99
+  expect plan.time * 2 < plan.download_only_time
+}

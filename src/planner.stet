@@ -1,6 +1,11 @@
 // Chooses what to download and what to build. The search only proposes, and `choose` decides.
 import ./pricing { Market, max_price }
-import ./schedule { Micros, Problem, Schedule, arrange, finish_time, is_workable, link_time }
+import ./schedule {
+  ItemId, Micros, Problem, Schedule, arrange, finish_time, is_workable, link_time,
+}
+
+// How many items and inputs `polish` may visit, which takes a few tens of milliseconds.
+const polish_budget = 300_000
 
 pub data Plan { schedule: Schedule, time: Micros, download_only_time: Micros }
 
@@ -57,6 +62,7 @@ fn search(problem: Problem) -> List<Bool> {
   }
 
   if too_many is some(builds) { split_difference(problem, too_few, builds, edit best) }
+  polish(problem, edit best)
   best.builds
 }
 
@@ -73,5 +79,34 @@ fn split_difference(problem: Problem, too_few: [Bool], too_many: [Bool], edit be
     trial = try_out(problem, builds)
     best.keep_if_faster(trial)
     if trial.is_processor_last { high = count } else { low = count }
+  }
+}
+
+// Prices don't see the time that the processor spends waiting for an input, which matters most when
+// there are few files. So try changing each one or two choices, while that helps.
+fn polish(problem: Problem, edit best: Trial) {
+  var candidates = List<ItemId>()
+  for id, item in problem.items {
+    if item.build_time is not none { candidates.push(id) }
+  }
+
+  var tries_left = polish_budget / problem.items.sum(item => 1 + item.inputs.size)
+  loop {
+    time_before = best.time
+    for gap in 0..candidates.size {
+      for at in gap..candidates.size {
+        if tries_left == 0 { return }
+        tries_left -= 1
+
+        // With a gap of 0, these are one item.
+        (first, second) = (candidates[at - gap], candidates[at])
+        var builds = copy best.builds
+        builds[first] = not best.builds[first]
+        builds[second] = not best.builds[second]
+        best.keep_if_faster(try_out(problem, builds))
+      }
+    }
+
+    if best.time == time_before { return }
   }
 }

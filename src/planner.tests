@@ -68,3 +68,19 @@ test "a large plan keeps the link and the processor busy to the end" {
   expect min(link_busy, processor_busy) * 100 >= plan.time * 99
   expect plan.time * 2 < plan.download_only_time
 }
+
+test "small plans are close to the best of all the choices of builds" {
+  var excess = List<Int>()  // in thousandths
+  for seed in 0..200 {
+    problem = random_problem(u64(seed), 3, 8)
+    times = List.filled_by(256, choices => {
+      try_out(problem, List.filled_by(11, id => id >= 3 and ((choices >> (id - 3)) & 1) == 1)).time
+    })
+
+    best = times.min() else panic("there are choices")
+    excess.push((choose(problem).time - best) * 1000 / max(best, 1))
+  }
+
+  // The search is a heuristic. These bounds are what it achieves today, to catch it getting worse.
+  expect excess.count(each => each > 0) <= 14 and excess.all(each => each <= 90)
+}

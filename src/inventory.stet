@@ -1,0 +1,119 @@
+// What one workstation is known to have. Only this module can mark a file as verified.
+import ./catalog { Catalog, Checksum, FileId }
+
+// A file is `download_only` once its build has gone wrong or been canceled.
+pub table Stage | is_verified: Bool {
+  missing       | false
+  building      | false
+  download_only | false
+  held          | true
+  downloaded    | true
+  built         | true
+}
+
+pub type Inventory {
+  stages: Map<FileId, Stage> = Map(),
+  confirmed_counts: Map<FileId, Size> = Map(),
+}
+  claim every method { only_moves_forward(old self, self) }
+
+// A verified file stays so, and a file whose build went wrong can only be verified by a download.
+pub spec fn only_moves_forward(was: Inventory, now: Inventory) -> Bool {
+  every id: FileId {
+    (if was.has(id) { now.stage(id) == was.stage(id) })
+      and if was.stage(id) is :download_only { now.stage(id) is :download_only | :downloaded }
+  }
+}
+
+pub spec fn keeps_other_stages(was: Inventory, now: Inventory, id: FileId) -> Bool {
+  every other: FileId { other == id or now.stage(other) == was.stage(other) }
+}
+
+pub fn Inventory.new() -> Inventory {
+  claim every id: FileId {
+    result.stage(id) is :missing and result.confirmed_pieces(id) == 0
+  }
+
+  Inventory {}
+}
+
+pub fn Inventory.stage(self, id: FileId) -> Stage { @stages.get(id) else :missing }
+
+pub fn Inventory.has(self, id: FileId) -> Bool {
+  claim result == (@stage(id) is :held | :downloaded | :built)
+
+  @stage(id).is_verified
+}
+
+// How many of the file's pieces have arrived intact, counting from its start.
+pub fn Inventory.confirmed_pieces(self, id: FileId) -> Size { @confirmed_counts.get(id) else 0 }
+
+// Records a file that the workstation had already. An out-of-date copy doesn't count.
+pub fn Inventory.hold(edit self, catalog: Catalog, id: FileId, checksum: Checksum) {
+  spec counts = (old self).stage(id) is :missing and checksum == catalog.files[id].checksum
+  claim @stage(id) == if counts { :held } else { (old self).stage(id) }
+  claim keeps_other_stages(old self, self, id)
+
+  if @stage(id) is :missing and checksum == catalog.files[id].checksum { @stages[id] = :held }
+}
+
+pub type Receipt = ignored | damaged | confirmed | completed
+
+// Pieces only count in order, so those that follow a damaged one are ignored, and sent again.
+pub fn Inventory.confirm_piece(
+  edit self,
+  catalog: Catalog,
+  id: FileId,
+  index: Size,
+  checksum: Checksum,
+) -> Receipt {
+  spec expected = catalog.files[id].piece_checksums
+  spec was_confirmed = (old self).confirmed_pieces(id)
+  spec counts =
+    not (old self).has(id) and index == was_confirmed and expected.get(index) == checksum
+  claim @confirmed_pieces(id) == was_confirmed + if counts { 1 } else { 0 }
+  claim (result is :completed) == (counts and index == expected.size - 1)
+  claim @stage(id) == if result is :completed { :downloaded } else { (old self).stage(id) }
+  claim keeps_other_stages(old self, self, id)
+
+  checksums = catalog.files[id].piece_checksums
+  if @has(id) or index != @confirmed_pieces(id) { return :ignored }
+  if checksums.get(index) != checksum { return :damaged }
+
+  @confirmed_counts[id] = index + 1
+  if index + 1 < checksums.size { return :confirmed }
+  @stages[id] = :downloaded
+  :completed
+}
+
+pub type BuildStart = started | waits_for(FileId) | not_buildable
+
+pub spec fn has_all_inputs(inventory: Inventory, catalog: Catalog, id: FileId) -> Bool {
+  catalog.files.get(id)?.recipe is some(recipe)
+    and every input in recipe.inputs { inventory.has(input) }
+}
+
+// A file is built at most once, and only when all of its inputs are verified.
+pub fn Inventory.start_build(edit self, catalog: Catalog, id: FileId) -> BuildStart {
+  claim (result is :started)
+    == ((old self).stage(id) is :missing and has_all_inputs(old self, catalog, id))
+  claim @stage(id) == if result is :started { :building } else { (old self).stage(id) }
+  claim keeps_other_stages(old self, self, id)
+
+  recipe = catalog.files[id].recipe else return :not_buildable
+  if @stage(id) is not :missing { return :not_buildable }
+
+  // Inputs tend to arrive in order, so the last is the best one to wait for.
+  if recipe.inputs.last_where(input => not @has(input)) is some(input) { return :waits_for(input) }
+  @stages[id] = :building
+  :started
+}
+
+// Ends a build, which has no checksum if it failed or was canceled.
+pub fn Inventory.end_build(edit self, catalog: Catalog, id: FileId, checksum: Checksum?) {
+  require @stage(id) is :building
+  claim @stage(id) == if checksum == catalog.files[id].checksum { :built } else { :download_only }
+  claim keeps_other_stages(old self, self, id)
+
+  @stages[id] = if checksum == catalog.files[id].checksum { :built } else { :download_only }
+}

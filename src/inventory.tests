@@ -1,0 +1,41 @@
+import ./catalogs { derived, file_checksum, piece_checksum, source, wrong_checksum }
+
+// File 0 has two pieces. File 1 is built from it, and file 2 from both.
+fn chain() -> Catalog {
+  Catalog.new([source(0, 70_000), derived(1, 10, 5, [0]), derived(2, 10, 5, [0, 1])])
+}
+
+test "a held file only counts if its checksum is right" {
+  var inventory = Inventory.new()
+  inventory.hold(chain(), 0, file_checksum(1))
+  expect inventory.start_build(chain(), 1) == :waits_for(0)
+
+  inventory.hold(chain(), 0, file_checksum(0))
+  expect inventory.start_build(chain(), 1) == :started
+  expect inventory.start_build(chain(), 1) == :not_buildable
+  expect inventory.start_build(chain(), 2) == :waits_for(1)
+}
+
+test "a download is verified by all of its pieces, in order" {
+  var inventory = Inventory.new()
+  expect inventory.confirm_piece(chain(), 0, 0, wrong_checksum) == :damaged
+  expect inventory.confirm_piece(chain(), 0, 1, piece_checksum(0, 1)) == :ignored
+  expect inventory.confirm_piece(chain(), 0, 0, piece_checksum(0, 0)) == :confirmed
+  expect not inventory.has(0)
+  expect inventory.confirm_piece(chain(), 0, 1, piece_checksum(0, 1)) == :completed
+  expect inventory.has(0)
+}
+
+test "a bad build isn't an input until it has been downloaded" {
+  var inventory = Inventory.new()
+  inventory.hold(chain(), 0, file_checksum(0))
+  expect inventory.start_build(chain(), 1) == :started
+  inventory.end_build(chain(), 1, wrong_checksum)
+
+  inventory.hold(chain(), 1, file_checksum(1))
+  expect inventory.start_build(chain(), 1) == :not_buildable
+  expect inventory.start_build(chain(), 2) == :waits_for(1)
+
+  expect inventory.confirm_piece(chain(), 1, 0, piece_checksum(1, 0)) == :completed
+  expect inventory.start_build(chain(), 2) == :started
+}

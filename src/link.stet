@@ -1,0 +1,77 @@
+// The download side of a session: which piece goes next, and how many may be on their way.
+import ./catalog { Catalog, File, FileId, piece_size }
+import ./schedule { Micros }
+
+// Bytes per second. On a slower link, one piece would take so long that it looked like silence.
+pub type LinkSpeed = Int where 10_000 <= it <= 1_000_000_000_000
+
+// An order to build waits behind the pieces that were sent before it, so only about a quarter of a
+// second's worth may be unanswered. That's enough to keep the link busy over a round trip.
+const windows_per_second = 4
+const min_window_size = 2 * piece_size
+const max_pieces_in_flight = 256
+
+pub data Piece { file: FileId, index: Size }
+
+pub fn Piece.offset(self) -> Size { @index * piece_size }
+
+pub fn Piece.size(self, catalog: Catalog) -> Size {
+  min(piece_size, catalog.files[@file].size - @offset())
+}
+
+pub type Link {
+  pub speed: LinkSpeed,
+  queue: Deque<FileId> = Deque(),
+  sent_counts: Map<FileId, Size> = Map(),
+  in_flight: Deque<Piece> = Deque(),
+  bytes_in_flight: Size = 0,
+}
+
+pub fn Link.new(speed: LinkSpeed) -> Link { Link { speed } }
+
+pub fn Link.is_quiet(self) -> Bool { @in_flight.is_empty() }
+
+fn Link.sent_pieces(self, id: FileId) -> Size { @sent_counts.get(id) else 0 }
+
+pub fn Link.has_sent_all(self, id: FileId, file: File) -> Bool {
+  @sent_pieces(id) == file.piece_checksums.size
+}
+
+// How long the unsent part of the file would take.
+pub fn Link.download_time(self, id: FileId, file: File) -> Micros {
+  unsent = max(file.size - @sent_pieces(id) * piece_size, 0)
+  (unsent * 1_000_000).ceil_div(@speed)
+}
+
+// Replaces the queue. A file that was partly sent carries on from where it stopped.
+pub fn Link.follow(edit self, take downloads: List<FileId>) { @queue = Deque.of(downloads) }
+
+// Makes this the next piece of its file to be sent.
+pub fn Link.continue_from(edit self, piece: Piece) { @sent_counts[piece.file] = piece.index }
+
+pub fn Link.next_piece(edit self, catalog: Catalog) -> Piece? {
+  window_size = max(@speed / windows_per_second, min_window_size)
+  if @bytes_in_flight >= window_size or @in_flight.size >= max_pieces_in_flight { return none }
+
+  loop {
+    id = try @queue.first()
+    if @has_sent_all(id, catalog.files[id]) {
+      @queue.pop_front()
+      continue
+    }
+
+    piece = Piece { file: id, index: @sent_pieces(id) }
+    @sent_counts[id] = piece.index + 1
+    @in_flight.push_back(piece)
+    @bytes_in_flight += piece.size(catalog)
+    return piece
+  }
+}
+
+// Pieces are answered in the order that they were sent. Returns false for any other.
+pub fn Link.take_answer(edit self, catalog: Catalog, piece: Piece) -> Bool {
+  if @in_flight.first() != piece { return false }
+  @in_flight.pop_front()
+  @bytes_in_flight -= piece.size(catalog)
+  true
+}

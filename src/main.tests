@@ -1,7 +1,9 @@
 // These tests run the real main on a simulated network, disk and clock.
 import codec
 import sha256
-import server/scenarios { checkpoint, run_command, send_sigterm, write_bytes }
+import server/scenarios {
+  checkpoint, remove_file, run_command, send_sigterm, write_bytes, write_file,
+}
 
 with scenarios
 
@@ -38,6 +40,23 @@ fn send_last(connection: Str, text: Str) -> Text {
 
 fn sum(contents: Str) -> Text { codec.hex(sha256.sha256(contents)) }
 
+// What the server sends for a piece, and the workstation's answer to it.
+fn piece(name: Str, offset: Int, contents: Str) -> Text {
+  "piece {name} {offset} {contents.size} {sum(contents)}\n{contents}"
+}
+
+fn got(name: Str, offset: Int, contents: Str) -> Text { "got {name} {offset} {sum(contents)}\n" }
+
+fn complete(name: Str, contents: Str) -> Text {
+  "complete {name} {contents.size} {sum(contents)}\n"
+}
+
+fn hull_part(index: Size) -> Text { hull[index * 65_536..min(hull.size, (index + 1) * 65_536)] }
+
+fn hull_piece(index: Size) -> Text { piece("car.hull", index * 65_536, hull_part(index)) }
+
+fn got_hull(index: Size) -> Text { got("car.hull", index * 65_536, hull_part(index)) }
+
 test "stat gives a file's size and checksum" {
   with_server(() => {
     expect send("a", "stat car.hull\n") == "file car.hull 131075 {sum(hull)}\n"
@@ -48,8 +67,8 @@ test "stat gives a file's size and checksum" {
 
 test "only the files that the recipes name are published" {
   with_server(() => {
-    expect send_last("a", "stat secret\n") == "error unknown_file\n"
-    expect send_last("b", "stat ../recipes.txt\n") == "error unknown_file\n"
+    expect send_last("a", "stat secret\n") == "error unknown_file secret\n"
+    expect send_last("b", "want ../recipes.txt\n") == "error unknown_file ../recipes.txt\n"
   })
 }
 
@@ -76,5 +95,59 @@ test "a shutdown doesn't wait for an idle workstation" {
     send_sigterm()
     expect since.exit_codes() == [0] and checkpoint().at - since.at < 3000
     expect send("a", "") == "error stopping\n"
+  })
+}
+
+test "files are sent in pieces, as the earlier ones are answered" {
+  with_server(() => {
+    expect send("a", "link 10000\nwant car.hull\nwant car.tags\nwant car.hull\nstart\n")
+      == "plan 13108 13108 2 0\n" + hull_piece(0) + hull_piece(1)
+    expect send("a", got_hull(0)) == hull_piece(2) + piece("car.tags", 0, "")
+    expect send("a", got_hull(1) + got_hull(2)) == complete("car.hull", hull)
+    expect send_last("a", got("car.tags", 0, "")) == complete("car.tags", "") + "done\n"
+  })
+}
+
+test "a held file isn't sent, unless it's out of date" {
+  with_server(() => {
+    request = "link 10000\nwant car.obj\nhave notes.txt {sum("")}\nhave car.obj {sum(model)}\n"
+    expect send_last("a", "{request}start\n") == "plan 0 0 0 0\ndone\n"
+    expect send("b", "{request}have car.obj {sum("old")}\nstart\n")
+      == "plan 1 1 1 0\n" + piece("car.obj", 0, model)
+  })
+}
+
+test "a damaged piece is sent again, but not forever" {
+  with_server(() => {
+    offer = "plan 1 1 1 0\n" + piece("car.obj", 0, model)
+    for name in ["a", "b"] {
+      expect send(name, "link 10000\nwant car.obj\nstart\n") == offer
+      for _ in 0..4 { expect send(name, got("car.obj", 0, "noise")) == offer }
+    }
+
+    expect send_last("a", got("car.obj", 0, model)) == complete("car.obj", model) + "done\n"
+    expect send_last("b", got("car.obj", 0, "noise")) == "error damaged car.obj\n"
+  })
+}
+
+test "a file that has changed on the server's disk isn't sent" {
+  with_server(() => {
+    match each("v 1 1 1", "v", "gone") {
+      "gone" => remove_file("files/car.obj")
+      contents => write_file("files/car.obj", contents)
+    }
+
+    reply = send_last("a", "link 10000\nwant car.obj\nstart\n")
+    expect reply.ends_with("error unavailable car.obj\n") and not reply.contains("piece")
+  })
+}
+
+test "a request or an answer that makes no sense is refused" {
+  with_server(() => {
+    expect send_last("a", "want car.obj\nstart\n") == "error no_link_speed\n"
+    expect send_last("b", "link 9999\n") == "error bad_line\n"
+    expect send_last("c", "have car.obj 12ab\n") == "error bad_line\n"
+    _ = send("d", "link 10000\nwant car.hull\nstart\n")
+    expect send_last("d", got_hull(1)) == "error unexpected\n"
   })
 }

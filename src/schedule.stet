@@ -1,7 +1,7 @@
 // What a plan has to achieve, and how long one takes. The link downloads one file at a time, while
 // the processor builds one at a time.
 
-pub type Micros = Size
+pub type Micros = Int where it >= 0
 
 // A position in Problem.items.
 pub type ItemId = Size

@@ -1,0 +1,117 @@
+// The protocol's lines, which README.md describes.
+import codec
+import ./catalog { Catalog, Checksum, FileId, piece_size }
+import ./link { LinkSpeed, Piece }
+import ./schedule { Micros }
+
+// What a workstation says before its session starts.
+pub type Command =
+  | stat(FileId)
+  | link(LinkSpeed)
+  | have(FileId, Checksum)
+  | have_unknown
+  | want(FileId)
+  | start
+
+// What it says during the session.
+pub type Report = got(Piece, Checksum)
+
+// What the server tells it has happened.
+pub type Notice =
+  | plan(time: Micros, download_only_time: Micros, download_count: Size, build_count: Size)
+  | complete(FileId)
+
+// Why the server ends a connection.
+pub type Refusal =
+  | bad_line
+  | unknown_file(name: Text)
+  | no_link_speed
+  | unexpected
+  | damaged(FileId)
+  | unavailable(FileId)
+
+fn words_of(line: [u8]) -> List<Str> fails Refusal {
+  (line.utf8() else fail :bad_line).words().list()
+}
+
+fn parse_file(catalog: Catalog, name: Str) -> FileId fails Refusal {
+  catalog.find(name) else fail :unknown_file(name)
+}
+
+fn parse_number(digits: Str) -> Int fails Refusal { digits.parse_digits(10) else fail :bad_line }
+
+fn parse_link_speed(digits: Str) -> LinkSpeed fails Refusal {
+  LinkSpeed.of(parse_number(digits)) else fail :bad_line
+}
+
+fn parse_checksum(hex: Str) -> Checksum fails Refusal {
+  bytes = codec.from_hex(hex) else fail :bad_line
+  if bytes.size != 32 { fail :bad_line }
+  var checksum: Checksum = [0; 32]
+  for at, byte in bytes { checksum[at] = byte }
+
+  checksum
+}
+
+fn parse_piece_index(digits: Str) -> Size fails Refusal {
+  offset = parse_number(digits)
+  if offset % piece_size != 0 { fail :bad_line }
+  offset / piece_size
+}
+
+pub fn parse_command(catalog: Catalog, line: [u8]) -> Command fails Refusal {
+  match words_of(line) {
+    ["stat", name] => :stat(parse_file(catalog, name))
+    ["link", speed] => :link(parse_link_speed(speed))
+    ["have", name, hex] => {
+      checksum = parse_checksum(hex)
+      if catalog.find(name) is some(id) { :have(id, checksum) } else { :have_unknown }
+    }
+    ["want", name] => :want(parse_file(catalog, name))
+    ["start"] => :start
+    else => fail :bad_line
+  }
+}
+
+pub fn parse_report(catalog: Catalog, line: [u8]) -> Report fails Refusal {
+  match words_of(line) {
+    ["got", name, offset, hex] => {
+      piece = Piece { file: parse_file(catalog, name), index: parse_piece_index(offset) }
+      :got(piece, parse_checksum(hex))
+    }
+    else => fail :bad_line
+  }
+}
+
+fn describe(catalog: Catalog, id: FileId) -> Text {
+  file = catalog.files[id]
+  "{file.name} {file.size} {codec.hex(file.checksum)}"
+}
+
+pub fn file_line(catalog: Catalog, id: FileId) -> Text { "file {describe(catalog, id)}\n" }
+
+// The piece's bytes follow this line.
+pub fn piece_line(catalog: Catalog, piece: Piece) -> Text {
+  file = catalog.files[piece.file]
+  checksum = codec.hex(file.piece_checksums[piece.index])
+  "piece {file.name} {piece.offset()} {piece.size(catalog)} {checksum}\n"
+}
+
+pub fn Notice.line(self, catalog: Catalog) -> Text {
+  match self {
+    :plan(time, download_only_time, downloads, builds) =>
+      "plan {time.ceil_div(1000)} {download_only_time.ceil_div(1000)} {downloads} {builds}\n"
+    :complete(id) => "complete {describe(catalog, id)}\n"
+  }
+}
+
+pub fn Refusal.line(self, catalog: Catalog) -> Text {
+  match self {
+    :bad_line => "error bad_line\n"
+    :unknown_file(name) => "error unknown_file {name}\n"
+    :no_link_speed => "error no_link_speed\n"
+    :unexpected => "error unexpected\n"
+    :damaged(id) => "error damaged {catalog.files[id].name}\n"
+    :unavailable(id) => "error unavailable {catalog.files[id].name}\n"
+  }
+}

@@ -32,6 +32,10 @@ pub fn Catalog.new(take files: List<File>) -> Catalog {
 
 pub fn Catalog.find(self, name: Str) -> FileId? { @ids.get(name) }
 
+pub fn Catalog.recipe(self, id: FileId) -> read Recipe {
+  @files[id].recipe else panic("only a file with a recipe is built")
+}
+
 pub type LoadError = too_large | shrank(name: Text)
 
 pub LoadError is Shown {

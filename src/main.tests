@@ -1,6 +1,7 @@
 // These tests run the real main on a simulated network, disk and clock.
 import codec
 import sha256
+import tasks
 import server/scenarios {
   checkpoint, remove_file, run_command, send_sigterm, write_bytes, write_file,
 }
@@ -149,5 +150,52 @@ test "a request or an answer that makes no sense is refused" {
     expect send_last("c", "have car.obj 12ab\n") == "error bad_line\n"
     _ = send("d", "link 10000\nwant car.hull\nstart\n")
     expect send_last("d", got_hull(1)) == "error unexpected\n"
+  })
+}
+
+const builder = "link 10000\nspeed 100\n"
+
+test "a build is ordered once its input has arrived" {
+  with_server(() => {
+    expect send("a", "{builder}want car.hull\nstart\n")
+      == "plan 1001 13108 1 1\n" + piece("car.obj", 0, model)
+    expect send("a", got("car.obj", 0, model))
+      == complete("car.obj", model) + "build car.hull hull car.obj\n"
+    expect send_last("a", "built car.hull {sum(hull)} 1000\n") == "accept car.hull\ndone\n"
+  })
+}
+
+test "a build that fails or has the wrong checksum is downloaded instead" {
+  with_server(() => {
+    expect send("a", "{builder}have car.obj {sum(model)}\nwant car.hull\nstart\n")
+      == "plan 1000 13108 0 1\nbuild car.hull hull car.obj\n"
+    expect send("a", each("built car.hull {sum("bent")} 1000\n", "failed car.hull\n"))
+      == "reject car.hull\nplan 13108 13108 1 0\n" + hull_piece(0) + hull_piece(1)
+
+    // It's too late to change its story.
+    expect send("a", "built car.hull {sum(hull)} 1000\n" + got_hull(0)) == hull_piece(2)
+    expect send_last("a", got_hull(1) + got_hull(2)) == complete("car.hull", hull) + "done\n"
+  })
+}
+
+test "a build that wasn't ordered is refused" {
+  with_server(() => {
+    _ = send("a", "{builder}want car.hull\nstart\n")
+    expect send_last("a", "built car.hull {sum(hull)} 1\n") == "error unexpected\n"
+  })
+}
+
+test "workstations that ask at the same time each get their own plan" {
+  with_server(() => {
+    requests = ["link 10000\n", builder, "{builder}have car.obj {sum(model)}\n"]
+    replies = simulate(only: [], () => {
+      tasks.map_index(3, i => send("client-{i}", "{requests[i]}want car.hull\nstart\n"))
+    })
+
+    expect replies == [
+      "plan 13108 13108 1 0\n" + hull_piece(0) + hull_piece(1),
+      "plan 1001 13108 1 1\n" + piece("car.obj", 0, model),
+      "plan 1000 13108 0 1\nbuild car.hull hull car.obj\n",
+    ]
   })
 }

@@ -2,24 +2,29 @@
 import codec
 import ./catalog { Catalog, Checksum, FileId, piece_size }
 import ./link { LinkSpeed, Piece }
+import ./processor { BuildSpeed }
 import ./schedule { Micros }
 
 // What a workstation says before its session starts.
 pub type Command =
   | stat(FileId)
   | link(LinkSpeed)
+  | speed(BuildSpeed)
   | have(FileId, Checksum)
   | have_unknown
   | want(FileId)
   | start
 
 // What it says during the session.
-pub type Report = got(Piece, Checksum)
+pub type Report = got(Piece, Checksum) | built(FileId, Checksum, elapsed: Duration) | failed(FileId)
 
 // What the server tells it has happened.
 pub type Notice =
   | plan(time: Micros, download_only_time: Micros, download_count: Size, build_count: Size)
   | complete(FileId)
+  | accept(FileId)
+  | reject(FileId)
+  | cancel(FileId)
 
 // Why the server ends a connection.
 pub type Refusal =
@@ -44,6 +49,10 @@ fn parse_link_speed(digits: Str) -> LinkSpeed fails Refusal {
   LinkSpeed.of(parse_number(digits)) else fail :bad_line
 }
 
+fn parse_build_speed(digits: Str) -> BuildSpeed fails Refusal {
+  BuildSpeed.of(parse_number(digits)) else fail :bad_line
+}
+
 fn parse_checksum(hex: Str) -> Checksum fails Refusal {
   bytes = codec.from_hex(hex) else fail :bad_line
   if bytes.size != 32 { fail :bad_line }
@@ -63,6 +72,7 @@ pub fn parse_command(catalog: Catalog, line: [u8]) -> Command fails Refusal {
   match words_of(line) {
     ["stat", name] => :stat(parse_file(catalog, name))
     ["link", speed] => :link(parse_link_speed(speed))
+    ["speed", speed] => :speed(parse_build_speed(speed))
     ["have", name, hex] => {
       checksum = parse_checksum(hex)
       if catalog.find(name) is some(id) { :have(id, checksum) } else { :have_unknown }
@@ -79,6 +89,9 @@ pub fn parse_report(catalog: Catalog, line: [u8]) -> Report fails Refusal {
       piece = Piece { file: parse_file(catalog, name), index: parse_piece_index(offset) }
       :got(piece, parse_checksum(hex))
     }
+    ["built", name, hex, ms] =>
+      :built(parse_file(catalog, name), parse_checksum(hex), Duration.from_ms(parse_number(ms)))
+    ["failed", name] => :failed(parse_file(catalog, name))
     else => fail :bad_line
   }
 }
@@ -97,11 +110,22 @@ pub fn piece_line(catalog: Catalog, piece: Piece) -> Text {
   "piece {file.name} {piece.offset()} {piece.size(catalog)} {checksum}\n"
 }
 
+pub fn build_line(catalog: Catalog, id: FileId) -> Text {
+  recipe = catalog.recipe(id)
+  var line = "build {catalog.files[id].name} {recipe.tool}"
+  for input in recipe.inputs { line.add(" {catalog.files[input].name}") }
+
+  line + "\n"
+}
+
 pub fn Notice.line(self, catalog: Catalog) -> Text {
   match self {
     :plan(time, download_only_time, downloads, builds) =>
       "plan {time.ceil_div(1000)} {download_only_time.ceil_div(1000)} {downloads} {builds}\n"
     :complete(id) => "complete {describe(catalog, id)}\n"
+    :accept(id) => "accept {catalog.files[id].name}\n"
+    :reject(id) => "reject {catalog.files[id].name}\n"
+    :cancel(id) => "cancel {catalog.files[id].name}\n"
   }
 }
 

@@ -1,17 +1,19 @@
 // Takes one workstation from its request until it has every file. It does no input or output, so
 // that tests can drive it directly.
 import ./catalog { Catalog, Checksum, FileId }
-import ./inventory { Inventory, only_moves_forward }
+import ./inventory { Inventory, has_all_inputs, only_moves_forward }
 import ./link { Link, LinkSpeed, Piece }
 import ./messages { Notice, Refusal, Report }
 import ./planner { Plan }
-import ./schedule { Item, Problem }
+import ./processor { BuildSpeed, Processor }
+import ./schedule { Item, ItemId, Micros, Problem }
 
 // A session ends if the same piece arrives damaged this many times.
 const max_damage_count = 5
 
 pub data Request {
   link_speed: LinkSpeed? = none,
+  build_speed: BuildSpeed = 0,
   held: Map<FileId, Checksum> = Map(),
   wanted: Set<FileId> = Set(),
 }
@@ -20,6 +22,7 @@ pub type Session {
   pub readonly wanted: List<FileId>,
   pub readonly inventory: Inventory,
   link: Link,
+  processor: Processor,
   damage_counts: Map<FileId, Size> = Map(),  // for each file's first unconfirmed piece
   pub readonly needs_plan: Bool = true,
 }
@@ -32,32 +35,100 @@ pub fn Session.new(catalog: Catalog, request: Request) -> Session fails Refusal 
   var inventory = Inventory.new()
   for id, checksum in request.held { inventory.hold(catalog, id, checksum) }
 
-  Session { wanted: request.wanted.keys(), inventory, link }
+  Session {
+    wanted: request.wanted.keys(),
+    inventory,
+    link,
+    processor: Processor.new(request.build_speed),
+  }
 }
 
 // What's left to do, with the file that each of the problem's items stands for.
 pub data Outlook { problem: Problem, files: List<FileId> }
 
+// How long the file would take to build, or none if building it isn't an option.
+fn Session.build_time(self, catalog: Catalog, id: FileId) -> Micros? {
+  file = catalog.files[id]
+  recipe = try file.recipe
+  if @inventory.stage(id) is :download_only or @link.has_sent_all(id, file) { return none }
+  @processor.build_time(recipe.work)
+}
+
 pub fn Session.outlook(self, catalog: Catalog) -> Outlook {
-  files = @wanted.filter(id => not @inventory.has(id))
-  items = files.map(id => Item { download_time: @link.download_time(id, catalog.files[id]) })
-  Outlook { problem: Problem { items, wanted: List.filled_by(files.size, at => at) }, files }
+  // Follow the recipes down from the wanted files, as far as what's verified or can't be built.
+  missing = @wanted.filter(id => not @inventory.has(id))
+  var reached = Set.of(missing), unvisited = copy missing
+  while unvisited.pop() is some(id) {
+    if @build_time(catalog, id) is none { continue }
+    for input in catalog.recipe(id).inputs {
+      if not @inventory.has(input) and reached.add(input) { unvisited.push(input) }
+    }
+  }
+
+  files = reached.keys().sorted()
+  var item_ids = Map<FileId, ItemId>(), items = List<Item>()
+  for id in files {
+    var item = Item {
+      download_time: @link.download_time(id, catalog.files[id]),
+      build_time: @build_time(catalog, id),
+    }
+
+    if item.build_time is not none {
+      item.inputs = catalog.recipe(id).inputs.filter_map(input => item_ids.get(input))
+    }
+
+    item_ids[id] = items.size
+    items.push(item)
+  }
+
+  wanted = missing.map(id => item_ids.get(id) else panic("each wanted file was reached"))
+  Outlook { problem: Problem { items, wanted }, files }
 }
 
-// Switches to a plan that was chosen for the latest outlook.
-pub fn Session.follow(edit self, outlook: Outlook, plan: Plan) -> List<Notice> {
+// Switches to a plan that was chosen for the latest outlook, and cancels the builds that it lacks.
+pub fn Session.follow(edit self, catalog: Catalog, outlook: Outlook, plan: Plan) -> List<Notice> {
   downloads = plan.schedule.downloads.map(item => outlook.files[item])
+  builds = plan.schedule.builds.map(item => outlook.files[item])
+  var notices: List<Notice> = [
+    :plan(plan.time, plan.download_only_time, downloads.size, builds.size),
+  ]
+
+  planned = Set.of(builds)
+  for id in @processor.ordered_files() {
+    if planned.has(id) { continue }
+    @processor.remove_job(id)
+    @inventory.end_build(catalog, id, none)
+    notices.push(:cancel(id))
+  }
+
   @link.follow(downloads)
+  @processor.follow(builds)
   @needs_plan = false
-  [:plan(plan.time, plan.download_only_time, downloads.size, 0)]
+  notices
 }
 
-pub type Order = send(Piece) | done
+pub type Order = build(FileId) | send(Piece) | done
 
 // Returns none when there's nothing to do until the workstation reports.
 pub fn Session.next_order(edit self, catalog: Catalog) -> Order? {
+  claim if result is some(:build(id)) {
+    (old @inventory).stage(id) is :missing and has_all_inputs(old @inventory, catalog, id)
+  }
+
   claim if result is some(:done) {
     every id in @wanted { @inventory.has(id) }
+  }
+
+  // Builds go first, so that their orders don't wait behind more pieces.
+  while @processor.next_candidate() is some(id) {
+    match @inventory.start_build(catalog, id) {
+      :started => {
+        @processor.add_job(id, catalog.recipe(id).work)
+        return :build(id)
+      }
+      :waits_for(input) => @processor.block(id, input)
+      :not_buildable => {}  // It was ordered under an earlier plan.
+    }
   }
 
   if @link.next_piece(catalog) is some(piece) { return :send(piece) }
@@ -67,7 +138,28 @@ pub fn Session.next_order(edit self, catalog: Catalog) -> Order? {
 pub fn Session.receive(edit self, catalog: Catalog, report: Report) -> Notice? fails Refusal {
   match report {
     :got(piece, checksum) => @receive_piece(catalog, piece, checksum)
+    :built(id, checksum, _) => @receive_build(catalog, id, checksum)
+    :failed(id) => @receive_build(catalog, id, none)
   }
+}
+
+fn Session.receive_build(edit self, catalog: Catalog, id: FileId, checksum: Checksum?) -> Notice?
+    fails Refusal {
+  match @inventory.stage(id) {
+    :building => {}
+    :download_only | :downloaded => return none  // The report crossed with a cancel.
+    :missing | :held | :built => fail :unexpected
+  }
+
+  @processor.remove_job(id)
+  @inventory.end_build(catalog, id, checksum)
+  if @inventory.has(id) {
+    @processor.unblock(id)
+    return :accept(id)
+  }
+
+  @needs_plan = true
+  :reject(id)
 }
 
 fn Session.receive_piece(edit self, catalog: Catalog, piece: Piece, checksum: Checksum) -> Notice?
@@ -76,7 +168,10 @@ fn Session.receive_piece(edit self, catalog: Catalog, piece: Piece, checksum: Ch
   match @inventory.confirm_piece(catalog, piece.file, piece.index, checksum) {
     :ignored => {}
     :confirmed => _ = @damage_counts.swap_remove(piece.file)
-    :completed => return :complete(piece.file)
+    :completed => {
+      @processor.unblock(piece.file)
+      return :complete(piece.file)
+    }
     :damaged => {
       damage_count = (@damage_counts.get(piece.file) else 0) + 1
       if damage_count == max_damage_count { fail :damaged(piece.file) }

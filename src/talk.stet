@@ -32,6 +32,7 @@ fn read_request(edit connection: Connection, catalog: Catalog) -> Request {
     match messages.parse_command(catalog, connection.read_line(max_line_size)) {
       :stat(id) => connection.send(messages.file_line(catalog, id))
       :link(speed) => request.link_speed = speed
+      :speed(speed) => request.build_speed = speed
       :have(id, checksum) => request.held[id] = checksum
       :have_unknown => {}
       :want(id) => request.wanted.add(id)
@@ -51,7 +52,7 @@ fn run_session(
     if session.needs_plan {
       outlook = session.outlook(catalog)
       plan = cores.compute(() => planner.choose(outlook.problem)) else fail listener.EndReason.full
-      for notice in session.follow(outlook, plan) { output.extend(notice.line(catalog)) }
+      for notice in session.follow(catalog, outlook, plan) { output.extend(notice.line(catalog)) }
     }
 
     while session.next_order(catalog) is some(order) {
@@ -61,6 +62,7 @@ fn run_session(
           output.extend(messages.piece_line(catalog, piece))
           output.extend(bytes)
         }
+        :build(id) => output.extend(messages.build_line(catalog, id))
         :done => {
           output.extend("done\n")
           return send_output(edit connection, edit output)

@@ -25,11 +25,14 @@ pub type Link {
   sent_counts: Map<FileId, Size> = Map(),
   in_flight: Deque<Piece> = Deque(),
   bytes_in_flight: Size = 0,
+  pub readonly total_answered: Size = 0,
 }
 
 pub fn Link.new(speed: LinkSpeed) -> Link { Link { speed } }
 
 pub fn Link.is_quiet(self) -> Bool { @in_flight.is_empty() }
+
+pub fn Link.total_sent(self) -> Size { @total_answered + @in_flight.size }
 
 fn Link.sent_pieces(self, id: FileId) -> Size { @sent_counts.get(id) else 0 }
 
@@ -72,6 +75,7 @@ pub fn Link.next_piece(edit self, catalog: Catalog) -> Piece? {
 pub fn Link.take_answer(edit self, catalog: Catalog, piece: Piece) -> Bool {
   if @in_flight.first() != piece { return false }
   @in_flight.pop_front()
+  @total_answered += 1
   @bytes_in_flight -= piece.size(catalog)
   true
 }

@@ -3,7 +3,7 @@ import codec
 import sha256
 import tasks
 import server/scenarios {
-  checkpoint, remove_file, run_command, send_sigterm, write_bytes, write_file,
+  checkpoint, remove_file, run_command, send_sigterm, wait, write_bytes, write_file,
 }
 
 with scenarios
@@ -197,5 +197,77 @@ test "workstations that ask at the same time each get their own plan" {
       "plan 1001 13108 1 1\n" + piece("car.obj", 0, model),
       "plan 1000 13108 0 1\nbuild car.hull hull car.obj\n",
     ]
+  })
+}
+
+// Starts a session in which the hull is being built.
+fn start_building(connection: Str) {
+  request = "{builder}have car.obj {sum(model)}\nwant car.hull\nstart\n"
+  expect send(connection, request).ends_with("build car.hull hull car.obj\n")
+}
+
+test "a late build carries on while it's still the better bet" {
+  with_server(() => {
+    start_building("a")
+    wait(2500ms)
+    expect send("a", "") == "plan 2250 13108 0 1\n"
+    expect send_last("a", "built car.hull {sum(hull)} 2600\n").ends_with("done\n")
+  })
+}
+
+test "a build that hangs is canceled, and its file is downloaded" {
+  with_server(() => {
+    start_building("a")
+    wait(15s)
+    expect not send("a", "").contains("cancel")
+    wait(3s)
+    reply = send("a", "")
+    expect reply.starts_with("plan 13108 13108 1 0\ncancel car.hull\n")
+    expect reply.ends_with(hull_piece(1))
+
+    // This report crossed with the cancel.
+    expect send("a", "built car.hull {sum(hull)} 18000\n" + got_hull(0)) == hull_piece(2)
+  })
+}
+
+test "a workstation can change its speeds partway" {
+  with_server(() => {
+    start_building("a")
+    (change, plan) = each(("speed 0", "plan 13108 13108"), ("link 1000000", "plan 132 132"))
+    expect send("a", "{change}\n").starts_with("{plan} 1 0\ncancel car.hull\n" + hull_piece(0))
+  })
+}
+
+test "a workstation that doesn't answer a piece is dropped" {
+  with_server(() => {
+    _ = send("a", "link 10000\nwant car.obj\nstart\n")
+    wait(55s)
+    expect send("a", "") == ""
+    wait(5s)
+    expect send_last("a", "") == "error silent\n"
+  })
+}
+
+test "a workstation may be silent through a long build" {
+  large = "x".repeat(2 << 20)
+  scenarios.run(
+    main,
+    settings: ["--listen", "127.0.0.1:8090", "--files", "files", "--recipes", "recipes.txt"],
+    files: [("recipes.txt", "terrain erode 150000"), ("files/terrain", large)],
+    () => {
+      expect send("a", "{builder}want terrain\nstart\n").ends_with("build terrain erode\n")
+      wait(150s)
+      expect send_last("a", "built terrain {sum(large)} 150000\n") == "accept terrain\ndone\n"
+    },
+  )
+}
+
+test "a shutdown doesn't wait for a build" {
+  with_server(() => {
+    start_building("a")
+    since = checkpoint()
+    send_sigterm()
+    expect since.exit_codes() == [0] and checkpoint().at - since.at < 3000
+    expect send("a", "") == "error stopping\n"
   })
 }

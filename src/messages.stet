@@ -2,7 +2,7 @@
 import codec
 import ./catalog { Catalog, Checksum, FileId, piece_size }
 import ./link { LinkSpeed, Piece }
-import ./processor { BuildSpeed }
+import ./pace { BuildSpeed }
 import ./schedule { Micros }
 
 // What a workstation says before its session starts.
@@ -16,7 +16,12 @@ pub type Command =
   | start
 
 // What it says during the session.
-pub type Report = got(Piece, Checksum) | built(FileId, Checksum, elapsed: Duration) | failed(FileId)
+pub type Report =
+  | got(Piece, Checksum)
+  | built(FileId, Checksum, elapsed: Duration)
+  | failed(FileId)
+  | link(LinkSpeed)
+  | speed(BuildSpeed)
 
 // What the server tells it has happened.
 pub type Notice =
@@ -92,6 +97,8 @@ pub fn parse_report(catalog: Catalog, line: [u8]) -> Report fails Refusal {
     ["built", name, hex, ms] =>
       :built(parse_file(catalog, name), parse_checksum(hex), Duration.from_ms(parse_number(ms)))
     ["failed", name] => :failed(parse_file(catalog, name))
+    ["link", speed] => :link(parse_link_speed(speed))
+    ["speed", speed] => :speed(parse_build_speed(speed))
     else => fail :bad_line
   }
 }

@@ -1,31 +1,42 @@
-// The build side of a session: which build to offer next, and which have been ordered.
+// The build side of a session: which build to offer next, which have been ordered, and whether the
+// running one is late.
 import ./catalog { FileId }
+import ./pace { BuildSpeed, Pace }
 import ./recipes { Work }
 import ./schedule { Micros }
-
-// A percentage of the reference machine's speed. A workstation with 0 doesn't build.
-pub type BuildSpeed = Int where 0 <= it <= 1_000_000
 
 // About a second of builds wait behind the running one, so that short builds don't each cost a
 // round trip.
 const lookahead: Micros = 1_000_000
 const max_jobs = 256
 
-data Job { file: FileId, work: Work }
+// A build is late once it has taken a quarter longer than expected, and this much more.
+const grace = 1s
+
+// The order has reached the workstation once it has answered `pieces_before` pieces.
+data Job { file: FileId, work: Work, pieces_before: Size }
+
+data Timer { started_at: MonotonicTime, check_at: MonotonicTime, is_late: Bool = false }
 
 pub type Processor {
-  speed: BuildSpeed,
+  pub pace: Pace,
   candidates: Deque<FileId> = Deque(),         // planned builds whose inputs may be verified
   blocked: Map<FileId, List<FileId>> = Map(),  // the others, each under an input that it lacks
   jobs: Deque<Job> = Deque(),                  // ordered builds, of which the first is running
+  timer: Timer? = none,                        // for the first job
 }
 
-pub fn Processor.new(speed: BuildSpeed) -> Processor { Processor { speed } }
+pub fn Processor.new(speed: BuildSpeed) -> Processor { Processor { pace: Pace.new(speed) } }
 
 pub fn Processor.ordered_files(self) -> List<FileId> { @jobs.map(job => job.file) }
 
-pub fn Processor.build_time(self, work: Size) -> Micros? {
-  if @speed == 0 { none } else { (work * 100_000).ceil_div(@speed) }
+// A late build is taken to be half done, so the longer it runs, the better a download looks.
+pub fn Processor.time_left(self, id: FileId, work: Work, now: MonotonicTime) -> Micros? {
+  whole = try @pace.build_time(work)
+  if @jobs.first()?.file != id { return whole }
+  timer = @timer else return whole
+  elapsed = (now - timer.started_at).micros()
+  if timer.is_late { elapsed } else { max(whole - elapsed, 0) }
 }
 
 // Replaces the planned builds. Those that have been ordered stay until they end.
@@ -39,7 +50,7 @@ fn Processor.has_room(self) -> Bool {
   var queued_work: Size = 0
   for at in 1..@jobs.size { queued_work += @jobs[at].work }
 
-  @build_time(queued_work) is some(time) and time < lookahead
+  @pace.build_time(queued_work) is some(time) and time < lookahead
 }
 
 // The caller passes the candidate on to `add_job` or `block`.
@@ -56,8 +67,36 @@ pub fn Processor.unblock(edit self, verified_input: FileId) {
   for id in waiting { @candidates.push_back(id) }
 }
 
-pub fn Processor.add_job(edit self, file: FileId, work: Work) {
-  @jobs.push_back(Job { file, work })
+pub fn Processor.add_job(edit self, file: FileId, work: Work, pieces_before: Size) {
+  @jobs.push_back(Job { file, work, pieces_before })
 }
 
-pub fn Processor.remove_job(edit self, file: FileId) { @jobs.retain(job => job.file != file) }
+pub fn Processor.remove_job(edit self, file: FileId) {
+  if @jobs.first()?.file == file { @timer = none }
+  @jobs.retain(job => job.file != file)
+}
+
+pub fn Processor.is_late(self, file: FileId) -> Bool {
+  @jobs.first()?.file == file and @timer?.is_late == true
+}
+
+// Starts timing the first job once its order has arrived, so that a slow link isn't taken for a
+// slow build.
+pub fn Processor.start_timer(edit self, pieces_answered: Size, now: MonotonicTime) {
+  job = @jobs.first() else return
+  if @timer is not none or pieces_answered < job.pieces_before { return }
+  expected = (@pace.build_time(job.work) else return) * 1us
+  @timer = Timer { started_at: now, check_at: now + expected + expected / 4 + grace }
+}
+
+pub fn Processor.next_check(self) -> MonotonicTime? { @timer?.check_at }
+
+// Returns true when the running build becomes late, and again whenever it has run half as long
+// more.
+pub fn Processor.check_timer(edit self, now: MonotonicTime) -> Bool {
+  edit timer = @timer else return false
+  if now < timer.check_at { return false }
+  timer.is_late = true
+  timer.check_at = now + (now - timer.started_at) / 2
+  true
+}

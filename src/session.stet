@@ -4,12 +4,17 @@ import ./catalog { Catalog, Checksum, FileId }
 import ./inventory { Inventory, has_all_inputs, only_moves_forward }
 import ./link { Link, LinkSpeed, Piece }
 import ./messages { Notice, Refusal, Report }
+import ./pace { BuildSpeed, Pace }
 import ./planner { Plan }
-import ./processor { BuildSpeed, Processor }
+import ./processor { Processor }
 import ./schedule { Item, ItemId, Micros, Problem }
 
 // A session ends if the same piece arrives damaged this many times.
 const max_damage_count = 5
+
+// After a plan, the next one waits this many times as long as it took to make, so that a run of bad
+// builds can't leave a large session doing nothing but planning.
+const rest_per_plan = 10
 
 pub data Request {
   link_speed: LinkSpeed? = none,
@@ -24,7 +29,8 @@ pub type Session {
   link: Link,
   processor: Processor,
   damage_counts: Map<FileId, Size> = Map(),  // for each file's first unconfirmed piece
-  pub readonly needs_plan: Bool = true,
+  needs_plan: Bool = true,
+  next_plan_at: MonotonicTime = MonotonicTime.distant_past(),
 }
   claim every method {
     @wanted == old @wanted and only_moves_forward(old @inventory, @inventory)
@@ -44,22 +50,22 @@ pub fn Session.new(catalog: Catalog, request: Request) -> Session fails Refusal 
 }
 
 // What's left to do, with the file that each of the problem's items stands for.
-pub data Outlook { problem: Problem, files: List<FileId> }
+pub data Outlook { problem: Problem, files: List<FileId>, taken_at: MonotonicTime }
 
 // How long the file would take to build, or none if building it isn't an option.
-fn Session.build_time(self, catalog: Catalog, id: FileId) -> Micros? {
+fn Session.build_time(self, catalog: Catalog, id: FileId, now: MonotonicTime) -> Micros? {
   file = catalog.files[id]
   recipe = try file.recipe
   if @inventory.stage(id) is :download_only or @link.has_sent_all(id, file) { return none }
-  @processor.build_time(recipe.work)
+  @processor.time_left(id, recipe.work, now)
 }
 
-pub fn Session.outlook(self, catalog: Catalog) -> Outlook {
+pub fn Session.outlook(self, catalog: Catalog, now: MonotonicTime) -> Outlook {
   // Follow the recipes down from the wanted files, as far as what's verified or can't be built.
   missing = @wanted.filter(id => not @inventory.has(id))
   var reached = Set.of(missing), unvisited = copy missing
   while unvisited.pop() is some(id) {
-    if @build_time(catalog, id) is none { continue }
+    if @build_time(catalog, id, now) is none { continue }
     for input in catalog.recipe(id).inputs {
       if not @inventory.has(input) and reached.add(input) { unvisited.push(input) }
     }
@@ -70,7 +76,7 @@ pub fn Session.outlook(self, catalog: Catalog) -> Outlook {
   for id in files {
     var item = Item {
       download_time: @link.download_time(id, catalog.files[id]),
-      build_time: @build_time(catalog, id),
+      build_time: @build_time(catalog, id, now),
     }
 
     if item.build_time is not none {
@@ -82,20 +88,34 @@ pub fn Session.outlook(self, catalog: Catalog) -> Outlook {
   }
 
   wanted = missing.map(id => item_ids.get(id) else panic("each wanted file was reached"))
-  Outlook { problem: Problem { items, wanted }, files }
+  Outlook { problem: Problem { items, wanted }, files, taken_at: now }
 }
 
 // Switches to a plan that was chosen for the latest outlook, and cancels the builds that it lacks.
-pub fn Session.follow(edit self, catalog: Catalog, outlook: Outlook, plan: Plan) -> List<Notice> {
+pub fn Session.follow(
+  edit self,
+  catalog: Catalog,
+  outlook: Outlook,
+  plan: Plan,
+  now: MonotonicTime,
+) -> List<Notice> {
   downloads = plan.schedule.downloads.map(item => outlook.files[item])
   builds = plan.schedule.builds.map(item => outlook.files[item])
   var notices: List<Notice> = [
     :plan(plan.time, plan.download_only_time, downloads.size, builds.size),
   ]
 
+  @needs_plan = false
+  @next_plan_at = now + (now - outlook.taken_at) * rest_per_plan
+
   planned = Set.of(builds)
   for id in @processor.ordered_files() {
     if planned.has(id) { continue }
+    if @processor.is_late(id) {
+      @processor.pace.record_abandoned()
+      @needs_plan = not builds.is_empty()  // They were planned at the old speed.
+    }
+
     @processor.remove_job(id)
     @inventory.end_build(catalog, id, none)
     notices.push(:cancel(id))
@@ -103,9 +123,23 @@ pub fn Session.follow(edit self, catalog: Catalog, outlook: Outlook, plan: Plan)
 
   @link.follow(downloads)
   @processor.follow(builds)
-  @needs_plan = false
   notices
 }
+
+// Checks on the running build, and returns whether it's time for a new plan.
+pub fn Session.is_plan_due(edit self, now: MonotonicTime) -> Bool {
+  if @processor.check_timer(now) { @needs_plan = true }
+  @needs_plan and now >= @next_plan_at
+}
+
+// Call this once the orders have gone out. It returns when a plan may be due, if no report comes.
+pub fn Session.begin_waiting(edit self, now: MonotonicTime) -> MonotonicTime {
+  @processor.start_timer(@link.total_answered, now)
+  never_due = MonotonicTime.distant_future()
+  min(@processor.next_check() else never_due, if @needs_plan { @next_plan_at } else { never_due })
+}
+
+pub fn Session.awaits_answer(self) -> Bool { not @link.is_quiet() }
 
 pub type Order = build(FileId) | send(Piece) | done
 
@@ -123,7 +157,7 @@ pub fn Session.next_order(edit self, catalog: Catalog) -> Order? {
   while @processor.next_candidate() is some(id) {
     match @inventory.start_build(catalog, id) {
       :started => {
-        @processor.add_job(id, catalog.recipe(id).work)
+        @processor.add_job(id, catalog.recipe(id).work, @link.total_sent())
         return :build(id)
       }
       :waits_for(input) => @processor.block(id, input)
@@ -138,8 +172,27 @@ pub fn Session.next_order(edit self, catalog: Catalog) -> Order? {
 pub fn Session.receive(edit self, catalog: Catalog, report: Report) -> Notice? fails Refusal {
   match report {
     :got(piece, checksum) => @receive_piece(catalog, piece, checksum)
-    :built(id, checksum, _) => @receive_build(catalog, id, checksum)
+    :built(id, checksum, elapsed) => {
+      notice = try @receive_build(catalog, id, checksum)
+
+      // A tool that went wrong may have stopped early, so its time says nothing about the speed.
+      if notice is :accept(_) and @processor.pace.record(catalog.recipe(id).work, elapsed) {
+        @needs_plan = true
+      }
+
+      notice
+    }
     :failed(id) => @receive_build(catalog, id, none)
+    :link(speed) => {
+      @link.speed = speed
+      @needs_plan = true
+      none
+    }
+    :speed(speed) => {
+      @processor.pace = Pace.new(speed)
+      @needs_plan = true
+      none
+    }
   }
 }
 

@@ -2,6 +2,7 @@
 import cores
 import io
 import net
+import tasks
 import server/listener { Connection }
 import ./catalog { Catalog, piece_size }
 import ./messages { Refusal }
@@ -13,6 +14,9 @@ const max_line_size = 512
 
 // More than the answers to a whole window of pieces, so that sending never waits for reading.
 const max_unread_size = 256 << 10
+
+// A session only waits for its socket or a timeout, so nothing wakes this.
+const no_wakeups = tasks.Notify.new()
 
 pub const options: listener.Options = listener.Options { shutdown_timeout: 4s }
 
@@ -49,11 +53,7 @@ fn run_session(
 ) {
   var reader = PieceReader.new(), output = List<u8>()
   loop {
-    if session.needs_plan {
-      outlook = session.outlook(catalog)
-      plan = cores.compute(() => planner.choose(outlook.problem)) else fail listener.EndReason.full
-      for notice in session.follow(catalog, outlook, plan) { output.extend(notice.line(catalog)) }
-    }
+    if session.is_plan_due(Clock.monotonic()) { replan(catalog, edit session, edit output) }
 
     while session.next_order(catalog) is some(order) {
       match order {
@@ -77,8 +77,33 @@ fn run_session(
     // A workstation can carry on from here after a restart, so a shutdown doesn't wait for it.
     connection.mark_idle()
     if listener.is_draining() { fail listener.EndReason.draining }
-    read_reports(edit connection, catalog, edit session, edit output)
+    if wait_for_report(edit connection, edit session) {
+      read_reports(edit connection, catalog, edit session, edit output)
+    }
   }
+}
+
+fn replan(catalog: Catalog, edit session: Session, edit output: List<u8>) {
+  outlook = session.outlook(catalog, Clock.monotonic())
+  plan = cores.compute(() => planner.choose(outlook.problem)) else fail listener.EndReason.full
+  for notice in session.follow(catalog, outlook, plan, Clock.monotonic()) {
+    output.extend(notice.line(catalog))
+  }
+}
+
+// Returns false if a plan may be due first. A workstation may be silent for as long as it builds,
+// but not while it has a piece to answer.
+fn wait_for_report(edit connection: Connection, edit session: Session) -> Bool {
+  now = Clock.monotonic()
+  until_due = max(session.begin_waiting(now) - now, 0s)
+  allowed_silence = if session.awaits_answer() { connection.idle_timeout } else { forever }
+  if connection.wait_for_input_or(no_wakeups, min(until_due, allowed_silence), () => false)
+      is :input {
+    return true
+  }
+
+  if allowed_silence <= until_due { fail listener.EndReason.idle }
+  false
 }
 
 fn send_output(edit connection: Connection, edit output: List<u8>) {

@@ -271,3 +271,18 @@ test "a shutdown doesn't wait for a build" {
     expect send("a", "") == "error stopping\n"
   })
 }
+
+test "an unfinished download carries on from its first bad piece" {
+  with_server(() => {
+    first = "link 10000\nwant car.hull\npart car.hull 0 {sum(hull_part(0))}\n"
+    second = "part car.hull 65536 {sum(hull_part(1))}\n"
+    rest = "part car.hull 131072 {sum("end")}\npart other 0 {sum("")}\nstart\n"
+    expect send("a", first + second + rest) == "plan 1 1 1 0\n" + hull_piece(2)
+    expect send_last("a", got_hull(2)) == complete("car.hull", hull) + "done\n"
+
+    expect send("b", "{first}part car.hull 65536 {sum("torn")}\n{rest}")
+      == "plan 6554 6554 1 0\n" + hull_piece(1) + hull_piece(2)
+    expect send("c", "link 10000\nwant car.hull\n{second}start\n")
+      == "plan 13108 13108 1 0\n" + hull_piece(0) + hull_piece(1)
+  })
+}

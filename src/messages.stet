@@ -11,7 +11,8 @@ pub type Command =
   | link(LinkSpeed)
   | speed(BuildSpeed)
   | have(FileId, Checksum)
-  | have_unknown
+  | part(Piece, Checksum)
+  | unknown_holding
   | want(FileId)
   | start
 
@@ -80,7 +81,12 @@ pub fn parse_command(catalog: Catalog, line: [u8]) -> Command fails Refusal {
     ["speed", speed] => :speed(parse_build_speed(speed))
     ["have", name, hex] => {
       checksum = parse_checksum(hex)
-      if catalog.find(name) is some(id) { :have(id, checksum) } else { :have_unknown }
+      if catalog.find(name) is some(id) { :have(id, checksum) } else { :unknown_holding }
+    }
+    ["part", name, offset, hex] => {
+      (index, checksum) = (parse_piece_index(offset), parse_checksum(hex))
+      file = catalog.find(name) else return :unknown_holding
+      :part(Piece { file, index }, checksum)
     }
     ["want", name] => :want(parse_file(catalog, name))
     ["start"] => :start

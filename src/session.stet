@@ -20,7 +20,15 @@ pub data Request {
   link_speed: LinkSpeed? = none,
   build_speed: BuildSpeed = 0,
   held: Map<FileId, Checksum> = Map(),
+  parts: Map<FileId, List<Checksum>> = Map(),  // the first pieces of unfinished downloads
   wanted: Set<FileId> = Set(),
+}
+
+// A file's last piece is always sent, so that every download ends in the same way.
+pub fn Request.add_part(edit self, catalog: Catalog, piece: Piece, checksum: Checksum) {
+  if piece.index >= catalog.files[piece.file].piece_checksums.size - 1 { return }
+  edit checksums = @parts.get_or_insert(piece.file, [])
+  if piece.index == checksums.size { checksums.push(checksum) }
 }
 
 pub type Session {
@@ -37,9 +45,15 @@ pub type Session {
   }
 
 pub fn Session.new(catalog: Catalog, request: Request) -> Session fails Refusal {
-  link = Link.new(request.link_speed else fail :no_link_speed)
+  var link = Link.new(request.link_speed else fail :no_link_speed)
   var inventory = Inventory.new()
   for id, checksum in request.held { inventory.hold(catalog, id, checksum) }
+
+  for id, checksums in request.parts {
+    for index, checksum in checksums { _ = inventory.confirm_piece(catalog, id, index, checksum) }
+
+    link.continue_from(Piece { file: id, index: inventory.confirmed_pieces(id) })
+  }
 
   Session {
     wanted: request.wanted.keys(),

@@ -38,7 +38,8 @@ fn read_request(edit connection: Connection, catalog: Catalog) -> Request {
       :link(speed) => request.link_speed = speed
       :speed(speed) => request.build_speed = speed
       :have(id, checksum) => request.held[id] = checksum
-      :have_unknown => {}
+      :part(piece, checksum) => request.add_part(catalog, piece, checksum)
+      :unknown_holding => {}
       :want(id) => request.wanted.add(id)
       :start => return request
     }

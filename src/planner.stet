@@ -1,4 +1,6 @@
 // Chooses what to download and what to build. The search only proposes, and `choose` decides.
+import cores
+import tasks
 import ./pricing { Market, max_price }
 import ./schedule {
   ItemId, Micros, Problem, Schedule, arrange, finish_time, is_workable, link_time,
@@ -7,22 +9,54 @@ import ./schedule {
 // How many items and inputs `polish` may visit, which takes a few tens of milliseconds.
 const polish_budget = 300_000
 
-pub data Plan { schedule: Schedule, time: Micros, download_only_time: Micros }
+pub type Plan {
+  pub readonly schedule: Schedule,
+  pub readonly time: Micros,
+  pub readonly download_only_time: Micros,
+}
+  claim @time <= @download_only_time
+
+// The plan works, and is compared with the real time to download what's wanted.
+spec fn solves(plan: Plan, problem: Problem) -> Bool {
+  is_workable(problem, plan.schedule)
+    and plan.download_only_time == link_time(problem, problem.wanted)
+}
+
+pub fn download_only(problem: Problem) -> Plan {
+  claim solves(result, problem) and finish_time(problem, result.schedule) == result.time
+
+  schedule = Schedule { downloads: problem.wanted, builds: [] }
+  time = finish_time(problem, schedule) else panic("any file can be downloaded")
+  Plan { schedule, time, download_only_time: time }
+}
 
 pub fn choose(problem: Problem) -> Plan {
-  claim is_workable(problem, result.schedule)
-  claim finish_time(problem, result.schedule) == result.time
-  claim result.download_only_time == link_time(problem, problem.wanted)
-  claim result.time <= result.download_only_time
+  claim solves(result, problem) and finish_time(problem, result.schedule) == result.time
 
-  download_only = Schedule { downloads: problem.wanted, builds: [] }
-  download_only_time = finish_time(problem, download_only) else panic("any file can be downloaded")
-  proposal = arrange(problem, search(problem))
-  if finish_time(problem, proposal) is some(time) and time < download_only_time {
-    return Plan { schedule: proposal, time, download_only_time }
+  fallback = download_only(problem)
+  schedule = arrange(problem, search(problem))
+  if finish_time(problem, schedule) is some(time) and time < fallback.time {
+    return Plan { schedule, time, download_only_time: fallback.time }
   }
 
-  Plan { schedule: download_only, time: download_only_time, download_only_time }
+  fallback
+}
+
+// The search can take minutes on a chain of 100,000 recipes, and a workstation is better served by
+// downloading than by waiting. Returns none if the caller is canceled or the server is overloaded.
+pub fn choose_within(cpu_time: Duration, problem: Problem) -> Plan? {
+  tasks.isolated(limits: tasks.Limits { cpu: :total(cpu_time) }, () => {
+    cores.compute(() => choose(problem))
+  }) catch tasks.StopReport(report) {
+    match report.reason {
+      :cpu | :memory => {
+        Log.line("the search for a plan was stopped, so everything will be downloaded: {report}")
+        download_only(problem)
+      }
+      :canceled | :shutdown => none
+      :panic => panic("the search for a plan panicked")
+    }
+  }
 }
 
 // A choice of builds, and how it turns out.

@@ -1,4 +1,5 @@
 import random
+import sim
 import ./problems { Sketch, derived, problem_from, source }
 import ./schedule { Item }
 
@@ -83,4 +84,13 @@ test "small plans are close to the best of all the choices of builds" {
 
   // The search is a heuristic. These bounds are what it achieves today, to catch it getting worse.
   expect excess.count(each => each > 0) <= 14 and excess.all(each => each <= 90)
+}
+
+test "a search that takes too long gives way to downloading" {
+  var items: List<Item> = [source(1000)]
+  for id in 1..5000 { items.push(derived(1000 + 3 * id, 2, [id - 1])) }
+
+  sim.allow_panics(2)  // The limit stops the search, and then the task that waits for it.
+  plan = choose_within(50ms, Problem { items, wanted: [4999] }) else panic("it isn't canceled")
+  expect plan.schedule == Schedule { downloads: [4999], builds: [] }
 }

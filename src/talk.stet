@@ -1,5 +1,4 @@
 // Handles one connection: it reads the request, and then runs the session over the socket.
-import cores
 import io
 import net
 import tasks
@@ -11,6 +10,7 @@ import ./planner
 import ./session { Request, Session }
 
 const max_line_size = 512
+const max_search_time = 5s
 
 // More than the answers to a whole window of pieces, so that sending never waits for reading.
 const max_unread_size = 256 << 10
@@ -86,7 +86,7 @@ fn run_session(
 
 fn replan(catalog: Catalog, edit session: Session, edit output: List<u8>) {
   outlook = session.outlook(catalog, Clock.monotonic())
-  plan = cores.compute(() => planner.choose(outlook.problem)) else fail listener.EndReason.full
+  plan = planner.choose_within(max_search_time, outlook.problem) else fail listener.EndReason.full
   for notice in session.follow(catalog, outlook, plan, Clock.monotonic()) {
     output.extend(notice.line(catalog))
   }

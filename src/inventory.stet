@@ -16,6 +16,7 @@ pub type Inventory {
   confirmed_counts: Map<FileId, Size> = Map(),
 }
   claim every method { only_moves_forward(old self, self) }
+  claim every method except [confirm_piece] { keeps_piece_counts(old self, self) }
 
 // A verified file stays so, and a file whose build went wrong can only be verified by a download.
 pub spec fn only_moves_forward(was: Inventory, now: Inventory) -> Bool {
@@ -27,6 +28,10 @@ pub spec fn only_moves_forward(was: Inventory, now: Inventory) -> Bool {
 
 pub spec fn keeps_other_stages(was: Inventory, now: Inventory, id: FileId) -> Bool {
   every other: FileId { other == id or now.stage(other) == was.stage(other) }
+}
+
+spec fn keeps_piece_counts(was: Inventory, now: Inventory) -> Bool {
+  every id: FileId { now.confirmed_pieces(id) == was.confirmed_pieces(id) }
 }
 
 pub fn Inventory.new() -> Inventory {
@@ -72,6 +77,10 @@ pub fn Inventory.confirm_piece(
   spec counts =
     not (old self).has(id) and index == was_confirmed and expected.get(index) == checksum
   claim @confirmed_pieces(id) == was_confirmed + if counts { 1 } else { 0 }
+  claim every other: FileId {
+    other == id or @confirmed_pieces(other) == (old self).confirmed_pieces(other)
+  }
+
   claim (result is :completed) == (counts and index == expected.size - 1)
   claim @stage(id) == if result is :completed { :downloaded } else { (old self).stage(id) }
   claim keeps_other_stages(old self, self, id)

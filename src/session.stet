@@ -44,13 +44,57 @@ pub type Session {
     @wanted == old @wanted and only_moves_forward(old @inventory, @inventory)
   }
 
+  // Only a report from the workstation can verify a file.
+  claim every method except [receive, receive_build, receive_piece] {
+    every id: FileId { @inventory.has(id) == (old @inventory).has(id) }
+  }
+
+// The report has the checksum of the file that was being built, or of the last piece of a file
+// whose other pieces are all confirmed.
+spec fn vouches_for(report: Report, catalog: Catalog, before: Inventory, id: FileId) -> Bool {
+  file = catalog.files.get(id) else return false
+  match report {
+    :built(built, checksum, _) =>
+      built == id and before.stage(id) is :building and checksum == file.checksum
+    :got(piece, checksum) => piece.file == id
+      and piece.index == before.confirmed_pieces(id)
+      and piece.index == file.piece_checksums.size - 1
+      and checksum == file.piece_checksums[piece.index]
+    else => false
+  }
+}
+
+spec fn holds_only_matches(inventory: Inventory, catalog: Catalog, request: Request) -> Bool {
+  every id: FileId {
+    if inventory.stage(id) is :held {
+      catalog.files.get(id) is some(file) and request.held.get(id) == file.checksum
+    }
+  }
+}
+
 pub fn Session.new(catalog: Catalog, request: Request) -> Session fails Refusal {
+  claim if succeeds {
+    every id in request.wanted { result.wanted.has(id) }
+  }
+
+  claim if succeeds { holds_only_matches(result.inventory, catalog, request) }
+
   var link = Link.new(request.link_speed else fail :no_link_speed)
   var inventory = Inventory.new()
-  for id, checksum in request.held { inventory.hold(catalog, id, checksum) }
+  for id, checksum in request.held {
+    invariant holds_only_matches(inventory, catalog, request)
+
+    inventory.hold(catalog, id, checksum)
+  }
 
   for id, checksums in request.parts {
-    for index, checksum in checksums { _ = inventory.confirm_piece(catalog, id, index, checksum) }
+    invariant holds_only_matches(inventory, catalog, request)
+
+    for index, checksum in checksums {
+      invariant holds_only_matches(inventory, catalog, request)
+
+      _ = inventory.confirm_piece(catalog, id, index, checksum)
+    }
 
     link.continue_from(Piece { file: id, index: inventory.confirmed_pieces(id) })
   }
@@ -169,6 +213,8 @@ pub fn Session.next_order(edit self, catalog: Catalog) -> Order? {
 
   // Builds go first, so that their orders don't wait behind more pieces.
   while @processor.next_candidate() is some(id) {
+    invariant every other: FileId { @inventory.stage(other) == (old @inventory).stage(other) }
+
     match @inventory.start_build(catalog, id) {
       :started => {
         @processor.add_job(id, catalog.recipe(id).work, @link.total_sent())
@@ -184,6 +230,18 @@ pub fn Session.next_order(edit self, catalog: Catalog) -> Order? {
 }
 
 pub fn Session.receive(edit self, catalog: Catalog, report: Report) -> Notice? fails Refusal {
+  claim every id: FileId {
+    if @inventory.has(id) and not (old @inventory).has(id) {
+      vouches_for(report, catalog, old @inventory, id)
+    }
+  }
+
+  claim if report is :built(id, checksum, _)
+      and (old @inventory).stage(id) is :building
+      and checksum != catalog.files[id].checksum {
+    succeeds and result == :reject(id) and @inventory.stage(id) is :download_only and @needs_plan
+  }
+
   match report {
     :got(piece, checksum) => @receive_piece(catalog, piece, checksum)
     :built(id, checksum, elapsed) => {

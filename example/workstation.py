@@ -1,0 +1,160 @@
+#!/usr/bin/env python3
+"""An example workstation, which brings the named files in a folder up to date.
+
+A tool is run as `TOOLS/NAME OUTPUT INPUT...`. Unverified files stay in the folder's .unverified/.
+"""
+import argparse
+import hashlib
+import os
+import queue
+import shutil
+import socket
+import subprocess
+import sys
+import threading
+import time
+from pathlib import Path
+
+PIECE_SIZE = 65536
+
+
+def inside(folder, name):
+    if name.startswith("/") or ".." in name.split("/"):
+        sys.exit(f"the server sent an unsafe name: {name}")
+    return folder / name
+
+
+def to_write(folder, name):
+    path = inside(folder, name)
+    path.parent.mkdir(parents=True, exist_ok=True)
+    return path
+
+
+def pieces(path):
+    with open(path, "rb") as file:
+        yield from iter(lambda: file.read(PIECE_SIZE), b"")
+
+
+def checksum(chunks):
+    digest = hashlib.sha256()
+    for chunk in chunks:
+        digest.update(chunk)
+    return digest.hexdigest()
+
+
+def files_in(folder):
+    """Yields each name and path, apart from those that the protocol can't carry."""
+    for path in folder.rglob("*"):
+        name = path.relative_to(folder).as_posix()
+        if path.is_file() and name.isprintable() and " " not in name and len(name.encode()) < 256:
+            yield name, path
+
+
+class Workstation:
+    def __init__(self, address, folder, tools):
+        host, port = address.rsplit(":", 1)
+        self.socket = socket.create_connection((host, int(port)))
+        self.socket.setsockopt(socket.IPPROTO_TCP, socket.TCP_NODELAY, 1)
+        self.folder, self.tools = folder, tools
+        self.unverified = folder / ".unverified"
+        self.downloads, self.builds = self.unverified / "downloads", self.unverified / "builds"
+        self.orders = queue.Queue()
+        self.sending = threading.Lock()
+        self.starting = threading.Lock()  # guards the two fields below
+        self.canceled = set()
+        self.running = {}
+
+    def send(self, line):
+        with self.sending:
+            self.socket.sendall(f"{line}\n".encode())
+
+    def report_holdings(self):
+        for name, path in files_in(self.folder):
+            if not name.startswith(".unverified/"):
+                self.send(f"have {name} {checksum(pieces(path))}")
+        for name, path in files_in(self.downloads):
+            for index, piece in enumerate(pieces(path)):
+                self.send(f"part {name} {index * PIECE_SIZE} {checksum([piece])}")
+
+    def build(self, name, tool, *inputs):
+        output, began = to_write(self.builds, name), time.monotonic()
+        command = [inside(self.tools, tool), output] + [inside(self.folder, i) for i in inputs]
+        with self.starting:
+            if name in self.canceled:
+                return
+            process = self.running[name] = subprocess.Popen(command)
+        if process.wait() != 0:
+            return self.send(f"failed {name}")
+        result = checksum(pieces(output))
+        self.send(f"built {name} {result} {round((time.monotonic() - began) * 1000)}")
+
+    def run_builds(self):
+        for name, *recipe in iter(self.orders.get, None):
+            try:
+                self.build(name, *recipe)
+            except (FileNotFoundError, PermissionError):
+                self.send(f"failed {name}")
+
+    def cancel(self, name):
+        with self.starting:
+            self.canceled.add(name)
+            if name in self.running:
+                self.running[name].kill()
+
+    def save_piece(self, name, offset, contents):
+        file = os.open(to_write(self.downloads, name), os.O_WRONLY | os.O_CREAT, 0o666)
+        written = os.pwrite(file, contents, offset)
+        os.close(file)
+        self.send(f"got {name} {offset} {checksum([contents[:written]])}")
+
+    def follow_orders(self):
+        """Returns whether every file has arrived."""
+        threading.Thread(target=self.run_builds, daemon=True).start()
+        stream = self.socket.makefile("rb")
+        for line in stream:
+            words = line.decode().rstrip("\n").split(" ")
+            if words[0] != "piece":
+                print(*words[:2] if words[0] == "complete" else words, flush=True)
+            match words:
+                case ["piece", name, offset, size, _]:
+                    self.save_piece(name, int(offset), stream.read(int(size)))
+                case ["complete", name, size, _]:
+                    os.truncate(inside(self.downloads, name), int(size))
+                    inside(self.downloads, name).replace(to_write(self.folder, name))
+                case ["build", *order]:
+                    self.orders.put(order)
+                case ["accept", name]:
+                    inside(self.builds, name).replace(to_write(self.folder, name))
+                case ["cancel", name]:
+                    self.cancel(name)
+                case ["done"]:
+                    shutil.rmtree(self.unverified, ignore_errors=True)
+                    return True
+        return False
+
+
+def main():
+    parser = argparse.ArgumentParser(description=__doc__)
+    parser.add_argument("server", help="HOST:PORT")
+    parser.add_argument("folder", type=Path)
+    parser.add_argument("names", nargs="+")
+    parser.add_argument("--link", type=int, required=True, help="bytes per second")
+    parser.add_argument("--speed", type=int, default=100, help="percent of the reference machine")
+    parser.add_argument("--tools", type=Path, required=True)
+    options = parser.parse_args()
+
+    station = Workstation(options.server, options.folder.resolve(), options.tools.resolve())
+    station.send(f"link {options.link}\nspeed {options.speed}")
+    station.report_holdings()
+    for name in options.names:
+        station.send(f"want {name}")
+    station.send("start")
+    try:
+        sys.exit(0 if station.follow_orders() else 1)
+    finally:
+        for name in list(station.running):
+            station.cancel(name)
+
+
+if __name__ == "__main__":
+    main()

@@ -1,4 +1,5 @@
 // Handles one connection: it reads the request, and then runs the session over the socket.
+import cores
 import io
 import net
 import tasks
@@ -18,7 +19,11 @@ const max_unread_size = 256 << 10
 // A session only waits for its socket or a timeout, so nothing wakes this.
 const no_wakeups = tasks.Notify.new()
 
-pub const options: listener.Options = listener.Options { shutdown_timeout: 4s }
+// A session has its buffers, and while it plans, about 750 bytes for each file that it needs.
+pub fn options(catalog: Catalog) -> listener.Options {
+  memory_per_connection = (512 << 10) + 750 * catalog.files.size
+  listener.Options { shutdown_timeout: 4s, memory_per_connection }
+}
 
 pub fn handle_connection(edit connection: Connection, folder: io.Folder, catalog: Catalog) {
   {
@@ -85,7 +90,8 @@ fn run_session(
 }
 
 fn replan(catalog: Catalog, edit session: Session, edit output: List<u8>) {
-  outlook = session.outlook(catalog, Clock.monotonic())
+  now = Clock.monotonic()
+  outlook = cores.compute(() => session.outlook(catalog, now)) else fail listener.EndReason.full
   plan = planner.choose_within(max_search_time, outlook.problem) else fail listener.EndReason.full
   for notice in session.follow(catalog, outlook, plan, Clock.monotonic()) {
     output.extend(notice.line(catalog))

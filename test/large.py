@@ -1,0 +1,104 @@
+#!/usr/bin/env python3
+"""Runs the built server at its largest catalog, on a file of gigabytes, and with many callers."""
+import hashlib
+import os
+import random
+import socket
+import subprocess
+import time
+from concurrent.futures import ThreadPoolExecutor
+from contextlib import contextmanager
+from pathlib import Path
+
+PORT = int(os.environ["PORT"])
+Path("files").mkdir()
+
+
+@contextmanager
+def serving(title, recipes):
+    Path("recipes").write_text("\n".join(recipes))
+    options = ["--listen", f"127.0.0.1:{PORT}", "--files", "files", "--recipes", "recipes"]
+    began = time.monotonic()
+    server = subprocess.Popen([os.environ["PROGRAM"], *options], stdout=subprocess.PIPE)
+    try:
+        assert server.stdout.readline().startswith(b"listening")
+        ready = time.monotonic()
+        yield
+        print(f"{title}: ready in {ready - began:.1f} s, done in {time.monotonic() - ready:.1f} s")
+    finally:
+        server.terminate()
+    assert server.wait(10) == 0
+
+
+def sync(wanted, link, speed, build):
+    """Plays a workstation that keeps nothing. `build` gives its answer. Returns the first plan."""
+    verified, plans = set(), []
+    with socket.create_connection(("127.0.0.1", PORT), timeout=100) as connection:
+        connection.setsockopt(socket.IPPROTO_TCP, socket.TCP_NODELAY, 1)
+        wants = "".join(f"want {name}\n" for name in wanted)
+        connection.sendall(f"link {link}\nspeed {speed}\n{wants}start\n".encode())
+        stream = connection.makefile("rb")
+        while (words := stream.readline().decode().split()) != ["done"]:
+            match words:
+                case ["piece", name, offset, size, checksum]:
+                    assert hashlib.sha256(stream.read(int(size))).hexdigest() == checksum
+                    connection.sendall(f"got {name} {offset} {checksum}\n".encode())
+                case ["build", name, _, *inputs]:
+                    assert verified.issuperset(inputs)
+                    connection.sendall(f"{build(name)}\n".encode())
+                case ["complete" | "accept", name, *_]:
+                    verified.add(name)
+                case ["plan", *numbers]:
+                    plans.append([int(n) for n in numbers])
+                case _:
+                    assert words and words[0] in ("reject", "cancel"), words
+    assert verified.issuperset(wanted)
+    assert all(estimate <= download_only for estimate, download_only, _, _ in plans)
+    return plans[0]
+
+
+# The files are holes of zeros, which take no room on the disk.
+def make(name, size):
+    with open(f"files/{name}", "wb") as file:
+        file.truncate(size)
+
+
+def zeros_checksum(size):
+    return hashlib.sha256(bytes(size)).hexdigest()
+
+
+random.seed(1)
+sizes = [100 + n // 10 for n in range(100_000)]
+for n, size in enumerate(sizes):
+    make(n, size)
+
+# 100,000 files with 1,000,000 inputs. One build in a hundred goes wrong.
+works = {n: random.randint(1, 1000) for n in range(20_000, 99_999)}
+recipes = [
+    f"{n} hull {work} " + " ".join(str(random.randrange(20_000)) for _ in range(12))
+    for n, work in works.items()
+]
+recipes.append("99999 pack 86400000 " + " ".join(map(str, range(1_000_000 - 12 * len(works)))))
+
+
+def mostly_right(name):
+    n = int(name)
+    return f"built {n} {zeros_checksum(sizes[n] + (n % 100 == 0))} {works[n]}"
+
+
+with serving("largest catalog", recipes):
+    wanted = list(map(str, range(20_000, 100_000)))
+    estimate, download_only, _, _ = sync(wanted, 10_000, 100, mostly_right)
+    assert estimate < download_only / 2
+
+with serving("200 callers", recipes[:100]), ThreadPoolExecutor(200) as pool:
+    wanted = list(map(str, range(20_000, 20_100)))
+    list(pool.map(lambda _: sync(wanted, 10_000, 100, mostly_right), range(200)))
+
+# The longest chain, which is too much for the search.
+with serving("longest chain", [f"{n} step 1 {n - 1}" for n in range(1, 100_000)]):
+    sync(["99999"], 10_000, 1_000_000, lambda name: f"failed {name}")
+
+make("world", (4 << 30) + 1)
+with serving("4 GiB file", ["world bake 86400000"]):
+    assert sync(["world"], 1_000_000_000_000, 1, None) == [5, 5, 1, 0]

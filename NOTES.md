@@ -12,3 +12,14 @@
 4. I'm only told that I'm done when every file that I asked for is verified.
 5. Every piece that I'm sent is what the server published, and one that's damaged on the way doesn't count.
 6. However slow or wrong my builds are, I end up with every file that I asked for.
+
+## Other rules
+- A workstation is taken to download one file and build one file at a time. Estimates leave out round trips and the protocol's own bytes.
+- If building would take exactly as long as downloading everything, nothing is built.
+- Inputs that were fetched or built along the way stay on the workstation.
+- A file is built at most once in a session. After a failure, a wrong checksum or a cancel, it can only be downloaded. It isn't downloaded if it was only an input, and the new plan does without it.
+- A build is late once it has taken a quarter longer than expected, plus a second. A late build is taken to be half done, and is canceled when a new plan does better without it.
+- The build speed follows the times of accepted builds, at most fourfold at a step, and is halved when a late build is canceled. The link speed is always what the workstation last said.
+- A new plan waits ten times as long as the last one took to make. Work goes on under the old one meanwhile.
+- If the search for a plan takes five seconds of processor time, the plan is to download everything.
+- After a damaged piece, its file is sent again from that piece on. A resumed download is always sent its last piece.

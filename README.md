@@ -1,3 +1,90 @@
 # Download It or Rebuild It
 
-A TCP server that decides which derived game files a workstation should download and which it should rebuild.
+A TCP server that decides which derived game files a workstation should download and which it should rebuild, so that its link and its processor are busy together. The workstation says what it holds, what it wants and how fast it is. The server sends checked pieces and build orders, and makes a new plan when a build is slow or wrong, until every file is there.
+
+## Try it
+This publishes three collision hulls, and has the example workstation fetch them into tmp/mine. It needs Python 3.10.
+
+    stet build
+    mkdir -p tmp/published
+    for name in car rock tree; do
+      echo $name > tmp/published/$name.obj
+      example/tools/hull tmp/published/$name.hull tmp/published/$name.obj
+    done
+    tmp/main --listen 127.0.0.1:7070 --files tmp/published --recipes example/recipes.txt &
+    sleep 1
+    example/workstation.py --link 10000000 --tools example/tools 127.0.0.1:7070 tmp/mine car.hull rock.hull tree.hull
+    kill $!
+
+The first line from the server is `plan 601 1200 3 2`: 601 ms in place of 1200 ms, by downloading two models and a hull, and building the other two hulls.
+
+There's no sign-in or encryption, so listen only on a network that you trust.
+
+## Recipes
+Each line of the recipes file is `OUTPUT TOOL WORK INPUT...`, and a line that begins with `#` is a comment. WORK is how many milliseconds the build takes on a reference machine of your choice, up to a day. An input can be another recipe's output. A name is a relative path of up to 255 bytes, with no spaces, colons or backslashes.
+
+The `--files` folder has to hold every file that the recipes name, derived ones too, and not as symbolic links. Nothing else in it is served. The server reads them all at the start, so restart it to publish a change. It takes up to 100,000 files, 1,000,000 inputs and 1 TiB.
+
+## The protocol
+Each message is a line of words. A checksum (SUM) is SHA-256 in hex. Files are sent in pieces of 65,536 bytes, and an empty file has one empty piece.
+
+The workstation begins with these, in any order until `start`:
+
+| It sends | Meaning |
+|-|-|
+| `link BYTES_PER_SECOND` | Its link speed, from 10,000 to 10^12. Required. |
+| `speed PERCENT` | How quickly it builds, up to 1,000,000, where 100 is the reference machine. With 0, the default, it only downloads. |
+| `have NAME SUM` | It holds this file. An unknown or out-of-date file is ignored. |
+| `part NAME OFFSET SUM` | It holds this piece of an unfinished download. List a file's pieces in order, from 0. |
+| `want NAME` | It needs this file. |
+| `stat NAME` | The server answers `file NAME SIZE SUM`. |
+| `start` | The session begins. |
+
+From then on it follows the server, and keeps reading while it builds. A file stays out of its real place until `complete` or `accept`.
+
+| The server sends | The workstation |
+|-|-|
+| `plan MS DOWNLOAD_ONLY_MS DOWNLOADS BUILDS` | Needn't act. These are the estimated time left, the time to download what it still wants, and the numbers of files in the plan. |
+| `piece NAME OFFSET SIZE SUM`, then SIZE bytes | Saves the piece, and answers `got NAME OFFSET SUM` with the checksum of what it saved. It answers every piece, in order. |
+| `complete NAME SIZE SUM` | Cuts the download to SIZE, and puts it in place. |
+| `build NAME TOOL INPUT...` | Queues the build. When it ends, it sends `built NAME SUM MILLISECONDS` or `failed NAME`. |
+| `accept NAME` | Puts the built file in place. |
+| `reject NAME` | Discards the built file. |
+| `cancel NAME` | Stops or drops that build. A report that's already on its way is ignored. |
+| `done` | Has every file that it asked for, and can discard anything unfinished. |
+| `error REASON [NAME]` | Is disconnected. |
+
+It may send `link` or `speed` again at any time, to get a new plan.
+
+| Reason | Meaning |
+|-|-|
+| `bad_line`, `no_link_speed`, `unknown_file NAME` | The line or the request was wrong. |
+| `unexpected` | It answered a piece out of turn, or reported a build that wasn't ordered. |
+| `damaged NAME` | The same piece arrived damaged five times. |
+| `unavailable NAME` | The server's own copy has changed or can't be read. |
+| `silent` | It sent nothing for a minute, before `start` or with a piece to answer. |
+| `busy`, `stopping` | Connect again later, and carry on with `have` and `part`. |
+
+## How it's built
+- recipes, catalog and pieces read what's published.
+- schedule orders the work and estimates its time. pricing finds the builds that pay for their shared inputs, as a minimum cut. planner adjusts the price until the link and the processor finish together.
+- inventory knows which files are verified. link, processor and pace track what's in progress, and session joins them, with no input or output.
+- messages and talk put a session on a socket.
+
+## What's proved and what's tested
+Proved:
+- A session only orders a build when all of the recipe's inputs are verified, and only says `done` when every wanted file is.
+- A file is only verified by a matching checksum: of a held copy, of an ordered build, or of each of its pieces in turn.
+- A build with the wrong checksum is rejected. From then on, only a download can verify that file, so until then it's no build's input. That the download does follow is only tested.
+- A plan's estimate is never more than the sum of the wanted files' download times.
+
+Checked on every call:
+- A plan brings every wanted file, and puts each build after its inputs. The check itself is proved.
+- A piece is only sent if it has the checksum that it had when the server started.
+
+Only tested:
+- Every session ends with all its files, through slow, hung, failed and wrong builds and damaged pieces. A simulated workstation checks each order against its own records.
+- Working out times from sizes and speeds, and that estimates come true.
+- That plans are good. The search is a heuristic, and needn't find the best one.
+- Reading the recipes, taking the checksums, and reading and writing the protocol's lines.
+- The built server, with real tools, 200 callers at once, 100,000 files and a file of 4 GiB. A catalog of 1 TiB hasn't been tried.

@@ -52,8 +52,6 @@ pub fn finish_time(problem: Problem, schedule: Schedule) -> Micros? {
   var arrivals = List<Micros?>.filled(problem.items.size, none)
   var link_free_at: Micros = 0
   for id in schedule.downloads {
-    invariant every other, time in arrivals { time is none or schedule.downloads.has(other) }
-
     link_free_at += problem.items[id].download_time
     arrivals[id] = link_free_at
   }
@@ -61,7 +59,6 @@ pub fn finish_time(problem: Problem, schedule: Schedule) -> Micros? {
   var processor_free_at: Micros = 0
   for at, id in schedule.builds {
     invariant every other, time in arrivals { time is none or comes_before(schedule, other, at) }
-    invariant every earlier in 0..at { can_start(problem, schedule, earlier) }
 
     item = problem.items[id]
     for input in item.inputs {

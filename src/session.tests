@@ -22,11 +22,14 @@ fn Drive.is_intact(self, piece: Piece) -> Bool {
   @pieces.get(piece) == piece_checksum(piece.file, piece.index)
 }
 
-// The workstation says that its link is 1 MB/s, and that it's as fast as the reference machine.
+// Something that the workstation does partway. Its real speeds change to those that it reports.
+type Change = link(LinkSpeed) | speed(BuildSpeed) | reconnect
+
 data Conditions {
   faults: List<Fault>,
   damage: Map<Piece, Size> = Map(),   // how many times each piece arrives damaged
-  link_speed: LinkSpeed = 1_000_000,  // the real speeds
+  changes: List<(u8, Change)> = [],   // each with the number of steps since the one before
+  link_speed: LinkSpeed = 1_000_000,  // the real speeds, which may not be the reported ones
   build_speed: Int = 100,
   planning_time: Duration = 0s,
   report_delay: Duration = 0s,
@@ -40,6 +43,10 @@ data RunningBuild { file: FileId, ends_at: MonotonicTime, took: Duration }
 type Workstation {
   conditions: Conditions,
   disk: Drive,
+  said_link_speed: LinkSpeed = 1_000_000,
+  said_build_speed: BuildSpeed = 100,
+  steps_since_change: Size = 0,
+  kept_pieces: Set<Piece> = Set(),  // those that this session has no reason to send
   now: MonotonicTime,
   wire: Deque<(MonotonicTime, Message)> = Deque(),  // each with the time that it arrives
   reports: Deque<(MonotonicTime, Report)> = Deque(),
@@ -107,7 +114,7 @@ fn Workstation.take_order(edit self, catalog: Catalog, order: Order) {
 
 // A damaged copy overwrites an intact one, as it would on a real disk.
 fn Workstation.save_piece(edit self, piece: Piece) {
-  expect not @disk.is_good(piece.file)
+  expect not @disk.is_good(piece.file) and not @kept_pieces.has(piece)
   var checksum = piece_checksum(piece.file, piece.index)
   if @conditions.damage.get(piece) is some(count) and count > 0 {
     @conditions.damage[piece] = count - 1
@@ -164,21 +171,73 @@ fn Workstation.next_report(edit self) -> Report? {
   @reports.pop_front()?.1
 }
 
-// Plays the server's part, as talk does, until the workstation hears that it's done.
-fn Workstation.connect(edit self, catalog: Catalog, wanted: [FileId]) {
-  var session = Session.new(catalog, Request {
-    link_speed: 1_000_000,
-    build_speed: 100,
+// Returns false if the change is to drop the connection.
+fn Workstation.make_due_change(edit self) -> Bool {
+  (gap, change) = @conditions.changes.first() else return true
+  @steps_since_change += 1
+  if @steps_since_change <= gap { return true }
+
+  @steps_since_change = 0
+  match change {
+    :link(speed) => {
+      (@said_link_speed, @conditions.link_speed) = (speed, speed)
+      @report(:link(speed))
+    }
+    :speed(speed) => {
+      (@said_build_speed, @conditions.build_speed) = (speed, max(speed, 1))
+      @report(:speed(speed))
+    }
+    :reconnect => {}
+  }
+
+  @conditions.changes.remove(0).1 is not :reconnect
+}
+
+// Forgets any earlier session, and says what's on the drive.
+fn Workstation.request(edit self, catalog: Catalog, wanted: [FileId]) -> Request {
+  (@wire, @reports, @link_free_at) = (Deque(), Deque(), @now)
+  (@queue, @running, @ordered, @disk.outputs) = (Deque(), none, Set(), Map())
+  @kept_pieces = Set()
+
+  var request = Request {
+    link_speed: @said_link_speed,
+    build_speed: @said_build_speed,
     held: @disk.placed,
     wanted: Set.of(wanted),
-  })
+  }
 
-  var has_ended = false
-  while not @is_done {
+  for id, file in catalog.files {
+    var is_intact_so_far = true
+    for index in 0..file.piece_checksums.size {
+      piece = Piece { file: id, index }
+      if @disk.pieces.get(piece) is some(checksum) { request.add_part(catalog, piece, checksum) }
+      is_intact_so_far = is_intact_so_far and @disk.is_intact(piece)
+      if is_intact_so_far and index + 1 < file.piece_checksums.size { @kept_pieces.add(piece) }
+    }
+  }
+
+  request
+}
+
+// How many microseconds it would take to download every wanted file that isn't in place.
+fn Workstation.time_to_download(self, catalog: Catalog, wanted: [FileId], speed: LinkSpeed) -> Int {
+  missing = wanted.filter(id => not @disk.is_good(id))
+  missing.sum(id => (catalog.files[id].size * 1_000_000).ceil_div(speed))
+}
+
+// Plays the server's part, as talk does, until the workstation is done or drops the connection.
+fn Workstation.connect(edit self, catalog: Catalog, wanted: [FileId]) {
+  var session = Session.new(catalog, @request(catalog, wanted))
+  var heard_link_speed = @said_link_speed, has_ended = false
+  while not @is_done and @make_due_change() {
     if not has_ended and session.is_plan_due(@now) {
       outlook = session.outlook(catalog, @now)
       @now += @conditions.planning_time
       for notice in session.follow(catalog, outlook, planner.choose(outlook.problem), @now) {
+        if notice is :plan(_, download_only_time, _, _) {
+          expect download_only_time <= @time_to_download(catalog, wanted, heard_link_speed)
+        }
+
         @transmit(:notice(notice), 0)
       }
     }
@@ -191,6 +250,7 @@ fn Workstation.connect(edit self, catalog: Catalog, wanted: [FileId]) {
     wake_at = if has_ended { MonotonicTime.distant_future() } else { session.begin_waiting(@now) }
     @step(catalog, wake_at)
     while @next_report() is some(report) {
+      if report is :link(speed) { heard_link_speed = speed }
       if session.receive(catalog, report) is some(notice) { @transmit(:notice(notice), 0) }
     }
   }
@@ -206,7 +266,8 @@ fn sync(
 ) -> Outcome {
   began = Clock.monotonic()
   var station = Workstation { conditions, disk, now: began, link_free_at: began }
-  station.connect(Catalog.new(files), wanted)
+  catalog = Catalog.new(files)
+  while not station.is_done { station.connect(catalog, wanted) }
 
   expect wanted.all(id => station.disk.is_good(id))
   expect station.running is none and station.queue.is_empty()
@@ -218,6 +279,25 @@ fn sync(
   }
 }
 
+type Holding = nothing | current | out_of_date
+type KeptPiece = intact | torn | lost
+
+fn Drive.hold(edit self, file: File, id: FileId, holding: Holding, kept: [KeptPiece]) {
+  match holding {
+    :nothing => {}
+    :current => @placed[id] = file_checksum(id)
+    :out_of_date => @placed[id] = wrong_checksum
+  }
+
+  for index, piece in kept.first_items(file.piece_checksums.size) {
+    match piece {
+      :intact => @pieces[Piece { file: id, index }] = piece_checksum(id, index)
+      :torn => @pieces[Piece { file: id, index }] = wrong_checksum
+      :lost => {}
+    }
+  }
+}
+
 data Sketch {
   kilobytes: u8,
   work: u8?,
@@ -225,7 +305,8 @@ data Sketch {
   fault: Fault,
   damage: List<DamageCount>,  // for each piece, from the last one back
   is_wanted: Bool,
-  is_held: Bool,
+  holding: Holding,
+  kept: List<KeptPiece>,
 }
 
 test "whatever goes wrong, every wanted file arrives and no build has a bad input" (
@@ -234,6 +315,7 @@ test "whatever goes wrong, every wanted file arrives and no build has a bad inpu
   slowness: u8,
   planning_ms: u8,
   report_ms: u16,
+  changes: List<(u8, Change)>,
 ) {
   var files = List<File>(), wanted = List<FileId>(), disk = Drive {}, damage = Map<Piece, Size>()
   for id, sketch in sketches {
@@ -245,7 +327,7 @@ test "whatever goes wrong, every wanted file arrives and no build has a bad inpu
     })
 
     if sketch.is_wanted { wanted.push(id) }
-    if sketch.is_held { disk.placed[id] = file_checksum(id) }
+    disk.hold(files[id], id, sketch.holding, sketch.kept)
 
     piece_count = files[id].piece_checksums.size
     for at, count in sketch.damage.first_items(piece_count) {
@@ -256,6 +338,7 @@ test "whatever goes wrong, every wanted file arrives and no build has a bad inpu
   conditions = Conditions {
     faults: sketches.map(sketch => sketch.fault),
     damage,
+    changes,
     link_speed,
     build_speed: 256 - Int(slowness),
     planning_time: Int(planning_ms) * 1ms,
@@ -265,8 +348,19 @@ test "whatever goes wrong, every wanted file arrives and no build has a bad inpu
   _ = sync(files, wanted, conditions, disk)
 }
 
-test "the same, in busy sessions with deep recipes" {
-  var rng = random.new(u64(each(0..40)))
+fn random_change(edit rng: random.Rng) -> Change {
+  match rng.below(5) {
+    0 => :reconnect
+    1 => :speed(0)
+    2 => :speed(1 + rng.below(1000))
+    3 => :speed(100)
+    else => :link(10_000 + rng.below(3_000_000))
+  }
+}
+
+// A troubled workstation starts with old files and unfinished downloads, and changes as it goes.
+fn sync_busily(seed: u64, is_troubled: Bool) {
+  var rng = random.new(seed)
   files = List.filled_by(30, id => {
     size = rng.below(30 * piece_size)
     if id < 4 { return source(id, size / 10) }
@@ -289,7 +383,52 @@ test "the same, in busy sessions with deep recipes" {
     }
   }
 
-  _ = sync(files, List.filled_by(15, at => 15 + at), conditions)
+  var disk = Drive {}
+  if is_troubled {
+    conditions.changes = List.filled_by(8, _ => (u8(rng.below(100)), random_change(edit rng)))
+    for id, file in files {
+      kept = List.filled_by(rng.below(40), _ => KeptPiece.all.get(rng.below(40)) else :intact)
+      disk.hold(file, id, Holding.all.get(rng.below(8)) else :out_of_date, kept)
+    }
+  }
+
+  _ = sync(files, List.filled_by(15, at => 15 + at), conditions, disk)
+}
+
+test "the same, in busy sessions with deep recipes" {
+  sync_busily(u64(each(0..40)), each(false, true))
+}
+
+test "the same, with any seed" (seed: u64) { sync_busily(seed, true) }
+
+// A model, a hull of three pieces that's built from it, and a tree that's built from the hull.
+test "each change, at each step, meets each fault of a build" {
+  files: List<File> = [
+    source(0, 1000),
+    derived(1, 3 * piece_size, 50, [0]),
+    derived(2, 9 * piece_size, 50, [1]),
+  ]
+
+  faults: List<Fault> = [:none_at_all, :slow(30), :hangs, :wrong, :crashes]
+  change = each(Change.reconnect, :speed(0), :speed(1), :link(10_000), :link(1_000_000_000))
+  wanted: List<FileId> = if each(false, true) { [1, 2] } else { [2] }
+  var disk = Drive {}
+  for id, file in files { disk.hold(file, id, :out_of_date, [:intact, :torn]) }
+
+  for hull_fault in faults {
+    for tree_fault in faults {
+      for step in 0..30 {
+        conditions = Conditions {
+          faults: [:none_at_all, hull_fault, tree_fault],
+          damage: Map.of_pairs([(Piece { file: 1, index: 2 }, 2)]),
+          changes: [(u8(step), change)],
+          report_delay: 20ms,
+        }
+
+        _ = sync(files, wanted, conditions, disk)
+      }
+    }
+  }
 }
 
 test "only one piece's fifth damaged arrival ends a session" {
@@ -308,13 +447,23 @@ test "only one piece's fifth damaged arrival ends a session" {
 }
 
 // Ten models of 100 KB, and 100 shapes that each take a second to download or to build.
-fn sync_shapes(fault: Fault, link_speed: LinkSpeed = 1_000_000, build_speed: Int = 100) -> Outcome {
+fn sync_shapes(
+  fault: Fault,
+  link_speed: LinkSpeed = 1_000_000,
+  build_speed: Int = 100,
+  take changes: List<(u8, Change)> = [],
+) -> Outcome {
   files = List.filled_by(110, id => {
     if id < 10 { source(id, 100_000) } else { derived(id, 1_000_000, 1000, [id % 10]) }
   })
 
   wanted: List<FileId> = List.filled_by(100, at => 10 + at)
-  sync(files, wanted, Conditions { faults: List.filled(110, fault), link_speed, build_speed })
+  sync(files, wanted, Conditions {
+    faults: List.filled(110, fault),
+    changes,
+    link_speed,
+    build_speed,
+  })
 }
 
 test "with no surprises, one plan is enough, and its estimate comes true" {
@@ -337,4 +486,11 @@ test "a tool that always goes wrong costs little more than downloading" {
 test "a link that's slower than was said doesn't make builds look late" {
   outcome = sync_shapes(:none_at_all, link_speed: 50_000)
   expect outcome.plan_count == 1 and outcome.built.size == 50
+}
+
+test "the work is shared out again when the workstation reports a new speed" {
+  // At best, 100 shapes take 25 s at 4 a second, and 100 s on the link alone, besides the models.
+  (change, limit) =
+    each<(Change, Duration)>((:link(3_000_000), 27s), (:speed(300), 27s), (:speed(0), 102s))
+  expect sync_shapes(:none_at_all, changes: [(0, change)]).took < limit
 }

@@ -30,7 +30,7 @@ pub spec fn keeps_other_stages(was: Inventory, now: Inventory, id: FileId) -> Bo
   every other: FileId { other == id or now.stage(other) == was.stage(other) }
 }
 
-spec fn keeps_piece_counts(was: Inventory, now: Inventory) -> Bool {
+pub spec fn keeps_piece_counts(was: Inventory, now: Inventory) -> Bool {
   every id: FileId { now.confirmed_pieces(id) == was.confirmed_pieces(id) }
 }
 

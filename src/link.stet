@@ -32,6 +32,8 @@ pub fn Link.new(speed: LinkSpeed) -> Link { Link { speed } }
 
 pub fn Link.is_quiet(self) -> Bool { @in_flight.is_empty() }
 
+pub fn Link.oldest_in_flight(self) -> Piece? { @in_flight.first() }
+
 pub fn Link.total_sent(self) -> Size { @total_answered + @in_flight.size }
 
 fn Link.sent_pieces(self, id: FileId) -> Size { @sent_counts.get(id) else 0 }
@@ -73,7 +75,7 @@ pub fn Link.next_piece(edit self, catalog: Catalog) -> Piece? {
 
 // Pieces are answered in the order that they were sent. Returns false for any other.
 pub fn Link.take_answer(edit self, catalog: Catalog, piece: Piece) -> Bool {
-  if @in_flight.first() != piece { return false }
+  if @oldest_in_flight() != piece { return false }
   @in_flight.pop_front()
   @total_answered += 1
   @bytes_in_flight -= piece.size(catalog)

@@ -230,6 +230,22 @@ test "a build that hangs is canceled, and its file is downloaded" {
   })
 }
 
+test "a report that crosses with a cancel has no answer, even once the file is downloaded" {
+  with_server(() => {
+    report = each(
+      "built car.hull {sum(hull)} 1\n",
+      "built car.hull {sum("bent")} 1\n",
+      "failed car.hull\n",
+    )
+    start_building("a")
+    expect send("a", "speed 0\n").contains("cancel car.hull\n")
+    expect send("a", report) == ""
+    expect send("a", got_hull(0)) == hull_piece(2)
+    expect send_last("a", got_hull(1) + got_hull(2) + report)
+      == complete("car.hull", hull) + "done\n"
+  })
+}
+
 test "a workstation can change its speeds partway" {
   with_server(() => {
     start_building("a")

@@ -1,7 +1,7 @@
 // Takes one workstation from its request until it has every file. It does no input or output, so
 // that tests can drive it directly.
 import ./catalog { Catalog, Checksum, FileId }
-import ./inventory { Inventory, has_all_inputs, only_moves_forward }
+import ./inventory { Inventory, has_all_inputs, keeps_piece_counts, only_moves_forward }
 import ./link { Link, LinkSpeed, Piece }
 import ./messages { Notice, Refusal, Report }
 import ./pace { BuildSpeed, Pace }
@@ -44,23 +44,41 @@ pub type Session {
     @wanted == old @wanted and only_moves_forward(old @inventory, @inventory)
   }
 
-  // Only a report from the workstation can verify a file.
+  // Only a report from the workstation can verify a file or confirm a piece.
   claim every method except [receive, receive_build, receive_piece] {
-    every id: FileId { @inventory.has(id) == (old @inventory).has(id) }
+    keeps_piece_counts(old @inventory, @inventory)
+      and every id: FileId { @inventory.has(id) == (old @inventory).has(id) }
   }
 
-// The report has the checksum of the file that was being built, or of the last piece of a file
-// whose other pieces are all confirmed.
-spec fn vouches_for(report: Report, catalog: Catalog, before: Inventory, id: FileId) -> Bool {
-  file = catalog.files.get(id) else return false
+// The report has the checksum of the file's first unconfirmed piece.
+spec fn confirms_piece(report: Report, catalog: Catalog, before: Inventory, id: FileId) -> Bool {
+  report is :got(piece, checksum)
+    and piece.file == id
+    and not before.has(id)
+    and piece.index == before.confirmed_pieces(id)
+    and catalog.files.get(id) is some(file)
+    and file.piece_checksums.get(piece.index) == checksum
+}
+
+// That piece is the file's last.
+spec fn ends_download(report: Report, catalog: Catalog, before: Inventory, id: FileId) -> Bool {
+  confirms_piece(report, catalog, before, id)
+    and before.confirmed_pieces(id) + 1 == catalog.files[id].piece_checksums.size
+}
+
+// The report has the checksum of a file that's being built.
+spec fn confirms_build(report: Report, catalog: Catalog, before: Inventory, id: FileId) -> Bool {
+  report is :built(built, checksum, _)
+    and built == id
+    and before.stage(id) is :building
+    and catalog.files.get(id)?.checksum == checksum
+}
+
+// The file that a report says has been built, or has failed to build.
+spec fn ended_build(report: Report) -> FileId? {
   match report {
-    :built(built, checksum, _) =>
-      built == id and before.stage(id) is :building and checksum == file.checksum
-    :got(piece, checksum) => piece.file == id
-      and piece.index == before.confirmed_pieces(id)
-      and piece.index == file.piece_checksums.size - 1
-      and checksum == file.piece_checksums[piece.index]
-    else => false
+    :built(id, _, _) | :failed(id) => id
+    :got(_, _) | :link(_) | :speed(_) => none
   }
 }
 
@@ -230,16 +248,49 @@ pub fn Session.next_order(edit self, catalog: Catalog) -> Order? {
 }
 
 pub fn Session.receive(edit self, catalog: Catalog, report: Report) -> Notice? fails Refusal {
+  spec before = old @inventory
+
+  // A piece counts if it's the next of its file and has the right checksum, and not otherwise.
   claim every id: FileId {
-    if @inventory.has(id) and not (old @inventory).has(id) {
-      vouches_for(report, catalog, old @inventory, id)
+    @inventory.confirmed_pieces(id)
+      == before.confirmed_pieces(id)
+        + if succeeds and confirms_piece(report, catalog, before, id) { 1 } else { 0 }
+  }
+
+  // The answer to the oldest piece on its way is only refused if it has the wrong checksum.
+  claim if report is :got(piece, checksum)
+      and (old @link).oldest_in_flight() == piece
+      and catalog.files[piece.file].piece_checksums.get(piece.index) == checksum {
+    succeeds
+  }
+
+  // The workstation puts a file in place on `complete` or `accept`. It's told to for exactly the
+  // file that this report verifies, so the two sides agree on what can be an input.
+  claim every id: FileId {
+    (@inventory.has(id) and not before.has(id))
+      == (succeeds and (result == :complete(id) or result == :accept(id)))
+  }
+
+  claim if succeeds {
+    every id: FileId {
+      (result == :complete(id)) == ends_download(report, catalog, before, id)
     }
   }
 
-  claim if report is :built(id, checksum, _)
-      and (old @inventory).stage(id) is :building
-      and checksum != catalog.files[id].checksum {
+  claim every id: FileId {
+    (succeeds and result == :accept(id)) == confirms_build(report, catalog, before, id)
+  }
+
+  // A build that failed or has the wrong checksum is rejected, and calls for a new plan.
+  claim if ended_build(report) is some(id)
+      and before.stage(id) is :building
+      and not confirms_build(report, catalog, before, id) {
     succeeds and result == :reject(id) and @inventory.stage(id) is :download_only and @needs_plan
+  }
+
+  // A report that crossed with a cancel has no answer and no effect, whatever its checksum.
+  claim if ended_build(report) is some(id) and before.stage(id) is :download_only | :downloaded {
+    succeeds and result is none and identical(self, old self)
   }
 
   match report {

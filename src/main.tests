@@ -302,3 +302,13 @@ test "an unfinished download carries on from its first bad piece" {
       == "plan 13108 13108 1 0\n" + hull_piece(0) + hull_piece(1)
   })
 }
+
+test "a download whose pieces were all kept still ends with its last piece and complete" {
+  with_server(() => {
+    parts = "part car.obj 0 {sum(model)}\npart car.obj 65536 {sum("")}\n"
+    expect send("a", "{builder}want car.hull\n{parts}start\n")
+      == "plan 1001 13108 1 1\n" + piece("car.obj", 0, model)
+    expect send("a", got("car.obj", 0, model))
+      == complete("car.obj", model) + "build car.hull hull car.obj\n"
+  })
+}

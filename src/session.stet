@@ -24,9 +24,23 @@ pub data Request {
   wanted: Set<FileId> = Set(),
 }
 
-// A file's last piece is always sent, so that every download ends in the same way.
+pub spec fn reported_part(request: Request, id: FileId, index: Int) -> Checksum? {
+  (try request.parts.get(id)).get(index)
+}
+
+// Ignores a piece that's out of order, or past the end of its file.
 pub fn Request.add_part(edit self, catalog: Catalog, piece: Piece, checksum: Checksum) {
-  if piece.index >= catalog.files[piece.file].piece_checksums.size - 1 { return }
+  // No other piece's checksum is added or changed.
+  claim every id: FileId {
+    every index: Size {
+      reported_part(self, id, index) == reported_part(old self, id, index)
+        or (id == piece.file
+          and index == piece.index
+          and reported_part(self, id, index) == checksum)
+    }
+  }
+
+  if piece.index >= catalog.files[piece.file].piece_checksums.size { return }
   edit checksums = @parts.get_or_insert(piece.file, [])
   if piece.index == checksums.size { checksums.push(checksum) }
 }
@@ -82,34 +96,60 @@ spec fn ended_build(report: Report) -> FileId? {
   }
 }
 
-spec fn holds_only_matches(inventory: Inventory, catalog: Catalog, request: Request) -> Bool {
+spec fn holds_match(request: Request, catalog: Catalog, id: FileId) -> Bool {
+  catalog.files.get(id) is some(file) and request.held.get(id) == file.checksum
+}
+
+// Just the files that are held with the right checksum are verified.
+spec fn has_held_files(inventory: Inventory, catalog: Catalog, request: Request) -> Bool {
   every id: FileId {
-    if inventory.stage(id) is :held {
-      catalog.files.get(id) is some(file) and request.held.get(id) == file.checksum
+    inventory.stage(id) == if holds_match(request, catalog, id) { :held } else { :missing }
+  }
+}
+
+// Each confirmed piece was reported with the right checksum.
+spec fn has_only_kept_pieces(inventory: Inventory, catalog: Catalog, request: Request) -> Bool {
+  every id: FileId {
+    every index in 0..inventory.confirmed_pieces(id) {
+      catalog.files.get(id) is some(file)
+        and file.piece_checksums.get(index) is some(checksum)
+        and reported_part(request, id, index) == checksum
     }
   }
 }
 
 pub fn Session.new(catalog: Catalog, request: Request) -> Session fails Refusal {
-  claim if succeeds {
-    every id in request.wanted { result.wanted.has(id) }
-  }
-
-  claim if succeeds { holds_only_matches(result.inventory, catalog, request) }
+  claim fails == (request.link_speed is none)
+  claim if succeeds { result.wanted == request.wanted.keys() }
+  claim if succeeds { has_held_files(result.inventory, catalog, request) }
+  claim if succeeds { has_only_kept_pieces(result.inventory, catalog, request) }
 
   var link = Link.new(request.link_speed else fail :no_link_speed)
   var inventory = Inventory.new()
   for id, checksum in request.held {
-    invariant holds_only_matches(inventory, catalog, request)
+    invariant every other: FileId {
+      inventory.stage(other)
+        == if holds_match(request, catalog, other) and not _rest.has(other) {
+          :held
+        } else {
+          :missing
+        }
+    }
+
+    invariant every other: FileId { inventory.confirmed_pieces(other) == 0 }
 
     inventory.hold(catalog, id, checksum)
   }
 
   for id, checksums in request.parts {
-    invariant holds_only_matches(inventory, catalog, request)
+    invariant has_held_files(inventory, catalog, request)
+    invariant has_only_kept_pieces(inventory, catalog, request)
 
-    for index, checksum in checksums {
-      invariant holds_only_matches(inventory, catalog, request)
+    // A file's last piece is always sent, since only its answer brings the `complete` that puts
+    // the file in place.
+    for index, checksum in checksums.first_items(catalog.files[id].piece_checksums.size - 1) {
+      invariant has_held_files(inventory, catalog, request)
+      invariant has_only_kept_pieces(inventory, catalog, request)
 
       _ = inventory.confirm_piece(catalog, id, index, checksum)
     }

@@ -22,8 +22,16 @@ pub data File {
 }
 
 pub type Catalog { pub readonly files: List<File>, ids: Map<Text, FileId> }
+  claim every id, file in @files { follows_its_inputs(id, file) }
+
+fn follows_its_inputs(id: FileId, file: File) -> Bool {
+  recipe = file.recipe else return true
+  recipe.inputs.all(input => input < id)
+}
 
 pub fn Catalog.new(take files: List<File>) -> Catalog {
+  require every id, file in files { follows_its_inputs(id, file) }
+
   var ids = Map<Text, FileId>()
   for id, file in files { ids[file.name] = id }
 

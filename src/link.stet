@@ -36,14 +36,28 @@ pub fn Link.oldest_in_flight(self) -> Piece? { @in_flight.first() }
 
 pub fn Link.total_sent(self) -> Size { @total_answered + @in_flight.size }
 
-fn Link.sent_pieces(self, id: FileId) -> Size { @sent_counts.get(id) else 0 }
+pub fn Link.sent_pieces(self, id: FileId) -> Size { @sent_counts.get(id) else 0 }
 
 pub fn Link.has_sent_all(self, id: FileId, file: File) -> Bool {
   @sent_pieces(id) == file.piece_checksums.size
 }
 
+// The fewest whole microseconds in which a link of this speed carries these bytes.
+pub spec fn transfer_time(bytes: Int, speed: LinkSpeed) -> Int {
+  claim result * speed >= bytes * 1_000_000 > (result - 1) * speed
+
+  (bytes * 1_000_000 + speed - 1).floor_div(speed)
+}
+
+pub spec fn unsent_time(link: Link, catalog: Catalog, id: FileId) -> Int {
+  size = catalog.files.get(id)?.size else 0
+  transfer_time(size - min(size, link.sent_pieces(id) * piece_size), link.speed)
+}
+
 // How long the unsent part of the file would take.
 pub fn Link.download_time(self, id: FileId, file: File) -> Micros {
+  claim result == transfer_time(file.size - min(file.size, @sent_pieces(id) * piece_size), @speed)
+
   unsent = max(file.size - @sent_pieces(id) * piece_size, 0)
   (unsent * 1_000_000).ceil_div(@speed)
 }

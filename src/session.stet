@@ -2,7 +2,7 @@
 // that tests can drive it directly.
 import ./catalog { Catalog, Checksum, FileId }
 import ./inventory { Inventory, has_all_inputs, keeps_piece_counts, only_moves_forward }
-import ./link { Link, LinkSpeed, Piece }
+import ./link { Link, LinkSpeed, Piece, transfer_time, unsent_time }
 import ./messages { Notice, Refusal, Report }
 import ./pace { BuildSpeed, Pace }
 import ./planner { Plan }
@@ -176,28 +176,124 @@ fn Session.build_time(self, catalog: Catalog, id: FileId, now: MonotonicTime) ->
   @processor.time_left(id, recipe.work, now)
 }
 
-pub fn Session.outlook(self, catalog: Catalog, now: MonotonicTime) -> Outlook {
-  // Follow the recipes down from the wanted files, as far as what's verified or can't be built.
-  missing = @wanted.filter(id => not @inventory.has(id))
+// The item stands for a file that's missing, with its real download time. If it may be built, no
+// build of it has gone wrong, and it lists each of the recipe's inputs that's missing too.
+spec fn stands_for(
+  item: Item,
+  id: FileId,
+  files: [FileId],
+  session: Session,
+  catalog: Catalog,
+) -> Bool {
+  not session.inventory.has(id)
+    and item.download_time == unsent_time(session.link, catalog, id)
+    and if item.build_time is not none {
+      session.inventory.stage(id) is :missing | :building
+        and catalog.files.get(id)?.recipe is some(recipe)
+        and every input in recipe.inputs {
+          session.inventory.has(input) or any at in item.inputs { files.get(at) == input }
+        }
+    }
+}
+
+pub spec fn missing_files(session: Session) -> [FileId] {
+  session.wanted.filter(id => not session.inventory.has(id))
+}
+
+// The problem is this session's own, and asks for just the wanted files that aren't verified.
+pub spec fn describes(outlook: Outlook, session: Session, catalog: Catalog) -> Bool {
+  problem = outlook.problem
+  files = outlook.files
+  missing = missing_files(session)
+  problem.items.size == files.size
+    and (every at, item in problem.items { stands_for(item, files[at], files, session, catalog) })
+    and problem.wanted.size == missing.size
+    and every at, item_id in problem.wanted { files.get(item_id) == missing[at] }
+}
+
+// Each missing input of a file that may be built is in `reached`.
+spec fn has_inputs_of(
+  reached: Set<FileId>,
+  id: FileId,
+  session: Session,
+  catalog: Catalog,
+  now: MonotonicTime,
+) -> Bool {
+  if session.build_time(catalog, id, now) returns some(_)
+      and catalog.files.get(id)?.recipe is some(recipe) {
+    every input in recipe.inputs { session.inventory.has(input) or reached.has(input) }
+  }
+}
+
+// Follows the recipes down from the missing files, as far as what's verified or can't be built.
+fn Session.reach(self, catalog: Catalog, missing: [FileId], now: MonotonicTime) -> Set<FileId> {
+  proved require every id in missing { not @inventory.has(id) }
+  claim every id in result {
+    not @inventory.has(id) and has_inputs_of(result, id, self, catalog, now)
+  }
+
   var reached = Set.of(missing), unvisited = copy missing
   while unvisited.pop() is some(id) {
+    invariant every other in reached { not @inventory.has(other) }
+    invariant every other in reached {
+      unvisited.has(other) or has_inputs_of(reached, other, self, catalog, now)
+    }
+
     if @build_time(catalog, id, now) is none { continue }
-    for input in catalog.recipe(id).inputs {
+    for at, input in catalog.recipe(id).inputs {
+      invariant every other in reached { not @inventory.has(other) }
+      invariant every other in reached {
+        other == id or unvisited.has(other) or has_inputs_of(reached, other, self, catalog, now)
+      }
+
+      invariant every earlier in catalog.recipe(id).inputs[..at] {
+        @inventory.has(earlier) or reached.has(earlier)
+      }
+
       if not @inventory.has(input) and reached.add(input) { unvisited.push(input) }
     }
   }
 
+  reached
+}
+
+pub fn Session.outlook(self, catalog: Catalog, now: MonotonicTime) -> Outlook {
+  claim describes(result, self, catalog)
+
+  missing = @wanted.filter(id => not @inventory.has(id))
+  reached = @reach(catalog, missing, now)
   files = reached.keys().sorted()
+  prove every id in reached { files.has(id) }
+
   var item_ids = Map<FileId, ItemId>(), items = List<Item>()
-  for id in files {
+  for at, id in files {
+    invariant items.size == at
+    invariant every other, item_id in item_ids { files.get(item_id) == other }
+    invariant every other in files[..at] { item_ids.has(other) }
+    invariant every i, item in items { stands_for(item, files[i], files, self, catalog) }
+
     var item = Item {
       download_time: @link.download_time(id, catalog.files[id]),
       build_time: @build_time(catalog, id, now),
     }
 
     if item.build_time is not none {
-      item.inputs = catalog.recipe(id).inputs.filter_map(input => item_ids.get(input))
+      inputs = catalog.recipe(id).inputs
+      item.inputs = inputs.filter_map(input => item_ids.get(input))
+
+      // The files are sorted and an input has a lower id, so each missing one has its item already.
+      prove has_inputs_of(reached, id, self, catalog, now)
+      prove every input in inputs { @inventory.has(input) or reached.has(input) }
+      prove every input in inputs { input < id }
+      prove every input in inputs { @inventory.has(input) or files.has(input) }
+      prove every input in inputs { @inventory.has(input) or files[..at].has(input) }
+      prove every input in inputs { @inventory.has(input) or item_ids.has(input) }
+      prove every input in inputs {
+        if item_ids.get(input) is some(found) { item.inputs.has(found) }
+      }
     }
+
+    prove stands_for(item, id, files, self, catalog)
 
     item_ids[id] = items.size
     items.push(item)

@@ -16,14 +16,16 @@ pub type Plan {
 }
   claim @time <= @download_only_time
 
-// The plan works, and is compared with the real time to download what's wanted.
-spec fn solves(plan: Plan, problem: Problem) -> Bool {
+// The plan works, its time is its own schedule's, and it's compared with the time to download
+// what's wanted.
+pub spec fn solves(plan: Plan, problem: Problem) -> Bool {
   is_workable(problem, plan.schedule)
+    and finish_time(problem, plan.schedule) == plan.time
     and plan.download_only_time == link_time(problem, problem.wanted)
 }
 
 pub fn download_only(problem: Problem) -> Plan {
-  claim solves(result, problem) and finish_time(problem, result.schedule) == result.time
+  claim solves(result, problem)
 
   schedule = Schedule { downloads: problem.wanted, builds: [] }
   time = finish_time(problem, schedule) else panic("any file can be downloaded")
@@ -31,7 +33,7 @@ pub fn download_only(problem: Problem) -> Plan {
 }
 
 pub fn choose(problem: Problem) -> Plan {
-  claim solves(result, problem) and finish_time(problem, result.schedule) == result.time
+  claim solves(result, problem)
 
   fallback = download_only(problem)
   schedule = arrange(problem, search(problem))
@@ -45,6 +47,8 @@ pub fn choose(problem: Problem) -> Plan {
 // The search can take minutes on a chain of 100,000 recipes, and a workstation is better served by
 // downloading than by waiting. Returns none if the caller is canceled or the server is overloaded.
 pub fn choose_within(cpu_time: Duration, problem: Problem) -> Plan? {
+  claim if result is some(plan) { solves(plan, problem) }
+
   tasks.isolated(limits: tasks.Limits { cpu: :total(cpu_time) }, () => {
     cores.compute(() => choose(problem))
   }) catch tasks.StopReport(report) {

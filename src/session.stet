@@ -5,7 +5,7 @@ import ./inventory { Inventory, has_all_inputs, keeps_piece_counts, only_moves_f
 import ./link { Link, LinkSpeed, Piece, transfer_time, unsent_time }
 import ./messages { Notice, Refusal, Report }
 import ./pace { BuildSpeed, Pace }
-import ./planner { Plan }
+import ./planner { Plan, solves }
 import ./processor { Processor }
 import ./schedule { Item, ItemId, Micros, Problem }
 
@@ -303,6 +303,16 @@ pub fn Session.outlook(self, catalog: Catalog, now: MonotonicTime) -> Outlook {
   Outlook { problem: Problem { items, wanted }, files, taken_at: now }
 }
 
+// How long it would take to download what's left of the wanted files.
+pub spec fn time_to_download_rest(session: Session, catalog: Catalog) -> Int {
+  missing_files(session).sum(id => unsent_time(session.link, catalog, id))
+}
+
+// How long it would take to download every wanted file from its start.
+pub spec fn time_to_download_all(session: Session, catalog: Catalog) -> Int {
+  session.wanted.sum(id => transfer_time(catalog.files.get(id)?.size else 0, session.link.speed))
+}
+
 // Switches to a plan that was chosen for the latest outlook, and cancels the builds that it lacks.
 pub fn Session.follow(
   edit self,
@@ -311,6 +321,19 @@ pub fn Session.follow(
   plan: Plan,
   now: MonotonicTime,
 ) -> List<Notice> {
+  proved require describes(outlook, self, catalog) and solves(plan, outlook.problem)
+
+  // The workstation is told this plan's estimate, and the real time to download instead.
+  claim result.first() is some(:plan(time, download_only_time, download_count, build_count))
+    and time == plan.time
+    and download_only_time == time_to_download_rest(old self, catalog)
+    and download_count == plan.schedule.downloads.size
+    and build_count == plan.schedule.builds.size
+
+  claim plan.time
+    <= time_to_download_rest(old self, catalog)
+    <= time_to_download_all(old self, catalog)
+
   downloads = plan.schedule.downloads.map(item => outlook.files[item])
   builds = plan.schedule.builds.map(item => outlook.files[item])
   var notices: List<Notice> = [

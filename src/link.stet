@@ -21,12 +21,15 @@ pub fn Piece.size(self, catalog: Catalog) -> Size {
 
 pub type Link {
   pub speed: LinkSpeed,
-  queue: Deque<FileId> = Deque(),
+  pub readonly planned: ProofOnly<List<FileId>> = proof_only([]),  // the latest plan's downloads
+  queue: Deque<FileId> = Deque(),                                  // what's left of them
   sent_counts: Map<FileId, Size> = Map(),
   in_flight: Deque<Piece> = Deque(),
   bytes_in_flight: Size = 0,
   pub readonly total_answered: Size = 0,
 }
+  claim @queue.size <= @planned.size and @queue.items() == @planned[@planned.size - @queue.size..]
+  claim every method except [follow] { @planned == old @planned }
 
 pub fn Link.new(speed: LinkSpeed) -> Link { Link { speed } }
 
@@ -63,16 +66,36 @@ pub fn Link.download_time(self, id: FileId, file: File) -> Micros {
 }
 
 // Replaces the queue. A file that was partly sent carries on from where it stopped.
-pub fn Link.follow(edit self, take downloads: List<FileId>) { @queue = Deque.of(downloads) }
+pub fn Link.follow(edit self, take downloads: List<FileId>) {
+  @planned = proof_only(downloads)
+  @queue = Deque.of(downloads)
+}
 
 // Makes this the next piece of its file to be sent.
 pub fn Link.continue_from(edit self, piece: Piece) { @sent_counts[piece.file] = piece.index }
 
 pub fn Link.next_piece(edit self, catalog: Catalog) -> Piece? {
+  claim if result is some(piece) { @planned.has(piece.file) }
+
+  // It's the next piece of the first file in the queue that hasn't all been sent.
+  claim if result is some(piece) {
+    piece.index == (old self).sent_pieces(piece.file)
+      and @queue.first() == piece.file
+      and @queue.size <= old @queue.size
+      and every id in (old @queue).items()[..old @queue.size - @queue.size] {
+        catalog.files.get(id) is some(file) and (old self).has_sent_all(id, file)
+      }
+  }
+
   window_size = max(@speed / windows_per_second, min_window_size)
   if @bytes_in_flight >= window_size or @in_flight.size >= max_pieces_in_flight { return none }
 
   loop {
+    invariant identical(@sent_counts, old @sent_counts) and @queue.size <= old @queue.size
+    invariant every id in (old @queue).items()[..old @queue.size - @queue.size] {
+      catalog.files.get(id) is some(file) and (old self).has_sent_all(id, file)
+    }
+
     id = try @queue.first()
     if @has_sent_all(id, catalog.files[id]) {
       @queue.pop_front()

@@ -20,15 +20,29 @@ data Timer { started_at: MonotonicTime, check_at: MonotonicTime, is_late: Bool =
 
 pub type Processor {
   pub pace: Pace,
-  candidates: Deque<FileId> = Deque(),         // planned builds whose inputs may be verified
+  pub readonly planned: ProofOnly<List<FileId>> = proof_only([]),  // the latest plan's builds
+  candidates: Deque<FileId> = Deque(),  // planned builds whose inputs may be verified
   blocked: Map<FileId, List<FileId>> = Map(),  // the others, each under an input that it lacks
-  jobs: Deque<Job> = Deque(),                  // ordered builds, of which the first is running
-  timer: Timer? = none,                        // for the first job
+  jobs: Deque<Job> = Deque(),  // ordered builds, of which the first is running
+  timer: Timer? = none,  // for the first job
+}
+  claim every id in @candidates { @planned.has(id) }
+  claim every _, waiting in @blocked {
+    every id in waiting { @planned.has(id) }
+  }
+  claim every method except [follow] { @planned == old @planned }
+
+pub spec fn is_ordered(processor: Processor, id: FileId) -> Bool {
+  any job in processor.jobs { job.file == id }
 }
 
 pub fn Processor.new(speed: BuildSpeed) -> Processor { Processor { pace: Pace.new(speed) } }
 
-pub fn Processor.ordered_files(self) -> List<FileId> { @jobs.map(job => job.file) }
+pub fn Processor.ordered_files(self) -> List<FileId> {
+  claim every id: FileId { result.has(id) == is_ordered(self, id) }
+
+  @jobs.map(job => job.file)
+}
 
 // A late build is taken to be half done, so the longer it runs, the better a download looks.
 pub fn Processor.time_left(self, id: FileId, work: Work, now: MonotonicTime) -> Micros? {
@@ -41,6 +55,7 @@ pub fn Processor.time_left(self, id: FileId, work: Work, now: MonotonicTime) -> 
 
 // Replaces the planned builds. Those that have been ordered stay until they end.
 pub fn Processor.follow(edit self, take builds: List<FileId>) {
+  @planned = proof_only(builds)
   @candidates = Deque.of(builds)
   @blocked = Map()
 }
@@ -59,6 +74,8 @@ pub fn Processor.next_candidate(edit self) -> FileId? {
 }
 
 pub fn Processor.block(edit self, id: FileId, missing_input: FileId) {
+  proved require @planned.has(id)
+
   @blocked.get_or_insert(missing_input, []).push(id)
 }
 

@@ -6,8 +6,8 @@ import ./link { Link, LinkSpeed, Piece, transfer_time, unsent_time }
 import ./messages { Notice, Refusal, Report }
 import ./pace { BuildSpeed, Pace }
 import ./planner { Plan, solves }
-import ./processor { Processor }
-import ./schedule { Item, ItemId, Micros, Problem }
+import ./processor { Processor, is_ordered }
+import ./schedule { Item, ItemId, Micros, Problem, can_start }
 
 // A session ends if the same piece arrives damaged this many times.
 const max_damage_count = 5
@@ -56,6 +56,18 @@ pub type Session {
 }
   claim every method {
     @wanted == old @wanted and only_moves_forward(old @inventory, @inventory)
+  }
+
+  // Only a new plan changes what's to be downloaded and built.
+  claim every method except [follow] {
+    @link.planned == old @link.planned and @processor.planned == old @processor.planned
+  }
+
+  // Every build in progress is one of the processor's jobs, and is in the latest plan.
+  claim every id: FileId {
+    if @inventory.stage(id) is :building {
+      is_ordered(@processor, id) and @processor.planned.has(id)
+    }
   }
 
   // Only a report from the workstation can verify a file or confirm a piece.
@@ -313,6 +325,11 @@ pub spec fn time_to_download_all(session: Session, catalog: Catalog) -> Int {
   session.wanted.sum(id => transfer_time(catalog.files.get(id)?.size else 0, session.link.speed))
 }
 
+// The file is verified, or the latest plan downloads or builds it.
+spec fn is_provided(session: Session, id: FileId) -> Bool {
+  session.inventory.has(id) or session.link.planned.has(id) or session.processor.planned.has(id)
+}
+
 // Switches to a plan that was chosen for the latest outlook, and cancels the builds that it lacks.
 pub fn Session.follow(
   edit self,
@@ -334,21 +351,86 @@ pub fn Session.follow(
     <= time_to_download_rest(old self, catalog)
     <= time_to_download_all(old self, catalog)
 
+  // The work that follows is this plan's.
+  claim @link.planned == plan.schedule.downloads.map(item => outlook.files[item])
+  claim @processor.planned == plan.schedule.builds.map(item => outlook.files[item])
+
+  // It brings every wanted file, and each input of its builds. It builds no file whose build has
+  // gone wrong, so if that's wanted or is an input, it's downloaded.
+  claim every id in @wanted { is_provided(self, id) }
+  claim every id in @processor.planned {
+    @inventory.stage(id) is :missing | :building
+      and catalog.files.get(id)?.recipe is some(recipe)
+      and every input in recipe.inputs { is_provided(self, input) }
+  }
+
+  claim cancels_rest(result[1..], old @inventory, @inventory, @processor.planned)
+
   downloads = plan.schedule.downloads.map(item => outlook.files[item])
   builds = plan.schedule.builds.map(item => outlook.files[item])
+  prove every item in plan.schedule.downloads { downloads.has(outlook.files[item]) }
+  prove every item in plan.schedule.builds { builds.has(outlook.files[item]) }
+  prove every at, id in builds {
+    catalog.files.get(id)?.recipe is some(recipe) and every input in recipe.inputs {
+      @inventory.has(input) or downloads.has(input) or builds.has(input)
+    }
+  } by {
+    spec item = outlook.problem.items[plan.schedule.builds[at]]
+    prove can_start(outlook.problem, plan.schedule, at)
+    prove stands_for(item, id, outlook.files, self, catalog)
+    prove every input in item.inputs {
+      plan.schedule.downloads.has(input) or plan.schedule.builds.has(input)
+    }
+  }
+
   var notices: List<Notice> = [
     :plan(plan.time, plan.download_only_time, downloads.size, builds.size),
   ]
 
   @needs_plan = false
   @next_plan_at = now + (now - outlook.taken_at) * rest_per_plan
+  notices.append(@cancel_builds_except(catalog, builds))
+  @link.follow(downloads)
+  @processor.follow(builds)
+  notices
+}
 
-  planned = Set.of(builds)
-  for id in @processor.ordered_files() {
-    if planned.has(id) { continue }
+// The notices cancel each build in progress that isn't kept, and no other file's stage changes.
+spec fn cancels_rest(notices: [Notice], was: Inventory, now: Inventory, kept: [FileId]) -> Bool {
+  (every notice in notices { notice is :cancel(_) }) and every id: FileId {
+    notices.has(:cancel(id)) == (was.stage(id) is :building and not kept.has(id))
+      and now.stage(id) == if notices.has(:cancel(id)) { :download_only } else { was.stage(id) }
+  }
+}
+
+fn Session.cancel_builds_except(edit self, catalog: Catalog, kept: [FileId]) -> List<Notice> {
+  claim cancels_rest(result, old @inventory, @inventory, kept)
+
+  var notices = List<Notice>()
+  kept_set = Set.of(kept)
+  ordered = @processor.ordered_files()
+  for at, id in ordered {
+    invariant every notice in notices { notice is :cancel(_) }
+    invariant every other: FileId {
+      notices.has(:cancel(other)) == (ordered[..at].has(other) and not kept.has(other))
+    }
+
+    invariant every other: FileId {
+      if notices.has(:cancel(other)) {
+        (old @inventory).stage(other) is :building and @inventory.stage(other) is :download_only
+      } else {
+        @inventory.stage(other) == (old @inventory).stage(other)
+      }
+    }
+
+    invariant every other: FileId {
+      if @inventory.stage(other) is :building { is_ordered(@processor, other) }
+    }
+
+    if kept_set.has(id) { continue }
     if @processor.is_late(id) {
       @processor.pace.record_abandoned()
-      @needs_plan = not builds.is_empty()  // They were planned at the old speed.
+      @needs_plan = not kept.is_empty()  // They were planned at the old speed.
     }
 
     @processor.remove_job(id)
@@ -356,8 +438,6 @@ pub fn Session.follow(
     notices.push(:cancel(id))
   }
 
-  @link.follow(downloads)
-  @processor.follow(builds)
   notices
 }
 
@@ -383,6 +463,10 @@ pub fn Session.next_order(edit self, catalog: Catalog) -> Order? {
   claim if result is some(:build(id)) {
     (old @inventory).stage(id) is :missing and has_all_inputs(old @inventory, catalog, id)
   }
+
+  // Nothing is built or sent unless the latest plan has it.
+  claim if result is some(:build(id)) { @processor.planned.has(id) }
+  claim if result is some(:send(piece)) { @link.planned.has(piece.file) }
 
   claim if result is some(:done) {
     every id in @wanted { @inventory.has(id) }

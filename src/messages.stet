@@ -131,6 +131,8 @@ pub fn build_line(catalog: Catalog, id: FileId) -> Text {
   line + "\n"
 }
 
+pub fn done_line() -> Text { "done\n" }
+
 pub fn Notice.line(self, catalog: Catalog) -> Text {
   match self {
     :plan(time, download_only_time, downloads, builds) =>

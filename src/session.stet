@@ -70,6 +70,9 @@ pub type Session {
     }
   }
 
+  // The link's speed is always what the workstation last said.
+  claim every method except [receive] { @link.speed == old @link.speed }
+
   // Only a report from the workstation can verify a file or confirm a piece.
   claim every method except [receive, receive_build, receive_piece] {
     keeps_piece_counts(old @inventory, @inventory)
@@ -135,6 +138,14 @@ pub fn Session.new(catalog: Catalog, request: Request) -> Session fails Refusal 
   claim if succeeds { result.wanted == request.wanted.keys() }
   claim if succeeds { has_held_files(result.inventory, catalog, request) }
   claim if succeeds { has_only_kept_pieces(result.inventory, catalog, request) }
+  claim if succeeds { result.link.speed == request.link_speed }
+
+  // Each download starts from its first unconfirmed piece.
+  claim if succeeds {
+    every id: FileId {
+      result.link.sent_pieces(id) == result.inventory.confirmed_pieces(id)
+    }
+  }
 
   var link = Link.new(request.link_speed else fail :no_link_speed)
   var inventory = Inventory.new()
@@ -156,12 +167,16 @@ pub fn Session.new(catalog: Catalog, request: Request) -> Session fails Refusal 
   for id, checksums in request.parts {
     invariant has_held_files(inventory, catalog, request)
     invariant has_only_kept_pieces(inventory, catalog, request)
+    invariant every other: FileId { link.sent_pieces(other) == inventory.confirmed_pieces(other) }
 
     // A file's last piece is always sent, since only its answer brings the `complete` that puts
     // the file in place.
     for index, checksum in checksums.first_items(catalog.files[id].piece_checksums.size - 1) {
       invariant has_held_files(inventory, catalog, request)
       invariant has_only_kept_pieces(inventory, catalog, request)
+      invariant every other: FileId {
+        other == id or link.sent_pieces(other) == inventory.confirmed_pieces(other)
+      }
 
       _ = inventory.confirm_piece(catalog, id, index, checksum)
     }
@@ -492,6 +507,7 @@ pub fn Session.next_order(edit self, catalog: Catalog) -> Order? {
 
 pub fn Session.receive(edit self, catalog: Catalog, report: Report) -> Notice? fails Refusal {
   spec before = old @inventory
+  claim @link.speed == if report is :link(speed) { speed } else { old @link.speed }
 
   // A piece counts if it's the next of its file and has the right checksum, and not otherwise.
   claim every id: FileId {

@@ -26,6 +26,26 @@ pub fn options(catalog: Catalog) -> listener.Options {
 }
 
 pub fn handle_connection(edit connection: Connection, folder: io.Folder, catalog: Catalog) {
+  // The lines that have a workstation build a file, save a piece or put a file in place are only
+  // written for what the session has just decided.
+  claim before messages.build_line(_, id) {
+    last Session.next_order returned order and order == :build(id)
+  }
+
+  claim before messages.piece_line(_, piece) {
+    (last Session.next_order returned order and order == :send(piece))
+      and last PieceReader.read(_, _, _, checked) returned _
+      and checked == piece
+  }
+
+  claim before messages.Notice.line(notice, _) {
+    if notice is :accept(_) | :complete(_) | :reject(_) {
+      last Session.receive returned answer and answer == notice
+    }
+  }
+
+  claim before messages.done_line() { last Session.next_order returned order and order == :done }
+
   {
     request = read_request(edit connection, catalog)
     run_session(edit connection, folder, catalog, Session.new(catalog, request))
@@ -70,7 +90,7 @@ fn run_session(
         }
         :build(id) => output.extend(messages.build_line(catalog, id))
         :done => {
-          output.extend("done\n")
+          output.extend(messages.done_line())
           return send_output(edit connection, edit output)
         }
       }
@@ -90,6 +110,12 @@ fn run_session(
 }
 
 fn replan(catalog: Catalog, edit session: Session, edit output: List<u8>) {
+  claim before messages.Notice.line(notice, _) { notice is :plan(_, _, _, _) | :cancel(_) }
+  claim if succeeds {
+    last Session.follow returned notices
+      and every notice in notices { messages.Notice.line(notice, _) called }
+  }
+
   now = Clock.monotonic()
   outlook = cores.compute(() => session.outlook(catalog, now)) else fail listener.EndReason.full
   plan = planner.choose_within(max_search_time, outlook.problem) else fail listener.EndReason.full
@@ -126,6 +152,8 @@ fn read_reports(
   edit session: Session,
   edit output: List<u8>,
 ) {
+  claim after Session.receive returned some(notice) { messages.Notice.line(notice, _) called }
+
   loop {
     report = messages.parse_report(catalog, connection.read_line(max_line_size))
     if session.receive(catalog, report) is some(notice) { output.extend(notice.line(catalog)) }

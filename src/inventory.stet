@@ -1,13 +1,15 @@
 // What one workstation is known to have. Only this module can mark a file as verified.
 import ./catalog { Catalog, Checksum, FileId }
 
-// A file is `download_only` once its build has gone wrong or been canceled.
+// A file is `download_only` once its build has gone wrong or been canceled, and `replaced` when it
+// has then been downloaded.
 pub table Stage | is_verified: Bool {
   missing       | false
   building      | false
   download_only | false
   held          | true
   downloaded    | true
+  replaced      | true
   built         | true
 }
 
@@ -22,7 +24,7 @@ pub type Inventory {
 pub spec fn only_moves_forward(was: Inventory, now: Inventory) -> Bool {
   every id: FileId {
     (if was.has(id) { now.stage(id) == was.stage(id) })
-      and if was.stage(id) is :download_only { now.stage(id) is :download_only | :downloaded }
+      and if was.stage(id) is :download_only { now.stage(id) is :download_only | :replaced }
   }
 }
 
@@ -45,7 +47,7 @@ pub fn Inventory.new() -> Inventory {
 pub fn Inventory.stage(self, id: FileId) -> Stage { @stages.get(id) else :missing }
 
 pub fn Inventory.has(self, id: FileId) -> Bool {
-  claim result == (@stage(id) is :held | :downloaded | :built)
+  claim result == (@stage(id) is :held | :downloaded | :replaced | :built)
 
   @stage(id).is_verified
 }
@@ -82,7 +84,11 @@ pub fn Inventory.confirm_piece(
   }
 
   claim (result is :completed) == (counts and index == expected.size - 1)
-  claim @stage(id) == if result is :completed { :downloaded } else { (old self).stage(id) }
+  claim if result is not :completed { @stage(id) == (old self).stage(id) }
+  claim if result is :completed {
+    @stage(id) == if (old self).stage(id) is :download_only { :replaced } else { :downloaded }
+  }
+
   claim keeps_other_stages(old self, self, id)
 
   checksums = catalog.files[id].piece_checksums
@@ -91,7 +97,7 @@ pub fn Inventory.confirm_piece(
 
   @confirmed_counts[id] = index + 1
   if index + 1 < checksums.size { return :confirmed }
-  @stages[id] = :downloaded
+  @stages[id] = if @stage(id) is :download_only { :replaced } else { :downloaded }
   :completed
 }
 

@@ -185,6 +185,15 @@ test "a build that wasn't ordered is refused" {
   })
 }
 
+test "a build that wasn't ordered is refused even if its file was downloaded" {
+  with_server(() => {
+    _ = send("a", "{builder}want car.hull\nstart\n")
+    _ = send("a", got("car.obj", 0, model))
+    report = each("built car.obj {sum(model)} 1\n", "failed car.obj\n")
+    expect send_last("a", report) == "error unexpected\n"
+  })
+}
+
 test "workstations that ask at the same time each get their own plan" {
   with_server(() => {
     requests = ["link 10000\n", builder, "{builder}have car.obj {sum(model)}\n"]

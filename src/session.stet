@@ -548,8 +548,13 @@ pub fn Session.receive(edit self, catalog: Catalog, report: Report) -> Notice? f
   }
 
   // A report that crossed with a cancel has no answer and no effect, whatever its checksum.
-  claim if ended_build(report) is some(id) and before.stage(id) is :download_only | :downloaded {
+  claim if ended_build(report) is some(id) and before.stage(id) is :download_only | :replaced {
     succeeds and result is none and identical(self, old self)
+  }
+
+  // Any other report of a build is refused.
+  claim if ended_build(report) is some(id) {
+    fails == (before.stage(id) is :missing | :held | :downloaded | :built)
   }
 
   match report {
@@ -582,8 +587,8 @@ fn Session.receive_build(edit self, catalog: Catalog, id: FileId, checksum: Chec
     fails Refusal {
   match @inventory.stage(id) {
     :building => {}
-    :download_only | :downloaded => return none  // The report crossed with a cancel.
-    :missing | :held | :built => fail :unexpected
+    :download_only | :replaced => return none  // The report crossed with a cancel.
+    :missing | :held | :downloaded | :built => fail :unexpected
   }
 
   @processor.remove_job(id)

@@ -1,5 +1,6 @@
 // These tests run the real main on a simulated network, disk and clock.
 import codec
+import random
 import sha256
 import tasks
 import server/scenarios {
@@ -153,6 +154,27 @@ test "a request or an answer that makes no sense is refused" {
   })
 }
 
+test "a line with a bad number or checksum is refused, before the start or after it" {
+  with_server(() => {
+    line = each(
+      "speed -1",
+      "speed 1000001",
+      "link 1000000000001",
+      "link 99999999999999999999",
+      "part car.hull 1 {sum("")}",
+      "have car.obj {"g".repeat(64)}",
+      "got car.obj 1 {sum(model)}",
+      "got car.obj 0 {sum(model)}00",
+      "built car.hull {sum(hull)} soon",
+      "",
+    )
+
+    expect send_last("a", "{line}\n") == "error bad_line\n"
+    _ = send("b", "link 10000\nwant car.obj\nstart\n")
+    expect send_last("b", "{line}\n") == "error bad_line\n"
+  })
+}
+
 const builder = "link 10000\nspeed 100\n"
 
 test "a build is ordered once its input has arrived" {
@@ -213,6 +235,14 @@ test "workstations that ask at the same time each get their own plan" {
 fn start_building(connection: Str) {
   request = "{builder}have car.obj {sum(model)}\nwant car.hull\nstart\n"
   expect send(connection, request).ends_with("build car.hull hull car.obj\n")
+}
+
+test "a build is accepted however long it says that it took" {
+  with_server(() => {
+    start_building("a")
+    reply = send_last("a", "built car.hull {sum(hull)} {each(0, Int.max_value())}\n")
+    expect reply == "accept car.hull\nplan 0 0 0 0\ndone\n"
+  })
 }
 
 test "a late build carries on while it's still the better bet" {
@@ -320,4 +350,129 @@ test "a download whose pieces were all kept still ends with its last piece and c
     expect send("a", got("car.obj", 0, model))
       == complete("car.obj", model) + "build car.hull hull car.obj\n"
   })
+}
+
+// A chain whose files end just past a piece, exactly on one, and just short of one.
+const chain_recipes = "mesh weld 500 obj\nhull hull 500 mesh\ntree pack 500 hull mesh\n"
+
+const chain: List<(Text, Text)> = [
+  ("obj", model),
+  ("mesh", "m".repeat(65_536) + "!"),
+  ("hull", "h".repeat(65_536) + "H".repeat(65_536)),
+  ("tree", "t".repeat(65_536) + "T".repeat(65_535)),
+]
+
+fn published(name: Str) -> Text {
+  (chain.first_where(file => file.0 == name) else panic("it's in the chain")).1
+}
+
+// Follows README.md with real bytes, and goes wrong at random while it has mishaps left.
+type Workstation {
+  rng: random.Rng,
+  mishaps_left: Size,
+  placed: Map<Text, Text>,
+  pieces: Map<(Text, Int), Text> = Map(),
+  outputs: Map<Text, Text> = Map(),
+  unsent: Text = "",
+}
+
+fn Workstation.has_mishap(edit self) -> Bool {
+  if @mishaps_left == 0 or @rng.below(4) > 0 { return false }
+  @mishaps_left -= 1
+  true
+}
+
+fn Workstation.begin(edit self) {
+  (@unsent, @outputs) = ("{builder}want tree\nwant hull\n", Map())
+  for name, contents in @placed { @unsent.add("have {name} {sum(contents)}\n") }
+  for (name, offset), bytes in @pieces { @unsent.add("part {name} {offset} {sum(bytes)}\n") }
+
+  @unsent.add("start\n")
+}
+
+fn Workstation.build(edit self, name: Str) {
+  match if @has_mishap() { @rng.below(3) } else { -1 } {
+    0 => return  // It hangs.
+    1 => return @unsent.add("failed {name}\n")
+    2 => @outputs[name] = "bent"
+    else => @outputs[name] = published(name)
+  }
+
+  @unsent.add("built {name} {sum(@outputs[name])} 500\n")
+}
+
+// Returns true if the server has said `done`.
+fn Workstation.obey(edit self, reply: Str) -> Bool {
+  var rest = reply
+  while not rest.is_empty() {
+    (line, after) = rest.cut('\n')
+    rest = after else panic("a reply has whole lines")
+    words = line.words().list()
+    match words {
+      ["piece", name, digits, size_digits, checksum] => {
+        offset = digits.to_int() else panic("it's a number")
+        size = size_digits.to_int() else panic("it's a number")
+        expect rest[..size] == published(name)[offset..offset + size]
+        expect sum(rest[..size]) == checksum
+        @pieces[(name, offset)] = if @has_mishap() { "noise" } else { rest[..size] }
+        @unsent.add(got(name, offset, @pieces[(name, offset)]))
+        rest = rest[size..]
+      }
+      ["complete", name, ..] => {
+        var whole = ""
+        while @pieces.swap_remove((name, whole.size)) is some(bytes) { whole.add(bytes) }
+
+        expect "{line}\n" == complete(name, whole)
+        @placed[name] = whole
+      }
+      ["build", name, tool, ..] => {
+        expect chain_recipes.contains("{name} {tool} 500 {words[3..].join(" ")}\n")
+        expect words[3..].all(input => @placed.get(input) == published(input))
+        @build(name)
+      }
+      ["accept", name] => {
+        @placed[name] = @outputs.swap_remove(name) else panic("it was built")
+        expect @placed[name] == published(name)
+      }
+      ["reject" | "cancel", name] => _ = @outputs.swap_remove(name)
+      ["done"] => return true
+      else => expect words[0] == "plan"
+    }
+  }
+
+  false
+}
+
+test "a workstation that keeps going wrong ends up with the published bytes" (seed: u64) {
+  scenarios.run(
+    main,
+    settings: ["--listen", "127.0.0.1:8090", "--files", "files", "--recipes", "recipes.txt"],
+    files: [
+      ("recipes.txt", chain_recipes),
+      ("files/obj", chain[0].1),
+      ("files/mesh", chain[1].1),
+      ("files/hull", chain[2].1),
+      ("files/tree", chain[3].1),
+    ],
+    () => {
+      // Four mishaps are too few to end a session.
+      placed = Map.of(chain, file => (file.0, "old {file.0}"))
+      var station = Workstation { rng: random.new(seed), mishaps_left: 4, placed }
+      var connection = 0
+      station.begin()
+      while not station.obey(send("client-{connection}", replace(edit station.unsent, ""))) {
+        if not station.has_mishap() { continue }
+        match station.rng.below(4) {
+          0 => station.unsent.add("speed 0\n")
+          1 => station.unsent.add("link 1000000\n")
+          else => {
+            connection += 1
+            station.begin()
+          }
+        }
+      }
+
+      expect ["tree", "hull"].all(name => station.placed.get(name) == published(name))
+    },
+  )
 }

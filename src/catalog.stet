@@ -22,15 +22,17 @@ pub data File {
 }
 
 pub type Catalog { pub readonly files: List<File>, ids: Map<Text, FileId> }
-  claim every id, file in @files { follows_its_inputs(id, file) }
+  claim every id, file in @files { is_well_formed(id, file) }
 
-fn follows_its_inputs(id: FileId, file: File) -> Bool {
+// The file has a checksum for each of its pieces, and comes after its inputs.
+fn is_well_formed(id: FileId, file: File) -> Bool {
+  if file.piece_checksums.size != max(file.size.ceil_div(piece_size), 1) { return false }
   recipe = file.recipe else return true
   recipe.inputs.all(input => input < id)
 }
 
 pub fn Catalog.new(take files: List<File>) -> Catalog {
-  require every id, file in files { follows_its_inputs(id, file) }
+  require every id, file in files { is_well_formed(id, file) }
 
   var ids = Map<Text, FileId>()
   for id, file in files { ids[file.name] = id }

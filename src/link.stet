@@ -31,6 +31,15 @@ pub type Link {
   claim @queue.size <= @planned.size and @queue.items() == @planned[@planned.size - @queue.size..]
   claim every method except [follow] { @planned == old @planned }
 
+spec fn size_of(piece: Piece, catalog: Catalog) -> Int {
+  min(piece_size, (catalog.files.get(piece.file)?.size else 0) - piece.index * piece_size)
+}
+
+// The window is only taken up by pieces that haven't been answered.
+pub spec fn has_true_window(link: Link, catalog: Catalog) -> Bool {
+  link.bytes_in_flight == link.in_flight.items().sum(piece => size_of(piece, catalog))
+}
+
 pub fn Link.new(speed: LinkSpeed) -> Link { Link { speed } }
 
 pub fn Link.is_quiet(self) -> Bool { @in_flight.is_empty() }
@@ -76,6 +85,12 @@ pub fn Link.continue_from(edit self, piece: Piece) { @sent_counts[piece.file] = 
 
 pub fn Link.next_piece(edit self, catalog: Catalog) -> Piece? {
   claim if result is some(piece) { @planned.has(piece.file) }
+  claim if has_true_window(old self, catalog) { has_true_window(self, catalog) }
+
+  // A quiet link always has room.
+  claim if result is none and @is_quiet() and has_true_window(old self, catalog) {
+    @queue.is_empty()
+  }
 
   // It's the next piece of the first file in the queue that hasn't all been sent.
   claim if result is some(piece) {
@@ -112,6 +127,8 @@ pub fn Link.next_piece(edit self, catalog: Catalog) -> Piece? {
 
 // Pieces are answered in the order that they were sent. Returns false for any other.
 pub fn Link.take_answer(edit self, catalog: Catalog, piece: Piece) -> Bool {
+  claim if has_true_window(old self, catalog) { has_true_window(self, catalog) }
+
   if @oldest_in_flight() != piece { return false }
   @in_flight.pop_front()
   @total_answered += 1

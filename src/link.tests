@@ -32,6 +32,14 @@ test "a new plan interrupts a file, which later carries on" {
   expect link.drain() == [(2, 0), (1, 0), (1, 1), (0, 2)]
 }
 
+test "an answered piece gives back all of its room in the window" {
+  var link = Link.new(10_000)
+  link.follow([1, 2])
+  for (file, index) in link.drain() { expect link.take_answer(files(), Piece { file, index }) }
+
+  expect link.is_quiet() and link.bytes_in_flight == 0
+}
+
 test "only the unsent part of a file takes time" {
   var link = Link.new(10_000)
   expect link.download_time(1, files().files[1]) == 7_000_000

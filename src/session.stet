@@ -204,7 +204,7 @@ fn Session.build_time(self, catalog: Catalog, id: FileId, now: MonotonicTime) ->
 }
 
 // The item stands for a file that's missing, with its real download time. If it may be built, no
-// build of it has gone wrong, and it lists each of the recipe's inputs that's missing too.
+// build of it has gone wrong, its last piece isn't on the way, and it lists each missing input.
 spec fn stands_for(
   item: Item,
   id: FileId,
@@ -216,7 +216,9 @@ spec fn stands_for(
     and item.download_time == unsent_time(session.link, catalog, id)
     and if item.build_time is not none {
       session.inventory.stage(id) is :missing | :building
-        and catalog.files.get(id)?.recipe is some(recipe)
+        and catalog.files.get(id) is some(file)
+        and not session.link.has_sent_all(id, file)
+        and file.recipe is some(recipe)
         and every input in recipe.inputs {
           session.inventory.has(input) or any at in item.inputs { files.get(at) == input }
         }
@@ -484,7 +486,7 @@ pub fn Session.next_order(edit self, catalog: Catalog) -> Order? {
   claim if result is some(:send(piece)) { @link.planned.has(piece.file) }
 
   claim if result is some(:done) {
-    every id in @wanted { @inventory.has(id) }
+    @link.is_quiet() and every id in @wanted { @inventory.has(id) }
   }
 
   // Builds go first, so that their orders don't wait behind more pieces.

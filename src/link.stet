@@ -40,6 +40,22 @@ pub spec fn has_true_window(link: Link, catalog: Catalog) -> Bool {
   link.bytes_in_flight == link.in_flight.items().sum(piece => size_of(piece, catalog))
 }
 
+// If the file has been sent past piece `first`, that one is on its way, and the rest follow it.
+pub spec fn carries(link: Link, id: FileId, first: Size) -> Bool {
+  pieces = link.in_flight.items()
+  sent = link.sent_pieces(id)
+  (if first < sent {
+    any piece in pieces { piece.file == id and piece.index == first }
+  })
+    and every at, piece in pieces {
+      if piece.file == id and first <= piece.index and piece.index + 1 < sent {
+        any later in at + 1..pieces.size {
+          pieces[later].file == id and pieces[later].index == piece.index + 1
+        }
+      }
+    }
+}
+
 pub fn Link.new(speed: LinkSpeed) -> Link { Link { speed } }
 
 pub fn Link.is_quiet(self) -> Bool { @in_flight.is_empty() }
@@ -87,6 +103,12 @@ pub fn Link.next_piece(edit self, catalog: Catalog) -> Piece? {
   claim if result is some(piece) { @planned.has(piece.file) }
   claim if has_true_window(old self, catalog) { has_true_window(self, catalog) }
 
+  claim every id: FileId {
+    every first: Size {
+      if carries(old self, id, first) { carries(self, id, first) }
+    }
+  }
+
   // A quiet link always has room.
   claim if result is none and @is_quiet() and has_true_window(old self, catalog) {
     @queue.is_empty()
@@ -128,6 +150,17 @@ pub fn Link.next_piece(edit self, catalog: Catalog) -> Piece? {
 // Pieces are answered in the order that they were sent. Returns false for any other.
 pub fn Link.take_answer(edit self, catalog: Catalog, piece: Piece) -> Bool {
   claim if has_true_window(old self, catalog) { has_true_window(self, catalog) }
+  claim every id: FileId {
+    every first: Size {
+      if carries(old self, id, first) {
+        if result and piece.file == id and piece.index == first {
+          carries(self, id, first + 1)
+        } else {
+          carries(self, id, first)
+        }
+      }
+    }
+  }
 
   if @oldest_in_flight() != piece { return false }
   @in_flight.pop_front()

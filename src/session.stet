@@ -1,8 +1,10 @@
 // Takes one workstation from its request until it has every file. It does no input or output, so
 // that tests can drive it directly.
+part progress
+
 import ./catalog { Catalog, Checksum, FileId }
 import ./inventory { Inventory, has_all_inputs, keeps_piece_counts, only_moves_forward }
-import ./link { Link, LinkSpeed, Piece, transfer_time, unsent_time }
+import ./link { Link, LinkSpeed, Piece, carries, has_true_window, transfer_time, unsent_time }
 import ./messages { Notice, Refusal, Report }
 import ./pace { BuildSpeed, Pace }
 import ./planner { Plan, solves }
@@ -122,13 +124,13 @@ spec fn has_held_files(inventory: Inventory, catalog: Catalog, request: Request)
   }
 }
 
-// Each confirmed piece was reported with the right checksum.
+// Each confirmed piece was reported with the right checksum, and isn't its file's last.
 spec fn has_only_kept_pieces(inventory: Inventory, catalog: Catalog, request: Request) -> Bool {
   every id: FileId {
     every index in 0..inventory.confirmed_pieces(id) {
       catalog.files.get(id) is some(file)
-        and file.piece_checksums.get(index) is some(checksum)
-        and reported_part(request, id, index) == checksum
+        and index < file.piece_checksums.size - 1
+        and reported_part(request, id, index) == file.piece_checksums[index]
     }
   }
 }
@@ -139,6 +141,7 @@ pub fn Session.new(catalog: Catalog, request: Request) -> Session fails Refusal 
   claim if succeeds { has_held_files(result.inventory, catalog, request) }
   claim if succeeds { has_only_kept_pieces(result.inventory, catalog, request) }
   claim if succeeds { result.link.speed == request.link_speed }
+  claim if succeeds { is_on_track(result, catalog) }
 
   // Each download starts from its first unconfirmed piece.
   claim if succeeds {
@@ -356,6 +359,7 @@ pub fn Session.follow(
   now: MonotonicTime,
 ) -> List<Notice> {
   proved require describes(outlook, self, catalog) and solves(plan, outlook.problem)
+  claim if is_on_track(old self, catalog) { is_on_track(self, catalog) }
 
   // The workstation is told this plan's estimate, and the real time to download instead.
   claim result.first() is some(:plan(time, download_only_time, download_count, build_count))
@@ -489,6 +493,8 @@ pub fn Session.next_order(edit self, catalog: Catalog) -> Order? {
     @link.is_quiet() and every id in @wanted { @inventory.has(id) }
   }
 
+  claim if is_on_track(old self, catalog) { is_on_track(self, catalog) }
+
   // Builds go first, so that their orders don't wait behind more pieces.
   while @processor.next_candidate() is some(id) {
     invariant every other: FileId { @inventory.stage(other) == (old @inventory).stage(other) }
@@ -509,6 +515,7 @@ pub fn Session.next_order(edit self, catalog: Catalog) -> Order? {
 
 pub fn Session.receive(edit self, catalog: Catalog, report: Report) -> Notice? fails Refusal {
   spec before = old @inventory
+  claim if succeeds and is_on_track(old self, catalog) { is_on_track(self, catalog) }
   claim @link.speed == if report is :link(speed) { speed } else { old @link.speed }
 
   // A piece counts if it's the next of its file and has the right checksum, and not otherwise.

@@ -112,6 +112,10 @@ pub spec fn has_all_inputs(inventory: Inventory, catalog: Catalog, id: FileId) -
 pub fn Inventory.start_build(edit self, catalog: Catalog, id: FileId) -> BuildStart {
   claim (result is :started)
     == ((old self).stage(id) is :missing and has_all_inputs(old self, catalog, id))
+  claim if result is :waits_for(input) {
+    not @has(input) and catalog.files[id].recipe is some(recipe) and recipe.inputs.has(input)
+  }
+
   claim @stage(id) == if result is :started { :building } else { (old self).stage(id) }
   claim keeps_other_stages(old self, self, id)
 

@@ -56,6 +56,10 @@ pub spec fn carries(link: Link, id: FileId, first: Size) -> Bool {
     }
 }
 
+pub spec fn pieces_sent(link: Link) -> Int { link.total_answered + link.in_flight.size }
+
+pub spec fn is_queued(link: Link, id: FileId) -> Bool { link.queue.items().has(id) }
+
 pub fn Link.new(speed: LinkSpeed) -> Link { Link { speed } }
 
 pub fn Link.is_quiet(self) -> Bool { @in_flight.is_empty() }
@@ -108,6 +112,16 @@ pub fn Link.next_piece(edit self, catalog: Catalog) -> Piece? {
       if carries(old self, id, first) { carries(self, id, first) }
     }
   }
+
+  // A file only leaves the queue when it has all been sent, and nothing more of it is sent then.
+  claim every id: FileId {
+    if catalog.files.get(id) is some(file)
+        and (is_queued(old self, id) or (old self).has_sent_all(id, file)) {
+      is_queued(self, id) or @has_sent_all(id, file)
+    }
+  }
+
+  claim pieces_sent(self) == pieces_sent(old self) + if result is none { 0 } else { 1 }
 
   // A quiet link always has room.
   claim if result is none and @is_quiet() and has_true_window(old self, catalog) {

@@ -19,6 +19,8 @@ pub fn Pace.build_time(self, work: Size) -> Micros? {
 // Records a finished build. Returns true if the speed changes, which it does when the batch is off
 // by over a quarter and over half a second.
 pub fn Pace.record(edit self, work: Size, elapsed: Duration) -> Bool {
+  claim result == (@speed != old @speed)
+
   @work += work
   @elapsed += elapsed
   expected = (@build_time(@work) else return false) * 1us

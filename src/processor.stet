@@ -36,6 +36,30 @@ pub spec fn is_ordered(processor: Processor, id: FileId) -> Bool {
   any job in processor.jobs { job.file == id }
 }
 
+pub spec fn is_candidate(processor: Processor, id: FileId) -> Bool {
+  processor.candidates.items().has(id)
+}
+
+pub spec fn is_blocked_on(processor: Processor, id: FileId, input: FileId) -> Bool {
+  processor.blocked.get(input) is some(waiting) and waiting.has(id)
+}
+
+// Every order has reached the workstation once it has answered this many pieces.
+pub spec fn has_orders_within(processor: Processor, piece_count: Int) -> Bool {
+  every job in processor.jobs { job.pieces_before <= piece_count }
+}
+
+pub spec fn can_time_build(processor: Processor, pieces_answered: Int) -> Bool {
+  processor.jobs.size > 0
+    and processor.pace.speed > 0
+    and has_orders_within(processor, pieces_answered)
+}
+
+// A processor that builds and is idle has tried all of its candidates.
+pub spec fn has_nothing_to_start(processor: Processor) -> Bool {
+  if processor.pace.speed > 0 and processor.jobs.is_empty() { processor.candidates.is_empty() }
+}
+
 pub fn Processor.new(speed: BuildSpeed) -> Processor { Processor { pace: Pace.new(speed) } }
 
 pub fn Processor.ordered_files(self) -> List<FileId> {
@@ -70,6 +94,8 @@ fn Processor.has_room(self) -> Bool {
 
 // The caller passes the candidate on to `add_job` or `block`.
 pub fn Processor.next_candidate(edit self) -> FileId? {
+  claim if result is none { has_nothing_to_start(self) }
+
   if @candidates.is_empty() or not @has_room() { none } else { @candidates.pop_front() }
 }
 
@@ -80,8 +106,26 @@ pub fn Processor.block(edit self, id: FileId, missing_input: FileId) {
 }
 
 pub fn Processor.unblock(edit self, verified_input: FileId) {
+  claim every id: FileId {
+    if is_candidate(old self, id) or is_blocked_on(old self, id, verified_input) {
+      is_candidate(self, id)
+    }
+  }
+
+  claim every id: FileId {
+    every input: FileId {
+      if input != verified_input and is_blocked_on(old self, id, input) {
+        is_blocked_on(self, id, input)
+      }
+    }
+  }
+
   waiting = @blocked.swap_remove(verified_input) else return
-  for id in waiting { @candidates.push_back(id) }
+  for at, id in waiting {
+    invariant @candidates.items() == (old @candidates).items() + waiting[..at]
+
+    @candidates.push_back(id)
+  }
 }
 
 pub fn Processor.add_job(edit self, file: FileId, work: Work, pieces_before: Size) {

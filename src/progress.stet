@@ -11,6 +11,67 @@ spec fn loses_no_piece(session: Session, catalog: Catalog) -> Bool {
   }
 }
 
+// The planned download is finished, is in the link's queue, or has all been sent.
+spec fn is_download_pending(session: Session, catalog: Catalog, id: FileId) -> Bool {
+  catalog.files.get(id) is some(file)
+    and (session.inventory.has(id)
+      or is_queued(session.link, id)
+      or session.link.has_sent_all(id, file))
+}
+
+// The planned build hasn't gone wrong, and its inputs are on their way.
+spec fn is_build_possible(session: Session, catalog: Catalog, id: FileId) -> Bool {
+  session.processor.pace.speed > 0
+    and session.inventory.stage(id) is not :download_only
+    and catalog.files.get(id)?.recipe is some(recipe)
+    and every input in recipe.inputs { is_provided(session, input) }
+}
+
+// It has been ordered, is about to be tried, or will be tried when a missing input is verified.
+spec fn is_build_pending(session: Session, catalog: Catalog, id: FileId) -> Bool {
+  session.inventory.stage(id) is not :missing
+    or is_candidate(session.processor, id)
+    or (catalog.files.get(id)?.recipe is some(recipe) and any input in recipe.inputs {
+      not session.inventory.has(input) and is_blocked_on(session.processor, id, input)
+    })
+}
+
+// The latest plan still brings every wanted file, and none of its work has been dropped.
+spec fn keeps_to_plan(session: Session, catalog: Catalog) -> Bool {
+  (every id in session.wanted { is_provided(session, id) })
+    and (every id in session.link.planned { is_download_pending(session, catalog, id) })
+    and (every id in session.processor.planned { is_build_possible(session, catalog, id) })
+    and every id in session.processor.planned { is_build_pending(session, catalog, id) }
+}
+
 pub spec fn is_on_track(session: Session, catalog: Catalog) -> Bool {
   loses_no_piece(session, catalog)
+    and has_orders_within(session.processor, pieces_sent(session.link))
+    and (session.needs_plan or keeps_to_plan(session, catalog))
+}
+
+// A piece is still to be answered, a new plan is coming, or there's a build that can be timed.
+pub spec fn has_reason_to_wait(session: Session) -> Bool {
+  session.awaits_answer()
+    or session.needs_plan
+    or can_time_build(session.processor, session.link.total_answered)
+}
+
+// With nothing in progress and nothing left to start, the plan has brought each of its files.
+proof fn has_arrived(session: Session, catalog: Catalog, id: FileId) {
+  require loses_no_piece(session, catalog) and keeps_to_plan(session, catalog)
+  require session.link.is_quiet() and is_provided(session, id)
+  require every other: FileId { not is_queued(session.link, other) }
+  require every other in session.processor.planned {
+    not is_candidate(session.processor, other) and session.inventory.stage(other) is not :building
+  }
+
+  claim session.inventory.has(id)
+  decreases id
+
+  if session.processor.planned.has(id) and catalog.files.get(id)?.recipe is some(recipe) {
+    prove every input in recipe.inputs { session.inventory.has(input) } by {
+      has_arrived(session, catalog, input)
+    }
+  }
 }

@@ -4,11 +4,17 @@ part progress
 
 import ./catalog { Catalog, Checksum, FileId }
 import ./inventory { Inventory, has_all_inputs, keeps_piece_counts, only_moves_forward }
-import ./link { Link, LinkSpeed, Piece, carries, has_true_window, transfer_time, unsent_time }
+import ./link {
+  Link, LinkSpeed, Piece, carries, has_true_window, is_queued, pieces_sent, transfer_time,
+  unsent_time,
+}
 import ./messages { Notice, Refusal, Report }
 import ./pace { BuildSpeed, Pace }
 import ./planner { Plan, solves }
-import ./processor { Processor, is_ordered }
+import ./processor {
+  Processor, can_time_build, has_nothing_to_start, has_orders_within, is_blocked_on, is_candidate,
+  is_ordered,
+}
 import ./schedule { Item, ItemId, Micros, Problem, can_start }
 
 // A session ends if the same piece arrives damaged this many times.
@@ -215,10 +221,12 @@ spec fn stands_for(
   session: Session,
   catalog: Catalog,
 ) -> Bool {
-  not session.inventory.has(id)
+  id < catalog.files.size
+    and not session.inventory.has(id)
     and item.download_time == unsent_time(session.link, catalog, id)
     and if item.build_time is not none {
-      session.inventory.stage(id) is :missing | :building
+      session.processor.pace.speed > 0
+        and session.inventory.stage(id) is :missing | :building
         and catalog.files.get(id) is some(file)
         and not session.link.has_sent_all(id, file)
         and file.recipe is some(recipe)
@@ -413,6 +421,12 @@ pub fn Session.follow(
   notices.append(@cancel_builds_except(catalog, builds))
   @link.follow(downloads)
   @processor.follow(builds)
+
+  // Smaller steps keep the proof of `is_on_track` quick.
+  prove every id in @wanted { is_provided(self, id) }
+  prove every id in @link.planned { is_download_pending(self, catalog, id) }
+  prove every id in @processor.planned { is_build_possible(self, catalog, id) }
+  prove every id in @processor.planned { is_build_pending(self, catalog, id) }
   notices
 }
 
@@ -426,6 +440,10 @@ spec fn cancels_rest(notices: [Notice], was: Inventory, now: Inventory, kept: [F
 
 fn Session.cancel_builds_except(edit self, catalog: Catalog, kept: [FileId]) -> List<Notice> {
   claim cancels_rest(result, old @inventory, @inventory, kept)
+  claim if old @processor.pace.speed > 0 { @processor.pace.speed > 0 }
+  claim if has_orders_within(old @processor, pieces_sent(@link)) {
+    has_orders_within(@processor, pieces_sent(@link))
+  }
 
   var notices = List<Notice>()
   kept_set = Set.of(kept)
@@ -470,6 +488,13 @@ pub fn Session.is_plan_due(edit self, now: MonotonicTime) -> Bool {
 
 // Call this once the orders have gone out. It returns when a plan may be due, if no report comes.
 pub fn Session.begin_waiting(edit self, now: MonotonicTime) -> MonotonicTime {
+  proved require has_reason_to_wait(self)
+
+  // Unless a piece is to be answered, the wait ends for a new plan or to check on a build.
+  claim @awaits_answer()
+    or (@needs_plan and result <= @next_plan_at)
+    or (@processor.next_check() is some(check_at) and result <= check_at)
+
   @processor.start_timer(@link.total_answered, now)
   never_due = MonotonicTime.distant_future()
   min(@processor.next_check() else never_due, if @needs_plan { @next_plan_at } else { never_due })
@@ -494,23 +519,52 @@ pub fn Session.next_order(edit self, catalog: Catalog) -> Order? {
   }
 
   claim if is_on_track(old self, catalog) { is_on_track(self, catalog) }
+  claim if is_on_track(old self, catalog) and result is none { has_reason_to_wait(self) }
 
   // Builds go first, so that their orders don't wait behind more pieces.
+  if @start_next_build(catalog) is some(id) { return :build(id) }
+  if @link.next_piece(catalog) is some(piece) { return :send(piece) }
+
+  prove if is_on_track(old self, catalog) { is_on_track(self, catalog) }
+  prove if is_on_track(old self, catalog) and not has_reason_to_wait(self) {
+    every id in @wanted { @inventory.has(id) }
+  } by {
+    prove every other: FileId { not is_queued(@link, other) }
+    prove every other in @processor.planned {
+      not is_candidate(@processor, other) and @inventory.stage(other) is not :building
+    }
+
+    prove every id in @wanted { @inventory.has(id) } by { has_arrived(self, catalog, id) }
+  }
+
+  if @link.is_quiet() and @wanted.all(id => @inventory.has(id)) { :done } else { none }
+}
+
+fn Session.start_next_build(edit self, catalog: Catalog) -> FileId? {
+  claim if result is some(id) {
+    (old @inventory).stage(id) is :missing
+      and has_all_inputs(old @inventory, catalog, id)
+      and @processor.planned.has(id)
+  }
+
+  claim if is_on_track(old self, catalog) { is_on_track(self, catalog) }
+  claim if result is none { has_nothing_to_start(@processor) }
+
   while @processor.next_candidate() is some(id) {
     invariant every other: FileId { @inventory.stage(other) == (old @inventory).stage(other) }
+    invariant if is_on_track(old self, catalog) { is_on_track(self, catalog) }
 
     match @inventory.start_build(catalog, id) {
       :started => {
         @processor.add_job(id, catalog.recipe(id).work, @link.total_sent())
-        return :build(id)
+        return id
       }
       :waits_for(input) => @processor.block(id, input)
       :not_buildable => {}  // It was ordered under an earlier plan.
     }
   }
 
-  if @link.next_piece(catalog) is some(piece) { return :send(piece) }
-  if @link.is_quiet() and @wanted.all(id => @inventory.has(id)) { :done } else { none }
+  none
 }
 
 pub fn Session.receive(edit self, catalog: Catalog, report: Report) -> Notice? fails Refusal {
@@ -594,6 +648,8 @@ pub fn Session.receive(edit self, catalog: Catalog, report: Report) -> Notice? f
 
 fn Session.receive_build(edit self, catalog: Catalog, id: FileId, checksum: Checksum?) -> Notice?
     fails Refusal {
+  claim if succeeds and is_on_track(old self, catalog) { is_on_track(self, catalog) }
+
   match @inventory.stage(id) {
     :building => {}
     :download_only | :replaced => return none  // The report crossed with a cancel.
@@ -613,6 +669,8 @@ fn Session.receive_build(edit self, catalog: Catalog, id: FileId, checksum: Chec
 
 fn Session.receive_piece(edit self, catalog: Catalog, piece: Piece, checksum: Checksum) -> Notice?
     fails Refusal {
+  claim if succeeds and is_on_track(old self, catalog) { is_on_track(self, catalog) }
+
   if not @link.take_answer(catalog, piece) { fail :unexpected }
   match @inventory.confirm_piece(catalog, piece.file, piece.index, checksum) {
     :ignored => {}

@@ -8,7 +8,7 @@ import ./catalog { Catalog, piece_size }
 import ./messages { Refusal }
 import ./pieces { PieceReader }
 import ./planner
-import ./session { Request, Session }
+import ./session { Request, Session, has_reason_to_wait, is_on_track }
 
 const max_line_size = 512
 const max_search_time = 5s
@@ -77,11 +77,17 @@ fn run_session(
   catalog: Catalog,
   take session: Session,
 ) {
+  proved require is_on_track(session, catalog)
+
   var reader = PieceReader.new(), output = List<u8>()
   loop {
+    invariant is_on_track(session, catalog)
+
     if session.is_plan_due(Clock.monotonic()) { replan(catalog, edit session, edit output) }
 
     while session.next_order(catalog) is some(order) {
+      invariant is_on_track(session, catalog)
+
       match order {
         :send(piece) => {
           bytes = reader.read(folder, catalog, piece)
@@ -110,6 +116,7 @@ fn run_session(
 }
 
 fn replan(catalog: Catalog, edit session: Session, edit output: List<u8>) {
+  claim if succeeds and is_on_track(old session, catalog) { is_on_track(session, catalog) }
   claim before messages.Notice.line(notice, _) { notice is :plan(_, _, _, _) | :cancel(_) }
   claim if succeeds {
     last Session.follow returned notices
@@ -127,6 +134,8 @@ fn replan(catalog: Catalog, edit session: Session, edit output: List<u8>) {
 // Returns false if a plan may be due first. A workstation may be silent for as long as it builds,
 // but not while it has a piece to answer.
 fn wait_for_report(edit connection: Connection, edit session: Session) -> Bool {
+  proved require has_reason_to_wait(session)
+
   now = Clock.monotonic()
   until_due = max(session.begin_waiting(now) - now, 0s)
   allowed_silence = if session.awaits_answer() { connection.idle_timeout } else { forever }
@@ -152,6 +161,7 @@ fn read_reports(
   edit session: Session,
   edit output: List<u8>,
 ) {
+  claim if succeeds and is_on_track(old session, catalog) { is_on_track(session, catalog) }
   claim after Session.receive returned some(notice) { messages.Notice.line(notice, _) called }
 
   loop {

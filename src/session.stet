@@ -1,6 +1,6 @@
 // Takes one workstation from its request until it has every file. It does no input or output, so
 // that tests can drive it directly.
-part progress
+part replanning, progress
 
 import ./catalog { Catalog, Checksum, FileId }
 import ./inventory { Inventory, has_all_inputs, keeps_piece_counts, only_moves_forward }
@@ -199,285 +199,6 @@ pub fn Session.new(catalog: Catalog, request: Request) -> Session fails Refusal 
     link,
     processor: Processor.new(request.build_speed),
   }
-}
-
-// What's left to do, with the file that each of the problem's items stands for.
-pub data Outlook { problem: Problem, files: List<FileId>, taken_at: MonotonicTime }
-
-// How long the file would take to build, or none if building it isn't an option.
-fn Session.build_time(self, catalog: Catalog, id: FileId, now: MonotonicTime) -> Micros? {
-  file = catalog.files[id]
-  recipe = try file.recipe
-  if @inventory.stage(id) is :download_only or @link.has_sent_all(id, file) { return none }
-  @processor.time_left(id, recipe.work, now)
-}
-
-// The item stands for a file that's missing, with its real download time. If it may be built, no
-// build of it has gone wrong, its last piece isn't on the way, and it lists each missing input.
-spec fn stands_for(
-  item: Item,
-  id: FileId,
-  files: [FileId],
-  session: Session,
-  catalog: Catalog,
-) -> Bool {
-  id < catalog.files.size
-    and not session.inventory.has(id)
-    and item.download_time == unsent_time(session.link, catalog, id)
-    and if item.build_time is not none {
-      session.processor.pace.speed > 0
-        and session.inventory.stage(id) is :missing | :building
-        and catalog.files.get(id) is some(file)
-        and not session.link.has_sent_all(id, file)
-        and file.recipe is some(recipe)
-        and every input in recipe.inputs {
-          session.inventory.has(input) or any at in item.inputs { files.get(at) == input }
-        }
-    }
-}
-
-pub spec fn missing_files(session: Session) -> [FileId] {
-  session.wanted.filter(id => not session.inventory.has(id))
-}
-
-// The problem is this session's own, and asks for just the wanted files that aren't verified.
-pub spec fn describes(outlook: Outlook, session: Session, catalog: Catalog) -> Bool {
-  problem = outlook.problem
-  files = outlook.files
-  missing = missing_files(session)
-  problem.items.size == files.size
-    and (every at, item in problem.items { stands_for(item, files[at], files, session, catalog) })
-    and problem.wanted.size == missing.size
-    and every at, item_id in problem.wanted { files.get(item_id) == missing[at] }
-}
-
-// Each missing input of a file that may be built is in `reached`.
-spec fn has_inputs_of(
-  reached: Set<FileId>,
-  id: FileId,
-  session: Session,
-  catalog: Catalog,
-  now: MonotonicTime,
-) -> Bool {
-  if session.build_time(catalog, id, now) returns some(_)
-      and catalog.files.get(id)?.recipe is some(recipe) {
-    every input in recipe.inputs { session.inventory.has(input) or reached.has(input) }
-  }
-}
-
-// Follows the recipes down from the missing files, as far as what's verified or can't be built.
-fn Session.reach(self, catalog: Catalog, missing: [FileId], now: MonotonicTime) -> Set<FileId> {
-  proved require every id in missing { not @inventory.has(id) }
-  claim every id in result {
-    not @inventory.has(id) and has_inputs_of(result, id, self, catalog, now)
-  }
-
-  var reached = Set.of(missing), unvisited = copy missing
-  while unvisited.pop() is some(id) {
-    invariant every other in reached { not @inventory.has(other) }
-    invariant every other in reached {
-      unvisited.has(other) or has_inputs_of(reached, other, self, catalog, now)
-    }
-
-    if @build_time(catalog, id, now) is none { continue }
-    for at, input in catalog.recipe(id).inputs {
-      invariant every other in reached { not @inventory.has(other) }
-      invariant every other in reached {
-        other == id or unvisited.has(other) or has_inputs_of(reached, other, self, catalog, now)
-      }
-
-      invariant every earlier in catalog.recipe(id).inputs[..at] {
-        @inventory.has(earlier) or reached.has(earlier)
-      }
-
-      if not @inventory.has(input) and reached.add(input) { unvisited.push(input) }
-    }
-  }
-
-  reached
-}
-
-pub fn Session.outlook(self, catalog: Catalog, now: MonotonicTime) -> Outlook {
-  claim describes(result, self, catalog)
-
-  missing = @wanted.filter(id => not @inventory.has(id))
-  reached = @reach(catalog, missing, now)
-  files = reached.keys().sorted()
-  prove every id in reached { files.has(id) }
-
-  var item_ids = Map<FileId, ItemId>(), items = List<Item>()
-  for at, id in files {
-    invariant items.size == at
-    invariant every other, item_id in item_ids { files.get(item_id) == other }
-    invariant every other in files[..at] { item_ids.has(other) }
-    invariant every i, item in items { stands_for(item, files[i], files, self, catalog) }
-
-    var item = Item {
-      download_time: @link.download_time(id, catalog.files[id]),
-      build_time: @build_time(catalog, id, now),
-    }
-
-    if item.build_time is not none {
-      inputs = catalog.recipe(id).inputs
-      item.inputs = inputs.filter_map(input => item_ids.get(input))
-
-      // The files are sorted and an input has a lower id, so each missing one has its item already.
-      prove has_inputs_of(reached, id, self, catalog, now)
-      prove every input in inputs { @inventory.has(input) or reached.has(input) }
-      prove every input in inputs { input < id }
-      prove every input in inputs { @inventory.has(input) or files.has(input) }
-      prove every input in inputs { @inventory.has(input) or files[..at].has(input) }
-      prove every input in inputs { @inventory.has(input) or item_ids.has(input) }
-      prove every input in inputs {
-        if item_ids.get(input) is some(found) { item.inputs.has(found) }
-      }
-    }
-
-    prove stands_for(item, id, files, self, catalog)
-
-    item_ids[id] = items.size
-    items.push(item)
-  }
-
-  wanted = missing.map(id => item_ids.get(id) else panic("each wanted file was reached"))
-  Outlook { problem: Problem { items, wanted }, files, taken_at: now }
-}
-
-// How long it would take to download what's left of the wanted files.
-pub spec fn time_to_download_rest(session: Session, catalog: Catalog) -> Int {
-  missing_files(session).sum(id => unsent_time(session.link, catalog, id))
-}
-
-// How long it would take to download every wanted file from its start.
-pub spec fn time_to_download_all(session: Session, catalog: Catalog) -> Int {
-  session.wanted.sum(id => transfer_time(catalog.files.get(id)?.size else 0, session.link.speed))
-}
-
-// The file is verified, or the latest plan downloads or builds it.
-spec fn is_provided(session: Session, id: FileId) -> Bool {
-  session.inventory.has(id) or session.link.planned.has(id) or session.processor.planned.has(id)
-}
-
-// Switches to a plan that was chosen for the latest outlook, and cancels the builds that it lacks.
-pub fn Session.follow(
-  edit self,
-  catalog: Catalog,
-  outlook: Outlook,
-  plan: Plan,
-  now: MonotonicTime,
-) -> List<Notice> {
-  proved require describes(outlook, self, catalog) and solves(plan, outlook.problem)
-  claim if is_on_track(old self, catalog) { is_on_track(self, catalog) }
-
-  // The workstation is told this plan's estimate, and the real time to download instead.
-  claim result.first() is some(:plan(time, download_only_time, download_count, build_count))
-    and time == plan.time
-    and download_only_time == time_to_download_rest(old self, catalog)
-    and download_count == plan.schedule.downloads.size
-    and build_count == plan.schedule.builds.size
-
-  claim plan.time
-    <= time_to_download_rest(old self, catalog)
-    <= time_to_download_all(old self, catalog)
-
-  // The work that follows is this plan's.
-  claim @link.planned == plan.schedule.downloads.map(item => outlook.files[item])
-  claim @processor.planned == plan.schedule.builds.map(item => outlook.files[item])
-
-  // It brings every wanted file, and each input of its builds. It builds no file whose build has
-  // gone wrong, so if that's wanted or is an input, it's downloaded.
-  claim every id in @wanted { is_provided(self, id) }
-  claim every id in @processor.planned {
-    @inventory.stage(id) is :missing | :building
-      and catalog.files.get(id)?.recipe is some(recipe)
-      and every input in recipe.inputs { is_provided(self, input) }
-  }
-
-  claim cancels_rest(result[1..], old @inventory, @inventory, @processor.planned)
-
-  downloads = plan.schedule.downloads.map(item => outlook.files[item])
-  builds = plan.schedule.builds.map(item => outlook.files[item])
-  prove every item in plan.schedule.downloads { downloads.has(outlook.files[item]) }
-  prove every item in plan.schedule.builds { builds.has(outlook.files[item]) }
-  prove every at, id in builds {
-    catalog.files.get(id)?.recipe is some(recipe) and every input in recipe.inputs {
-      @inventory.has(input) or downloads.has(input) or builds.has(input)
-    }
-  } by {
-    spec item = outlook.problem.items[plan.schedule.builds[at]]
-    prove can_start(outlook.problem, plan.schedule, at)
-    prove stands_for(item, id, outlook.files, self, catalog)
-    prove every input in item.inputs {
-      plan.schedule.downloads.has(input) or plan.schedule.builds.has(input)
-    }
-  }
-
-  var notices: List<Notice> = [
-    :plan(plan.time, plan.download_only_time, downloads.size, builds.size),
-  ]
-
-  @needs_plan = false
-  @next_plan_at = now + (now - outlook.taken_at) * rest_per_plan
-  notices.append(@cancel_builds_except(catalog, builds))
-  @link.follow(downloads)
-  @processor.follow(builds)
-
-  // Smaller steps keep the proof of `is_on_track` quick.
-  prove every id in @wanted { is_provided(self, id) }
-  prove every id in @link.planned { is_download_pending(self, catalog, id) }
-  prove every id in @processor.planned { is_build_possible(self, catalog, id) }
-  prove every id in @processor.planned { is_build_pending(self, catalog, id) }
-  notices
-}
-
-// The notices cancel each build in progress that isn't kept, and no other file's stage changes.
-spec fn cancels_rest(notices: [Notice], was: Inventory, now: Inventory, kept: [FileId]) -> Bool {
-  (every notice in notices { notice is :cancel(_) }) and every id: FileId {
-    notices.has(:cancel(id)) == (was.stage(id) is :building and not kept.has(id))
-      and now.stage(id) == if notices.has(:cancel(id)) { :download_only } else { was.stage(id) }
-  }
-}
-
-fn Session.cancel_builds_except(edit self, catalog: Catalog, kept: [FileId]) -> List<Notice> {
-  claim cancels_rest(result, old @inventory, @inventory, kept)
-  claim if old @processor.pace.speed > 0 { @processor.pace.speed > 0 }
-  claim if has_orders_within(old @processor, pieces_sent(@link)) {
-    has_orders_within(@processor, pieces_sent(@link))
-  }
-
-  var notices = List<Notice>()
-  kept_set = Set.of(kept)
-  ordered = @processor.ordered_files()
-  for at, id in ordered {
-    invariant every notice in notices { notice is :cancel(_) }
-    invariant every other: FileId {
-      notices.has(:cancel(other)) == (ordered[..at].has(other) and not kept.has(other))
-    }
-
-    invariant every other: FileId {
-      if notices.has(:cancel(other)) {
-        (old @inventory).stage(other) is :building and @inventory.stage(other) is :download_only
-      } else {
-        @inventory.stage(other) == (old @inventory).stage(other)
-      }
-    }
-
-    invariant every other: FileId {
-      if @inventory.stage(other) is :building { is_ordered(@processor, other) }
-    }
-
-    if kept_set.has(id) { continue }
-    if @processor.is_late(id) {
-      @processor.pace.record_abandoned()
-      @needs_plan = not kept.is_empty()  // They were planned at the old speed.
-    }
-
-    @processor.remove_job(id)
-    @inventory.end_build(catalog, id, none)
-    notices.push(:cancel(id))
-  }
-
-  notices
 }
 
 // Checks on the running build, and returns whether it's time for a new plan.

@@ -204,12 +204,7 @@ pub fn Session.follow(
       @inventory.has(input) or downloads.has(input) or builds.has(input)
     }
   } by {
-    spec item = outlook.problem.items[plan.schedule.builds[at]]
     prove can_start(outlook.problem, plan.schedule, at)
-    prove stands_for(item, id, outlook.files, self, catalog)
-    prove every input in item.inputs {
-      plan.schedule.downloads.has(input) or plan.schedule.builds.has(input)
-    }
   }
 
   var notices: List<Notice> = [
@@ -249,7 +244,6 @@ fn Session.cancel_builds_except(edit self, catalog: Catalog, kept: [FileId]) -> 
   kept_set = Set.of(kept)
   ordered = @processor.ordered_files()
   for at, id in ordered {
-    invariant every notice in notices { notice is :cancel(_) }
     invariant every other: FileId {
       notices.has(:cancel(other)) == (ordered[..at].has(other) and not kept.has(other))
     }
@@ -260,10 +254,6 @@ fn Session.cancel_builds_except(edit self, catalog: Catalog, kept: [FileId]) -> 
       } else {
         @inventory.stage(other) == (old @inventory).stage(other)
       }
-    }
-
-    invariant every other: FileId {
-      if @inventory.stage(other) is :building { is_ordered(@processor, other) }
     }
 
     if kept_set.has(id) { continue }

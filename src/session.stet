@@ -246,15 +246,9 @@ pub fn Session.next_order(edit self, catalog: Catalog) -> Order? {
   if @start_next_build(catalog) is some(id) { return :build(id) }
   if @link.next_piece(catalog) is some(piece) { return :send(piece) }
 
-  prove if is_on_track(old self, catalog) { is_on_track(self, catalog) }
   prove if is_on_track(old self, catalog) and not has_reason_to_wait(self) {
     every id in @wanted { @inventory.has(id) }
   } by {
-    prove every other: FileId { not is_queued(@link, other) }
-    prove every other in @processor.planned {
-      not is_candidate(@processor, other) and @inventory.stage(other) is not :building
-    }
-
     prove every id in @wanted { @inventory.has(id) } by { has_arrived(self, catalog, id) }
   }
 

@@ -68,23 +68,29 @@ It may send `link` or `speed` again at any time, to get a new plan.
 ## How it's built
 - recipes, catalog and pieces read what's published.
 - schedule orders the work and estimates its time. pricing finds the builds that pay for their shared inputs, as a minimum cut. planner adjusts the price until the link and the processor finish together.
-- inventory knows which files are verified. link, processor and pace track what's in progress, and session joins them, with no input or output.
+- inventory knows which files are verified. link, processor and pace track what's in progress, and session joins them, with no input or output. Its part replanning deals with the planner, and its part progress says why it can't stall.
 - messages and talk put a session on a socket.
 
 ## What's proved and what's tested
+The numbers are those of the rules in NOTES.md. The proofs begin with a request or a report that has been parsed, and end where an order or a notice is turned into a line. They believe the catalog's checksums and the workstation's, and don't rule out a panic, which would end that connection.
+
 Proved:
-- A session only orders a build when all of the recipe's inputs are verified, and only says `done` when every wanted file is.
-- A file is only verified by a matching checksum: of a held copy, of an ordered build, or of each of its pieces in turn.
-- A build with the wrong checksum is rejected. From then on, only a download can verify that file, so until then it's no build's input. That the download does follow is only tested.
-- A plan's estimate is never more than the sum of the wanted files' download times.
+- A file is only verified by a matching checksum: of a held copy, of an ordered build, or of each of its pieces in turn. A piece counts only if it's the next of its file and a `part` or a `got` has its checksum. `part` lines alone never verify a file. (5)
+- `complete` or `accept` is the answer to each report that verifies a file, names that file, and is sent at no other time.
+- A build is only ordered when all of the recipe's inputs are verified (1), and `done` is only said when every wanted file is (4).
+- A build that fails or has the wrong checksum is rejected, and calls for a new plan. After that or a cancel, only a download can verify the file, and any further report of its build has no answer and no effect. Each later plan downloads it, if it's still wanted or is a build's input. (2)
+- The planner is asked for just the wanted files that are missing, each with the time that its unsent bytes take at the link speed last reported. The `plan` notice has the chosen plan's estimate and the sum of those times, even if the search was stopped. The estimate is never more than that sum, or than downloading every wanted file whole. (3)
+- Nothing is sent or ordered unless it's in the latest plan, and a new plan cancels just the builds that it lacks.
+- A session never waits for nothing. Whenever it waits, a piece is still to be answered, a new plan is coming, or a build is being timed. That's part of rule 6, and the rest is only tested.
 
 Checked on every call:
-- A plan brings every wanted file, and puts each build after its inputs. The check itself is proved.
-- A piece is only sent if it has the checksum that it had when the server started.
+- The search's plan brings every wanted file, puts each build after its inputs and is faster than downloading. Otherwise the plan is to download everything. The check itself is proved.
+- A piece is only sent if it has the checksum that it had when the server started. (5)
+- At the start, each file in the catalog has the right number of piece checksums, and comes after its inputs.
 
 Only tested:
-- Every session ends with all its files, through slow, hung, failed and wrong builds and damaged pieces. A simulated workstation checks each order against its own records.
-- Working out times from sizes and speeds, and that estimates come true.
+- That every session ends with all its files (6): that the waits end on time, a hung build is given up, and replanning doesn't go on forever. A simulated workstation checks each order against what's on its drive. Its builds are slow, hung, failed and wrong, while any of its pieces are damaged up to four times, its reports are late, and it holds old files, resumes downloads, reconnects and changes its speeds. A smaller one does much the same with real bytes, against the whole server.
+- Working out build times, the order in which a plan's work is done, and that estimates come true.
 - That plans are good. The search is a heuristic, and needn't find the best one.
-- Reading the recipes, taking the checksums, and reading and writing the protocol's lines.
+- Reading the recipes, taking the checksums, parsing and wording the protocol's lines, and that lines and pieces reach the socket in order.
 - The built server, with real tools, 200 callers at once, 100,000 files and a file of 4 GiB. A catalog of 1 TiB hasn't been tried.

@@ -245,6 +245,14 @@ test "a build is accepted however long it says that it took" {
   })
 }
 
+test "a good build is accepted even if the next line is refused" {
+  with_server(() => {
+    start_building("a")
+    expect send_last("a", "built car.hull {sum(hull)} 1000\nfailed car.tags\n")
+      == "accept car.hull\nerror unexpected\n"
+  })
+}
+
 test "a late build carries on while it's still the better bet" {
   with_server(() => {
     start_building("a")

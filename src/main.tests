@@ -253,6 +253,35 @@ test "a good build is accepted even if the next line is refused" {
   })
 }
 
+test "each report is answered, whatever ends the session straight after it" {
+  with_server(() => {
+    (report, answer) = each(
+      ("built car.hull {sum(hull)} 1000\n", "accept car.hull\n"),
+      ("failed car.hull\n", "reject car.hull\n"),
+      (got("car.tags", 0, ""), complete("car.tags", "")),
+    )
+
+    (last_line, reason) = each(
+      ("hello\n", "bad_line"),
+      ("{"x".repeat(600)}\n", "bad_line"),
+      ("failed secret\n", "unknown_file secret"),
+      (got_hull(0), "unexpected"),
+    )
+
+    _ = send("a", "{builder}have car.obj {sum(model)}\nwant car.hull\nwant car.tags\nstart\n")
+    expect send_last("a", report + last_line) == "{answer}error {reason}\n"
+  })
+}
+
+test "a finished download is completed even if the next file is unavailable" {
+  with_server(() => {
+    _ = send("a", "{builder}want car.hull\nwant car.tags\nstart\n")
+    remove_file("files/car.hull")
+    expect send_last("a", "speed 0\n" + got("car.obj", 0, model))
+      == complete("car.obj", model) + "error unavailable car.hull\n"
+  })
+}
+
 test "a late build carries on while it's still the better bet" {
   with_server(() => {
     start_building("a")

@@ -164,6 +164,9 @@ fn read_reports(
   claim if succeeds and is_on_track(old session, catalog) { is_on_track(session, catalog) }
   claim after Session.receive returned some(notice) { messages.Notice.line(notice, _) called }
 
+  // The answers are sent before anything else can end the session, and even if a later line does.
+  claim after messages.Notice.line returned _ { send_output called }
+
   loop {
     report = messages.parse_report(catalog, connection.read_line(max_line_size))
     if session.receive(catalog, report) is some(notice) { output.extend(notice.line(catalog)) }

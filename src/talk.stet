@@ -110,7 +110,7 @@ fn run_session(
     connection.mark_idle()
     if listener.is_draining() { fail listener.EndReason.draining }
     if wait_for_report(edit connection, edit session) {
-      read_reports(edit connection, catalog, edit session, edit output)
+      answer_reports(edit connection, catalog, edit session)
     }
   }
 }
@@ -151,27 +151,33 @@ fn wait_for_report(edit connection: Connection, edit session: Session) -> Bool {
 fn send_output(edit connection: Connection, edit output: List<u8>) {
   if output.is_empty() { return }
   connection.send_while_reading(output, max_unread_size)
+
+  // These were whole messages, so the listener may follow them with an error.
+  connection.mark_idle()
   output.clear()
 }
 
-// Reads a report, and any more that have already arrived.
-fn read_reports(
-  edit connection: Connection,
-  catalog: Catalog,
-  edit session: Session,
-  edit output: List<u8>,
-) {
+// Reads a report, and any more that have already arrived, and answers them.
+fn answer_reports(edit connection: Connection, catalog: Catalog, edit session: Session) {
   claim if succeeds and is_on_track(old session, catalog) { is_on_track(session, catalog) }
   claim after Session.receive returned some(notice) { messages.Notice.line(notice, _) called }
 
   // The answers are sent before anything else can end the session, and even if a later line does.
   claim after messages.Notice.line returned _ { send_output called }
 
-  loop {
-    report = messages.parse_report(catalog, connection.read_line(max_line_size))
-    if session.receive(catalog, report) is some(notice) { output.extend(notice.line(catalog)) }
-    if not connection.buffered().has('\n') { return }
+  var answers = List<u8>()
+  {
+    loop {
+      report = messages.parse_report(catalog, connection.read_line(max_line_size))
+      if session.receive(catalog, report) is some(notice) { answers.extend(notice.line(catalog)) }
+      if not connection.buffered().has('\n') { break }
+    }
+  } catch e {
+    send_output(edit connection, edit answers)
+    fail e
   }
+
+  send_output(edit connection, edit answers)
 }
 
 // The listener calls this whenever a connection ends, unless handle_connection returned normally.

@@ -494,3 +494,14 @@ test "the work is shared out again when the workstation reports a new speed" {
     each<(Change, Duration)>((:link(3_000_000), 27s), (:speed(300), 27s), (:speed(0), 102s))
   expect sync_shapes(:none_at_all, changes: [(0, change)]).took < limit
 }
+
+test "a damaged piece is sent again at once if there's nothing else to do" {
+  conditions = Conditions {
+    faults: [:none_at_all],
+    damage: Map.of_pairs([(Piece { file: 0, index: 0 }, 1)]),
+    planning_time: 5s,
+  }
+
+  // That's time for two plans.
+  expect sync([source(0, 1000)], [0], conditions).took < 11s
+}

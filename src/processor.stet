@@ -62,6 +62,8 @@ pub spec fn has_nothing_to_start(processor: Processor) -> Bool {
 
 pub fn Processor.new(speed: BuildSpeed) -> Processor { Processor { pace: Pace.new(speed) } }
 
+pub fn Processor.is_idle(self) -> Bool { @jobs.is_empty() }
+
 pub fn Processor.ordered_files(self) -> List<FileId> {
   claim every id: FileId { result.has(id) == is_ordered(self, id) }
 

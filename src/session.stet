@@ -216,6 +216,9 @@ pub fn Session.begin_waiting(edit self, now: MonotonicTime) -> MonotonicTime {
     or (@needs_plan and result <= @next_plan_at)
     or (@processor.next_check() is some(check_at) and result <= check_at)
 
+  // The workstation is never kept waiting with neither a piece nor a build to get on with.
+  claim if @link.is_quiet() and @processor.is_idle() { result <= now }
+
   @processor.start_timer(@link.total_answered, now)
   never_due = MonotonicTime.distant_future()
   min(@processor.next_check() else never_due, if @needs_plan { @next_plan_at } else { never_due })

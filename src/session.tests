@@ -155,6 +155,7 @@ fn Workstation.step(edit self, catalog: Catalog, wake_at: MonotonicTime) {
   heard_at = @reports.first()?.0 else MonotonicTime.distant_future()
   next_at = min(min(wake_at, heard_at), min(arrives_at, ends_at))
   expect next_at - @now < 24h * 365  // Otherwise the session is stuck.
+  if @running is none and @wire.is_empty() and @reports.is_empty() { expect wake_at <= @now }
   @now = max(@now, next_at)
 
   if @running is some(build) and ends_at <= @now { return @finish_build(build) }

@@ -21,7 +21,7 @@ import ./schedule { Item, ItemId, Micros, Problem, can_start }
 const max_damage_count = 5
 
 // After a plan, the next one waits this many times as long as it took to make, so that a run of bad
-// builds can't leave a large session doing nothing but planning.
+// builds can't leave a large session doing nothing but planning. It only waits while there's work.
 const rest_per_plan = 10
 
 pub data Request {
@@ -219,6 +219,7 @@ pub fn Session.begin_waiting(edit self, now: MonotonicTime) -> MonotonicTime {
   // The workstation is never kept waiting with neither a piece nor a build to get on with.
   claim if @link.is_quiet() and @processor.is_idle() { result <= now }
 
+  if @link.is_quiet() and @processor.is_idle() { @next_plan_at = now }
   @processor.start_timer(@link.total_answered, now)
   never_due = MonotonicTime.distant_future()
   min(@processor.next_check() else never_due, if @needs_plan { @next_plan_at } else { never_due })

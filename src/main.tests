@@ -330,6 +330,17 @@ test "a workstation can change its speeds partway" {
   })
 }
 
+test "a running build is timed by the speed that the workstation said last" {
+  with_server(() => {
+    _ = send("a", "link 10000\nspeed 10\nhave car.obj {sum(model)}\nwant car.hull\nstart\n")
+
+    // The build had nearly 10 s to go. Now it has 10 ms, so it's late in about a second.
+    expect send("a", "speed 10000\nlink 1000000\n") == "plan 10 132 0 1\n"
+    wait(1s)
+    expect send("a", "").starts_with("plan 132 132 1 0\ncancel car.hull\n")
+  })
+}
+
 test "a workstation that doesn't answer a piece is dropped" {
   with_server(() => {
     _ = send("a", "link 10000\nwant car.obj\nstart\n")

@@ -18,7 +18,7 @@
 - If building would take exactly as long as downloading everything, nothing is built.
 - Inputs that were fetched or built along the way stay on the workstation.
 - A file is built at most once in a session. After a failure, a wrong checksum or a cancel, it can only be downloaded. It isn't downloaded if it was only an input, and the new plan does without it. Any further report of its build is ignored.
-- A build is late once it has taken a quarter longer than expected, plus a second. A late build is taken to be half done, and is canceled when a new plan does better without it.
+- A build is late once it has taken a quarter longer than expected, plus a second. A change of speed applies only to what's left of a running build. A late build is taken to be half done, and is canceled when a new plan does better without it.
 - The build speed follows the times of accepted builds, at most fourfold at a step, and is halved when a late build is canceled. The link speed is always what the workstation last said.
 - A new plan waits ten times as long as the last one took to make. Work goes on under the old one meanwhile, and the wait ends as soon as that runs out.
 - If the search for a plan takes five seconds of processor time, the plan is to download everything.

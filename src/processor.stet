@@ -16,7 +16,24 @@ const grace = 1s
 // The order has reached the workstation once it has answered `pieces_before` pieces.
 data Job { file: FileId, work: Work, pieces_before: Size }
 
-data Timer { started_at: MonotonicTime, check_at: MonotonicTime, is_late: Bool = false }
+data Timer {
+  started_at: MonotonicTime,
+  ends_at: MonotonicTime,  // if the build goes on at `speed`
+  speed: BuildSpeed,
+  check_at: MonotonicTime,
+  is_late: Bool = false,
+}
+
+fn Timer.new(started_at: MonotonicTime, ends_at: MonotonicTime, speed: BuildSpeed) -> Timer {
+  Timer { started_at, ends_at, speed, check_at: ends_at + (ends_at - started_at) / 4 + grace }
+}
+
+// A new speed only applies to the work that's left, so an overdue build stays overdue.
+fn Timer.follow_speed(edit self, speed: BuildSpeed, now: MonotonicTime) {
+  if speed == @speed or speed == 0 or now >= @ends_at { return }
+  time_left = ((@ends_at - now).micros() * @speed).ceil_div(speed) * 1us
+  self = Timer.new(@started_at, now + time_left, speed)
+}
 
 pub type Processor {
   pub pace: Pace,
@@ -75,8 +92,7 @@ pub fn Processor.time_left(self, id: FileId, work: Work, now: MonotonicTime) -> 
   whole = try @pace.build_time(work)
   if @jobs.first()?.file != id { return whole }
   timer = @timer else return whole
-  elapsed = (now - timer.started_at).micros()
-  if timer.is_late { elapsed } else { max(whole - elapsed, 0) }
+  (if timer.is_late { now - timer.started_at } else { max(timer.ends_at - now, 0s) }).micros()
 }
 
 // Replaces the planned builds. Those that have been ordered stay until they end.
@@ -149,15 +165,16 @@ pub fn Processor.start_timer(edit self, pieces_answered: Size, now: MonotonicTim
   job = @jobs.first() else return
   if @timer is not none or pieces_answered < job.pieces_before { return }
   expected = (@pace.build_time(job.work) else return) * 1us
-  @timer = Timer { started_at: now, check_at: now + expected + expected / 4 + grace }
+  @timer = Timer.new(now, now + expected, @pace.speed)
 }
 
 pub fn Processor.next_check(self) -> MonotonicTime? { @timer?.check_at }
 
-// Returns true when the running build becomes late, and again whenever it has run half as long
-// more.
+// Brings the timer up to date with the speed. Returns true when the running build becomes late, and
+// again whenever it has run half as long more.
 pub fn Processor.check_timer(edit self, now: MonotonicTime) -> Bool {
   edit timer = @timer else return false
+  timer.follow_speed(@pace.speed, now)
   if now < timer.check_at { return false }
   timer.is_late = true
   timer.check_at = now + (now - timer.started_at) / 2

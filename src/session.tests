@@ -506,3 +506,15 @@ test "a damaged piece is sent again at once if there's nothing else to do" {
   // That's time for two plans.
   expect sync([source(0, 1000)], [0], conditions).took < 11s
 }
+
+test "a good build isn't given up while a cancel of the one before it is still on its way" {
+  files: List<File> = [
+    derived(0, 2_000_000, 100, []),
+    derived(1, 2_000_000, 100, []),
+    source(2, 200_000),
+  ]
+
+  // The source file takes up the link for the first 20 s.
+  conditions = Conditions { faults: [:hangs, :none_at_all, :none_at_all], link_speed: 10_000 }
+  expect sync(files, [0, 1, 2], conditions).built.keys() == [1]
+}

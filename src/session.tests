@@ -54,6 +54,7 @@ type Workstation {
   queue: Deque<FileId> = Deque(),
   running: RunningBuild? = none,
   ordered: Set<FileId> = Set(),
+  begun: Set<FileId> = Set(),
   accepted: Set<FileId> = Set(),
   estimates: List<Duration> = [],
   is_done: Bool = false,
@@ -128,6 +129,7 @@ fn Workstation.save_piece(edit self, piece: Piece) {
 fn Workstation.start_next_build(edit self, catalog: Catalog) {
   if @running is not none { return }
   file = @queue.pop_front() else return
+  @begun.add(file)
   usual = 100ms * catalog.recipe(file).work / @conditions.build_speed
   took = match @conditions.faults[file] {
     :slow(factor) => usual * Int(factor)
@@ -198,7 +200,7 @@ fn Workstation.make_due_change(edit self) -> Bool {
 fn Workstation.request(edit self, catalog: Catalog, wanted: [FileId]) -> Request {
   (@wire, @reports, @link_free_at) = (Deque(), Deque(), @now)
   (@queue, @running, @ordered, @disk.outputs) = (Deque(), none, Set(), Map())
-  @kept_pieces = Set()
+  (@begun, @kept_pieces) = (Set(), Set())
 
   var request = Request {
     link_speed: @said_link_speed,
@@ -232,6 +234,11 @@ fn Workstation.connect(edit self, catalog: Catalog, wanted: [FileId]) {
   var heard_link_speed = @said_link_speed, has_ended = false
   while not @is_done and @make_due_change() {
     if not has_ended and session.is_plan_due(@now) {
+      // A build can't be late before the workstation has had the chance to begin it.
+      for id in session.processor.ordered_files() {
+        if session.processor.is_late(id) { expect @begun.has(id) }
+      }
+
       outlook = session.outlook(catalog, @now)
       @now += @conditions.planning_time
       for notice in session.follow(catalog, outlook, planner.choose(outlook.problem), @now) {

@@ -13,7 +13,8 @@ const max_jobs = 256
 // A build is late once it has taken a quarter longer than expected, and this much more.
 const grace = 1s
 
-// The order has reached the workstation once it has answered `pieces_before` pieces.
+// Once the workstation has answered `pieces_before` pieces, it has the order, and every cancel
+// since.
 data Job { file: FileId, work: Work, pieces_before: Size }
 
 data Timer {
@@ -153,6 +154,19 @@ pub fn Processor.add_job(edit self, file: FileId, work: Work, pieces_before: Siz
 pub fn Processor.remove_job(edit self, file: FileId) {
   if @jobs.first()?.file == file { @timer = none }
   @jobs.retain(job => job.file != file)
+}
+
+// The canceled build may hold up the others until the cancel arrives, behind `pieces_before`
+// pieces.
+pub fn Processor.cancel_job(edit self, file: FileId, pieces_before: Size) {
+  claim every id: FileId {
+    is_ordered(self, id) == (id != file and is_ordered(old self, id))
+  }
+
+  claim every job in @jobs { job.pieces_before == pieces_before }
+
+  @remove_job(file)
+  @jobs = Deque.of(@jobs.map(job => Job { ..job, pieces_before }))
 }
 
 pub fn Processor.is_late(self, file: FileId) -> Bool {

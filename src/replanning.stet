@@ -262,7 +262,7 @@ fn Session.cancel_builds_except(edit self, catalog: Catalog, kept: [FileId]) -> 
       @needs_plan = not kept.is_empty()  // They were planned at the old speed.
     }
 
-    @processor.remove_job(id)
+    @processor.cancel_job(id, @link.total_sent())
     @inventory.end_build(catalog, id, none)
     notices.push(:cancel(id))
   }

@@ -1,3 +1,4 @@
+import tasks
 import ./catalogs { derived, file_checksum, piece_checksum, source, wrong_checksum }
 
 // File 0 has two pieces. File 1 is built from it, and file 2 from both.
@@ -38,4 +39,27 @@ test "a bad build isn't an input until it has been downloaded" {
 
   expect inventory.confirm_piece(chain(), 1, 0, piece_checksum(1, 0)) == :completed
   expect inventory.start_build(chain(), 2) == :started
+}
+
+const input_count = 40_000
+
+// Brings the inputs of one build in this order, and tries it again whenever a session would.
+fn build_promptly(arrivals: [FileId]) {
+  inputs: List<FileId> = List.filled_by(input_count, id => id)
+  catalog = Catalog.new(inputs.map(id => source(id, 1)) + [derived(input_count, 1, 1, inputs)])
+  tasks.isolated(limits: tasks.Limits { cpu: :total(2s) }, () => {
+    var inventory = Inventory.new()
+    var start = inventory.start_build(catalog, input_count)
+    for id in arrivals {
+      expect start is :waits_for(_)
+      _ = inventory.confirm_piece(catalog, id, 0, piece_checksum(id, 0))
+      if start == :waits_for(id) { start = inventory.start_build(catalog, input_count) }
+    }
+
+    expect start is :started
+  })
+}
+
+test "inputs that arrive backward don't keep the server busy" {
+  build_promptly(List.filled_by(input_count, at => input_count - 1 - at))
 }

@@ -1,3 +1,4 @@
+import random
 import tasks
 import ./catalogs { derived, file_checksum, piece_checksum, source, wrong_checksum }
 
@@ -62,4 +63,14 @@ fn build_promptly(arrivals: [FileId]) {
 
 test "inputs that arrive backward don't keep the server busy" {
   build_promptly(List.filled_by(input_count, at => input_count - 1 - at))
+}
+
+test "nor do inputs that arrive in any other order" {
+  var shuffled: List<FileId> = List.filled_by(input_count, id => id), rng = random.new(1)
+  rng.shuffle(edit shuffled)
+
+  // They come outward from one place in the recipe, or inward to it, in runs of some length.
+  (center, direction) = (each(0, input_count / 2, input_count), each(1, -1))
+  run_size = each(1, 10, 1000, 2 * input_count)
+  build_promptly(shuffled.sorted_by(id => direction * (id - center).abs() / run_size))
 }

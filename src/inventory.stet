@@ -16,6 +16,7 @@ pub table Stage | is_verified: Bool {
 pub type Inventory {
   stages: Map<FileId, Stage> = Map(),
   confirmed_counts: Map<FileId, Size> = Map(),
+  unchecked_counts: Map<FileId, Size> = Map(),  // A build's inputs after this many were verified.
 }
   claim every method { only_moves_forward(old self, self) }
   claim every method except [confirm_piece] { keeps_piece_counts(old self, self) }
@@ -122,8 +123,16 @@ pub fn Inventory.start_build(edit self, catalog: Catalog, id: FileId) -> BuildSt
   recipe = catalog.files[id].recipe else return :not_buildable
   if @stage(id) is not :missing { return :not_buildable }
 
-  // Inputs tend to arrive in order, so the last is the best one to wait for.
-  if recipe.inputs.last_where(input => not @has(input)) is some(input) { return :waits_for(input) }
+  // Inputs tend to arrive in order, so the last is the best one to wait for. The search carries on
+  // from where it stopped, and only looks at them all again when it's about to start the build.
+  unchecked = recipe.inputs.first_items(@unchecked_counts.get(id) else recipe.inputs.size)
+  missing_at = unchecked.find_last_where(input => not @has(input))
+    else recipe.inputs.find_last_where(input => not @has(input))
+  if missing_at is some(at) {
+    @unchecked_counts[id] = at + 1
+    return :waits_for(recipe.inputs[at])
+  }
+
   @stages[id] = :building
   :started
 }

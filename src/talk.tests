@@ -1,0 +1,27 @@
+import random
+import ./catalog { FileId }
+import ./catalogs { derived, source }
+
+// Plans for all of these files, in no more memory than the listener sets aside for a connection.
+fn plan_within_allowance(source_count: Size, derived_count: Size, inputs_each: Size) {
+  var rng = random.new(1)
+  catalog = Catalog.new(List.filled_by(source_count + derived_count, id => {
+    if id < source_count { return source(id, 100) }
+    inputs: List<FileId> = List.filled_by(inputs_each, _ => rng.below(source_count))
+    derived(id, 50_000 + rng.below(10_000), 1 + rng.below(10_000), inputs)
+  }))
+
+  tasks.isolated(limits: tasks.Limits { memory: options(catalog).memory_per_connection }, () => {
+    wanted: List<FileId> = List.filled_by(catalog.files.size, id => id)
+    request = Request { link_speed: 10_000, build_speed: 100, wanted: Set.of(wanted) }
+    var session = Session.new(catalog, request)
+    outlook = session.outlook(catalog, Clock.monotonic())
+    plan = planner.choose(outlook.problem)
+    expect not plan.schedule.builds.is_empty()
+    _ = session.follow(catalog, outlook, plan, Clock.monotonic())
+  })
+}
+
+test "a plan for recipes with many inputs fits in a connection's memory" {
+  plan_within_allowance(300, 300, 300)
+}

@@ -25,3 +25,8 @@ fn plan_within_allowance(source_count: Size, derived_count: Size, inputs_each: S
 test "a plan for recipes with many inputs fits in a connection's memory" {
   plan_within_allowance(300, 300, 300)
 }
+
+test "so does a plan for any other shape of catalog" {
+  (source_count, derived_count) = each((1, 200), (200, 1), (100, 100), (2100, 2100), (1, 8200))
+  plan_within_allowance(source_count, derived_count, each(0, 8200, 33_000, 70_000) / derived_count)
+}

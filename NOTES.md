@@ -22,4 +22,5 @@
 - The build speed follows the times of accepted builds, at most fourfold at a step, and is halved when a late build is canceled. The link speed is always what the workstation last said.
 - A new plan waits ten times as long as the last one took to make. Work goes on under the old one meanwhile, and the wait ends as soon as that runs out.
 - If the search for a plan takes five seconds of processor time, the plan is to download everything.
+- The server takes as many callers at once as it has memory to plan the whole catalog for, and tells the rest that it's busy. That's about 100 in 24 GiB, for the largest catalog.
 - After a damaged piece, its file is sent again from that piece on. A resumed download is always sent its last piece.

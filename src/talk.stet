@@ -19,9 +19,11 @@ const max_unread_size = 256 << 10
 // A session only waits for its socket or a timeout, so nothing wakes this.
 const no_wakeups = tasks.Notify.new()
 
-// A session has its buffers, and while it plans, about 750 bytes for each file that it needs.
+// A session has its buffers, and while it plans, up to 500 bytes for each file and 80 for each
+// input.
 pub fn options(catalog: Catalog) -> listener.Options {
-  memory_per_connection = (512 << 10) + 750 * catalog.files.size
+  input_count = catalog.files.sum(file => file.recipe?.inputs.size else 0)
+  memory_per_connection = (512 << 10) + 500 * catalog.files.size + 80 * input_count
   listener.Options { shutdown_timeout: 4s, memory_per_connection }
 }
 

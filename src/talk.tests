@@ -16,9 +16,8 @@ fn plan_within_allowance(source_count: Size, derived_count: Size, inputs_each: S
     request = Request { link_speed: 10_000, build_speed: 100, wanted: Set.of(wanted) }
     var session = Session.new(catalog, request)
     outlook = session.outlook(catalog, Clock.monotonic())
-    plan = planner.choose(outlook.problem)
-    expect not plan.schedule.builds.is_empty()
-    _ = session.follow(catalog, outlook, plan, Clock.monotonic())
+    expect outlook.problem.items.count(item => item.build_time is not none) == derived_count
+    _ = session.follow(catalog, outlook, planner.choose(outlook.problem), Clock.monotonic())
   })
 }
 

@@ -1,0 +1,51 @@
+#!/usr/bin/env python3
+"""Runs the example workstation against a stand-in for the server."""
+import socket
+import subprocess
+import tempfile
+from contextlib import contextmanager
+from pathlib import Path
+
+WORKSTATION = Path(__file__).resolve().parent.parent / "example/workstation.py"
+TOOLS = Path("tools")
+TOOLS.mkdir()
+
+
+def add_tool(name, script, mode=0o755):
+    (TOOLS / name).write_text(script)
+    (TOOLS / name).chmod(mode)
+
+
+add_tool("good", '#!/bin/sh\necho shape > "$1"\n')
+
+
+@contextmanager
+def session(folder):
+    """Yields the server's end of a session that has started, and then hangs up."""
+    with socket.create_server(("127.0.0.1", 0)) as listener:
+        address = f"127.0.0.1:{listener.getsockname()[1]}"
+        command = [WORKSTATION, "--link", "10000", "--tools", TOOLS, address, folder, "a"]
+        with subprocess.Popen(command, stdout=subprocess.DEVNULL):
+            listener.settimeout(30)
+            with listener.accept()[0] as connection, connection.makefile("rwb") as stream:
+                connection.settimeout(30)
+                assert b"start\n" in stream
+                yield stream
+
+
+def ask(stream, order):
+    """Returns the first two words of the answer."""
+    stream.write(f"{order}\n".encode())
+    stream.flush()
+    return stream.readline().decode().split()[:2]
+
+
+def new_folder():
+    return Path(tempfile.mkdtemp(dir="."))
+
+
+# A build that can't be run is reported as failed, and the next one still runs.
+add_tool("no-interpreter", 'echo shape > "$1"\n')
+with session(new_folder()) as server:
+    assert ask(server, "build a no-interpreter") == ["failed", "a"]
+    assert ask(server, "build b good") == ["built", "b"]

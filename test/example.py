@@ -46,6 +46,13 @@ def new_folder():
 
 # A build that can't be run is reported as failed, and the next one still runs.
 add_tool("no-interpreter", 'echo shape > "$1"\n')
-with session(new_folder()) as server:
-    assert ask(server, "build a no-interpreter") == ["failed", "a"]
-    assert ask(server, "build b good") == ["built", "b"]
+add_tool("not-executable", "#!/bin/sh\n", mode=0o644)
+add_tool("no-output", "#!/bin/sh\n")
+add_tool("folder-output", '#!/bin/sh\nmkdir "$1"\n')
+add_tool("killed", "#!/bin/sh\nkill -9 $$\n")
+too_many_inputs = "good" + f" {'x' * 255}" * 30_000
+broken = [tool.name for tool in TOOLS.iterdir() if tool.name != "good"]
+for recipe in [*broken, "missing", "good/inner", too_many_inputs]:
+    with session(new_folder()) as server:
+        assert ask(server, f"build a {recipe}") == ["failed", "a"]
+        assert ask(server, "build b good") == ["built", "b"]

@@ -92,7 +92,7 @@ class Workstation:
         for name, *recipe in iter(self.orders.get, None):
             try:
                 self.build(name, *recipe)
-            except (FileNotFoundError, PermissionError):
+            except OSError:
                 self.send(f"failed {name}")
 
     def cancel(self, name):

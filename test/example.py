@@ -56,3 +56,10 @@ for recipe in [*broken, "missing", "good/inner", too_many_inputs]:
     with session(new_folder()) as server:
         assert ask(server, f"build a {recipe}") == ["failed", "a"]
         assert ask(server, "build b good") == ["built", "b"]
+
+# The connection breaks partway through `accept ab`, after a's build has been rejected.
+folder = new_folder()
+with session(folder) as server:
+    assert ask(server, "build a good") == ["built", "a"]
+    server.write(b"reject a\naccept a")
+assert not (folder / "a").exists()

@@ -57,9 +57,14 @@ for recipe in [*broken, "missing", "good/inner", too_many_inputs]:
         assert ask(server, f"build a {recipe}") == ["failed", "a"]
         assert ask(server, "build b good") == ["built", "b"]
 
-# The connection breaks partway through `accept ab`, after a's build has been rejected.
-folder = new_folder()
-with session(folder) as server:
-    assert ask(server, "build a good") == ["built", "a"]
-    server.write(b"reject a\naccept a")
-assert not (folder / "a").exists()
+# Wherever the connection breaks, a file is only put in place by a whole line that names it.
+for line in [b"accept ab\n", b"complete ab 2 00\n"]:
+    for size in range(len(line) + 1):
+        folder = new_folder()
+        with session(folder) as server:
+            for name in ["a", "ab"]:
+                assert ask(server, f"build {name} good") == ["built", name]
+                assert ask(server, f"piece {name} 0 2 00\nx") == ["got", name]
+            server.write(b"reject a\n" + line[:size])
+        placed = [path.name for path in folder.iterdir() if path.is_file()]
+        assert placed == (["ab"] if size == len(line) else []), line[:size]

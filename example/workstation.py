@@ -112,6 +112,8 @@ class Workstation:
         threading.Thread(target=self.run_builds, daemon=True).start()
         stream = self.socket.makefile("rb")
         for line in stream:
+            if not line.endswith(b"\n"):
+                break  # What's left of a broken line may name another file.
             words = line.decode().rstrip("\n").split(" ")
             if words[0] != "piece":
                 print(*words[:2] if words[0] == "complete" else words, flush=True)

@@ -1,10 +1,13 @@
 #!/usr/bin/env python3
 """Runs the example workstation against a stand-in for the server."""
+import runpy
 import socket
 import subprocess
+import sys
 import tempfile
-from contextlib import contextmanager
+from contextlib import contextmanager, suppress
 from pathlib import Path
+from threading import Thread
 
 WORKSTATION = Path(__file__).resolve().parent.parent / "example/workstation.py"
 TOOLS = Path("tools")
@@ -40,6 +43,11 @@ def ask(stream, order):
     return stream.readline().decode().split()[:2]
 
 
+def hang_up_at_start(listener):
+    with listener.accept()[0] as connection, connection.makefile("rb") as stream:
+        assert b"start\n" in stream
+
+
 def new_folder():
     return Path(tempfile.mkdtemp(dir="."))
 
@@ -68,3 +76,19 @@ for line in [b"accept ab\n", b"complete ab 2 00\n"]:
             server.write(b"reject a\n" + line[:size])
         placed = [path.name for path in folder.iterdir() if path.is_file()]
         assert placed == (["ab"] if size == len(line) else []), line[:size]
+
+# The server only waits a minute between lines, and one large file can take longer to read. So
+# a held file isn't opened between connecting and `start`.
+folder = new_folder()
+(folder / "level.pak").write_text("held")
+events = []
+sys.addaudithook(lambda event, arguments: events.append((event, arguments)))
+with socket.create_server(("127.0.0.1", 0)) as listener:
+    address = f"127.0.0.1:{listener.getsockname()[1]}"
+    sys.argv[1:] = ["--link", "10000", "--tools", str(TOOLS), address, str(folder), "a"]
+    Thread(target=hang_up_at_start, args=[listener], daemon=True).start()
+    with suppress(SystemExit):
+        runpy.run_path(str(WORKSTATION), run_name="__main__")
+
+connected_at = [event for event, _ in events].index("socket.connect")
+assert not [entry for entry in events[connected_at:] if "level.pak" in str(entry)]

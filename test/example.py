@@ -78,9 +78,11 @@ for line in [b"accept ab\n", b"complete ab 2 00\n"]:
         assert placed == (["ab"] if size == len(line) else []), line[:size]
 
 # The server only waits a minute between lines, and one large file can take longer to read. So
-# a held file isn't opened between connecting and `start`.
+# nothing in the folder is listed or opened between connecting and `start`.
 folder = new_folder()
-(folder / "level.pak").write_text("held")
+(folder / ".unverified/downloads").mkdir(parents=True)
+for name in ["level.pak", ".unverified/downloads/a"]:
+    (folder / name).write_text("held")
 events = []
 sys.addaudithook(lambda event, arguments: events.append((event, arguments)))
 with socket.create_server(("127.0.0.1", 0)) as listener:
@@ -91,4 +93,4 @@ with socket.create_server(("127.0.0.1", 0)) as listener:
         runpy.run_path(str(WORKSTATION), run_name="__main__")
 
 connected_at = [event for event, _ in events].index("socket.connect")
-assert not [entry for entry in events[connected_at:] if "level.pak" in str(entry)]
+assert not [entry for entry in events[connected_at:] if folder.name in str(entry)]

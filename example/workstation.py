@@ -51,10 +51,7 @@ def files_in(folder):
 
 
 class Workstation:
-    def __init__(self, address, folder, tools):
-        host, port = address.rsplit(":", 1)
-        self.socket = socket.create_connection((host, int(port)))
-        self.socket.setsockopt(socket.IPPROTO_TCP, socket.TCP_NODELAY, 1)
+    def __init__(self, folder, tools):
         self.folder, self.tools = folder, tools
         self.unverified = folder / ".unverified"
         self.downloads, self.builds = self.unverified / "downloads", self.unverified / "builds"
@@ -64,17 +61,22 @@ class Workstation:
         self.canceled = set()
         self.running = {}
 
+    def connect(self, address):
+        host, port = address.rsplit(":", 1)
+        self.socket = socket.create_connection((host, int(port)))
+        self.socket.setsockopt(socket.IPPROTO_TCP, socket.TCP_NODELAY, 1)
+
     def send(self, line):
         with self.sending:
             self.socket.sendall(f"{line}\n".encode())
 
-    def report_holdings(self):
+    def holdings(self):
         for name, path in files_in(self.folder):
             if not name.startswith(".unverified/"):
-                self.send(f"have {name} {checksum(pieces(path))}")
+                yield f"have {name} {checksum(pieces(path))}"
         for name, path in files_in(self.downloads):
             for index, piece in enumerate(pieces(path)):
-                self.send(f"part {name} {index * PIECE_SIZE} {checksum([piece])}")
+                yield f"part {name} {index * PIECE_SIZE} {checksum([piece])}"
 
     def build(self, name, tool, *inputs):
         output, began = to_write(self.builds, name), time.monotonic()
@@ -145,9 +147,12 @@ def main():
     parser.add_argument("--tools", type=Path, required=True)
     options = parser.parse_args()
 
-    station = Workstation(options.server, options.folder.resolve(), options.tools.resolve())
+    station = Workstation(options.folder.resolve(), options.tools.resolve())
+    holdings = list(station.holdings())  # This can take longer than the server would wait.
+    station.connect(options.server)
     station.send(f"link {options.link}\nspeed {options.speed}")
-    station.report_holdings()
+    for line in holdings:
+        station.send(line)
     for name in options.names:
         station.send(f"want {name}")
     station.send("start")

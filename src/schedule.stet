@@ -22,6 +22,10 @@ pub spec fn link_time(problem: Problem, downloads: [ItemId]) -> Int {
   downloads.sum(id => problem.items.get(id)?.download_time else 0)
 }
 
+spec fn processor_time(problem: Problem, builds: [ItemId]) -> Int {
+  builds.sum(id => problem.items.get(id)?.build_time else 0)
+}
+
 // Whether the item is downloaded, or is built before position `at` of the builds.
 pub spec fn comes_before(schedule: Schedule, id: Int, at: Size) -> Bool {
   schedule.downloads.has(id) or schedule.builds.first_items(at).has(id)
@@ -45,6 +49,7 @@ pub spec fn is_workable(problem: Problem, schedule: Schedule) -> Bool {
 pub fn finish_time(problem: Problem, schedule: Schedule) -> Micros? {
   claim if result is not none { is_workable(problem, schedule) }
   claim if result is some(time) { time >= link_time(problem, schedule.downloads) }
+  claim if result is some(time) { time >= processor_time(problem, schedule.builds) }
   claim if result is some(time) and schedule.builds.is_empty() {
     time == link_time(problem, schedule.downloads)
   }
@@ -59,9 +64,12 @@ pub fn finish_time(problem: Problem, schedule: Schedule) -> Micros? {
   var processor_free_at: Micros = 0
   for at, id in schedule.builds {
     invariant every other, time in arrivals { time is none or comes_before(schedule, other, at) }
+    invariant processor_free_at >= processor_time(problem, schedule.builds[..at])
 
     item = problem.items[id]
     for input in item.inputs {
+      invariant processor_free_at >= processor_time(problem, schedule.builds[..at])
+
       processor_free_at = max(processor_free_at, try arrivals[input])
     }
 

@@ -4,6 +4,9 @@
 - **Who may download?** The spec names no accounts, so anyone who can reach the port can fetch every file that the recipes name, unencrypted. Listen only on a network that you trust.
 - **Is a workstation believed?** The server can't see its disk. A file counts as verified when the workstation reports the checksum that the server has for it, so one that lies spoils only its own files.
 - **Does the server have the derived files?** "Downloaded instead" needs that, so it does. It never runs a recipe itself, and doesn't start if a file is missing.
+- **Should estimates count the pieces that are on their way?** They don't, and an order to build waits behind those pieces: a quarter of a second's worth, or up to 20 s on the slowest link. Each step of a chain pays that, so rule 3 holds for the estimate and not always for the clock. A chain of 100 builds of 0.1 s beside a large download is estimated at 10 s and takes 17 s, where downloading takes 12 s. The alternatives are to charge each step for the wait, or to send orders on a second connection.
+- **Should one bad input end a session?** It does, if the server's copy has changed or a piece of it is damaged five times, even when the wanted file could be downloaded without it. The alternative is to plan again without that input.
+- **Should callers share the memory for planning?** Each has enough set aside to plan the whole catalog, for as long as it's connected, and the rest are told that the server is busy. For the largest catalog that's about 100 callers in 24 GiB, however little they want. The alternative is to admit more, and have them take turns to plan. The checksums in `part` lines aren't counted, and take 0.5 MB for each GiB that's resumed.
 
 ## Rules that always hold
 1. I'm never told to build a file before all of its inputs are verified.
@@ -18,9 +21,9 @@
 - If building would take exactly as long as downloading everything, nothing is built.
 - Inputs that were fetched or built along the way stay on the workstation.
 - A file is built at most once in a session. After a failure, a wrong checksum or a cancel, it can only be downloaded. It isn't downloaded if it was only an input, and the new plan does without it. Any further report of its build is ignored.
-- A build is late once it has taken a quarter longer than expected, plus a second. A change of speed applies only to what's left of a running build. A late build is taken to be half done, and is canceled when a new plan does better without it.
+- A build is timed from when its order, and any cancel since, has reached the workstation. It's late once it has taken a quarter longer than expected, plus a second. A change of speed applies only to what's left of a running build. A late build is taken to be half done, and is canceled when a new plan does better without it.
 - The build speed follows the times of accepted builds, at most fourfold at a step, and is halved when a late build is canceled. The link speed is always what the workstation last said.
 - A new plan waits ten times as long as the last one took to make. Work goes on under the old one meanwhile, and the wait ends as soon as that runs out.
 - If the search for a plan takes five seconds of processor time, the plan is to download everything.
-- The server takes as many callers at once as it has memory to plan the whole catalog for, and tells the rest that it's busy. That's about 100 in 24 GiB, for the largest catalog.
+- The minute of silence starts again at each new plan, so a workstation that dies with a late build can keep its place for a few minutes.
 - After a damaged piece, its file is sent again from that piece on. A resumed download is always sent its last piece.

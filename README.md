@@ -79,18 +79,20 @@ Proved:
 - `complete` or `accept` is the answer to each report that verifies a file, names that file, and is sent at no other time.
 - A build is only ordered when all of the recipe's inputs are verified (1), and `done` is only said when every wanted file is (4).
 - A build that fails or has the wrong checksum is rejected, and calls for a new plan. After that or a cancel, only a download can verify the file, and any further report of its build has no answer and no effect. Each later plan downloads it, if it's still wanted or is a build's input. (2)
-- The planner is asked for just the wanted files that are missing, each with the time that its unsent bytes take at the link speed last reported. The `plan` notice has the chosen plan's estimate and the sum of those times, even if the search was stopped. The estimate is never more than that sum, or than downloading every wanted file whole. (3)
+- The planner is asked for just the wanted files that are missing, each with the time that its unsent bytes take at the link speed last reported. The `plan` notice has the chosen plan's estimate and the sum of those times, even if the search was stopped. The estimate is never more than that sum, or than downloading every wanted file whole. It's never less than the plan's download times added up, or its build times. (3)
 - Nothing is sent or ordered unless it's in the latest plan, and a new plan cancels just the builds that it lacks.
-- A session never waits for nothing. Whenever it waits, a piece is still to be answered, a new plan is coming, or a build is being timed. That's part of rule 6, and the rest is only tested.
+- A session never waits for nothing. Whenever it waits, a piece is still to be answered, a new plan is coming, or a build is being timed. It only puts a plan off while a piece or an ordered build is outstanding. That's part of rule 6, and the rest is only tested.
 
 Checked on every call:
-- The search's plan brings every wanted file, puts each build after its inputs and is faster than downloading. Otherwise the plan is to download everything. The check itself is proved.
+- The search's plan brings every wanted file, puts each build after its inputs and is estimated to be faster than downloading. Otherwise the plan is to download everything. The check itself is proved.
 - A piece is only sent if it has the checksum that it had when the server started. (5)
 - At the start, each file in the catalog has the right number of piece checksums, and comes after its inputs.
 
 Only tested:
 - That every session ends with all its files (6): that the waits end on time, a hung build is given up, and replanning doesn't go on forever. A simulated workstation checks each order against what's on its drive. Its builds are slow, hung, failed and wrong, while any of its pieces are damaged up to four times, its reports are late, and it holds old files, resumes downloads, reconnects and changes its speeds. A smaller one does much the same with real bytes, against the whole server.
-- Working out build times, the order in which a plan's work is done, and that estimates come true.
+- Working out build times and when a build is late, the order in which a plan's work is done, and that an estimate counts the waits for inputs. Estimates come true for independent builds, and not always for a chain of short ones (see NOTES.md).
 - That plans are good. The search is a heuristic, and needn't find the best one.
-- Reading the recipes, taking the checksums, parsing and wording the protocol's lines, and that lines and pieces reach the socket in order.
-- The built server, with real tools, 200 callers at once, 100,000 files and a file of 4 GiB. A catalog of 1 TiB hasn't been tried.
+- Reading the recipes, taking the checksums, parsing and wording the protocol's lines, and that lines and pieces reach the socket in order. That includes the answer to a report that's followed by an error.
+- That a plan fits in the memory that's set aside for its connection.
+- The example workstation, with tools that can't run and a connection that breaks.
+- The built server, with each of these in turn: real tools, 200 callers at once, 100,000 files and a file of 4 GiB. A catalog of 1 TiB has only been tried by hand, where it took 11 minutes to start on four cores, and 530 MB.

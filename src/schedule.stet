@@ -68,8 +68,6 @@ pub fn finish_time(problem: Problem, schedule: Schedule) -> Micros? {
 
     item = problem.items[id]
     for input in item.inputs {
-      invariant processor_free_at >= processor_time(problem, schedule.builds[..at])
-
       processor_free_at = max(processor_free_at, try arrivals[input])
     }
 

@@ -4,7 +4,7 @@ import random
 import sha256
 import tasks
 import server/scenarios {
-  checkpoint, remove_file, run_command, send_sigterm, wait, write_bytes, write_file,
+  checkpoint, remove_file, run_command, send_sigterm, start, wait, write_bytes, write_file,
 }
 
 with scenarios
@@ -523,4 +523,121 @@ test "a workstation that keeps going wrong ends up with the published bytes" (se
       expect ["tree", "hull"].all(name => station.placed.get(name) == published(name))
     },
   )
+}
+
+fn with_files(recipes: Str, files: [(Text, Text)], scenario: fn()) {
+  scenarios.run(main, autostart: false, files: [("recipes.txt", recipes)], () => {
+    for (name, contents) in files { write_file("files/{name}", contents) }
+
+    start(["--listen", "127.0.0.1:8090", "--files", "files", "--recipes", "recipes.txt"])
+    scenario()
+  })
+}
+
+const big_model: Text = "m".repeat(100_000)
+
+fn big_hull() -> Text { "h".repeat(4_000_000) }
+
+fn with_two_hulls(scenario: fn()) {
+  files: List<(Text, Text)> = [
+    ("car.obj", big_model),
+    ("rock.obj", big_model),
+    ("car.hull", big_hull()),
+    ("rock.hull", big_hull()),
+  ]
+
+  with_files("car.hull t 200 car.obj\nrock.hull t 200 rock.obj\n", files, scenario)
+}
+
+fn change_car_model() { write_file("files/car.obj", "oops" + big_model[4..]) }
+
+// Runs a session to its end, and returns the server's lines. Each build makes the big hull, and
+// the piece that's named by `damaged`, as "NAME OFFSET", never arrives intact.
+fn transcript(connection: Str, request: Str, damaged: Str = "") -> List<Text> {
+  var lines = List<Text>(), unsent = "link 2000000\nspeed 100\n{request}start\n"
+  loop {
+    reply = write_bytes(connection, replace(edit unsent, ""), 1s)
+    text = reply.bytes().utf8_lossy()
+    var rest = text[..]
+    while rest.cut('\n') is (line, some(after)) {
+      lines.push(line)
+      rest = after
+      match line.words().list() {
+        ["piece", name, offset, size_digits, checksum] => {
+          size = size_digits.to_int() else panic("it's a number")
+          expect sum(rest[..size]) == checksum
+          rest = rest[size..]
+          saved = if damaged == "{name} {offset}" { sum("noise") } else { checksum }
+          unsent.add("got {name} {offset} {saved}\n")
+        }
+        ["build", name, ..] => unsent.add("built {name} {sum(big_hull())} 200\n")
+        else => {}
+      }
+    }
+
+    if reply.is_closed() { return lines }
+  }
+}
+
+fn starting(lines: [Text], prefix: Str) -> List<Text> {
+  lines.filter(line => line.starts_with(prefix))
+}
+
+fn expect_car_hull_downloaded(lines: [Text]) {
+  expect lines.last() == "done" and starting(lines, "build").is_empty()
+  expect starting(lines, "plan").last() == "plan 2000 2000 1 0"
+  expect starting(lines, "piece car.hull").size == 62
+  expect starting(lines, "complete") == ["complete car.hull 4000000 {sum(big_hull())}"]
+}
+
+test "a session does without an input that has changed or gone, and a later one tries it again" {
+  with_two_hulls(() => {
+    is_deleted = each(false, true)
+    if is_deleted { remove_file("files/car.obj") } else { change_car_model() }
+    since = checkpoint()
+    expect_car_hull_downloaded(transcript("a", "want car.hull\n"))
+    expect since.log_lines().count(line => line.contains("car.obj")) == 1
+
+    write_file("files/car.obj", big_model)
+    lines = transcript("b", "want car.hull\n")
+    expect lines[0] == "plan 250 2000 1 1"
+    expect lines.last_items(3) == ["build car.hull t car.obj", "accept car.hull", "done"]
+  })
+}
+
+test "a session does without an input whose piece arrives damaged five times" {
+  with_two_hulls(() => {
+    lines = transcript("a", "want car.hull\n", damaged: "car.obj 0")
+    expect starting(lines, "piece car.obj 0 ").size == 5
+    expect_car_hull_downloaded(lines)
+  })
+}
+
+test "a build that doesn't need the changed input is still used" {
+  with_two_hulls(() => {
+    change_car_model()
+    lines = transcript("a", "want car.hull\nwant rock.hull\n")
+    expect lines.last() == "done"
+    expect starting(lines, "complete").map(line => line.words().list()[1]).sorted()
+      == ["car.hull", "rock.obj"]
+    expect starting(lines, "build") == ["build rock.hull t rock.obj"]
+    expect starting(lines, "accept") == ["accept rock.hull"]
+  })
+}
+
+test "a held input is used even if the server's copy has changed" {
+  with_two_hulls(() => {
+    change_car_model()
+    expect transcript("a", "have car.obj {sum(big_model)}\nwant car.hull\n")
+      == ["plan 200 2000 0 1", "build car.hull t car.obj", "accept car.hull", "done"]
+  })
+}
+
+test "an input that's wanted too still ends the session if it's changed or damaged" {
+  with_two_hulls(() => {
+    request = "want car.hull\nwant car.obj\n"
+    expect transcript("a", request, damaged: "car.obj 0").last() == "error damaged car.obj"
+    change_car_model()
+    expect transcript("b", request).last() == "error unavailable car.obj"
+  })
 }

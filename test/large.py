@@ -30,9 +30,9 @@ def serving(title, recipes):
     assert server.wait(10) == 0
 
 
-def sync(wanted, link, speed, build):
+def sync(wanted, link, speed, build, is_paced=False):
     """Plays a workstation that keeps nothing. `build` gives its answer. Returns the first plan."""
-    verified, plans = set(), []
+    verified, plans, link_free_at = set(), [], 0
     with socket.create_connection(("127.0.0.1", PORT), timeout=100) as connection:
         connection.setsockopt(socket.IPPROTO_TCP, socket.TCP_NODELAY, 1)
         wants = "".join(f"want {name}\n" for name in wanted)
@@ -42,6 +42,9 @@ def sync(wanted, link, speed, build):
             match words:
                 case ["piece", name, offset, size, checksum]:
                     assert hashlib.sha256(stream.read(int(size))).hexdigest() == checksum
+                    if is_paced:  # It makes up for a late wakeup, but not for an idle link.
+                        link_free_at = max(link_free_at, time.monotonic() - 0.02) + int(size) / link
+                        time.sleep(max(link_free_at - time.monotonic(), 0))
                     connection.sendall(f"got {name} {offset} {checksum}\n".encode())
                 case ["build", name, _, *inputs]:
                     assert verified.issuperset(inputs)
@@ -98,6 +101,17 @@ with serving("200 callers", recipes[:100]), ThreadPoolExecutor(200) as pool:
 # The longest chain, which is too much for the search.
 with serving("longest chain", [f"{n} step 1 {n - 1}" for n in range(1, 100_000)]):
     sync(["99999"], 10_000, 1_000_000, lambda name: f"failed {name}")
+
+# This takes 10 s with no offer to build.
+for n in range(1000):
+    make(f"{n}.obj", 1000)
+    make(f"{n}.hull", 20_000)
+with serving("1,000 changed models", [f"{n}.hull t 2 {n}.obj" for n in range(1000)]):
+    for n in range(1000):
+        Path(f"files/{n}.obj").write_bytes(b"x" * 1000)
+    began = time.monotonic()
+    sync([f"{n}.hull" for n in range(1000)], 2_000_000, 100, None, is_paced=True)
+    assert time.monotonic() - began < 15
 
 make("world", (4 << 30) + 1)
 with serving("4 GiB file", ["world bake 86400000"]):

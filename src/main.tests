@@ -418,8 +418,10 @@ fn published(name: Str) -> Text {
 type Workstation {
   rng: random.Rng,
   mishaps_left: Size,
+  wanted: List<Text>,
   placed: Map<Text, Text>,
   pieces: Map<(Text, Int), Text> = Map(),
+  noisy_pieces: Set<(Text, Int)> = Set(),  // These never arrive intact.
   outputs: Map<Text, Text> = Map(),
   unsent: Text = "",
 }
@@ -431,7 +433,8 @@ fn Workstation.has_mishap(edit self) -> Bool {
 }
 
 fn Workstation.begin(edit self) {
-  (@unsent, @outputs) = ("{builder}want tree\nwant hull\n", Map())
+  (@unsent, @outputs) = (builder, Map())
+  for name in @wanted { @unsent.add("want {name}\n") }
   for name, contents in @placed { @unsent.add("have {name} {sum(contents)}\n") }
   for (name, offset), bytes in @pieces { @unsent.add("part {name} {offset} {sum(bytes)}\n") }
 
@@ -462,7 +465,8 @@ fn Workstation.obey(edit self, reply: Str) -> Bool {
         size = size_digits.to_int() else panic("it's a number")
         expect rest[..size] == published(name)[offset..offset + size]
         expect sum(rest[..size]) == checksum
-        @pieces[(name, offset)] = if @has_mishap() { "noise" } else { rest[..size] }
+        is_damaged = @noisy_pieces.has((name, offset)) or @has_mishap()
+        @pieces[(name, offset)] = if is_damaged { "noise" } else { rest[..size] }
         @unsent.add(got(name, offset, @pieces[(name, offset)]))
         rest = rest[size..]
       }
@@ -491,38 +495,68 @@ fn Workstation.obey(edit self, reply: Str) -> Bool {
   false
 }
 
-test "a workstation that keeps going wrong ends up with the published bytes" (seed: u64) {
-  scenarios.run(
-    main,
-    settings: ["--listen", "127.0.0.1:8090", "--files", "files", "--recipes", "recipes.txt"],
-    files: [
-      ("recipes.txt", chain_recipes),
-      ("files/obj", chain[0].1),
-      ("files/mesh", chain[1].1),
-      ("files/hull", chain[2].1),
-      ("files/tree", chain[3].1),
-    ],
-    () => {
-      // Four mishaps are too few to end a session.
-      placed = Map.of(chain, file => (file.0, "old {file.0}"))
-      var station = Workstation { rng: random.new(seed), mishaps_left: 4, placed }
-      var connection = 0
-      station.begin()
-      while not station.obey(send("client-{connection}", replace(edit station.unsent, ""))) {
-        if not station.has_mishap() { continue }
-        match station.rng.below(4) {
-          0 => station.unsent.add("speed 0\n")
-          1 => station.unsent.add("link 1000000\n")
-          else => {
-            connection += 1
-            station.begin()
-          }
-        }
+// What can happen to a file that isn't wanted.
+type Harm = overwritten(at: Int) | cut_short | deleted | always_damaged(piece: u8)
+type ChainFile = obj | mesh | hull
+type ReplyCount = Int where 0 <= it <= 3
+
+fn Workstation.suffer(edit self, name: Str, harm: Harm) {
+  contents = published(name)
+  match harm {
+    :overwritten(at) => {
+      var bytes = copy contents.bytes
+      bytes[at.floor_mod(bytes.size)] = '?'
+      write_file("files/{name}", bytes)
+    }
+    :cut_short => write_file("files/{name}", contents[..contents.size - 1])
+    :deleted => remove_file("files/{name}")
+    :always_damaged(piece) =>
+      @noisy_pieces.add((name, Int(piece) % contents.size.ceil_div(65_536) * 65_536))
+  }
+}
+
+// Each harm comes with the number of replies that go before it.
+fn sync_chain(seed: u64, wanted: [Text], harms: [(ReplyCount, ChainFile, Harm)]) {
+  with_files(chain_recipes, chain, () => {
+    // Four mishaps are too few to end a session.
+    placed = Map.of(chain, file => (file.0, "old {file.0}"))
+    var station = Workstation { rng: random.new(seed), mishaps_left: 4, wanted, placed }
+    var connection = 0, reply_count = 0
+    station.begin()
+    loop {
+      for (after, file, harm) in harms {
+        if after == reply_count and not wanted.has(file.name) { station.suffer(file.name, harm) }
       }
 
-      expect ["tree", "hull"].all(name => station.placed.get(name) == published(name))
-    },
-  )
+      reply_count += 1
+      if station.obey(send("client-{connection}", replace(edit station.unsent, ""))) { break }
+      if not station.has_mishap() { continue }
+      match station.rng.below(4) {
+        0 => station.unsent.add("speed 0\n")
+        1 => station.unsent.add("link 1000000\n")
+        else => {
+          connection += 1
+          station.begin()
+        }
+      }
+    }
+
+    expect wanted.all(name => station.placed.get(name) == published(name))
+  })
+}
+
+test "a workstation that keeps going wrong ends up with the published bytes" (seed: u64) {
+  sync_chain(seed, ["tree", "hull"], [])
+}
+
+test "and does so whatever happens to the files that it didn't ask for" (
+  seed: u64,
+  also_wanted: ChainFile?,
+  harms: List<(ReplyCount, ChainFile, Harm)>,
+) {
+  var wanted: List<Text> = ["tree"]
+  if also_wanted is some(file) { wanted.push(file.name) }
+  sync_chain(seed, wanted, harms)
 }
 
 fn with_files(recipes: Str, files: [(Text, Text)], scenario: fn()) {

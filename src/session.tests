@@ -7,7 +7,7 @@ import ./planner
 
 type Fault = none_at_all | slow(factor: u8) | hangs | wrong | crashes
 
-// A fifth time would end the session.
+// A fifth time would end the session, if the file is wanted.
 type DamageCount = Int where 0 <= it <= 4
 
 data Drive {
@@ -313,6 +313,7 @@ data Sketch {
   fault: Fault,
   damage: List<DamageCount>,  // for each piece, from the last one back
   is_wanted: Bool,
+  extra_damage: u8,  // for each of those pieces, if the file isn't wanted
   holding: Holding,
   kept: List<KeptPiece>,
 }
@@ -339,7 +340,8 @@ test "whatever goes wrong, every wanted file arrives and no build has a bad inpu
 
     piece_count = files[id].piece_checksums.size
     for at, count in sketch.damage.first_items(piece_count) {
-      damage[Piece { file: id, index: piece_count - 1 - at }] = count
+      extra = if sketch.is_wanted { 0 } else { Int(sketch.extra_damage) }
+      damage[Piece { file: id, index: piece_count - 1 - at }] = count + extra
     }
   }
 
@@ -367,6 +369,7 @@ fn random_change(edit rng: random.Rng) -> Change {
 }
 
 // A troubled workstation starts with old files and unfinished downloads, and changes as it goes.
+// Pieces of the first 15 files, which it doesn't want, may be damaged over and over.
 fn sync_busily(seed: u64, is_troubled: Bool) {
   var rng = random.new(seed)
   files = List.filled_by(30, id => {
@@ -393,6 +396,10 @@ fn sync_busily(seed: u64, is_troubled: Bool) {
 
   var disk = Drive {}
   if is_troubled {
+    for _ in 0..rng.below(8) {
+      conditions.damage[Piece { file: rng.below(15), index: rng.below(3) }] = 5 + rng.below(20)
+    }
+
     conditions.changes = List.filled_by(8, _ => (u8(rng.below(100)), random_change(edit rng)))
     for id, file in files {
       kept = List.filled_by(rng.below(40), _ => KeptPiece.all.get(rng.below(40)) else :intact)

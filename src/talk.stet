@@ -81,6 +81,10 @@ fn run_session(
 ) {
   proved require is_on_track(session, catalog)
 
+  // Trouble with a file only ends the session if the workstation asked for that file.
+  claim if fails Refusal.damaged(id) { (old session).wanted.has(id) }
+  claim if fails Refusal.unavailable(id) { (old session).wanted.has(id) }
+
   var reader = PieceReader.new(), output = List<u8>()
   loop {
     invariant is_on_track(session, catalog)

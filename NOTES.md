@@ -5,7 +5,6 @@
 - **Is a workstation believed?** The server can't see its disk. A file counts as verified when the workstation reports the checksum that the server has for it, so one that lies spoils only its own files.
 - **Does the server have the derived files?** "Downloaded instead" needs that, so it does. It never runs a recipe itself, and doesn't start if a file is missing.
 - **Should estimates count the pieces that are on their way?** They don't, and an order to build waits behind those pieces: a quarter of a second's worth, or up to 20 s on the slowest link. Each step of a chain pays that, so rule 3 holds for the estimate and not always for the clock. A chain of 100 builds of 0.1 s beside a large download is estimated at 10 s and takes 17 s, where downloading takes 12 s. The alternatives are to charge each step for the wait, or to send orders on a second connection.
-- **Should one bad input end a session?** It does, if the server's copy has changed or a piece of it is damaged five times, even when the wanted file could be downloaded without it. The alternative is to plan again without that input.
 - **Should callers share the memory for planning?** Each has enough set aside to plan the whole catalog, for as long as it's connected, and the rest are told that the server is busy. For the largest catalog that's about 100 callers in 24 GiB, however little they want. The alternative is to admit more, and have them take turns to plan. The checksums in `part` lines aren't counted, and take 0.5 MB for each GiB that's resumed.
 
 ## Rules that always hold
@@ -14,7 +13,8 @@
 3. The plan that I'm given is never estimated to take longer than downloading every file that I asked for.
 4. I'm only told that I'm done when every file that I asked for is verified.
 5. Every piece that I'm sent is what the server published, and one that's damaged on the way doesn't count.
-6. However slow or wrong my builds are, I end up with every file that I asked for.
+6. If every file that I asked for can be downloaded, I end up with them all, however slow or wrong my builds are, and whatever has happened to the files that I didn't ask for.
+7. A file that was given up is never put in place, and never used as an input.
 
 ## Other rules
 - A workstation is taken to download one file and build one file at a time. Estimates leave out round trips and the protocol's own bytes.
@@ -26,4 +26,6 @@
 - A new plan waits ten times as long as the last one took to make. Work goes on under the old one meanwhile, and the wait ends as soon as that runs out.
 - If the search for a plan takes five seconds of processor time, the plan is to download everything.
 - The minute of silence starts again at each new plan, so a workstation that dies with a late build can keep its place for a few minutes.
+- A file that's given up may be in the middle of a build, if its damaged piece was sent under an earlier plan. That build is canceled at once.
+- A file whose input was given up can still be downloaded, and other files can then be built from it.
 - After a damaged piece, its file is sent again from that piece on. A resumed download is always sent its last piece.

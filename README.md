@@ -60,15 +60,17 @@ It may send `link` or `speed` again at any time, to get a new plan.
 |-|-|
 | `bad_line`, `no_link_speed`, `unknown_file NAME` | The line or the request was wrong. |
 | `unexpected` | It answered a piece out of turn, or reported a build that wasn't ordered. |
-| `damaged NAME` | The same piece arrived damaged five times. |
-| `unavailable NAME` | The server's own copy has changed or can't be read. |
+| `damaged NAME` | The same piece of a wanted file arrived damaged five times. |
+| `unavailable NAME` | The server's own copy of a wanted file has changed or can't be read. |
 | `silent` | It sent nothing for a minute, before `start` or with a piece to answer. |
 | `busy`, `stopping` | Connect again later, and carry on with `have` and `part`. |
+
+If a file that isn't wanted is damaged or unavailable in those ways, it's *given up*, and the session goes on under a new plan. For the rest of that session the file is neither sent nor built, and nothing is built from it. Its pieces that are on their way are answered as usual, and never complete it. The server logs a changed or unreadable file either way.
 
 ## How it's built
 - recipes, catalog and pieces read what's published.
 - schedule orders the work and estimates its time. pricing finds the builds that pay for their shared inputs, as a minimum cut. planner adjusts the price until the link and the processor finish together.
-- inventory knows which files are verified. link, processor and pace track what's in progress, and session joins them, with no input or output. Its part replanning deals with the planner, and its part progress says why it can't stall.
+- inventory knows which files are verified or given up. link, processor and pace track what's in progress, and session joins them, with no input or output. Its part replanning deals with the planner, and its part progress says why it can't stall.
 - messages and talk put a session on a socket.
 
 ## What's proved and what's tested
@@ -79,6 +81,8 @@ Proved:
 - `complete` or `accept` is the answer to each report that verifies a file, names that file, and is sent at no other time.
 - A build is only ordered when all of the recipe's inputs are verified (1), and `done` is only said when every wanted file is (4).
 - A build that fails or has the wrong checksum is rejected, and calls for a new plan. After that or a cancel, only a download can verify the file, and any further report of its build has no answer and no effect. Each later plan downloads it, if it's still wanted or is a build's input. (2)
+- A file that was given up stays so for the session. It's never verified, sent, ordered to be built, or put in a plan, and any build of it is canceled. (7)
+- A session only ends with `damaged` or `unavailable` for a file that's wanted, and a wanted file is never given up. (6)
 - The planner is asked for just the wanted files that are missing, each with the time that its unsent bytes take at the link speed last reported. The `plan` notice has the chosen plan's estimate and the sum of those times, even if the search was stopped. The estimate is never more than that sum, or than downloading every wanted file whole. It's never less than the plan's download times added up, or its build times. (3)
 - Nothing is sent or ordered unless it's in the latest plan, and a new plan cancels just the builds that it lacks.
 - A session never waits for nothing. Whenever it waits, a piece is still to be answered, a new plan is coming, or a build is being timed. It only puts a plan off while a piece or an ordered build is outstanding. That's part of rule 6, and the rest is only tested.
@@ -89,10 +93,11 @@ Checked on every call:
 - At the start, each file in the catalog has the right number of piece checksums, and comes after its inputs.
 
 Only tested:
-- That every session ends with all its files (6): that the waits end on time, a hung build is given up, and replanning doesn't go on forever. A simulated workstation checks each order against what's on its drive. Its builds are slow, hung, failed and wrong, while any of its pieces are damaged up to four times, its reports are late, and it holds old files, resumes downloads, reconnects and changes its speeds. A smaller one does much the same with real bytes, against the whole server.
+- That every session ends with all its files (6): that the waits end on time, a hung build is given up, and replanning doesn't go on forever. A simulated workstation checks each order against what's on its drive. Its builds are slow, hung, failed and wrong, while any of its pieces are damaged up to four times, its reports are late, and it holds old files, resumes downloads, reconnects and changes its speeds. The files that it doesn't want may be unreadable, or damaged any number of times. A smaller one does much the same with real bytes, against the whole server, while those files are overwritten, cut short and deleted.
+- That the fifth damaged arrival is the one that gives a file up, and that the builds which don't depend on it are still used.
 - Working out build times and when a build is late, the order in which a plan's work is done, and that an estimate counts the waits for inputs. Estimates come true for independent builds, and not always for a chain of short ones (see NOTES.md).
 - That plans are good. The search is a heuristic, and needn't find the best one.
 - Reading the recipes, taking the checksums, parsing and wording the protocol's lines, and that lines and pieces reach the socket in order. That includes the answer to a report that's followed by an error.
 - That a plan fits in the memory that's set aside for its connection.
 - The example workstation, with tools that can't run and a connection that breaks.
-- The built server, with each of these in turn: real tools, 200 callers at once, 100,000 files and a file of 4 GiB. A catalog of 1 TiB has only been tried by hand, where it took 11 minutes to start on four cores, and 530 MB.
+- The built server, with each of these in turn: real tools, 200 callers at once, 100,000 files, 1,000 changed inputs and a file of 4 GiB. A catalog of 1 TiB has only been tried by hand, where it took 11 minutes to start on four cores, and 530 MB.

@@ -60,6 +60,8 @@ pub spec fn pieces_sent(link: Link) -> Int { link.total_answered + link.in_fligh
 
 pub spec fn is_queued(link: Link, id: FileId) -> Bool { link.queue.items().has(id) }
 
+pub spec fn is_latest(link: Link, piece: Piece) -> Bool { link.in_flight.items().last() == piece }
+
 pub fn Link.new(speed: LinkSpeed) -> Link { Link { speed } }
 
 pub fn Link.is_quiet(self) -> Bool { @in_flight.is_empty() }
@@ -103,8 +105,13 @@ pub fn Link.follow(edit self, take downloads: List<FileId>) {
 // Makes this the next piece of its file to be sent.
 pub fn Link.continue_from(edit self, piece: Piece) { @sent_counts[piece.file] = piece.index }
 
+// Sends no more of the file, as if it had all been sent.
+pub fn Link.skip_rest(edit self, id: FileId, file: File) {
+  @sent_counts[id] = file.piece_checksums.size
+}
+
 pub fn Link.next_piece(edit self, catalog: Catalog) -> Piece? {
-  claim if result is some(piece) { @planned.has(piece.file) }
+  claim if result is some(piece) { @planned.has(piece.file) and is_latest(self, piece) }
   claim if has_true_window(old self, catalog) { has_true_window(self, catalog) }
 
   claim every id: FileId {
@@ -115,9 +122,14 @@ pub fn Link.next_piece(edit self, catalog: Catalog) -> Piece? {
 
   // A file only leaves the queue when it has all been sent, and nothing more of it is sent then.
   claim every id: FileId {
-    if catalog.files.get(id) is some(file)
-        and (is_queued(old self, id) or (old self).has_sent_all(id, file)) {
+    if catalog.files.get(id) is some(file) and is_queued(old self, id) {
       is_queued(self, id) or @has_sent_all(id, file)
+    }
+  }
+
+  claim every id: FileId {
+    if catalog.files.get(id) is some(file) and (old self).has_sent_all(id, file) {
+      @has_sent_all(id, file) and result?.file != id
     }
   }
 
@@ -159,6 +171,20 @@ pub fn Link.next_piece(edit self, catalog: Catalog) -> Piece? {
     @bytes_in_flight += piece.size(catalog)
     return piece
   }
+}
+
+// Stops expecting an answer to the latest piece, which couldn't be sent after all.
+pub fn Link.take_back(edit self, catalog: Catalog, piece: Piece) {
+  proved require is_latest(self, piece)
+  claim if has_true_window(old self, catalog) { has_true_window(self, catalog) }
+  claim every id: FileId {
+    every first: Size {
+      if id != piece.file and carries(old self, id, first) { carries(self, id, first) }
+    }
+  }
+
+  @in_flight.pop_back()
+  @bytes_in_flight -= piece.size(catalog)
 }
 
 // Pieces are answered in the order that they were sent. Returns false for any other.

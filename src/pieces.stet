@@ -3,23 +3,22 @@ import io
 import sha256
 import ./catalog { Catalog, FileId }
 import ./link { Piece }
-import ./messages { Refusal }
 
 // Keeps the latest file open, since its next piece usually follows.
 pub type PieceReader { latest: (FileId, io.File)? = none }
 
 pub fn PieceReader.new() -> PieceReader { PieceReader {} }
 
-pub fn PieceReader.read(edit self, folder: io.Folder, catalog: Catalog, piece: Piece) -> List<u8>
-    fails Refusal {
-  claim if succeeds {
-    sha256.sha256(result) == catalog.files[piece.file].piece_checksums[piece.index]
+// Logs why, and returns none, if the piece has changed or can't be read.
+pub fn PieceReader.read(edit self, folder: io.Folder, catalog: Catalog, piece: Piece) -> List<u8>? {
+  claim if result is some(bytes) {
+    sha256.sha256(bytes) == catalog.files[piece.file].piece_checksums[piece.index]
   }
 
   file = catalog.files[piece.file]
   found = @read_unchecked(folder, catalog, piece) catch e {
     Log.line("can't read a published file: {e}")
-    fail :unavailable(piece.file)
+    return none
   }
 
   if found is some(bytes) and sha256.sha256(bytes) == file.piece_checksums[piece.index] {
@@ -27,7 +26,7 @@ pub fn PieceReader.read(edit self, folder: io.Folder, catalog: Catalog, piece: P
   }
 
   Log.line("the file {file.name} has changed since the server started")
-  fail :unavailable(piece.file)
+  none
 }
 
 fn PieceReader.read_unchecked(

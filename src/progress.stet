@@ -1,12 +1,21 @@
 // What a session keeps true from one step to the next, so that it never waits for nothing.
 part of session
 
-// Each piece that was sent and isn't confirmed is still on its way, in order.
+// Each piece that was sent and could still count is on its way, in order.
 spec fn loses_no_piece(session: Session, catalog: Catalog) -> Bool {
   has_true_window(session.link, catalog) and every id: FileId {
-    if not session.inventory.has(id) and catalog.files.get(id) is some(file) {
+    if is_sought(session, id) and catalog.files.get(id) is some(file) {
       session.inventory.confirmed_pieces(id) < file.piece_checksums.size
         and carries(session.link, id, session.inventory.confirmed_pieces(id))
+    }
+  }
+}
+
+// The link has nothing more to send of a file that was given up.
+spec fn skips_given_up(session: Session, catalog: Catalog) -> Bool {
+  every id: FileId {
+    if session.inventory.is_given_up(id) {
+      catalog.files.get(id) is some(file) and session.link.has_sent_all(id, file)
     }
   }
 }
@@ -14,6 +23,7 @@ spec fn loses_no_piece(session: Session, catalog: Catalog) -> Bool {
 // The planned download is finished, is in the link's queue, or has all been sent.
 spec fn is_download_pending(session: Session, catalog: Catalog, id: FileId) -> Bool {
   catalog.files.get(id) is some(file)
+    and not session.inventory.is_given_up(id)
     and (session.inventory.has(id)
       or is_queued(session.link, id)
       or session.link.has_sent_all(id, file))
@@ -23,6 +33,7 @@ spec fn is_download_pending(session: Session, catalog: Catalog, id: FileId) -> B
 spec fn is_build_possible(session: Session, catalog: Catalog, id: FileId) -> Bool {
   session.processor.pace.speed > 0
     and session.inventory.stage(id) is not :download_only
+    and not session.inventory.is_given_up(id)
     and catalog.files.get(id)?.recipe is some(recipe)
     and every input in recipe.inputs { is_provided(session, input) }
 }
@@ -46,6 +57,7 @@ spec fn keeps_to_plan(session: Session, catalog: Catalog) -> Bool {
 
 pub spec fn is_on_track(session: Session, catalog: Catalog) -> Bool {
   loses_no_piece(session, catalog)
+    and skips_given_up(session, catalog)
     and has_orders_within(session.processor, pieces_sent(session.link))
     and (session.needs_plan or keeps_to_plan(session, catalog))
 }

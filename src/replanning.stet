@@ -9,11 +9,18 @@ fn Session.build_time(self, catalog: Catalog, id: FileId, now: MonotonicTime) ->
   file = catalog.files[id]
   recipe = try file.recipe
   if @inventory.stage(id) is :download_only or @link.has_sent_all(id, file) { return none }
+  if recipe.inputs.any(input => @inventory.is_given_up(input)) { return none }
   @processor.time_left(id, recipe.work, now)
 }
 
-// The item stands for a file that's missing, with its real download time. If it may be built, no
-// build of it has gone wrong, its last piece isn't on the way, and it lists each missing input.
+// The file is neither verified nor given up.
+spec fn is_sought(session: Session, id: FileId) -> Bool {
+  not session.inventory.has(id) and not session.inventory.is_given_up(id)
+}
+
+// The item stands for a file that's missing and isn't given up, with its real download time. If it
+// may be built, no build of it has gone wrong, its last piece isn't on the way, and it lists each
+// missing input.
 spec fn stands_for(
   item: Item,
   id: FileId,
@@ -22,7 +29,7 @@ spec fn stands_for(
   catalog: Catalog,
 ) -> Bool {
   id < catalog.files.size
-    and not session.inventory.has(id)
+    and is_sought(session, id)
     and item.download_time == unsent_time(session.link, catalog, id)
     and if item.build_time is not none {
       session.processor.pace.speed > 0
@@ -37,7 +44,7 @@ spec fn stands_for(
 }
 
 pub spec fn missing_files(session: Session) -> [FileId] {
-  session.wanted.filter(id => not session.inventory.has(id))
+  session.wanted.keys().filter(id => not session.inventory.has(id))
 }
 
 // The problem is this session's own, and asks for just the wanted files that aren't verified.
@@ -67,21 +74,21 @@ spec fn has_inputs_of(
 
 // Follows the recipes down from the missing files, as far as what's verified or can't be built.
 fn Session.reach(self, catalog: Catalog, missing: [FileId], now: MonotonicTime) -> Set<FileId> {
-  proved require every id in missing { not @inventory.has(id) }
+  proved require every id in missing { is_sought(self, id) }
   claim every id in result {
-    not @inventory.has(id) and has_inputs_of(result, id, self, catalog, now)
+    is_sought(self, id) and has_inputs_of(result, id, self, catalog, now)
   }
 
   var reached = Set.of(missing), unvisited = copy missing
   while unvisited.pop() is some(id) {
-    invariant every other in reached { not @inventory.has(other) }
+    invariant every other in reached { is_sought(self, other) }
     invariant every other in reached {
       unvisited.has(other) or has_inputs_of(reached, other, self, catalog, now)
     }
 
     if @build_time(catalog, id, now) is none { continue }
     for at, input in catalog.recipe(id).inputs {
-      invariant every other in reached { not @inventory.has(other) }
+      invariant every other in reached { is_sought(self, other) }
       invariant every other in reached {
         other == id or unvisited.has(other) or has_inputs_of(reached, other, self, catalog, now)
       }
@@ -100,7 +107,7 @@ fn Session.reach(self, catalog: Catalog, missing: [FileId], now: MonotonicTime) 
 pub fn Session.outlook(self, catalog: Catalog, now: MonotonicTime) -> Outlook {
   claim describes(result, self, catalog)
 
-  missing = @wanted.filter(id => not @inventory.has(id))
+  missing = @wanted.keys().filter(id => not @inventory.has(id))
   reached = @reach(catalog, missing, now)
   files = reached.keys().sorted()
   prove every id in reached { files.has(id) }
@@ -150,7 +157,8 @@ pub spec fn time_to_download_rest(session: Session, catalog: Catalog) -> Int {
 
 // How long it would take to download every wanted file from its start.
 pub spec fn time_to_download_all(session: Session, catalog: Catalog) -> Int {
-  session.wanted.sum(id => transfer_time(catalog.files.get(id)?.size else 0, session.link.speed))
+  session.wanted.keys()
+    .sum(id => transfer_time(catalog.files.get(id)?.size else 0, session.link.speed))
 }
 
 // The file is verified, or the latest plan downloads or builds it.
@@ -192,6 +200,10 @@ pub fn Session.follow(
       and catalog.files.get(id)?.recipe is some(recipe)
       and every input in recipe.inputs { is_provided(self, input) }
   }
+
+  // It does without every file that was given up.
+  claim every id in @link.planned { not @inventory.is_given_up(id) }
+  claim every id in @processor.planned { not @inventory.is_given_up(id) }
 
   claim cancels_rest(result[1..], old @inventory, @inventory, @processor.planned)
 

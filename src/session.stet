@@ -5,8 +5,8 @@ part replanning, progress
 import ./catalog { Catalog, Checksum, FileId }
 import ./inventory { Inventory, has_all_inputs, keeps_piece_counts, only_moves_forward }
 import ./link {
-  Link, LinkSpeed, Piece, carries, has_true_window, is_queued, pieces_sent, transfer_time,
-  unsent_time,
+  Link, LinkSpeed, Piece, carries, has_true_window, is_latest, is_queued, pieces_sent,
+  transfer_time, unsent_time,
 }
 import ./messages { Notice, Refusal, Report }
 import ./pace { BuildSpeed, Pace }
@@ -17,7 +17,7 @@ import ./processor {
 }
 import ./schedule { Item, ItemId, Micros, Problem, can_start }
 
-// A session ends if the same piece arrives damaged this many times.
+// A file can't be downloaded once the same piece has arrived damaged this many times.
 const max_damage_count = 5
 
 // After a plan, the next one waits this many times as long as it took to make, so that a run of bad
@@ -54,7 +54,7 @@ pub fn Request.add_part(edit self, catalog: Catalog, piece: Piece, checksum: Che
 }
 
 pub type Session {
-  pub readonly wanted: List<FileId>,
+  pub readonly wanted: Set<FileId>,
   pub readonly inventory: Inventory,
   link: Link,
   processor: Processor,
@@ -63,8 +63,11 @@ pub type Session {
   next_plan_at: MonotonicTime = MonotonicTime.distant_past(),
 }
   claim every method {
-    @wanted == old @wanted and only_moves_forward(old @inventory, @inventory)
+    identical(@wanted, old @wanted) and only_moves_forward(old @inventory, @inventory)
   }
+
+  // A wanted file is never given up.
+  claim every id in @wanted { not @inventory.is_given_up(id) }
 
   // Only a new plan changes what's to be downloaded and built.
   claim every method except [follow] {
@@ -92,6 +95,7 @@ spec fn confirms_piece(report: Report, catalog: Catalog, before: Inventory, id: 
   report is :got(piece, checksum)
     and piece.file == id
     and not before.has(id)
+    and not before.is_given_up(id)
     and piece.index == before.confirmed_pieces(id)
     and catalog.files.get(id) is some(file)
     and file.piece_checksums.get(piece.index) == checksum
@@ -143,7 +147,7 @@ spec fn has_only_kept_pieces(inventory: Inventory, catalog: Catalog, request: Re
 
 pub fn Session.new(catalog: Catalog, request: Request) -> Session fails Refusal {
   claim fails == (request.link_speed is none)
-  claim if succeeds { result.wanted == request.wanted.keys() }
+  claim if succeeds { result.wanted == request.wanted }
   claim if succeeds { has_held_files(result.inventory, catalog, request) }
   claim if succeeds { has_only_kept_pieces(result.inventory, catalog, request) }
   claim if succeeds { result.link.speed == request.link_speed }
@@ -193,12 +197,7 @@ pub fn Session.new(catalog: Catalog, request: Request) -> Session fails Refusal 
     link.continue_from(Piece { file: id, index: inventory.confirmed_pieces(id) })
   }
 
-  Session {
-    wanted: request.wanted.keys(),
-    inventory,
-    link,
-    processor: Processor.new(request.build_speed),
-  }
+  Session { wanted: request.wanted, inventory, link, processor: Processor.new(request.build_speed) }
 }
 
 // Checks on the running build, and returns whether it's time for a new plan.
@@ -239,6 +238,12 @@ pub fn Session.next_order(edit self, catalog: Catalog) -> Order? {
   claim if result is some(:build(id)) { @processor.planned.has(id) }
   claim if result is some(:send(piece)) { @link.planned.has(piece.file) }
 
+  // A file that was given up is neither built nor sent.
+  claim if result is some(:build(id)) { not @inventory.is_given_up(id) }
+  claim if is_on_track(old self, catalog) and result is some(:send(piece)) {
+    not @inventory.is_given_up(piece.file) and can_withdraw(self, piece)
+  }
+
   claim if result is some(:done) {
     @link.is_quiet() and every id in @wanted { @inventory.has(id) }
   }
@@ -263,6 +268,7 @@ fn Session.start_next_build(edit self, catalog: Catalog) -> FileId? {
   claim if result is some(id) {
     (old @inventory).stage(id) is :missing
       and has_all_inputs(old @inventory, catalog, id)
+      and not @inventory.is_given_up(id)
       and @processor.planned.has(id)
   }
 
@@ -279,11 +285,53 @@ fn Session.start_next_build(edit self, catalog: Catalog) -> FileId? {
         return id
       }
       :waits_for(input) => @processor.block(id, input)
-      :not_buildable => {}  // It was ordered under an earlier plan.
+      :not_buildable => {}  // It was ordered under an earlier plan, or has been given up.
     }
   }
 
   none
+}
+
+// The piece is the latest thing that was ordered.
+spec fn can_withdraw(session: Session, piece: Piece) -> Bool {
+  is_latest(session.link, piece)
+    and has_orders_within(session.processor, pieces_sent(session.link) - 1)
+}
+
+// Takes back the order to send a piece that has changed on the server, or can't be read.
+pub fn Session.withdraw(edit self, catalog: Catalog, piece: Piece) -> Notice? fails Refusal {
+  proved require can_withdraw(self, piece)
+  claim if @wanted.has(piece.file) { fails :unavailable(id) and id == piece.file } else { succeeds }
+  claim if succeeds and is_on_track(old self, catalog) { is_on_track(self, catalog) }
+  claim if succeeds { has_given_up(old self, self, piece.file, result) }
+
+  if @wanted.has(piece.file) { fail :unavailable(piece.file) }
+  @link.take_back(catalog, piece)
+  @give_up(catalog, piece.file)
+}
+
+// The file is given up unless it's verified, any build of it is canceled, and a new plan is coming.
+spec fn has_given_up(was: Session, now: Session, id: FileId, notice: Notice?) -> Bool {
+  (was.inventory.has(id) or now.inventory.is_given_up(id))
+    and (if was.inventory.stage(id) is :building { notice == :cancel(id) } else { notice is none })
+    and now.needs_plan
+}
+
+// Carries on without a file that isn't wanted. It may be being built, if the piece that went wrong
+// was sent under an earlier plan.
+fn Session.give_up(edit self, catalog: Catalog, id: FileId) -> Notice? {
+  proved require not @wanted.has(id)
+
+  is_building = @inventory.stage(id) is :building
+  if is_building {
+    @processor.cancel_job(id, @link.total_sent())
+    @inventory.end_build(catalog, id, none)
+  }
+
+  @inventory.give_up(id)
+  @link.skip_rest(id, catalog.files[id])
+  @needs_plan = true
+  if is_building { :cancel(id) } else { none }
 }
 
 pub fn Session.receive(edit self, catalog: Catalog, report: Report) -> Notice? fails Refusal {
@@ -303,6 +351,11 @@ pub fn Session.receive(edit self, catalog: Catalog, report: Report) -> Notice? f
       and (old @link).oldest_in_flight() == piece
       and catalog.files[piece.file].piece_checksums.get(piece.index) == checksum {
     succeeds
+  }
+
+  // Damage only ends the session if the file is wanted.
+  claim if fails Refusal(refusal) {
+    refusal is :unexpected or (refusal is :damaged(id) and @wanted.has(id))
   }
 
   // The workstation puts a file in place on `complete` or `accept`. It's told to for exactly the
@@ -400,7 +453,11 @@ fn Session.receive_piece(edit self, catalog: Catalog, piece: Piece, checksum: Ch
     }
     :damaged => {
       damage_count = (@damage_counts.get(piece.file) else 0) + 1
-      if damage_count == max_damage_count { fail :damaged(piece.file) }
+      if damage_count == max_damage_count {
+        if @wanted.has(piece.file) { fail :damaged(piece.file) }
+        return @give_up(catalog, piece.file)
+      }
+
       @damage_counts[piece.file] = damage_count
       @link.continue_from(piece)
       @needs_plan = true

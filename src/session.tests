@@ -28,6 +28,7 @@ type Change = link(LinkSpeed) | speed(BuildSpeed) | reconnect
 data Conditions {
   faults: List<Fault>,
   damage: Map<Piece, Size> = Map(),   // how many times each piece arrives damaged
+  unreadable: Set<Piece> = Set(),     // on the server
   changes: List<(u8, Change)> = [],   // each with the number of steps since the one before
   link_speed: LinkSpeed = 1_000_000,  // the real speeds, which may not be the reported ones
   build_speed: Int = 100,
@@ -231,7 +232,7 @@ fn Workstation.time_to_download(self, catalog: Catalog, wanted: [FileId], speed:
 // Plays the server's part, as talk does, until the workstation is done or drops the connection.
 fn Workstation.connect(edit self, catalog: Catalog, wanted: [FileId]) {
   var session = Session.new(catalog, @request(catalog, wanted))
-  var heard_link_speed = @said_link_speed, has_ended = false
+  var heard_link_speed = @said_link_speed, has_ended = false, given_up = Set<FileId>()
   while not @is_done and @make_due_change() {
     if not has_ended and session.is_plan_due(@now) {
       // A build can't be late before the workstation has had the chance to begin it.
@@ -251,6 +252,13 @@ fn Workstation.connect(edit self, catalog: Catalog, wanted: [FileId]) {
     }
 
     while not has_ended and session.next_order(catalog) is some(order) {
+      if order is :send(piece) and @conditions.unreadable.has(piece) {
+        @conditions.unreadable.swap_remove(piece)  // It's put right, but too late for this session.
+        expect given_up.add(piece.file) and session.withdraw(catalog, piece) is none
+        continue
+      }
+
+      if order is :send(Piece { file, .. }) | :build(file) { expect not given_up.has(file) }
       @transmit(:order(order), if order is :send(piece) { piece.size(catalog) } else { 0 })
       has_ended = order is :done
     }
@@ -259,7 +267,9 @@ fn Workstation.connect(edit self, catalog: Catalog, wanted: [FileId]) {
     @step(catalog, wake_at)
     while @next_report() is some(report) {
       if report is :link(speed) { heard_link_speed = speed }
-      if session.receive(catalog, report) is some(notice) { @transmit(:notice(notice), 0) }
+      notice = session.receive(catalog, report) else continue
+      if notice is :complete(id) | :accept(id) { expect not given_up.has(id) }
+      @transmit(:notice(notice), 0)
     }
   }
 }
@@ -369,7 +379,7 @@ fn random_change(edit rng: random.Rng) -> Change {
 }
 
 // A troubled workstation starts with old files and unfinished downloads, and changes as it goes.
-// Pieces of the first 15 files, which it doesn't want, may be damaged over and over.
+// Pieces of the first 15 files, which it doesn't want, may be unreadable or always damaged.
 fn sync_busily(seed: u64, is_troubled: Bool) {
   var rng = random.new(seed)
   files = List.filled_by(30, id => {
@@ -398,6 +408,7 @@ fn sync_busily(seed: u64, is_troubled: Bool) {
   if is_troubled {
     for _ in 0..rng.below(8) {
       conditions.damage[Piece { file: rng.below(15), index: rng.below(3) }] = 5 + rng.below(20)
+      conditions.unreadable.add(Piece { file: rng.below(15), index: rng.below(3) })
     }
 
     conditions.changes = List.filled_by(8, _ => (u8(rng.below(100)), random_change(edit rng)))
@@ -459,6 +470,51 @@ test "only one piece's fifth damaged arrival ends a session" {
 
   conditions.damage = Map.of_pairs([(Piece { file: 0, index: each(0..3) }, 5)])
   expect sync(files, [0], conditions) fails :damaged(0)
+}
+
+// Makes a new plan, and returns the orders that follow.
+fn Session.plan_and_order(edit self, catalog: Catalog) -> List<Order> {
+  outlook = @outlook(catalog, Clock.monotonic())
+  _ = @follow(catalog, outlook, planner.choose(outlook.problem), Clock.monotonic())
+  var orders = List<Order>()
+  while @next_order(catalog) is some(order) { orders.push(order) }
+
+  orders
+}
+
+test "an input that's given up while it's being built is canceled, and never accepted" {
+  // The input takes 59 s to download, and 100 s to build until the speed changes.
+  catalog =
+    Catalog.new([derived(0, 9 * piece_size, 100_000, []), derived(1, 90 * piece_size, 1, [0])])
+  request = Request { link_speed: 10_000, build_speed: 100, wanted: Set.of([1]) }
+  var session = Session.new(catalog, request)
+  (first, second) = (Piece { file: 0, index: 0 }, Piece { file: 0, index: 1 })
+  for attempt in 1..=5 {
+    expect session.plan_and_order(catalog) == [:send(first), :send(second)]
+    if attempt == 5 { break }
+    for piece in [first, second] { _ = session.receive(catalog, :got(piece, wrong_checksum)) }
+  }
+
+  _ = session.receive(catalog, :speed(1000))
+  expect session.plan_and_order(catalog) == [:build(0)]
+  expect session.receive(catalog, :got(first, wrong_checksum)) == :cancel(0)
+  expect session.receive(catalog, :built(0, file_checksum(0), 10s)) is none
+  expect session.receive(catalog, :got(second, piece_checksum(0, 1))) is none
+  expect session.plan_and_order(catalog)
+    == [:send(Piece { file: 1, index: 0 }), :send(Piece { file: 1, index: 1 })]
+}
+
+test "a file that lost its input is still downloaded and built from, if that pays" {
+  files: List<File> = [
+    source(0, 1000),
+    derived(1, 3 * piece_size, 10, [0]),
+    derived(2, 90 * piece_size, 10, [1]),
+  ]
+
+  var conditions = Conditions { faults: List.filled(3, :none_at_all) }
+  expect sync(files, [2], conditions).built.keys() == [1, 2]
+  conditions.unreadable.add(Piece { file: 0, index: 0 })
+  expect sync(files, [2], conditions).built.keys() == [2]
 }
 
 // Ten models of 100 KB, and 100 shapes that each take a second to download or to build.

@@ -36,7 +36,7 @@ pub fn handle_connection(edit connection: Connection, folder: io.Folder, catalog
 
   claim before messages.piece_line(_, piece) {
     (last Session.next_order returned order and order == :send(piece))
-      and last PieceReader.read(_, _, _, checked) returned _
+      and last PieceReader.read(_, _, _, checked) returned some(_)
       and checked == piece
   }
 
@@ -87,18 +87,26 @@ fn run_session(
 
   var reader = PieceReader.new(), output = List<u8>()
   loop {
-    invariant is_on_track(session, catalog)
+    invariant is_on_track(session, catalog) and identical(session.wanted, (old session).wanted)
 
     if session.is_plan_due(Clock.monotonic()) { replan(catalog, edit session, edit output) }
 
     while session.next_order(catalog) is some(order) {
-      invariant is_on_track(session, catalog)
+      invariant is_on_track(session, catalog) and identical(session.wanted, (old session).wanted)
 
       match order {
         :send(piece) => {
-          bytes = reader.read(folder, catalog, piece)
-          output.extend(messages.piece_line(catalog, piece))
-          output.extend(bytes)
+          if reader.read(folder, catalog, piece) is some(bytes) {
+            output.extend(messages.piece_line(catalog, piece))
+            output.extend(bytes)
+          } else {
+            if session.withdraw(catalog, piece) is some(notice) {
+              output.extend(notice.line(catalog))
+            }
+
+            // Thousands of files may fail in a row, with nothing to send or wait for.
+            if not tasks.yield_now() { fail listener.EndReason.draining }
+          }
         }
         :build(id) => output.extend(messages.build_line(catalog, id))
         :done => {
@@ -166,6 +174,10 @@ fn send_output(edit connection: Connection, edit output: List<u8>) {
 // Reads a report, and any more that have already arrived, and answers them.
 fn answer_reports(edit connection: Connection, catalog: Catalog, edit session: Session) {
   claim if succeeds and is_on_track(old session, catalog) { is_on_track(session, catalog) }
+  claim if fails Refusal(refusal) {
+    refusal is not :unavailable(_) and if refusal is :damaged(id) { session.wanted.has(id) }
+  }
+
   claim after Session.receive returned some(notice) { messages.Notice.line(notice, _) called }
 
   // The answers are sent before anything else can end the session, and even if a later line does.

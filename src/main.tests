@@ -4,7 +4,8 @@ import random
 import sha256
 import tasks
 import server/scenarios {
-  checkpoint, remove_file, run_command, send_sigterm, start, wait, write_bytes, write_file,
+  checkpoint, remove_file, run_command, send_sigterm, start, wait, write_bytes, write_bytes_until,
+  write_file,
 }
 
 with scenarios
@@ -673,5 +674,43 @@ test "an input that's wanted too still ends the session if it's changed or damag
     expect transcript("a", request, damaged: "car.obj 0").last() == "error damaged car.obj"
     change_car_model()
     expect transcript("b", request).last() == "error unavailable car.obj"
+  })
+}
+
+// Returns all that arrives until `ending` does, or the server closes the connection.
+fn read_until(connection: Str, text: Str, ending: Str) -> Text {
+  reply = write_bytes_until(connection, text, 10m, so_far => so_far.bytes().ends_with(ending))
+  reply.bytes().utf8_lossy()
+}
+
+// Sends nothing more, and expects to be dropped a minute from now.
+fn expect_silent_in_a_minute(connection: Str) {
+  since = checkpoint()
+  expect read_until(connection, "", "error silent\n").ends_with("error silent\n")
+  expect (checkpoint().at - since.at - 60_000).abs() <= 200
+}
+
+fn slow_builder() -> Text { "link 100000\nspeed 100\nhave s {sum("s")}\n" }
+
+test "new plans don't keep a dead workstation connected" {
+  large = "x".repeat(30_000_000)
+  with_files("a t 1000 s\nbig t 86400000\n", [("s", "s"), ("a", large), ("big", large)], () => {
+    expect send("a", "{slow_builder()}want a\nwant big\nstart\n")
+      == "plan 300000 600000 1 1\nbuild a t s\n"
+        + piece("big", 0, large[..65_536])
+        + piece("big", 65_536, large[..65_536])
+    expect_silent_in_a_minute("a")
+  })
+}
+
+test "a workstation that dies in a build has a minute from the pieces that replace it" {
+  large = "x".repeat(10_000_000)
+  with_files("a t 50000 s\n", [("s", "s"), ("a", large)], () => {
+    since = checkpoint()
+    expect send("a", "{slow_builder()}want a\nstart\n").ends_with("build a t s\n")
+    pieces = piece("a", 0, large[..65_536]) + piece("a", 65_536, large[..65_536])
+    expect read_until("a", "", pieces).ends_with("cancel a\n" + pieces)
+    expect (checkpoint().at - since.at - 143_000).abs() < 1000
+    expect_silent_in_a_minute("a")
   })
 }

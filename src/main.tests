@@ -714,3 +714,92 @@ test "a workstation that dies in a build has a minute from the pieces that repla
     expect_silent_in_a_minute("a")
   })
 }
+
+// Its builds never end. It keeps its own account of when it's due to be dropped, in milliseconds.
+type Dawdler {
+  spoke_at: Int,
+  owed: Deque<(Int, Text)> = Deque(),  // when each unanswered piece came, and its answer
+  has_ended: Bool = false,
+}
+
+fn Dawdler.due_at(self) -> Int? { max(@spoke_at, (try @owed.first()).0) + 60_000 }
+
+// Sends the text, and then only listens for this long.
+fn Dawdler.say_and_pause(edit self, text: Str, pause_ms: Int) {
+  if @has_ended { return }
+  if not text.is_empty() { @spoke_at = checkpoint().at }
+  ends_at = checkpoint().at + pause_ms
+  var unsent: Text = text
+  while not @has_ended and checkpoint().at < ends_at {
+    reply = write_bytes("a", replace(edit unsent, ""), 1ms * (ends_at - checkpoint().at))
+    now = checkpoint().at
+    if @due_at() is some(due_at) { expect now <= due_at + 250 }
+
+    received = reply.bytes().utf8_lossy()
+    var rest = received[..]
+    while rest.cut('\n') is (line, some(after)) {
+      rest = after
+      match line.words().list() {
+        ["piece", name, offset, size, checksum] => {
+          @owed.push_back((now, "got {name} {offset} {checksum}\n"))
+          rest = rest[size.to_int() else panic("it's a number")..]
+        }
+        ["error", reason, ..] => {
+          expect reason == "silent" and @due_at() is some(due_at) and now >= due_at - 250
+          @has_ended = true
+        }
+        ["done"] => @has_ended = true
+        else => {}
+      }
+    }
+
+    expect @has_ended or not reply.is_closed()
+  }
+}
+
+type Seconds = Int where 1 <= it <= 100
+
+// It answers a piece, if it can, or says its speed again. It may pause in the middle of the line.
+data Remark { is_answer: Bool, pause_within: Seconds?, pause_after: Seconds }
+type Remarks = List<Remark> where it.size <= 8
+
+test "a workstation is dropped after a minute of owing an answer in silence, and no sooner" (
+  build_time: Seconds,
+  wants_download: Bool,
+  remarks: Remarks,
+) {
+  files: List<(Text, Text)> = [("a", "a".repeat(1_200_000)), ("b", "b".repeat(200_000))]
+  with_files("a t {1000 * build_time}\nb t 86400000\n", files, () => {
+    var station = Dawdler { spoke_at: checkpoint().at }
+    wants = if wants_download { "want a\nwant b\n" } else { "want a\n" }
+    station.say_and_pause("{builder}{wants}start\n", 1000)
+
+    // Each pause ends clear of the minute, so that nothing that it says crosses with the error.
+    for remark in remarks {
+      is_answer = remark.is_answer and not station.owed.is_empty()
+      line: Text = if is_answer { station.owed[0].1 } else { "speed 100\n" }
+      cut_at = if remark.pause_within is none { 0 } else { 5 }
+      if remark.pause_within is some(pause) {
+        station.say_and_pause(line[..cut_at], 1000 * pause + 500)
+      }
+
+      if is_answer { station.owed.pop_front() }
+      station.say_and_pause(line[cut_at..], 1000 * remark.pause_after + 500)
+    }
+
+    station.say_and_pause("", 590_000)
+    expect station.has_ended
+  })
+}
+
+test "nor does a send that it doesn't read give a dead workstation more time" {
+  files: List<(Text, Text)> = [("a", "a".repeat(350_000)), ("b", "b")]
+  with_files("a t 1000\nb t 86400000\n", files, () => {
+    expect send("a", "{builder}want a\nwant b\nstart\n")
+      .ends_with("build a t\n" + piece("b", 0, "b"))
+
+    // After 38 s the build is canceled, and a's pieces are more than the connection holds.
+    wait(60500ms)
+    expect write_bytes("a", "", 1s).is_closed()
+  })
+}

@@ -15,6 +15,7 @@
 5. Every piece that I'm sent is what the server published, and one that's damaged on the way doesn't count.
 6. If every file that I asked for can be downloaded, I end up with them all, however slow or wrong my builds are, and whatever has happened to the files that I didn't ask for.
 7. A file that was given up is never put in place, and never used as an input.
+8. I'm dropped as silent after a minute of owing an answer and sending nothing, and no sooner.
 
 ## Other rules
 - A workstation is taken to download one file and build one file at a time. Estimates leave out round trips and the protocol's own bytes.
@@ -25,7 +26,8 @@
 - The build speed follows the times of accepted builds, at most fourfold at a step, and is halved when a late build is canceled. The link speed is always what the workstation last said.
 - A new plan waits ten times as long as the last one took to make. Work goes on under the old one meanwhile, and the wait ends as soon as that runs out.
 - If the search for a plan takes five seconds of processor time, the plan is to download everything.
-- The minute of silence starts again at each new plan, so a workstation that dies with a late build can keep its place for a few minutes.
+- An answer is owed from when the server begins to send its piece. Any byte from the workstation restarts the minute, even part of a line.
+- A workstation that's dropped while a send to it is held up is reset, since `error silent` can't go in the middle of a piece. So is one that holds up a send for a minute by reading nothing, whatever it says meanwhile.
 - A file that's given up may be in the middle of a build, if its damaged piece was sent under an earlier plan. That build is canceled at once.
 - A file whose input was given up can still be downloaded, and other files can then be built from it.
 - After a damaged piece, its file is sent again from that piece on. A resumed download is always sent its last piece.

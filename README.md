@@ -62,7 +62,7 @@ It may send `link` or `speed` again at any time, to get a new plan.
 | `unexpected` | It answered a piece out of turn, or reported a build that wasn't ordered. |
 | `damaged NAME` | The same piece of a wanted file arrived damaged five times. |
 | `unavailable NAME` | The server's own copy of a wanted file has changed or can't be read. |
-| `silent` | It sent nothing for a minute, before `start` or with a piece to answer. |
+| `silent` | It sent nothing for a minute, before `start` or with a piece to answer. Nothing that the server sends restarts that minute. With no piece to answer, it may be silent for as long as it builds. |
 | `busy`, `stopping` | Connect again later, and carry on with `have` and `part`. |
 
 If a file that isn't wanted is damaged or unavailable in those ways, it's *given up*, and the session goes on under a new plan. For the rest of that session the file is neither sent nor built, and nothing is built from it. Its pieces that are on their way are answered as usual, and never complete it. The server logs a changed or unreadable file either way.
@@ -71,7 +71,7 @@ If a file that isn't wanted is damaged or unavailable in those ways, it's *given
 - recipes, catalog and pieces read what's published.
 - schedule orders the work and estimates its time. pricing finds the builds that pay for their shared inputs, as a minimum cut. planner adjusts the price until the link and the processor finish together.
 - inventory knows which files are verified or given up. link, processor and pace track what's in progress, and session joins them, with no input or output. Its part replanning deals with the planner, and its part progress says why it can't stall.
-- messages and talk put a session on a socket.
+- messages and talk put a session on a socket, and inbox holds what the workstation has sent and times its silence.
 
 ## What's proved and what's tested
 The numbers are those of the rules in NOTES.md. The proofs begin with a request or a report that has been parsed, and end where an order or a notice is turned into a line. They believe the catalog's checksums and the workstation's, and don't rule out a panic, which would end that connection.
@@ -86,6 +86,7 @@ Proved:
 - The planner is asked for just the wanted files that are missing, each with the time that its unsent bytes take at the link speed last reported. The `plan` notice has the chosen plan's estimate and the sum of those times, even if the search was stopped. The estimate is never more than that sum, or than downloading every wanted file whole. It's never less than the plan's download times added up, or its build times. (3)
 - Nothing is sent or ordered unless it's in the latest plan, and a new plan cancels just the builds that it lacks.
 - A session never waits for nothing. Whenever it waits, a piece is still to be answered, a new plan is coming, or a build is being timed. It only puts a plan off while a piece or an ordered build is outstanding. That's part of rule 6, and the rest is only tested.
+- Counting more pieces as sent never puts off the time at which a silent workstation is due to be dropped. That time is a whole minute after the first piece, or later, and there's none with no piece to answer. That's part of rule 8, and the rest is only tested.
 
 Checked on every call:
 - The search's plan brings every wanted file, puts each build after its inputs and is estimated to be faster than downloading. Otherwise the plan is to download everything. The check itself is proved.
@@ -95,6 +96,7 @@ Checked on every call:
 Only tested:
 - That every session ends with all its files (6): that the waits end on time, a hung build is given up, and replanning doesn't go on forever. A simulated workstation checks each order against what's on its drive. Its builds are slow, hung, failed and wrong, while any of its pieces are damaged up to four times, its reports are late, and it holds old files, resumes downloads, reconnects and changes its speeds. The files that it doesn't want may be unreadable, or damaged any number of times. A smaller one does much the same with real bytes, against the whole server, while those files are overwritten, cut short and deleted.
 - That the fifth damaged arrival is the one that gives a file up, and that the builds which don't depend on it are still used.
+- That a silent workstation is dropped at that time, and no sooner (8). One whose build hangs pauses between lines and within them, and keeps its own account of the minute. slow/silence.py, which is run by hand, times it on real sockets that are read slowly or not at all.
 - Working out build times and when a build is late, the order in which a plan's work is done, and that an estimate counts the waits for inputs. Estimates come true for independent builds, and not always for a chain of short ones (see NOTES.md).
 - That plans are good. The search is a heuristic, and needn't find the best one.
 - Reading the recipes, taking the checksums, parsing and wording the protocol's lines, and that lines and pieces reach the socket in order. That includes the answer to a report that's followed by an error.

@@ -66,6 +66,8 @@ pub fn Link.new(speed: LinkSpeed) -> Link { Link { speed } }
 
 pub fn Link.is_quiet(self) -> Bool { @in_flight.is_empty() }
 
+pub fn Link.in_flight_count(self) -> Size { @in_flight.size }
+
 pub fn Link.oldest_in_flight(self) -> Piece? { @in_flight.first() }
 
 pub fn Link.total_sent(self) -> Size { @total_answered + @in_flight.size }

@@ -176,6 +176,23 @@ test "a line with a bad number or checksum is refused, before the start or after
   })
 }
 
+test "a line may have 512 bytes and end in CR LF, before the start or after it" {
+  with_server(() => {
+    opening = each("", "link 10000\nwant car.obj\nstart\n")
+    longest = "speed 0".pad_end(512)
+    _ = send("a", opening + longest + "\r")
+    expect not send("a", "\n").contains("error")
+    expect send_last("a", longest + each(" \n", "  ")) == "error bad_line\n"
+  })
+}
+
+test "an answer may come right behind the start" {
+  with_server(() => {
+    expect send_last("a", "link 10000\nwant car.obj\nstart\n" + got("car.obj", 0, model))
+      == "plan 1 1 1 0\n" + piece("car.obj", 0, model) + complete("car.obj", model) + "done\n"
+  })
+}
+
 const builder = "link 10000\nspeed 100\n"
 
 test "a build is ordered once its input has arrived" {

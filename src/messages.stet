@@ -5,6 +5,8 @@ import ./link { LinkSpeed, Piece }
 import ./pace { BuildSpeed }
 import ./schedule { Micros }
 
+pub const max_line_size = 512
+
 // What a workstation says before its session starts.
 pub type Command =
   | stat(FileId)

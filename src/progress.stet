@@ -64,7 +64,7 @@ pub spec fn is_on_track(session: Session, catalog: Catalog) -> Bool {
 
 // A piece is still to be answered, a new plan is coming, or there's a build that can be timed.
 pub spec fn has_reason_to_wait(session: Session) -> Bool {
-  session.awaits_answer()
+  session.unanswered_count() > 0
     or session.needs_plan
     or can_time_build(session.processor, session.link.total_answered)
 }

@@ -211,7 +211,7 @@ pub fn Session.begin_waiting(edit self, now: MonotonicTime) -> MonotonicTime {
   proved require has_reason_to_wait(self)
 
   // Unless a piece is to be answered, the wait ends for a new plan or to check on a build.
-  claim @awaits_answer()
+  claim @unanswered_count() > 0
     or (@needs_plan and result <= @next_plan_at)
     or (@processor.next_check() is some(check_at) and result <= check_at)
 
@@ -224,7 +224,7 @@ pub fn Session.begin_waiting(edit self, now: MonotonicTime) -> MonotonicTime {
   min(@processor.next_check() else never_due, if @needs_plan { @next_plan_at } else { never_due })
 }
 
-pub fn Session.awaits_answer(self) -> Bool { not @link.is_quiet() }
+pub fn Session.unanswered_count(self) -> Size { @link.in_flight_count() }
 
 pub type Order = build(FileId) | send(Piece) | done
 

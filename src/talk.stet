@@ -5,19 +5,13 @@ import net
 import tasks
 import server/listener { Connection }
 import ./catalog { Catalog, piece_size }
-import ./messages { Refusal }
+import ./inbox { Inbox }
+import ./messages { Refusal, max_line_size }
 import ./pieces { PieceReader }
 import ./planner
-import ./session { Request, Session, has_reason_to_wait, is_on_track }
+import ./session { Request, Session, is_on_track }
 
-const max_line_size = 512
 const max_search_time = 5s
-
-// More than the answers to a whole window of pieces, so that sending never waits for reading.
-const max_unread_size = 256 << 10
-
-// A session only waits for its socket or a timeout, so nothing wakes this.
-const no_wakeups = tasks.Notify.new()
 
 // A session has its buffers, and while it plans, up to 500 bytes for each file and 80 for each
 // input.
@@ -85,7 +79,7 @@ fn run_session(
   claim if fails Refusal.damaged(id) { (old session).wanted.has(id) }
   claim if fails Refusal.unavailable(id) { (old session).wanted.has(id) }
 
-  var reader = PieceReader.new(), output = List<u8>()
+  var reader = PieceReader.new(), inbox = Inbox.new(edit connection), output = List<u8>()
   loop {
     invariant is_on_track(session, catalog) and identical(session.wanted, (old session).wanted)
 
@@ -111,21 +105,22 @@ fn run_session(
         :build(id) => output.extend(messages.build_line(catalog, id))
         :done => {
           output.extend(messages.done_line())
-          return send_output(edit connection, edit output)
+          return send_output(edit connection, edit inbox, session, edit output)
         }
       }
 
-      if output.size >= piece_size { send_output(edit connection, edit output) }
+      if output.size >= piece_size {
+        send_output(edit connection, edit inbox, session, edit output)
+      }
     }
 
-    send_output(edit connection, edit output)
+    send_output(edit connection, edit inbox, session, edit output)
 
     // A workstation can carry on from here after a restart, so a shutdown doesn't wait for it.
     connection.mark_idle()
     if listener.is_draining() { fail listener.EndReason.draining }
-    if wait_for_report(edit connection, edit session) {
-      answer_reports(edit connection, catalog, edit session)
-    }
+    inbox.wait(edit connection, session.begin_waiting(Clock.monotonic()))
+    answer_reports(edit connection, edit inbox, catalog, edit session)
   }
 }
 
@@ -145,34 +140,31 @@ fn replan(catalog: Catalog, edit session: Session, edit output: List<u8>) {
   }
 }
 
-// Returns false if a plan may be due first. A workstation may be silent for as long as it builds,
-// but not while it has a piece to answer.
-fn wait_for_report(edit connection: Connection, edit session: Session) -> Bool {
-  proved require has_reason_to_wait(session)
-
-  now = Clock.monotonic()
-  until_due = max(session.begin_waiting(now) - now, 0s)
-  allowed_silence = if session.awaits_answer() { connection.idle_timeout } else { forever }
-  if connection.wait_for_input_or(no_wakeups, min(until_due, allowed_silence), () => false)
-      is :input {
-    return true
-  }
-
-  if allowed_silence <= until_due { fail listener.EndReason.idle }
-  false
-}
-
-fn send_output(edit connection: Connection, edit output: List<u8>) {
+// A workstation that has stopped reading is reset when its minute runs out, since an error can't be
+// sent in the middle of a piece.
+fn send_output(
+  edit connection: Connection,
+  edit inbox: Inbox,
+  session: Session,
+  edit output: List<u8>,
+) {
+  inbox.expect_answers(session.unanswered_count(), Clock.monotonic())
   if output.is_empty() { return }
-  connection.send_while_reading(output, max_unread_size)
+  socket = connection.socket
+  tasks.cancel_when_with(edit inbox, () => connection.send(output), each => each.listen(socket))
 
   // These were whole messages, so the listener may follow them with an error.
   connection.mark_idle()
   output.clear()
 }
 
-// Reads a report, and any more that have already arrived, and answers them.
-fn answer_reports(edit connection: Connection, catalog: Catalog, edit session: Session) {
+// Answers the reports that have arrived.
+fn answer_reports(
+  edit connection: Connection,
+  edit inbox: Inbox,
+  catalog: Catalog,
+  edit session: Session,
+) {
   claim if succeeds and is_on_track(old session, catalog) { is_on_track(session, catalog) }
   claim if fails Refusal(refusal) {
     refusal is not :unavailable(_) and if refusal is :damaged(id) { session.wanted.has(id) }
@@ -185,17 +177,16 @@ fn answer_reports(edit connection: Connection, catalog: Catalog, edit session: S
 
   var answers = List<u8>()
   {
-    loop {
-      report = messages.parse_report(catalog, connection.read_line(max_line_size))
+    while inbox.next_line() is some(line) {
+      report = messages.parse_report(catalog, line)
       if session.receive(catalog, report) is some(notice) { answers.extend(notice.line(catalog)) }
-      if not connection.buffered().has('\n') { break }
     }
   } catch e {
-    send_output(edit connection, edit answers)
+    send_output(edit connection, edit inbox, session, edit answers)
     fail e
   }
 
-  send_output(edit connection, edit answers)
+  send_output(edit connection, edit inbox, session, edit answers)
 }
 
 // The listener calls this whenever a connection ends, unless handle_connection returned normally.

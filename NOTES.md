@@ -1,11 +1,7 @@
 # Notes
 
 ## Open questions
-- **Who may download?** The spec names no accounts, so anyone who can reach the port can fetch every file that the recipes name, unencrypted. Listen only on a network that you trust.
-- **Is a workstation believed?** The server can't see its disk. A file counts as verified when the workstation reports the checksum that the server has for it, so one that lies spoils only its own files.
-- **Does the server have the derived files?** "Downloaded instead" needs that, so it does. It never runs a recipe itself, and doesn't start if a file is missing.
-- **Should estimates count the pieces that are on their way?** They don't, and an order to build waits behind those pieces: a quarter of a second's worth, or up to 20 s on the slowest link. Each step of a chain pays that, so rule 3 holds for the estimate and not always for the clock. A chain of 100 builds of 0.1 s beside a large download is estimated at 10 s and takes 17 s, where downloading takes 12 s. The alternatives are to charge each step for the wait, or to send orders on a second connection.
-- **Should callers share the memory for planning?** Each has enough set aside to plan the whole catalog, for as long as it's connected, and the rest are told that the server is busy. For the largest catalog that's about 100 callers in 24 GiB, however little they want. The alternative is to admit more, and have them take turns to plan. The checksums in `part` lines aren't counted, and take 0.5 MB for each GiB that's resumed.
+- **Should a wanted file be built if its download fails?** The ticket ends the session for one that "has to be downloaded and can't be". That's taken to mean any that a plan downloads, as before, even if it has a recipe whose inputs are intact. The alternative is to build it, and only end the session if that fails too.
 
 ## Rules that always hold
 1. I'm never told to build a file before all of its inputs are verified.

@@ -18,7 +18,13 @@ This publishes three collision hulls, and has the example workstation fetch them
 
 The first line from the server is `plan 601 1200 3 2`: 601 ms in place of 1200 ms, by downloading two models and a hull, and building the other two hulls.
 
-There's no sign-in or encryption, so listen only on a network that you trust.
+## Limits
+- There's no sign-in or encryption. Anyone who can reach the port can fetch every file that the recipes name, so listen only on a network that you trust.
+- A workstation is believed. A file counts as verified when it reports the right checksum, so one that lies spoils only its own files.
+- The server holds every derived file. It never runs a recipe itself, and doesn't start if a file is missing.
+- Estimates leave out the pieces on their way, though an order to build waits behind them: a quarter of a second's worth, or up to 20 s on the slowest link. So a long chain of short builds beside a download can take longer by the clock than downloading would. A chain of 100 builds of 0.1 s is estimated at 10 s and takes 17 s, where downloading takes 12 s.
+- Each caller keeps enough memory to plan the whole catalog, for as long as it's connected, and those that don't fit are told `busy`. For the largest catalog that's about 100 callers in 24 GiB, however little they want. The checksums in `part` lines aren't counted, and take 0.5 MB for each GiB that's resumed.
+- A changed file is only noticed when it's about to be sent, so a chain of changed files can take a plan for each. A chain of 100 cost 0.3 s, and one of 1,000 cost 38 s.
 
 ## Recipes
 Each line of the recipes file is `OUTPUT TOOL WORK INPUT...`, and a line that begins with `#` is a comment. WORK is how many milliseconds the build takes on a reference machine of your choice, up to a day. An input can be another recipe's output. A name is a relative path of up to 255 bytes, with no spaces, colons or backslashes.
@@ -97,7 +103,7 @@ Only tested:
 - That every session ends with all its files (6): that the waits end on time, a hung build is given up, and replanning doesn't go on forever. A simulated workstation checks each order against what's on its drive. Its builds are slow, hung, failed and wrong, while any of its pieces are damaged up to four times, its reports are late, and it holds old files, resumes downloads, reconnects and changes its speeds. The files that it doesn't want may be unreadable, or damaged any number of times. A smaller one does much the same with real bytes, against the whole server, while those files are overwritten, cut short and deleted.
 - That the fifth damaged arrival is the one that gives a file up, and that the builds which don't depend on it are still used.
 - That a silent workstation is dropped at that time, and no sooner (8). One whose build hangs pauses between lines and within them, and keeps its own account of the minute. slow/silence.py, which is run by hand, times it on real sockets that are read slowly or not at all.
-- Working out build times and when a build is late, the order in which a plan's work is done, and that an estimate counts the waits for inputs. Estimates come true for independent builds, and not always for a chain of short ones (see NOTES.md).
+- Working out build times and when a build is late, the order in which a plan's work is done, and that an estimate counts the waits for inputs. Estimates come true for independent builds, and not always for a chain of short ones (see Limits).
 - That plans are good. The search is a heuristic, and needn't find the best one.
 - Reading the recipes, taking the checksums, parsing and wording the protocol's lines, and that lines and pieces reach the socket in order. That includes the answer to a report that's followed by an error.
 - That a plan fits in the memory that's set aside for its connection.

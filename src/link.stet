@@ -156,11 +156,6 @@ pub fn Link.next_piece(edit self, catalog: Catalog) -> Piece? {
   if @bytes_in_flight >= window_size or @in_flight.size >= max_pieces_in_flight { return none }
 
   loop {
-    invariant identical(@sent_counts, old @sent_counts) and @queue.size <= old @queue.size
-    invariant every id in (old @queue).items()[..old @queue.size - @queue.size] {
-      catalog.files.get(id) is some(file) and (old self).has_sent_all(id, file)
-    }
-
     id = try @queue.first()
     if @has_sent_all(id, catalog.files[id]) {
       @queue.pop_front()

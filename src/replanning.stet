@@ -117,7 +117,6 @@ pub fn Session.outlook(self, catalog: Catalog, now: MonotonicTime) -> Outlook {
     invariant items.size == at
     invariant every other, item_id in item_ids { files.get(item_id) == other }
     invariant every other in files[..at] { item_ids.has(other) }
-    invariant every i, item in items { stands_for(item, files[i], files, self, catalog) }
 
     var item = Item {
       download_time: @link.download_time(id, catalog.files[id]),
@@ -130,10 +129,7 @@ pub fn Session.outlook(self, catalog: Catalog, now: MonotonicTime) -> Outlook {
 
       // The files are sorted and an input has a lower id, so each missing one has its item already.
       prove has_inputs_of(reached, id, self, catalog, now)
-      prove every input in inputs { @inventory.has(input) or reached.has(input) }
-      prove every input in inputs { input < id }
       prove every input in inputs { @inventory.has(input) or files.has(input) }
-      prove every input in inputs { @inventory.has(input) or files[..at].has(input) }
       prove every input in inputs { @inventory.has(input) or item_ids.has(input) }
       prove every input in inputs {
         if item_ids.get(input) is some(found) { item.inputs.has(found) }

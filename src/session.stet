@@ -358,6 +358,13 @@ pub fn Session.receive(edit self, catalog: Catalog, report: Report) -> Notice? f
     refusal is :unexpected or (refusal is :damaged(id) and @wanted.has(id))
   }
 
+  // If the report has a file given up while it's being built, the answer cancels that build.
+  claim every id: FileId {
+    if before.stage(id) is :building and @inventory.is_given_up(id) {
+      succeeds and result == :cancel(id)
+    }
+  }
+
   // The workstation puts a file in place on `complete` or `accept`. It's told to for exactly the
   // file that this report verifies, so the two sides agree on what can be an input.
   claim every id: FileId {

@@ -743,6 +743,12 @@ fn Dawdler.due_at(self) -> Int? { max(@spoke_at, (try @owed.first()).0) + 60_000
 
 // Sends the text, and then only listens for this long.
 fn Dawdler.say_and_pause(edit self, text: Str, pause_ms: Int) {
+  // It sees things up to 150 ms late, so its minute may be over already, with the error on its way.
+  if not text.is_empty() and @due_at() is some(due_at) and due_at <= checkpoint().at + 250 {
+    @say_and_pause("", 1000)
+    expect @has_ended
+  }
+
   if @has_ended { return }
   if not text.is_empty() { @spoke_at = checkpoint().at }
   ends_at = checkpoint().at + pause_ms
@@ -780,18 +786,14 @@ type Seconds = Int where 1 <= it <= 100
 data Remark { is_answer: Bool, pause_within: Seconds?, pause_after: Seconds }
 type Remarks = List<Remark> where it.size <= 8
 
-test "a workstation is dropped after a minute of owing an answer in silence, and no sooner" (
-  build_time: Seconds,
-  wants_download: Bool,
-  remarks: Remarks,
-) {
+fn dawdle(build_time: Seconds, wants_download: Bool, remarks: [Remark]) {
   files: List<(Text, Text)> = [("a", "a".repeat(1_200_000)), ("b", "b".repeat(200_000))]
   with_files("a t {1000 * build_time}\nb t 86400000\n", files, () => {
     var station = Dawdler { spoke_at: checkpoint().at }
     wants = if wants_download { "want a\nwant b\n" } else { "want a\n" }
     station.say_and_pause("{builder}{wants}start\n", 1000)
 
-    // Each pause ends clear of the minute, so that nothing that it says crosses with the error.
+    // With the extra half second, a pause can end just short of the minute, or just past it.
     for remark in remarks {
       is_answer = remark.is_answer and not station.owed.is_empty()
       line: Text = if is_answer { station.owed[0].1 } else { "speed 100\n" }
@@ -809,7 +811,23 @@ test "a workstation is dropped after a minute of owing an answer in silence, and
   })
 }
 
-test "nor does a send that it doesn't read give a dead workstation more time" {
+test "a workstation is dropped after a minute of owing an answer in silence, and no sooner" (
+  build_time: Seconds,
+  wants_download: Bool,
+  remarks: Remarks,
+) {
+  dawdle(build_time, wants_download, remarks)
+}
+
+test "half a line is no reason to drop it, and a pause may end just as its minute does" {
+  dawdle(6, false, [
+    Remark { is_answer: false, pause_within: 100, pause_after: 1 },
+    Remark { is_answer: false, pause_within: none, pause_after: 4 },
+    Remark { is_answer: false, pause_within: 97, pause_after: 1 },
+  ])
+}
+
+test "a send that it doesn't read gives a dead workstation no more time" {
   files: List<(Text, Text)> = [("a", "a".repeat(350_000)), ("b", "b")]
   with_files("a t 1000\nb t 86400000\n", files, () => {
     expect send("a", "{builder}want a\nwant b\nstart\n")

@@ -1,7 +1,7 @@
 # Notes
 
 ## Open questions
-- **Should a wanted file be built if its download fails?** The ticket ends the session for one that "has to be downloaded and can't be". That's taken to mean any that a plan downloads, as before, even if it has a recipe whose inputs are intact. The alternative is to build it, and only end the session if that fails too.
+- **Should a workstation say when it starts a build?** If it lowers `cores` just as it's given orders, the server can't tell whether it had started them. So a build that has lost its core, and has been timed for under a second, is taken to be waiting. That keeps rules 9 and 11 for any round trip of under a second. If the build was running after all, the estimate is too long, and a hang is noticed later.
 
 ## Rules that always hold
 1. I'm never told to build a file before all of its inputs are verified.
@@ -12,14 +12,20 @@
 6. If every file that I asked for can be downloaded, I end up with them all, however slow or wrong my builds are, and whatever has happened to the files that I didn't ask for.
 7. A file that was given up is never put in place, and never used as an input.
 8. I'm dropped as silent after a minute of owing an answer and sending nothing, and no sooner.
+9. No plan counts on starting a build before its inputs are there and one of my cores is free.
+10. I'm never left with fewer orders than cores while my plan has an unordered build whose inputs are verified, unless I've said `speed 0`.
+11. A build is never late because it waited for a core.
 
 ## Other rules
-- A workstation is taken to download one file and build one file at a time. Estimates leave out round trips and the protocol's own bytes.
+- A workstation is taken to download one file at a time, and to build one on each core. Estimates leave out round trips and the protocol's own bytes.
 - If building would take exactly as long as downloading everything, nothing is built.
+- With several cores, a free one is planned to take the build that has the longest chain of work ahead of it. Builds that have been ordered keep their turns, and of two plans that take equally long, the one that cancels fewer is chosen.
+- About a second of builds for each core is ordered ahead, up to 256 orders for each core and 4,096 in all. With several cores, orders follow the plan, and only a quarter of a second for each core may go ahead of a build that's waiting for an input.
+- After `cores` is lowered, a build that's still running is planned to run on, and the next one to wait until fewer than that many are running.
 - Inputs that were fetched or built along the way stay on the workstation.
 - A file is built at most once in a session. After a failure, a wrong checksum or a cancel, it can only be downloaded. It isn't downloaded if it was only an input, and the new plan does without it. Any further report of its build is ignored.
-- A build is timed from when its order, and any cancel since, has reached the workstation. It's late once it has taken a quarter longer than expected, plus a second. A change of speed applies only to what's left of a running build. A late build is taken to be half done, and is canceled when a new plan does better without it.
-- The build speed follows the times of accepted builds, at most fourfold at a step, and is halved when a late build is canceled. The link speed is always what the workstation last said.
+- Each build is timed by itself, from when a core is free for it and its order, and any cancel since, has reached the workstation. It's late once it has taken a quarter longer than expected, plus a second. A change of speed applies only to what's left of a running build. A late build is taken to be half done, and is canceled when a new plan does better without it.
+- The build speed follows the times of accepted builds, at most fourfold at a step, and is halved once by a plan that cancels any late builds. `cores` doesn't change it. The link speed is always what the workstation last said.
 - A new plan waits ten times as long as the last one took to make. Work goes on under the old one meanwhile, and the wait ends as soon as that runs out.
 - If the search for a plan takes five seconds of processor time, the plan is to download everything.
 - An answer is owed from when the server begins to send its piece. Any byte from the workstation restarts the minute, even part of a line.

@@ -22,6 +22,7 @@ The first line from the server is `plan 601 1200 3 2`: 601 ms in place of 1200 m
 - There's no sign-in or encryption. Anyone who can reach the port can fetch every file that the recipes name, so listen only on a network that you trust.
 - A workstation is believed. A file counts as verified when it reports the right checksum, so one that lies spoils only its own files.
 - The server holds every derived file. It never runs a recipe itself, and doesn't start if a file is missing.
+- A wanted file whose download fails ends the session, even if it could be built.
 - Estimates leave out the pieces on their way, though an order to build waits behind them: a quarter of a second's worth, or up to 20 s on the slowest link. So a long chain of short builds beside a download can take longer by the clock than downloading would. A chain of 100 builds of 0.1 s is estimated at 10 s and takes 17 s, where downloading takes 12 s.
 - Each caller keeps enough memory to plan the whole catalog, for as long as it's connected, and those that don't fit are told `busy`. For the largest catalog that's about 100 callers in 24 GiB, however little they want. The checksums in `part` lines aren't counted, and take 0.5 MB for each GiB that's resumed.
 - A changed file is only noticed when it's about to be sent, so a chain of changed files can take a plan for each. A chain of 100 cost 0.3 s, and one of 1,000 cost 38 s.

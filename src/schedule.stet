@@ -1,7 +1,10 @@
 // What a plan has to achieve, and how long one takes. The link downloads one file at a time, while
-// the processor builds one at a time.
+// each of the processor's cores builds one at a time.
+import ./timetable { Timetable }
 
 pub type Micros = Int where it >= 0
+
+pub type CoreCount = Int where 1 <= it <= 256
 
 // A position in Problem.items.
 pub type ItemId = Size
@@ -13,9 +16,9 @@ pub data Item {
   inputs: List<ItemId> = [],   // only those that are missing too, which all have lower ids
 }
 
-pub data Problem { items: List<Item>, wanted: List<ItemId> }
+pub data Problem { items: List<Item>, wanted: List<ItemId>, core_count: CoreCount = 1 }
 
-// What the link does and what the processor does, each in order.
+// What the link does and what the processor does, each in the order that it's started.
 pub data Schedule { downloads: List<ItemId>, builds: List<ItemId> }
 
 pub spec fn link_time(problem: Problem, downloads: [ItemId]) -> Int {
@@ -44,12 +47,15 @@ pub spec fn is_workable(problem: Problem, schedule: Schedule) -> Bool {
     and every at in 0..schedule.builds.size { can_start(problem, schedule, at) }
 }
 
-// Returns when the last download or build ends, or none if the schedule doesn't work. A build
-// starts once the processor is free and its last input has arrived.
+// Returns when the last download or build ends, or none if the schedule doesn't work. Builds
+// start in order, each once a core is free and its last input has arrived.
 pub fn finish_time(problem: Problem, schedule: Schedule) -> Micros? {
   claim if result is not none { is_workable(problem, schedule) }
   claim if result is some(time) { time >= link_time(problem, schedule.downloads) }
-  claim if result is some(time) { time >= processor_time(problem, schedule.builds) }
+  claim if result is some(time) {
+    time * problem.core_count >= processor_time(problem, schedule.builds)
+  }
+
   claim if result is some(time) and schedule.builds.is_empty() {
     time == link_time(problem, schedule.downloads)
   }
@@ -61,22 +67,19 @@ pub fn finish_time(problem: Problem, schedule: Schedule) -> Micros? {
     arrivals[id] = link_free_at
   }
 
-  var processor_free_at: Micros = 0
+  var timetable = Timetable.new(problem.core_count)
   for at, id in schedule.builds {
     invariant every other, time in arrivals { time is none or comes_before(schedule, other, at) }
-    invariant processor_free_at >= processor_time(problem, schedule.builds[..at])
 
     item = problem.items[id]
-    for input in item.inputs {
-      processor_free_at = max(processor_free_at, try arrivals[input])
-    }
+    var ready_at: Micros = 0
+    for input in item.inputs { ready_at = max(ready_at, try arrivals[input]) }
 
-    processor_free_at += try item.build_time
-    arrivals[id] = processor_free_at
+    arrivals[id] = timetable.add(ready_at, try item.build_time)
   }
 
   if problem.wanted.any(id => arrivals[id] is none) { return none }
-  max(link_free_at, processor_free_at)
+  max(link_free_at, timetable.done_at)
 }
 
 // Returns the items that have to arrive if those marked in `builds` are built.

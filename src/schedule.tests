@@ -13,6 +13,15 @@ expect finish_time(chain(), Schedule { downloads: [0, 3], builds: [1, 2] }) == 6
 expect finish_time(chain(), Schedule { downloads: [3, 0], builds: [1, 2] }) == 105
 expect finish_time(chain(), Schedule { downloads: [1, 3], builds: [2] }) == 145
 
+test "more cores run builds side by side, but don't shorten a chain" {
+  (core_count, time) = each((1, 4000), (2, 2000), (3, 2000), (4, 1000), (256, 1000))
+  problem = Problem { items: List.filled(4, derived(9999, 1000, [])), wanted: [], core_count }
+  expect finish_time(problem, Schedule { downloads: [], builds: [0, 1, 2, 3] }) == time
+
+  schedule = Schedule { downloads: [0, 3], builds: [1, 2] }
+  expect finish_time(Problem { ..chain(), core_count }, schedule) == 60
+}
+
 test "a schedule that doesn't work has no time" {
   expect finish_time(chain(), Schedule { downloads: [3], builds: [1, 2] }) is none
   expect finish_time(chain(), Schedule { downloads: [0, 3], builds: [2, 1] }) is none

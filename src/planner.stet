@@ -3,7 +3,7 @@ import cores
 import tasks
 import ./pricing { Market, max_price }
 import ./schedule {
-  ItemId, Micros, Problem, Schedule, arrange, finish_time, is_workable, link_time,
+  ItemId, Micros, Problem, Schedule, arrange, finish_time, is_workable, link_time, outline,
 }
 
 // How many items and inputs `polish` may visit, which takes a few tens of milliseconds.
@@ -107,7 +107,7 @@ fn search(problem: Problem) -> List<Bool> {
 // Similar files all change sides at one price, so the balance may be partway through them. They're
 // added in the order that they'd be built, which keeps together those that share an input.
 fn split_difference(problem: Problem, too_few: [Bool], too_many: [Bool], edit best: Trial) {
-  extra = arrange(problem, too_many).builds.filter(id => not too_few[id])
+  extra = outline(problem, too_many).builds.filter(id => not too_few[id])
   var low = 0, high = extra.size
   while high - low > 1 {
     count = (low + high) / 2

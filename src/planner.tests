@@ -1,11 +1,12 @@
 import random
 import sim
 import ./problems { Sketch, derived, problem_from, source }
-import ./schedule { Item }
+import ./schedule { CoreCount, Item }
 
 // Wants every item but the first `source_count`.
-fn wanting_rest(source_count: Size, take items: List<Item>) -> Problem {
-  Problem { wanted: List.filled_by(items.size - source_count, i => source_count + i), items }
+fn wanting_rest(source_count: Size, take items: List<Item>, core_count: CoreCount = 1) -> Problem {
+  wanted: List<ItemId> = List.filled_by(items.size - source_count, i => source_count + i)
+  Problem { items, wanted, core_count }
 }
 
 expect choose(Problem { items: [], wanted: [] }).time == 0
@@ -20,6 +21,12 @@ test "a file is built if that's quicker, and downloaded if it's slower or a tie"
 test "identical files are split between the link and the processor" {
   plan = choose(wanting_rest(0, List.filled(900, derived(10, 20, []))))
   expect plan.schedule.builds.size == 300 and plan.time == 6000
+}
+
+test "more cores take a larger share" {
+  (core_count, build_count, time) = each((2, 450, 4500), (8, 720, 1800), (178, 890, 100))
+  plan = choose(wanting_rest(0, List.filled(900, derived(10, 20, [])), core_count))
+  expect plan.schedule.builds.size == build_count and plan.time == time
 }
 
 test "a shared input is downloaded once, if enough files use it" {
@@ -40,8 +47,11 @@ test "the middle of a chain is downloaded if it's small and slow to build" {
   expect choose(wanting_rest(2, items)).schedule == Schedule { downloads: [1], builds: [2] }
 }
 
-test "no plan is slower than downloading, or fetches a file twice" (sketches: List<Sketch>) {
-  problem = problem_from(sketches)
+test "no plan is slower than downloading, or fetches a file twice" (
+  sketches: List<Sketch>,
+  core_count: CoreCount,
+) {
+  problem = Problem { ..problem_from(sketches), core_count: each(1, 2, core_count) }
   plan = choose(problem)
   expect plan.time <= problem.wanted.sum(id => problem.items[id].download_time)
   all = plan.schedule.downloads + plan.schedule.builds
@@ -62,11 +72,11 @@ fn random_problem(seed: u64, source_count: Size, shape_count: Size) -> Problem {
 }
 
 test "a large plan keeps the link and the processor busy to the end" {
-  problem = random_problem(each(1, 2, 3), 300, 1500)
+  problem = Problem { ..random_problem(each(1, 2, 3), 300, 1500), core_count: each(1, 2, 4) }
   plan = choose(problem)
   link_busy = plan.schedule.downloads.sum(id => problem.items[id].download_time)
   processor_busy = plan.schedule.builds.sum(id => problem.items[id].build_time else panic("built"))
-  expect min(link_busy, processor_busy) * 100 >= plan.time * 99
+  expect min(link_busy, processor_busy / problem.core_count) * 100 >= plan.time * 99
   expect plan.time * 2 < plan.download_only_time
 }
 

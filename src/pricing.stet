@@ -6,7 +6,7 @@
 import graph
 import ./schedule { Problem }
 
-// At a price of p, a second of the processor is worth p / (max_price - p) seconds of the link.
+// At a price of p, a second of all the cores is worth p / (max_price - p) seconds of the link.
 pub const max_price = 1024
 
 // Times are scaled so that all the downloads add up to this, since a capacity is a u32.
@@ -47,7 +47,7 @@ pub fn Market.worthwhile_builds(self, problem: Problem, price: Int) -> List<Bool
   for id, item in problem.items {
     cost = F64(item.download_time) * F64(max_price - price)
     profit = if item.build_time is some(time) {
-      max(cost - F64(time) * F64(price), 0.0)
+      max(cost - F64(time) * F64(price) / F64(problem.core_count), 0.0)
     } else {
       0.0
     }

@@ -1,5 +1,6 @@
 // What a plan has to achieve, and how long one takes. The link downloads one file at a time, while
 // each of the processor's cores builds one at a time.
+import ./spreading { spread }
 import ./timetable { Timetable }
 
 pub type Micros = Int where it >= 0
@@ -17,6 +18,10 @@ pub data Item {
 }
 
 pub data Problem { items: List<Item>, wanted: List<ItemId>, core_count: CoreCount = 1 }
+
+pub fn Problem.build_time(self, id: ItemId) -> Micros {
+  @items[id].build_time else panic("only an item with a build time is built")
+}
 
 // What the link does and what the processor does, each in the order that it's started.
 pub data Schedule { downloads: List<ItemId>, builds: List<ItemId> }
@@ -118,10 +123,9 @@ fn demands(problem: Problem, built: [ItemId]) -> List<Demand> {
   })
 
   for id in built {
-    item = problem.items[id]
-    build_time = item.build_time else panic("only an item with a build time is built")
-    var demand = Demand { link_share: 0, processor_share: build_time, largest_download: 0 }
-    for input in item.inputs {
+    processor_share = problem.build_time(id) / problem.core_count
+    var demand = Demand { link_share: 0, processor_share, largest_download: 0 }
+    for input in problem.items[id].inputs {
       demand.link_share += all[input].link_share / user_counts[input]
       demand.processor_share += all[input].processor_share / user_counts[input]
       demand.largest_download = max(demand.largest_download, all[input].largest_download)
@@ -133,9 +137,15 @@ fn demands(problem: Problem, built: [ItemId]) -> List<Demand> {
   all
 }
 
-// Orders the work, given which items to build if they're needed. Inputs are downloaded first, so
-// that the processor works while the link fetches the rest.
+// Orders the work, given which items to build if they're needed.
 pub fn arrange(problem: Problem, builds: [Bool]) -> Schedule {
+  schedule = outline(problem, builds)
+  if problem.core_count == 1 { schedule } else { spread(problem, schedule) }
+}
+
+// Orders it as if all the cores worked on one build at a time. Inputs are downloaded first, so that
+// the processor works while the link fetches the rest.
+pub fn outline(problem: Problem, builds: [Bool]) -> Schedule {
   var downloaded = List<ItemId>(), built = List<ItemId>()
   for id, is_needed in needed_items(problem, builds) {
     if is_needed and builds[id] { built.push(id) } else if is_needed { downloaded.push(id) }

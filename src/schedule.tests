@@ -46,11 +46,39 @@ test "a long build with a small input starts before a short build with a large o
   expect finish_time(problem, schedule) == 60
 }
 
+// Builds all of these that can be built, on two cores.
+fn time_on_two_cores(take items: List<Item>) -> Micros? {
+  wanted: List<ItemId> = List.filled_by(items.size, id => id)
+  problem = Problem { items, wanted, core_count: 2 }
+  finish_time(problem, arrange(problem, problem.items.map(item => item.build_time is not none)))
+}
+
+test "a long build starts first, wherever it's listed" {
+  var items = List.filled(3, derived(999, 10, []))
+  items.insert(each(0..=3), derived(999, 30, []))
+  expect time_on_two_cores(items) == 30
+}
+
+test "so does a chain of short builds, and no core waits for its next step" {
+  var items = List.filled(2, derived(999, 20, [])) + List.filled(1, derived(999, 10, []))
+  for id in 3..6 { items.push(derived(999, 10, [id - 1])) }
+
+  expect time_on_two_cores(items) == 40
+}
+
+test "a long build's input is downloaded first, even if it's the largest" {
+  var items: List<Item> = [source(50), derived(999, 200, [0])]
+  for _ in 0..10 { items += [source(5), derived(999, 15, [items.size])] }
+
+  expect time_on_two_cores(items) == 250
+}
+
 test "any choice of builds is arranged into a schedule that works, with each file once" (
   sketches: List<Sketch>,
   choices: u64,
+  core_count: CoreCount,
 ) {
-  problem = problem_from(sketches)
+  problem = Problem { ..problem_from(sketches), core_count: each(1, 2, core_count) }
   builds = List.filled_by(problem.items.size, id => {
     problem.items[id].build_time is not none and ((choices >> (id % 64)) & 1) == 1
   })
@@ -58,5 +86,5 @@ test "any choice of builds is arranged into a schedule that works, with each fil
   schedule = arrange(problem, builds)
   expect finish_time(problem, schedule) is not none
   all = schedule.downloads + schedule.builds
-  expect Set.of(all).size == all.size
+  expect Set.of(all).size == all.size == needed_items(problem, builds).count(each => each)
 }

@@ -5,6 +5,7 @@ import ./pricing { Market, max_price }
 import ./schedule {
   ItemId, Micros, Problem, Schedule, arrange, finish_time, is_workable, link_time, outline,
 }
+import ./trimming { trim }
 
 // How many items and inputs `polish` may visit, which takes a few tens of milliseconds.
 const polish_budget = 300_000
@@ -73,6 +74,18 @@ fn try_out(problem: Problem, take builds: List<Bool>) -> Trial {
   Trial { builds, time, is_processor_last: time > link_done_at }
 }
 
+// Tries what a price proposes, less any builds that are too long. On one core there are none, since
+// a build's whole time is in its price.
+fn try_trimmed(problem: Problem, take builds: List<Bool>, limit: Micros) -> Trial {
+  if problem.core_count == 1 { return try_out(problem, builds) }
+  trimmed = trim(problem, builds, limit)
+  trial = try_out(problem, trimmed.builds)
+
+  // If it's mostly a long build that ends late, building more makes room on the link to replace it.
+  wait_for_cores = trial.time - trimmed.time
+  Trial { ..trial, is_processor_last: wait_for_cores > (trimmed.time - trimmed.load) / 8 }
+}
+
 fn Trial.keep_if_faster(edit self, other: Trial) {
   if other.time < @time { self = other }
 }
@@ -88,14 +101,16 @@ fn search(problem: Problem) -> List<Bool> {
   var too_few = best.builds, too_many: List<Bool>? = none
   while high_price - low_price > 1 {
     price = (low_price + high_price) / 2
-    trial = try_out(problem, market.worthwhile_builds(problem, price))
+    max_build_time = if problem.core_count == 1 { none } else { best.time }
+    builds = market.worthwhile_builds(problem, price, max_build_time)
+    trial = try_trimmed(problem, builds, best.time)
     best.keep_if_faster(trial)
     if trial.is_processor_last {
       low_price = price
-      too_many = trial.builds
+      too_many = builds
     } else {
       high_price = price
-      too_few = trial.builds
+      too_few = builds
     }
   }
 
@@ -114,7 +129,7 @@ fn split_difference(problem: Problem, too_few: [Bool], too_many: [Bool], edit be
     var builds = copy too_few
     for id in extra[..count] { builds[id] = true }
 
-    trial = try_out(problem, builds)
+    trial = try_trimmed(problem, builds, best.time)
     best.keep_if_faster(trial)
     if trial.is_processor_last { high = count } else { low = count }
   }

@@ -47,6 +47,48 @@ test "the middle of a chain is downloaded if it's small and slow to build" {
   expect choose(wanting_rest(2, items)).schedule == Schedule { downloads: [1], builds: [2] }
 }
 
+// These have too many files for `polish` to put a bad choice right.
+test "long builds are downloaded while short ones are built, however good their prices" {
+  items = List.filled(20, derived(3000, 90_000, [])) + List.filled(4000, derived(100, 4000, []))
+  plan = choose(wanting_rest(0, items, 256))
+  expect plan.time <= 64_000 and plan.schedule.builds.all(id => id >= 20)
+}
+
+test "so is the end of a long chain" {
+  var problem = wanting_rest(0, List.filled(4000, derived(100, 4000, [])), 256)
+  for _ in 0..20 {
+    problem.items.push(derived(9000, 3000, []))
+    for _ in 0..30 {
+      problem.items.push(derived(3000, 3000, [problem.items.size - 1]))
+    }
+
+    problem.wanted.push(problem.items.size - 1)
+  }
+
+  expect choose(problem).time <= 64_000
+}
+
+test "a chain whose files are all wanted is split by a download" {
+  var items = List.filled(3000, derived(100, 1, []))
+  items.push(derived(1000, 1000, []))
+  for _ in 0..40 { items.push(derived(1000, 1000, [items.size - 1])) }
+
+  expect choose(wanting_rest(0, items, 64)).time <= 13_000
+}
+
+test "more is built if that makes room on the link for a long build's file" {
+  // At first the short builds don't look worth their price, and one of them holds the long one up.
+  var items: List<Item> = [source(10), derived(50_000, 100_000, [0])]
+  items += List.filled(500, derived(100, 100, [])) + List.filled(3000, derived(18, 160, []))
+  expect choose(wanting_rest(1, items, 8)).time <= 60_000
+}
+
+test "a build that's too long doesn't pay for a shared input" {
+  var items: List<Item> = [source(50_000), derived(100_000, 400_000, [0])]
+  items += List.filled(100, derived(100, 1, [0])) + List.filled(3000, derived(20, 1, []))
+  expect choose(wanting_rest(1, items, 64)).time == 110_000
+}
+
 test "no plan is slower than downloading, or fetches a file twice" (
   sketches: List<Sketch>,
   core_count: CoreCount,
@@ -81,9 +123,10 @@ test "a large plan keeps the link and the processor busy to the end" {
 }
 
 test "small plans are close to the best of all the choices of builds" {
+  (core_count, max_miss_count, max_excess) = each((1, 14, 90), (2, 11, 190), (8, 12, 190))
   var excess = List<Int>()  // in thousandths
   for seed in 0..200 {
-    problem = random_problem(u64(seed), 3, 8)
+    problem = Problem { ..random_problem(u64(seed), 3, 8), core_count }
     times = List.filled_by(256, choices => {
       try_out(problem, List.filled_by(11, id => id >= 3 and ((choices >> (id - 3)) & 1) == 1)).time
     })
@@ -93,7 +136,7 @@ test "small plans are close to the best of all the choices of builds" {
   }
 
   // The search is a heuristic. These bounds are what it achieves today, to catch it getting worse.
-  expect excess.count(each => each > 0) <= 14 and excess.all(each => each <= 90)
+  expect excess.count(each => each > 0) <= max_miss_count and excess.all(each => each <= max_excess)
 }
 
 test "a search that takes too long gives way to downloading" {

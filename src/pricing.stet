@@ -4,7 +4,7 @@
 // this is a selection problem, which a minimum cut solves exactly: each build has a profit, and
 // can be chosen only if the downloads of its output and its inputs are paid for.
 import graph
-import ./schedule { Problem }
+import ./schedule { Micros, Problem }
 
 // At a price of p, a second of all the cores is worth p / (max_price - p) seconds of the link.
 pub const max_price = 1024
@@ -38,15 +38,21 @@ pub fn Market.new(problem: Problem) -> Market {
   Market { network, total_download_time: problem.items.sum(item => item.download_time) }
 }
 
-// Marks the builds that make the price of all the work as low as it can be.
-pub fn Market.worthwhile_builds(self, problem: Problem, price: Int) -> List<Bool> {
+// Marks the builds that make the price of all the work as low as it can be. One that takes over
+// `max_build_time` has no profit, so it can't pay for an input.
+pub fn Market.worthwhile_builds(
+  self,
+  problem: Problem,
+  price: Int,
+  max_build_time: Micros? = none,
+) -> List<Bool> {
   require 0 <= price <= max_price
 
   scale = F64(total_capacity) / F64(max(@total_download_time, 1)) / F64(max_price)
   var capacities = List.filled(@network.edge_count, u32.max_value())
   for id, item in problem.items {
     cost = F64(item.download_time) * F64(max_price - price)
-    profit = if item.build_time is some(time) {
+    profit = if item.build_time is some(time) and time <= (max_build_time else time) {
       max(cost - F64(time) * F64(price) / F64(problem.core_count), 0.0)
     } else {
       0.0

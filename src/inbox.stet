@@ -8,9 +8,6 @@ import ./messages { max_line_size }
 const max_silence = 60s
 const never_due = MonotonicTime.distant_future()
 
-// More than the answers to a whole window of pieces, so that sending never waits for reading.
-const max_unread_size = 256 << 10
-
 pub type Inbox {
   bytes: List<u8> = [],
   read_size: Size = 0,
@@ -94,8 +91,10 @@ pub fn Inbox.wait(edit self, edit connection: Connection, wake_at: MonotonicTime
 }
 
 // Reads while a send is held up, and returns when the workstation's minute runs out. It always
-// waits for a moment, so a send that has room isn't cut short.
-pub fn Inbox.listen(edit self, socket: net.ConnId) {
+// waits for a moment, so a send that has room isn't cut short. It holds as many reports as may be
+// owed, so that sending never waits for reading.
+pub fn Inbox.listen(edit self, socket: net.ConnId, report_count: Size) {
+  max_unread_size = report_count * max_line_size
   while @bytes.size < max_unread_size {
     var bytes = List<u8>()
     timeout = max(time_until(@silent_at()), 100ms)

@@ -9,7 +9,7 @@ pub type LinkSpeed = Int where 10_000 <= it <= 1_000_000_000_000
 // second's worth may be unanswered. That's enough to keep the link busy over a round trip.
 const windows_per_second = 4
 const min_window_size = 2 * piece_size
-const max_pieces_in_flight = 256
+pub const max_pieces_in_flight = 256
 
 pub data Piece { file: FileId, index: Size }
 

@@ -160,6 +160,11 @@ test "a line with a bad number or checksum is refused, before the start or after
     line = each(
       "speed -1",
       "speed 1000001",
+      "cores 0",
+      "cores 257",
+      "cores two",
+      "cores",
+      "cores 2 2",
       "link 1000000000001",
       "link 99999999999999999999",
       "part car.hull 1 {sum("")}",

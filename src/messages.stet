@@ -3,7 +3,7 @@ import codec
 import ./catalog { Catalog, Checksum, FileId, piece_size }
 import ./link { LinkSpeed, Piece }
 import ./pace { BuildSpeed }
-import ./schedule { Micros }
+import ./schedule { CoreCount, Micros }
 
 pub const max_line_size = 512
 
@@ -12,6 +12,7 @@ pub type Command =
   | stat(FileId)
   | link(LinkSpeed)
   | speed(BuildSpeed)
+  | cores(CoreCount)
   | have(FileId, Checksum)
   | part(Piece, Checksum)
   | unknown_holding
@@ -25,6 +26,7 @@ pub type Report =
   | failed(FileId)
   | link(LinkSpeed)
   | speed(BuildSpeed)
+  | cores(CoreCount)
 
 // What the server tells it has happened.
 pub type Notice =
@@ -61,6 +63,10 @@ fn parse_build_speed(digits: Str) -> BuildSpeed fails Refusal {
   BuildSpeed.of(parse_number(digits)) else fail :bad_line
 }
 
+fn parse_core_count(digits: Str) -> CoreCount fails Refusal {
+  CoreCount.of(parse_number(digits)) else fail :bad_line
+}
+
 fn parse_checksum(hex: Str) -> Checksum fails Refusal {
   bytes = codec.from_hex(hex) else fail :bad_line
   if bytes.size != 32 { fail :bad_line }
@@ -81,6 +87,7 @@ pub fn parse_command(catalog: Catalog, line: [u8]) -> Command fails Refusal {
     ["stat", name] => :stat(parse_file(catalog, name))
     ["link", speed] => :link(parse_link_speed(speed))
     ["speed", speed] => :speed(parse_build_speed(speed))
+    ["cores", count] => :cores(parse_core_count(count))
     ["have", name, hex] => {
       checksum = parse_checksum(hex)
       if catalog.find(name) is some(id) { :have(id, checksum) } else { :unknown_holding }
@@ -107,6 +114,7 @@ pub fn parse_report(catalog: Catalog, line: [u8]) -> Report fails Refusal {
     ["failed", name] => :failed(parse_file(catalog, name))
     ["link", speed] => :link(parse_link_speed(speed))
     ["speed", speed] => :speed(parse_build_speed(speed))
+    ["cores", count] => :cores(parse_core_count(count))
     else => fail :bad_line
   }
 }

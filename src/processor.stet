@@ -1,14 +1,15 @@
 // The build side of a session: which build to offer next, which have been ordered, and whether the
-// running one is late.
+// running ones are late.
 import ./catalog { FileId }
 import ./pace { BuildSpeed, Pace }
 import ./recipes { Work }
-import ./schedule { Micros }
+import ./schedule { CoreCount, Micros }
 
-// About a second of builds wait behind the running one, so that short builds don't each cost a
+// About a second of builds wait behind each running one, so that short builds don't each cost a
 // round trip.
 const lookahead: Micros = 1_000_000
-const max_jobs = 256
+const max_jobs_per_core = 256
+const max_jobs_in_all = 4096
 
 // A build is late once it has taken a quarter longer than expected, and this much more.
 const grace = 1s
@@ -38,11 +39,12 @@ fn Timer.follow_speed(edit self, speed: BuildSpeed, now: MonotonicTime) {
 
 pub type Processor {
   pub pace: Pace,
+  pub core_count: CoreCount,
   pub readonly planned: ProofOnly<List<FileId>> = proof_only([]),  // the latest plan's builds
   candidates: Deque<FileId> = Deque(),  // planned builds whose inputs may be verified
   blocked: Map<FileId, List<FileId>> = Map(),  // the others, each under an input that it lacks
-  jobs: Deque<Job> = Deque(),  // ordered builds, of which the first is running
-  timer: Timer? = none,  // for the first job
+  jobs: Deque<Job> = Deque(),  // ordered builds, which the workstation starts in this order
+  timers: Map<FileId, Timer> = Map(),  // for the jobs that are running
 }
   claim every id in @candidates { @planned.has(id) }
   claim every _, waiting in @blocked {
@@ -78,7 +80,9 @@ pub spec fn has_nothing_to_start(processor: Processor) -> Bool {
   if processor.pace.speed > 0 and processor.jobs.is_empty() { processor.candidates.is_empty() }
 }
 
-pub fn Processor.new(speed: BuildSpeed) -> Processor { Processor { pace: Pace.new(speed) } }
+pub fn Processor.new(speed: BuildSpeed, core_count: CoreCount) -> Processor {
+  Processor { pace: Pace.new(speed), core_count }
+}
 
 pub fn Processor.is_idle(self) -> Bool { @jobs.is_empty() }
 
@@ -91,8 +95,7 @@ pub fn Processor.ordered_files(self) -> List<FileId> {
 // A late build is taken to be half done, so the longer it runs, the better a download looks.
 pub fn Processor.time_left(self, id: FileId, work: Work, now: MonotonicTime) -> Micros? {
   whole = try @pace.build_time(work)
-  if @jobs.first()?.file != id { return whole }
-  timer = @timer else return whole
+  timer = @timers.get(id) else return whole
   (if timer.is_late { now - timer.started_at } else { max(timer.ends_at - now, 0s) }).micros()
 }
 
@@ -103,12 +106,14 @@ pub fn Processor.follow(edit self, take builds: List<FileId>) {
   @blocked = Map()
 }
 
-fn Processor.has_room(self) -> Bool {
-  if @jobs.size >= max_jobs { return false }
-  var queued_work: Size = 0
-  for at in 1..@jobs.size { queued_work += @jobs[at].work }
+pub fn Processor.max_jobs(self) -> Size { min(max_jobs_per_core * @core_count, max_jobs_in_all) }
 
-  @pace.build_time(queued_work) is some(time) and time < lookahead
+fn Processor.has_room(self) -> Bool {
+  if @jobs.size >= @max_jobs() { return false }
+  var queued_work: Size = 0
+  for at in @core_count..@jobs.size { queued_work += @jobs[at].work }
+
+  @pace.build_time(queued_work) is some(time) and time < lookahead * @core_count
 }
 
 // The caller passes the candidate on to `add_job` or `block`.
@@ -152,7 +157,7 @@ pub fn Processor.add_job(edit self, file: FileId, work: Work, pieces_before: Siz
 }
 
 pub fn Processor.remove_job(edit self, file: FileId) {
-  if @jobs.first()?.file == file { @timer = none }
+  @timers.swap_remove(file)
   @jobs.retain(job => job.file != file)
 }
 
@@ -169,28 +174,34 @@ pub fn Processor.cancel_job(edit self, file: FileId, pieces_before: Size) {
   @jobs = Deque.of(@jobs.map(job => Job { ..job, pieces_before }))
 }
 
-pub fn Processor.is_late(self, file: FileId) -> Bool {
-  @jobs.first()?.file == file and @timer?.is_late == true
+pub fn Processor.is_late(self, file: FileId) -> Bool { @timers.get(file)?.is_late == true }
+
+// Starts timing each job that has a core once its order has arrived, so that neither a wait for a
+// core nor a slow link is taken for a slow build.
+pub fn Processor.start_timers(edit self, pieces_answered: Size, now: MonotonicTime) {
+  for at in 0..min(@core_count, @jobs.size) {
+    job = @jobs[at]
+    if @timers.has(job.file) or pieces_answered < job.pieces_before { continue }
+    expected = (@pace.build_time(job.work) else return) * 1us
+    @timers[job.file] = Timer.new(now, now + expected, @pace.speed)
+  }
 }
 
-// Starts timing the first job once its order has arrived, so that a slow link isn't taken for a
-// slow build.
-pub fn Processor.start_timer(edit self, pieces_answered: Size, now: MonotonicTime) {
-  job = @jobs.first() else return
-  if @timer is not none or pieces_answered < job.pieces_before { return }
-  expected = (@pace.build_time(job.work) else return) * 1us
-  @timer = Timer.new(now, now + expected, @pace.speed)
+pub fn Processor.next_check(self) -> MonotonicTime? {
+  @timers.map((_, timer) => timer.check_at).min()
 }
 
-pub fn Processor.next_check(self) -> MonotonicTime? { @timer?.check_at }
-
-// Brings the timer up to date with the speed. Returns true when the running build becomes late, and
+// Brings the timers up to date with the speed. Returns true when a running build becomes late, and
 // again whenever it has run half as long more.
-pub fn Processor.check_timer(edit self, now: MonotonicTime) -> Bool {
-  edit timer = @timer else return false
-  timer.follow_speed(@pace.speed, now)
-  if now < timer.check_at { return false }
-  timer.is_late = true
-  timer.check_at = now + (now - timer.started_at) / 2
-  true
+pub fn Processor.check_timers(edit self, now: MonotonicTime) -> Bool {
+  var is_any_due = false
+  for _, edit timer in @timers {
+    timer.follow_speed(@pace.speed, now)
+    if now < timer.check_at { continue }
+    timer.is_late = true
+    timer.check_at = now + (now - timer.started_at) / 2
+    is_any_due = true
+  }
+
+  is_any_due
 }

@@ -1,18 +1,38 @@
-// Offers 1,000 builds of this size, and returns how many are ordered before any ends.
-fn ordered_count(speed: BuildSpeed, work: Work) -> Size {
-  var processor = Processor.new(speed)
-  processor.follow(List.filled_by(1000, id => id))
+// Offers 5,000 builds of this size, and returns how many are ordered before any ends.
+fn ordered_count(speed: BuildSpeed, work: Work, core_count: CoreCount) -> Size {
+  var processor = Processor.new(speed, core_count)
+  processor.follow(List.filled_by(5000, id => id))
   while processor.next_candidate() is some(id) { processor.add_job(id, work, 0) }
 
   processor.ordered_files().size
 }
 
-// About a second of builds wait behind the running one, up to 256 in all.
+// About a second of builds wait behind each running one, up to 256 for each core and 4,096 in all.
 test ordered_count {
-  100, 5000 => 2
-  100, 100  => 11
-  100, 1    => 256
-  0, 100    => 0
+  100, 5000, 1 => 2
+  100, 100, 1  => 11
+  100, 1, 1    => 256
+  0, 100, 1    => 0
+  100, 5000, 8 => 10
+  100, 100, 8  => 88
+  100, 1, 8    => 2048
+  100, 1, 256  => 4096
+  0, 100, 8    => 0
+}
+
+test "each build is timed from when a core is free for it" {
+  began = Clock.monotonic()
+  var processor = Processor.new(100, 2)
+  for id in 0..4 { processor.add_job(id, 4000, 0) }
+
+  processor.start_timers(0, began)
+  processor.remove_job(1)
+  processor.start_timers(0, began + 4s)
+  for (seconds, late) in [(5, ""), (6, "0"), (9, "0"), (10, "02"), (99, "02")] {
+    _ = processor.check_timers(began + seconds * 1s)
+    expect processor.ordered_files().filter(id => processor.is_late(id)).map(id => "{id}").join("")
+      == late
+  }
 }
 
 type BuildingSpeed = Int where 1 <= it <= 1_000_000
@@ -24,9 +44,9 @@ test "a build is timed by the work that it has left, however its speed changes" 
   changes: List<(u8, BuildingSpeed)>,
 ) {
   began = Clock.monotonic()
-  var processor = Processor.new(first_speed), now = began
+  var processor = Processor.new(first_speed, 1), now = began
   processor.add_job(0, work, 0)
-  processor.start_timer(0, began)
+  processor.start_timers(0, began)
 
   // These are in microseconds at a speed of 1. An estimate may be rounded up once at each speed.
   var work_left: Int = work * 100_000, rounding: Int = first_speed
@@ -37,12 +57,12 @@ test "a build is timed by the work that it has left, however its speed changes" 
     rounding += speed
 
     processor.pace = Pace.new(speed)
-    expect not processor.check_timer(now)
+    expect not processor.check_timers(now)
     estimate = processor.time_left(0, work, now) else panic("it builds")
     expect work_left <= estimate * speed < work_left + rounding
   }
 
   expected = now - began + (processor.time_left(0, work, now) else panic("it builds")) * 1us
   late_at = began + expected + expected / 4 + 1s
-  expect not processor.check_timer(late_at - 1us) and processor.check_timer(late_at)
+  expect not processor.check_timers(late_at - 1us) and processor.check_timers(late_at)
 }

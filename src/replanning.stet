@@ -143,7 +143,8 @@ pub fn Session.outlook(self, catalog: Catalog, now: MonotonicTime) -> Outlook {
   }
 
   wanted = missing.map(id => item_ids.get(id) else panic("each wanted file was reached"))
-  Outlook { problem: Problem { items, wanted }, files, taken_at: now }
+  problem = Problem { items, wanted, core_count: @processor.core_count }
+  Outlook { problem, files, taken_at: now }
 }
 
 // How long it would take to download what's left of the wanted files.
@@ -251,6 +252,11 @@ fn Session.cancel_builds_except(edit self, catalog: Catalog, kept: [FileId]) -> 
   var notices = List<Notice>()
   kept_set = Set.of(kept)
   ordered = @processor.ordered_files()
+  if ordered.any(id => @processor.is_late(id) and not kept_set.has(id)) {
+    @processor.pace.record_abandoned()
+    @needs_plan = not kept.is_empty()  // They were planned at the old speed.
+  }
+
   for at, id in ordered {
     invariant every other: FileId {
       notices.has(:cancel(other)) == (ordered[..at].has(other) and not kept.has(other))
@@ -265,11 +271,6 @@ fn Session.cancel_builds_except(edit self, catalog: Catalog, kept: [FileId]) -> 
     }
 
     if kept_set.has(id) { continue }
-    if @processor.is_late(id) {
-      @processor.pace.record_abandoned()
-      @needs_plan = not kept.is_empty()  // They were planned at the old speed.
-    }
-
     @processor.cancel_job(id, @link.total_sent())
     @inventory.end_build(catalog, id, none)
     notices.push(:cancel(id))

@@ -5,8 +5,8 @@ part replanning, progress
 import ./catalog { Catalog, Checksum, FileId }
 import ./inventory { Inventory, has_all_inputs, keeps_piece_counts, only_moves_forward }
 import ./link {
-  Link, LinkSpeed, Piece, carries, has_true_window, is_latest, is_queued, pieces_sent,
-  transfer_time, unsent_time,
+  Link, LinkSpeed, Piece, carries, has_true_window, is_latest, is_queued, max_pieces_in_flight,
+  pieces_sent, transfer_time, unsent_time,
 }
 import ./messages { Notice, Refusal, Report }
 import ./pace { BuildSpeed, Pace }
@@ -15,7 +15,7 @@ import ./processor {
   Processor, can_time_build, has_nothing_to_start, has_orders_within, is_blocked_on, is_candidate,
   is_ordered,
 }
-import ./schedule { Item, ItemId, Micros, Problem, can_start }
+import ./schedule { CoreCount, Item, ItemId, Micros, Problem, can_start }
 
 // A file can't be downloaded once the same piece has arrived damaged this many times.
 const max_damage_count = 5
@@ -27,6 +27,7 @@ const rest_per_plan = 10
 pub data Request {
   link_speed: LinkSpeed? = none,
   build_speed: BuildSpeed = 0,
+  core_count: CoreCount = 1,
   held: Map<FileId, Checksum> = Map(),
   parts: Map<FileId, List<Checksum>> = Map(),  // the first pieces of unfinished downloads
   wanted: Set<FileId> = Set(),
@@ -119,7 +120,7 @@ spec fn confirms_build(report: Report, catalog: Catalog, before: Inventory, id: 
 spec fn ended_build(report: Report) -> FileId? {
   match report {
     :built(id, _, _) | :failed(id) => id
-    :got(_, _) | :link(_) | :speed(_) => none
+    :got(_, _) | :link(_) | :speed(_) | :cores(_) => none
   }
 }
 
@@ -197,12 +198,13 @@ pub fn Session.new(catalog: Catalog, request: Request) -> Session fails Refusal 
     link.continue_from(Piece { file: id, index: inventory.confirmed_pieces(id) })
   }
 
-  Session { wanted: request.wanted, inventory, link, processor: Processor.new(request.build_speed) }
+  processor = Processor.new(request.build_speed, request.core_count)
+  Session { wanted: request.wanted, inventory, link, processor }
 }
 
-// Checks on the running build, and returns whether it's time for a new plan.
+// Checks on the running builds, and returns whether it's time for a new plan.
 pub fn Session.is_plan_due(edit self, now: MonotonicTime) -> Bool {
-  if @processor.check_timer(now) { @needs_plan = true }
+  if @processor.check_timers(now) { @needs_plan = true }
   @needs_plan and now >= @next_plan_at
 }
 
@@ -219,12 +221,14 @@ pub fn Session.begin_waiting(edit self, now: MonotonicTime) -> MonotonicTime {
   claim if @link.is_quiet() and @processor.is_idle() { result <= now }
 
   if @link.is_quiet() and @processor.is_idle() { @next_plan_at = now }
-  @processor.start_timer(@link.total_answered, now)
+  @processor.start_timers(@link.total_answered, now)
   never_due = MonotonicTime.distant_future()
   min(@processor.next_check() else never_due, if @needs_plan { @next_plan_at } else { never_due })
 }
 
 pub fn Session.unanswered_count(self) -> Size { @link.in_flight_count() }
+
+pub fn Session.max_reports_owed(self) -> Size { max_pieces_in_flight + @processor.max_jobs() }
 
 pub type Order = build(FileId) | send(Piece) | done
 
@@ -419,6 +423,11 @@ pub fn Session.receive(edit self, catalog: Catalog, report: Report) -> Notice? f
     }
     :speed(speed) => {
       @processor.pace = Pace.new(speed)
+      @needs_plan = true
+      none
+    }
+    :cores(count) => {
+      @processor.core_count = count
       @needs_plan = true
       none
     }

@@ -1,6 +1,7 @@
 // Runs whole sessions against a simulated workstation. It keeps the checksum of everything on its
 // disk, and checks every order and notice against that.
 import random
+import tasks
 import ./catalog { File, piece_size }
 import ./catalogs { derived, file_checksum, piece_checksum, source, wrong_checksum }
 import ./planner
@@ -23,7 +24,7 @@ fn Drive.is_intact(self, piece: Piece) -> Bool {
 }
 
 // Something that the workstation does partway. Its real speeds change to those that it reports.
-type Change = link(LinkSpeed) | speed(BuildSpeed) | reconnect
+type Change = link(LinkSpeed) | speed(BuildSpeed) | cores(CoreCount) | reconnect
 
 data Conditions {
   faults: List<Fault>,
@@ -32,6 +33,7 @@ data Conditions {
   changes: List<(u8, Change)> = [],   // each with the number of steps since the one before
   link_speed: LinkSpeed = 1_000_000,  // the real speeds, which may not be the reported ones
   build_speed: Int = 100,
+  core_count: CoreCount = 1,
   planning_time: Duration = 0s,
   report_delay: Duration = 0s,
 }
@@ -53,9 +55,9 @@ type Workstation {
   reports: Deque<(MonotonicTime, Report)> = Deque(),
   link_free_at: MonotonicTime,
   queue: Deque<FileId> = Deque(),
-  running: RunningBuild? = none,
+  running: List<RunningBuild> = [],
   ordered: Set<FileId> = Set(),
-  begun: Set<FileId> = Set(),
+  start_times: Map<FileId, MonotonicTime> = Map(),
   accepted: Set<FileId> = Set(),
   estimates: List<Duration> = [],
   is_done: Bool = false,
@@ -96,7 +98,7 @@ fn Workstation.take_notice(edit self, catalog: Catalog, notice: Notice) {
     :cancel(id) => {
       expect @ordered.has(id) and not @disk.is_good(id)
       @queue.retain(queued => queued != id)
-      if @running?.file == id { @running = none }
+      @running.retain(build => build.file != id)
       @disk.outputs.swap_remove(id)
     }
   }
@@ -127,10 +129,14 @@ fn Workstation.save_piece(edit self, piece: Piece) {
   @report(:got(piece, checksum))
 }
 
-fn Workstation.start_next_build(edit self, catalog: Catalog) {
-  if @running is not none { return }
-  file = @queue.pop_front() else return
-  @begun.add(file)
+fn Workstation.start_builds(edit self, catalog: Catalog) {
+  while @running.size < @conditions.core_count and @queue.pop_front() is some(file) {
+    @start_build(catalog, file)
+  }
+}
+
+fn Workstation.start_build(edit self, catalog: Catalog, file: FileId) {
+  @start_times[file] = @now
   usual = 100ms * catalog.recipe(file).work / @conditions.build_speed
   took = match @conditions.faults[file] {
     :slow(factor) => usual * Int(factor)
@@ -138,11 +144,12 @@ fn Workstation.start_next_build(edit self, catalog: Catalog) {
     else => usual
   }
 
-  @running = RunningBuild { file, ends_at: @now + took, took }
+  @running.push(RunningBuild { file, ends_at: @now + took, took })
+  @running.sort_by(build => build.ends_at)
 }
 
-fn Workstation.finish_build(edit self, build: RunningBuild) {
-  @running = none
+fn Workstation.finish_build(edit self) {
+  build = @running.remove(0)
   fault = @conditions.faults[build.file]
   if fault is :crashes { return @report(:failed(build.file)) }
   checksum = if fault is :wrong { wrong_checksum } else { file_checksum(build.file) }
@@ -152,16 +159,16 @@ fn Workstation.finish_build(edit self, build: RunningBuild) {
 
 // Moves on to the next thing that happens, or to the time that the server wakes.
 fn Workstation.step(edit self, catalog: Catalog, wake_at: MonotonicTime) {
-  @start_next_build(catalog)
+  @start_builds(catalog)
   arrives_at = @wire.first()?.0 else MonotonicTime.distant_future()
-  ends_at = @running?.ends_at else MonotonicTime.distant_future()
+  ends_at = @running.first()?.ends_at else MonotonicTime.distant_future()
   heard_at = @reports.first()?.0 else MonotonicTime.distant_future()
   next_at = min(min(wake_at, heard_at), min(arrives_at, ends_at))
   expect next_at - @now < 24h * 365  // Otherwise the session is stuck.
-  if @running is none and @wire.is_empty() and @reports.is_empty() { expect wake_at <= @now }
+  if @running.is_empty() and @wire.is_empty() and @reports.is_empty() { expect wake_at <= @now }
   @now = max(@now, next_at)
 
-  if @running is some(build) and ends_at <= @now { return @finish_build(build) }
+  if ends_at <= @now { return @finish_build() }
   if arrives_at > @now { return }
   match (@wire.pop_front() else return).1 {
     :order(order) => @take_order(catalog, order)
@@ -191,6 +198,10 @@ fn Workstation.make_due_change(edit self) -> Bool {
       (@said_build_speed, @conditions.build_speed) = (speed, max(speed, 1))
       @report(:speed(speed))
     }
+    :cores(count) => {
+      @conditions.core_count = count
+      @report(:cores(count))
+    }
     :reconnect => {}
   }
 
@@ -200,12 +211,13 @@ fn Workstation.make_due_change(edit self) -> Bool {
 // Forgets any earlier session, and says what's on the drive.
 fn Workstation.request(edit self, catalog: Catalog, wanted: [FileId]) -> Request {
   (@wire, @reports, @link_free_at) = (Deque(), Deque(), @now)
-  (@queue, @running, @ordered, @disk.outputs) = (Deque(), none, Set(), Map())
-  (@begun, @kept_pieces) = (Set(), Set())
+  (@queue, @running, @ordered, @disk.outputs) = (Deque(), [], Set(), Map())
+  (@start_times, @kept_pieces) = (Map(), Set())
 
   var request = Request {
     link_speed: @said_link_speed,
     build_speed: @said_build_speed,
+    core_count: @conditions.core_count,
     held: @disk.placed,
     wanted: Set.of(wanted),
   }
@@ -237,7 +249,7 @@ fn Workstation.connect(edit self, catalog: Catalog, wanted: [FileId]) {
     if not has_ended and session.is_plan_due(@now) {
       // A build can't be late before the workstation has had the chance to begin it.
       for id in session.processor.ordered_files() {
-        if session.processor.is_late(id) { expect @begun.has(id) }
+        if session.processor.is_late(id) { expect @start_times.has(id) }
       }
 
       outlook = session.outlook(catalog, @now)
@@ -288,7 +300,7 @@ fn sync(
   while not station.is_done { station.connect(catalog, wanted) }
 
   expect wanted.all(id => station.disk.is_good(id))
-  expect station.running is none and station.queue.is_empty()
+  expect station.running.is_empty() and station.queue.is_empty()
   Outcome {
     took: station.now - began,
     first_estimate: station.estimates[0],
@@ -523,6 +535,7 @@ fn sync_shapes(
   link_speed: LinkSpeed = 1_000_000,
   build_speed: Int = 100,
   take changes: List<(u8, Change)> = [],
+  core_count: CoreCount = 1,
 ) -> Outcome {
   files = List.filled_by(110, id => {
     if id < 10 { source(id, 100_000) } else { derived(id, 1_000_000, 1000, [id % 10]) }
@@ -534,6 +547,7 @@ fn sync_shapes(
     changes,
     link_speed,
     build_speed,
+    core_count,
   })
 }
 
@@ -541,6 +555,30 @@ test "with no surprises, one plan is enough, and its estimate comes true" {
   outcome = sync_shapes(:none_at_all)
   expect outcome.plan_count == 1 and outcome.built.size == 50
   expect outcome.first_estimate == 50500ms and (outcome.took - 50500ms).abs() < 100ms
+}
+
+test "the same, on several cores" {
+  (core_count, limit) = each((3, 26s), (8, 13s), (256, 2s))
+  outcome = sync_shapes(:none_at_all, core_count: core_count)
+  expect outcome.plan_count == 1 and outcome.first_estimate <= limit
+  expect (outcome.took - outcome.first_estimate).abs() < 300ms
+}
+
+test "a plan that cancels several late builds halves the speed once" {
+  catalog = Catalog.new(List.filled_by(4, id => derived(id, 1_000_000, 1000, [])))
+  wanted: Set<FileId> = Set.of([0, 1, 2, 3])
+  request = Request { link_speed: 1_000_000, build_speed: 100, core_count: 4, wanted }
+  var session = Session.new(catalog, request)
+  expect session.plan_and_order(catalog).count(order => order is :build(_)) >= 3
+  _ = session.begin_waiting(Clock.monotonic())
+  _ = tasks.sleep(10s)
+  expect session.is_plan_due(Clock.monotonic())
+  _ = session.plan_and_order(catalog)
+  expect session.processor.is_idle() and session.processor.pace.speed == 50
+
+  // A new number of cores doesn't undo that.
+  _ = session.receive(catalog, :cores(2))
+  expect session.processor.pace.speed == 50
 }
 
 test "the work is shared out again if builds are slower or faster than was said" {

@@ -58,6 +58,7 @@ fn read_request(edit connection: Connection, catalog: Catalog) -> Request {
       :stat(id) => connection.send(messages.file_line(catalog, id))
       :link(speed) => request.link_speed = speed
       :speed(speed) => request.build_speed = speed
+      :cores(count) => request.core_count = count
       :have(id, checksum) => request.held[id] = checksum
       :part(piece, checksum) => request.add_part(catalog, piece, checksum)
       :unknown_holding => {}
@@ -151,7 +152,12 @@ fn send_output(
   inbox.expect_answers(session.unanswered_count(), Clock.monotonic())
   if output.is_empty() { return }
   socket = connection.socket
-  tasks.cancel_when_with(edit inbox, () => connection.send(output), each => each.listen(socket))
+  report_count = session.max_reports_owed()
+  tasks.cancel_when_with(
+    edit inbox,
+    () => connection.send(output),
+    each => each.listen(socket, report_count),
+  )
 
   // These were whole messages, so the listener may follow them with an error.
   connection.mark_idle()

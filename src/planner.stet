@@ -65,13 +65,14 @@ pub fn choose_within(cpu_time: Duration, problem: Problem) -> Plan? {
 }
 
 // A choice of builds, and how it turns out.
-data Trial { builds: List<Bool>, time: Micros, is_processor_last: Bool }
+data Trial { builds: List<Bool>, time: Micros, kept_turn_count: Size, is_processor_last: Bool }
 
 fn try_out(problem: Problem, take builds: List<Bool>) -> Trial {
   schedule = arrange(problem, builds)
   time = finish_time(problem, schedule) else panic("an arranged schedule works")
   link_done_at = schedule.downloads.sum(id => problem.items[id].download_time)
-  Trial { builds, time, is_processor_last: time > link_done_at }
+  kept_turn_count = schedule.builds.count(id => problem.items[id].turn is not none)
+  Trial { builds, time, kept_turn_count, is_processor_last: time > link_done_at }
 }
 
 // Tries what a price proposes, less any builds that are too long. On one core there are none, since
@@ -86,8 +87,9 @@ fn try_trimmed(problem: Problem, take builds: List<Bool>, limit: Micros) -> Tria
   Trial { ..trial, is_processor_last: wait_for_cores > (trimmed.time - trimmed.load) / 8 }
 }
 
-fn Trial.keep_if_faster(edit self, other: Trial) {
-  if other.time < @time { self = other }
+// One long build can set the time of many plans, and that's no reason to cancel the others.
+fn Trial.keep_if_better(edit self, other: Trial) {
+  if (other.time, -other.kept_turn_count) < (@time, -@kept_turn_count) { self = other }
 }
 
 // Looks for the point at which the link and the processor finish together.
@@ -104,7 +106,7 @@ fn search(problem: Problem) -> List<Bool> {
     max_build_time = if problem.core_count == 1 { none } else { best.time }
     builds = market.worthwhile_builds(problem, price, max_build_time)
     trial = try_trimmed(problem, builds, best.time)
-    best.keep_if_faster(trial)
+    best.keep_if_better(trial)
     if trial.is_processor_last {
       low_price = price
       too_many = builds
@@ -115,6 +117,7 @@ fn search(problem: Problem) -> List<Bool> {
   }
 
   if too_many is some(builds) { split_difference(problem, too_few, builds, edit best) }
+  try_keeping_turns(problem, edit best)
   polish(problem, edit best)
   best.builds
 }
@@ -130,9 +133,21 @@ fn split_difference(problem: Problem, too_few: [Bool], too_many: [Bool], edit be
     for id in extra[..count] { builds[id] = true }
 
     trial = try_trimmed(problem, builds, best.time)
-    best.keep_if_faster(trial)
+    best.keep_if_better(trial)
     if trial.is_processor_last { high = count } else { low = count }
   }
+}
+
+// Tries the best choice again with all the ordered builds that could end in time.
+fn try_keeping_turns(problem: Problem, edit best: Trial) {
+  var builds = copy best.builds
+  for id, item in problem.items {
+    if item.turn is not none and item.build_time is some(time) and time <= best.time {
+      builds[id] = true
+    }
+  }
+
+  if builds != best.builds { best.keep_if_better(try_out(problem, builds)) }
 }
 
 // Prices don't see the time that the processor spends waiting for an input, which matters most when
@@ -156,7 +171,7 @@ fn polish(problem: Problem, edit best: Trial) {
         var builds = copy best.builds
         builds[first] = not best.builds[first]
         builds[second] = not best.builds[second]
-        best.keep_if_faster(try_out(problem, builds))
+        best.keep_if_better(try_out(problem, builds))
       }
     }
 

@@ -1,7 +1,7 @@
 import random
 import sim
 import ./problems { Sketch, derived, problem_from, source }
-import ./schedule { CoreCount, Item }
+import ./schedule { CoreCount, Item, Turn }
 
 // Wants every item but the first `source_count`.
 fn wanting_rest(source_count: Size, take items: List<Item>, core_count: CoreCount = 1) -> Problem {
@@ -87,6 +87,15 @@ test "a build that's too long doesn't pay for a shared input" {
   var items: List<Item> = [source(50_000), derived(100_000, 400_000, [0])]
   items += List.filled(100, derived(100, 1, [0])) + List.filled(3000, derived(20, 1, []))
   expect choose(wanting_rest(1, items, 64)).time == 110_000
+}
+
+test "no ordered build is canceled for a plan that's no faster" {
+  var items = List.filled(1, derived(900_000, 90_000, [])) + List.filled(3000, derived(1, 100, []))
+  for id in 0..100 { items[id].turn = Turn { position: id, is_surplus: false } }
+
+  plan = choose(wanting_rest(0, items, 8))
+  expect plan.time == 90_000
+    and plan.schedule.builds.first_items(100) == List.filled_by(100, id => id)
 }
 
 test "no plan is slower than downloading, or fetches a file twice" (

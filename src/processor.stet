@@ -3,7 +3,7 @@
 import ./catalog { FileId }
 import ./pace { BuildSpeed, Pace }
 import ./recipes { Work }
-import ./schedule { CoreCount, Micros }
+import ./schedule { CoreCount, Micros, Turn }
 
 // About a second of builds wait behind each running one, so that short builds don't each cost a
 // round trip.
@@ -90,6 +90,18 @@ pub fn Processor.ordered_files(self) -> List<FileId> {
   claim every id: FileId { result.has(id) == is_ordered(self, id) }
 
   @jobs.map(job => job.file)
+}
+
+// If builds only run one at a time, their order makes no difference to a plan, so there are none.
+pub fn Processor.turns(self) -> Map<FileId, Turn> {
+  var turns = Map<FileId, Turn>()
+  if @core_count == 1 and @timers.size <= 1 { return turns }
+  for position, job in @jobs {
+    is_surplus = position >= @core_count and @timers.has(job.file)
+    turns[job.file] = Turn { position, is_surplus }
+  }
+
+  turns
 }
 
 // A late build is taken to be half done, so the longer it runs, the better a download looks.
@@ -191,9 +203,23 @@ pub fn Processor.next_check(self) -> MonotonicTime? {
   @timers.map((_, timer) => timer.check_at).min()
 }
 
-// Brings the timers up to date with the speed. Returns true when a running build becomes late, and
-// again whenever it has run half as long more.
+// The workstation may have lowered its number of cores before the latest orders reached it, and
+// then those builds are waiting. So a surplus one is only taken to be running if it has had its
+// grace.
+fn Processor.follow_core_count(edit self, now: MonotonicTime) {
+  timed_count = @timers.size  // The jobs that are timed are the first ones.
+  for at in @core_count..timed_count {
+    file = @jobs[at].file
+    if @timers.get(file) is some(timer) and now - timer.started_at < grace {
+      @timers.swap_remove(file)
+    }
+  }
+}
+
+// Brings the timers up to date with the speed and the number of cores. Returns true when a running
+// build becomes late, and again whenever it has run half as long more.
 pub fn Processor.check_timers(edit self, now: MonotonicTime) -> Bool {
+  @follow_core_count(now)
   var is_any_due = false
   for _, edit timer in @timers {
     timer.follow_speed(@pace.speed, now)

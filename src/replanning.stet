@@ -112,6 +112,7 @@ pub fn Session.outlook(self, catalog: Catalog, now: MonotonicTime) -> Outlook {
   files = reached.keys().sorted()
   prove every id in reached { files.has(id) }
 
+  turns = @processor.turns()
   var item_ids = Map<FileId, ItemId>(), items = List<Item>()
   for at, id in files {
     invariant items.size == at
@@ -121,6 +122,7 @@ pub fn Session.outlook(self, catalog: Catalog, now: MonotonicTime) -> Outlook {
     var item = Item {
       download_time: @link.download_time(id, catalog.files[id]),
       build_time: @build_time(catalog, id, now),
+      turn: turns.get(id),
     }
 
     if item.build_time is not none {

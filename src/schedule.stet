@@ -10,11 +10,23 @@ pub type CoreCount = Int where 1 <= it <= 256
 // A position in Problem.items.
 pub type ItemId = Size
 
+// Where a build stands among those that have been ordered, which no plan can rearrange. A surplus
+// one is still running on a core that the workstation has since taken back.
+pub data Turn { position: Size, is_surplus: Bool }
+
 // A file that the workstation doesn't have yet.
 pub data Item {
   download_time: Micros,
   build_time: Micros? = none,  // none if it can only be downloaded
   inputs: List<ItemId> = [],   // only those that are missing too, which all have lower ids
+  turn: Turn? = none,
+}
+
+pub fn Item.is_surplus(self) -> Bool { @turn?.is_surplus == true }
+
+// Sorts a build that has a turn by that, and any other behind those by `key`.
+pub fn Item.turn_or(self, key: Int) -> Int {
+  if @turn is some(turn) { Int.min_value() + turn.position } else { key }
 }
 
 pub data Problem { items: List<Item>, wanted: List<ItemId>, core_count: CoreCount = 1 }
@@ -30,8 +42,13 @@ pub spec fn link_time(problem: Problem, downloads: [ItemId]) -> Int {
   downloads.sum(id => problem.items.get(id)?.download_time else 0)
 }
 
+// What the builds ask of the cores that the workstation has now.
 spec fn processor_time(problem: Problem, builds: [ItemId]) -> Int {
-  builds.sum(id => problem.items.get(id)?.build_time else 0)
+  builds.sum(id => if problem.items.get(id) is some(item) and not item.is_surplus() {
+    item.build_time else 0
+  } else {
+    0
+  })
 }
 
 // Whether the item is downloaded, or is built before position `at` of the builds.
@@ -65,6 +82,8 @@ pub fn finish_time(problem: Problem, schedule: Schedule) -> Micros? {
     time == link_time(problem, schedule.downloads)
   }
 
+  if not schedule.builds.map(id => problem.items[id].turn_or(0)).is_sorted() { return none }
+
   var arrivals = List<Micros?>.filled(problem.items.size, none)
   var link_free_at: Micros = 0
   for id in schedule.downloads {
@@ -80,7 +99,7 @@ pub fn finish_time(problem: Problem, schedule: Schedule) -> Micros? {
     var ready_at: Micros = 0
     for input in item.inputs { ready_at = max(ready_at, try arrivals[input]) }
 
-    arrivals[id] = timetable.add(ready_at, try item.build_time)
+    arrivals[id] = timetable.add(ready_at, try item.build_time, item.is_surplus())
   }
 
   if problem.wanted.any(id => arrivals[id] is none) { return none }
@@ -171,6 +190,6 @@ pub fn outline(problem: Problem, builds: [Bool]) -> Schedule {
     }
   }
 
-  built.sort_by_int(id => last_downloads[id])
+  built.sort_by_int(id => problem.items[id].turn_or(last_downloads[id]))
   Schedule { downloads: downloaded, builds: built }
 }

@@ -73,6 +73,18 @@ test "a long build's input is downloaded first, even if it's the largest" {
   expect time_on_two_cores(items) == 250
 }
 
+test "builds that have been ordered keep their turns, even ahead of a long one" {
+  var items = List.filled(1, derived(999, 30, [])) + List.filled(2, derived(999, 10, []))
+  for id in [1, 2] {
+    items[id].turn = Turn { position: 2 - id, is_surplus: false }
+  }
+
+  problem = Problem { items, wanted: [0, 1, 2], core_count: each(1, 2) }
+  expect arrange(problem, [true, true, true]).builds == [2, 1, 0]
+  expect finish_time(problem, Schedule { downloads: [], builds: [0, 2, 1] }) is none
+  expect finish_time(problem, Schedule { downloads: [], builds: [1, 2, 0] }) is none
+}
+
 test "any choice of builds is arranged into a schedule that works, with each file once" (
   sketches: List<Sketch>,
   choices: u64,

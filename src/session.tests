@@ -61,6 +61,7 @@ type Workstation {
   accepted: Set<FileId> = Set(),
   estimates: List<Duration> = [],
   is_done: Bool = false,
+  has_lowered_cores: Bool = false,
 }
 
 const latency = 5ms
@@ -199,6 +200,7 @@ fn Workstation.make_due_change(edit self) -> Bool {
       @report(:speed(speed))
     }
     :cores(count) => {
+      if count < @conditions.core_count { @has_lowered_cores = true }
       @conditions.core_count = count
       @report(:cores(count))
     }
@@ -212,7 +214,7 @@ fn Workstation.make_due_change(edit self) -> Bool {
 fn Workstation.request(edit self, catalog: Catalog, wanted: [FileId]) -> Request {
   (@wire, @reports, @link_free_at) = (Deque(), Deque(), @now)
   (@queue, @running, @ordered, @disk.outputs) = (Deque(), [], Set(), Map())
-  (@start_times, @kept_pieces) = (Map(), Set())
+  (@start_times, @kept_pieces, @has_lowered_cores) = (Map(), Set(), false)
 
   var request = Request {
     link_speed: @said_link_speed,
@@ -241,20 +243,45 @@ fn Workstation.time_to_download(self, catalog: Catalog, wanted: [FileId], speed:
   missing.sum(id => (catalog.files[id].size * 1_000_000).ceil_div(speed))
 }
 
+// A build can't be late before the workstation has begun it, and its wait isn't counted.
+fn Workstation.check_late_builds(self, catalog: Catalog, processor: Processor) {
+  // An order may cross with a lower `cores`. The server only allows a second for that (NOTES.md).
+  round_trip = latency + @conditions.planning_time + @conditions.report_delay
+  if @has_lowered_cores and round_trip >= 1s { return }
+  margin = if @has_lowered_cores { round_trip } else { latency + @conditions.planning_time }
+  for id in processor.ordered_files() {
+    if not processor.is_late(id) { continue }
+    timed = (processor.time_left(id, catalog.recipe(id).work, @now) else 0) * 1us
+    expect @start_times.get(id) is some(started_at) and timed <= @now - started_at + margin
+  }
+}
+
+// No core lacks an order while one of the plan's builds could have it.
+fn Session.expect_no_idle_core(self, catalog: Catalog, planned: [FileId]) {
+  if @processor.pace.speed == 0 or @processor.ordered_files().size >= @processor.core_count {
+    return
+  }
+
+  for id in planned {
+    if @inventory.stage(id) is :missing and not @inventory.is_given_up(id) {
+      expect not catalog.recipe(id).inputs.all(input => @inventory.has(input))
+    }
+  }
+}
+
 // Plays the server's part, as talk does, until the workstation is done or drops the connection.
 fn Workstation.connect(edit self, catalog: Catalog, wanted: [FileId]) {
   var session = Session.new(catalog, @request(catalog, wanted))
   var heard_link_speed = @said_link_speed, has_ended = false, given_up = Set<FileId>()
+  var planned = List<FileId>()
   while not @is_done and @make_due_change() {
     if not has_ended and session.is_plan_due(@now) {
-      // A build can't be late before the workstation has had the chance to begin it.
-      for id in session.processor.ordered_files() {
-        if session.processor.is_late(id) { expect @start_times.has(id) }
-      }
-
+      @check_late_builds(catalog, session.processor)
       outlook = session.outlook(catalog, @now)
       @now += @conditions.planning_time
-      for notice in session.follow(catalog, outlook, planner.choose(outlook.problem), @now) {
+      plan = planner.choose(outlook.problem)
+      planned = plan.schedule.builds.map(item => outlook.files[item])
+      for notice in session.follow(catalog, outlook, plan, @now) {
         if notice is :plan(_, download_only_time, _, _) {
           expect download_only_time <= @time_to_download(catalog, wanted, heard_link_speed)
         }
@@ -275,6 +302,7 @@ fn Workstation.connect(edit self, catalog: Catalog, wanted: [FileId]) {
       has_ended = order is :done
     }
 
+    session.expect_no_idle_core(catalog, planned)
     wake_at = if has_ended { MonotonicTime.distant_future() } else { session.begin_waiting(@now) }
     @step(catalog, wake_at)
     while @next_report() is some(report) {
@@ -343,6 +371,7 @@ data Sketch {
 test "whatever goes wrong, every wanted file arrives and no build has a bad input" (
   sketches: List<Sketch>,
   link_speed: LinkSpeed,
+  more_cores: CoreCount?,
   slowness: u8,
   planning_ms: u8,
   report_ms: u16,
@@ -373,6 +402,7 @@ test "whatever goes wrong, every wanted file arrives and no build has a bad inpu
     changes,
     link_speed,
     build_speed: 256 - Int(slowness),
+    core_count: more_cores else 1,
     planning_time: Int(planning_ms) * 1ms,
     report_delay: Int(report_ms) * 1ms,
   }
@@ -380,7 +410,8 @@ test "whatever goes wrong, every wanted file arrives and no build has a bad inpu
   _ = sync(files, wanted, conditions, disk)
 }
 
-fn random_change(edit rng: random.Rng) -> Change {
+fn random_change(edit rng: random.Rng, max_cores: CoreCount) -> Change {
+  if max_cores > 1 and rng.below(2) == 0 { return :cores(1 + rng.below(max_cores)) }
   match rng.below(5) {
     0 => :reconnect
     1 => :speed(0)
@@ -392,7 +423,7 @@ fn random_change(edit rng: random.Rng) -> Change {
 
 // A troubled workstation starts with old files and unfinished downloads, and changes as it goes.
 // Pieces of the first 15 files, which it doesn't want, may be unreadable or always damaged.
-fn sync_busily(seed: u64, is_troubled: Bool) {
+fn sync_busily(seed: u64, is_troubled: Bool, core_count: CoreCount) {
   var rng = random.new(seed)
   files = List.filled_by(30, id => {
     size = rng.below(30 * piece_size)
@@ -406,6 +437,7 @@ fn sync_busily(seed: u64, is_troubled: Bool) {
     faults: List.filled_by(30, _ => kinds.get(rng.below(10)) else :none_at_all),
     planning_time: 1ms * rng.below(50),
     report_delay: 1ms * rng.below(300),
+    core_count,
   }
 
   for id, file in files {
@@ -423,7 +455,8 @@ fn sync_busily(seed: u64, is_troubled: Bool) {
       conditions.unreadable.add(Piece { file: rng.below(15), index: rng.below(3) })
     }
 
-    conditions.changes = List.filled_by(8, _ => (u8(rng.below(100)), random_change(edit rng)))
+    conditions.changes =
+      List.filled_by(8, _ => (u8(rng.below(100)), random_change(edit rng, core_count)))
     for id, file in files {
       kept = List.filled_by(rng.below(40), _ => KeptPiece.all.get(rng.below(40)) else :intact)
       disk.hold(file, id, Holding.all.get(rng.below(8)) else :out_of_date, kept)
@@ -434,10 +467,10 @@ fn sync_busily(seed: u64, is_troubled: Bool) {
 }
 
 test "the same, in busy sessions with deep recipes" {
-  sync_busily(u64(each(0..40)), each(false, true))
+  sync_busily(u64(each(0..40)), each(false, true), each(1, 4))
 }
 
-test "the same, with any seed" (seed: u64) { sync_busily(seed, true) }
+test "the same, with any seed" (seed: u64) { sync_busily(seed, true, each(1, 2, 6)) }
 
 // A model, a hull of three pieces that's built from it, and a tree that's built from the hull.
 test "each change, at each step, meets each fault of a build" {
@@ -562,6 +595,35 @@ test "the same, on several cores" {
   outcome = sync_shapes(:none_at_all, core_count: core_count)
   expect outcome.plan_count == 1 and outcome.first_estimate <= limit
   expect (outcome.took - outcome.first_estimate).abs() < 300ms
+}
+
+test "builds that were running when cores were taken back are planned to run on" {
+  catalog = Catalog.new(List.filled_by(5, id => derived(id, 30_000_000, 10_000, [])))
+  wanted: Set<FileId> = Set.of([0, 1, 2, 3, 4])
+  request = Request { link_speed: 1_000_000, build_speed: 100, core_count: 4, wanted }
+  var session = Session.new(catalog, request)
+  _ = session.plan_and_order(catalog)
+  began = Clock.monotonic()
+  _ = session.begin_waiting(began)
+
+  // The fifth waits for all four. In their first second, three of those may not have started.
+  (heard_after, time, build_count) = each((1s, 19s, 5), (999ms, 39_001ms, 4))
+  _ = session.receive(catalog, :cores(1))
+  expect session.is_plan_due(began + heard_after)
+  plan = planner.choose(session.outlook(catalog, began + heard_after).problem)
+  expect plan.time == time.micros() and plan.schedule.builds.size == build_count
+}
+
+test "a build isn't late if its order crossed with a lower number of cores" {
+  files = List.filled_by(4, id => derived(id, 10_000_000, 2000, []))
+  outcome = sync(files, [0, 1, 2, 3], Conditions {
+    faults: List.filled(4, :none_at_all),
+    changes: [(0, :cores(1))],
+    report_delay: each(0ms, 900ms),
+    core_count: 4,
+  })
+
+  expect outcome.plan_count == 2 and outcome.built.size == 4 and outcome.took > 8s
 }
 
 test "a plan that cancels several late builds halves the speed once" {

@@ -40,7 +40,8 @@ data Entry { key: Int, id: ItemId }
 
 fn is_ahead(a: Entry, b: Entry) -> Bool { a.key < b.key or (a.key == b.key and a.id < b.id) }
 
-// Whenever a core is free, it takes the build with the longest chain of those that are ready.
+// Whenever a core is free, it takes the build with the longest chain of those that are ready, once
+// those that have been ordered have had their turns.
 fn order_builds(
   problem: Problem,
   downloads: [ItemId],
@@ -75,13 +76,13 @@ fn order_builds(
     var now = timetable.next_start()
     while coming.peek() is some(Entry { key, id }) and (key <= now or ready.is_empty()) {
       now = max(now, ready_times[id])
-      ready.push(Entry { key: -chain_times[id], id }, is_ahead)
+      ready.push(Entry { key: problem.items[id].turn_or(-chain_times[id]), id }, is_ahead)
       coming.pop(is_ahead)
     }
 
     id = ready.pop(is_ahead)?.id else return order
     order.push(id)
-    ends_at = timetable.add(ready_times[id], problem.build_time(id))
+    ends_at = timetable.add(ready_times[id], problem.build_time(id), problem.items[id].is_surplus())
     for user in users[id] {
       ready_times[user] = max(ready_times[user], ends_at)
       untimed_counts[user] -= 1

@@ -18,11 +18,13 @@ pub fn Timetable.next_start(self) -> Micros {
   max(@latest_start, @free_times.peek() else panic("there's a core"))
 }
 
-// Adds a build whose last input arrives at `ready_at`, and returns when it ends.
-pub fn Timetable.add(edit self, ready_at: Micros, build_time: Micros) -> Micros {
-  @latest_start = max(@next_start(), ready_at)
+// Adds a build whose last input arrives at `ready_at`, and returns when it ends. A surplus build
+// doesn't wait for a core, but later ones wait for it as they would for any that's running.
+pub fn Timetable.add(edit self, ready_at: Micros, build_time: Micros, is_surplus: Bool) -> Micros {
+  free_at = @next_start()
+  @latest_start = max(if is_surplus { @latest_start } else { free_at }, ready_at)
   ends_at = @latest_start + build_time
-  @free_times.replace_first(ends_at, is_sooner)
+  @free_times.replace_first(max(free_at, ends_at), is_sooner)
   @done_at = max(@done_at, ends_at)
   ends_at
 }

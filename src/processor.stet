@@ -1,6 +1,7 @@
 // The build side of a session: which build to offer next, which have been ordered, and whether the
 // running ones are late.
-import ./catalog { FileId }
+import sorted { SortedSet }
+import ./catalog { Catalog, FileId }
 import ./pace { BuildSpeed, Pace }
 import ./recipes { Work }
 import ./schedule { CoreCount, Micros, Turn }
@@ -11,8 +12,17 @@ const lookahead: Micros = 1_000_000
 const max_jobs_per_core = 256
 const max_jobs_in_all = 4096
 
+// What's ordered can't be overtaken, so only short builds, and fewer, go ahead of an urgent one
+// that's waiting for an input.
+const passing_lookahead: Micros = 250_000
+
 // A build is late once it has taken a quarter longer than expected, and this much more.
 const grace = 1s
+
+// A planned build. The lowest rank is offered first.
+pub data Candidate { rank: Size, file: FileId, is_urgent: Bool }
+
+fn is_ahead(a: Candidate, b: Candidate) -> Bool { a.rank < b.rank }
 
 // Once the workstation has answered `pieces_before` pieces, it has the order, and every cancel
 // since.
@@ -41,14 +51,16 @@ pub type Processor {
   pub pace: Pace,
   pub core_count: CoreCount,
   pub readonly planned: ProofOnly<List<FileId>> = proof_only([]),  // the latest plan's builds
-  candidates: Deque<FileId> = Deque(),  // planned builds whose inputs may be verified
-  blocked: Map<FileId, List<FileId>> = Map(),  // the others, each under an input that it lacks
-  jobs: Deque<Job> = Deque(),  // ordered builds, which the workstation starts in this order
+  candidates: Heap<Candidate> = Heap(),  // planned builds whose inputs may be verified
+  blocked: Map<FileId, List<Candidate>> = Map(),  // the others, each under an input that it lacks
+  blocked_ranks: SortedSet<Size> = SortedSet(),  // of those that are urgent
+  rank_count: Size = 0,
+  jobs: Deque<Job> = Deque(),          // ordered builds, which the workstation starts in this order
   timers: Map<FileId, Timer> = Map(),  // for the jobs that are running
 }
-  claim every id in @candidates { @planned.has(id) }
+  claim every candidate in @candidates.items() { @planned.has(candidate.file) }
   claim every _, waiting in @blocked {
-    every id in waiting { @planned.has(id) }
+    every candidate in waiting { @planned.has(candidate.file) }
   }
   claim every method except [follow] { @planned == old @planned }
 
@@ -57,11 +69,12 @@ pub spec fn is_ordered(processor: Processor, id: FileId) -> Bool {
 }
 
 pub spec fn is_candidate(processor: Processor, id: FileId) -> Bool {
-  processor.candidates.items().has(id)
+  any candidate in processor.candidates.items() { candidate.file == id }
 }
 
 pub spec fn is_blocked_on(processor: Processor, id: FileId, input: FileId) -> Bool {
-  processor.blocked.get(input) is some(waiting) and waiting.has(id)
+  processor.blocked.get(input) is some(waiting)
+    and any candidate in waiting { candidate.file == id }
 }
 
 // Every order has reached the workstation once it has answered this many pieces.
@@ -112,33 +125,51 @@ pub fn Processor.time_left(self, id: FileId, work: Work, now: MonotonicTime) -> 
 }
 
 // Replaces the planned builds. Those that have been ordered stay until they end.
-pub fn Processor.follow(edit self, take builds: List<FileId>) {
+pub fn Processor.follow(edit self, builds: [FileId], urgent: Set<FileId>) {
   @planned = proof_only(builds)
-  @candidates = Deque.of(builds)
+  @candidates = Heap.of(
+    List.filled_by(builds.size, rank => Candidate {
+      rank,
+      file: builds[rank],
+      is_urgent: urgent.has(builds[rank]),
+    }),
+    is_ahead,
+  )
   @blocked = Map()
+  @blocked_ranks.clear()
+  @rank_count = builds.size
 }
 
 pub fn Processor.max_jobs(self) -> Size { min(max_jobs_per_core * @core_count, max_jobs_in_all) }
 
-fn Processor.has_room(self) -> Bool {
+fn Processor.has_room(self, catalog: Catalog, next: Candidate) -> Bool {
   if @jobs.size >= @max_jobs() { return false }
   var queued_work: Size = 0
   for at in @core_count..@jobs.size { queued_work += @jobs[at].work }
 
-  @pace.build_time(queued_work) is some(time) and time < lookahead * @core_count
+  queued_time = @pace.build_time(queued_work) else return false
+  if @jobs.size < @core_count { return true }
+  if @blocked_ranks.first() is some(rank) and rank < next.rank {
+    is_short =
+      @pace.build_time(catalog.recipe(next.file).work) is some(time) and time <= passing_lookahead
+    return is_short and queued_time < passing_lookahead * @core_count
+  }
+
+  queued_time < lookahead * @core_count
 }
 
 // The caller passes the candidate on to `add_job` or `block`.
-pub fn Processor.next_candidate(edit self) -> FileId? {
+pub fn Processor.next_candidate(edit self, catalog: Catalog) -> Candidate? {
   claim if result is none { has_nothing_to_start(self) }
 
-  if @candidates.is_empty() or not @has_room() { none } else { @candidates.pop_front() }
+  if @has_room(catalog, try @candidates.peek()) { @candidates.pop(is_ahead) } else { none }
 }
 
-pub fn Processor.block(edit self, id: FileId, missing_input: FileId) {
-  proved require @planned.has(id)
+pub fn Processor.block(edit self, candidate: Candidate, missing_input: FileId) {
+  proved require @planned.has(candidate.file)
 
-  @blocked.get_or_insert(missing_input, []).push(id)
+  @blocked.get_or_insert(missing_input, []).push(candidate)
+  if candidate.is_urgent { _ = @blocked_ranks.add(candidate.rank) }
 }
 
 pub fn Processor.unblock(edit self, verified_input: FileId) {
@@ -157,10 +188,13 @@ pub fn Processor.unblock(edit self, verified_input: FileId) {
   }
 
   waiting = @blocked.swap_remove(verified_input) else return
-  for at, id in waiting {
-    invariant @candidates.items() == (old @candidates).items() + waiting[..at]
+  for candidate in waiting {
+    _ = @blocked_ranks.remove(candidate.rank)
 
-    @candidates.push_back(id)
+    // One core is kept busy in any order. On several, a chain has to keep its place in the plan.
+    rank = if @core_count == 1 { @rank_count } else { candidate.rank }
+    @rank_count += 1
+    @candidates.push(Candidate { ..candidate, rank }, is_ahead)
   }
 }
 

@@ -1,8 +1,12 @@
+import ./catalogs { derived }
+
 // Offers 5,000 builds of this size, and returns how many are ordered before any ends.
 fn ordered_count(speed: BuildSpeed, work: Work, core_count: CoreCount) -> Size {
+  catalog = Catalog.new(List.filled_by(5000, id => derived(id, 0, work, [])))
   var processor = Processor.new(speed, core_count)
-  processor.follow(List.filled_by(5000, id => id))
-  while processor.next_candidate() is some(id) { processor.add_job(id, work, 0) }
+  builds: List<FileId> = List.filled_by(5000, id => id)
+  processor.follow(builds, Set())
+  while processor.next_candidate(catalog) is some(next) { processor.add_job(next.file, work, 0) }
 
   processor.ordered_files().size
 }
@@ -18,6 +22,24 @@ test ordered_count {
   100, 1, 8    => 2048
   100, 1, 256  => 4096
   0, 100, 8    => 0
+}
+
+test "only short builds are ordered ahead of an urgent one that's waiting for an input" {
+  (work, is_urgent, count) =
+    each((1000, true, 4), (50, true, 24), (1000, false, 8), (50, false, 84))
+  catalog = Catalog.new(List.filled_by(200, id => derived(id, 0, work, [])))
+  var processor = Processor.new(100, 4)
+  builds: List<FileId> = List.filled_by(200, id => id)
+  processor.follow(builds, if is_urgent { Set.of([0]) } else { Set() })
+  processor.block(processor.next_candidate(catalog) else panic("there are builds"), 999)
+  while processor.next_candidate(catalog) is some(next) { processor.add_job(next.file, work, 0) }
+
+  expect processor.ordered_files().size == count
+
+  // It's the next to be ordered once its input is there.
+  processor.unblock(999)
+  processor.remove_job(1)
+  expect processor.next_candidate(catalog)?.file == 0
 }
 
 test "each build is timed from when a core is free for it" {

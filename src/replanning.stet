@@ -226,7 +226,7 @@ pub fn Session.follow(
   @next_plan_at = now + (now - outlook.taken_at) * rest_per_plan
   notices.append(@cancel_builds_except(catalog, builds))
   @link.follow(downloads)
-  @processor.follow(builds)
+  @processor.follow(builds, Set.of(plan.schedule.urgent.map(item => outlook.files[item])))
 
   // Smaller steps keep the proof of `is_on_track` quick.
   prove every id in @wanted { is_provided(self, id) }

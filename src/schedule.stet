@@ -36,7 +36,11 @@ pub fn Problem.build_time(self, id: ItemId) -> Micros {
 }
 
 // What the link does and what the processor does, each in the order that it's started.
-pub data Schedule { downloads: List<ItemId>, builds: List<ItemId> }
+pub data Schedule {
+  downloads: List<ItemId>,
+  builds: List<ItemId>,
+  urgent: List<ItemId> = [],  // the builds that have little time to spare, on several cores
+}
 
 pub spec fn link_time(problem: Problem, downloads: [ItemId]) -> Int {
   downloads.sum(id => problem.items.get(id)?.download_time else 0)

@@ -279,16 +279,17 @@ fn Session.start_next_build(edit self, catalog: Catalog) -> FileId? {
   claim if is_on_track(old self, catalog) { is_on_track(self, catalog) }
   claim if result is none { has_nothing_to_start(@processor) }
 
-  while @processor.next_candidate() is some(id) {
+  while @processor.next_candidate(catalog) is some(candidate) {
     invariant every other: FileId { @inventory.stage(other) == (old @inventory).stage(other) }
     invariant if is_on_track(old self, catalog) { is_on_track(self, catalog) }
 
+    id = candidate.file
     match @inventory.start_build(catalog, id) {
       :started => {
         @processor.add_job(id, catalog.recipe(id).work, @link.total_sent())
         return id
       }
-      :waits_for(input) => @processor.block(id, input)
+      :waits_for(input) => @processor.block(candidate, input)
       :not_buildable => {}  // It was ordered under an earlier plan, or has been given up.
     }
   }

@@ -5,6 +5,7 @@ import tasks
 import ./catalog { File, piece_size }
 import ./catalogs { derived, file_checksum, piece_checksum, source, wrong_checksum }
 import ./planner
+import ./recipes { Work }
 
 type Fault = none_at_all | slow(factor: u8) | hangs | wrong | crashes
 
@@ -687,4 +688,37 @@ test "a good build isn't given up while a cancel of the one before it is still o
   // The source file takes up the link for the first 20 s.
   conditions = Conditions { faults: [:hangs, :none_at_all, :none_at_all], link_speed: 10_000 }
   expect sync(files, [0, 1, 2], conditions).built.keys() == [1]
+}
+
+// Wants each file that has a recipe, and holds the first file if that has none.
+fn sync_derived(take files: List<File>, take conditions: Conditions) -> Outcome {
+  var wanted = List<FileId>(), disk = Drive {}
+  for id, file in files {
+    if file.recipe is not none {
+      wanted.push(id)
+    } else if id == 0 {
+      disk.hold(file, id, :current, [])
+    }
+  }
+
+  conditions.faults.grow_to(files.size, :none_at_all)
+  sync(files, wanted, conditions, disk)
+}
+
+// A chain of ten builds of a second, and enough others to keep three more cores as busy.
+fn chain_among_others(work: Work) -> List<File> {
+  List.filled_by(11 + 30_000 / work, id => {
+    if id == 0 { return source(0, 1) }
+    if id <= 10 {
+      derived(id, 50_000_000, 1000, [id - 1])
+    } else {
+      derived(id, 20_000 * work, work, [0])
+    }
+  })
+}
+
+test "a chain keeps its place among builds that could be ordered ahead of it" {
+  (work, limit) = each((2000, 10_100ms), (1000, 10_100ms), (50, 11s))
+  outcome = sync_derived(chain_among_others(work), Conditions { faults: [], core_count: 4 })
+  expect outcome.first_estimate == 10s and outcome.plan_count == 1 and outcome.took < limit
 }

@@ -843,3 +843,104 @@ test "a send that it doesn't read gives a dead workstation no more time" {
     expect write_bytes("a", "", 1s).is_closed()
   })
 }
+
+fn large_shape() -> Text { "x".repeat(10_000_000) }
+
+// Publishes a source s, and a file of this size for each recipe.
+fn with_shapes(recipes: [Str], size: Size, scenario: fn()) {
+  var files: List<(Text, Text)> = [("s", "s")]
+  for recipe in recipes { files.push((recipe.cut(' ').0, "x".repeat(size))) }
+
+  with_files(recipes.join("\n"), files, scenario)
+}
+
+// Says these lines and wants these files. It has s, and a link of 1 MB a second.
+fn ask_for(connection: Str, lines: Str, names: Str) -> Text {
+  wants = names.words().map(name => "want {name}\n").join("")
+  send(connection, "link 1000000\nspeed 100\nhave s {sum("s")}\n{lines}{wants}start\n")
+}
+
+const four_orders = "build a t s\nbuild b t s\nbuild c t s\nbuild d t s\n"
+
+test "the plan is for the number of cores that was said last" {
+  with_shapes(["a t 1000 s", "b t 1000 s", "c t 1000 s", "d t 1000 s"], 10_000_000, () => {
+    cases: List<(Text, Text)> = [
+      ("", "plan 4000 40000 0 4"),
+      ("cores 1\n", "plan 4000 40000 0 4"),
+      ("cores 2\n", "plan 2000 40000 0 4"),
+      ("cores 4\ncores 3\n", "plan 2000 40000 0 4"),
+      ("cores 4\nspeed 0\n", "plan 40000 40000 4 0"),
+    ]
+
+    for at, (lines, plan) in cases { expect ask_for("{at}", lines, "a b c d").cut('\n').0 == plan }
+
+    checksum = sum(large_shape())
+    for count in ["4", "256"] {
+      name = "with {count}"
+      expect ask_for(name, "cores {count}\n", "a b c d") == "plan 1000 40000 0 4\n" + four_orders
+      for file in ["d", "c", "b"] {
+        expect send(name, "built {file} {checksum} 1000\n") == "accept {file}\n"
+      }
+
+      expect send_last(name, "built a {checksum} 1000\n") == "accept a\ndone\n"
+    }
+  })
+}
+
+test "more cores build more of the files" {
+  names = "a b c d e f g h i"
+  recipes = names.words().map(name => "{name} t 2000 s")
+  with_shapes(recipes.map(recipe => recipe[..]), 1_000_000, () => {
+    expect ask_for("a", "", names).starts_with("plan 6000 9000 6 3\n")
+    expect ask_for("b", "cores 7\n", names).starts_with("plan 2000 9000 2 7\n")
+  })
+}
+
+test "more cores don't shorten one build" {
+  with_shapes(["a t 8000 s"], 5_000_000, () => {
+    expect ask_for("a", "cores 8\n", "a").starts_with("plan 5000 5000 1 0\npiece")
+  })
+}
+
+test "or a chain of builds" {
+  with_shapes(["a t 1000 s", "b t 1000 a", "c t 1000 b"], 10_000_000, () => {
+    checksum = sum(large_shape())
+    expect ask_for("a", "cores 8\n", "c") == "plan 3000 10000 0 3\nbuild a t s\n"
+    expect send("a", "built a {checksum} 1000\n") == "accept a\nbuild b t a\n"
+    expect send("a", "built b {checksum} 1000\n") == "accept b\nbuild c t b\n"
+    expect send_last("a", "built c {checksum} 1000\n") == "accept c\ndone\n"
+  })
+}
+
+test "a core waits for its build's input" {
+  model_bytes = "m".repeat(1_000_000)
+  files: List<(Text, Text)> = [
+    ("m", model_bytes),
+    ("n", model_bytes),
+    ("a", large_shape()),
+    ("b", large_shape()),
+  ]
+  with_files("a t 3000 m\nb t 3000 n\n", files, () => {
+    expect ask_for("a", "", "a b").starts_with("plan 7000 20000 2 2\n")
+    expect ask_for("b", "cores 2\n", "a b").starts_with("plan 5000 20000 2 2\n")
+  })
+}
+
+test "the number of cores can be raised or lowered partway" {
+  with_shapes(["a t 2000 s", "b t 2000 s", "c t 2000 s", "d t 2000 s"], 10_000_000, () => {
+    if each(false, true) {
+      expect ask_for("a", "", "a b c d") == "plan 8000 40000 0 4\nbuild a t s\nbuild b t s\n"
+      expect send("a", "cores 4\n") == "plan 2000 40000 0 4\nbuild c t s\nbuild d t s\n"
+    } else {
+      expect ask_for("a", "cores 4\n", "a b c d") == "plan 2000 40000 0 4\n" + four_orders
+      wait(each(0s, 1s))
+      reply = send("a", "cores 1\n")
+      expect reply.lines().size == 1 and reply.starts_with("plan") and reply.ends_with(" 0 4\n")
+    }
+
+    wait(1s)
+    checksum = sum(large_shape())
+    reports = ["a", "b", "c", "d"].map(name => "built {name} {checksum} 2000\n").join("")
+    expect send_last("a", reports) == "accept a\naccept b\naccept c\naccept d\ndone\n"
+  })
+}

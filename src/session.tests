@@ -59,7 +59,8 @@ type Workstation {
   running: List<RunningBuild> = [],
   ordered: Set<FileId> = Set(),
   start_times: Map<FileId, MonotonicTime> = Map(),
-  accepted: Set<FileId> = Set(),
+  accepted: Map<FileId, MonotonicTime> = Map(),
+  canceled: Map<FileId, MonotonicTime> = Map(),
   estimates: List<Duration> = [],
   is_done: Bool = false,
   has_lowered_cores: Bool = false,
@@ -94,11 +95,12 @@ fn Workstation.take_notice(edit self, catalog: Catalog, notice: Notice) {
     :accept(id) => {
       expect @disk.outputs.swap_remove(id) == file_checksum(id) and not @disk.is_good(id)
       @disk.placed[id] = file_checksum(id)
-      @accepted.add(id)
+      @accepted[id] = @now
     }
     :reject(id) => expect @ordered.has(id) and @disk.outputs.swap_remove(id) != file_checksum(id)
     :cancel(id) => {
       expect @ordered.has(id) and not @disk.is_good(id)
+      @canceled[id] = @now
       @queue.retain(queued => queued != id)
       @running.retain(build => build.file != id)
       @disk.outputs.swap_remove(id)
@@ -112,6 +114,7 @@ fn Workstation.take_order(edit self, catalog: Catalog, order: Order) {
       expect catalog.recipe(id).inputs.all(input => @disk.is_good(input))
       expect not @disk.is_good(id) and @ordered.add(id)
       @queue.push_back(id)
+      @start_builds(catalog)
     }
     :send(piece) => @save_piece(piece)
     :done => @is_done = true
@@ -315,16 +318,24 @@ fn Workstation.connect(edit self, catalog: Catalog, wanted: [FileId]) {
   }
 }
 
-data Outcome { took: Duration, first_estimate: Duration, plan_count: Size, built: Set<FileId> }
+// The files that were built or canceled come with how long after the start that was.
+data Outcome {
+  took: Duration,
+  first_estimate: Duration,
+  plan_count: Size,
+  built: Map<FileId, Duration>,
+  canceled: Map<FileId, Duration>,
+}
 
 fn sync(
   take files: List<File>,
   wanted: [FileId],
   take conditions: Conditions,
   take disk: Drive = Drive {},
+  said_link_speed: LinkSpeed = 1_000_000,
 ) -> Outcome {
   began = Clock.monotonic()
-  var station = Workstation { conditions, disk, now: began, link_free_at: began }
+  var station = Workstation { conditions, disk, said_link_speed, now: began, link_free_at: began }
   catalog = Catalog.new(files)
   while not station.is_done { station.connect(catalog, wanted) }
 
@@ -334,7 +345,8 @@ fn sync(
     took: station.now - began,
     first_estimate: station.estimates[0],
     plan_count: station.estimates.size,
-    built: station.accepted,
+    built: Map.of_pairs(station.accepted.map((id, time) => (id, time - began))),
+    canceled: Map.of_pairs(station.canceled.map((id, time) => (id, time - began))),
   }
 }
 
@@ -721,4 +733,81 @@ test "a chain keeps its place among builds that could be ordered ahead of it" {
   (work, limit) = each((2000, 10_100ms), (1000, 10_100ms), (50, 11s))
   outcome = sync_derived(chain_among_others(work), Conditions { faults: [], core_count: 4 })
   expect outcome.first_estimate == 10s and outcome.plan_count == 1 and outcome.took < limit
+}
+
+// A source, and a file of 10 MB that's built from it with each of these amounts of work.
+fn large_shapes(works: [Work]) -> List<File> {
+  List.filled_by(1 + works.size, id => {
+    if id == 0 { source(0, 1) } else { derived(id, 10_000_000, works[id - 1], [0]) }
+  })
+}
+
+fn is_about(time: Duration, expected: Duration) -> Bool { (time - expected).abs() < 100ms }
+
+test "a long build doesn't run on alone at the end, however the files are listed" {
+  var works = List<Work>.filled(3, 1000), wanted: List<FileId> = [1, 2, 3, 4]
+  works.insert(each(0..=3), 3000)
+  for at in 0..3 { wanted.swap(at, each(at..4)) }
+
+  files = large_shapes(works)
+  var disk = Drive {}
+  disk.hold(files[0], 0, :current, [])
+  outcome =
+    sync(files, wanted, Conditions { faults: List.filled(5, :none_at_all), core_count: 2 }, disk)
+  expect outcome.first_estimate == 3s and outcome.built.size == 4
+  expect outcome.plan_count == 1 and is_about(outcome.took, 3s)
+}
+
+test "builds that wait for a core aren't late, and side by side they look no slower" {
+  outcome =
+    sync_derived(large_shapes(List.filled(6, 1000)), Conditions { faults: [], core_count: 2 })
+  expect outcome.first_estimate == 3s and outcome.built.size == 6
+  expect outcome.plan_count == 1 and is_about(outcome.took, 3s)
+}
+
+test "a hung build holds only its own core, and is canceled when it would be if it were alone" {
+  conditions = Conditions { faults: [:none_at_all, :none_at_all, :hangs], core_count: 2 }
+  outcome = sync_derived(large_shapes(List.filled(6, 1000)), conditions)
+  expect outcome.built.keys() == [1, 3, 4, 5, 6] and is_about(outcome.built[6], 5s)
+  expect outcome.canceled.keys() == [2] and is_about(outcome.canceled[2], 11_400ms)
+
+  alone = sync_derived(large_shapes([1000]), Conditions { faults: [:none_at_all, :hangs] })
+  expect alone.canceled[1] == outcome.canceled[2]
+}
+
+test "more cores are used at once, and fewer stop no running build" {
+  // The change comes after the plan and the first orders have arrived.
+  (core_count, change) = each<(CoreCount, (u8, Change))>((1, (3, :cores(4))), (4, (5, :cores(1))))
+  conditions = Conditions { faults: [], core_count, changes: [change] }
+  outcome = sync_derived(large_shapes(List.filled(4, 2000)), conditions)
+  expect outcome.plan_count == 2 and outcome.built.size == 4 and is_about(outcome.took, 2s)
+}
+
+test "the link and eight cores share a level's hulls" {
+  files = List.filled_by(128, id => {
+    if id < 64 { source(id, 100_000) } else { derived(id, 2_000_000, 400, [id - 64]) }
+  })
+
+  wanted: List<FileId> = List.filled_by(64, at => 64 + at)
+  (core_count, estimate, limit) = each((1, 8810ms, 9100ms), (8, 2850ms, 3200ms))
+  conditions = Conditions {
+    faults: List.filled(128, :none_at_all),
+    link_speed: 10_000_000,
+    core_count,
+  }
+
+  outcome = sync(files, wanted, conditions, said_link_speed: 10_000_000)
+  expect outcome.first_estimate == estimate and outcome.took < limit and outcome.canceled.is_empty()
+}
+
+test "eight cores come near one that's eight times as fast" {
+  var rng = random.new(u64(each(0..3)))
+  files = List.filled_by(320, id => {
+    if id < 160 { return source(id, 1000 + rng.below(10_000)) }
+    derived(id, 50_000 + rng.below(150_000), 100 + rng.below(600), [id - 160])
+  })
+
+  eight = sync_derived(files, Conditions { faults: [], core_count: 8 })
+  fast = sync_derived(files, Conditions { faults: [], changes: [(0, :speed(800))] })
+  expect eight.took < fast.took * 11 / 10 and eight.plan_count == 1
 }

@@ -10,6 +10,11 @@ import ./trimming { trim }
 // How many items and inputs `polish` may visit, which takes a few tens of milliseconds.
 const polish_budget = 300_000
 
+// A trial takes longer on several cores, so the search makes fewer. It stops when its prices are
+// this close, and then when its choices differ by one build in this many.
+const coarse_price_step = 8
+const coarse_build_share = 512
+
 pub type Plan {
   pub readonly schedule: Schedule,
   pub readonly time: Micros,
@@ -75,21 +80,28 @@ fn try_out(problem: Problem, take builds: List<Bool>) -> Trial {
   Trial { builds, time, kept_turn_count, is_processor_last: time > link_done_at }
 }
 
-// Tries what a price proposes, less any builds that are too long. On one core there are none, since
-// a build's whole time is in its price.
-fn try_trimmed(problem: Problem, take builds: List<Bool>, limit: Micros) -> Trial {
-  if problem.core_count == 1 { return try_out(problem, builds) }
-  trimmed = trim(problem, builds, limit)
-  trial = try_out(problem, trimmed.builds)
-
-  // If it's mostly a long build that ends late, building more makes room on the link to replace it.
-  wait_for_cores = trial.time - trimmed.time
-  Trial { ..trial, is_processor_last: wait_for_cores > (trimmed.time - trimmed.load) / 8 }
-}
-
 // One long build can set the time of many plans, and that's no reason to cancel the others.
 fn Trial.keep_if_better(edit self, other: Trial) {
   if (other.time, -other.kept_turn_count) < (@time, -@kept_turn_count) { self = other }
+}
+
+// Tries what a price proposes, and returns whether that's too many builds. On several cores, those
+// that are too long are taken out first. On one, a build's whole time is in its price.
+fn try_proposal(problem: Problem, builds: [Bool], edit best: Trial) -> Bool {
+  if problem.core_count == 1 {
+    trial = try_out(problem, copy builds)
+    best.keep_if_better(trial)
+    return trial.is_processor_last
+  }
+
+  trimmed = trim(problem, builds, best.time)
+  if trimmed.load() > best.time { return trimmed.core_load > trimmed.link_load }
+  trial = try_out(problem, trimmed.builds)
+  best.keep_if_better(trial)
+
+  // If it's mostly a long build that ends late, building more makes room on the link to replace it.
+  wait_for_cores = trial.time - trimmed.time
+  wait_for_cores > (trimmed.time - trimmed.load()) / 8
 }
 
 // Looks for the point at which the link and the processor finish together.
@@ -101,13 +113,14 @@ fn search(problem: Problem) -> List<Bool> {
   market = Market.new(problem)
   var low_price = 0, high_price = max_price
   var too_few = best.builds, too_many: List<Bool>? = none
-  while high_price - low_price > 1 {
+  price_step = if problem.core_count == 1 { 1 } else { coarse_price_step }
+  while high_price - low_price > price_step {
     price = (low_price + high_price) / 2
     max_build_time = if problem.core_count == 1 { none } else { best.time }
     builds = market.worthwhile_builds(problem, price, max_build_time)
-    trial = try_trimmed(problem, builds, best.time)
-    best.keep_if_better(trial)
-    if trial.is_processor_last {
+
+    // Many prices make the same choice, which is only tried once.
+    if too_many == builds or (too_few != builds and try_proposal(problem, builds, edit best)) {
       low_price = price
       too_many = builds
     } else {
@@ -125,16 +138,16 @@ fn search(problem: Problem) -> List<Bool> {
 // Similar files all change sides at one price, so the balance may be partway through them. They're
 // added in the order that they'd be built, which keeps together those that share an input.
 fn split_difference(problem: Problem, too_few: [Bool], too_many: [Bool], edit best: Trial) {
-  extra = outline(problem, too_many).builds.filter(id => not too_few[id])
+  most = outline(problem, too_many).builds
+  extra = most.filter(id => not too_few[id])
+  step = if problem.core_count == 1 { 1 } else { max(most.size / coarse_build_share, 1) }
   var low = 0, high = extra.size
-  while high - low > 1 {
+  while high - low > step {
     count = (low + high) / 2
     var builds = copy too_few
     for id in extra[..count] { builds[id] = true }
 
-    trial = try_trimmed(problem, builds, best.time)
-    best.keep_if_better(trial)
-    if trial.is_processor_last { high = count } else { low = count }
+    if try_proposal(problem, builds, edit best) { high = count } else { low = count }
   }
 }
 

@@ -1,5 +1,6 @@
 // Reorders a schedule for several cores. On one, the order of builds that are ready makes no
 // difference. On several, a long build or a chain that starts late runs on alone at the end.
+import graph
 import ./schedule { ItemId, Micros, Problem, Schedule }
 import ./timetable { Timetable }
 
@@ -35,13 +36,15 @@ fn order_downloads(problem: Problem, outline: Schedule, due_times: [Int]) -> Lis
   downloads
 }
 
-// A build in a queue, where the lowest key is first.
-data Entry { key: Int, id: ItemId }
+// A build, with when the last of its inputs arrives, and its place in the order of due times.
+data Entry { ready_at: Micros, rank: Size }
 
-fn is_ahead(a: Entry, b: Entry) -> Bool { a.key < b.key or (a.key == b.key and a.id < b.id) }
+fn is_ready_sooner(a: Entry, b: Entry) -> Bool { a.ready_at < b.ready_at }
 
-// Whenever a core is free, it takes the build that's due first of those that are ready, once
-// those that have been ordered have had their turns.
+fn is_lower(a: Size, b: Size) -> Bool { a < b }
+
+// Whenever a core is free, it takes the build that's due first of those that are ready, once those
+// that have been ordered have had their turns.
 fn order_builds(
   problem: Problem,
   take downloads: List<ItemId>,
@@ -54,42 +57,50 @@ fn order_builds(
     arrivals[id] = link_free_at
   }
 
-  // A build is `coming` once all of its inputs have their times.
-  var coming = Heap<Entry>(), ready_times = List<Micros>.filled(problem.items.size, 0)
-  var users = List.filled(problem.items.size, List<ItemId>())
-  var untimed_counts = List.filled(problem.items.size, 0)
-  for id in builds {
+  var ranked = copy builds
+  ranked.sort_by_int(id => problem.items[id].turn_or(due_times[id]))
+
+  // These hold ranks. A build is `coming` once all of its inputs have their times.
+  var coming = Heap<Entry>(), ready = Heap<Size>()
+  var uses = List<(Int, Int)>()
+  var ready_times = List<Micros>.filled(builds.size, 0)
+  var untimed_counts = List.filled(builds.size, 0)
+  for rank, id in ranked {
     for input in problem.items[id].inputs {
       if arrivals[input] is some(time) {
-        ready_times[id] = max(ready_times[id], time)
+        ready_times[rank] = max(ready_times[rank], time)
       } else {
-        users[input].push(id)
-        untimed_counts[id] += 1
+        uses.push((input, rank))
+        untimed_counts[rank] += 1
       }
     }
 
-    if untimed_counts[id] == 0 { coming.push(Entry { key: ready_times[id], id }, is_ahead) }
+    if untimed_counts[rank] == 0 {
+      coming.push(Entry { ready_at: ready_times[rank], rank }, is_ready_sooner)
+    }
   }
 
-  var timetable = Timetable.new(problem.core_count), ready = Heap<Entry>()
-  var schedule = Schedule { downloads, builds: [] }
+  users = graph.Graph.from_edges(problem.items.size, uses) else panic("each input is an item")
+  var timetable = Timetable.new(problem.core_count), schedule = Schedule { downloads, builds: [] }
   loop {
     var now = timetable.next_start()
-    while coming.peek() is some(Entry { key, id }) and (key <= now or ready.is_empty()) {
-      now = max(now, ready_times[id])
-      ready.push(Entry { key: problem.items[id].turn_or(due_times[id]), id }, is_ahead)
-      coming.pop(is_ahead)
+    while coming.peek() is some(next) and (next.ready_at <= now or ready.is_empty()) {
+      now = max(now, next.ready_at)
+      ready.push(next.rank, is_lower)
+      coming.pop(is_ready_sooner)
     }
 
-    id = ready.pop(is_ahead)?.id else return schedule
+    rank = ready.pop(is_lower) else return schedule
+    id = ranked[rank]
     schedule.builds.push(id)
     if now > due_times[id] { schedule.urgent.push(id) }
-    ends_at = timetable.add(ready_times[id], problem.build_time(id), problem.items[id].is_surplus())
-    for user in users[id] {
+    ends_at =
+      timetable.add(ready_times[rank], problem.build_time(id), problem.items[id].is_surplus())
+    for user in users.successors(id) {
       ready_times[user] = max(ready_times[user], ends_at)
       untimed_counts[user] -= 1
       if untimed_counts[user] == 0 {
-        coming.push(Entry { key: ready_times[user], id: user }, is_ahead)
+        coming.push(Entry { ready_at: ready_times[user], rank: user }, is_ready_sooner)
       }
     }
   }

@@ -39,9 +39,12 @@ fn Ending.fits(self, tail: Micros, deadline: Micros) -> Bool {
 
 pub data Trimmed {
   builds: List<Bool>,
-  load: Micros,  // on the link or on each core, whichever has more
-  time: Micros,  // if no build had to wait for a core
+  link_load: Micros,
+  core_load: Micros,  // on each
+  time: Micros,       // if no build had to wait for a core
 }
+
+pub fn Trimmed.load(self) -> Micros { max(@link_load, @core_load) }
 
 // Keeps as much of the end of each chain as fits before the deadline.
 fn trim_to(problem: Problem, take builds: List<Bool>, endings: [Ending], deadline: Int) -> Trimmed {
@@ -72,7 +75,7 @@ fn trim_to(problem: Problem, take builds: List<Bool>, endings: [Ending], deadlin
     time = max(time, link_free_at + tails[id])
   }
 
-  Trimmed { builds, load: max(link_free_at, work / problem.core_count), time }
+  Trimmed { builds, link_load: link_free_at, core_load: work / problem.core_count, time }
 }
 
 // Trims to the soonest deadline that the link can still meet, to within a hundredth. No build is
@@ -82,7 +85,7 @@ pub fn trim(problem: Problem, builds: [Bool], limit: Micros) -> Trimmed {
   var best = trim_to(problem, copy builds, all_endings, limit)
 
   // Nothing is gained by a deadline that's sooner than the load allows.
-  var low = best.load, high = min(best.time, limit)
+  var low = best.load(), high = min(best.time, limit)
   while high - low > max(high / 100, 1) {
     deadline = (low + high) / 2
     trimmed = trim_to(problem, copy builds, all_endings, deadline)

@@ -57,9 +57,10 @@ class Workstation:
         self.downloads, self.builds = self.unverified / "downloads", self.unverified / "builds"
         self.orders = queue.Queue()
         self.sending = threading.Lock()
-        self.starting = threading.Lock()  # guards the two fields below
+        self.starting = threading.Lock()  # guards the three fields below
         self.canceled = set()
         self.running = {}
+        self.has_stopped = False
 
     def connect(self, address):
         host, port = address.rsplit(":", 1)
@@ -82,7 +83,7 @@ class Workstation:
         output, began = to_write(self.builds, name), time.monotonic()
         command = [inside(self.tools, tool), output] + [inside(self.folder, i) for i in inputs]
         with self.starting:
-            if name in self.canceled:
+            if name in self.canceled or self.has_stopped:
                 return
             process = self.running[name] = subprocess.Popen(command)
         if process.wait() != 0:
@@ -103,15 +104,22 @@ class Workstation:
             if name in self.running:
                 self.running[name].kill()
 
+    def stop(self):
+        with self.starting:
+            self.has_stopped = True
+            for process in self.running.values():
+                process.kill()
+
     def save_piece(self, name, offset, contents):
         file = os.open(to_write(self.downloads, name), os.O_WRONLY | os.O_CREAT, 0o666)
         written = os.pwrite(file, contents, offset)
         os.close(file)
         self.send(f"got {name} {offset} {checksum([contents[:written]])}")
 
-    def follow_orders(self):
+    def follow_orders(self, core_count):
         """Returns whether every file has arrived."""
-        threading.Thread(target=self.run_builds, daemon=True).start()
+        for _ in range(core_count):
+            threading.Thread(target=self.run_builds, daemon=True).start()
         stream = self.socket.makefile("rb")
         for line in stream:
             if not line.endswith(b"\n"):
@@ -144,23 +152,23 @@ def main():
     parser.add_argument("names", nargs="+")
     parser.add_argument("--link", type=int, required=True, help="bytes per second")
     parser.add_argument("--speed", type=int, default=100, help="percent of the reference machine")
+    parser.add_argument("--cores", type=int, default=1, choices=range(1, 257), metavar="1..256")
     parser.add_argument("--tools", type=Path, required=True)
     options = parser.parse_args()
 
     station = Workstation(options.folder.resolve(), options.tools.resolve())
     holdings = list(station.holdings())  # This can take longer than the server would wait.
     station.connect(options.server)
-    station.send(f"link {options.link}\nspeed {options.speed}")
+    station.send(f"link {options.link}\nspeed {options.speed}\ncores {options.cores}")
     for line in holdings:
         station.send(line)
     for name in options.names:
         station.send(f"want {name}")
     station.send("start")
     try:
-        sys.exit(0 if station.follow_orders() else 1)
+        sys.exit(0 if station.follow_orders(options.cores) else 1)
     finally:
-        for name in list(station.running):
-            station.cancel(name)
+        station.stop()
 
 
 if __name__ == "__main__":

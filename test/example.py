@@ -5,6 +5,7 @@ import socket
 import subprocess
 import sys
 import tempfile
+import time
 from contextlib import contextmanager, suppress
 from pathlib import Path
 from threading import Thread
@@ -23,16 +24,17 @@ add_tool("good", '#!/bin/sh\necho shape > "$1"\n')
 
 
 @contextmanager
-def session(folder):
+def session(folder, cores=None):
     """Yields the server's end of a session that has started, and then hangs up."""
     with socket.create_server(("127.0.0.1", 0)) as listener:
         address = f"127.0.0.1:{listener.getsockname()[1]}"
         command = [WORKSTATION, "--link", "10000", "--tools", TOOLS, address, folder, "a"]
+        command += ["--cores", str(cores)] if cores else []
         with subprocess.Popen(command, stdout=subprocess.DEVNULL):
             listener.settimeout(30)
             with listener.accept()[0] as connection, connection.makefile("rwb") as stream:
                 connection.settimeout(30)
-                assert b"start\n" in stream
+                assert f"cores {cores or 1}\n".encode() in stream and b"start\n" in stream
                 yield stream
 
 
@@ -64,6 +66,31 @@ for recipe in [*broken, "missing", "good/inner", too_many_inputs]:
     with session(new_folder()) as server:
         assert ask(server, f"build a {recipe}") == ["failed", "a"]
         assert ask(server, "build b good") == ["built", "b"]
+
+# It runs one tool on each core. These note that they've started, and run until their input exists.
+add_tool("wait", '#!/bin/sh\ntouch "$2.started"\nuntil [ -e "$2" ]; do sleep 0.02; done\n: > "$1"\n')
+
+
+def expect_started(folder, names):
+    deadline = time.monotonic() + 30
+    while len(list(folder.glob("*.started"))) < len(names) and time.monotonic() < deadline:
+        time.sleep(0.02)
+    time.sleep(0.3)
+    assert sorted(path.stem for path in folder.glob("*.started")) == list(names)
+
+
+for cores in [None, 3]:
+    folder, names, count = new_folder(), "abcdef", cores or 1
+    with session(folder, cores) as server:
+        server.write("".join(f"build {name}.out wait {name}\n" for name in names).encode())
+        server.flush()
+        expect_started(folder, names[:count])
+        (folder / names[count - 1]).touch()
+        assert server.readline().startswith(f"built {names[count - 1]}.out ".encode())
+        expect_started(folder, names[: count + 1])
+        assert ask(server, f"cancel {names[count]}.out") == ["failed", f"{names[count]}.out"]
+        expect_started(folder, names[: count + 2])
+    expect_started(folder, names[: count + 2])  # Nothing starts once the connection has ended.
 
 # Wherever the connection breaks, a file is only put in place by a whole line that names it.
 for line in [b"accept ab\n", b"complete ab 2 00\n"]:

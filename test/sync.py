@@ -23,12 +23,13 @@ for n in range(4):
 Path("recipes").write_text("\n".join(recipes))
 
 
-def start(name, script, speed=100):
+def start(name, script, speed=100, cores=1):
     tool = Path(f"{name}-tools/hull")
     tool.parent.mkdir()
     tool.write_text(f"#!/bin/sh\n{script}\n")
     tool.chmod(0o755)
     options = ["--link", "10000000", "--speed", str(speed), "--tools", tool.parent]
+    options += ["--cores", str(cores)]
     command = [EXAMPLE / "workstation.py", *options, ADDRESS, name, *wanted]
     return name, subprocess.Popen(command, stdout=subprocess.PIPE, text=True)
 
@@ -59,11 +60,15 @@ try:
         start("wrong", 'echo bent > "$1"'),
         start("hung", "exec sleep 100"),
         start("resumed", "exit 1", speed=0),
+        start("cores", f'exec "{HULL}" "$@"', cores=4),
+        start("hung-cores", "exec sleep 100", cores=4),
     ]
-    good, wrong, hung, resumed = [finish(*station) for station in stations]
+    good, wrong, hung, resumed, cores, hung_cores = [finish(*station) for station in stations]
     assert "build" in good and "reject" not in good, good
     assert "reject" in wrong and "accept" not in wrong, wrong
     assert "cancel" in hung and "accept" not in hung, hung
+    assert "accept" in cores and "reject" not in cores, cores
+    assert "cancel" in hung_cores and "accept" not in hung_cores, hung_cores
     assert resumed == ["plan"] + ["complete"] * 8 + ["done"], resumed
 
     shutil.rmtree("good-tools")

@@ -188,7 +188,13 @@ pub fn Processor.unblock(edit self, verified_input: FileId) {
   }
 
   waiting = @blocked.swap_remove(verified_input) else return
-  for candidate in waiting {
+  for at, candidate in waiting {
+    invariant every id: FileId {
+      if is_candidate(old self, id) { is_candidate(self, id) }
+    }
+
+    invariant every earlier in waiting[..at] { is_candidate(self, earlier.file) }
+
     _ = @blocked_ranks.remove(candidate.rank)
 
     // One core is kept busy in any order. On several, a chain has to keep its place in the plan.
@@ -225,7 +231,11 @@ pub fn Processor.is_late(self, file: FileId) -> Bool { @timers.get(file)?.is_lat
 // Starts timing each job that has a core once its order has arrived, so that neither a wait for a
 // core nor a slow link is taken for a slow build.
 pub fn Processor.start_timers(edit self, pieces_answered: Size, now: MonotonicTime) {
+  claim if can_time_build(old self, pieces_answered) { @timers.size > 0 }
+
   for at in 0..min(@core_count, @jobs.size) {
+    invariant if can_time_build(old self, pieces_answered) and at > 0 { @timers.size > 0 }
+
     job = @jobs[at]
     if @timers.has(job.file) or pieces_answered < job.pieces_before { continue }
     expected = (@pace.build_time(job.work) else return) * 1us
@@ -234,6 +244,8 @@ pub fn Processor.start_timers(edit self, pieces_answered: Size, now: MonotonicTi
 }
 
 pub fn Processor.next_check(self) -> MonotonicTime? {
+  claim (result is none) == (@timers.size == 0)
+
   @timers.map((_, timer) => timer.check_at).min()
 }
 

@@ -1,7 +1,7 @@
 // What a plan has to achieve, and how long one takes. The link downloads one file at a time, while
 // each of the processor's cores builds one at a time.
 import ./spreading { spread }
-import ./timetable { Timetable }
+import ./timetable { Timetable, booked_time, cores_in }
 
 pub type Micros = Int where it >= 0
 
@@ -98,6 +98,9 @@ pub fn finish_time(problem: Problem, schedule: Schedule) -> Micros? {
   var timetable = Timetable.new(problem.core_count)
   for at, id in schedule.builds {
     invariant every other, time in arrivals { time is none or comes_before(schedule, other, at) }
+    invariant every earlier in 0..at { can_start(problem, schedule, earlier) }
+    invariant cores_in(timetable) == problem.core_count
+    invariant booked_time(timetable) >= processor_time(problem, schedule.builds[..at])
 
     item = problem.items[id]
     var ready_at: Micros = 0

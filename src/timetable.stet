@@ -6,10 +6,24 @@ pub type Timetable {
   latest_start: Micros = 0,
   pub readonly done_at: Micros = 0,
 }
+  claim @latest_start <= @done_at and every time in @free_times.items() { time <= @done_at }
+
+pub spec fn cores_in(timetable: Timetable) -> Int { timetable.free_times.size }
+
+// How long the cores are busy or waiting, added up.
+pub spec fn booked_time(timetable: Timetable) -> Int {
+  claim result <= timetable.done_at * cores_in(timetable) by {
+    sum_bounds(timetable.free_times.items(), time => time, 0, timetable.done_at)
+  }
+
+  timetable.free_times.items().sum(time => time)
+}
 
 fn is_sooner(a: Micros, b: Micros) -> Bool { a < b }
 
 pub fn Timetable.new(core_count: CoreCount) -> Timetable {
+  claim cores_in(result) == core_count and booked_time(result) >= 0
+
   Timetable { free_times: Heap.of(List<Micros>.filled(core_count, 0), is_sooner) }
 }
 
@@ -21,10 +35,14 @@ pub fn Timetable.next_start(self) -> Micros {
 // Adds a build whose last input arrives at `ready_at`, and returns when it ends. A surplus build
 // doesn't wait for a core, but later ones wait for it as they would for any that's running.
 pub fn Timetable.add(edit self, ready_at: Micros, build_time: Micros, is_surplus: Bool) -> Micros {
+  claim cores_in(self) == cores_in(old self)
+  claim booked_time(self) >= booked_time(old self) + if is_surplus { 0 } else { build_time }
+
   free_at = @next_start()
   @latest_start = max(if is_surplus { @latest_start } else { free_at }, ready_at)
   ends_at = @latest_start + build_time
   @free_times.replace_first(max(free_at, ends_at), is_sooner)
+  proof sum_with((old @free_times).items(), 0, max(free_at, ends_at), time => time)
   @done_at = max(@done_at, ends_at)
   ends_at
 }

@@ -77,6 +77,12 @@ pub spec fn is_blocked_on(processor: Processor, id: FileId, input: FileId) -> Bo
     and any candidate in waiting { candidate.file == id }
 }
 
+// The build is running, behind enough others to fill the cores.
+pub spec fn is_surplus(processor: Processor, id: FileId) -> Bool {
+  processor.timers.has(id)
+    and any at in processor.core_count..processor.jobs.size { processor.jobs[at].file == id }
+}
+
 // Every order has reached the workstation once it has answered this many pieces.
 pub spec fn has_orders_within(processor: Processor, piece_count: Int) -> Bool {
   every job in processor.jobs { job.pieces_before <= piece_count }
@@ -107,11 +113,17 @@ pub fn Processor.ordered_files(self) -> List<FileId> {
 
 // If builds only run one at a time, their order makes no difference to a plan, so there are none.
 pub fn Processor.turns(self) -> Map<FileId, Turn> {
+  claim every id, turn in result {
+    if turn.is_surplus { is_surplus(self, id) }
+  }
+
   var turns = Map<FileId, Turn>()
   if @core_count == 1 and @timers.size <= 1 { return turns }
   for position, job in @jobs {
-    is_surplus = position >= @core_count and @timers.has(job.file)
-    turns[job.file] = Turn { position, is_surplus }
+    turns[job.file] = Turn {
+      position,
+      is_surplus: position >= @core_count and @timers.has(job.file),
+    }
   }
 
   turns

@@ -31,6 +31,7 @@ spec fn stands_for(
   id < catalog.files.size
     and is_sought(session, id)
     and item.download_time == unsent_time(session.link, catalog, id)
+    and (if item.is_surplus() { is_surplus(session.processor, id) })
     and if item.build_time is not none {
       session.processor.pace.speed > 0
         and session.inventory.stage(id) is :missing | :building
@@ -53,6 +54,7 @@ pub spec fn describes(outlook: Outlook, session: Session, catalog: Catalog) -> B
   files = outlook.files
   missing = missing_files(session)
   problem.items.size == files.size
+    and problem.core_count == session.processor.core_count
     and (every at, item in problem.items { stands_for(item, files[at], files, session, catalog) })
     and problem.wanted.size == missing.size
     and every at, item_id in problem.wanted { files.get(item_id) == missing[at] }

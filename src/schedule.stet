@@ -1,7 +1,7 @@
 // What a plan has to achieve, and how long one takes. The link downloads one file at a time, while
 // each of the processor's cores builds one at a time.
 import ./spreading { spread }
-import ./timetable { Timetable, booked_time, cores_in }
+import ./timetable { Timetable, booked_time, cores_in, count_after }
 
 pub type Micros = Int where it >= 0
 
@@ -73,6 +73,41 @@ pub spec fn is_workable(problem: Problem, schedule: Schedule) -> Bool {
     and every at in 0..schedule.builds.size { can_start(problem, schedule, at) }
 }
 
+// The item has been downloaded by then, or built by one of the builds that end at these times.
+spec fn arrives_by(
+  problem: Problem,
+  schedule: Schedule,
+  ends: [Micros],
+  id: Int,
+  time: Int,
+) -> Bool {
+  (any at, download in schedule.downloads {
+    download == id and link_time(problem, schedule.downloads[..at + 1]) <= time
+  }) or any at, end in ends { schedule.builds.get(at) == id and end <= time }
+}
+
+spec fn start_time(problem: Problem, schedule: Schedule, end: Int, at: Int) -> Int {
+  end - (problem.items.get(schedule.builds.get(at) else -1)?.build_time else 0)
+}
+
+// The next build can end at `end`, if those before it end at these times. It starts no sooner than
+// they do, with its inputs there. A core is free then, unless it's running on a surplus one
+// already.
+spec fn can_end_at(problem: Problem, schedule: Schedule, earlier: [Micros], end: Micros) -> Bool {
+  at = earlier.size
+  start = start_time(problem, schedule, end, at)
+  problem.items.get(schedule.builds.get(at) else -1) is some(item)
+    and start >= (if at == 0 { 0 } else { start_time(problem, schedule, earlier[at - 1], at - 1) })
+    and (every input in item.inputs { arrives_by(problem, schedule, earlier, input, start) })
+    and (item.is_surplus() or count_after(earlier, start) < problem.core_count)
+}
+
+spec fn is_achievable(problem: Problem, schedule: Schedule, ends: [Micros], time: Int) -> Bool {
+  ends.size == schedule.builds.size and every at, end in ends {
+    end <= time and can_end_at(problem, schedule, ends[..at], end)
+  }
+}
+
 // Returns when the last download or build ends, or none if the schedule doesn't work. Builds
 // start in order, each once a core is free and its last input has arrived.
 pub fn finish_time(problem: Problem, schedule: Schedule) -> Micros? {
@@ -80,6 +115,11 @@ pub fn finish_time(problem: Problem, schedule: Schedule) -> Micros? {
   claim if result is some(time) { time >= link_time(problem, schedule.downloads) }
   claim if result is some(time) {
     time * problem.core_count >= processor_time(problem, schedule.builds)
+  }
+
+  // It counts on no build starting before its inputs are there and a core is free.
+  claim if result is some(time) {
+    any ends: List<Micros> { is_achievable(problem, schedule, ends, time) }
   }
 
   claim if result is some(time) and schedule.builds.is_empty() {
@@ -90,7 +130,12 @@ pub fn finish_time(problem: Problem, schedule: Schedule) -> Micros? {
 
   var arrivals = List<Micros?>.filled(problem.items.size, none)
   var link_free_at: Micros = 0
-  for id in schedule.downloads {
+  for at, id in schedule.downloads {
+    invariant link_free_at == link_time(problem, schedule.downloads[..at])
+    invariant every other, time in arrivals {
+      if time is some(arrival) { arrives_by(problem, schedule, [], other, arrival) }
+    }
+
     link_free_at += problem.items[id].download_time
     arrivals[id] = link_free_at
   }
@@ -101,16 +146,44 @@ pub fn finish_time(problem: Problem, schedule: Schedule) -> Micros? {
     invariant every earlier in 0..at { can_start(problem, schedule, earlier) }
     invariant cores_in(timetable) == problem.core_count
     invariant booked_time(timetable) >= processor_time(problem, schedule.builds[..at])
+    invariant timetable.ends.size == at
+    invariant if at > 0 {
+      timetable.latest_start == start_time(problem, schedule, timetable.ends[at - 1], at - 1)
+    }
+
+    invariant every earlier, end in timetable.ends {
+      can_end_at(problem, schedule, timetable.ends[..earlier], end)
+    }
+
+    invariant every other, time in arrivals {
+      if time is some(arrival) {
+        arrives_by(problem, schedule, timetable.ends, other, arrival)
+      }
+    }
 
     item = problem.items[id]
     var ready_at: Micros = 0
-    for input in item.inputs { ready_at = max(ready_at, try arrivals[input]) }
+    for seen, input in item.inputs {
+      invariant every other in item.inputs[..seen] {
+        arrivals.get(other) is some(some(time)) and time <= ready_at
+      }
 
-    arrivals[id] = timetable.add(ready_at, try item.build_time, item.is_surplus())
+      ready_at = max(ready_at, try arrivals[input])
+    }
+
+    spec before = timetable.ends
+    ends_at = timetable.add(ready_at, try item.build_time, item.is_surplus())
+    prove can_end_at(problem, schedule, before, ends_at)
+    prove every earlier in 0..=at { timetable.ends[..earlier] == before[..earlier] }
+
+    arrivals[id] = ends_at
   }
 
   if problem.wanted.any(id => arrivals[id] is none) { return none }
-  max(link_free_at, timetable.done_at)
+  done_at = max(link_free_at, timetable.done_at)
+  prove is_achievable(problem, schedule, timetable.ends, done_at)
+
+  done_at
 }
 
 // Returns the items that have to arrive if those marked in `builds` are built.

@@ -13,7 +13,7 @@ import ./pace { BuildSpeed, Pace }
 import ./planner { Plan, solves }
 import ./processor {
   Processor, can_time_build, has_nothing_to_start, has_orders_within, is_blocked_on, is_candidate,
-  is_ordered,
+  is_ordered, is_surplus,
 }
 import ./schedule { CoreCount, Item, ItemId, Micros, Problem, can_start }
 
@@ -82,8 +82,10 @@ pub type Session {
     }
   }
 
-  // The link's speed is always what the workstation last said.
-  claim every method except [receive] { @link.speed == old @link.speed }
+  // The link's speed and the number of cores are always what the workstation last said.
+  claim every method except [receive] {
+    @link.speed == old @link.speed and @processor.core_count == old @processor.core_count
+  }
 
   // Only a report from the workstation can verify a file or confirm a piece.
   claim every method except [receive, receive_build, receive_piece] {
@@ -152,6 +154,7 @@ pub fn Session.new(catalog: Catalog, request: Request) -> Session fails Refusal 
   claim if succeeds { has_held_files(result.inventory, catalog, request) }
   claim if succeeds { has_only_kept_pieces(result.inventory, catalog, request) }
   claim if succeeds { result.link.speed == request.link_speed }
+  claim if succeeds { result.processor.core_count == request.core_count }
   claim if succeeds { is_on_track(result, catalog) }
 
   // Each download starts from its first unconfirmed piece.
@@ -343,6 +346,8 @@ pub fn Session.receive(edit self, catalog: Catalog, report: Report) -> Notice? f
   spec before = old @inventory
   claim if succeeds and is_on_track(old self, catalog) { is_on_track(self, catalog) }
   claim @link.speed == if report is :link(speed) { speed } else { old @link.speed }
+  claim @processor.core_count
+    == if report is :cores(count) { count } else { old @processor.core_count }
 
   // A piece counts if it's the next of its file and has the right checksum, and not otherwise.
   claim every id: FileId {

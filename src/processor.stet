@@ -64,6 +64,11 @@ pub type Processor {
   }
   claim every method except [follow] { @planned == old @planned }
 
+  // Only a build that has a timer can be late, and only `start_timers` starts or restarts one.
+  claim every method except [start_timers] {
+    every id, timer in @timers { (old @timers).get(id)?.started_at == timer.started_at }
+  }
+
 pub spec fn is_ordered(processor: Processor, id: FileId) -> Bool {
   any job in processor.jobs { job.file == id }
 }
@@ -94,9 +99,13 @@ pub spec fn can_time_build(processor: Processor, pieces_answered: Int) -> Bool {
     and has_orders_within(processor, pieces_answered)
 }
 
-// A processor that builds and is idle has tried all of its candidates.
+// A processor that builds, and has fewer orders than cores, has tried all of its candidates.
 pub spec fn has_nothing_to_start(processor: Processor) -> Bool {
-  if processor.pace.speed > 0 and processor.jobs.is_empty() { processor.candidates.is_empty() }
+  if has_free_core(processor) { processor.candidates.is_empty() }
+}
+
+pub spec fn has_free_core(processor: Processor) -> Bool {
+  processor.pace.speed > 0 and processor.jobs.size < processor.core_count
 }
 
 pub fn Processor.new(speed: BuildSpeed, core_count: CoreCount) -> Processor {
@@ -244,6 +253,14 @@ pub fn Processor.is_late(self, file: FileId) -> Bool { @timers.get(file)?.is_lat
 // core nor a slow link is taken for a slow build.
 pub fn Processor.start_timers(edit self, pieces_answered: Size, now: MonotonicTime) {
   claim if can_time_build(old self, pieces_answered) { @timers.size > 0 }
+
+  // A new timer starts now, for a build that has too few ahead of it to fill the cores.
+  claim every id, timer in @timers {
+    (old @timers).get(id) == timer
+      or (timer.started_at == now
+        and not timer.is_late
+        and any at, job in @jobs { job.file == id and at < @core_count })
+  }
 
   for at in 0..min(@core_count, @jobs.size) {
     invariant if can_time_build(old self, pieces_answered) and at > 0 { @timers.size > 0 }

@@ -38,26 +38,34 @@ spec fn is_build_possible(session: Session, catalog: Catalog, id: FileId) -> Boo
     and every input in recipe.inputs { is_provided(session, input) }
 }
 
-// It has been ordered, is about to be tried, or will be tried when a missing input is verified.
+// It has been ordered or can't be, is about to be tried, or will be tried when a missing input is
+// verified.
 spec fn is_build_pending(session: Session, catalog: Catalog, id: FileId) -> Bool {
   session.inventory.stage(id) is not :missing
+    or session.inventory.is_given_up(id)
+    or catalog.files.get(id)?.recipe is none
     or is_candidate(session.processor, id)
     or (catalog.files.get(id)?.recipe is some(recipe) and any input in recipe.inputs {
       not session.inventory.has(input) and is_blocked_on(session.processor, id, input)
     })
 }
 
-// The latest plan still brings every wanted file, and none of its work has been dropped.
+// The latest plan still brings every wanted file, and can still be carried out.
 spec fn keeps_to_plan(session: Session, catalog: Catalog) -> Bool {
   (every id in session.wanted { is_provided(session, id) })
     and (every id in session.link.planned { is_download_pending(session, catalog, id) })
-    and (every id in session.processor.planned { is_build_possible(session, catalog, id) })
-    and every id in session.processor.planned { is_build_pending(session, catalog, id) }
+    and every id in session.processor.planned { is_build_possible(session, catalog, id) }
+}
+
+// None of the latest plan's builds has been dropped, even if a new plan is coming.
+spec fn loses_no_build(session: Session, catalog: Catalog) -> Bool {
+  every id in session.processor.planned { is_build_pending(session, catalog, id) }
 }
 
 pub spec fn is_on_track(session: Session, catalog: Catalog) -> Bool {
   loses_no_piece(session, catalog)
     and skips_given_up(session, catalog)
+    and loses_no_build(session, catalog)
     and has_orders_within(session.processor, pieces_sent(session.link))
     and (session.needs_plan or keeps_to_plan(session, catalog))
 }
@@ -69,9 +77,21 @@ pub spec fn has_reason_to_wait(session: Session) -> Bool {
     or can_time_build(session.processor, session.link.total_answered)
 }
 
+// A core only lacks an order if each of the plan's unordered builds lacks an input.
+pub spec fn keeps_cores_busy(session: Session, catalog: Catalog) -> Bool {
+  if has_free_core(session.processor) {
+    every id in session.processor.planned {
+      if session.inventory.stage(id) is :missing and not session.inventory.is_given_up(id) {
+        not has_all_inputs(session.inventory, catalog, id)
+      }
+    }
+  }
+}
+
 // With nothing in progress and nothing left to start, the plan has brought each of its files.
 proof fn has_arrived(session: Session, catalog: Catalog, id: FileId) {
   require loses_no_piece(session, catalog) and keeps_to_plan(session, catalog)
+  require loses_no_build(session, catalog)
   require session.link.is_quiet() and is_provided(session, id)
   require every other: FileId { not is_queued(session.link, other) }
   require every other in session.processor.planned {

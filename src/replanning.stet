@@ -249,6 +249,7 @@ spec fn cancels_rest(notices: [Notice], was: Inventory, now: Inventory, kept: [F
 fn Session.cancel_builds_except(edit self, catalog: Catalog, kept: [FileId]) -> List<Notice> {
   claim cancels_rest(result, old @inventory, @inventory, kept)
   claim if old @processor.pace.speed > 0 { @processor.pace.speed > 0 }
+  claim @processor.pace.speed >= (old @processor.pace.speed).ceil_div(2)
   claim if has_orders_within(old @processor, pieces_sent(@link)) {
     has_orders_within(@processor, pieces_sent(@link))
   }

@@ -12,8 +12,8 @@ import ./messages { Notice, Refusal, Report }
 import ./pace { BuildSpeed, Pace }
 import ./planner { Plan, solves }
 import ./processor {
-  Processor, can_time_build, has_nothing_to_start, has_orders_within, is_blocked_on, is_candidate,
-  is_ordered, is_surplus,
+  Processor, can_time_build, has_free_core, has_nothing_to_start, has_orders_within, is_blocked_on,
+  is_candidate, is_ordered, is_surplus,
 }
 import ./schedule { CoreCount, Item, ItemId, Micros, Problem, can_start }
 
@@ -213,7 +213,7 @@ pub fn Session.is_plan_due(edit self, now: MonotonicTime) -> Bool {
 
 // Call this once the orders have gone out. It returns when a plan may be due, if no report comes.
 pub fn Session.begin_waiting(edit self, now: MonotonicTime) -> MonotonicTime {
-  proved require has_reason_to_wait(self)
+  proved require has_reason_to_wait(self) and has_nothing_to_start(@processor)
 
   // Unless a piece is to be answered, the wait ends for a new plan or to check on a build.
   claim @unanswered_count() > 0
@@ -257,6 +257,10 @@ pub fn Session.next_order(edit self, catalog: Catalog) -> Order? {
 
   claim if is_on_track(old self, catalog) { is_on_track(self, catalog) }
   claim if is_on_track(old self, catalog) and result is none { has_reason_to_wait(self) }
+  claim if result is not some(:build(_)) { has_nothing_to_start(@processor) }
+  claim if is_on_track(old self, catalog) and result is not some(:build(_)) {
+    keeps_cores_busy(self, catalog)
+  }
 
   // Builds go first, so that their orders don't wait behind more pieces.
   if @start_next_build(catalog) is some(id) { return :build(id) }

@@ -262,10 +262,10 @@ fn Workstation.check_late_builds(self, catalog: Catalog, processor: Processor) {
 
 // No core lacks an order while one of the plan's builds could have it.
 fn Session.expect_no_idle_core(self, catalog: Catalog, planned: [FileId]) {
-  if @processor.pace.speed == 0 or @processor.ordered_files().size >= @processor.core_count {
-    return
-  }
-
+  ordered = @processor.ordered_files()
+  expect Set.of(ordered).size == ordered.size
+    and ordered.all(id => @inventory.stage(id) is :building)
+  if @processor.pace.speed == 0 or ordered.size >= @processor.core_count { return }
   for id in planned {
     if @inventory.stage(id) is :missing and not @inventory.is_given_up(id) {
       expect not catalog.recipe(id).inputs.all(input => @inventory.has(input))

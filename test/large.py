@@ -30,13 +30,13 @@ def serving(title, recipes):
     assert server.wait(10) == 0
 
 
-def sync(wanted, link, speed, build, is_paced=False):
+def sync(wanted, link, speed, build, is_paced=False, cores=1):
     """Plays a workstation that keeps nothing. `build` gives its answer. Returns the first plan."""
     verified, plans, link_free_at = set(), [], 0
     with socket.create_connection(("127.0.0.1", PORT), timeout=100) as connection:
         connection.setsockopt(socket.IPPROTO_TCP, socket.TCP_NODELAY, 1)
         wants = "".join(f"want {name}\n" for name in wanted)
-        connection.sendall(f"link {link}\nspeed {speed}\n{wants}start\n".encode())
+        connection.sendall(f"link {link}\nspeed {speed}\ncores {cores}\n{wants}start\n".encode())
         stream = connection.makefile("rb")
         while (words := stream.readline().decode().split()) != ["done"]:
             match words:
@@ -94,9 +94,12 @@ with serving("largest catalog", recipes):
     estimate, download_only, _, _ = sync(wanted, 10_000, 100, mostly_right)
     assert estimate < download_only / 2
 
+with serving("largest catalog on 256 cores", recipes):
+    assert sync(wanted, 10_000, 100, mostly_right, cores=256)[0] < estimate / 4
+
 with serving("200 callers", recipes[:100]), ThreadPoolExecutor(200) as pool:
     wanted = list(map(str, range(20_000, 20_100)))
-    list(pool.map(lambda _: sync(wanted, 10_000, 100, mostly_right), range(200)))
+    list(pool.map(lambda n: sync(wanted, 10_000, 100, mostly_right, cores=1 + n // 2), range(200)))
 
 # The longest chain, which is too much for the search.
 with serving("longest chain", [f"{n} step 1 {n - 1}" for n in range(1, 100_000)]):

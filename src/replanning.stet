@@ -116,6 +116,7 @@ pub fn Session.outlook(self, catalog: Catalog, now: MonotonicTime) -> Outlook {
 
   turns = @processor.turns()
   var item_ids = Map<FileId, ItemId>(), items = List<Item>()
+  items.reserve(files.size)
   for at, id in files {
     invariant items.size == at
     invariant every other, item_id in item_ids { files.get(item_id) == other }

@@ -57,6 +57,10 @@ test "so does a plan for several cores" {
   plan_within_allowance(source_count, derived_count, inputs_each, each(4, 256), each(false, true))
 }
 
+test "even where lists have just doubled in size, in a large catalog" {
+  plan_within_allowance(1, 66_000, 1, 256)
+}
+
 test "and a new plan while the most builds are ordered" {
   catalog = Catalog.new(List.filled_by(4200, id => derived(id, 50_000, 1 + id % 50, [])))
   tasks.isolated(limits: tasks.Limits { memory: options(catalog).memory_per_connection }, () => {

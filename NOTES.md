@@ -19,7 +19,7 @@
 ## Other rules
 - A workstation is taken to download one file at a time, and to build one on each core. Estimates leave out round trips and the protocol's own bytes.
 - If building would take exactly as long as downloading everything, nothing is built.
-- With several cores, a free one is planned to take the build that has the longest chain of work ahead of it. Builds that have been ordered keep their turns, and of two plans that take equally long, the one that cancels fewer is chosen.
+- With several cores, a free one is planned to take the build that has the longest chain of work ahead of it. Builds that have been ordered keep their turns, and of two plans that take equally long, the one that cancels fewer is preferred, unless downloading everything is as quick.
 - About a second of builds for each core is ordered ahead, up to 256 orders for each core and 4,096 in all. With several cores, orders follow the plan. If a build with little time to spare is waiting for an input, only builds of up to a quarter of a second are ordered ahead of it, and only that much for each core.
 - After `cores` is lowered, a build that's still running is planned to run on, and the next one to wait until fewer than that many are running.
 - Inputs that were fetched or built along the way stay on the workstation.

@@ -1,6 +1,6 @@
 # Download It or Rebuild It
 
-A TCP server that decides which derived game files a workstation should download and which it should rebuild, so that its link and its processor are busy together. The workstation says what it holds, what it wants and how fast it is. The server sends checked pieces and build orders, and makes a new plan when a build is slow or wrong, until every file is there.
+A TCP server that decides which derived game files a workstation should download and which it should rebuild, so that its link and all of its cores are busy together. The workstation says what it holds, what it wants, how fast it is and how many cores it has. The server sends checked pieces and build orders, and makes a new plan when a build is slow or wrong, until every file is there.
 
 ## Try it
 This publishes three collision hulls, and has the example workstation fetch them into tmp/mine. It needs Python 3.10.
@@ -16,15 +16,16 @@ This publishes three collision hulls, and has the example workstation fetch them
     example/workstation.py --link 10000000 --tools example/tools 127.0.0.1:7070 tmp/mine car.hull rock.hull tree.hull
     kill $!
 
-The first line from the server is `plan 601 1200 3 2`: 601 ms in place of 1200 ms, by downloading two models and a hull, and building the other two hulls.
+The first line from the server is `plan 601 1200 3 2`: 601 ms in place of 1200 ms, by downloading two models and a hull, and building the other two hulls. With `--cores 4`, the example runs up to four tools at once, and it's `plan 301 1200 3 3`.
 
 ## Limits
 - There's no sign-in or encryption. Anyone who can reach the port can fetch every file that the recipes name, so listen only on a network that you trust.
 - A workstation is believed. A file counts as verified when it reports the right checksum, so one that lies spoils only its own files.
 - The server holds every derived file. It never runs a recipe itself, and doesn't start if a file is missing.
 - A wanted file whose download fails ends the session, even if it could be built.
-- Estimates leave out the pieces on their way, though an order to build waits behind them: a quarter of a second's worth, or up to 20 s on the slowest link. So a long chain of short builds beside a download can take longer by the clock than downloading would. A chain of 100 builds of 0.1 s is estimated at 10 s and takes 17 s, where downloading takes 12 s.
+- Estimates leave out the pieces on their way, though an order to build waits behind them: a quarter of a second's worth, or up to 20 s on the slowest link. So a long chain of short builds beside a download can take longer by the clock than downloading would. A chain of 100 builds of 0.1 s is estimated at 10 s and takes 17 s, where downloading takes 12 s. On several cores, each step of a chain may also wait behind the builds that were ordered ahead of it.
 - Each caller keeps enough memory to plan the whole catalog, for as long as it's connected, and those that don't fit are told `busy`. For the largest catalog that's about 100 callers in 24 GiB, however little they want. The checksums in `part` lines aren't counted, and take 0.5 MB for each GiB that's resumed.
+- Planning 100,000 files for 256 cores takes from 0.6 to 2.2 times as long as for one, on the catalogs that were tried. It's longest where far more of them are then built.
 - A changed file is only noticed when it's about to be sent, so a chain of changed files can take a plan for each. A chain of 100 cost 0.3 s, and one of 1,000 cost 38 s.
 
 ## Recipes
@@ -40,7 +41,8 @@ The workstation begins with these, in any order until `start`:
 | It sends | Meaning |
 |-|-|
 | `link BYTES_PER_SECOND` | Its link speed, from 10,000 to 10^12. Required. |
-| `speed PERCENT` | How quickly it builds, up to 1,000,000, where 100 is the reference machine. With 0, the default, it only downloads. |
+| `speed PERCENT` | How quickly one core builds, up to 1,000,000, where 100 is the reference machine. With 0, the default, it only downloads. |
+| `cores N` | How many builds it runs at once, from 1, the default, to 256. |
 | `have NAME SUM` | It holds this file. An unknown or out-of-date file is ignored. |
 | `part NAME OFFSET SUM` | It holds this piece of an unfinished download. List a file's pieces in order, from 0. |
 | `want NAME` | It needs this file. |
@@ -54,14 +56,14 @@ From then on it follows the server, and keeps reading while it builds. A file st
 | `plan MS DOWNLOAD_ONLY_MS DOWNLOADS BUILDS` | Needn't act. These are the estimated time left, the time to download what it still wants, and the numbers of files in the plan. |
 | `piece NAME OFFSET SIZE SUM`, then SIZE bytes | Saves the piece, and answers `got NAME OFFSET SUM` with the checksum of what it saved. It answers every piece, in order. |
 | `complete NAME SIZE SUM` | Cuts the download to SIZE, and puts it in place. |
-| `build NAME TOOL INPUT...` | Queues the build. When it ends, it sends `built NAME SUM MILLISECONDS` or `failed NAME`. |
+| `build NAME TOOL INPUT...` | Queues the build, and starts it in its turn, as soon as fewer than N are running. When it ends, it sends `built NAME SUM MILLISECONDS` or `failed NAME`. Builds may be reported in any order. |
 | `accept NAME` | Puts the built file in place. |
 | `reject NAME` | Discards the built file. |
 | `cancel NAME` | Stops or drops that build. A report that's already on its way is ignored. |
 | `done` | Has every file that it asked for, and can discard anything unfinished. |
 | `error REASON [NAME]` | Is disconnected. |
 
-It may send `link` or `speed` again at any time, to get a new plan.
+It may send `link`, `speed` or `cores` again at any time, to get a new plan. Lowering `cores` stops no running build, though the new plan may cancel some.
 
 | Reason | Meaning |
 |-|-|
@@ -76,7 +78,8 @@ If a file that isn't wanted is damaged or unavailable in those ways, it's *given
 
 ## How it's built
 - recipes, catalog and pieces read what's published.
-- schedule orders the work and estimates its time. pricing finds the builds that pay for their shared inputs, as a minimum cut. planner adjusts the price until the link and the processor finish together.
+- schedule orders the work and estimates its time, with timetable for when each core is free. pricing finds the builds that pay for their shared inputs, as a minimum cut. planner adjusts the price until the link and the processor finish together.
+- For several cores, spreading starts long builds and chains early, and trimming takes out those that are too long for any number of cores.
 - inventory knows which files are verified or given up. link, processor and pace track what's in progress, and session joins them, with no input or output. Its part replanning deals with the planner, and its part progress says why it can't stall.
 - messages and talk put a session on a socket, and inbox holds what the workstation has sent and times its silence.
 
@@ -90,23 +93,28 @@ Proved:
 - A build that fails or has the wrong checksum is rejected, and calls for a new plan. After that or a cancel, only a download can verify the file, and any further report of its build has no answer and no effect. Each later plan downloads it, if it's still wanted or is a build's input. (2)
 - A file that was given up stays so for the session. It's never verified, sent, ordered to be built, or put in a plan, and any build of it is canceled. (7)
 - A session only ends with `damaged` or `unavailable` for a file that's wanted, and a wanted file is never given up. (6)
-- The planner is asked for just the wanted files that are missing, each with the time that its unsent bytes take at the link speed last reported. The `plan` notice has the chosen plan's estimate and the sum of those times, even if the search was stopped. The estimate is never more than that sum, or than downloading every wanted file whole. It's never less than the plan's download times added up, or its build times. (3)
+- The planner is asked for just the wanted files that are missing, each with the time that its unsent bytes take at the link speed last reported. The `plan` notice has the chosen plan's estimate and the sum of those times, even if the search was stopped. The estimate is never more than that sum, or than downloading every wanted file whole. It's never less than the plan's download times added up, or its build times added up and divided by the number of cores last reported. That leaves out a build that's still running on a core which has been taken back. (3)
+- The plan's builds can all end within its estimate, if they start in order, each after its inputs have arrived and when fewer are running than there are cores. Only a build that's being timed already, from before `cores` was lowered, is let off the wait for a core. (9)
+- Unless its speed is 0, a session never waits or sends a piece while it counts fewer orders than cores and the latest plan has an unordered build whose inputs are verified, apart from one that was given up. That its count is of just the builds in progress is only tested. (10)
+- A build's timer only starts when fewer orders are ahead of it than there are cores. That's part of rule 11, and the rest is only tested.
+- A plan halves the build speed once at most.
 - Nothing is sent or ordered unless it's in the latest plan, and a new plan cancels just the builds that it lacks.
 - A session never waits for nothing. Whenever it waits, a piece is still to be answered, a new plan is coming, or a build is being timed. It only puts a plan off while a piece or an ordered build is outstanding. That's part of rule 6, and the rest is only tested.
 - Counting more pieces as sent never puts off the time at which a silent workstation is due to be dropped. That time is a whole minute after the first piece, or later, and there's none with no piece to answer. That's part of rule 8, and the rest is only tested.
 
 Checked on every call:
-- The search's plan brings every wanted file, puts each build after its inputs and is estimated to be faster than downloading. Otherwise the plan is to download everything. The check itself is proved.
+- The search's plan brings every wanted file, puts each build after its inputs, keeps the turns of those that have been ordered, and is estimated to be faster than downloading. Otherwise the plan is to download everything. The check itself is proved.
 - A piece is only sent if it has the checksum that it had when the server started. (5)
 - At the start, each file in the catalog has the right number of piece checksums, and comes after its inputs.
 
 Only tested:
-- That every session ends with all its files (6): that the waits end on time, a hung build is given up, and replanning doesn't go on forever. A simulated workstation checks each order against what's on its drive. Its builds are slow, hung, failed and wrong, while any of its pieces are damaged up to four times, its reports are late, and it holds old files, resumes downloads, reconnects and changes its speeds. The files that it doesn't want may be unreadable, or damaged any number of times. A smaller one does much the same with real bytes, against the whole server, while those files are overwritten, cut short and deleted.
+- That every session ends with all its files (6): that the waits end on time, a hung build is given up, and replanning doesn't go on forever. A simulated workstation checks each order against what's on its drive. Its builds are slow, hung, failed and wrong, while any of its pieces are damaged up to four times, its reports are late, and it holds old files, resumes downloads, reconnects and changes its speeds and its number of cores. The files that it doesn't want may be unreadable, or damaged any number of times. A smaller one does much the same with real bytes, against the whole server, while those files are overwritten, cut short and deleted.
 - That the fifth damaged arrival is the one that gives a file up, and that the builds which don't depend on it are still used.
 - That a silent workstation is dropped at that time, and no sooner (8). One whose build hangs pauses between lines and within them, and keeps its own account of the minute. slow/silence.py, which is run by hand, times it on real sockets that are read slowly or not at all.
-- Working out build times and when a build is late, the order in which a plan's work is done, and that an estimate counts the waits for inputs. Estimates come true for independent builds, and not always for a chain of short ones (see Limits).
+- That the simulated workstation's builds are never late for time that they spent waiting for a core (11). If it lowers `cores`, that's for a round trip of under a second (see NOTES.md).
+- Working out build times and when a build is late, and the order in which a plan's work is done. Estimates come true for independent builds, and not always for a chain of short ones (see Limits).
 - That plans are good. The search is a heuristic, and needn't find the best one.
 - Reading the recipes, taking the checksums, parsing and wording the protocol's lines, and that lines and pieces reach the socket in order. That includes the answer to a report that's followed by an error.
 - That a plan fits in the memory that's set aside for its connection.
-- The example workstation, with tools that can't run and a connection that breaks.
-- The built server, with each of these in turn: real tools, 200 callers at once, 100,000 files, 1,000 changed inputs and a file of 4 GiB. A catalog of 1 TiB has only been tried by hand, where it took 11 minutes to start on four cores, and 530 MB.
+- The example workstation, with several tools at once, tools that can't run and a connection that breaks.
+- The built server, with each of these in turn: real tools, 200 callers at once, 100,000 files on one core and on 256, 1,000 changed inputs and a file of 4 GiB. A catalog of 1 TiB has only been tried by hand, where it took 11 minutes to start on four cores, and 530 MB.

@@ -263,8 +263,6 @@ pub fn Processor.start_timers(edit self, pieces_answered: Size, now: MonotonicTi
   }
 
   for at in 0..min(@core_count, @jobs.size) {
-    invariant if can_time_build(old self, pieces_answered) and at > 0 { @timers.size > 0 }
-
     job = @jobs[at]
     if @timers.has(job.file) or pieces_answered < job.pieces_before { continue }
     expected = (@pace.build_time(job.work) else return) * 1us

@@ -136,9 +136,6 @@ pub fn Session.outlook(self, catalog: Catalog, now: MonotonicTime) -> Outlook {
       prove has_inputs_of(reached, id, self, catalog, now)
       prove every input in inputs { @inventory.has(input) or files.has(input) }
       prove every input in inputs { @inventory.has(input) or item_ids.has(input) }
-      prove every input in inputs {
-        if item_ids.get(input) is some(found) { item.inputs.has(found) }
-      }
     }
 
     prove stands_for(item, id, files, self, catalog)

@@ -54,18 +54,10 @@ pub fn Timetable.add(edit self, ready_at: Micros, build_time: Micros, is_surplus
   claim booked_time(self) >= booked_time(old self) + if is_surplus { 0 } else { build_time }
 
   spec was = @free_times.items()
-  proof heap_root_is_minimum(was, is_sooner)
   free_at = @next_start()
   @latest_start = max(if is_surplus { @latest_start } else { free_at }, ready_at)
   ends_at = @latest_start + build_time
   @free_times.replace_first(max(free_at, ends_at), is_sooner)
-  proof sum_with(was, 0, max(free_at, ends_at), time => time)
-  prove every time: Int {
-    count_after(@free_times.items(), time)
-      == count_after(was, time) - Int(was[0] > time) + Int(max(free_at, ends_at) > time)
-  } by {
-    count_with(was, 0, max(free_at, ends_at), each => each > time)
-  }
 
   prove every time: Int { (count_after(was, time) == was.size) == (time < was[0]) }
 

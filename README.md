@@ -94,7 +94,7 @@ Proved:
 - A file that was given up stays so for the session. It's never verified, sent, ordered to be built, or put in a plan, and any build of it is canceled. (7)
 - A session only ends with `damaged` or `unavailable` for a file that's wanted, and a wanted file is never given up. (6)
 - The planner is asked for just the wanted files that are missing, each with the time that its unsent bytes take at the link speed last reported. The `plan` notice has the chosen plan's estimate and the sum of those times, even if the search was stopped. The estimate is never more than that sum, or than downloading every wanted file whole. It's never less than the plan's download times added up, or its build times added up and divided by the number of cores last reported. That leaves out a build that's still running on a core which has been taken back. (3)
-- The plan's builds can all end within its estimate, if they start in order, each after its inputs have arrived and when fewer are running than there are cores. Only a build that's being timed already, from before `cores` was lowered, is let off the wait for a core. (9)
+- The plan's builds can all end within its estimate, if they start in order, each after its inputs have arrived and when fewer are running than there are cores. A build is only let off the wait for a core if it's being timed already, behind enough others to fill the cores, as happens when `cores` is lowered. (9)
 - Unless its speed is 0, a session never waits or sends a piece while it counts fewer orders than cores and the latest plan has an unordered build whose inputs are verified, apart from one that was given up. That its count is of just the builds in progress is only tested. (10)
 - A build's timer only starts when fewer orders are ahead of it than there are cores. That's part of rule 11, and the rest is only tested.
 - A plan halves the build speed once at most.

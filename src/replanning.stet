@@ -206,6 +206,9 @@ pub fn Session.follow(
 
   claim cancels_rest(result[1..], old @inventory, @inventory, @processor.planned)
 
+  // However many late builds it cancels, it only halves the speed once.
+  claim @processor.pace.speed >= (old @processor.pace.speed).ceil_div(2)
+
   downloads = plan.schedule.downloads.map(item => outlook.files[item])
   builds = plan.schedule.builds.map(item => outlook.files[item])
   prove every item in plan.schedule.downloads { downloads.has(outlook.files[item]) }
@@ -217,6 +220,9 @@ pub fn Session.follow(
   } by {
     prove can_start(outlook.problem, plan.schedule, at)
   }
+
+  // This keeps the proof that every wanted file is provided quick.
+  prove every id in @wanted { @inventory.has(id) or downloads.has(id) or builds.has(id) }
 
   var notices: List<Notice> = [
     :plan(plan.time, plan.download_only_time, downloads.size, builds.size),

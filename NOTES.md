@@ -1,7 +1,7 @@
 # Notes
 
 ## Open questions
-- **Should a workstation say when it starts a build?** If it lowers `cores` just as it's given orders, the server can't tell whether it had started them. So a build that has lost its core, and has been timed for under a second, is taken to be waiting. That keeps rules 9 and 11 for any round trip of under a second. If the build was running after all, the estimate is too long, and a hang is noticed later.
+- **Should asking for a file that was given up try it again?** Rule 7 says that it's never put in place, and a wanted file whose download fails ends the session. So the answer is `added NAME`, and then `error damaged NAME` or `error unavailable NAME`, for whichever gave it up. Running builds are lost, and a new session tries the file afresh.
 
 ## Rules that always hold
 1. I'm never told to build a file before all of its inputs are verified.
@@ -15,11 +15,14 @@
 9. No plan counts on starting a build before its inputs are there and one of my cores is free.
 10. I'm never left with fewer orders than cores while my plan has an unordered build whose inputs are verified, unless I've said `speed 0`.
 11. A build is never late because it waited for a core.
+12. Asking for another file never has a verified file sent or built again.
+13. A file that I ask for after `start` counts like any other from its `added` on, in all of these rules.
 
 ## Other rules
 - A workstation is taken to download one file at a time, and to build one on each core. Estimates leave out round trips and the protocol's own bytes.
 - If building would take exactly as long as downloading everything, nothing is built.
 - With several cores, a free one is planned to take the build that has the longest chain of work ahead of it. Builds that have been ordered keep their turns, and of two plans that take equally long, the one that cancels fewer is preferred, unless downloading everything is as quick.
+- Once a `want` after `start` has called for a new plan, a tie goes to the plan that cancels fewer for the rest of the session, on one core too, and even against downloading everything.
 - About a second of builds for each core is ordered ahead, up to 256 orders for each core and 4,096 in all. With several cores, orders follow the plan. If a build with little time to spare is waiting for an input, only builds of up to a quarter of a second are ordered ahead of it, and only that much for each core.
 - After `cores` is lowered, a build that's still running is planned to run on, and the next one to wait until fewer than that many are running.
 - Inputs that were fetched or built along the way stay on the workstation.

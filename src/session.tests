@@ -249,7 +249,7 @@ fn Workstation.time_to_download(self, catalog: Catalog, wanted: [FileId], speed:
 
 // A build can't be late before the workstation has begun it, and its wait isn't counted.
 fn Workstation.check_late_builds(self, catalog: Catalog, processor: Processor) {
-  // An order may cross with a lower `cores`. The server only allows a second for that (NOTES.md).
+  // An order may cross with a lower `cores`. The server only allows a second for that (README.md).
   round_trip = latency + @conditions.planning_time + @conditions.report_delay
   if @has_lowered_cores and round_trip >= 1s { return }
   margin = if @has_lowered_cores { round_trip } else { latency + @conditions.planning_time }

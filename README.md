@@ -55,6 +55,7 @@ From then on it follows the server, and keeps reading while it builds. A file st
 | The server sends | The workstation |
 |-|-|
 | `plan MS DOWNLOAD_ONLY_MS DOWNLOADS BUILDS` | Needn't act. These are the estimated time left, the time to download what it still wants, and the numbers of files in the plan. |
+| `added NAME` | Needn't act. It answers a `want` that came after `start`. |
 | `piece NAME OFFSET SIZE SUM`, then SIZE bytes | Saves the piece, and answers `got NAME OFFSET SUM` with the checksum of what it saved. It answers every piece, in order. |
 | `complete NAME SIZE SUM` | Cuts the download to SIZE, and puts it in place. |
 | `build NAME TOOL INPUT...` | Queues the build, and starts it in its turn, as soon as fewer than N are running. When it ends, it sends `built NAME SUM MILLISECONDS` or `failed NAME`. Builds may be reported in any order. |
@@ -66,6 +67,8 @@ From then on it follows the server, and keeps reading while it builds. A file st
 
 It may send `link`, `speed` or `cores` again at any time, to get a new plan. Lowering `cores` stops no running build, though the new plan may cancel some.
 
+It may also send `want NAME` at any time. Each is answered with `added NAME`, in the order sent, and from then on the file is wanted like any other. If `done` comes first, it was too late, and has to ask in a new session. If the file is already wanted or verified, nothing else happens. Otherwise a new plan follows, for the old and new files together, and several such lines may share one. The new file gets no special priority. The `have` and `part` lines still count, as does all that has arrived since, and builds that were ordered carry on unless the new plan does better without them. `have`, `part` and `stat` are `bad_line` after `start`.
+
 | Reason | Meaning |
 |-|-|
 | `bad_line`, `no_link_speed`, `unknown_file NAME` | The line or the request was wrong. |
@@ -75,7 +78,7 @@ It may send `link`, `speed` or `cores` again at any time, to get a new plan. Low
 | `silent` | It sent nothing for a minute, before `start` or with a piece to answer. Nothing that the server sends restarts that minute. With no piece to answer, it may be silent for as long as it builds. |
 | `busy`, `stopping` | Connect again later, and carry on with `have` and `part`. |
 
-If a file that isn't wanted is damaged or unavailable in those ways, it's *given up*, and the session goes on under a new plan. For the rest of that session the file is neither sent nor built, and nothing is built from it. Its pieces that are on their way are answered as usual, and never complete it. The server logs a changed or unreadable file either way.
+If a file that isn't wanted is damaged or unavailable in those ways, it's *given up*, and the session goes on under a new plan. For the rest of that session the file is neither sent nor built, and nothing is built from it. Its pieces that are on their way are answered as usual, and never complete it. A `want` for it gets `added`, and then the `damaged` or `unavailable` that it was spared. The server logs a changed or unreadable file either way.
 
 ## How it's built
 - recipes, catalog and pieces read what's published.

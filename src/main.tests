@@ -944,3 +944,201 @@ test "the number of cores can be raised or lowered partway" {
     expect send_last("a", reports) == "accept a\naccept b\naccept c\naccept d\ndone\n"
   })
 }
+
+fn model_contents() -> Text { "m".repeat(1_000_000) }
+
+// Publishes the shapes a to g, the models m and n, and these sources of one byte each.
+fn with_level(sources: [Text], scenario: fn()) {
+  var recipes =
+    "a t 2000 s\nb t 2000 s\nc t 1000 m\nd t 1000 m\ne t 1000 n\nf t 1000 s\ng t 1000 f\n"
+  var files: List<(Text, Text)> = [("s", "s"), ("m", model_contents()), ("n", model_contents())]
+  for name in "a b c d e f g".words() { files.push((name, large_shape())) }
+  for name in sources { files.push((name, "s")) }
+
+  if not sources.is_empty() {
+    recipes.add("pack t 1000 {sources.join(" ")}\n")
+    files.push(("pack", ""))
+  }
+
+  with_files(recipes, files, scenario)
+}
+
+fn built(name: Str, ms: Int) -> Text { "built {name} {sum(large_shape())} {ms}\n" }
+
+// Answers the pieces in this reply and those that follow, until no more come. Returns the server's
+// lines, with just the name and offset of a piece or the name of a complete file.
+fn take_pieces(connection: Str, take reply: Text) -> List<Text> {
+  var lines = List<Text>()
+  loop {
+    var answers = "", rest = reply[..]
+    while rest.cut('\n') is (line, some(after)) {
+      rest = after
+      match line.words().list() {
+        ["piece", name, offset, size_digits, _] => {
+          size = size_digits.to_int() else panic("it's a number")
+          lines.push("piece {name} {offset}")
+          answers.add("got {name} {offset} {sum(rest[..size])}\n")
+          rest = rest[size..]
+        }
+        ["complete", name, ..] => lines.push("complete {name}")
+        else => lines.push(line)
+      }
+    }
+
+    if answers.is_empty() { return lines }
+    reply = send(connection, answers)
+  }
+}
+
+fn model_pieces(name: Str) -> List<Text> {
+  List.filled_by(16, index => "piece {name} {index * 65_536}")
+}
+
+test "a file that's asked for partway is planned with the others" {
+  with_level([], () => {
+    expect ask_for("a", "", "a") == "plan 2000 10000 0 1\nbuild a t s\n"
+    reply = send("a", "want b\n")
+    words = reply.words().list()
+    expect words[..3] == ["added", "b", "plan"]
+    expect words[3].to_int() is some(estimate) and 3800 <= estimate <= 4000
+    expect words[4..].join(" ") == "20000 0 2 build b t s"
+    wait(1700ms)
+    expect send("a", built("a", 2000)) == "accept a\n"
+    wait(1800ms)
+    expect send_last("a", built("b", 2000)) == "accept b\ndone\n"
+
+    expect ask_for("b", "cores 2\n", "a") == "plan 2000 10000 0 1\nbuild a t s\n"
+    expect send("b", "want b\n") == "added b\nplan 2000 20000 0 2\nbuild b t s\n"
+    wait(1700ms)
+    expect send_last("b", built("a", 2000) + built("b", 2000)) == "accept a\naccept b\ndone\n"
+  })
+}
+
+test "asking for a file that's wanted or held only gets its answer" {
+  with_level([], () => {
+    _ = ask_for("a", "", "a")
+    expect send("a", "want a\nwant s\nwant a\n") == "added a\nadded s\nadded a\n"
+    expect send_last("a", built("a", 2000)) == "accept a\ndone\n"
+  })
+}
+
+test "an input that has arrived isn't sent again, whatever is asked for" {
+  with_level([], () => {
+    lines = take_pieces("a", ask_for("a", "", "c"))
+    expect lines == ["plan 2000 10000 1 1"] + model_pieces("m") + ["complete m", "build c t m"]
+    later = take_pieces("a", send("a", "want d\nwant m\n"))
+    expect later.size == 4 and later[..2] == ["added d", "added m"] and later[3] == "build d t m"
+    expect later[2].starts_with("plan") and later[2].ends_with(" 20000 0 2")
+    expect send("a", built("c", 1000)) == "accept c\n"
+    expect send_last("a", built("d", 1000)) == "accept d\ndone\n"
+  })
+}
+
+test "a file that's asked for partway is resumed from the pieces that were listed" {
+  with_level([], () => {
+    checksum = sum(model_contents()[..65_536])
+    parts = List.filled_by(8, index => "part m {index * 65_536} {checksum}\n").join("")
+    _ = ask_for("a", parts, "a")
+    lines = take_pieces("a", send("a", "want m\n"))
+    expect lines[0] == "added m" and lines[1].ends_with(" 10476 1 1")
+    expect lines[2..] == model_pieces("m")[8..] + ["complete m"]
+    expect send_last("a", built("a", 2000)) == "accept a\ndone\n"
+  })
+}
+
+test "an input that's asked for while it builds is only ordered once" {
+  with_level([], () => {
+    expect ask_for("a", "", "g") == "plan 2000 10000 0 2\nbuild f t s\n"
+    reply = send("a", "want f\n")
+    expect reply.starts_with("added f\nplan") and reply.ends_with(" 20000 0 2\n")
+    expect reply.lines().size == 2
+    expect send("a", built("f", 1000)) == "accept f\nbuild g t f\n"
+    expect send_last("a", built("g", 1000)) == "accept g\ndone\n"
+  })
+}
+
+test "a download carries on when another is asked for" {
+  with_level([], () => {
+    first = ask_for("a", "speed 0\n", "m")
+    lines = take_pieces("a", first + send("a", "want n\n"))
+    expect starting(lines, "plan") == ["plan 1000 1000 1 0", "plan 1738 1738 2 0"]
+    expect starting(lines, "piece") == model_pieces("m") + model_pieces("n")
+    expect lines.filter(line => not line.starts_with("p"))
+      == ["added n", "complete m", "complete n", "done"]
+  })
+}
+
+test "only a proper want of a known file may be added to a request" {
+  with_level([], () => {
+    cases: List<(Text, Text)> = [
+      ("want nothing", "error unknown_file nothing"),
+      ("want", "error bad_line"),
+      ("want b c", "error bad_line"),
+      ("stat b", "error bad_line"),
+      ("have b {sum(large_shape())}", "error bad_line"),
+      ("part m 0 {sum("")}", "error bad_line"),
+      ("want b\nwant nothing\nwant c", "added b\nerror unknown_file nothing"),
+    ]
+
+    for at, (line, reply) in cases {
+      _ = ask_for("{at}", "", "a")
+      expect send_last("{at}", "{line}\n") == "{reply}\n"
+    }
+  })
+}
+
+test "a thousand files can be asked for in one go" {
+  names: List<Text> = List.filled_by(1000, at => "source{at * 7 % 1000}")
+  with_level(names.sorted(), () => {
+    _ = ask_for("a", "", "a")
+    reply = send("a", names.map(name => "want {name}\n").join(""))
+    lines = take_pieces("a", reply + send("a", built("a", 2000)))
+    expect starting(lines, "added") == names.map(name => "added {name}")
+    expect starting(lines, "complete").sorted() == names.map(name => "complete {name}").sorted()
+    expect starting(lines, "piece").size == 1000 and starting(lines, "cancel").is_empty()
+    expect lines.has("accept a") and lines.last() == "done"
+  })
+}
+
+test "a want is in time behind the last report, and too late after done" {
+  with_server(() => {
+    start_building("a")
+    expect send("a", "built car.hull {sum(hull)} 1000\nwant car.tags\n")
+      == "accept car.hull\nadded car.tags\nplan 0 0 1 0\n" + piece("car.tags", 0, "")
+
+    // With nothing wanted, the session is over as soon as it starts.
+    expect send_last("b", "link 10000\nstart\nwant car.tags\n") == "plan 0 0 0 0\ndone\n"
+  })
+}
+
+test "asking for a file that was given up ends the session, for the reason that it was" {
+  with_server(() => {
+    (damage_count, is_deleted, reason) =
+      each((5, false, "damaged"), (0, true, "unavailable"), (4, true, "unavailable"))
+    var unsent = "{builder}want car.hull\nstart\n"
+    for _ in 0..damage_count {
+      expect send("a", unsent).ends_with(piece("car.obj", 0, model))
+      unsent = got("car.obj", 0, "noise")
+    }
+
+    if is_deleted { remove_file("files/car.obj") }
+    expect send("a", unsent).ends_with(hull_piece(1))
+    write_file("files/car.obj", model)
+    expect send_last("a", "want car.obj\n") == "added car.obj\nerror {reason} car.obj\n"
+  })
+}
+
+test "an input that has been asked for is no longer given up" {
+  with_server(() => {
+    _ = send("a", "{builder}want car.hull\nstart\n")
+    for _ in 0..4 { _ = send("a", got("car.obj", 0, "noise")) }
+
+    expect send("a", "want car.obj\n").starts_with("added car.obj\nplan")
+    expect send_last("a", got("car.obj", 0, "noise")) == "error damaged car.obj\n"
+
+    _ = send("b", "link 10000\nwant car.hull\nstart\n")
+    remove_file("files/car.obj")
+    expect send("b", "want car.obj\n").starts_with("added car.obj\nplan")
+    expect send_last("b", got_hull(0)).ends_with("error unavailable car.obj\n")
+  })
+}

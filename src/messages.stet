@@ -27,10 +27,12 @@ pub type Report =
   | link(LinkSpeed)
   | speed(BuildSpeed)
   | cores(CoreCount)
+  | want(FileId)
 
 // What the server tells it has happened.
 pub type Notice =
   | plan(time: Micros, download_only_time: Micros, download_count: Size, build_count: Size)
+  | added(FileId)
   | complete(FileId)
   | accept(FileId)
   | reject(FileId)
@@ -115,6 +117,7 @@ pub fn parse_report(catalog: Catalog, line: [u8]) -> Report fails Refusal {
     ["link", speed] => :link(parse_link_speed(speed))
     ["speed", speed] => :speed(parse_build_speed(speed))
     ["cores", count] => :cores(parse_core_count(count))
+    ["want", name] => :want(parse_file(catalog, name))
     else => fail :bad_line
   }
 }
@@ -147,6 +150,7 @@ pub fn Notice.line(self, catalog: Catalog) -> Text {
   match self {
     :plan(time, download_only_time, downloads, builds) =>
       "plan {time.ceil_div(1000)} {download_only_time.ceil_div(1000)} {downloads} {builds}\n"
+    :added(id) => "added {catalog.files[id].name}\n"
     :complete(id) => "complete {describe(catalog, id)}\n"
     :accept(id) => "accept {catalog.files[id].name}\n"
     :reject(id) => "reject {catalog.files[id].name}\n"

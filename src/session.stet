@@ -63,9 +63,10 @@ pub type Session {
   needs_plan: Bool = true,
   next_plan_at: MonotonicTime = MonotonicTime.distant_past(),
 }
-  claim every method {
-    identical(@wanted, old @wanted) and only_moves_forward(old @inventory, @inventory)
-  }
+  claim every method { only_moves_forward(old @inventory, @inventory) }
+
+  // Only the workstation can change what's wanted.
+  claim every method except [receive, receive_want] { identical(@wanted, old @wanted) }
 
   // A wanted file is never given up.
   claim every id in @wanted { not @inventory.is_given_up(id) }
@@ -122,7 +123,7 @@ spec fn confirms_build(report: Report, catalog: Catalog, before: Inventory, id: 
 spec fn ended_build(report: Report) -> FileId? {
   match report {
     :built(id, _, _) | :failed(id) => id
-    :got(_, _) | :link(_) | :speed(_) | :cores(_) => none
+    :got(_, _) | :link(_) | :speed(_) | :cores(_) | :want(_) => none
   }
 }
 
@@ -367,9 +368,24 @@ pub fn Session.receive(edit self, catalog: Catalog, report: Report) -> Notice? f
     succeeds
   }
 
-  // Damage only ends the session if the file is wanted.
+  // Trouble with a file only ends the session if it's wanted, or this report asks for it.
   claim if fails Refusal(refusal) {
-    refusal is :unexpected or (refusal is :damaged(id) and @wanted.has(id))
+    refusal is :unexpected
+      or (refusal is :damaged(id) and @wanted.has(id))
+      or (refusal is :damaged(asked) | :unavailable(asked) and report == :want(asked))
+  }
+
+  // A file that's asked for is wanted from then on, unless it was given up. No other file is.
+  claim if report is :want(id) { fails == before.is_given_up(id) }
+  claim every id: FileId {
+    @wanted.has(id) == ((old @wanted).has(id) or (succeeds and report == :want(id)))
+  }
+
+  // Asking calls for a new plan just if the file is neither wanted nor verified, and it loses
+  // nothing that has been sent, ordered or verified.
+  claim if succeeds and report is :want(id) {
+    @needs_plan == (old @needs_plan or not ((old @wanted).has(id) or before.has(id)))
+      and identical(self, Session { ..old self, wanted: @wanted, needs_plan: @needs_plan })
   }
 
   // If the report has a file given up while it's being built, the answer cancels that build.
@@ -441,7 +457,21 @@ pub fn Session.receive(edit self, catalog: Catalog, report: Report) -> Notice? f
       @needs_plan = true
       none
     }
+    :want(id) => {
+      @receive_want(id)
+      none
+    }
   }
+}
+
+// A file that was given up stays so, and ends the session as it would have if it had been wanted.
+fn Session.receive_want(edit self, id: FileId) fails Refusal {
+  if @inventory.is_given_up(id) {
+    if @damage_counts.get(id) == max_damage_count { fail :damaged(id) }
+    fail :unavailable(id)
+  }
+
+  if @wanted.add(id) and not @inventory.has(id) { @needs_plan = true }
 }
 
 fn Session.receive_build(edit self, catalog: Catalog, id: FileId, checksum: Checksum?) -> Notice?
@@ -479,12 +509,12 @@ fn Session.receive_piece(edit self, catalog: Catalog, piece: Piece, checksum: Ch
     }
     :damaged => {
       damage_count = (@damage_counts.get(piece.file) else 0) + 1
+      @damage_counts[piece.file] = damage_count
       if damage_count == max_damage_count {
         if @wanted.has(piece.file) { fail :damaged(piece.file) }
         return @give_up(catalog, piece.file)
       }
 
-      @damage_counts[piece.file] = damage_count
       @link.continue_from(piece)
       @needs_plan = true
     }

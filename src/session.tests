@@ -83,6 +83,7 @@ fn Workstation.take_notice(edit self, catalog: Catalog, notice: Notice) {
       expect time <= download_only_time
       @estimates.push(time * 1us)
     }
+    :added(_) => {}
     :complete(id) => {
       for index in 0..catalog.files[id].piece_checksums.size {
         expect @disk.is_intact(Piece { file: id, index })

@@ -6,7 +6,7 @@ import tasks
 import server/listener { Connection }
 import ./catalog { Catalog, piece_size }
 import ./inbox { Inbox }
-import ./messages { Refusal, max_line_size }
+import ./messages { Notice, Refusal, max_line_size }
 import ./pieces { PieceReader }
 import ./planner
 import ./session { Request, Session, is_on_track }
@@ -185,6 +185,9 @@ fn answer_reports(
   {
     while inbox.next_line() is some(line) {
       report = messages.parse_report(catalog, line)
+
+      // This comes first, since even a `want` that ends the session is answered.
+      if report is :want(id) { answers.extend(Notice.added(id).line(catalog)) }
       if session.receive(catalog, report) is some(notice) { answers.extend(notice.line(catalog)) }
     }
   } catch e {

@@ -25,7 +25,8 @@ fn Drive.is_intact(self, piece: Piece) -> Bool {
 }
 
 // Something that the workstation does partway. Its real speeds change to those that it reports.
-type Change = link(LinkSpeed) | speed(BuildSpeed) | cores(CoreCount) | reconnect
+// A `want` picks one of the catalog's files.
+type Change = link(LinkSpeed) | speed(BuildSpeed) | cores(CoreCount) | want(u8) | reconnect
 
 data Conditions {
   faults: List<Fault>,
@@ -39,6 +40,14 @@ data Conditions {
   report_delay: Duration = 0s,
 }
 
+fn Conditions.can_cause(self, refusal: Refusal) -> Bool {
+  match refusal {
+    :damaged(id) => @damage.any((piece, count) => piece.file == id and count >= 5)
+    :unavailable(id) => @unreadable.any(piece => piece.file == id)
+    else => false
+  }
+}
+
 // Something that the server has sent.
 type Message = order(Order) | notice(Notice)
 
@@ -47,6 +56,8 @@ data RunningBuild { file: FileId, ends_at: MonotonicTime, took: Duration }
 type Workstation {
   conditions: Conditions,
   disk: Drive,
+  asked_for: Set<FileId>,
+  promised: Set<FileId> = Set(),  // those that were in this session's request, or have been added
   said_link_speed: LinkSpeed = 1_000_000,
   said_build_speed: BuildSpeed = 100,
   steps_since_change: Size = 0,
@@ -83,7 +94,7 @@ fn Workstation.take_notice(edit self, catalog: Catalog, notice: Notice) {
       expect time <= download_only_time
       @estimates.push(time * 1us)
     }
-    :added(_) => {}
+    :added(id) => _ = @promised.add(id)
     :complete(id) => {
       for index in 0..catalog.files[id].piece_checksums.size {
         expect @disk.is_intact(Piece { file: id, index })
@@ -118,7 +129,10 @@ fn Workstation.take_order(edit self, catalog: Catalog, order: Order) {
       @start_builds(catalog)
     }
     :send(piece) => @save_piece(piece)
-    :done => @is_done = true
+    :done => {
+      expect @promised.all(id => @disk.is_good(id))
+      @is_done = true
+    }
   }
 }
 
@@ -131,6 +145,8 @@ fn Workstation.save_piece(edit self, piece: Piece) {
     checksum = wrong_checksum
   }
 
+  is_next = piece.index == 0 or @kept_pieces.has(Piece { ..piece, index: piece.index - 1 })
+  if is_next and checksum != wrong_checksum { @kept_pieces.add(piece) }
   @disk.pieces[piece] = checksum
   @report(:got(piece, checksum))
 }
@@ -189,7 +205,7 @@ fn Workstation.next_report(edit self) -> Report? {
 }
 
 // Returns false if the change is to drop the connection.
-fn Workstation.make_due_change(edit self) -> Bool {
+fn Workstation.make_due_change(edit self, catalog: Catalog) -> Bool {
   (gap, change) = @conditions.changes.first() else return true
   @steps_since_change += 1
   if @steps_since_change <= gap { return true }
@@ -209,24 +225,30 @@ fn Workstation.make_due_change(edit self) -> Bool {
       @conditions.core_count = count
       @report(:cores(count))
     }
-    :reconnect => {}
+    :want(choice) if not catalog.files.is_empty() => {
+      id = Int(choice) % catalog.files.size
+      @asked_for.add(id)
+      @report(:want(id))
+    }
+    :want(_) | :reconnect => {}
   }
 
   @conditions.changes.remove(0).1 is not :reconnect
 }
 
 // Forgets any earlier session, and says what's on the drive.
-fn Workstation.request(edit self, catalog: Catalog, wanted: [FileId]) -> Request {
+fn Workstation.request(edit self, catalog: Catalog) -> Request {
   (@wire, @reports, @link_free_at) = (Deque(), Deque(), @now)
   (@queue, @running, @ordered, @disk.outputs) = (Deque(), [], Set(), Map())
   (@start_times, @kept_pieces, @has_lowered_cores) = (Map(), Set(), false)
+  (@promised, @is_done) = (@asked_for, false)
 
   var request = Request {
     link_speed: @said_link_speed,
     build_speed: @said_build_speed,
     core_count: @conditions.core_count,
     held: @disk.placed,
-    wanted: Set.of(wanted),
+    wanted: @asked_for,
   }
 
   for id, file in catalog.files {
@@ -275,11 +297,11 @@ fn Session.expect_no_idle_core(self, catalog: Catalog, planned: [FileId]) {
 }
 
 // Plays the server's part, as talk does, until the workstation is done or drops the connection.
-fn Workstation.connect(edit self, catalog: Catalog, wanted: [FileId]) {
-  var session = Session.new(catalog, @request(catalog, wanted))
+fn Workstation.connect(edit self, catalog: Catalog) {
+  var session = Session.new(catalog, @request(catalog)), wanted = @asked_for.keys()
   var heard_link_speed = @said_link_speed, has_ended = false, given_up = Set<FileId>()
   var planned = List<FileId>()
-  while not @is_done and @make_due_change() {
+  while not @is_done and @make_due_change(catalog) {
     if not has_ended and session.is_plan_due(@now) {
       @check_late_builds(catalog, session.processor)
       outlook = session.outlook(catalog, @now)
@@ -298,7 +320,8 @@ fn Workstation.connect(edit self, catalog: Catalog, wanted: [FileId]) {
     while not has_ended and session.next_order(catalog) is some(order) {
       if order is :send(piece) and @conditions.unreadable.has(piece) {
         @conditions.unreadable.swap_remove(piece)  // It's put right, but too late for this session.
-        expect given_up.add(piece.file) and session.withdraw(catalog, piece) is none
+        notice = session.withdraw(catalog, piece)
+        expect given_up.add(piece.file) and notice is none
         continue
       }
 
@@ -312,6 +335,12 @@ fn Workstation.connect(edit self, catalog: Catalog, wanted: [FileId]) {
     @step(catalog, wake_at)
     while @next_report() is some(report) {
       if report is :link(speed) { heard_link_speed = speed }
+      if report is :want(id) {
+        if has_ended { continue }
+        wanted.push_unique(id)
+        @transmit(:notice(:added(id)), 0)
+      }
+
       notice = session.receive(catalog, report) else continue
       if notice is :complete(id) | :accept(id) { expect not given_up.has(id) }
       @transmit(:notice(notice), 0)
@@ -336,9 +365,25 @@ fn sync(
   said_link_speed: LinkSpeed = 1_000_000,
 ) -> Outcome {
   began = Clock.monotonic()
-  var station = Workstation { conditions, disk, said_link_speed, now: began, link_free_at: began }
+  var station = Workstation {
+    conditions,
+    disk,
+    asked_for: Set.of(wanted),
+    said_link_speed,
+    now: began,
+    link_free_at: began,
+  }
+
+  // It connects again for a file that it asked for too late. If one that it asked for partway
+  // really can't be downloaded, it connects again and does without.
   catalog = Catalog.new(files)
-  while not station.is_done { station.connect(catalog, wanted) }
+  while not (station.is_done and station.promised.has_all(station.asked_for)) {
+    station.connect(catalog) catch Refusal(refusal) {
+      (:damaged(id) | :unavailable(id)) = refusal else fail refusal
+      if wanted.has(id) { fail refusal }
+      expect conditions.can_cause(refusal) and station.asked_for.swap_remove(id)
+    }
+  }
 
   expect wanted.all(id => station.disk.is_good(id))
   expect station.running.is_empty() and station.queue.is_empty()
@@ -437,7 +482,7 @@ fn random_change(edit rng: random.Rng, max_cores: CoreCount) -> Change {
 
 // A troubled workstation starts with old files and unfinished downloads, and changes as it goes.
 // Pieces of the first 15 files, which it doesn't want, may be unreadable or always damaged.
-fn sync_busily(seed: u64, is_troubled: Bool, core_count: CoreCount) {
+fn sync_busily(seed: u64, is_troubled: Bool, core_count: CoreCount, want_count: Size = 0) {
   var rng = random.new(seed)
   files = List.filled_by(30, id => {
     size = rng.below(30 * piece_size)
@@ -477,7 +522,13 @@ fn sync_busily(seed: u64, is_troubled: Bool, core_count: CoreCount) {
     }
   }
 
-  _ = sync(files, List.filled_by(15, at => 15 + at), conditions, disk)
+  // If it asks for more partway, it starts with fewer.
+  for _ in 0..want_count {
+    change: (u8, Change) = (u8(rng.below(30)), :want(u8(rng.below(30))))
+    conditions.changes.insert(rng.below(conditions.changes.size + 1), change)
+  }
+
+  _ = sync(files, List.filled_by(15 - want_count, at => 15 + at), conditions, disk)
 }
 
 test "the same, in busy sessions with deep recipes" {
@@ -485,6 +536,10 @@ test "the same, in busy sessions with deep recipes" {
 }
 
 test "the same, with any seed" (seed: u64) { sync_busily(seed, true, each(1, 2, 6)) }
+
+test "the same, while it asks for more files" (seed: u64) {
+  sync_busily(seed, each(false, true), each(1, 4), want_count: 10)
+}
 
 // A model, a hull of three pieces that's built from it, and a tree that's built from the hull.
 test "each change, at each step, meets each fault of a build" {
@@ -495,7 +550,16 @@ test "each change, at each step, meets each fault of a build" {
   ]
 
   faults: List<Fault> = [:none_at_all, :slow(30), :hangs, :wrong, :crashes]
-  change = each(Change.reconnect, :speed(0), :speed(1), :link(10_000), :link(1_000_000_000))
+  change = each(
+    Change.reconnect,
+    :speed(0),
+    :speed(1),
+    :link(10_000),
+    :link(1_000_000_000),
+    :want(0),
+    :want(1),
+    :want(2),
+  )
   wanted: List<FileId> = if each(false, true) { [1, 2] } else { [2] }
   var disk = Drive {}
   for id, file in files { disk.hold(file, id, :out_of_date, [:intact, :torn]) }
@@ -811,4 +875,45 @@ test "eight cores come near one that's eight times as fast" {
   eight = sync_derived(files, Conditions { faults: [], core_count: 8 })
   fast = sync_derived(files, Conditions { faults: [], changes: [(0, :speed(800))] })
   expect eight.took < fast.took * 11 / 10 and eight.plan_count == 1
+}
+
+// A source s, which is held, and the other files of `with_level` in main.tests.
+type LevelFile = s | m | n | a | b | c | d | e | f | g
+
+// Asks for the first file, and for the others after this many steps.
+fn sync_level(first: LevelFile, steps: u8, later: [LevelFile], core_count: CoreCount) -> Outcome {
+  var files: List<File> = [source(0, 1), source(1, 1_000_000), source(2, 1_000_000)]
+  for (work, input) in [
+    (2000, 0),
+    (2000, 0),
+    (1000, 1),
+    (1000, 1),
+    (1000, 2),
+    (1000, 0),
+    (1000, 8),
+  ] {
+    files.push(derived(files.size, 10_000_000, work, [input]))
+  }
+
+  var conditions = Conditions { faults: List.filled(10, :none_at_all), core_count }, disk = Drive {}
+  for at, file in later {
+    conditions.changes.push((if at == 0 { steps } else { 0 }, :want(u8(Int(file)))))
+  }
+
+  disk.hold(files[0], 0, :current, [])
+  sync(files, [Int(first)], conditions, disk)
+}
+
+test "a file that's asked for partway only adds its own work" {
+  // Each is asked for once the first order to build has arrived.
+  (outcome, time, build_count) = each(
+    (sync_level(:a, 2, [:b], 1), 4s, 2),
+    (sync_level(:a, 2, [:b], 2), 2s, 2),
+    (sync_level(:c, 19, [:d, :m], 1), 3s, 2),
+    (sync_level(:g, 2, [:f], 1), 2s, 2),
+    (sync_level(:a, 2, [:m], 1), 2s, 1),
+  )
+
+  expect is_about(outcome.took, time) and outcome.built.size == build_count
+  expect outcome.plan_count == 2 and outcome.canceled.is_empty()
 }

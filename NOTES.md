@@ -22,7 +22,7 @@
 - A workstation is taken to download one file at a time, and to build one on each core. Estimates leave out round trips and the protocol's own bytes.
 - If building would take exactly as long as downloading everything, nothing is built.
 - With several cores, a free one is planned to take the build that has the longest chain of work ahead of it. Builds that have been ordered keep their turns, and of two plans that take equally long, the one that cancels fewer is preferred, unless downloading everything is as quick.
-- Once a `want` after `start` has called for a new plan, a tie goes to the plan that cancels fewer for the rest of the session, on one core too, and even against downloading everything.
+- The plan that follows a `want` only cancels a build if it's quicker than carrying on with the builds that were planned, and downloading the new files. In that plan a tie goes to the one that cancels fewer, on one core too, and even against downloading everything.
 - About a second of builds for each core is ordered ahead, up to 256 orders for each core and 4,096 in all. With several cores, orders follow the plan. If a build with little time to spare is waiting for an input, only builds of up to a quarter of a second are ordered ahead of it, and only that much for each core.
 - After `cores` is lowered, a build that's still running is planned to run on, and the next one to wait until fewer than that many are running.
 - Inputs that were fetched or built along the way stay on the workstation.
@@ -30,7 +30,7 @@
 - Each build is timed by itself, from when a core is free for it and its order, and any cancel since, has reached the workstation. It's late once it has taken a quarter longer than expected, plus a second. A change of speed applies only to what's left of a running build. A late build is taken to be half done, and is canceled when a new plan does better without it.
 - The build speed follows the times of accepted builds, at most fourfold at a step, and is halved once by a plan that cancels any late builds. `cores` doesn't change it. The link speed is always what the workstation last said.
 - A new plan waits ten times as long as the last one took to make. Work goes on under the old one meanwhile, and the wait ends as soon as that runs out.
-- If the search for a plan takes five seconds of processor time, the plan is to download everything.
+- If the search for a plan takes five seconds of processor time, the plan is to download everything, even after a `want`.
 - An answer is owed from when the server begins to send its piece. Any byte from the workstation restarts the minute, even part of a line.
 - A workstation that's dropped while a send to it is held up is reset, since `error silent` can't go in the middle of a piece. So is one that holds up a send for a minute by reading nothing, whatever it says meanwhile.
 - A file that's given up may be in the middle of a build, if its damaged piece was sent under an earlier plan. That build is canceled at once.

@@ -43,7 +43,9 @@ pub fn choose(problem: Problem) -> Plan {
 
   fallback = download_only(problem)
   schedule = arrange(problem, search(problem))
-  if finish_time(problem, schedule) is some(time) and time < fallback.time {
+  wins_tie = not problem.earlier_builds.is_empty() and count_turns(problem, schedule) > 0
+  if finish_time(problem, schedule) is some(time)
+      and (time < fallback.time or (time == fallback.time and wins_tie)) {
     return Plan { schedule, time, download_only_time: fallback.time }
   }
 
@@ -72,11 +74,15 @@ pub fn choose_within(cpu_time: Duration, problem: Problem) -> Plan? {
 // A choice of builds, and how it turns out.
 data Trial { builds: List<Bool>, time: Micros, kept_turn_count: Size, is_processor_last: Bool }
 
+fn count_turns(problem: Problem, schedule: Schedule) -> Size {
+  schedule.builds.count(id => problem.items[id].turn is not none)
+}
+
 fn try_out(problem: Problem, take builds: List<Bool>) -> Trial {
   schedule = arrange(problem, builds)
   time = finish_time(problem, schedule) else panic("an arranged schedule works")
   link_done_at = schedule.downloads.sum(id => problem.items[id].download_time)
-  kept_turn_count = schedule.builds.count(id => problem.items[id].turn is not none)
+  kept_turn_count = count_turns(problem, schedule)
   Trial { builds, time, kept_turn_count, is_processor_last: time > link_done_at }
 }
 
@@ -131,6 +137,7 @@ fn search(problem: Problem) -> List<Bool> {
 
   if too_many is some(builds) { split_difference(problem, too_few, builds, edit best) }
   try_keeping_turns(problem, edit best)
+  try_carrying_on(problem, edit best)
   polish(problem, edit best)
   best.builds
 }
@@ -161,6 +168,15 @@ fn try_keeping_turns(problem: Problem, edit best: Trial) {
   }
 
   if builds != best.builds { best.keep_if_better(try_out(problem, builds)) }
+}
+
+// Tries the earlier plan's builds, with whatever has been asked for since downloaded.
+fn try_carrying_on(problem: Problem, edit best: Trial) {
+  if problem.earlier_builds.is_empty() { return }
+  var builds = List.filled(problem.items.size, false)
+  for id in problem.earlier_builds { builds[id] = problem.items[id].build_time is not none }
+
+  best.keep_if_better(try_out(problem, builds))
 }
 
 // Prices don't see the time that the processor spends waiting for an input, which matters most when

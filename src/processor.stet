@@ -50,10 +50,10 @@ fn Timer.follow_speed(edit self, speed: BuildSpeed, now: MonotonicTime) {
 pub type Processor {
   pub pace: Pace,
   pub core_count: CoreCount,
-  pub readonly planned: ProofOnly<List<FileId>> = proof_only([]),  // the latest plan's builds
-  candidates: Heap<Candidate> = Heap(),  // planned builds whose inputs may be verified
+  pub readonly planned: List<FileId> = [],        // the latest plan's builds
+  candidates: Heap<Candidate> = Heap(),           // planned builds whose inputs may be verified
   blocked: Map<FileId, List<Candidate>> = Map(),  // the others, each under an input that it lacks
-  blocked_ranks: SortedSet<Size> = SortedSet(),  // of those that are urgent
+  blocked_ranks: SortedSet<Size> = SortedSet(),   // of those that are urgent
   rank_count: Size = 0,
   jobs: Deque<Job> = Deque(),          // ordered builds, which the workstation starts in this order
   timers: Map<FileId, Timer> = Map(),  // for the jobs that are running
@@ -120,14 +120,15 @@ pub fn Processor.ordered_files(self) -> List<FileId> {
   @jobs.map(job => job.file)
 }
 
-// If builds only run one at a time, their order makes no difference to a plan, so there are none.
-pub fn Processor.turns(self) -> Map<FileId, Turn> {
+// If builds only run one at a time, their order makes no difference to a plan, so there are none
+// unless it's to prefer them.
+pub fn Processor.turns(self, is_preferred: Bool) -> Map<FileId, Turn> {
   claim every id, turn in result {
     if turn.is_surplus { is_surplus(self, id) }
   }
 
   var turns = Map<FileId, Turn>()
-  if @core_count == 1 and @timers.size <= 1 { return turns }
+  if @core_count == 1 and @timers.size <= 1 and not is_preferred { return turns }
   for position, job in @jobs {
     turns[job.file] = Turn {
       position,
@@ -147,7 +148,7 @@ pub fn Processor.time_left(self, id: FileId, work: Work, now: MonotonicTime) -> 
 
 // Replaces the planned builds. Those that have been ordered stay until they end.
 pub fn Processor.follow(edit self, builds: [FileId], urgent: Set<FileId>) {
-  @planned = proof_only(builds)
+  @planned = copy builds
   @candidates = Heap.of(
     List.filled_by(builds.size, rank => Candidate {
       rank,

@@ -114,7 +114,7 @@ pub fn Session.outlook(self, catalog: Catalog, now: MonotonicTime) -> Outlook {
   files = reached.keys().sorted()
   prove every id in reached { files.has(id) }
 
-  turns = @processor.turns()
+  turns = @processor.turns(is_preferred: @has_new_wants)
   var item_ids = Map<FileId, ItemId>(), items = List<Item>()
   items.reserve(files.size)
   for at, id in files {
@@ -145,7 +145,11 @@ pub fn Session.outlook(self, catalog: Catalog, now: MonotonicTime) -> Outlook {
   }
 
   wanted = missing.map(id => item_ids.get(id) else panic("each wanted file was reached"))
-  problem = Problem { items, wanted, core_count: @processor.core_count }
+  var problem = Problem { items, wanted, core_count: @processor.core_count }
+  if @has_new_wants {
+    problem.earlier_builds = @processor.planned.filter_map(id => item_ids.get(id))
+  }
+
   Outlook { problem, files, taken_at: now }
 }
 
@@ -228,7 +232,7 @@ pub fn Session.follow(
     :plan(plan.time, plan.download_only_time, downloads.size, builds.size),
   ]
 
-  @needs_plan = false
+  (@needs_plan, @has_new_wants) = (false, false)
   @next_plan_at = now + (now - outlook.taken_at) * rest_per_plan
   notices.append(@cancel_builds_except(catalog, builds))
   @link.follow(downloads)

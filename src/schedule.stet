@@ -29,7 +29,15 @@ pub fn Item.turn_or(self, key: Int) -> Int {
   if @turn is some(turn) { Int.min_value() + turn.position } else { key }
 }
 
-pub data Problem { items: List<Item>, wanted: List<ItemId>, core_count: CoreCount = 1 }
+pub data Problem {
+  items: List<Item>,
+  wanted: List<ItemId>,
+  core_count: CoreCount = 1,
+
+  // If more files have been asked for, the builds of the plan so far. Those that have turns are
+  // only to be canceled for a plan that's quicker than carrying on with these.
+  earlier_builds: List<ItemId> = [],
+}
 
 pub fn Problem.build_time(self, id: ItemId) -> Micros {
   @items[id].build_time else panic("only an item with a build time is built")

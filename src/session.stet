@@ -61,6 +61,7 @@ pub type Session {
   processor: Processor,
   damage_counts: Map<FileId, Size> = Map(),  // for each file's first unconfirmed piece
   needs_plan: Bool = true,
+  has_new_wants: Bool = false,  // The latest plan was made before a missing file was asked for.
   next_plan_at: MonotonicTime = MonotonicTime.distant_past(),
 }
   claim every method { only_moves_forward(old @inventory, @inventory) }
@@ -385,7 +386,7 @@ pub fn Session.receive(edit self, catalog: Catalog, report: Report) -> Notice? f
   // nothing that has been sent, ordered or verified.
   claim if succeeds and report is :want(id) {
     @needs_plan == (old @needs_plan or not ((old @wanted).has(id) or before.has(id)))
-      and identical(self, Session { ..old self, wanted: @wanted, needs_plan: @needs_plan })
+      and identical((@inventory, @link, @processor), (before, old @link, old @processor))
   }
 
   // If the report has a file given up while it's being built, the answer cancels that build.
@@ -471,7 +472,7 @@ fn Session.receive_want(edit self, id: FileId) fails Refusal {
     fail :unavailable(id)
   }
 
-  if @wanted.add(id) and not @inventory.has(id) { @needs_plan = true }
+  if @wanted.add(id) and not @inventory.has(id) { (@needs_plan, @has_new_wants) = (true, true) }
 }
 
 fn Session.receive_build(edit self, catalog: Catalog, id: FileId, checksum: Checksum?) -> Notice?

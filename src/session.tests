@@ -6,6 +6,7 @@ import ./catalog { File, piece_size }
 import ./catalogs { derived, file_checksum, piece_checksum, source, wrong_checksum }
 import ./planner
 import ./recipes { Work }
+import ./schedule { arrange, finish_time }
 
 type Fault = none_at_all | slow(factor: u8) | hangs | wrong | crashes
 
@@ -916,4 +917,62 @@ test "a file that's asked for partway only adds its own work" {
 
   expect is_about(outcome.took, time) and outcome.built.size == build_count
   expect outcome.plan_count == 2 and outcome.canceled.is_empty()
+}
+
+// Sizes and works come in whole seconds, so that there are many ties.
+fn round_catalog(edit rng: random.Rng, count: Size) -> Catalog {
+  Catalog.new(List.filled_by(count, id => {
+    size = 1_000_000 * (1 + rng.below(4))
+    if id < 2 { return source(id, size / 2) }
+    inputs: List<FileId> = List.filled_by(rng.below(2), _ => rng.below(id))
+    derived(id, size, 1000 * (1 + rng.below(3)), inputs)
+  }))
+}
+
+test "asking for a file only cancels a build for a plan that's quicker than carrying on" {
+  (core_count, file_count) = each((1, 8), (1, 30), (3, 30))
+  var cancel_count = 0
+  for seed in 0..200 {
+    var rng = random.new(u64(seed))
+    catalog = round_catalog(edit rng, file_count)
+    wanted: List<FileId> = List.filled_by(file_count / 2, _ => rng.below(file_count))
+    request = Request {
+      link_speed: 1_000_000,
+      build_speed: 100,
+      core_count,
+      wanted: Set.of(wanted),
+    }
+
+    var session = Session.new(catalog, request)
+    _ = session.plan_and_order(catalog)
+    earlier_builds = copy session.processor.planned
+    _ = session.receive(catalog, :want(rng.below(file_count)))
+    if not session.is_plan_due(Clock.monotonic()) { continue }
+
+    outlook = session.outlook(catalog, Clock.monotonic())
+    plan = planner.choose(outlook.problem)
+    if session.follow(catalog, outlook, plan, Clock.monotonic()).size == 1 { continue }
+    cancel_count += 1
+    carrying_on = arrange(outlook.problem, outlook.files.map(id => earlier_builds.has(id)))
+    expect finish_time(outlook.problem, carrying_on) is some(time) and plan.time < time
+  }
+
+  expect cancel_count > 0
+}
+
+test "a tie with downloading everything only spares a build in the plan that follows a want" {
+  catalog = Catalog.new([derived(0, 4_000_000, 2000, []), source(1, 0)])
+  request = Request { link_speed: 1_000_000, build_speed: 100, wanted: Set.of([0]) }
+  var session = Session.new(catalog, request)
+  expect session.plan_and_order(catalog) == [:build(0)]
+
+  _ = session.receive(catalog, :link(2_000_000))
+  if each(false, true) {
+    _ = session.receive(catalog, :want(1))
+    expect session.plan_and_order(catalog) == [:send(Piece { file: 1, index: 0 })]
+    expect session.inventory.stage(0) is :building
+  }
+
+  _ = session.plan_and_order(catalog)
+  expect session.inventory.stage(0) is :download_only
 }

@@ -21,7 +21,11 @@ pub data File {
   recipe: Recipe?,
 }
 
-pub type Catalog { pub readonly files: List<File>, ids: Map<Text, FileId> }
+pub type Catalog {
+  pub readonly files: List<File>,
+  pub readonly total_name_size: Size,
+  ids: Map<Text, FileId>,
+}
   claim every id, file in @files { is_well_formed(id, file) }
 
 // The file has a checksum for each of its pieces, and comes after its inputs.
@@ -37,7 +41,8 @@ pub fn Catalog.new(take files: List<File>) -> Catalog {
   var ids = Map<Text, FileId>()
   for id, file in files { ids[file.name] = id }
 
-  Catalog { files, ids }
+  total_name_size = files.sum(file => file.name.size)
+  Catalog { files, total_name_size, ids }
 }
 
 pub fn Catalog.find(self, name: Str) -> FileId? { @ids.get(name) }

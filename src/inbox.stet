@@ -9,6 +9,7 @@ const max_silence = 60s
 const never_due = MonotonicTime.distant_future()
 
 pub type Inbox {
+  room_for_wants: Size,
   bytes: List<u8> = [],
   read_size: Size = 0,
   heard_at: MonotonicTime = MonotonicTime.distant_past(),
@@ -17,9 +18,9 @@ pub type Inbox {
   claim @read_size <= @bytes.size
 
 // Takes over the connection's input, including whatever came behind `start`.
-pub fn Inbox.new(edit connection: Connection) -> Inbox {
+pub fn Inbox.new(edit connection: Connection, room_for_wants: Size) -> Inbox {
   connection.idle_timeout = forever
-  var inbox = Inbox {}
+  var inbox = Inbox { room_for_wants }
   if connection.buffered_size() > 0 { inbox.read_from(edit connection) }
   inbox
 }
@@ -92,9 +93,9 @@ pub fn Inbox.wait(edit self, edit connection: Connection, wake_at: MonotonicTime
 
 // Reads while a send is held up, and returns when the workstation's minute runs out. It always
 // waits for a moment, so a send that has room isn't cut short. It holds as many reports as may be
-// owed, so that sending never waits for reading.
+// owed, and a `want` for every file, so that sending never waits for reading.
 pub fn Inbox.listen(edit self, socket: net.ConnId, report_count: Size) {
-  max_unread_size = report_count * max_line_size
+  max_unread_size = report_count * max_line_size + @room_for_wants
   while @bytes.size < max_unread_size {
     var bytes = List<u8>()
     timeout = max(time_until(@silent_at()), 100ms)

@@ -122,6 +122,11 @@ pub fn parse_report(catalog: Catalog, line: [u8]) -> Report fails Refusal {
   }
 }
 
+// How many bytes it takes to ask for every file.
+pub fn size_of_all_wants(catalog: Catalog) -> Size {
+  "want \r\n".size * catalog.files.size + catalog.total_name_size
+}
+
 fn describe(catalog: Catalog, id: FileId) -> Text {
   file = catalog.files[id]
   "{file.name} {file.size} {codec.hex(file.checksum)}"

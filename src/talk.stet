@@ -80,7 +80,8 @@ fn run_session(
   claim if fails Refusal.damaged(id) { (old session).wanted.has(id) }
   claim if fails Refusal.unavailable(id) { (old session).wanted.has(id) }
 
-  var reader = PieceReader.new(), inbox = Inbox.new(edit connection), output = List<u8>()
+  var reader = PieceReader.new(), output = List<u8>()
+  var inbox = Inbox.new(edit connection, messages.size_of_all_wants(catalog))
   loop {
     invariant is_on_track(session, catalog) and identical(session.wanted, (old session).wanted)
 

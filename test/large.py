@@ -30,13 +30,15 @@ def serving(title, recipes):
     assert server.wait(10) == 0
 
 
-def sync(wanted, link, speed, build, is_paced=False, cores=1):
-    """Plays a workstation that keeps nothing. `build` gives its answer. Returns the first plan."""
-    verified, plans, link_free_at = set(), [], 0
+def sync(wanted, link, speed, build, is_paced=False, cores=1, later=()):
+    """Plays a workstation that keeps nothing. `build` gives its answer. It asks for `later` right
+    behind `start`, before it reads anything. Returns the first plan."""
+    verified, plans, added, link_free_at = set(), [], [], 0
     with socket.create_connection(("127.0.0.1", PORT), timeout=100) as connection:
         connection.setsockopt(socket.IPPROTO_TCP, socket.TCP_NODELAY, 1)
         wants = "".join(f"want {name}\n" for name in wanted)
         connection.sendall(f"link {link}\nspeed {speed}\ncores {cores}\n{wants}start\n".encode())
+        connection.sendall("".join(f"want {name}\n" for name in later).encode())
         stream = connection.makefile("rb")
         while (words := stream.readline().decode().split()) != ["done"]:
             match words:
@@ -50,12 +52,15 @@ def sync(wanted, link, speed, build, is_paced=False, cores=1):
                     assert verified.issuperset(inputs)
                     connection.sendall(f"{build(name)}\n".encode())
                 case ["complete" | "accept", name, *_]:
+                    assert name not in verified
                     verified.add(name)
+                case ["added", name]:
+                    added.append(name)
                 case ["plan", *numbers]:
                     plans.append([int(n) for n in numbers])
                 case _:
                     assert words and words[0] in ("reject", "cancel"), words
-    assert verified.issuperset(wanted)
+    assert verified.issuperset(wanted) and verified.issuperset(later) and added == list(later)
     assert all(estimate <= download_only for estimate, download_only, _, _ in plans)
     return plans[0]
 
@@ -97,9 +102,23 @@ with serving("largest catalog", recipes):
 with serving("largest catalog on 256 cores", recipes):
     assert sync(wanted, 10_000, 100, mostly_right, cores=256)[0] < estimate / 4
 
+with serving("largest catalog, asked for partway", recipes):
+    sync(wanted[:100], 10_000, 100, mostly_right, later=wanted)
+
+# These lines are far more than the sockets hold, and so are their answers.
+long_names = [f"{n:0255}" for n in range(99_999)]
+for name in long_names:
+    make(name, 1)
+with serving("longest names, asked for partway", ["0 pack 1 " + " ".join(long_names)]):
+    sync(["0"], 1_000_000, 0, None, later=long_names)
+
 with serving("200 callers", recipes[:100]), ThreadPoolExecutor(200) as pool:
     wanted = list(map(str, range(20_000, 20_100)))
     list(pool.map(lambda n: sync(wanted, 10_000, 100, mostly_right, cores=1 + n // 2), range(200)))
+
+with serving("200 callers asking partway", recipes[:100]), ThreadPoolExecutor(200) as pool:
+    tails = [wanted[n // 2 :] for n in range(200)]
+    list(pool.map(lambda tail: sync(wanted[:1], 10_000, 100, mostly_right, later=tail), tails))
 
 # The longest chain, which is too much for the search.
 with serving("longest chain", [f"{n} step 1 {n - 1}" for n in range(1, 100_000)]):

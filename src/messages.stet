@@ -106,6 +106,8 @@ pub fn parse_command(catalog: Catalog, line: [u8]) -> Command fails Refusal {
 }
 
 pub fn parse_report(catalog: Catalog, line: [u8]) -> Report fails Refusal {
+  claim if fails Refusal(refusal) { refusal is :bad_line | :unknown_file(_) }
+
   match words_of(line) {
     ["got", name, offset, hex] => {
       piece = Piece { file: parse_file(catalog, name), index: parse_piece_index(offset) }

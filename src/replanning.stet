@@ -204,6 +204,10 @@ pub fn Session.follow(
       and every input in recipe.inputs { is_provided(self, input) }
   }
 
+  // It neither downloads nor builds a file that's verified.
+  claim every id in @link.planned { not @inventory.has(id) }
+  claim every id in @processor.planned { not @inventory.has(id) }
+
   // It does without every file that was given up.
   claim every id in @link.planned { not @inventory.is_given_up(id) }
   claim every id in @processor.planned { not @inventory.is_given_up(id) }

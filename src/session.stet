@@ -382,6 +382,9 @@ pub fn Session.receive(edit self, catalog: Catalog, report: Report) -> Notice? f
     @wanted.has(id) == ((old @wanted).has(id) or (succeeds and report == :want(id)))
   }
 
+  // A `want` is answered as it's read, and not here.
+  claim if succeeds { result is not some(:added(_)) }
+
   // Asking calls for a new plan just if the file is neither wanted nor verified, and it loses
   // nothing that has been sent, ordered or verified.
   claim if succeeds and report is :want(id) {

@@ -4,7 +4,7 @@ import io
 import net
 import tasks
 import server/listener { Connection }
-import ./catalog { Catalog, piece_size }
+import ./catalog { Catalog, FileId, piece_size }
 import ./inbox { Inbox }
 import ./messages { Notice, Refusal, max_line_size }
 import ./pieces { PieceReader }
@@ -40,6 +40,12 @@ pub fn handle_connection(edit connection: Connection, folder: io.Folder, catalog
     }
   }
 
+  claim before messages.Notice.line(notice, _) {
+    if notice is :added(id) {
+      last messages.parse_report returned report and report == :want(id)
+    }
+  }
+
   claim before messages.done_line() { last Session.next_order returned order and order == :done }
 
   {
@@ -68,6 +74,11 @@ fn read_request(edit connection: Connection, catalog: Catalog) -> Request {
   }
 }
 
+// The file was wanted already, or a `want` for it has been read since.
+spec fn was_asked_for(before: Session, id: FileId) -> Bool {
+  before.wanted.has(id) or any messages.parse_report(_, _) returned report { report == :want(id) }
+}
+
 fn run_session(
   edit connection: Connection,
   folder: io.Folder,
@@ -77,18 +88,20 @@ fn run_session(
   proved require is_on_track(session, catalog)
 
   // Trouble with a file only ends the session if the workstation asked for that file.
-  claim if fails Refusal.damaged(id) { (old session).wanted.has(id) }
-  claim if fails Refusal.unavailable(id) { (old session).wanted.has(id) }
+  claim if fails Refusal.damaged(id) { was_asked_for(old session, id) }
+  claim if fails Refusal.unavailable(id) { was_asked_for(old session, id) }
 
   var reader = PieceReader.new(), output = List<u8>()
   var inbox = Inbox.new(edit connection, messages.size_of_all_wants(catalog))
   loop {
-    invariant is_on_track(session, catalog) and identical(session.wanted, (old session).wanted)
+    invariant is_on_track(session, catalog)
+    invariant every id in session.wanted { was_asked_for(old session, id) }
 
     if session.is_plan_due(Clock.monotonic()) { replan(catalog, edit session, edit output) }
 
     while session.next_order(catalog) is some(order) {
-      invariant is_on_track(session, catalog) and identical(session.wanted, (old session).wanted)
+      invariant is_on_track(session, catalog)
+      invariant every id in session.wanted { was_asked_for(old session, id) }
 
       match order {
         :send(piece) => {
@@ -174,8 +187,15 @@ fn answer_reports(
 ) {
   claim if succeeds and is_on_track(old session, catalog) { is_on_track(session, catalog) }
   claim if fails Refusal(refusal) {
-    refusal is not :unavailable(_) and if refusal is :damaged(id) { session.wanted.has(id) }
+    if refusal is :damaged(id) | :unavailable(id) { was_asked_for(old session, id) }
   }
+
+  // The wanted files are just those that have been asked for, and each `want` has its answer.
+  claim if succeeds {
+    every id: FileId { session.wanted.has(id) == was_asked_for(old session, id) }
+  }
+
+  claim after messages.parse_report returned :want(id) { Notice.line(:added(id), _) called }
 
   claim after Session.receive returned some(notice) { messages.Notice.line(notice, _) called }
 

@@ -22,10 +22,11 @@ The first line from the server is `plan 601 1200 3 2`: 601 ms in place of 1200 m
 - There's no sign-in or encryption. Anyone who can reach the port can fetch every file that the recipes name, so listen only on a network that you trust.
 - A workstation is believed. A file counts as verified when it reports the right checksum, so one that lies spoils only its own files.
 - The server holds every derived file. It never runs a recipe itself, and doesn't start if a file is missing.
-- A wanted file whose download fails ends the session, even if it could be built.
+- A wanted file whose download fails ends the session, even if it could be built. So does asking for a file that was given up.
+- A search for a plan is stopped after five seconds of processor time. The plan is then to download everything, which cancels the ordered builds, even after a `want`.
 - Estimates leave out the pieces on their way, though an order to build waits behind them: a quarter of a second's worth, or up to 20 s on the slowest link. So a long chain of short builds beside a download can take longer by the clock than downloading would. A chain of 100 builds of 0.1 s is estimated at 10 s and takes 17 s, where downloading takes 12 s. On several cores, each step of a chain may also wait behind the builds that were ordered ahead of it.
 - A workstation doesn't say when it starts a build, so if a lower `cores` crosses with orders, the server can't tell whether they had started. A build that has lost its core, and has been timed for under a second, is taken to be waiting. If it was running after all, the estimate is too long, a hang is noticed later, and the new plan can cancel it. Eight builds of 2 s, on eight cores lowered to one after half a second, had three canceled and took 9.5 s. With a round trip of over a second, a build that was waiting can be taken to be running, and so be late.
-- Each caller keeps enough memory to plan the whole catalog, for as long as it's connected, and those that don't fit are told `busy`. For the largest catalog that's about 100 callers in 24 GiB, however little they want. The checksums in `part` lines aren't counted, and take 0.5 MB for each GiB that's resumed.
+- Each caller keeps enough memory to plan the whole catalog, for as long as it's connected, and those that don't fit are told `busy`. For the largest catalog that's about 100 callers in 24 GiB, however little they want. The checksums in `part` lines aren't counted, and take 0.5 MB for each GiB that's resumed. Nor are `want` lines that are waiting to be read. The server holds enough of those to ask for every file once, so a workstation may send them all before it reads an answer. That's 26 MB for 100,000 of the longest names, and as much again for the answers.
 - Planning 100,000 files for 256 cores takes from 0.6 to 2.2 times as long as for one, on the catalogs that were tried. It's longest where far more of them are then built.
 - A changed file is only noticed when it's about to be sent, so a chain of changed files can take a plan for each. A chain of 100 cost 0.3 s, and one of 1,000 cost 38 s.
 
@@ -94,9 +95,11 @@ Proved:
 - A file is only verified by a matching checksum: of a held copy, of an ordered build, or of each of its pieces in turn. A piece counts only if it's the next of its file and a `part` or a `got` has its checksum. `part` lines alone never verify a file. (5)
 - `complete` or `accept` is the answer to each report that verifies a file, names that file, and is sent at no other time.
 - A build is only ordered when all of the recipe's inputs are verified (1), and `done` is only said when every wanted file is (4).
+- Each `want` that's read after `start` has its `added`, and there's no other `added`. The wanted files, in all of these sentences, are just those of the request and of such lines. A `want` is only refused for a file that was given up. (13)
+- A `want` calls for a new plan just if its file is neither wanted nor verified, and changes no record of what has been sent, ordered or verified. A verified file stays so, no later plan has it, and it's never ordered to be built. That no more of it is sent under the plan that verified it is only tested. (12)
 - A build that fails or has the wrong checksum is rejected, and calls for a new plan. After that or a cancel, only a download can verify the file, and any further report of its build has no answer and no effect. Each later plan downloads it, if it's still wanted or is a build's input. (2)
 - A file that was given up stays so for the session. It's never verified, sent, ordered to be built, or put in a plan, and any build of it is canceled. (7)
-- A session only ends with `damaged` or `unavailable` for a file that's wanted, and a wanted file is never given up. (6)
+- A session only ends with `damaged` or `unavailable` for a file that the workstation has asked for, and a file is never given up once it's wanted. (6)
 - The planner is asked for just the wanted files that are missing, each with the time that its unsent bytes take at the link speed last reported. The `plan` notice has the chosen plan's estimate and the sum of those times, even if the search was stopped. The estimate is never more than that sum, or than downloading every wanted file whole. It's never less than the plan's download times added up, or its build times added up and divided by the number of cores last reported. That leaves out a build that's still running on a core which has been taken back. (3)
 - The plan's builds can all end within its estimate, if they start in order, each after its inputs have arrived and when fewer are running than there are cores. A build is only let off the wait for a core if it's being timed already, behind enough others to fill the cores, as happens when `cores` is lowered. (9)
 - Unless its speed is 0, a session never waits or sends a piece while it counts fewer orders than cores and the latest plan has an unordered build whose inputs are verified, apart from one that was given up. That its count is of just the builds in progress is only tested. (10)
@@ -107,18 +110,20 @@ Proved:
 - Counting more pieces as sent never puts off the time at which a silent workstation is due to be dropped. That time is a whole minute after the first piece, or later, and there's none with no piece to answer. That's part of rule 8, and the rest is only tested.
 
 Checked on every call:
-- The search's plan brings every wanted file, puts each build after its inputs, keeps the turns of those that have been ordered, and is estimated to be faster than downloading. Otherwise the plan is to download everything. The check itself is proved.
+- The search's plan brings every wanted file, puts each build after its inputs, keeps the turns of those that have been ordered, and is estimated to be faster than downloading, or after a `want`, as fast with an ordered build kept. Otherwise the plan is to download everything. The check itself is proved.
 - A piece is only sent if it has the checksum that it had when the server started. (5)
 - At the start, each file in the catalog has the right number of piece checksums, and comes after its inputs.
 
 Only tested:
-- That every session ends with all its files (6): that the waits end on time, a hung build is given up, and replanning doesn't go on forever. A simulated workstation checks each order against what's on its drive. Its builds are slow, hung, failed and wrong, while any of its pieces are damaged up to four times, its reports are late, and it holds old files, resumes downloads, reconnects and changes its speeds and its number of cores. The files that it doesn't want may be unreadable, or damaged any number of times. A smaller one does much the same with real bytes, against the whole server, while those files are overwritten, cut short and deleted.
+- That every session ends with all its files (6): that the waits end on time, a hung build is given up, and replanning doesn't go on forever. A simulated workstation checks each order against what's on its drive. Its builds are slow, hung, failed and wrong, while any of its pieces are damaged up to four times, its reports are late, and it holds old files, resumes downloads, reconnects, asks for more files and changes its speeds and its number of cores. The files that it doesn't want may be unreadable, or damaged any number of times. A smaller one does much the same with real bytes, against the whole server, while those files are overwritten, cut short and deleted.
 - That the fifth damaged arrival is the one that gives a file up, and that the builds which don't depend on it are still used.
 - That a silent workstation is dropped at that time, and no sooner (8). One whose build hangs pauses between lines and within them, and keeps its own account of the minute. slow/silence.py, which is run by hand, times it on real sockets that are read slowly or not at all.
 - That the simulated workstation's builds are never late for time that they spent waiting for a core (11). If it lowers `cores`, that's for a round trip of under a second (see Limits).
 - Working out build times and when a build is late, and the order in which a plan's work is done. Estimates come true for independent builds, and not always for a chain of short ones (see Limits).
+- That `added` lines come in the order asked, and which error a `want` gets for a file that was given up.
+- That the plan after a `want` only cancels a build if it's quicker than carrying on, with the new files downloaded. There may be some other plan, as quick, that cancels none.
 - That plans are good. The search is a heuristic, and needn't find the best one.
 - Reading the recipes, taking the checksums, parsing and wording the protocol's lines, and that lines and pieces reach the socket in order. That includes the answer to a report that's followed by an error.
 - That a plan fits in the memory that's set aside for its connection.
 - The example workstation, with several tools at once, tools that can't run and a connection that breaks.
-- The built server, with each of these in turn: real tools, 200 callers at once, 100,000 files on one core and on 256, 1,000 changed inputs and a file of 4 GiB. A catalog of 1 TiB has only been tried by hand, where it took 11 minutes to start on four cores, and 530 MB.
+- The built server, with each of these in turn: real tools, 200 callers at once, 100,000 files on one core and on 256, as many asked for partway, 1,000 changed inputs and a file of 4 GiB. A catalog of 1 TiB has only been tried by hand, where it took 11 minutes to start on four cores, and 530 MB.

@@ -24,7 +24,7 @@ The first line from the server is `plan 601 1200 3 2`: 601 ms in place of 1200 m
 - The server holds every derived file. It never runs a recipe itself, and doesn't start if a file is missing.
 - A wanted file whose download fails ends the session, even if it could be built. So does asking for a file that was given up.
 - A search for a plan is stopped after five seconds of processor time. The plan is then to download everything, which cancels the ordered builds, even after a `want`.
-- Estimates leave out the pieces on their way, though an order to build waits behind them: a quarter of a second's worth, or up to 20 s on the slowest link. So a long chain of short builds beside a download can take longer by the clock than downloading would. A chain of 100 builds of 0.1 s is estimated at 10 s and takes 17 s, where downloading takes 12 s. On several cores, each step of a chain may also wait behind the builds that were ordered ahead of it.
+- Estimates leave out the pieces on their way, though an order to build waits behind them: a quarter of a second's worth, or up to 20 s on the slowest link. So a long chain of short builds beside a download can take longer by the clock than downloading would. A chain of 100 builds of 0.1 s is estimated at 10 s and takes 17 s, where downloading takes 12 s. On a slow link, so can independent builds: at 10,000 bytes a second, a plan with 60 builds of 1 s was estimated at 60 s and took 110 s, where downloading took 90 s. On several cores, each step of a chain may also wait behind the builds that were ordered ahead of it.
 - A workstation doesn't say when it starts a build, so if a lower `cores` crosses with orders, the server can't tell whether they had started. A build that has lost its core, and has been timed for under a second, is taken to be waiting. If it was running after all, the estimate is too long, a hang is noticed later, and the new plan can cancel it. Eight builds of 2 s, on eight cores lowered to one after half a second, had three canceled and took 9.5 s. With a round trip of over a second, a build that was waiting can be taken to be running, and so be late.
 - Each caller keeps enough memory to plan the whole catalog, for as long as it's connected, and those that don't fit are told `busy`. For the largest catalog that's about 100 callers in 24 GiB, however little they want. The checksums in `part` lines aren't counted, and take 0.5 MB for each GiB that's resumed. Nor are `want` lines that are waiting to be read. The server holds enough of those to ask for every file once, so a workstation may send them all before it reads an answer. That's 26 MB for 100,000 of the longest names, and as much again for the answers.
 - Planning 100,000 files for 256 cores takes from 0.6 to 2.2 times as long as for one, on the catalogs that were tried. It's longest where far more of them are then built.
@@ -89,41 +89,54 @@ If a file that isn't wanted is damaged or unavailable in those ways, it's *given
 - messages and talk put a session on a socket, and inbox holds what the workstation has sent and times its silence.
 
 ## What's proved and what's tested
-The numbers are those of the rules in NOTES.md. The proofs begin with a request or a report that has been parsed, and end where an order or a notice is turned into a line. They believe the catalog's checksums and the workstation's, and don't rule out a panic, which would end that connection.
+The numbers are those of the rules in NOTES.md. All of the proofs share these gaps:
+- They're about the server's record of a session. It believes the catalog's checksums and the workstation's, and can't see what's on the workstation's drive. Nothing is proved of the example workstation.
+- They begin with a request or a report that has been parsed, and end with the server's decision. That the server acts on every line that it reads, and sends every order that it decides on, is only tested.
+- They leave out time on the wire. An estimate takes a piece that has been sent to have arrived, and an order counts from when it's given. So a core can be idle while its order waits behind pieces, and a plan can take longer by the clock than downloading would (see Limits).
+- They don't rule out a panic, which would end that connection.
 
-Proved:
-- A file is only verified by a matching checksum: of a held copy, of an ordered build, or of each of its pieces in turn. A piece counts only if it's the next of its file and a `part` or a `got` has its checksum. `part` lines alone never verify a file. (5)
-- `complete` or `accept` is the answer to each report that verifies a file, names that file, and is sent at no other time.
-- A build is only ordered when all of the recipe's inputs are verified (1), and `done` is only said when every wanted file is (4).
-- Each `want` that's read after `start` has its `added`, and there's no other `added`. The wanted files, in all of these sentences, are just those of the request and of such lines. A `want` is only refused for a file that was given up. (13)
-- A `want` calls for a new plan just if its file is neither wanted nor verified, and changes no record of what has been sent, ordered or verified. A verified file stays so, no later plan has it, and it's never ordered to be built. That no more of it is sent under the plan that verified it is only tested. (12)
-- A build that fails or has the wrong checksum is rejected, and calls for a new plan. After that or a cancel, only a download can verify the file, and any further report of its build has no answer and no effect. Each later plan downloads it, if it's still wanted or is a build's input. (2)
-- A file that was given up stays so for the session. It's never verified, sent, ordered to be built, or put in a plan, and any build of it is canceled. (7)
-- A session only ends with `damaged` or `unavailable` for a file that the workstation has asked for, and a file is never given up once it's wanted. (6)
-- The planner is asked for just the wanted files that are missing, each with the time that its unsent bytes take at the link speed last reported. The `plan` notice has the chosen plan's estimate and the sum of those times, even if the search was stopped. The estimate is never more than that sum, or than downloading every wanted file whole. It's never less than the plan's download times added up, or its build times added up and divided by the number of cores last reported. That leaves out a build that's still running on a core which has been taken back. (3)
-- The plan's builds can all end within its estimate, if they start in order, each after its inputs have arrived and when fewer are running than there are cores. A build is only let off the wait for a core if it's being timed already, behind enough others to fill the cores, as happens when `cores` is lowered. (9)
-- Unless its speed is 0, a session never waits or sends a piece while it counts fewer orders than cores and the latest plan has an unordered build whose inputs are verified, apart from one that was given up. That its count is of just the builds in progress is only tested. (10)
-- A build's timer only starts when fewer orders are ahead of it than there are cores. That's part of rule 11, and the rest is only tested.
+Proved of files:
+- A file is only verified by a matching checksum: of a held copy, of an ordered build, or of each of its pieces in turn. A piece counts only if it's the next of its file, and a `part` or a `got` has its checksum. `part` lines alone never verify a file. (5)
+- A report that verifies a file is answered with `complete` or `accept` for that file. Neither is sent at any other time.
+- A build is only ordered when all of its inputs are verified. (1)
+- `done` is only said when every wanted file is verified. (4)
+- A build that fails or has the wrong checksum is rejected, and calls for a new plan. After that or a cancel, only a download can verify the file, and further reports of its build are ignored. Each later plan downloads it, if it's wanted or is an input of that plan's builds. (2)
+- Once a file is given up, it isn't verified, sent, ordered or planned for the rest of the session, and any build of it is canceled. (7)
+- Only a file that the workstation asked for can end a session with `damaged` or `unavailable`. A wanted file is never given up. (part of 6)
+
+Proved of asking partway:
+- Each `want` that the server gets to before `done` is answered with `added`, if the name is known. The file is then wanted like any other, unless it was given up, which ends the session. No file is added or wanted without being asked for. (13)
+- A `want` calls for a new plan if its file is neither wanted nor verified, and not otherwise. The server forgets nothing that has been sent, ordered or verified.
+- A verified file stays verified, is in no later plan, and is never ordered to be built. That no more of it is sent under the plan that verified it is only tested. (12)
+
+Proved of plans:
+- A `plan` line has the chosen plan's estimate, and the time that the unsent bytes of the missing wanted files would take at the latest link speed. The first is never more than the second, or than downloading every wanted file whole, even if the search was stopped. (3)
+- An estimate leaves time for the plan's downloads, one after another, and for each build to wait for its inputs and a free core. The exception is a build that's taken to be running already, on a core that a lower `cores` took back. The time allowed for each build is only tested. (9)
+- Nothing is sent or ordered unless it's in the latest plan. A new plan cancels the ordered builds that it lacks, and no others.
 - A plan halves the build speed once at most.
-- Nothing is sent or ordered unless it's in the latest plan, and a new plan cancels just the builds that it lacks.
-- A session never waits for nothing. Whenever it waits, a piece is still to be answered, a new plan is coming, or a build is being timed. It only puts a plan off while a piece or an ordered build is outstanding. That's part of rule 6, and the rest is only tested.
-- Counting more pieces as sent never puts off the time at which a silent workstation is due to be dropped. That time is a whole minute after the first piece, or later, and there's none with no piece to answer. That's part of rule 8, and the rest is only tested.
+
+Proved of waiting:
+- While the server counts fewer orders than cores, it orders a planned build whose inputs are verified before it waits or sends a piece. That leaves out `speed 0`, and files that were given up. That it counts only the builds in progress is only tested. (10)
+- A build's timer only starts when there are fewer orders ahead of it than cores. (part of 11)
+- A session only waits when a piece is still to be answered, a new plan is coming, or a build is being timed. It only puts a plan off while a piece or a build is outstanding. (part of 6)
+- Sending more pieces never gives a silent workstation more time. It has at least a minute from the first piece, and no deadline with no piece to answer. That it's then dropped is only tested. (part of 8)
 
 Checked on every call:
-- The search's plan brings every wanted file, puts each build after its inputs, keeps the turns of those that have been ordered, and is estimated to be faster than downloading, or after a `want`, as fast with an ordered build kept. Otherwise the plan is to download everything. The check itself is proved.
+- The search's plan brings every wanted file, and puts each build after its inputs. Otherwise the plan is to download everything. This check is proved.
+- The search's plan also has to be estimated to beat downloading. After a `want`, a tie will do if it keeps an ordered build. On several cores, and after a `want`, ordered builds have to keep their turns. How ties and turns are checked is only tested.
 - A piece is only sent if it has the checksum that it had when the server started. (5)
 - At the start, each file in the catalog has the right number of piece checksums, and comes after its inputs.
 
 Only tested:
-- That every session ends with all its files (6): that the waits end on time, a hung build is given up, and replanning doesn't go on forever. A simulated workstation checks each order against what's on its drive. Its builds are slow, hung, failed and wrong, while any of its pieces are damaged up to four times, its reports are late, and it holds old files, resumes downloads, reconnects, asks for more files and changes its speeds and its number of cores. The files that it doesn't want may be unreadable, or damaged any number of times. A smaller one does much the same with real bytes, against the whole server, while those files are overwritten, cut short and deleted.
+- That every session ends with all its files (6): that a plan which is called for is made, waits end on time, a hung build is canceled, and replanning doesn't go on forever. A simulated workstation checks each order against what's on its drive. Its builds are slow, hung, failed and wrong, while any of its pieces are damaged up to four times, its reports are late, and it holds old files, resumes downloads, reconnects, asks for more files and changes its speeds and its number of cores. The files that it doesn't want may be unreadable, or damaged any number of times. A smaller one does much the same with real bytes, against the whole server, while those files are overwritten, cut short and deleted.
 - That the fifth damaged arrival is the one that gives a file up, and that the builds which don't depend on it are still used.
-- That a silent workstation is dropped at that time, and no sooner (8). One whose build hangs pauses between lines and within them, and keeps its own account of the minute. slow/silence.py, which is run by hand, times it on real sockets that are read slowly or not at all.
+- That a silent workstation is dropped after its minute, and no sooner (8). One whose build hangs pauses between lines and within them, and keeps its own account of the minute. slow/silence.py, which is run by hand, times it on real sockets that are read slowly or not at all.
 - That the simulated workstation's builds are never late for time that they spent waiting for a core (11). If it lowers `cores`, that's for a round trip of under a second (see Limits).
-- Working out build times and when a build is late, and the order in which a plan's work is done. Estimates come true for independent builds, and not always for a chain of short ones (see Limits).
+- Working out build times and when a build is late, and the order in which a plan's work is done. Estimates come true for independent builds on a fast link. They can be far too short on a slow one, or for a chain of short builds (see Limits).
 - That `added` lines come in the order asked, and which error a `want` gets for a file that was given up.
 - That the plan after a `want` only cancels a build if it's quicker than carrying on, with the new files downloaded. There may be some other plan, as quick, that cancels none.
 - That plans are good. The search is a heuristic, and needn't find the best one.
 - Reading the recipes, taking the checksums, parsing and wording the protocol's lines, and that lines and pieces reach the socket in order. That includes the answer to a report that's followed by an error.
 - That a plan fits in the memory that's set aside for its connection.
-- The example workstation, with several tools at once, tools that can't run and a connection that breaks.
+- The example workstation, with several tools at once, tools that can't run and a connection that breaks. That's for one run in a folder at a time. Two at once can leave a corrupt file in place (see REVIEWS.md).
 - The built server, with each of these in turn: real tools, 200 callers at once, 100,000 files on one core and on 256, as many asked for partway, 1,000 changed inputs and a file of 4 GiB. A catalog of 1 TiB has only been tried by hand, where it took 11 minutes to start on four cores, and 530 MB.

@@ -50,3 +50,55 @@ These look deliberate, and each can hurt a user.
 - 300 sessions whose `want` lines raced with `done`, odd names, numbers and line lengths at their limits, and build times from 0 to 2^63 - 1.
 - An input that was cut short, grown, or replaced by a link, a folder or a pipe. Bad, empty and repeated recipes.
 - A shutdown during a build, a killed example that resumes, a line sent over 80 s, and a minute's silence.
+
+## 2027-01-09, a second review, of 61f9632
+The code is the same as above, so those bugs stand. This one looked elsewhere: at the plans after the first, at links and stopped tools on the workstation, and at a loaded server. All of it was seen in the built server, on real sockets.
+
+### Bugs
+**4. Killing the example leaves its tool running, and that can overwrite a file that the next run has verified.**
+- Input: the recipe `x.hull hull 8000 m.obj`, and this tool, which opens its output before it computes:
+
+      #!/usr/bin/env python3
+      import sys, time
+      with open(sys.argv[1], "wb") as out:
+          model = open(sys.argv[2], "rb").read()
+          time.sleep(int(model))
+          out.write(model * 10_000_000)
+
+  Publish an m.obj that says `8`, with its hull. Run the example for x.hull with `--link 1000000`, and stop it after 2 s with a plain `kill`. Restart the server with an m.obj that says `1`, and its hull, and run the example again in the same folder.
+- Right answer: x.hull has the new bytes, and keeps them. Unlike in bug 1, there's only one run at a time.
+- What it did: the second run said `done` and exited with 0, and x.hull was right. Five seconds later it held the old hull, with no warning. That happened in 5 tries of 5.
+
+**5. One second's delay in a small build cancels a long build that's on time, so a job of 20 s takes 151 s.**
+- Input: `level t 20000 s`, of 150,000,000 bytes, and `p0 t 100 s`, `p1 t 100 s` and `p2 t 100 s`, of 1,000,000 each. The workstation has s, says `link 1000000`, `speed 100` and `cores 4`, and wants all four. The small builds take 1.1 s each, as a tool might on a cold start, and level would take its 20 s. Every checksum is right.
+- Right answer: `done` after about 20 s, as it is without the delay. Level was running and wasn't late, and only a second was lost. NOTES.md lets the speed change fourfold at a step, but that limit is there so that a hiccup doesn't put the processor out of use.
+- What it did: at 1.1 s it sent a plan of 76 s, then at once one of 150 s, and `cancel level`. It downloaded level with every core idle, and `done` came after 151 s, in 5 tries of 5.
+- One delayed build is enough. With `cores 2`, only p0, and a level of 70,000,000 bytes, it took 71 s. It also took 71 s with 100 small files, though the builds after the first were on time.
+
+**6. The example doesn't cope with links in its folder.** Each case begins with a folder `mine`.
+- **A wrong file, reported as done.** car.hull and van.hull used to be the same, and mine/van.hull is a symbolic link to car.hull. Publish a new car.hull, and ask for both. Both should have their published bytes, or the run should fail. It printed `complete car.hull` and `done` and exited with 0, and van.hull had the car's new bytes.
+- **Every run downloads everything again.** mine/shapes is a symbolic link to a folder on the same drive. Ask twice for shapes/a.hull, of 20,000,000 bytes. The second run should get `plan 0 0 0 0`. It got `plan 2000 2000 1 0`, and the whole file again.
+- **The file never arrives.** If that link leads to another drive, the file should be put there. Each run ended with a traceback, `Invalid cross-device link`, and exited with 1.
+
+**7. The example's `cancel` doesn't stop a tool that's a script around another program.** That's a minor one.
+- Input: `x.hull hull 100 m.obj`, of 30,000,000 bytes, with `--link 10000000`. The tool is a shell script with the lines `sleep 17.5` and `echo done`. Pipe the example into `cat`.
+- Right answer: the build stops at `cancel`, as README.md says, and the command ends after about 3 s.
+- What it did: it printed `cancel x.hull` and `done`, but `sleep` ran on, and the command ended after 17.6 s. A program that had really hung would be left running.
+
+**8. The example downloads a file with certain names again on every run.** That's minor too.
+- Input: a published name with a Japanese full-width space (U+3000), a zero-width non-joiner (U+200C) or a soft hyphen (U+00AD). Ask for it twice.
+- Right answer: `plan 0 0 0 0` the second time, as for other names.
+- What it did: `plan 1 1 1 0`, and another download.
+
+### For the owner to decide
+- **A broken tool can take three times as long as downloading.** Ten pipelines each had a source of 1 MB and steps of 2, 3, 4 and 5 MB, with WORK 100. The workstation wanted the last steps at `link 1000000`, and every build had the wrong checksum. All 40 were ordered and rejected, and each step was downloaded to try the next. It took 150 s, against 50 s with `speed 0`. Should the server stop using a tool that keeps going wrong?
+- **The five-second limit on the search is reached by more than one long chain.** Take 300 layers of 300 files of 20,000 bytes, each built with WORK 10 from the file below it and a random one of that layer. The workstation has the first layer and wants the last, at `link 10000` on eight cores. It got `plan 600000 600000 300 0`, where building them all is 112 s of work for each core. Nothing tells it that the search was stopped. With 100 layers of 1,000 and four inputs each, the search took over 4 s, and was stopped once in six tries.
+
+### Tried, with nothing found
+- 96 sessions by the clock, on one core and four, with independent files, shared inputs, and pipelines that name an input twice. A `link` line every half second, the same or off by up to a fifth, cost at most 11%. With every build slow, hung or wrong, all ended with their files.
+- 60 callers planning 100,000 files at once. All got the same plan within 25 s, and small callers waited 3.2 s at most. A shutdown in the middle of planning took 3.5 s, and left no caller without an answer.
+- 300 callers with only 256 file descriptors. Each got `done` or `busy`, and no good file was called `unavailable`.
+- Orders and runs of `added` lines that take a minute or more to cross the link, and a link 100,000 times slower than was said. None was dropped as silent.
+- 90,000 wanted files that were held, ahead of a chain of 3,000 builds.
+- Callers that close their sending side, want nothing, end lines with CRLF, speak HTTP, or send 500,000 lines behind a bad one.
+- The published folder, and the example's, reached through a link. The example run in the published folder itself.

@@ -1,8 +1,5 @@
 # Notes
 
-## Open questions
-- **Should asking for a file that was given up try it again?** Rule 7 says that it's never put in place, and a wanted file whose download fails ends the session. So the answer is `added NAME`, and then `error damaged NAME` or `error unavailable NAME`, for whichever gave it up. Running builds are lost, and a new session tries the file afresh.
-
 ## Rules that always hold
 1. I'm never told to build a file before all of its inputs are verified.
 2. If I rebuild a file and its checksum is wrong, it's downloaded instead, and my bad copy is never used as an input.

@@ -1,6 +1,7 @@
 #!/usr/bin/env python3
 """Checks what the example workstation does to its folder, against the built server."""
 import os
+import random
 import subprocess
 import tempfile
 from contextlib import contextmanager
@@ -79,3 +80,60 @@ with serving({"car.obj": b"v 0 0 0"}, recipes) as server:
     assert lines[0] == "plan 201 400 1 2", lines
     assert "accept car.mesh" in lines and "accept car.hull" in lines, lines
     assert contents_of(mine) == server.files | edits
+
+# Whatever I hold, and however it's planned, only the files that I ask for change. This tool adds
+# up its inputs, so any but the published ones get its build rejected.
+SUM = new_folder({"sum": b'#!/bin/sh\nout=$1; shift; printf %99999s "$(cat "$@" | cksum)" > "$out"'})
+(SUM / "sum").chmod(0o755)
+
+
+def hold(rng, path, published, is_wanted):
+    """Leaves something at the path, or in its way, or nothing."""
+    elsewhere = new_folder({"file": b"my edits"})
+    kinds = ["nothing", "published", "edited", "link", "broken link", "hard link", "linked folder"]
+    kind = rng.choice(kinds + ([] if is_wanted else ["folder", "file for a folder"]))
+    if kind not in ("nothing", "linked folder", "file for a folder"):
+        path.parent.mkdir()
+    match kind:
+        case "published" | "edited":
+            path.write_bytes(published if kind == "published" else b"my edits")
+        case "link" | "broken link":
+            path.symlink_to(elsewhere / ("file" if kind == "link" else "gone"))
+        case "hard link":
+            os.link(elsewhere / "file", path)
+        case "linked folder":
+            path.parent.symlink_to(elsewhere)
+        case "folder":
+            path.mkdir()
+        case "file for a folder":
+            path.parent.write_bytes(b"my edits")
+    return kind, [path, path.parent, elsewhere / "file"]
+
+
+def state_of(path):
+    if not os.path.lexists(path):
+        return None
+    return path.lstat().st_ino, path.read_bytes() if path.is_file() else None
+
+
+for seed in range(10):
+    rng, names = random.Random(seed), [f"{n}/file" for n in range(9)]
+    recipes = [f"{names[n]} sum 100 " + " ".join(rng.sample(names[:n], 2)) for n in range(3, 9)]
+    with serving({name: name.encode() for name in names[:3]}, recipes, SUM) as server:
+        for _ in range(4):
+            mine, wanted, lacked, before = new_folder(), rng.sample(names[3:], 2), [], {}
+            for name in names:
+                kind, paths = hold(rng, mine / name, server.files[name], name in wanted)
+                if kind == "nothing":
+                    lacked.append(name)
+                elif name not in wanted:
+                    before |= {path: state_of(path) for path in paths}
+                elif kind != "linked folder":
+                    before[paths[-1]] = state_of(paths[-1])
+
+            lines = server.fetch(mine, *wanted, link=10_000, cores=rng.choice([1, 3]))
+            changed = [path for path, state in before.items() if state_of(path) != state]
+            assert not changed, f"it changed {changed}"
+            assert not any(line.startswith("reject") for line in lines), lines
+            arrived = [n for n in lacked if f"complete {n}" in lines or f"accept {n}" in lines]
+            assert all((mine / name).read_bytes() == server.files[name] for name in wanted + arrived)

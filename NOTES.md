@@ -14,6 +14,7 @@
 11. A build is never late because it waited for a core.
 12. Asking for another file never has a verified file sent or built again.
 13. A file that I ask for after `start` counts like any other from its `added` on, in all of these rules.
+14. The example never changes a file that I hold and didn't ask for.
 
 ## Other rules
 - A workstation is taken to download one file at a time, and to build one on each core. Estimates leave out round trips and the protocol's own bytes.
@@ -22,7 +23,7 @@
 - The plan that follows a `want` only cancels a build if it's quicker than carrying on with the builds that were planned, and downloading the new files. In that plan a tie goes to the one that cancels fewer, on one core too, and even against downloading everything.
 - About a second of builds for each core is ordered ahead, up to 256 orders for each core and 4,096 in all. With several cores, orders follow the plan. If a build with little time to spare is waiting for an input, only builds of up to a quarter of a second are ordered ahead of it, and only that much for each core.
 - After `cores` is lowered, a build that's still running is planned to run on, and the next one to wait until fewer than that many are running.
-- Inputs that were fetched or built along the way stay on the workstation.
+- Inputs that were fetched or built along the way stay on the workstation, unless something else is in their place. To the example, that includes a folder or a broken link, and a file that appeared during the run.
 - A file is built at most once in a session. After a failure, a wrong checksum or a cancel, it can only be downloaded. It isn't downloaded if it was only an input, and the new plan does without it. Any further report of its build is ignored.
 - Each build is timed by itself, from when a core is free for it and its order, and any cancel since, has reached the workstation. It's late once it has taken a quarter longer than expected, plus a second. A change of speed applies only to what's left of a running build. A late build is taken to be half done, and is canceled when a new plan does better without it.
 - The build speed follows the times of accepted builds, at most fourfold at a step, and is halved once by a plan that cancels any late builds. `cores` doesn't change it. The link speed is always what the workstation last said.

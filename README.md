@@ -18,6 +18,8 @@ This publishes three collision hulls, and has the example workstation fetch them
 
 The first line from the server is `plan 601 1200 3 2`: 601 ms in place of 1200 ms, by downloading two models and a hull, and building the other two hulls. With `--cores 4`, the example runs up to four tools at once, and it's `plan 301 1200 3 3`.
 
+The example only replaces the files that you ask for. It can't tell an edited file from an old one, so **an old input is only updated by asking for it.** Until then, a build that needs it uses a published copy, which is kept in the folder's .unverified/ and discarded at `done`. An input that you lacked stays.
+
 ## Limits
 - There's no sign-in or encryption. Anyone who can reach the port can fetch every file that the recipes name, so listen only on a network that you trust.
 - A workstation is believed. A file counts as verified when it reports the right checksum, so one that lies spoils only its own files.

@@ -1,7 +1,8 @@
 #!/usr/bin/env python3
 """An example workstation, which brings the named files in a folder up to date.
 
-A tool is run as `TOOLS/NAME OUTPUT INPUT...`. Unverified files stay in the folder's .unverified/.
+A tool is run as `TOOLS/NAME OUTPUT INPUT...`. Unverified files stay in the folder's .unverified/,
+and so does the published copy of an input that you hold and didn't ask for.
 """
 import argparse
 import hashlib
@@ -30,6 +31,11 @@ def to_write(folder, name):
     return path
 
 
+def is_vacant(path):
+    """Whether nothing is there, not even a broken link, and no file is in its folder's way."""
+    return not os.path.lexists(path) and (path.parent.is_dir() or is_vacant(path.parent))
+
+
 def pieces(path):
     with open(path, "rb") as file:
         yield from iter(lambda: file.read(PIECE_SIZE), b"")
@@ -51,10 +57,11 @@ def files_in(folder):
 
 
 class Workstation:
-    def __init__(self, folder, tools):
-        self.folder, self.tools = folder, tools
+    def __init__(self, folder, tools, wanted):
+        self.folder, self.tools, self.wanted = folder, tools, wanted
         self.unverified = folder / ".unverified"
         self.downloads, self.builds = self.unverified / "downloads", self.unverified / "builds"
+        self.stand_ins = {}  # the published copy of each input whose place is taken
         self.orders = queue.Queue()
         self.sending = threading.Lock()
         self.starting = threading.Lock()  # guards the three fields below
@@ -81,7 +88,8 @@ class Workstation:
 
     def build(self, name, tool, *inputs):
         output, began = to_write(self.builds, name), time.monotonic()
-        command = [inside(self.tools, tool), output] + [inside(self.folder, i) for i in inputs]
+        paths = [self.stand_ins.get(i) or inside(self.folder, i) for i in inputs]
+        command = [inside(self.tools, tool), output, *paths]
         with self.starting:
             if name in self.canceled or self.has_stopped:
                 return
@@ -116,6 +124,13 @@ class Workstation:
         os.close(file)
         self.send(f"got {name} {offset} {checksum([contents[:written]])}")
 
+    def put_in_place(self, name, verified):
+        """An edited file looks just like an old one, so only one that was asked for is replaced."""
+        if name in self.wanted or is_vacant(inside(self.folder, name)):
+            verified.replace(to_write(self.folder, name))
+        else:
+            self.stand_ins[name] = verified
+
     def follow_orders(self, core_count):
         """Returns whether every file has arrived."""
         for _ in range(core_count):
@@ -132,11 +147,11 @@ class Workstation:
                     self.save_piece(name, int(offset), stream.read(int(size)))
                 case ["complete", name, size, _]:
                     os.truncate(inside(self.downloads, name), int(size))
-                    inside(self.downloads, name).replace(to_write(self.folder, name))
+                    self.put_in_place(name, inside(self.downloads, name))
                 case ["build", *order]:
                     self.orders.put(order)
                 case ["accept", name]:
-                    inside(self.builds, name).replace(to_write(self.folder, name))
+                    self.put_in_place(name, inside(self.builds, name))
                 case ["cancel", name]:
                     self.cancel(name)
                 case ["done"]:
@@ -156,7 +171,7 @@ def main():
     parser.add_argument("--tools", type=Path, required=True)
     options = parser.parse_args()
 
-    station = Workstation(options.folder.resolve(), options.tools.resolve())
+    station = Workstation(options.folder.resolve(), options.tools.resolve(), set(options.names))
     holdings = list(station.holdings())  # This can take longer than the server would wait.
     station.connect(options.server)
     station.send(f"link {options.link}\nspeed {options.speed}\ncores {options.cores}")

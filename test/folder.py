@@ -2,8 +2,11 @@
 """Checks what the example workstation does to its folder, against the built server."""
 import os
 import random
+import shutil
+import signal
 import subprocess
 import tempfile
+import time
 from contextlib import contextmanager
 from pathlib import Path
 
@@ -137,3 +140,44 @@ for seed in range(10):
             assert not any(line.startswith("reject") for line in lines), lines
             arrived = [n for n in lacked if f"complete {n}" in lines or f"accept {n}" in lines]
             assert all((mine / name).read_bytes() == server.files[name] for name in wanted + arrived)
+
+
+def wait_for(condition):
+    deadline = time.monotonic() + 30
+    while not condition():
+        assert time.monotonic() < deadline
+        time.sleep(0.002)
+
+
+def has_bytes(path):
+    return path.exists() and path.stat().st_size > 0
+
+
+@contextmanager
+def paused_in_download(server, folder):
+    """Yields a run that has some of level.hull, and lets it go on afterward."""
+    run = server.start(folder, "level.hull")
+    wait_for(lambda: has_bytes(folder / ".unverified/downloads/level.hull"))
+    run.send_signal(signal.SIGSTOP)
+    try:
+        yield run
+    finally:
+        run.send_signal(signal.SIGCONT)
+
+
+# A second run in a folder waits for the first, and says so. One in another folder doesn't.
+hulls = {"level.hull": os.urandom(500 << 20), "car.hull": b"car"}
+with serving(hulls, [f"{name} hull 86400000" for name in hulls]) as server:
+    for name, is_linked in [("car.hull", False), ("car.hull", True), ("level.hull", False)]:
+        mine, link = new_folder(), new_folder() / "link"
+        link.symlink_to(mine)
+        with paused_in_download(server, mine) as first:
+            second = server.start(link if is_linked else mine, name)
+            notice = second.stderr.readline()
+            server.fetch(new_folder(), "car.hull")
+        finish(first)
+        lines = finish(second)
+        is_right = contents_of(mine) == {name: hulls[name] for name in ["level.hull", name]}
+        assert is_right, "both runs said done, but a file is wrong"
+        assert "waiting" in notice and (name == "car.hull" or lines == ["plan 0 0 0 0", "done"])
+        shutil.rmtree(mine)

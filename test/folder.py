@@ -181,3 +181,21 @@ with serving(hulls, [f"{name} hull 86400000" for name in hulls]) as server:
         assert is_right, "both runs said done, but a file is wrong"
         assert "waiting" in notice and (name == "car.hull" or lines == ["plan 0 0 0 0", "done"])
         shutil.rmtree(mine)
+
+# However many runs share a folder, each ends well, and all of their files have the published bytes.
+sources = {f"{n}.obj": os.urandom(3_000_000) for n in range(4)}
+with serving(sources, [f"{n}.hull hull 100 {n}.obj" for n in range(4)]) as server:
+    for seed in range(6):
+        rng, parent, runs, asked_for = random.Random(seed), new_folder(), [], set()
+        mine = parent / "new/mine"
+        (parent / "link").symlink_to(mine)
+        for _ in range(6):
+            folder = rng.choice([mine, parent / "link", os.path.relpath(mine), f"{mine}/../mine/"])
+            wanted = rng.sample(sorted(server.files), 2)
+            runs.append(server.start(folder, *wanted, cores=rng.choice([1, 3])))
+            asked_for.update(wanted)
+            time.sleep(rng.choice([0, 0.02, 0.1]))
+        outputs = [run.communicate(timeout=100) for run in runs]
+        assert all(run.returncode == 0 for run in runs), outputs
+        held = contents_of(mine)
+        assert asked_for <= held.keys() and held.items() <= server.files.items()

@@ -5,6 +5,7 @@ A tool is run as `TOOLS/NAME OUTPUT INPUT...`. Unverified files stay in the fold
 and so does the published copy of an input that you hold and didn't ask for.
 """
 import argparse
+import fcntl
 import hashlib
 import os
 import queue
@@ -54,6 +55,17 @@ def files_in(folder):
         name = path.relative_to(folder).as_posix()
         if path.is_file() and name.isprintable() and " " not in name and len(name.encode()) < 256:
             yield name, path
+
+
+def wait_for_turn(folder):
+    """Locks the folder until this process ends, however it does. Tools don't inherit the lock."""
+    folder.mkdir(parents=True, exist_ok=True)
+    lock = os.open(folder, os.O_RDONLY)
+    try:
+        fcntl.flock(lock, fcntl.LOCK_EX | fcntl.LOCK_NB)
+    except BlockingIOError:
+        print(f"waiting for another run in {folder} to end", file=sys.stderr)
+        fcntl.flock(lock, fcntl.LOCK_EX)
 
 
 class Workstation:
@@ -172,6 +184,7 @@ def main():
     options = parser.parse_args()
 
     station = Workstation(options.folder.resolve(), options.tools.resolve(), set(options.names))
+    wait_for_turn(station.folder)
     holdings = list(station.holdings())  # This can take longer than the server would wait.
     station.connect(options.server)
     station.send(f"link {options.link}\nspeed {options.speed}\ncores {options.cores}")

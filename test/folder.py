@@ -142,22 +142,14 @@ for seed in range(10):
             assert all((mine / name).read_bytes() == server.files[name] for name in wanted + arrived)
 
 
-def wait_for(condition):
-    deadline = time.monotonic() + 30
-    while not condition():
-        assert time.monotonic() < deadline
-        time.sleep(0.002)
-
-
-def has_bytes(path):
-    return path.exists() and path.stat().st_size > 0
-
-
 @contextmanager
 def paused_in_download(server, folder):
     """Yields a run that has some of level.hull, and lets it go on afterward."""
     run = server.start(folder, "level.hull")
-    wait_for(lambda: has_bytes(folder / ".unverified/downloads/level.hull"))
+    download, deadline = folder / ".unverified/downloads/level.hull", time.monotonic() + 30
+    while not download.exists() or download.stat().st_size < 1_000_000:
+        assert time.monotonic() < deadline
+        time.sleep(0.002)
     run.send_signal(signal.SIGSTOP)
     try:
         yield run
@@ -182,6 +174,15 @@ with serving(hulls, [f"{name} hull 86400000" for name in hulls]) as server:
         assert "waiting" in notice and (name == "car.hull" or lines == ["plan 0 0 0 0", "done"])
         shutil.rmtree(mine)
 
+    # If the first is killed, the second carries on from its pieces.
+    with paused_in_download(server, mine := new_folder()) as first:
+        second = server.start(mine, "level.hull")
+        assert "waiting" in second.stderr.readline()
+        first.kill()
+    assert int(finish(second)[0].split()[1]) < (500 << 20) // 10_000
+    assert contents_of(mine) == {"level.hull": hulls["level.hull"]}
+    shutil.rmtree(mine)
+
 # However many runs share a folder, each ends well, and all of their files have the published bytes.
 sources = {f"{n}.obj": os.urandom(3_000_000) for n in range(4)}
 with serving(sources, [f"{n}.hull hull 100 {n}.obj" for n in range(4)]) as server:
@@ -199,3 +200,29 @@ with serving(sources, [f"{n}.hull hull 100 {n}.obj" for n in range(4)]) as serve
         assert all(run.returncode == 0 for run in runs), outputs
         held = contents_of(mine)
         assert asked_for <= held.keys() and held.items() <= server.files.items()
+
+# A killed run's tool doesn't hold up the next run, or spoil its file. This one opens its output,
+# and sleeps for as many seconds as its model says.
+SLOW = new_folder({"hull": b"""#!/usr/bin/env python3
+import sys, time
+with open(sys.argv[1], "wb") as out:
+    model = open(sys.argv[2], "rb").read()
+    print("started", flush=True)
+    time.sleep(int(model))
+    out.write(model * 10_000_000)
+"""})
+(SLOW / "hull").chmod(0o755)
+recipes, killed = ["x.hull hull 8000 m.obj"], []
+with serving({"m.obj": b"8", "x.hull": b"8" * 10_000_000}, recipes, SLOW) as server:
+    for stop in [signal.SIGTERM, signal.SIGKILL]:
+        run = server.start(mine := new_folder(), "x.hull", link=1_000_000)
+        assert "started\n" in run.stdout
+        run.send_signal(stop)
+        killed.append((mine, run))
+with serving({"m.obj": b"1", "x.hull": b"1" * 10_000_000}, recipes, SLOW) as server:
+    for mine, _ in killed:
+        assert "accept x.hull" in server.fetch(mine, "x.hull", "m.obj", link=1_000_000)
+        assert contents_of(mine) == server.files
+    for mine, run in killed:
+        run.communicate(timeout=100)  # Its output ends when its tool does.
+        assert contents_of(mine) == server.files, "the old hull is back"

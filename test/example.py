@@ -1,6 +1,9 @@
 #!/usr/bin/env python3
 """Runs the example workstation against a stand-in for the server."""
+import itertools
+import os
 import runpy
+import signal
 import socket
 import subprocess
 import sys
@@ -24,18 +27,21 @@ add_tool("good", '#!/bin/sh\necho shape > "$1"\n')
 
 
 @contextmanager
-def session(folder, cores=None):
-    """Yields the server's end of a session that has started, and then hangs up."""
+def session(folder, cores=None, stop=None):
+    """Yields the server's end of a session that has started. Then it sends the workstation the
+    signal `stop`, if there is one, and hangs up."""
     with socket.create_server(("127.0.0.1", 0)) as listener:
         address = f"127.0.0.1:{listener.getsockname()[1]}"
         command = [WORKSTATION, "--link", "10000", "--tools", TOOLS, address, folder, "a"]
         command += ["--cores", str(cores)] if cores else []
-        with subprocess.Popen(command, stdout=subprocess.DEVNULL):
+        with subprocess.Popen(command, stdout=subprocess.DEVNULL) as process:
             listener.settimeout(30)
             with listener.accept()[0] as connection, connection.makefile("rwb") as stream:
                 connection.settimeout(30)
                 assert f"cores {cores or 1}\n".encode() in stream and b"start\n" in stream
                 yield stream
+                if stop:
+                    process.send_signal(stop)
 
 
 def ask(stream, order):
@@ -103,6 +109,65 @@ for line in [b"accept ab\n", b"complete ab 2 00\n"]:
             server.write(b"reject a\n" + line[:size])
         placed = [path.name for path in folder.iterdir() if path.is_file()]
         assert placed == (["ab"] if size == len(line) else []), line[:size]
+
+# Nothing that a run leaves behind can change a file that has been checked. These tools start a
+# helper, which waits until its input exists, and then writes to their output by handle and by name.
+HELPER = """#!/bin/sh
+exec 3> "$1"; echo shape >&3
+(
+  touch "$2.started"
+  for _ in $(seq 1500); do [ -e "$2" ] || sleep 0.02; done
+  echo spoiled >&3; mkdir -p "$(dirname "$1")"; echo spoiled >> "$1"
+  touch "$2.ended"
+) &
+"""
+add_tool("leaves-helper", HELPER)
+add_tool("awaits-helper", HELPER + "wait\n")
+
+
+def wait_for(path):
+    deadline = time.monotonic() + 30
+    while not path.exists():
+        assert time.monotonic() < deadline
+        time.sleep(0.02)
+
+
+def release_helper(folder):
+    (folder / "go").touch()
+    wait_for(folder / "go.ended")
+
+
+endings = [signal.SIGTERM, signal.SIGKILL, signal.SIGHUP, "", "cancel a\ndone\n", "accept a\ndone\n"]
+deliveries = [("build a good", "accept a"), ("piece a 0 6 00\nshape", "complete a 6 00")]
+spoiled = []
+for case in itertools.product(endings, deliveries, ["before it's in place", "after"]):
+    folder, (ending, (order, notice), moment) = new_folder(), case
+    is_signal = isinstance(ending, signal.Signals)
+    with session(folder, stop=ending if is_signal else None) as server:
+        if ending == endings[-1]:
+            assert ask(server, "build a leaves-helper go") == ["built", "a"]
+        else:
+            server.write(b"build a awaits-helper go\n")
+            server.flush()
+        wait_for(folder / "go.started")
+        server.write(b"" if is_signal else ending.encode())
+    if ending == endings[-1]:
+        os.link(folder / "a", folder / "earlier")
+    with session(folder) as server:
+        assert ask(server, order)[0] in ("built", "got")
+        if moment != "after":
+            release_helper(folder)
+        server.write(f"{notice}\ndone\n".encode())
+    release_helper(folder)
+    if any(path.read_text() != "shape\n" for path in [folder / "a", *folder.glob("earlier")]):
+        spoiled.append(case)
+assert not spoiled, spoiled
+
+# A file can't be put where the next run would clear it away.
+for name in [".unverified", ".unverified/a"]:
+    command = [WORKSTATION, "--link", "10000", "--tools", TOOLS, "127.0.0.1:1", new_folder(), name]
+    run = subprocess.run(command, capture_output=True, text=True)
+    assert run.returncode == 2 and ".unverified" in run.stderr, run
 
 # The server only waits a minute between lines, and one large file can take longer to read. So
 # nothing in the folder is listed or opened between connecting and `start`.

@@ -15,6 +15,7 @@
 12. Asking for another file never has a verified file sent or built again.
 13. A file that I ask for after `start` counts like any other from its `added` on, in all of these rules.
 14. The example never changes a file that I hold and didn't ask for.
+15. Once the example has put a file in place, it has the published bytes, whatever another run in that folder does or has left running.
 
 ## Other rules
 - A workstation is taken to download one file at a time, and to build one on each core. Estimates leave out round trips and the protocol's own bytes.
@@ -34,3 +35,4 @@
 - A file that's given up may be in the middle of a build, if its damaged piece was sent under an earlier plan. That build is canceled at once.
 - A file whose input was given up can still be downloaded, and other files can then be built from it.
 - After a damaged piece, its file is sent again from that piece on. A resumed download is always sent its last piece.
+- The example refuses to be asked for a name in .unverified/. At `done` it discards all that's there, even a killed run's download of some other file.

@@ -20,7 +20,7 @@ The first line from the server is `plan 601 1200 3 2`: 601 ms in place of 1200 m
 
 The example only replaces the files that you ask for. It can't tell an edited file from an old one, so **an old input is only updated by asking for it.** Until then, a build that needs it uses a published copy, which is kept in the folder's .unverified/ and discarded at `done`. An input that you lacked stays.
 
-Runs in one folder take turns. A later one says on standard error that it's waiting, and begins once the earlier has ended.
+Runs in one folder take turns. A later one says on standard error that it's waiting, and begins once the earlier has ended. One that's killed holds up nothing, and its downloads resume. Its tools may run on, but each run builds in a folder of its own, and only a copy of a tool's output is put in place.
 
 ## Limits
 - There's no sign-in or encryption. Anyone who can reach the port can fetch every file that the recipes name, so listen only on a network that you trust.
@@ -142,5 +142,5 @@ Only tested:
 - That plans are good. The search is a heuristic, and needn't find the best one.
 - Reading the recipes, taking the checksums, parsing and wording the protocol's lines, and that lines and pieces reach the socket in order. That includes the answer to a report that's followed by an error.
 - That a plan fits in the memory that's set aside for its connection.
-- The example workstation, with several tools at once, tools that can't run and a connection that breaks. That it only changes the files that were asked for (14), in drawn folders with edits, links and other things in the way, and that crowds of runs in one folder all end with their files.
+- The example workstation, with several tools at once, tools that can't run and a connection that breaks. That it only changes the files that were asked for (14), in drawn folders with edits, links and other things in the way, and that crowds of runs in one folder all end with their files. That a program which a run left behind can't change a file, however that run ended (15).
 - The built server, with each of these in turn: real tools, 200 callers at once, 100,000 files on one core and on 256, as many asked for partway, 1,000 changed inputs and a file of 4 GiB. A catalog of 1 TiB has only been tried by hand, where it took 11 minutes to start on four cores, and 530 MB.

@@ -15,9 +15,11 @@ import subprocess
 import sys
 import threading
 import time
+import uuid
 from pathlib import Path
 
 PIECE_SIZE = 65536
+UNVERIFIED = ".unverified"
 
 
 def inside(folder, name):
@@ -71,8 +73,11 @@ def wait_for_turn(folder):
 class Workstation:
     def __init__(self, folder, tools, wanted):
         self.folder, self.tools, self.wanted = folder, tools, wanted
-        self.unverified = folder / ".unverified"
-        self.downloads, self.builds = self.unverified / "downloads", self.unverified / "builds"
+        self.unverified = folder / UNVERIFIED
+        self.downloads = self.unverified / "downloads"
+        # An earlier run's tools may still be writing, so each run builds in a folder of its own.
+        self.scratch = self.unverified / "builds" / uuid.uuid4().hex
+        self.outputs, self.builds = self.scratch / "outputs", self.scratch / "copies"
         self.stand_ins = {}  # the published copy of each input whose place is taken
         self.orders = queue.Queue()
         self.sending = threading.Lock()
@@ -92,14 +97,14 @@ class Workstation:
 
     def holdings(self):
         for name, path in files_in(self.folder):
-            if not name.startswith(".unverified/"):
+            if not name.startswith(f"{UNVERIFIED}/"):
                 yield f"have {name} {checksum(pieces(path))}"
         for name, path in files_in(self.downloads):
             for index, piece in enumerate(pieces(path)):
                 yield f"part {name} {index * PIECE_SIZE} {checksum([piece])}"
 
     def build(self, name, tool, *inputs):
-        output, began = to_write(self.builds, name), time.monotonic()
+        output, began = to_write(self.outputs, name), time.monotonic()
         paths = [self.stand_ins.get(i) or inside(self.folder, i) for i in inputs]
         command = [inside(self.tools, tool), output, *paths]
         with self.starting:
@@ -108,7 +113,9 @@ class Workstation:
             process = self.running[name] = subprocess.Popen(command)
         if process.wait() != 0:
             return self.send(f"failed {name}")
-        result = checksum(pieces(output))
+        # A program that the tool started can outlive it, so it's a copy that's checked and kept.
+        result = checksum(pieces(shutil.copy(output, to_write(self.builds, name))))
+        output.unlink()
         self.send(f"built {name} {result} {round((time.monotonic() - began) * 1000)}")
 
     def run_builds(self):
@@ -182,9 +189,12 @@ def main():
     parser.add_argument("--cores", type=int, default=1, choices=range(1, 257), metavar="1..256")
     parser.add_argument("--tools", type=Path, required=True)
     options = parser.parse_args()
+    if any(name.split("/")[0] == UNVERIFIED for name in options.names):
+        parser.error(f"no file can be kept in {UNVERIFIED}")
 
     station = Workstation(options.folder.resolve(), options.tools.resolve(), set(options.names))
     wait_for_turn(station.folder)
+    shutil.rmtree(station.scratch.parent, ignore_errors=True)  # Earlier runs' builds are no use.
     holdings = list(station.holdings())  # This can take longer than the server would wait.
     station.connect(options.server)
     station.send(f"link {options.link}\nspeed {options.speed}\ncores {options.cores}")

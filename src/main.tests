@@ -945,6 +945,20 @@ test "the number of cores can be raised or lowered partway" {
   })
 }
 
+test "a running build is slowed by a speed line, and not by another build's time" {
+  small = "p".repeat(1_000_000)
+  files: List<(Text, Text)> = [("s", "s"), ("level", large_shape()), ("p0", small)]
+  with_files("level t 4000 s\np0 t 100 s\n", files, () => {
+    expect ask_for("a", "cores 2\n", "level p0")
+      == "plan 4000 11000 0 2\nbuild level t s\nbuild p0 t s\n"
+
+    // After 1100 ms, 25 is the speed that has been measured already.
+    reply = send("a", "built p0 {sum(small)} {each(100, 1100)}\n")
+    expect reply.starts_with("accept p0\n") and not reply.contains("cancel")
+    expect send("a", "speed 25\n").starts_with("plan 10000 10000 1 0\ncancel level\npiece level")
+  })
+}
+
 fn model_contents() -> Text { "m".repeat(1_000_000) }
 
 // Publishes the shapes a to g, the models m and n, and these sources of one byte each.

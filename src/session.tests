@@ -976,3 +976,27 @@ test "a tie with downloading everything only spares a build in the plan that fol
   _ = session.plan_and_order(catalog)
   expect session.inventory.stage(0) is :download_only
 }
+
+// A level, and small files that each take 1.1 s to build in place of 0.1 s, as on a cold start.
+fn sync_after_cold_start(level: File, fault: Fault, small_count: Size) -> Outcome {
+  var files: List<File> = [source(0, 1), level], faults: List<Fault> = [:none_at_all, fault]
+  for at in 0..small_count {
+    files.push(derived(2 + at, 1_000_000, 100, [0]))
+    faults.push(:slow(11))
+  }
+
+  sync_derived(files, Conditions { faults, core_count: 1 + small_count })
+}
+
+test "a delay in small builds doesn't cancel a long one that's on time" {
+  (size, work, small_count) = each((150_000_000, 20_000, 3), (10_000_000, 4000, 1))
+  outcome = sync_after_cold_start(derived(1, size, work, [0]), :none_at_all, small_count)
+  expect outcome.first_estimate == work * 1ms and is_about(outcome.took, work * 1ms)
+  expect outcome.canceled.is_empty() and outcome.built.size == 1 + small_count
+}
+
+test "the long one is still canceled if it hangs, but not before it's late" {
+  outcome = sync_after_cold_start(derived(1, 10_000_000, 4000, [0]), :hangs, 1)
+  expect outcome.built.keys() == [2] and outcome.canceled.keys() == [1]
+  expect is_about(outcome.canceled[1], 13_500ms) and is_about(outcome.took, 23_500ms)
+}

@@ -71,6 +71,7 @@ type Workstation {
   running: List<RunningBuild> = [],
   ordered: Set<FileId> = Set(),
   start_times: Map<FileId, MonotonicTime> = Map(),
+  times_left: Map<FileId, Micros> = Map(),  // what the server last expected of each running build
   accepted: Map<FileId, MonotonicTime> = Map(),
   canceled: Map<FileId, MonotonicTime> = Map(),
   estimates: List<Duration> = [],
@@ -241,7 +242,7 @@ fn Workstation.make_due_change(edit self, catalog: Catalog) -> Bool {
 fn Workstation.request(edit self, catalog: Catalog) -> Request {
   (@wire, @reports, @link_free_at) = (Deque(), Deque(), @now)
   (@queue, @running, @ordered, @disk.outputs) = (Deque(), [], Set(), Map())
-  (@start_times, @kept_pieces, @has_lowered_cores) = (Map(), Set(), false)
+  (@start_times, @times_left, @kept_pieces, @has_lowered_cores) = (Map(), Map(), Set(), false)
   (@promised, @is_done) = (@asked_for, false)
 
   var request = Request {
@@ -281,6 +282,22 @@ fn Workstation.check_late_builds(self, catalog: Catalog, processor: Processor) {
     if not processor.is_late(id) { continue }
     timed = (processor.time_left(id, catalog.recipe(id).work, @now) else 0) * 1us
     expect @start_times.get(id) is some(started_at) and timed <= @now - started_at + margin
+  }
+}
+
+// Until a running build is late, only a `speed` line can raise the time that it's expected to need.
+// That holds from when the server has heard all that the workstation said before it started.
+fn Workstation.check_running_builds(edit self, catalog: Catalog, session: Session) {
+  if @running.is_empty() or @has_lowered_cores { return }
+  var processor = copy session.processor
+  _ = processor.check_timers(@now)
+  heard_until = (@reports.first()?.0 else MonotonicTime.distant_future()) - @conditions.report_delay
+  for RunningBuild { file, .. } in @running {
+    if @start_times[file] >= heard_until or processor.is_late(file) { continue }
+    if session.inventory.stage(file) is not :building { continue }
+    time_left = processor.time_left(file, catalog.recipe(file).work, @now) else continue
+    expect time_left <= (@times_left.get(file) else time_left)
+    @times_left[file] = time_left
   }
 }
 
@@ -334,7 +351,10 @@ fn Workstation.connect(edit self, catalog: Catalog) {
     session.expect_no_idle_core(catalog, planned)
     wake_at = if has_ended { MonotonicTime.distant_future() } else { session.begin_waiting(@now) }
     @step(catalog, wake_at)
-    while @next_report() is some(report) {
+    loop {
+      @check_running_builds(catalog, session)
+      report = @next_report() else break
+      if report is :speed(_) { @times_left = Map() }
       if report is :link(speed) { heard_link_speed = speed }
       if report is :want(id) {
         if has_ended { continue }
@@ -999,4 +1019,26 @@ test "the long one is still canceled if it hangs, but not before it's late" {
   outcome = sync_after_cold_start(derived(1, 10_000_000, 4000, [0]), :hangs, 1)
   expect outcome.built.keys() == [2] and outcome.canceled.keys() == [1]
   expect is_about(outcome.canceled[1], 13_500ms) and is_about(outcome.took, 23_500ms)
+}
+
+// Builds keep ending and being canceled while pieces are on their way, so some start before the
+// server can time them, and it hears of several at once.
+test "no build that's on time is expected to take longer because of the others" (seed: u64) {
+  var rng = random.new(seed)
+  files = List.filled_by(40, id => {
+    if id == 0 { return source(0, 1) }
+    work = if rng.below(3) == 0 { 1 + rng.below(20_000) } else { 1 + rng.below(500) }
+    derived(id, 1 + rng.below(100 * work), work, [0])
+  })
+
+  kinds: List<Fault> = [:slow(3), :slow(11), :slow(0), :hangs]
+  conditions = Conditions {
+    faults: List.filled_by(40, _ => kinds.get(rng.below(10)) else :none_at_all),
+    changes: [(0, :link(10_000)), (u8(rng.below(100)), :speed(50 + rng.below(100)))],
+    core_count: 2 + rng.below(4),
+    planning_time: 1ms * rng.below(500),
+    report_delay: 1ms * rng.below(300),
+  }
+
+  _ = sync_derived(files, conditions)
 }

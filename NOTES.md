@@ -16,6 +16,7 @@
 13. A file that I ask for after `start` counts like any other from its `added` on, in all of these rules.
 14. The example never changes a file that I hold and didn't ask for.
 15. Once the example has put a file in place, it has the published bytes, whatever another run in that folder does or has left running.
+16. A build that's running and on time is never expected to take longer because other builds were slow.
 
 ## Other rules
 - A workstation is taken to download one file at a time, and to build one on each core. Estimates leave out round trips and the protocol's own bytes.
@@ -26,7 +27,7 @@
 - After `cores` is lowered, a build that's still running is planned to run on, and the next one to wait until fewer than that many are running.
 - Inputs that were fetched or built along the way stay on the workstation, unless something else is in their place. To the example, that includes a folder or a broken link, and a file that appeared during the run.
 - A file is built at most once in a session. After a failure, a wrong checksum or a cancel, it can only be downloaded. It isn't downloaded if it was only an input, and the new plan does without it. Any further report of its build is ignored.
-- Each build is timed by itself, from when a core is free for it and its order, and any cancel since, has reached the workstation. It's late once it has taken a quarter longer than expected, plus a second. A change of speed applies only to what's left of a running build. A late build is taken to be half done, and is canceled when a new plan does better without it.
+- Each build is timed by itself, from when a core is free for it and its order, and any cancel since, has reached the workstation. It's late once it has taken a quarter longer than expected, plus a second. A `speed` line, or a higher measured speed, applies only to what's left of a running build. A lower measured speed doesn't apply to it at all, once it has its order and a core. The build that takes over a slow one's core hadn't started, so it follows the new speed. A late build is taken to be half done, and is canceled when a new plan does better without it.
 - The build speed follows the times of accepted builds, at most fourfold at a step, and is halved once by a plan that cancels any late builds. `cores` doesn't change it. The link speed is always what the workstation last said.
 - A new plan waits ten times as long as the last one took to make. Work goes on under the old one meanwhile, and the wait ends as soon as that runs out.
 - If the search for a plan takes five seconds of processor time, the plan is to download everything, even after a `want`.

@@ -29,6 +29,7 @@ Runs in one folder take turns. A later one says on standard error that it's wait
 - A wanted file whose download fails ends the session, even if it could be built. So does asking for a file that was given up.
 - A search for a plan is stopped after five seconds of processor time. The plan is then to download everything, which cancels the ordered builds, even after a `want`.
 - Estimates leave out the pieces on their way, though an order to build waits behind them: a quarter of a second's worth, or up to 20 s on the slowest link. So a long chain of short builds beside a download can take longer by the clock than downloading would. A chain of 100 builds of 0.1 s is estimated at 10 s and takes 17 s, where downloading takes 12 s. On a slow link, so can independent builds: at 10,000 bytes a second, a plan with 60 builds of 1 s was estimated at 60 s and took 110 s, where downloading took 90 s. On several cores, each step of a chain may also wait behind the builds that were ordered ahead of it.
+- The server can't tell a hiccup from a slow machine, so other builds' slowness never lengthens the time expected of one that's running. On a machine that really is slow, a long build therefore runs until it's late itself, and only then is weighed against a download. A `speed` line applies to it at once.
 - A workstation doesn't say when it starts a build, so if a lower `cores` crosses with orders, the server can't tell whether they had started. A build that has lost its core, and has been timed for under a second, is taken to be waiting. If it was running after all, the estimate is too long, a hang is noticed later, and the new plan can cancel it. Eight builds of 2 s, on eight cores lowered to one after half a second, had three canceled and took 9.5 s. With a round trip of over a second, a build that was waiting can be taken to be running, and so be late.
 - Each caller keeps enough memory to plan the whole catalog, for as long as it's connected, and those that don't fit are told `busy`. For the largest catalog that's about 100 callers in 24 GiB, however little they want. The checksums in `part` lines aren't counted, and take 0.5 MB for each GiB that's resumed. Nor are `want` lines that are waiting to be read. The server holds enough of those to ask for every file once, so a workstation may send them all before it reads an answer. That's 26 MB for 100,000 of the longest names, and as much again for the answers.
 - Planning 100,000 files for 256 cores takes from 0.6 to 2.2 times as long as for one, on the catalogs that were tried. It's longest where far more of them are then built.

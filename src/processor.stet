@@ -24,8 +24,7 @@ pub data Candidate { rank: Size, file: FileId, is_urgent: Bool }
 
 fn is_ahead(a: Candidate, b: Candidate) -> Bool { a.rank < b.rank }
 
-// Once the workstation has answered `pieces_before` pieces, it has the order, and every cancel
-// since.
+// Once the workstation has answered `pieces_before` pieces, it has the order.
 data Job { file: FileId, work: Work, pieces_before: Size }
 
 data Timer {
@@ -48,7 +47,7 @@ fn Timer.follow_speed(edit self, speed: BuildSpeed, now: MonotonicTime) {
 }
 
 pub type Processor {
-  pub pace: Pace,
+  pub readonly pace: Pace,
   pub core_count: CoreCount,
   pub readonly planned: List<FileId> = [],        // the latest plan's builds
   candidates: Heap<Candidate> = Heap(),           // planned builds whose inputs may be verified
@@ -57,6 +56,10 @@ pub type Processor {
   rank_count: Size = 0,
   jobs: Deque<Job> = Deque(),          // ordered builds, which the workstation starts in this order
   timers: Map<FileId, Timer> = Map(),  // for the jobs that are running
+  pieces_before_cancel: Size = 0,      // A canceled build may hold a core until its cancel arrives.
+
+  // For each job that was under way when other builds changed the pace, its speed before that.
+  kept_speeds: Map<FileId, BuildSpeed> = Map(),
 }
   claim every candidate in @candidates.items() { @planned.has(candidate.file) }
   claim every _, waiting in @blocked {
@@ -68,6 +71,20 @@ pub type Processor {
   claim every method except [start_timers] {
     every id, timer in @timers { (old @timers).get(id)?.started_at == timer.started_at }
   }
+
+// No build that's being timed is expected to end later than it was, now or at the next check,
+// unless it was yet to follow a lower speed that the workstation said.
+pub spec fn expects_no_longer(was: Processor, now: Processor) -> Bool {
+  every id, timer in now.timers {
+    if was.timers.get(id) is some(earlier) {
+      if earlier.speed <= was.speed_of(id) {
+        timer.ends_at <= earlier.ends_at and timer.speed <= now.speed_of(id)
+      }
+    } else {
+      timer.speed == now.speed_of(id)
+    }
+  }
+}
 
 pub spec fn is_ordered(processor: Processor, id: FileId) -> Bool {
   any job in processor.jobs { job.file == id }
@@ -88,9 +105,10 @@ pub spec fn is_surplus(processor: Processor, id: FileId) -> Bool {
     and any at in processor.core_count..processor.jobs.size { processor.jobs[at].file == id }
 }
 
-// Every order has reached the workstation once it has answered this many pieces.
+// Every order and cancel has reached the workstation once it has answered this many pieces.
 pub spec fn has_orders_within(processor: Processor, piece_count: Int) -> Bool {
-  every job in processor.jobs { job.pieces_before <= piece_count }
+  processor.pieces_before_cancel <= piece_count
+    and every job in processor.jobs { job.pieces_before <= piece_count }
 }
 
 pub spec fn can_time_build(processor: Processor, pieces_answered: Int) -> Bool {
@@ -139,9 +157,54 @@ pub fn Processor.turns(self, is_preferred: Bool) -> Map<FileId, Turn> {
   turns
 }
 
+// What the workstation says applies to every build, even one that's running.
+pub fn Processor.set_speed(edit self, speed: BuildSpeed) {
+  (@pace, @kept_speeds) = (Pace.new(speed), Map())
+}
+
+fn expected_speed(pace: Pace, kept_speed: BuildSpeed?) -> BuildSpeed {
+  max(pace.speed, kept_speed else 0)
+}
+
+fn Processor.speed_of(self, id: FileId) -> BuildSpeed {
+  expected_speed(@pace, @kept_speeds.get(id))
+}
+
+// A hiccup looks just like a slow machine, so the builds that are under way keep their speed when
+// the pace is measured again. One that has its order and a core may be yet to get its timer.
+fn Processor.keep_speeds(edit self, busy_count: Size, pieces_answered: Size) {
+  var files = @timers.keys()
+  for at in 0..min(busy_count, @jobs.size) {
+    if pieces_answered >= @jobs[at].pieces_before { files.push(@jobs[at].file) }
+  }
+
+  for file in files { @kept_speeds[file] = @speed_of(file) }
+}
+
+// Takes the time of a job that has just been removed, and returns true if the pace changes. The
+// build that gets its core hadn't started, so it follows the new pace.
+pub fn Processor.record_build(
+  edit self,
+  work: Work,
+  elapsed: Duration,
+  pieces_answered: Size,
+) -> Bool {
+  var pace = copy @pace
+  has_changed = pace.record(work, elapsed)
+  if has_changed { @keep_speeds(@core_count - 1, pieces_answered) }
+  @pace = pace
+  has_changed
+}
+
+// Call this before late builds are canceled.
+pub fn Processor.record_abandoned(edit self, pieces_answered: Size) {
+  @keep_speeds(@core_count, pieces_answered)
+  @pace.record_abandoned()
+}
+
 // A late build is taken to be half done, so the longer it runs, the better a download looks.
 pub fn Processor.time_left(self, id: FileId, work: Work, now: MonotonicTime) -> Micros? {
-  whole = try @pace.build_time(work)
+  whole = try Pace.new(@speed_of(id)).build_time(work)
   timer = @timers.get(id) else return whole
   (if timer.is_late { now - timer.started_at } else { max(timer.ends_at - now, 0s) }).micros()
 }
@@ -232,20 +295,20 @@ pub fn Processor.add_job(edit self, file: FileId, work: Work, pieces_before: Siz
 
 pub fn Processor.remove_job(edit self, file: FileId) {
   @timers.swap_remove(file)
+  @kept_speeds.swap_remove(file)
   @jobs.retain(job => job.file != file)
 }
 
-// The canceled build may hold up the others until the cancel arrives, behind `pieces_before`
-// pieces.
+// The cancel goes behind `pieces_before` pieces.
 pub fn Processor.cancel_job(edit self, file: FileId, pieces_before: Size) {
   claim every id: FileId {
     is_ordered(self, id) == (id != file and is_ordered(old self, id))
   }
 
-  claim every job in @jobs { job.pieces_before == pieces_before }
+  claim @pieces_before_cancel == pieces_before
 
   @remove_job(file)
-  @jobs = Deque.of(@jobs.map(job => Job { ..job, pieces_before }))
+  @pieces_before_cancel = pieces_before
 }
 
 pub fn Processor.is_late(self, file: FileId) -> Bool { @timers.get(file)?.is_late == true }
@@ -263,11 +326,13 @@ pub fn Processor.start_timers(edit self, pieces_answered: Size, now: MonotonicTi
         and any at, job in @jobs { job.file == id and at < @core_count })
   }
 
+  if pieces_answered < @pieces_before_cancel { return }
   for at in 0..min(@core_count, @jobs.size) {
     job = @jobs[at]
     if @timers.has(job.file) or pieces_answered < job.pieces_before { continue }
-    expected = (@pace.build_time(job.work) else return) * 1us
-    @timers[job.file] = Timer.new(now, now + expected, @pace.speed)
+    speed = @speed_of(job.file)
+    expected = (Pace.new(speed).build_time(job.work) else return) * 1us
+    @timers[job.file] = Timer.new(now, now + expected, speed)
   }
 }
 
@@ -295,8 +360,8 @@ fn Processor.follow_core_count(edit self, now: MonotonicTime) {
 pub fn Processor.check_timers(edit self, now: MonotonicTime) -> Bool {
   @follow_core_count(now)
   var is_any_due = false
-  for _, edit timer in @timers {
-    timer.follow_speed(@pace.speed, now)
+  for id, edit timer in @timers {
+    timer.follow_speed(expected_speed(@pace, @kept_speeds.get(id)), now)
     if now < timer.check_at { continue }
     timer.is_late = true
     timer.check_at = now + (now - timer.started_at) / 2

@@ -78,7 +78,7 @@ test "a build is timed by the work that it has left, however its speed changes" 
     now += micros * 1us
     rounding += speed
 
-    processor.pace = Pace.new(speed)
+    processor.set_speed(speed)
     expect not processor.check_timers(now)
     estimate = processor.time_left(0, work, now) else panic("it builds")
     expect work_left <= estimate * speed < work_left + rounding

@@ -270,7 +270,7 @@ fn Session.cancel_builds_except(edit self, catalog: Catalog, kept: [FileId]) -> 
   kept_set = Set.of(kept)
   ordered = @processor.ordered_files()
   if ordered.any(id => @processor.is_late(id) and not kept_set.has(id)) {
-    @processor.pace.record_abandoned()
+    @processor.record_abandoned(@link.total_answered)
     @needs_plan = not kept.is_empty()  // They were planned at the old speed.
   }
 

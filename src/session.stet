@@ -9,11 +9,11 @@ import ./link {
   pieces_sent, transfer_time, unsent_time,
 }
 import ./messages { Notice, Refusal, Report }
-import ./pace { BuildSpeed, Pace }
+import ./pace { BuildSpeed }
 import ./planner { Plan, solves }
 import ./processor {
-  Processor, can_time_build, has_free_core, has_nothing_to_start, has_orders_within, is_blocked_on,
-  is_candidate, is_ordered, is_surplus,
+  Processor, can_time_build, expects_no_longer, has_free_core, has_nothing_to_start,
+  has_orders_within, is_blocked_on, is_candidate, is_ordered, is_surplus,
 }
 import ./schedule { CoreCount, Item, ItemId, Micros, Problem, can_start }
 
@@ -88,6 +88,9 @@ pub type Session {
   claim every method except [receive] {
     @link.speed == old @link.speed and @processor.core_count == old @processor.core_count
   }
+
+  // Only a `speed` line can put off when a running build is expected to end.
+  claim every method except [receive] { expects_no_longer(old @processor, @processor) }
 
   // Only a report from the workstation can verify a file or confirm a piece.
   claim every method except [receive, receive_build, receive_piece] {
@@ -354,6 +357,7 @@ pub fn Session.receive(edit self, catalog: Catalog, report: Report) -> Notice? f
   claim @link.speed == if report is :link(speed) { speed } else { old @link.speed }
   claim @processor.core_count
     == if report is :cores(count) { count } else { old @processor.core_count }
+  claim report is :speed(_) or expects_no_longer(old @processor, @processor)
 
   // A piece counts if it's the next of its file and has the right checksum, and not otherwise.
   claim every id: FileId {
@@ -439,7 +443,8 @@ pub fn Session.receive(edit self, catalog: Catalog, report: Report) -> Notice? f
       notice = try @receive_build(catalog, id, checksum)
 
       // A tool that went wrong may have stopped early, so its time says nothing about the speed.
-      if notice is :accept(_) and @processor.pace.record(catalog.recipe(id).work, elapsed) {
+      if notice is :accept(_)
+          and @processor.record_build(catalog.recipe(id).work, elapsed, @link.total_answered) {
         @needs_plan = true
       }
 
@@ -452,7 +457,7 @@ pub fn Session.receive(edit self, catalog: Catalog, report: Report) -> Notice? f
       none
     }
     :speed(speed) => {
-      @processor.pace = Pace.new(speed)
+      @processor.set_speed(speed)
       @needs_plan = true
       none
     }

@@ -384,6 +384,7 @@ fn sync(
   take conditions: Conditions,
   take disk: Drive = Drive {},
   said_link_speed: LinkSpeed = 1_000_000,
+  said_build_speed: BuildSpeed = 100,
 ) -> Outcome {
   began = Clock.monotonic()
   var station = Workstation {
@@ -391,6 +392,7 @@ fn sync(
     disk,
     asked_for: Set.of(wanted),
     said_link_speed,
+    said_build_speed,
     now: began,
     link_free_at: began,
   }
@@ -1041,4 +1043,47 @@ test "no build that's on time is expected to take longer because of the others" 
   }
 
   _ = sync_derived(files, conditions)
+}
+
+// Wants these files, whose only input is held. The link is as fast as it's said to be.
+fn sync_independent(
+  shapes: [(Size, Work)],
+  link_speed: LinkSpeed,
+  core_count: CoreCount,
+  speed: BuildSpeed = 100,
+  report_delay: Duration = 0s,
+) -> Outcome {
+  var files: List<File> = [source(0, 1)], disk = Drive {}
+  for (size, work) in shapes { files.push(derived(files.size, size, work, [0])) }
+
+  disk.hold(files[0], 0, :current, [])
+  conditions = Conditions {
+    faults: List.filled(files.size, :none_at_all),
+    link_speed,
+    build_speed: max(speed, 1),
+    core_count,
+    report_delay,
+  }
+
+  wanted: List<FileId> = List.filled_by(shapes.size, at => 1 + at)
+  sync(files, wanted, conditions, disk, said_link_speed: link_speed, said_build_speed: speed)
+}
+
+test "a slow link and the processor are busy together" {
+  (count, size, work, link_speed, core_count, estimate, build_count) = each(
+    (180, 5000, 1000, 10_000, 1, 60s, 60),
+    (1500, 100_000, 500, 50_000, 8, 91s, 1455),
+    (1200, 20_000, 200, 100_000, 1, 120s, 600),
+  )
+
+  outcome = sync_independent(List<(Size, Work)>.filled(count, (size, work)), link_speed, core_count)
+  expect outcome.first_estimate == estimate and outcome.built.size == build_count
+  expect outcome.took < estimate + 1s
+}
+
+test "downloading alone keeps a slow link busy, even over a long round trip" {
+  shapes = List<(Size, Work)>.filled(180, (5000, 1000))
+  report_delay = each(0s, 5s)
+  outcome = sync_independent(shapes, 10_000, 1, 0, report_delay)
+  expect outcome.first_estimate == 90s and is_about(outcome.took, 90s + report_delay)
 }

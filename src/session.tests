@@ -1087,3 +1087,26 @@ test "downloading alone keeps a slow link busy, even over a long round trip" {
   outcome = sync_independent(shapes, 10_000, 1, 0, report_delay)
   expect outcome.first_estimate == 90s and is_about(outcome.took, 90s + report_delay)
 }
+
+// There's over a minute of work, in anything from one build for each core to thousands.
+test "a plan whose inputs are held ends within a tenth over its estimate" (seed: u64) {
+  var rng = random.new(seed)
+  link_speed = (10_000 + rng.below(10_000)) << rng.below(8)
+  core_count = 1 << rng.below(9)
+  count = min(core_count << rng.below(12), 2000) + rng.below(3 * core_count)
+  (work, spread) = (150_000 * core_count / count, rng.below(4))
+  size = link_speed * (150 << rng.below(4)) / count
+  shapes = List<(Size, Work)>.filled_by(count + 1, _ => {
+    (size + rng.below(1 + size * spread), 1 + work - rng.below(1 + work * spread / 3))
+  })
+
+  outcome = sync_independent(shapes, link_speed, core_count, report_delay: 1ms * rng.below(100))
+  expect outcome.plan_count == 1
+  expect outcome.took <= max(outcome.first_estimate, 60s) * 11 / 10
+}
+
+test "and so does one whose builds are so short that thousands end while a piece arrives" {
+  (work, count, link_speed, core_count) = each((20, 5000, 10_000, 1), (700, 25_000, 10_000, 256))
+  outcome = sync_independent(List<(Size, Work)>.filled(count, (1000, work)), link_speed, core_count)
+  expect outcome.first_estimate >= 60s and outcome.took <= outcome.first_estimate * 11 / 10
+}

@@ -24,6 +24,7 @@
 - With several cores, a free one is planned to take the build that has the longest chain of work ahead of it. Builds that have been ordered keep their turns, and of two plans that take equally long, the one that cancels fewer is preferred, unless downloading everything is as quick.
 - The plan that follows a `want` only cancels a build if it's quicker than carrying on with the builds that were planned, and downloading the new files. In that plan a tie goes to the one that cancels fewer, on one core too, and even against downloading everything.
 - About a second of builds for each core is ordered ahead, up to 256 orders for each core and 4,096 in all. With several cores, orders follow the plan. If a build with little time to spare is waiting for an input, only builds of up to a quarter of a second are ordered ahead of it, and only that much for each core.
+- While files download, enough builds are ordered to last until another order could get past the pieces, and half a second more, whatever those limits. That's 20 s on the slowest link. Below about 400,000 bytes a second, it also takes a waiting build for each core, however long. These extra orders stop at what the link carries in 30 s, so that a piece behind them can be answered within its minute.
 - After `cores` is lowered, a build that's still running is planned to run on, and the next one to wait until fewer than that many are running.
 - Inputs that were fetched or built along the way stay on the workstation, unless something else is in their place. To the example, that includes a folder or a broken link, and a file that appeared during the run.
 - A file is built at most once in a session. After a failure, a wrong checksum or a cancel, it can only be downloaded. It isn't downloaded if it was only an input, and the new plan does without it. Any further report of its build is ignored.

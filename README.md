@@ -28,7 +28,9 @@ Runs in one folder take turns. A later one says on standard error that it's wait
 - The server holds every derived file. It never runs a recipe itself, and doesn't start if a file is missing.
 - A wanted file whose download fails ends the session, even if it could be built. So does asking for a file that was given up.
 - A search for a plan is stopped after five seconds of processor time. The plan is then to download everything, which cancels the ordered builds, even after a `want`.
-- Estimates leave out the pieces on their way, though an order to build waits behind them: a quarter of a second's worth, or up to 20 s on the slowest link. So a long chain of short builds beside a download can take longer by the clock than downloading would. A chain of 100 builds of 0.1 s is estimated at 10 s and takes 17 s, where downloading takes 12 s. On a slow link, so can independent builds: at 10,000 bytes a second, a plan with 60 builds of 1 s was estimated at 60 s and took 110 s, where downloading took 90 s. On several cores, each step of a chain may also wait behind the builds that were ordered ahead of it.
+- Estimates leave out the pieces on their way, though an order to build waits behind them: a quarter of a second's worth, or up to 20 s on the slowest link. Builds whose inputs are there are ordered far enough ahead to cover that, so a plan of a minute or more with only such builds ends within a tenth over its estimate. A build can't be ordered before its inputs are verified, so a long chain of short builds beside a download can still take longer by the clock than downloading would. A chain of 100 builds of 0.1 s is estimated at 10 s and takes 17 s, where downloading takes 12 s. Each step of a chain may also wait behind the builds that were ordered ahead of it.
+- Estimates also leave out the protocol's own lines, which take about 170 bytes for a small file and 25 for a build, if names are short. Where those are over a tenth of what the link carries, as with files of under 2,000 bytes, a plan can run more than a tenth over.
+- Ordering further ahead on a slow link leaves a new plan less freedom, since a build that it cancels can then only be downloaded. In simulated sessions on eight cores whose builds were slower than was said, that cost up to a quarter more time, though most were quicker.
 - The server can't tell a hiccup from a slow machine, so other builds' slowness never lengthens the time expected of one that's running. On a machine that really is slow, a long build therefore runs until it's late itself, and only then is weighed against a download. A `speed` line applies to it at once.
 - A workstation doesn't say when it starts a build, so if a lower `cores` crosses with orders, the server can't tell whether they had started. A build that has lost its core, and has been timed for under a second, is taken to be waiting. If it was running after all, the estimate is too long, a hang is noticed later, and the new plan can cancel it. Eight builds of 2 s, on eight cores lowered to one after half a second, had three canceled and took 9.5 s. With a round trip of over a second, a build that was waiting can be taken to be running, and so be late.
 - Each caller keeps enough memory to plan the whole catalog, for as long as it's connected, and those that don't fit are told `busy`. For the largest catalog that's about 100 callers in 24 GiB, however little they want. The checksums in `part` lines aren't counted, and take 0.5 MB for each GiB that's resumed. Nor are `want` lines that are waiting to be read. The server holds enough of those to ask for every file once, so a workstation may send them all before it reads an answer. That's 26 MB for 100,000 of the longest names, and as much again for the answers.
@@ -137,11 +139,11 @@ Only tested:
 - That the fifth damaged arrival is the one that gives a file up, and that the builds which don't depend on it are still used.
 - That a silent workstation is dropped after its minute, and no sooner (8). One whose build hangs pauses between lines and within them, and keeps its own account of the minute. slow/silence.py, which is run by hand, times it on real sockets that are read slowly or not at all.
 - That the simulated workstation's builds are never late for time that they spent waiting for a core (11). If it lowers `cores`, that's for a round trip of under a second (see Limits).
-- Working out build times and when a build is late, and the order in which a plan's work is done. Estimates come true for independent builds on a fast link. They can be far too short on a slow one, or for a chain of short builds (see Limits).
+- Working out build times and when a build is late, and the order in which a plan's work is done. That a plan whose inputs are held ends within a tenth over its estimate, on drawn links, cores and files. slow/clock.py, which is run by hand, times that on real sockets. Estimates can be far too short for a chain of short builds (see Limits).
 - That `added` lines come in the order asked, and which error a `want` gets for a file that was given up.
 - That the plan after a `want` only cancels a build if it's quicker than carrying on, with the new files downloaded. There may be some other plan, as quick, that cancels none.
 - That plans are good. The search is a heuristic, and needn't find the best one.
 - Reading the recipes, taking the checksums, parsing and wording the protocol's lines, and that lines and pieces reach the socket in order. That includes the answer to a report that's followed by an error.
 - That a plan fits in the memory that's set aside for its connection.
 - The example workstation, with several tools at once, tools that can't run and a connection that breaks. That it only changes the files that were asked for (14), in drawn folders with edits, links and other things in the way, and that crowds of runs in one folder all end with their files. That a program which a run left behind can't change a file, however that run ended (15).
-- The built server, with each of these in turn: real tools, 200 callers at once, 100,000 files on one core and on 256, as many asked for partway, 1,000 changed inputs and a file of 4 GiB. A catalog of 1 TiB has only been tried by hand, where it took 11 minutes to start on four cores, and 530 MB.
+- The built server, with each of these in turn: real tools, 200 callers at once, 100,000 files on one core and on 256, as many asked for partway or ordered at once, 1,000 changed inputs and a file of 4 GiB. A catalog of 1 TiB has only been tried by hand, where it took 11 minutes to start on four cores, and 530 MB.

@@ -112,6 +112,14 @@ pub fn Link.skip_rest(edit self, id: FileId, file: File) {
   @sent_counts[id] = file.piece_checksums.size
 }
 
+fn Link.window_size(self) -> Size { max(@speed / windows_per_second, min_window_size) }
+
+// The longest that an order could wait behind pieces, or none if the downloads are over.
+pub fn Link.order_delay(self) -> Micros? {
+  if @is_quiet() and @queue.is_empty() { return none }
+  ((@window_size() + piece_size) * 1_000_000).ceil_div(@speed)
+}
+
 pub fn Link.next_piece(edit self, catalog: Catalog) -> Piece? {
   claim if result is some(piece) { @planned.has(piece.file) and is_latest(self, piece) }
   claim if has_true_window(old self, catalog) { has_true_window(self, catalog) }
@@ -152,8 +160,7 @@ pub fn Link.next_piece(edit self, catalog: Catalog) -> Piece? {
       }
   }
 
-  window_size = max(@speed / windows_per_second, min_window_size)
-  if @bytes_in_flight >= window_size or @in_flight.size >= max_pieces_in_flight { return none }
+  if @bytes_in_flight >= @window_size() or @in_flight.size >= max_pieces_in_flight { return none }
 
   loop {
     id = try @queue.first()

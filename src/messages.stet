@@ -151,6 +151,12 @@ pub fn build_line(catalog: Catalog, id: FileId) -> Text {
   line + "\n"
 }
 
+pub fn size_of_build_line(catalog: Catalog, id: FileId) -> Size {
+  recipe = catalog.recipe(id)
+  size_of_inputs = recipe.inputs.sum(input => 1 + catalog.files[input].name.size)
+  "build  \n".size + catalog.files[id].name.size + recipe.tool.size + size_of_inputs
+}
+
 pub fn done_line() -> Text { "done\n" }
 
 pub fn Notice.line(self, catalog: Catalog) -> Text {

@@ -2,6 +2,7 @@
 // running ones are late.
 import sorted { SortedSet }
 import ./catalog { Catalog, FileId }
+import ./link { Link }
 import ./pace { BuildSpeed, Pace }
 import ./recipes { Work }
 import ./schedule { CoreCount, Micros, Turn }
@@ -11,6 +12,13 @@ import ./schedule { CoreCount, Micros, Turn }
 const lookahead: Micros = 1_000_000
 const max_jobs_per_core = 256
 const max_jobs_in_all = 4096
+
+// While files download, more are ordered if that's what it takes to last until another order could
+// get past the pieces, with this much to spare.
+const round_trip_allowance: Micros = 500_000
+
+// Those orders hold up the pieces in their turn, and mustn't use up the minute to answer one.
+const max_seconds_of_orders = 30
 
 // What's ordered can't be overtaken, so only short builds, and fewer, go ahead of an urgent one
 // that's waiting for an input.
@@ -25,7 +33,7 @@ pub data Candidate { rank: Size, file: FileId, is_urgent: Bool }
 fn is_ahead(a: Candidate, b: Candidate) -> Bool { a.rank < b.rank }
 
 // Once the workstation has answered `pieces_before` pieces, it has the order.
-data Job { file: FileId, work: Work, pieces_before: Size }
+pub data Job { file: FileId, work: Work, order_size: Size, pieces_before: Size }
 
 data Timer {
   started_at: MonotonicTime,
@@ -56,7 +64,10 @@ pub type Processor {
   rank_count: Size = 0,
   jobs: Deque<Job> = Deque(),          // ordered builds, which the workstation starts in this order
   timers: Map<FileId, Timer> = Map(),  // for the jobs that are running
-  pieces_before_cancel: Size = 0,      // A canceled build may hold a core until its cancel arrives.
+  total_work: Size = 0,                // of the jobs
+  total_order_size: Size = 0,
+  peak_job_count: Size = 0,
+  pieces_before_cancel: Size = 0,  // A canceled build may hold a core until its cancel arrives.
 
   // For each job that was under way when other builds changed the pace, its speed before that.
   kept_speeds: Map<FileId, BuildSpeed> = Map(),
@@ -225,29 +236,47 @@ pub fn Processor.follow(edit self, builds: [FileId], urgent: Set<FileId>) {
   @rank_count = builds.size
 }
 
-pub fn Processor.max_jobs(self) -> Size { min(max_jobs_per_core * @core_count, max_jobs_in_all) }
+fn Processor.usual_max_jobs(self) -> Size { min(max_jobs_per_core * @core_count, max_jobs_in_all) }
 
-fn Processor.has_room(self, catalog: Catalog, next: Candidate) -> Bool {
-  if @jobs.size >= @max_jobs() { return false }
-  var queued_work: Size = 0
-  for at in @core_count..@jobs.size { queued_work += @jobs[at].work }
+// A canceled build may still be reported, so this doesn't fall with the number of jobs.
+pub fn Processor.max_reports_owed(self) -> Size { max(@usual_max_jobs(), @peak_job_count) }
 
-  queued_time = @pace.build_time(queued_work) else return false
+// How long the jobs after the first `count` would take on one core.
+fn Processor.time_after(self, count: Size) -> Micros? {
+  var work = @total_work
+  for at in 0..min(count, @jobs.size) { work -= @jobs[at].work }
+
+  @pace.build_time(work)
+}
+
+// Whether a core could run out of builds while an order waits behind pieces.
+fn Processor.could_run_dry(self, link: Link) -> Bool {
+  delay = (link.order_delay() else return false) + round_trip_allowance
+
+  // A long build only feeds one core, so where the wait is long, each of the others gets one too.
+  skipped_count = if delay > lookahead { 2 * @core_count - 1 } else { @core_count }
+  @time_after(skipped_count) is some(time) and time < delay * @core_count
+}
+
+fn Processor.has_room(self, catalog: Catalog, link: Link, next: Candidate) -> Bool {
+  queued_time = @time_after(@core_count) else return false
   if @jobs.size < @core_count { return true }
+  is_under_limit = @jobs.size < @usual_max_jobs()
   if @blocked_ranks.first() is some(rank) and rank < next.rank {
     is_short =
       @pace.build_time(catalog.recipe(next.file).work) is some(time) and time <= passing_lookahead
-    return is_short and queued_time < passing_lookahead * @core_count
+    return is_under_limit and is_short and queued_time < passing_lookahead * @core_count
   }
 
-  queued_time < lookahead * @core_count
+  (is_under_limit and queued_time < lookahead * @core_count)
+    or (@could_run_dry(link) and @total_order_size < link.speed * max_seconds_of_orders)
 }
 
 // The caller passes the candidate on to `add_job` or `block`.
-pub fn Processor.next_candidate(edit self, catalog: Catalog) -> Candidate? {
+pub fn Processor.next_candidate(edit self, catalog: Catalog, link: Link) -> Candidate? {
   claim if result is none { has_nothing_to_start(self) }
 
-  if @has_room(catalog, try @candidates.peek()) { @candidates.pop(is_ahead) } else { none }
+  if @has_room(catalog, link, try @candidates.peek()) { @candidates.pop(is_ahead) } else { none }
 }
 
 pub fn Processor.block(edit self, candidate: Candidate, missing_input: FileId) {
@@ -289,25 +318,40 @@ pub fn Processor.unblock(edit self, verified_input: FileId) {
   }
 }
 
-pub fn Processor.add_job(edit self, file: FileId, work: Work, pieces_before: Size) {
-  @jobs.push_back(Job { file, work, pieces_before })
+pub fn Processor.add_job(edit self, job: Job) {
+  @jobs.push_back(job)
+  @total_work += job.work
+  @total_order_size += job.order_size
+  @peak_job_count = max(@peak_job_count, @jobs.size)
 }
 
+// The job that ends is near the front, however many are ordered.
 pub fn Processor.remove_job(edit self, file: FileId) {
   @timers.swap_remove(file)
   @kept_speeds.swap_remove(file)
-  @jobs.retain(job => job.file != file)
+  for at in 0..@jobs.size {
+    if @jobs[at].file != file { continue }
+    job = @jobs.remove(at)
+    @total_work -= job.work
+    @total_order_size -= job.order_size
+    return
+  }
 }
 
-// The cancel goes behind `pieces_before` pieces.
-pub fn Processor.cancel_job(edit self, file: FileId, pieces_before: Size) {
+// The cancels go behind `pieces_before` pieces.
+pub fn Processor.cancel_jobs(edit self, files: Set<FileId>, pieces_before: Size) {
   claim every id: FileId {
-    is_ordered(self, id) == (id != file and is_ordered(old self, id))
+    is_ordered(self, id) == (not files.has(id) and is_ordered(old self, id))
   }
 
-  claim @pieces_before_cancel == pieces_before
+  claim files.is_empty() or @pieces_before_cancel == pieces_before
 
-  @remove_job(file)
+  if files.is_empty() { return }
+  @timers.retain((id, _) => not files.has(id))
+  @kept_speeds.retain((id, _) => not files.has(id))
+  @jobs.retain(job => not files.has(job.file))
+  @total_work = @jobs.map(job => job.work).sum()
+  @total_order_size = @jobs.map(job => job.order_size).sum()
   @pieces_before_cancel = pieces_before
 }
 

@@ -288,10 +288,10 @@ fn Session.cancel_builds_except(edit self, catalog: Catalog, kept: [FileId]) -> 
     }
 
     if kept_set.has(id) { continue }
-    @processor.cancel_job(id, @link.total_sent())
     @inventory.end_build(catalog, id, none)
     notices.push(:cancel(id))
   }
 
+  @processor.cancel_jobs(Set.of(ordered.filter(id => not kept_set.has(id))), @link.total_sent())
   notices
 }

@@ -8,11 +8,11 @@ import ./link {
   Link, LinkSpeed, Piece, carries, has_true_window, is_latest, is_queued, max_pieces_in_flight,
   pieces_sent, transfer_time, unsent_time,
 }
-import ./messages { Notice, Refusal, Report }
+import ./messages { Notice, Refusal, Report, size_of_build_line }
 import ./pace { BuildSpeed }
 import ./planner { Plan, solves }
 import ./processor {
-  Processor, can_time_build, expects_no_longer, has_free_core, has_nothing_to_start,
+  Job, Processor, can_time_build, expects_no_longer, has_free_core, has_nothing_to_start,
   has_orders_within, is_blocked_on, is_candidate, is_ordered, is_surplus,
 }
 import ./schedule { CoreCount, Item, ItemId, Micros, Problem, can_start }
@@ -236,7 +236,9 @@ pub fn Session.begin_waiting(edit self, now: MonotonicTime) -> MonotonicTime {
 
 pub fn Session.unanswered_count(self) -> Size { @link.in_flight_count() }
 
-pub fn Session.max_reports_owed(self) -> Size { max_pieces_in_flight + @processor.max_jobs() }
+pub fn Session.max_reports_owed(self) -> Size {
+  max_pieces_in_flight + @processor.max_reports_owed()
+}
 
 pub type Order = build(FileId) | send(Piece) | done
 
@@ -291,14 +293,20 @@ fn Session.start_next_build(edit self, catalog: Catalog) -> FileId? {
   claim if is_on_track(old self, catalog) { is_on_track(self, catalog) }
   claim if result is none { has_nothing_to_start(@processor) }
 
-  while @processor.next_candidate(catalog) is some(candidate) {
+  while @processor.next_candidate(catalog, @link) is some(candidate) {
     invariant every other: FileId { @inventory.stage(other) == (old @inventory).stage(other) }
     invariant if is_on_track(old self, catalog) { is_on_track(self, catalog) }
 
     id = candidate.file
     match @inventory.start_build(catalog, id) {
       :started => {
-        @processor.add_job(id, catalog.recipe(id).work, @link.total_sent())
+        @processor.add_job(Job {
+          file: id,
+          work: catalog.recipe(id).work,
+          order_size: size_of_build_line(catalog, id),
+          pieces_before: @link.total_sent(),
+        })
+
         return id
       }
       :waits_for(input) => @processor.block(candidate, input)
@@ -341,7 +349,7 @@ fn Session.give_up(edit self, catalog: Catalog, id: FileId) -> Notice? {
 
   is_building = @inventory.stage(id) is :building
   if is_building {
-    @processor.cancel_job(id, @link.total_sent())
+    @processor.cancel_jobs(Set.of([id]), @link.total_sent())
     @inventory.end_build(catalog, id, none)
   }
 

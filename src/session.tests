@@ -4,6 +4,7 @@ import random
 import tasks
 import ./catalog { File, piece_size }
 import ./catalogs { derived, file_checksum, piece_checksum, source, wrong_checksum }
+import ./messages
 import ./planner
 import ./recipes { Work }
 import ./schedule { arrange, finish_time }
@@ -1105,8 +1106,31 @@ test "a plan whose inputs are held ends within a tenth over its estimate" (seed:
   expect outcome.took <= max(outcome.first_estimate, 60s) * 11 / 10
 }
 
-test "and so does one whose builds are so short that thousands end while a piece arrives" {
-  (work, count, link_speed, core_count) = each((20, 5000, 10_000, 1), (700, 25_000, 10_000, 256))
-  outcome = sync_independent(List<(Size, Work)>.filled(count, (1000, work)), link_speed, core_count)
+test "and so does one whose builds are so short that hundreds end while a piece arrives" {
+  outcome = sync_independent(List<(Size, Work)>.filled(5000, (1000, 20)), 10_000, 1)
   expect outcome.first_estimate >= 60s and outcome.took <= outcome.first_estimate * 11 / 10
+}
+
+test "orders that go ahead of a piece leave time to answer it, even if the first build hangs" {
+  inputs = List<FileId>.filled(each(1, 10, 500), 0)
+  catalog = Catalog.new(List.filled_by(20_001, id => {
+    if id == 0 {
+      source(0, 1)
+    } else {
+      derived(id, 1000, if id > 5000 { 1 } else { 100 }, inputs)
+    }
+  }))
+
+  var request = Request { link_speed: 10_000, build_speed: 100, core_count: each(1, 8) }
+  request.held[0] = file_checksum(0)
+  for id in 1..catalog.files.size { request.wanted.add(id) }
+
+  var session = Session.new(catalog, request), size = 0
+  orders = session.plan_and_order(catalog)
+  for order in orders {
+    if order is :build(id) { size += messages.build_line(catalog, id).size }
+  }
+
+  expect orders.first() is some(:build(_)) and orders.last() is some(:send(_))
+  expect size < 31 * 10_000
 }

@@ -84,3 +84,25 @@ test "and a new plan while the most builds are ordered" {
     expect build_count == 4096
   })
 }
+
+test "or while nearly all of them are, to outlast the pieces" {
+  (count, core_count) = each((8300, 1), (33_000, 256))
+  catalog = Catalog.new(List.filled_by(count, id => {
+    if id == 0 { source(0, 1_000_000) } else { derived(id, 50_000, 1 + id % 2, []) }
+  }))
+
+  tasks.isolated(limits: tasks.Limits { memory: options(catalog).memory_per_connection }, () => {
+    wanted: List<FileId> = List.filled_by(count, id => id)
+    request = Request { link_speed: 30_000, build_speed: 400, core_count, wanted: Set.of(wanted) }
+    var session = Session.new(catalog, request), build_count = 0
+    for _ in 0..2 {
+      outlook = session.outlook(catalog, Clock.monotonic())
+      _ = session.follow(catalog, outlook, planner.choose(outlook.problem), Clock.monotonic())
+      while session.next_order(catalog) is some(:build(_)) { build_count += 1 }
+
+      _ = session.begin_waiting(Clock.monotonic())
+    }
+
+    expect build_count > count - 10
+  })
+}

@@ -50,7 +50,8 @@ def sync(wanted, link, speed, build, is_paced=False, cores=1, later=()):
                     connection.sendall(f"got {name} {offset} {checksum}\n".encode())
                 case ["build", name, _, *inputs]:
                     assert verified.issuperset(inputs)
-                    connection.sendall(f"{build(name)}\n".encode())
+                    if answer := build(name):
+                        connection.sendall(f"{answer}\n".encode())
                 case ["complete" | "accept", name, *_]:
                     assert name not in verified
                     verified.add(name)
@@ -104,6 +105,14 @@ with serving("largest catalog on 256 cores", recipes):
 
 with serving("largest catalog, asked for partway", recipes):
     sync(wanted[:100], 10_000, 100, mostly_right, later=wanted)
+
+# With a download to outlast, nearly all of these are ordered at once. They're built, and in a second
+# session they're canceled.
+with serving("most builds ordered", ["0 pack 86400000"] + [f"{n} t 1" for n in range(1, 100_000)]):
+    wanted = list(map(str, range(100_000)))
+    plan = sync(wanted, 100_000, 10_000, lambda n: f"built {n} {zeros_checksum(sizes[int(n)])} 0")
+    assert plan[2] > 0 and plan[3] > 99_000
+    sync(wanted, 100_000, 10_000, lambda n: "speed 0" if n == "99000" else None)
 
 # These lines are far more than the sockets hold, and so are their answers.
 long_names = [f"{n:0255}" for n in range(99_999)]

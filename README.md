@@ -125,6 +125,7 @@ Proved of plans:
 Proved of waiting:
 - While the server counts fewer orders than cores, it orders a planned build whose inputs are verified before it waits or sends a piece. That leaves out `speed 0`, and files that were given up. That it counts only the builds in progress is only tested. (10)
 - A build's timer only starts when there are fewer orders ahead of it than cores. (part of 11)
+- Once a build is being timed, nothing but a `speed` line puts off when it's expected to end. That covers other builds' times, and the halving for a late one. That the same holds of a build which starts before it can be timed, and that plans and lateness go by that expected end, is only tested. (16)
 - A session only waits when a piece is still to be answered, a new plan is coming, or a build is being timed. It only puts a plan off while a piece or a build is outstanding. (part of 6)
 - Sending more pieces never gives a silent workstation more time. It has at least a minute from the first piece, and no deadline with no piece to answer. That it's then dropped is only tested. (part of 8)
 

@@ -49,6 +49,8 @@ fn Timer.new(started_at: MonotonicTime, ends_at: MonotonicTime, speed: BuildSpee
 
 // A new speed only applies to the work that's left, so an overdue build stays overdue.
 fn Timer.follow_speed(edit self, speed: BuildSpeed, now: MonotonicTime) {
+  claim if speed >= old @speed { @ends_at <= old @ends_at and @speed <= speed }
+
   if speed == @speed or speed == 0 or now >= @ends_at { return }
   time_left = ((@ends_at - now).micros() * @speed).ceil_div(speed) * 1us
   self = Timer.new(@started_at, now + time_left, speed)
@@ -78,6 +80,9 @@ pub type Processor {
   }
   claim every method except [follow] { @planned == old @planned }
 
+  // No kept speed outlasts `speed 0`.
+  claim every _, speed in @kept_speeds { speed == 0 or @pace.speed > 0 }
+
   // Only a build that has a timer can be late, and only `start_timers` starts or restarts one.
   claim every method except [start_timers] {
     every id, timer in @timers { (old @timers).get(id)?.started_at == timer.started_at }
@@ -94,6 +99,13 @@ pub spec fn expects_no_longer(was: Processor, now: Processor) -> Bool {
     } else {
       timer.speed == now.speed_of(id)
     }
+  }
+}
+
+// Each timer that's left is as it was, and the speed that it's to follow is no lower.
+spec fn slows_no_timer(was: Processor, now: Processor) -> Bool {
+  every id, timer in now.timers {
+    was.timers.get(id) == timer and now.speed_of(id) >= was.speed_of(id)
   }
 }
 
@@ -184,12 +196,19 @@ fn Processor.speed_of(self, id: FileId) -> BuildSpeed {
 // A hiccup looks just like a slow machine, so the builds that are under way keep their speed when
 // the pace is measured again. One that has its order and a core may be yet to get its timer.
 fn Processor.keep_speeds(edit self, busy_count: Size, pieces_answered: Size) {
+  claim every id, _ in @timers { @kept_speeds.get(id) == (old self).speed_of(id) }
+
   var files = @timers.keys()
   for at in 0..min(busy_count, @jobs.size) {
     if pieces_answered >= @jobs[at].pieces_before { files.push(@jobs[at].file) }
   }
 
-  for file in files { @kept_speeds[file] = @speed_of(file) }
+  for at, file in files {
+    invariant every id: FileId { @speed_of(id) == (old self).speed_of(id) }
+    invariant every id in files[..at] { @kept_speeds.get(id) == (old self).speed_of(id) }
+
+    @kept_speeds[file] = @speed_of(file)
+  }
 }
 
 // Takes the time of a job that has just been removed, and returns true if the pace changes. The
@@ -200,6 +219,8 @@ pub fn Processor.record_build(
   elapsed: Duration,
   pieces_answered: Size,
 ) -> Bool {
+  claim slows_no_timer(old self, self)
+
   var pace = copy @pace
   has_changed = pace.record(work, elapsed)
   if has_changed { @keep_speeds(@core_count - 1, pieces_answered) }
@@ -209,6 +230,8 @@ pub fn Processor.record_build(
 
 // Call this before late builds are canceled.
 pub fn Processor.record_abandoned(edit self, pieces_answered: Size) {
+  claim slows_no_timer(old self, self)
+
   @keep_speeds(@core_count, pieces_answered)
   @pace.record_abandoned()
 }
@@ -327,6 +350,8 @@ pub fn Processor.add_job(edit self, job: Job) {
 
 // The job that ends is near the front, however many are ordered.
 pub fn Processor.remove_job(edit self, file: FileId) {
+  claim slows_no_timer(old self, self)
+
   @timers.swap_remove(file)
   @kept_speeds.swap_remove(file)
   for at in 0..@jobs.size {
@@ -345,6 +370,7 @@ pub fn Processor.cancel_jobs(edit self, files: Set<FileId>, pieces_before: Size)
   }
 
   claim files.is_empty() or @pieces_before_cancel == pieces_before
+  claim slows_no_timer(old self, self)
 
   if files.is_empty() { return }
   @timers.retain((id, _) => not files.has(id))
@@ -361,6 +387,7 @@ pub fn Processor.is_late(self, file: FileId) -> Bool { @timers.get(file)?.is_lat
 // core nor a slow link is taken for a slow build.
 pub fn Processor.start_timers(edit self, pieces_answered: Size, now: MonotonicTime) {
   claim if can_time_build(old self, pieces_answered) { @timers.size > 0 }
+  claim expects_no_longer(old self, self)
 
   // A new timer starts now, for a build that has too few ahead of it to fill the cores.
   claim every id, timer in @timers {
@@ -372,6 +399,9 @@ pub fn Processor.start_timers(edit self, pieces_answered: Size, now: MonotonicTi
 
   if pieces_answered < @pieces_before_cancel { return }
   for at in 0..min(@core_count, @jobs.size) {
+    invariant every id, timer in old @timers { @timers.get(id) == timer }
+    invariant expects_no_longer(old self, self)
+
     job = @jobs[at]
     if @timers.has(job.file) or pieces_answered < job.pieces_before { continue }
     speed = @speed_of(job.file)
@@ -390,6 +420,8 @@ pub fn Processor.next_check(self) -> MonotonicTime? {
 // then those builds are waiting. So a surplus one is only taken to be running if it has had its
 // grace.
 fn Processor.follow_core_count(edit self, now: MonotonicTime) {
+  claim slows_no_timer(old self, self)
+
   timed_count = @timers.size  // The jobs that are timed are the first ones.
   for at in @core_count..timed_count {
     file = @jobs[at].file
@@ -402,6 +434,8 @@ fn Processor.follow_core_count(edit self, now: MonotonicTime) {
 // Brings the timers up to date with the speed and the number of cores. Returns true when a running
 // build becomes late, and again whenever it has run half as long more.
 pub fn Processor.check_timers(edit self, now: MonotonicTime) -> Bool {
+  claim expects_no_longer(old self, self)
+
   @follow_core_count(now)
   var is_any_due = false
   for id, edit timer in @timers {

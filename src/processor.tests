@@ -90,6 +90,37 @@ test "each build is timed from when a core is free for it" {
   }
 }
 
+test "a build keeps its speed once it has its order and a core, even if it has no timer yet" {
+  now = Clock.monotonic()
+  var processor = Processor.new(100, 2)
+  for id in 0..4 {
+    processor.add_job(Job { ..job(id, 1000), pieces_before: id / 2 })
+  }
+
+  // The third starts when the first ends, if its order has arrived. The fourth starts too late.
+  (pieces_answered, third_time) = each((1, 1_000_000), (0, 4_000_000))
+  processor.start_timers(0, now)
+  processor.remove_job(0)
+  processor.remove_job(1)
+  expect processor.record_build(1000, 4s, pieces_answered)
+  for _ in 0..2 {
+    expect processor.time_left(2, 1000, now) == third_time
+    expect processor.time_left(3, 1000, now) == 4_000_000
+    processor.start_timers(1, now)
+  }
+}
+
+test "a running build follows a higher measured speed, and never a lower one after that" {
+  now = Clock.monotonic()
+  var processor = Processor.new(100, 2)
+  processor.add_job(job(0, 8000))
+  processor.start_timers(0, now)
+  for (elapsed, seconds_left) in [(8s, 8), (4s, 8), (1s, 4), (8s, 4)] {
+    expect processor.record_build(2000, elapsed, 0) and not processor.check_timers(now)
+    expect processor.time_left(0, 8000, now) == seconds_left * 1_000_000
+  }
+}
+
 type BuildingSpeed = Int where 1 <= it <= 1_000_000
 
 // Each change comes when some 256ths of the remaining work have been done.

@@ -37,4 +37,5 @@
 - A file that's given up may be in the middle of a build, if its damaged piece was sent under an earlier plan. That build is canceled at once.
 - A file whose input was given up can still be downloaded, and other files can then be built from it.
 - After a damaged piece, its file is sent again from that piece on. A resumed download is always sent its last piece.
+- A symbolic link that I hold is left as it is by the example, so it shows the new bytes if I ask for the file that it leads to.
 - The example refuses to be asked for a name in .unverified/. At `done` it discards all that's there, even a killed run's download of some other file.

@@ -29,7 +29,7 @@ Runs in one folder take turns. A later one says on standard error that it's wait
 - A wanted file whose download fails ends the session, even if it could be built. So does asking for a file that was given up.
 - A search for a plan is stopped after five seconds of processor time. The plan is then to download everything, which cancels the ordered builds, even after a `want`.
 - Estimates leave out the pieces on their way, though an order to build waits behind them: a quarter of a second's worth, or up to 20 s on the slowest link. Builds whose inputs are there are ordered far enough ahead to cover that, so a plan of a minute or more with only such builds ends within a tenth over its estimate. A build can't be ordered before its inputs are verified, so a long chain of short builds beside a download can still take longer by the clock than downloading would. A chain of 100 builds of 0.1 s is estimated at 10 s and takes 17 s, where downloading takes 12 s. Each step of a chain may also wait behind the builds that were ordered ahead of it.
-- Estimates also leave out the protocol's own lines, which take about 170 bytes for a small file and 25 for a build, if names are short. Where those are over a tenth of what the link carries, as with files of under 2,000 bytes, a plan can run more than a tenth over.
+- Estimates also leave out the protocol's own lines, which take about 170 bytes for a small file and 25 for a build, if names are short. Where those are over a tenth of what the link carries, as with files of under 2,000 bytes, a plan can run more than a tenth over. So can one whose orders alone would overload the link, since only 30 s of them go ahead of a piece.
 - Ordering further ahead on a slow link leaves a new plan less freedom, since a build that it cancels can then only be downloaded. In simulated sessions on eight cores whose builds were slower than was said, that cost up to a quarter more time, though most were quicker.
 - The server can't tell a hiccup from a slow machine, so other builds' slowness never lengthens the time expected of one that's running. On a machine that really is slow, a long build therefore runs until it's late itself, and only then is weighed against a download. A `speed` line applies to it at once.
 - A workstation doesn't say when it starts a build, so if a lower `cores` crosses with orders, the server can't tell whether they had started. A build that has lost its core, and has been timed for under a second, is taken to be waiting. If it was running after all, the estimate is too long, a hang is noticed later, and the new plan can cancel it. Eight builds of 2 s, on eight cores lowered to one after half a second, had three canceled and took 9.5 s. With a round trip of over a second, a build that was waiting can be taken to be running, and so be late.

@@ -1,4 +1,5 @@
 # Reviews
+Bugs 1 to 5 have since been fixed, and the example no longer overwrites an edited file. Bugs 6 to 8 stand.
 
 ## 2027-01-09, of 17ba516
 All of this was seen in the built server, on real sockets.

@@ -45,7 +45,8 @@ def follow(address, link, cores, files):
     for _ in range(cores):
         threading.Thread(target=run_builds, daemon=True).start()
     wants = "".join(f"want {n}\n" for n in range(len(files)))
-    send(f"link {link}\nspeed 100\ncores {cores}\nhave s {hashlib.sha256().hexdigest()}\n{wants}start")
+    send(f"link {link}\nspeed 100\ncores {cores}\nhave s {hashlib.sha256().hexdigest()}")
+    send(f"{wants}start")
     began, link_free_at, plans, stream = time.monotonic(), 0, [], connection.makefile("rb")
     while (line := stream.readline()) != b"done\n":
         words = line.decode().split()

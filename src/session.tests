@@ -1091,6 +1091,7 @@ test "downloading alone keeps a slow link busy, even over a long round trip" {
 
 // There's over a minute of work, in anything from one build for each core to thousands.
 test "a plan whose inputs are held ends within a tenth over its estimate" (seed: u64) {
+  set_time_limit(120s)
   var rng = random.new(seed)
   link_speed = (10_000 + rng.below(10_000)) << rng.below(8)
   core_count = 1 << rng.below(9)

@@ -137,21 +137,23 @@ def release_helper(folder):
     wait_for(folder / "go.ended")
 
 
-endings = [signal.SIGTERM, signal.SIGKILL, signal.SIGHUP, "", "cancel a\ndone\n", "accept a\ndone\n"]
+# The first run is stopped by a signal, or is sent these lines before the connection ends.
+accepted = "accept a\ndone\n"
+endings = [signal.SIGTERM, signal.SIGKILL, signal.SIGHUP, "", "cancel a\ndone\n", accepted]
 deliveries = [("build a good", "accept a"), ("piece a 0 6 00\nshape", "complete a 6 00")]
 spoiled = []
 for case in itertools.product(endings, deliveries, ["before it's in place", "after"]):
     folder, (ending, (order, notice), moment) = new_folder(), case
     is_signal = isinstance(ending, signal.Signals)
     with session(folder, stop=ending if is_signal else None) as server:
-        if ending == endings[-1]:
+        if ending == accepted:
             assert ask(server, "build a leaves-helper go") == ["built", "a"]
         else:
             server.write(b"build a awaits-helper go\n")
             server.flush()
         wait_for(folder / "go.started")
         server.write(b"" if is_signal else ending.encode())
-    if ending == endings[-1]:
+    if ending == accepted:
         os.link(folder / "a", folder / "earlier")
     with session(folder) as server:
         assert ask(server, order)[0] in ("built", "got")

@@ -21,6 +21,13 @@ def new_folder(files={}):
     return folder
 
 
+def new_tool(name, script):
+    """Returns the folder that it's in."""
+    folder = new_folder({name: script})
+    (folder / name).chmod(0o755)
+    return folder
+
+
 def contents_of(folder):
     paths = [path for path in folder.rglob("*") if path.is_file()]
     return {path.relative_to(folder).as_posix(): path.read_bytes() for path in paths}
@@ -86,8 +93,7 @@ with serving({"car.obj": b"v 0 0 0"}, recipes) as server:
 
 # Whatever I hold, and however it's planned, only the files that I ask for change. This tool adds
 # up its inputs, so any but the published ones get its build rejected.
-SUM = new_folder({"sum": b'#!/bin/sh\nout=$1; shift; printf %99999s "$(cat "$@" | cksum)" > "$out"'})
-(SUM / "sum").chmod(0o755)
+SUM = new_tool("sum", b'#!/bin/sh\nout=$1; shift; printf %99999s "$(cat "$@" | cksum)" > "$out"')
 
 
 def hold(rng, path, published, is_wanted):
@@ -139,7 +145,7 @@ for seed in range(10):
             assert not changed, f"it changed {changed}"
             assert not any(line.startswith("reject") for line in lines), lines
             arrived = [n for n in lacked if f"complete {n}" in lines or f"accept {n}" in lines]
-            assert all((mine / name).read_bytes() == server.files[name] for name in wanted + arrived)
+            assert all((mine / n).read_bytes() == server.files[n] for n in wanted + arrived)
 
 
 @contextmanager
@@ -203,15 +209,14 @@ with serving(sources, [f"{n}.hull hull 100 {n}.obj" for n in range(4)]) as serve
 
 # A killed run's tool doesn't hold up the next run, or spoil its file. This one opens its output,
 # and sleeps for as many seconds as its model says.
-SLOW = new_folder({"hull": b"""#!/usr/bin/env python3
+SLOW = new_tool("hull", b"""#!/usr/bin/env python3
 import sys, time
 with open(sys.argv[1], "wb") as out:
     model = open(sys.argv[2], "rb").read()
     print("started", flush=True)
     time.sleep(int(model))
     out.write(model * 10_000_000)
-"""})
-(SLOW / "hull").chmod(0o755)
+""")
 recipes, killed = ["x.hull hull 8000 m.obj"], []
 with serving({"m.obj": b"8", "x.hull": b"8" * 10_000_000}, recipes, SLOW) as server:
     for stop in [signal.SIGTERM, signal.SIGKILL]:

@@ -106,8 +106,8 @@ with serving("largest catalog on 256 cores", recipes):
 with serving("largest catalog, asked for partway", recipes):
     sync(wanted[:100], 10_000, 100, mostly_right, later=wanted)
 
-# With a download to outlast, nearly all of these are ordered at once. They're built, and in a second
-# session they're canceled.
+# With a download to outlast, nearly all of these are ordered at once. They're built, and in a
+# second session they're canceled.
 with serving("most builds ordered", ["0 pack 86400000"] + [f"{n} t 1" for n in range(1, 100_000)]):
     wanted = list(map(str, range(100_000)))
     plan = sync(wanted, 100_000, 10_000, lambda n: f"built {n} {zeros_checksum(sizes[int(n)])} 0")

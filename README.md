@@ -112,20 +112,20 @@ Proved of files:
 - Only a file that the workstation asked for can end a session with `damaged` or `unavailable`. A wanted file is never given up. (part of 6)
 
 Proved of asking partway:
-- Each `want` that the server gets to before `done` is answered with `added`, if the name is known. The file is then wanted like any other, unless it was given up, which ends the session. No file is added or wanted without being asked for. (13)
+- Each `want` that the server gets to before `done` is answered with `added`, if the name is known. The file is then wanted like any other, unless it was given up, which ends the session. No file is added or wanted without being asked for. (11)
 - A `want` calls for a new plan if its file is neither wanted nor verified, and not otherwise. The server forgets nothing that has been sent, ordered or verified.
-- A verified file stays verified, is in no later plan, and is never ordered to be built. That no more of it is sent under the plan that verified it is only tested. (12)
+- A verified file stays verified, is in no later plan, and is never ordered to be built. That no more of it is sent under the plan that verified it is only tested. (11)
 
 Proved of plans:
 - A `plan` line has the chosen plan's estimate, and the time that the unsent bytes of the missing wanted files would take at the latest link speed. The first is never more than the second, or than downloading every wanted file whole, even if the search was stopped. (3)
-- An estimate leaves time for the plan's downloads, one after another, and for each build to wait for its inputs and a free core. The exception is a build that's taken to be running already, on a core that a lower `cores` took back. The time allowed for each build is only tested. (9)
+- An estimate leaves time for the plan's downloads, one after another, and for each build to wait for its inputs and a free core. The exception is a build that's taken to be running already, on a core that a lower `cores` took back. The time allowed for each build is only tested. (1)
 - Nothing is sent or ordered unless it's in the latest plan. A new plan cancels the ordered builds that it lacks, and no others.
 - A plan halves the build speed once at most.
 
 Proved of waiting:
-- While the server counts fewer orders than cores, it orders a planned build whose inputs are verified before it waits or sends a piece. That leaves out `speed 0`, and files that were given up. That it counts only the builds in progress is only tested. (10)
-- A build's timer only starts when there are fewer orders ahead of it than cores. (part of 11)
-- Once a build is being timed, nothing but a `speed` line puts off when it's expected to end. That covers other builds' times, and the halving for a late one. That the same holds of a build which starts before it can be timed, and that plans and lateness go by that expected end, is only tested. (16)
+- While the server counts fewer orders than cores, it orders a planned build whose inputs are verified before it waits or sends a piece. That leaves out `speed 0`, and files that were given up. That it counts only the builds in progress is only tested. (9)
+- A build's timer only starts when there are fewer orders ahead of it than cores. (part of 10)
+- Once a build is being timed, nothing but a `speed` line puts off when it's expected to end. That covers other builds' times, and the halving for a late one. That the same holds of a build which starts before it can be timed, and that plans and lateness go by that expected end, is only tested. (10)
 - A session only waits when a piece is still to be answered, a new plan is coming, or a build is being timed. It only puts a plan off while a piece or a build is outstanding. (part of 6)
 - Sending more pieces never gives a silent workstation more time. It has at least a minute from the first piece, and no deadline with no piece to answer. That it's then dropped is only tested. (part of 8)
 
@@ -139,12 +139,12 @@ Only tested:
 - That every session ends with all its files (6): that a plan which is called for is made, waits end on time, a hung build is canceled, and replanning doesn't go on forever. A simulated workstation checks each order against what's on its drive. Its builds are slow, hung, failed and wrong, while any of its pieces are damaged up to four times, its reports are late, and it holds old files, resumes downloads, reconnects, asks for more files and changes its speeds and its number of cores. The files that it doesn't want may be unreadable, or damaged any number of times. A smaller one does much the same with real bytes, against the whole server, while those files are overwritten, cut short and deleted.
 - That the fifth damaged arrival is the one that gives a file up, and that the builds which don't depend on it are still used.
 - That a silent workstation is dropped after its minute, and no sooner (8). One whose build hangs pauses between lines and within them, and keeps its own account of the minute. slow/silence.py, which is run by hand, times it on real sockets that are read slowly or not at all.
-- That the simulated workstation's builds are never late for time that they spent waiting for a core (11). If it lowers `cores`, that's for a round trip of under a second (see Limits).
+- That the simulated workstation's builds are never late for time that they spent waiting for a core (10). If it lowers `cores`, that's for a round trip of under a second (see Limits).
 - Working out build times and when a build is late, and the order in which a plan's work is done. That a plan whose inputs are held ends within a tenth over its estimate, on drawn links, cores and files. slow/clock.py, which is run by hand, times that on real sockets. Estimates can be far too short for a chain of short builds (see Limits).
 - That `added` lines come in the order asked, and which error a `want` gets for a file that was given up.
 - That the plan after a `want` only cancels a build if it's quicker than carrying on, with the new files downloaded. There may be some other plan, as quick, that cancels none.
 - That plans are good. The search is a heuristic, and needn't find the best one.
 - Reading the recipes, taking the checksums, parsing and wording the protocol's lines, and that lines and pieces reach the socket in order. That includes the answer to a report that's followed by an error.
 - That a plan fits in the memory that's set aside for its connection.
-- The example workstation, with several tools at once, tools that can't run and a connection that breaks. That it only changes the files that were asked for (14), in drawn folders with edits, links and other things in the way, and that crowds of runs in one folder all end with their files. That a program which a run left behind can't change a file, however that run ended (15).
+- The example workstation, with several tools at once, tools that can't run and a connection that breaks. That it only changes the files that were asked for (12), in drawn folders with edits, links and other things in the way, and that crowds of runs in one folder all end with their files. That a program which a run left behind can't change a file, however that run ended (13).
 - The built server, with each of these in turn: real tools, 200 callers at once, 100,000 files on one core and on 256, as many asked for partway or ordered at once, 1,000 changed inputs and a file of 4 GiB. A catalog of 1 TiB has only been tried by hand, where it took 11 minutes to start on four cores, and 530 MB.

@@ -1156,3 +1156,45 @@ test "an input that has been asked for is no longer given up" {
     expect send_last("b", got_hull(0)).ends_with("error unavailable car.obj\n")
   })
 }
+
+test "a workstation that never says start is dropped after a minute" {
+  with_server(() => {
+    expect send("a", "link 10000\nwant car.obj\n") == ""
+    wait(57500ms)
+    expect send("a", "") == ""  // This listens until half a second before the minute ends.
+    expect send_last("a", "") == "error silent\n"
+  })
+}
+
+test "an input that a recipe names twice is sent once" {
+  files: List<(Text, Text)> = [("m", model_contents()), ("a", large_shape())]
+  with_files("a t 1000 m m\n", files, () => {
+    expect take_pieces("a", send("a", "link 1000000\nspeed 100\nwant a\nstart\n"))
+      == ["plan 2000 10000 1 1"] + model_pieces("m") + ["complete m", "build a t m m"]
+    expect send_last("a", built("a", 1000)) == "accept a\ndone\n"
+  })
+}
+
+test "a wanted file that's gone from the server can be built, and is unavailable if that's wrong" {
+  with_shapes(["a t 1000 s"], 10_000_000, () => {
+    remove_file("files/a")
+    for name in ["a", "b"] {
+      expect ask_for(name, "", "a") == "plan 1000 10000 0 1\nbuild a t s\n"
+    }
+
+    expect send_last("a", built("a", 1000)) == "accept a\ndone\n"
+    expect send_last("b", "built a {sum("bent")} 1000\n") == "reject a\nerror unavailable a\n"
+  })
+}
+
+test "a download gives way to a build when the workstation begins to build" {
+  with_shapes(["a t 1000 s", "b t 100 s"], 1_000_000, () => {
+    (checksum, part) = (sum("x".repeat(1_000_000)), "x".repeat(65_536))
+    expect ask_for("a", "link 100000\nspeed 0\n", "a b")
+      == "plan 20000 20000 2 0\n" + piece("a", 0, part) + piece("a", 65_536, part)
+    expect send("a", "speed 100\n") == "plan 1100 18690 0 2\nbuild a t s\nbuild b t s\n"
+    expect send("a", "built a {checksum} 1000\nbuilt b {checksum} 100\n") == "accept a\naccept b\n"
+    expect send("a", got("a", 0, part)) == ""
+    expect send_last("a", got("a", 65_536, part)) == "done\n"
+  })
+}

@@ -1,6 +1,6 @@
 // The build side of a session: which build to offer next, which have been ordered, and whether the
 // running ones are late.
-import sorted { SortedSet }
+import ./backlog { Backlog, Candidate, has_no_candidate }
 import ./catalog { Catalog, FileId }
 import ./link { Link }
 import ./pace { BuildSpeed, Pace }
@@ -26,11 +26,6 @@ const passing_lookahead: Micros = 250_000
 
 // A build is late once it has taken a quarter longer than expected, and this much more.
 const grace = 1s
-
-// A planned build. The lowest rank is offered first.
-pub data Candidate { rank: Size, file: FileId, is_urgent: Bool }
-
-fn is_ahead(a: Candidate, b: Candidate) -> Bool { a.rank < b.rank }
 
 // Once the workstation has answered `pieces_before` pieces, it has the order.
 pub data Job { file: FileId, work: Work, order_size: Size, pieces_before: Size }
@@ -59,11 +54,7 @@ fn Timer.follow_speed(edit self, speed: BuildSpeed, now: MonotonicTime) {
 pub type Processor {
   pub readonly pace: Pace,
   pub core_count: CoreCount,
-  pub readonly planned: List<FileId> = [],        // the latest plan's builds
-  candidates: Heap<Candidate> = Heap(),           // planned builds whose inputs may be verified
-  blocked: Map<FileId, List<Candidate>> = Map(),  // the others, each under an input that it lacks
-  blocked_ranks: SortedSet<Size> = SortedSet(),   // of those that are urgent
-  rank_count: Size = 0,
+  pub backlog: Backlog = Backlog.new(),
   jobs: Deque<Job> = Deque(),          // ordered builds, which the workstation starts in this order
   timers: Map<FileId, Timer> = Map(),  // for the jobs that are running
   total_work: Size = 0,                // of the jobs
@@ -74,12 +65,6 @@ pub type Processor {
   // For each job that was under way when other builds changed the pace, its speed before that.
   kept_speeds: Map<FileId, BuildSpeed> = Map(),
 }
-  claim every candidate in @candidates.items() { @planned.has(candidate.file) }
-  claim every _, waiting in @blocked {
-    every candidate in waiting { @planned.has(candidate.file) }
-  }
-  claim every method except [follow] { @planned == old @planned }
-
   // No kept speed outlasts `speed 0`.
   claim every _, speed in @kept_speeds { speed == 0 or @pace.speed > 0 }
 
@@ -113,15 +98,6 @@ pub spec fn is_ordered(processor: Processor, id: FileId) -> Bool {
   any job in processor.jobs { job.file == id }
 }
 
-pub spec fn is_candidate(processor: Processor, id: FileId) -> Bool {
-  any candidate in processor.candidates.items() { candidate.file == id }
-}
-
-pub spec fn is_blocked_on(processor: Processor, id: FileId, input: FileId) -> Bool {
-  processor.blocked.get(input) is some(waiting)
-    and any candidate in waiting { candidate.file == id }
-}
-
 // The build is running, behind enough others to fill the cores.
 pub spec fn is_surplus(processor: Processor, id: FileId) -> Bool {
   processor.timers.has(id)
@@ -142,7 +118,7 @@ pub spec fn can_time_build(processor: Processor, pieces_answered: Int) -> Bool {
 
 // A processor that builds, and has fewer orders than cores, has tried all of its candidates.
 pub spec fn has_nothing_to_start(processor: Processor) -> Bool {
-  if has_free_core(processor) { processor.candidates.is_empty() }
+  if has_free_core(processor) { has_no_candidate(processor.backlog) }
 }
 
 pub spec fn has_free_core(processor: Processor) -> Bool {
@@ -243,22 +219,6 @@ pub fn Processor.time_left(self, id: FileId, work: Work, now: MonotonicTime) -> 
   (if timer.is_late { now - timer.started_at } else { max(timer.ends_at - now, 0s) }).micros()
 }
 
-// Replaces the planned builds. Those that have been ordered stay until they end.
-pub fn Processor.follow(edit self, builds: [FileId], urgent: Set<FileId>) {
-  @planned = copy builds
-  @candidates = Heap.of(
-    List.filled_by(builds.size, rank => Candidate {
-      rank,
-      file: builds[rank],
-      is_urgent: urgent.has(builds[rank]),
-    }),
-    is_ahead,
-  )
-  @blocked = Map()
-  @blocked_ranks.clear()
-  @rank_count = builds.size
-}
-
 fn Processor.usual_max_jobs(self) -> Size { min(max_jobs_per_core * @core_count, max_jobs_in_all) }
 
 // A canceled build may still be reported, so this doesn't fall with the number of jobs.
@@ -285,7 +245,7 @@ fn Processor.has_room(self, catalog: Catalog, link: Link, next: Candidate) -> Bo
   queued_time = @time_after(@core_count) else return false
   if @jobs.size < @core_count { return true }
   is_under_limit = @jobs.size < @usual_max_jobs()
-  if @blocked_ranks.first() is some(rank) and rank < next.rank {
+  if @backlog.would_pass_urgent(next) {
     is_short =
       @pace.build_time(catalog.recipe(next.file).work) is some(time) and time <= passing_lookahead
     return is_under_limit and is_short and queued_time < passing_lookahead * @core_count
@@ -295,50 +255,15 @@ fn Processor.has_room(self, catalog: Catalog, link: Link, next: Candidate) -> Bo
     or (@could_run_dry(link) and @total_order_size < link.speed * max_seconds_of_orders)
 }
 
-// The caller passes the candidate on to `add_job` or `block`.
+// The caller passes the candidate on to `add_job` or `Backlog.block`.
 pub fn Processor.next_candidate(edit self, catalog: Catalog, link: Link) -> Candidate? {
   claim if result is none { has_nothing_to_start(self) }
 
-  if @has_room(catalog, link, try @candidates.peek()) { @candidates.pop(is_ahead) } else { none }
-}
-
-pub fn Processor.block(edit self, candidate: Candidate, missing_input: FileId) {
-  proved require @planned.has(candidate.file)
-
-  @blocked.get_or_insert(missing_input, []).push(candidate)
-  if candidate.is_urgent { _ = @blocked_ranks.add(candidate.rank) }
+  if @has_room(catalog, link, try @backlog.peek()) { @backlog.pop() } else { none }
 }
 
 pub fn Processor.unblock(edit self, verified_input: FileId) {
-  claim every id: FileId {
-    if is_candidate(old self, id) or is_blocked_on(old self, id, verified_input) {
-      is_candidate(self, id)
-    }
-  }
-
-  claim every id: FileId {
-    every input: FileId {
-      if input != verified_input and is_blocked_on(old self, id, input) {
-        is_blocked_on(self, id, input)
-      }
-    }
-  }
-
-  waiting = @blocked.swap_remove(verified_input) else return
-  for at, candidate in waiting {
-    invariant every id: FileId {
-      if is_candidate(old self, id) { is_candidate(self, id) }
-    }
-
-    invariant every earlier in waiting[..at] { is_candidate(self, earlier.file) }
-
-    _ = @blocked_ranks.remove(candidate.rank)
-
-    // One core is kept busy in any order. On several, a chain has to keep its place in the plan.
-    rank = if @core_count == 1 { @rank_count } else { candidate.rank }
-    @rank_count += 1
-    @candidates.push(Candidate { ..candidate, rank }, is_ahead)
-  }
+  @backlog.unblock(verified_input, @core_count)
 }
 
 pub fn Processor.add_job(edit self, job: Job) {

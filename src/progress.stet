@@ -44,9 +44,9 @@ spec fn is_build_pending(session: Session, catalog: Catalog, id: FileId) -> Bool
   session.inventory.stage(id) is not :missing
     or session.inventory.is_given_up(id)
     or catalog.files.get(id)?.recipe is none
-    or is_candidate(session.processor, id)
+    or is_candidate(session.processor.backlog, id)
     or (catalog.files.get(id)?.recipe is some(recipe) and any input in recipe.inputs {
-      not session.inventory.has(input) and is_blocked_on(session.processor, id, input)
+      not session.inventory.has(input) and is_blocked_on(session.processor.backlog, id, input)
     })
 }
 
@@ -54,12 +54,12 @@ spec fn is_build_pending(session: Session, catalog: Catalog, id: FileId) -> Bool
 spec fn keeps_to_plan(session: Session, catalog: Catalog) -> Bool {
   (every id in session.wanted { is_provided(session, id) })
     and (every id in session.link.planned { is_download_pending(session, catalog, id) })
-    and every id in session.processor.planned { is_build_possible(session, catalog, id) }
+    and every id in session.processor.backlog.planned { is_build_possible(session, catalog, id) }
 }
 
 // None of the latest plan's builds has been dropped, even if a new plan is coming.
 spec fn loses_no_build(session: Session, catalog: Catalog) -> Bool {
-  every id in session.processor.planned { is_build_pending(session, catalog, id) }
+  every id in session.processor.backlog.planned { is_build_pending(session, catalog, id) }
 }
 
 pub spec fn is_on_track(session: Session, catalog: Catalog) -> Bool {
@@ -80,7 +80,7 @@ pub spec fn has_reason_to_wait(session: Session) -> Bool {
 // A core only lacks an order if each of the plan's unordered builds lacks an input.
 pub spec fn keeps_cores_busy(session: Session, catalog: Catalog) -> Bool {
   if has_free_core(session.processor) {
-    every id in session.processor.planned {
+    every id in session.processor.backlog.planned {
       if session.inventory.stage(id) is :missing and not session.inventory.is_given_up(id) {
         not has_all_inputs(session.inventory, catalog, id)
       }
@@ -94,14 +94,15 @@ proof fn has_arrived(session: Session, catalog: Catalog, id: FileId) {
   require loses_no_build(session, catalog)
   require session.link.is_quiet() and is_provided(session, id)
   require every other: FileId { not is_queued(session.link, other) }
-  require every other in session.processor.planned {
-    not is_candidate(session.processor, other) and session.inventory.stage(other) is not :building
+  require every other in session.processor.backlog.planned {
+    not is_candidate(session.processor.backlog, other)
+      and session.inventory.stage(other) is not :building
   }
 
   claim session.inventory.has(id)
   decreases id
 
-  if session.processor.planned.has(id) and catalog.files.get(id)?.recipe is some(recipe) {
+  if session.processor.backlog.planned.has(id) and catalog.files.get(id)?.recipe is some(recipe) {
     prove every input in recipe.inputs { session.inventory.has(input) } by {
       has_arrived(session, catalog, input)
     }

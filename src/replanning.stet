@@ -147,7 +147,7 @@ pub fn Session.outlook(self, catalog: Catalog, now: MonotonicTime) -> Outlook {
   wanted = missing.map(id => item_ids.get(id) else panic("each wanted file was reached"))
   var problem = Problem { items, wanted, core_count: @processor.core_count }
   if @has_new_wants {
-    problem.earlier_builds = @processor.planned.filter_map(id => item_ids.get(id))
+    problem.earlier_builds = @processor.backlog.planned.filter_map(id => item_ids.get(id))
   }
 
   Outlook { problem, files, taken_at: now }
@@ -166,7 +166,9 @@ pub spec fn time_to_download_all(session: Session, catalog: Catalog) -> Int {
 
 // The file is verified, or the latest plan downloads or builds it.
 spec fn is_provided(session: Session, id: FileId) -> Bool {
-  session.inventory.has(id) or session.link.planned.has(id) or session.processor.planned.has(id)
+  session.inventory.has(id)
+    or session.link.planned.has(id)
+    or session.processor.backlog.planned.has(id)
 }
 
 // Switches to a plan that was chosen for the latest outlook, and cancels the builds that it lacks.
@@ -193,12 +195,12 @@ pub fn Session.follow(
 
   // The work that follows is this plan's.
   claim @link.planned == plan.schedule.downloads.map(item => outlook.files[item])
-  claim @processor.planned == plan.schedule.builds.map(item => outlook.files[item])
+  claim @processor.backlog.planned == plan.schedule.builds.map(item => outlook.files[item])
 
   // It brings every wanted file, and each input of its builds. It builds no file whose build has
   // gone wrong, so if that's wanted or is an input, it's downloaded.
   claim every id in @wanted { is_provided(self, id) }
-  claim every id in @processor.planned {
+  claim every id in @processor.backlog.planned {
     @inventory.stage(id) is :missing | :building
       and catalog.files.get(id)?.recipe is some(recipe)
       and every input in recipe.inputs { is_provided(self, input) }
@@ -206,13 +208,13 @@ pub fn Session.follow(
 
   // It neither downloads nor builds a file that's verified.
   claim every id in @link.planned { not @inventory.has(id) }
-  claim every id in @processor.planned { not @inventory.has(id) }
+  claim every id in @processor.backlog.planned { not @inventory.has(id) }
 
   // It does without every file that was given up.
   claim every id in @link.planned { not @inventory.is_given_up(id) }
-  claim every id in @processor.planned { not @inventory.is_given_up(id) }
+  claim every id in @processor.backlog.planned { not @inventory.is_given_up(id) }
 
-  claim cancels_rest(result[1..], old @inventory, @inventory, @processor.planned)
+  claim cancels_rest(result[1..], old @inventory, @inventory, @processor.backlog.planned)
 
   // However many late builds it cancels, it only halves the speed once.
   claim @processor.pace.speed >= (old @processor.pace.speed).ceil_div(2)
@@ -240,13 +242,13 @@ pub fn Session.follow(
   @next_plan_at = now + (now - outlook.taken_at) * rest_per_plan
   notices.append(@cancel_builds_except(catalog, builds))
   @link.follow(downloads)
-  @processor.follow(builds, Set.of(plan.schedule.urgent.map(item => outlook.files[item])))
+  @processor.backlog.follow(builds, Set.of(plan.schedule.urgent.map(item => outlook.files[item])))
 
   // Smaller steps keep the proof of `is_on_track` quick.
   prove every id in @wanted { is_provided(self, id) }
   prove every id in @link.planned { is_download_pending(self, catalog, id) }
-  prove every id in @processor.planned { is_build_possible(self, catalog, id) }
-  prove every id in @processor.planned { is_build_pending(self, catalog, id) }
+  prove every id in @processor.backlog.planned { is_build_possible(self, catalog, id) }
+  prove every id in @processor.backlog.planned { is_build_pending(self, catalog, id) }
   notices
 }
 

@@ -2,6 +2,7 @@
 // that tests can drive it directly.
 part replanning, progress
 
+import ./backlog { is_blocked_on, is_candidate }
 import ./catalog { Catalog, Checksum, FileId }
 import ./inventory { Inventory, has_all_inputs, keeps_piece_counts, only_moves_forward }
 import ./link {
@@ -13,7 +14,7 @@ import ./pace { BuildSpeed }
 import ./planner { Plan, solves }
 import ./processor {
   Job, Processor, can_time_build, expects_no_longer, has_free_core, has_nothing_to_start,
-  has_orders_within, is_blocked_on, is_candidate, is_ordered, is_surplus,
+  has_orders_within, is_ordered, is_surplus,
 }
 import ./schedule { CoreCount, Item, ItemId, Micros, Problem, can_start }
 
@@ -74,13 +75,14 @@ pub type Session {
 
   // Only a new plan changes what's to be downloaded and built.
   claim every method except [follow] {
-    @link.planned == old @link.planned and @processor.planned == old @processor.planned
+    @link.planned == old @link.planned
+      and @processor.backlog.planned == old @processor.backlog.planned
   }
 
   // Every build in progress is one of the processor's jobs, and is in the latest plan.
   claim every id: FileId {
     if @inventory.stage(id) is :building {
-      is_ordered(@processor, id) and @processor.planned.has(id)
+      is_ordered(@processor, id) and @processor.backlog.planned.has(id)
     }
   }
 
@@ -249,7 +251,7 @@ pub fn Session.next_order(edit self, catalog: Catalog) -> Order? {
   }
 
   // Nothing is built or sent unless the latest plan has it.
-  claim if result is some(:build(id)) { @processor.planned.has(id) }
+  claim if result is some(:build(id)) { @processor.backlog.planned.has(id) }
   claim if result is some(:send(piece)) { @link.planned.has(piece.file) }
 
   // A file that was given up is neither built nor sent.
@@ -287,7 +289,7 @@ fn Session.start_next_build(edit self, catalog: Catalog) -> FileId? {
     (old @inventory).stage(id) is :missing
       and has_all_inputs(old @inventory, catalog, id)
       and not @inventory.is_given_up(id)
-      and @processor.planned.has(id)
+      and @processor.backlog.planned.has(id)
   }
 
   claim if is_on_track(old self, catalog) { is_on_track(self, catalog) }
@@ -309,7 +311,7 @@ fn Session.start_next_build(edit self, catalog: Catalog) -> FileId? {
 
         return id
       }
-      :waits_for(input) => @processor.block(candidate, input)
+      :waits_for(input) => @processor.backlog.block(candidate, input)
       :not_buildable => {}  // It was ordered under an earlier plan, or has been given up.
     }
   }

@@ -968,7 +968,7 @@ test "asking for a file only cancels a build for a plan that's quicker than carr
 
     var session = Session.new(catalog, request)
     _ = session.plan_and_order(catalog)
-    earlier_builds = copy session.processor.planned
+    earlier_builds = copy session.processor.backlog.planned
     _ = session.receive(catalog, :want(rng.below(file_count)))
     if not session.is_plan_due(Clock.monotonic()) { continue }
 

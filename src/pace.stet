@@ -5,16 +5,17 @@ import ./schedule { Micros }
 const max_speed = 1_000_000
 pub type BuildSpeed = Int where 0 <= it <= max_speed
 
+// How long this much work takes on one core, or none if the workstation doesn't build.
+pub fn build_time(work: Size, speed: BuildSpeed) -> Micros? {
+  if speed == 0 { none } else { (work * 100_000).ceil_div(speed) }
+}
+
 // Builds are judged in batches of about this long, so a good start doesn't hide a later slowdown.
 const batch_time = 10s
 
 pub type Pace { pub readonly speed: BuildSpeed, work: Size = 0, elapsed: Duration = 0s }
 
 pub fn Pace.new(speed: BuildSpeed) -> Pace { Pace { speed } }
-
-pub fn Pace.build_time(self, work: Size) -> Micros? {
-  if @speed == 0 { none } else { (work * 100_000).ceil_div(@speed) }
-}
 
 // Records a finished build. Returns true if the speed changes, which it does when the batch is off
 // by over a quarter and over half a second.
@@ -23,7 +24,7 @@ pub fn Pace.record(edit self, work: Size, elapsed: Duration) -> Bool {
 
   @work += work
   @elapsed += elapsed
-  expected = (@build_time(@work) else return false) * 1us
+  expected = (build_time(@work, @speed) else return false) * 1us
   if (@elapsed - expected).abs() <= max(expected / 4, 500ms) {
     if @elapsed >= batch_time { self = Pace.new(@speed) }
     return false

@@ -1,34 +1,17 @@
 // The build side of a session: which build to offer next, which have been ordered, and whether the
 // running ones are late.
+part lookahead
+
 import ./backlog { Backlog, Candidate, has_no_candidate }
 import ./catalog { Catalog, FileId }
+import ./jobs { Job, Jobs, has_orders_within, is_ordered }
 import ./link { Link }
-import ./pace { BuildSpeed, Pace }
+import ./pace { BuildSpeed, Pace, build_time }
 import ./recipes { Work }
 import ./schedule { CoreCount, Micros, Turn }
 
-// About a second of builds wait behind each running one, so that short builds don't each cost a
-// round trip.
-const lookahead: Micros = 1_000_000
-const max_jobs_per_core = 256
-const max_jobs_in_all = 4096
-
-// While files download, more are ordered if that's what it takes to last until another order could
-// get past the pieces, with this much to spare.
-const round_trip_allowance: Micros = 500_000
-
-// Those orders hold up the pieces in their turn, and mustn't use up the minute to answer one.
-const max_seconds_of_orders = 30
-
-// What's ordered can't be overtaken, so only short builds, and fewer, go ahead of an urgent one
-// that's waiting for an input.
-const passing_lookahead: Micros = 250_000
-
 // A build is late once it has taken a quarter longer than expected, and this much more.
 const grace = 1s
-
-// Once the workstation has answered `pieces_before` pieces, it has the order.
-pub data Job { file: FileId, work: Work, order_size: Size, pieces_before: Size }
 
 data Timer {
   started_at: MonotonicTime,
@@ -55,12 +38,8 @@ pub type Processor {
   pub readonly pace: Pace,
   pub core_count: CoreCount,
   pub backlog: Backlog = Backlog.new(),
-  jobs: Deque<Job> = Deque(),          // ordered builds, which the workstation starts in this order
+  pub readonly jobs: Jobs = Jobs.new(),
   timers: Map<FileId, Timer> = Map(),  // for the jobs that are running
-  total_work: Size = 0,                // of the jobs
-  total_order_size: Size = 0,
-  peak_job_count: Size = 0,
-  pieces_before_cancel: Size = 0,  // A canceled build may hold a core until its cancel arrives.
 
   // For each job that was under way when other builds changed the pace, its speed before that.
   kept_speeds: Map<FileId, BuildSpeed> = Map(),
@@ -94,26 +73,17 @@ spec fn slows_no_timer(was: Processor, now: Processor) -> Bool {
   }
 }
 
-pub spec fn is_ordered(processor: Processor, id: FileId) -> Bool {
-  any job in processor.jobs { job.file == id }
-}
-
 // The build is running, behind enough others to fill the cores.
 pub spec fn is_surplus(processor: Processor, id: FileId) -> Bool {
-  processor.timers.has(id)
-    and any at in processor.core_count..processor.jobs.size { processor.jobs[at].file == id }
-}
-
-// Every order and cancel has reached the workstation once it has answered this many pieces.
-pub spec fn has_orders_within(processor: Processor, piece_count: Int) -> Bool {
-  processor.pieces_before_cancel <= piece_count
-    and every job in processor.jobs { job.pieces_before <= piece_count }
+  processor.timers.has(id) and any at in processor.core_count..processor.jobs.count() {
+    processor.jobs.queue[at].file == id
+  }
 }
 
 pub spec fn can_time_build(processor: Processor, pieces_answered: Int) -> Bool {
-  processor.jobs.size > 0
-    and processor.pace.speed > 0
-    and has_orders_within(processor, pieces_answered)
+  processor.jobs.count() > 0
+    and processor.speed() > 0
+    and has_orders_within(processor.jobs, pieces_answered)
 }
 
 // A processor that builds, and has fewer orders than cores, has tried all of its candidates.
@@ -122,20 +92,16 @@ pub spec fn has_nothing_to_start(processor: Processor) -> Bool {
 }
 
 pub spec fn has_free_core(processor: Processor) -> Bool {
-  processor.pace.speed > 0 and processor.jobs.size < processor.core_count
+  processor.speed() > 0 and processor.jobs.count() < processor.core_count
 }
 
 pub fn Processor.new(speed: BuildSpeed, core_count: CoreCount) -> Processor {
   Processor { pace: Pace.new(speed), core_count }
 }
 
-pub fn Processor.is_idle(self) -> Bool { @jobs.is_empty() }
+pub fn Processor.is_idle(self) -> Bool { @jobs.count() == 0 }
 
-pub fn Processor.ordered_files(self) -> List<FileId> {
-  claim every id: FileId { result.has(id) == is_ordered(self, id) }
-
-  @jobs.map(job => job.file)
-}
+pub fn Processor.speed(self) -> BuildSpeed { @pace.speed }
 
 // If builds only run one at a time, their order makes no difference to a plan, so there are none
 // unless it's to prefer them.
@@ -146,7 +112,7 @@ pub fn Processor.turns(self, is_preferred: Bool) -> Map<FileId, Turn> {
 
   var turns = Map<FileId, Turn>()
   if @core_count == 1 and @timers.size <= 1 and not is_preferred { return turns }
-  for position, job in @jobs {
+  for position, job in @jobs.queue {
     turns[job.file] = Turn {
       position,
       is_surplus: position >= @core_count and @timers.has(job.file),
@@ -175,8 +141,8 @@ fn Processor.keep_speeds(edit self, busy_count: Size, pieces_answered: Size) {
   claim every id, _ in @timers { @kept_speeds.get(id) == (old self).speed_of(id) }
 
   var files = @timers.keys()
-  for at in 0..min(busy_count, @jobs.size) {
-    if pieces_answered >= @jobs[at].pieces_before { files.push(@jobs[at].file) }
+  for at in 0..min(busy_count, @jobs.count()) {
+    if pieces_answered >= @jobs.queue[at].pieces_before { files.push(@jobs.queue[at].file) }
   }
 
   for at, file in files {
@@ -214,45 +180,9 @@ pub fn Processor.record_abandoned(edit self, pieces_answered: Size) {
 
 // A late build is taken to be half done, so the longer it runs, the better a download looks.
 pub fn Processor.time_left(self, id: FileId, work: Work, now: MonotonicTime) -> Micros? {
-  whole = try Pace.new(@speed_of(id)).build_time(work)
+  whole = try build_time(work, @speed_of(id))
   timer = @timers.get(id) else return whole
   (if timer.is_late { now - timer.started_at } else { max(timer.ends_at - now, 0s) }).micros()
-}
-
-fn Processor.usual_max_jobs(self) -> Size { min(max_jobs_per_core * @core_count, max_jobs_in_all) }
-
-// A canceled build may still be reported, so this doesn't fall with the number of jobs.
-pub fn Processor.max_reports_owed(self) -> Size { max(@usual_max_jobs(), @peak_job_count) }
-
-// How long the jobs after the first `count` would take on one core.
-fn Processor.time_after(self, count: Size) -> Micros? {
-  var work = @total_work
-  for at in 0..min(count, @jobs.size) { work -= @jobs[at].work }
-
-  @pace.build_time(work)
-}
-
-// Whether a core could run out of builds while an order waits behind pieces.
-fn Processor.could_run_dry(self, link: Link) -> Bool {
-  delay = (link.order_delay() else return false) + round_trip_allowance
-
-  // A long build only feeds one core, so where the wait is long, each of the others gets one too.
-  skipped_count = if delay > lookahead { 2 * @core_count - 1 } else { @core_count }
-  @time_after(skipped_count) is some(time) and time < delay * @core_count
-}
-
-fn Processor.has_room(self, catalog: Catalog, link: Link, next: Candidate) -> Bool {
-  queued_time = @time_after(@core_count) else return false
-  if @jobs.size < @core_count { return true }
-  is_under_limit = @jobs.size < @usual_max_jobs()
-  if @backlog.would_pass_urgent(next) {
-    is_short =
-      @pace.build_time(catalog.recipe(next.file).work) is some(time) and time <= passing_lookahead
-    return is_under_limit and is_short and queued_time < passing_lookahead * @core_count
-  }
-
-  (is_under_limit and queued_time < lookahead * @core_count)
-    or (@could_run_dry(link) and @total_order_size < link.speed * max_seconds_of_orders)
 }
 
 // The caller passes the candidate on to `add_job` or `Backlog.block`.
@@ -266,44 +196,29 @@ pub fn Processor.unblock(edit self, verified_input: FileId) {
   @backlog.unblock(verified_input, @core_count)
 }
 
-pub fn Processor.add_job(edit self, job: Job) {
-  @jobs.push_back(job)
-  @total_work += job.work
-  @total_order_size += job.order_size
-  @peak_job_count = max(@peak_job_count, @jobs.size)
-}
+pub fn Processor.add_job(edit self, job: Job) { @jobs.add(job) }
 
-// The job that ends is near the front, however many are ordered.
 pub fn Processor.remove_job(edit self, file: FileId) {
   claim slows_no_timer(old self, self)
 
   @timers.swap_remove(file)
   @kept_speeds.swap_remove(file)
-  for at in 0..@jobs.size {
-    if @jobs[at].file != file { continue }
-    job = @jobs.remove(at)
-    @total_work -= job.work
-    @total_order_size -= job.order_size
-    return
-  }
+  @jobs.remove(file)
 }
 
 // The cancels go behind `pieces_before` pieces.
 pub fn Processor.cancel_jobs(edit self, files: Set<FileId>, pieces_before: Size) {
   claim every id: FileId {
-    is_ordered(self, id) == (not files.has(id) and is_ordered(old self, id))
+    is_ordered(@jobs, id) == (not files.has(id) and is_ordered(old @jobs, id))
   }
 
-  claim files.is_empty() or @pieces_before_cancel == pieces_before
+  claim files.is_empty() or @jobs.pieces_before_cancel == pieces_before
   claim slows_no_timer(old self, self)
 
   if files.is_empty() { return }
   @timers.retain((id, _) => not files.has(id))
   @kept_speeds.retain((id, _) => not files.has(id))
-  @jobs.retain(job => not files.has(job.file))
-  @total_work = @jobs.map(job => job.work).sum()
-  @total_order_size = @jobs.map(job => job.order_size).sum()
-  @pieces_before_cancel = pieces_before
+  @jobs.cancel(files, pieces_before)
 }
 
 pub fn Processor.is_late(self, file: FileId) -> Bool { @timers.get(file)?.is_late == true }
@@ -319,18 +234,18 @@ pub fn Processor.start_timers(edit self, pieces_answered: Size, now: MonotonicTi
     (old @timers).get(id) == timer
       or (timer.started_at == now
         and not timer.is_late
-        and any at, job in @jobs { job.file == id and at < @core_count })
+        and any at, job in @jobs.queue { job.file == id and at < @core_count })
   }
 
-  if pieces_answered < @pieces_before_cancel { return }
-  for at in 0..min(@core_count, @jobs.size) {
+  if pieces_answered < @jobs.pieces_before_cancel { return }
+  for at in 0..min(@core_count, @jobs.count()) {
     invariant every id, timer in old @timers { @timers.get(id) == timer }
     invariant expects_no_longer(old self, self)
 
-    job = @jobs[at]
+    job = @jobs.queue[at]
     if @timers.has(job.file) or pieces_answered < job.pieces_before { continue }
     speed = @speed_of(job.file)
-    expected = (Pace.new(speed).build_time(job.work) else return) * 1us
+    expected = (build_time(job.work, speed) else return) * 1us
     @timers[job.file] = Timer.new(now, now + expected, speed)
   }
 }
@@ -349,7 +264,7 @@ fn Processor.follow_core_count(edit self, now: MonotonicTime) {
 
   timed_count = @timers.size  // The jobs that are timed are the first ones.
   for at in @core_count..timed_count {
-    file = @jobs[at].file
+    file = @jobs.queue[at].file
     if @timers.get(file) is some(timer) and now - timer.started_at < grace {
       @timers.swap_remove(file)
     }

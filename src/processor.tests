@@ -1,79 +1,4 @@
-import ./catalogs { derived }
-import ./link { LinkSpeed }
-
-fn idle_link() -> Link { Link.new(10_000) }
-
 fn job(file: FileId, work: Work) -> Job { Job { file, work, order_size: 20, pieces_before: 0 } }
-
-// Offers 5,000 builds of this size, and returns how many are ordered before any ends.
-fn ordered_count(speed: BuildSpeed, work: Work, core_count: CoreCount) -> Size {
-  count_beside(idle_link(), speed, work, core_count)
-}
-
-fn count_beside(link: Link, speed: BuildSpeed, work: Work, core_count: CoreCount) -> Size {
-  catalog = Catalog.new(List.filled_by(5000, id => derived(id, 0, work, [])))
-  var processor = Processor.new(speed, core_count)
-  builds: List<FileId> = List.filled_by(5000, id => id)
-  processor.backlog.follow(builds, Set())
-  while processor.next_candidate(catalog, link) is some(next) {
-    processor.add_job(job(next.file, work))
-  }
-
-  processor.ordered_files().size
-}
-
-// About a second of builds wait behind each running one, up to 256 for each core and 4,096 in all.
-test ordered_count {
-  100, 5000, 1 => 2
-  100, 100, 1  => 11
-  100, 1, 1    => 256
-  0, 100, 1    => 0
-  100, 5000, 8 => 10
-  100, 100, 8  => 88
-  100, 1, 8    => 2048
-  100, 1, 256  => 4096
-  0, 100, 8    => 0
-}
-
-fn count_while_downloading(link_speed: LinkSpeed, work: Work, core_count: CoreCount) -> Size {
-  var link = Link.new(link_speed)
-  link.follow([0])
-  count_beside(link, 100, work, core_count)
-}
-
-// There are enough to outlast the pieces, whatever the limits. A fast link seldom needs more.
-test count_while_downloading {
-  10_000, 1000, 1    => 22
-  10_000, 10, 1      => 2018
-  10_000, 600_000, 8 => 16
-  10_000, 700, 256   => 5000
-  1_000_000, 100, 1  => 11
-  1_000_000, 5000, 8 => 10
-  1_000_000, 1, 1    => 817
-}
-
-test "only short builds are ordered ahead of an urgent one that's waiting for an input" {
-  (work, is_urgent, count) =
-    each((1000, true, 4), (50, true, 24), (1000, false, 8), (50, false, 84))
-  catalog = Catalog.new(List.filled_by(200, id => derived(id, 0, work, [])))
-  var processor = Processor.new(100, 4)
-  builds: List<FileId> = List.filled_by(200, id => id)
-  processor.backlog.follow(builds, if is_urgent { Set.of([0]) } else { Set() })
-  processor.backlog.block(
-    processor.next_candidate(catalog, idle_link()) else panic("there are builds"),
-    999,
-  )
-  while processor.next_candidate(catalog, idle_link()) is some(next) {
-    processor.add_job(job(next.file, work))
-  }
-
-  expect processor.ordered_files().size == count
-
-  // It's the next to be ordered once its input is there.
-  processor.unblock(999)
-  processor.remove_job(1)
-  expect processor.next_candidate(catalog, idle_link())?.file == 0
-}
 
 test "each build is timed from when a core is free for it" {
   began = Clock.monotonic()
@@ -85,7 +10,7 @@ test "each build is timed from when a core is free for it" {
   processor.start_timers(0, began + 4s)
   for (seconds, late) in [(5, ""), (6, "0"), (9, "0"), (10, "02"), (99, "02")] {
     _ = processor.check_timers(began + seconds * 1s)
-    expect processor.ordered_files().filter(id => processor.is_late(id)).map(id => "{id}").join("")
+    expect processor.jobs.files().filter(id => processor.is_late(id)).map(id => "{id}").join("")
       == late
   }
 }
@@ -137,8 +62,8 @@ test "a build is timed by the work that it has left, however its speed changes" 
   // These are in microseconds at a speed of 1. An estimate may be rounded up once at each speed.
   var work_left: Int = work * 100_000, rounding: Int = first_speed
   for (share, speed) in changes {
-    micros = work_left * Int(share) / 256 / processor.pace.speed
-    work_left -= micros * processor.pace.speed
+    micros = work_left * Int(share) / 256 / processor.speed()
+    work_left -= micros * processor.speed()
     now += micros * 1us
     rounding += speed
 

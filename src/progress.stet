@@ -31,7 +31,7 @@ spec fn is_download_pending(session: Session, catalog: Catalog, id: FileId) -> B
 
 // The planned build hasn't gone wrong, and its inputs are on their way.
 spec fn is_build_possible(session: Session, catalog: Catalog, id: FileId) -> Bool {
-  session.processor.pace.speed > 0
+  session.processor.speed() > 0
     and session.inventory.stage(id) is not :download_only
     and not session.inventory.is_given_up(id)
     and catalog.files.get(id)?.recipe is some(recipe)
@@ -66,7 +66,7 @@ pub spec fn is_on_track(session: Session, catalog: Catalog) -> Bool {
   loses_no_piece(session, catalog)
     and skips_given_up(session, catalog)
     and loses_no_build(session, catalog)
-    and has_orders_within(session.processor, pieces_sent(session.link))
+    and has_orders_within(session.processor.jobs, pieces_sent(session.link))
     and (session.needs_plan or keeps_to_plan(session, catalog))
 }
 

@@ -33,7 +33,7 @@ spec fn stands_for(
     and item.download_time == unsent_time(session.link, catalog, id)
     and (if item.is_surplus() { is_surplus(session.processor, id) })
     and if item.build_time is not none {
-      session.processor.pace.speed > 0
+      session.processor.speed() > 0
         and session.inventory.stage(id) is :missing | :building
         and catalog.files.get(id) is some(file)
         and not session.link.has_sent_all(id, file)
@@ -217,7 +217,7 @@ pub fn Session.follow(
   claim cancels_rest(result[1..], old @inventory, @inventory, @processor.backlog.planned)
 
   // However many late builds it cancels, it only halves the speed once.
-  claim @processor.pace.speed >= (old @processor.pace.speed).ceil_div(2)
+  claim @processor.speed() >= (old @processor).speed().ceil_div(2)
 
   downloads = plan.schedule.downloads.map(item => outlook.files[item])
   builds = plan.schedule.builds.map(item => outlook.files[item])
@@ -262,15 +262,15 @@ spec fn cancels_rest(notices: [Notice], was: Inventory, now: Inventory, kept: [F
 
 fn Session.cancel_builds_except(edit self, catalog: Catalog, kept: [FileId]) -> List<Notice> {
   claim cancels_rest(result, old @inventory, @inventory, kept)
-  claim if old @processor.pace.speed > 0 { @processor.pace.speed > 0 }
-  claim @processor.pace.speed >= (old @processor.pace.speed).ceil_div(2)
-  claim if has_orders_within(old @processor, pieces_sent(@link)) {
-    has_orders_within(@processor, pieces_sent(@link))
+  claim if (old @processor).speed() > 0 { @processor.speed() > 0 }
+  claim @processor.speed() >= (old @processor).speed().ceil_div(2)
+  claim if has_orders_within(old @processor.jobs, pieces_sent(@link)) {
+    has_orders_within(@processor.jobs, pieces_sent(@link))
   }
 
   var notices = List<Notice>()
   kept_set = Set.of(kept)
-  ordered = @processor.ordered_files()
+  ordered = @processor.jobs.files()
   if ordered.any(id => @processor.is_late(id) and not kept_set.has(id)) {
     @processor.record_abandoned(@link.total_answered)
     @needs_plan = not kept.is_empty()  // They were planned at the old speed.

@@ -5,6 +5,7 @@ part replanning, progress
 import ./backlog { is_blocked_on, is_candidate }
 import ./catalog { Catalog, Checksum, FileId }
 import ./inventory { Inventory, has_all_inputs, keeps_piece_counts, only_moves_forward }
+import ./jobs { Job, has_orders_within, is_ordered }
 import ./link {
   Link, LinkSpeed, Piece, carries, has_true_window, is_latest, is_queued, max_pieces_in_flight,
   pieces_sent, transfer_time, unsent_time,
@@ -13,8 +14,7 @@ import ./messages { Notice, Refusal, Report, size_of_build_line }
 import ./pace { BuildSpeed }
 import ./planner { Plan, solves }
 import ./processor {
-  Job, Processor, can_time_build, expects_no_longer, has_free_core, has_nothing_to_start,
-  has_orders_within, is_ordered, is_surplus,
+  Processor, can_time_build, expects_no_longer, has_free_core, has_nothing_to_start, is_surplus,
 }
 import ./schedule { CoreCount, Item, ItemId, Micros, Problem, can_start }
 
@@ -82,7 +82,7 @@ pub type Session {
   // Every build in progress is one of the processor's jobs, and is in the latest plan.
   claim every id: FileId {
     if @inventory.stage(id) is :building {
-      is_ordered(@processor, id) and @processor.backlog.planned.has(id)
+      is_ordered(@processor.jobs, id) and @processor.backlog.planned.has(id)
     }
   }
 
@@ -322,7 +322,7 @@ fn Session.start_next_build(edit self, catalog: Catalog) -> FileId? {
 // The piece is the latest thing that was ordered.
 spec fn can_withdraw(session: Session, piece: Piece) -> Bool {
   is_latest(session.link, piece)
-    and has_orders_within(session.processor, pieces_sent(session.link) - 1)
+    and has_orders_within(session.processor.jobs, pieces_sent(session.link) - 1)
 }
 
 // Takes back the order to send a piece that has changed on the server, or can't be read.

@@ -279,7 +279,7 @@ fn Workstation.check_late_builds(self, catalog: Catalog, processor: Processor) {
   round_trip = latency + @conditions.planning_time + @conditions.report_delay
   if @has_lowered_cores and round_trip >= 1s { return }
   margin = if @has_lowered_cores { round_trip } else { latency + @conditions.planning_time }
-  for id in processor.ordered_files() {
+  for id in processor.jobs.files() {
     if not processor.is_late(id) { continue }
     timed = (processor.time_left(id, catalog.recipe(id).work, @now) else 0) * 1us
     expect @start_times.get(id) is some(started_at) and timed <= @now - started_at + margin
@@ -304,10 +304,10 @@ fn Workstation.check_running_builds(edit self, catalog: Catalog, session: Sessio
 
 // No core lacks an order while one of the plan's builds could have it.
 fn Session.expect_no_idle_core(self, catalog: Catalog, planned: [FileId]) {
-  ordered = @processor.ordered_files()
+  ordered = @processor.jobs.files()
   expect Set.of(ordered).size == ordered.size
     and ordered.all(id => @inventory.stage(id) is :building)
-  if @processor.pace.speed == 0 or ordered.size >= @processor.core_count { return }
+  if @processor.speed() == 0 or ordered.size >= @processor.core_count { return }
   for id in planned {
     if @inventory.stage(id) is :missing and not @inventory.is_given_up(id) {
       expect not catalog.recipe(id).inputs.all(input => @inventory.has(input))
@@ -738,11 +738,11 @@ test "a plan that cancels several late builds halves the speed once" {
   _ = tasks.sleep(10s)
   expect session.is_plan_due(Clock.monotonic())
   _ = session.plan_and_order(catalog)
-  expect session.processor.is_idle() and session.processor.pace.speed == 50
+  expect session.processor.is_idle() and session.processor.speed() == 50
 
   // A new number of cores doesn't undo that.
   _ = session.receive(catalog, :cores(2))
-  expect session.processor.pace.speed == 50
+  expect session.processor.speed() == 50
 }
 
 test "the work is shared out again if builds are slower or faster than was said" {

@@ -12,7 +12,7 @@ fn count_beside(link: Link, speed: BuildSpeed, work: Work, core_count: CoreCount
   catalog = Catalog.new(List.filled_by(5000, id => derived(id, 0, work, [])))
   var processor = Processor.new(speed, core_count)
   builds: List<FileId> = List.filled_by(5000, id => id)
-  processor.backlog.follow(builds, Set())
+  processor.follow(builds, Set())
   while processor.next_candidate(catalog, link) is some(next) {
     processor.add_job(job(next.file, work))
   }
@@ -56,8 +56,8 @@ test "only short builds are ordered ahead of an urgent one that's waiting for an
   catalog = Catalog.new(List.filled_by(200, id => derived(id, 0, work, [])))
   var processor = Processor.new(100, 4)
   builds: List<FileId> = List.filled_by(200, id => id)
-  processor.backlog.follow(builds, if is_urgent { Set.of([0]) } else { Set() })
-  processor.backlog.block(
+  processor.follow(builds, if is_urgent { Set.of([0]) } else { Set() })
+  processor.block(
     processor.next_candidate(catalog, idle_link()) else panic("there are builds"),
     999,
   )

@@ -39,5 +39,5 @@ pub fn Pace.record(edit self, work: Size, elapsed: Duration) -> Bool {
   has_changed
 }
 
-// A build that was given up on shows that the workstation may be slow, but not how slow.
-pub fn Pace.record_abandoned(edit self) { self = Pace.new(@speed.ceil_div(2)) }
+// A late build that was canceled shows that the workstation may be slow, but not how slow.
+pub fn Pace.halve(edit self) { self = Pace.new(@speed.ceil_div(2)) }

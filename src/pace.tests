@@ -16,7 +16,7 @@ test "short builds that are all slow add up, even after a long good run" {
 test "a workstation that builds never slows to nothing" (reports: List<(u16, Duration?)>) {
   var pace = Pace.new(3)
   for (work, elapsed) in reports {
-    if elapsed is some(time) { _ = pace.record(work, time.abs()) } else { pace.record_abandoned() }
+    if elapsed is some(time) { _ = pace.record(work, time.abs()) } else { pace.halve() }
     expect pace.speed >= 1
   }
 }

@@ -10,7 +10,10 @@ test "each build is timed from when a core is free for it" {
   processor.start_timers(0, began + 4s)
   for (seconds, late) in [(5, ""), (6, "0"), (9, "0"), (10, "02"), (99, "02")] {
     _ = processor.check_timers(began + seconds * 1s)
-    expect processor.jobs.files().filter(id => processor.is_late(id)).map(id => "{id}").join("")
+    expect processor.jobs.files()
+        .filter(id => processor.timing.is_late(id))
+        .map(id => "{id}")
+        .join("")
       == late
   }
 }
@@ -29,8 +32,8 @@ test "a build keeps its speed once it has its order and a core, even if it has n
   processor.remove_job(1)
   expect processor.record_build(1000, 4s, pieces_answered)
   for _ in 0..2 {
-    expect processor.time_left(2, 1000, now) == third_time
-    expect processor.time_left(3, 1000, now) == 4_000_000
+    expect processor.timing.time_left(2, 1000, now) == third_time
+    expect processor.timing.time_left(3, 1000, now) == 4_000_000
     processor.start_timers(1, now)
   }
 }
@@ -42,7 +45,7 @@ test "a running build follows a higher measured speed, and never a lower one aft
   processor.start_timers(0, now)
   for (elapsed, seconds_left) in [(8s, 8), (4s, 8), (1s, 4), (8s, 4)] {
     expect processor.record_build(2000, elapsed, 0) and not processor.check_timers(now)
-    expect processor.time_left(0, 8000, now) == seconds_left * 1_000_000
+    expect processor.timing.time_left(0, 8000, now) == seconds_left * 1_000_000
   }
 }
 
@@ -69,11 +72,11 @@ test "a build is timed by the work that it has left, however its speed changes" 
 
     processor.set_speed(speed)
     expect not processor.check_timers(now)
-    estimate = processor.time_left(0, work, now) else panic("it builds")
+    estimate = processor.timing.time_left(0, work, now) else panic("it builds")
     expect work_left <= estimate * speed < work_left + rounding
   }
 
-  expected = now - began + (processor.time_left(0, work, now) else panic("it builds")) * 1us
+  expected = now - began + (processor.timing.time_left(0, work, now) else panic("it builds")) * 1us
   late_at = began + expected + expected / 4 + 1s
   expect not processor.check_timers(late_at - 1us) and processor.check_timers(late_at)
 }

@@ -10,7 +10,7 @@ fn Session.build_time(self, catalog: Catalog, id: FileId, now: MonotonicTime) ->
   recipe = try file.recipe
   if @inventory.stage(id) is :download_only or @link.has_sent_all(id, file) { return none }
   if recipe.inputs.any(input => @inventory.is_given_up(input)) { return none }
-  @processor.time_left(id, recipe.work, now)
+  @processor.timing.time_left(id, recipe.work, now)
 }
 
 // The file is neither verified nor given up.
@@ -242,7 +242,7 @@ pub fn Session.follow(
   @next_plan_at = now + (now - outlook.taken_at) * rest_per_plan
   notices.append(@cancel_builds_except(catalog, builds))
   @link.follow(downloads)
-  @processor.backlog.follow(builds, Set.of(plan.schedule.urgent.map(item => outlook.files[item])))
+  @processor.follow(builds, Set.of(plan.schedule.urgent.map(item => outlook.files[item])))
 
   // Smaller steps keep the proof of `is_on_track` quick.
   prove every id in @wanted { is_provided(self, id) }
@@ -271,11 +271,6 @@ fn Session.cancel_builds_except(edit self, catalog: Catalog, kept: [FileId]) -> 
   var notices = List<Notice>()
   kept_set = Set.of(kept)
   ordered = @processor.jobs.files()
-  if ordered.any(id => @processor.is_late(id) and not kept_set.has(id)) {
-    @processor.record_abandoned(@link.total_answered)
-    @needs_plan = not kept.is_empty()  // They were planned at the old speed.
-  }
-
   for at, id in ordered {
     invariant every other: FileId {
       notices.has(:cancel(other)) == (ordered[..at].has(other) and not kept.has(other))
@@ -294,6 +289,8 @@ fn Session.cancel_builds_except(edit self, catalog: Catalog, kept: [FileId]) -> 
     notices.push(:cancel(id))
   }
 
-  @processor.cancel_jobs(Set.of(ordered.filter(id => not kept_set.has(id))), @link.total_sent())
+  canceled = Set.of(ordered.filter(id => not kept_set.has(id)))
+  has_halved_pace = @processor.cancel_unplanned(canceled, @link)
+  if has_halved_pace { @needs_plan = not kept.is_empty() }  // They were planned at the old speed.
   notices
 }

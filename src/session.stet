@@ -13,10 +13,9 @@ import ./link {
 import ./messages { Notice, Refusal, Report, size_of_build_line }
 import ./pace { BuildSpeed }
 import ./planner { Plan, solves }
-import ./processor {
-  Processor, can_time_build, expects_no_longer, has_free_core, has_nothing_to_start, is_surplus,
-}
+import ./processor { Processor, can_time_build, has_free_core, has_nothing_to_start, is_surplus }
 import ./schedule { CoreCount, Item, ItemId, Micros, Problem, can_start }
+import ./timing { expects_no_longer }
 
 // A file can't be downloaded once the same piece has arrived damaged this many times.
 const max_damage_count = 5
@@ -92,7 +91,9 @@ pub type Session {
   }
 
   // Only a `speed` line can put off when a running build is expected to end.
-  claim every method except [receive] { expects_no_longer(old @processor, @processor) }
+  claim every method except [receive] {
+    expects_no_longer(old @processor.timing, @processor.timing)
+  }
 
   // Only a report from the workstation can verify a file or confirm a piece.
   claim every method except [receive, receive_build, receive_piece] {
@@ -225,7 +226,7 @@ pub fn Session.begin_waiting(edit self, now: MonotonicTime) -> MonotonicTime {
   // Unless a piece is to be answered, the wait ends for a new plan or to check on a build.
   claim @unanswered_count() > 0
     or (@needs_plan and result <= @next_plan_at)
-    or (@processor.next_check() is some(check_at) and result <= check_at)
+    or (@processor.timing.next_check() is some(check_at) and result <= check_at)
 
   // The workstation is never kept waiting with neither a piece nor a build to get on with.
   claim if @link.is_quiet() and @processor.is_idle() { result <= now }
@@ -233,7 +234,10 @@ pub fn Session.begin_waiting(edit self, now: MonotonicTime) -> MonotonicTime {
   if @link.is_quiet() and @processor.is_idle() { @next_plan_at = now }
   @processor.start_timers(@link.total_answered, now)
   never_due = MonotonicTime.distant_future()
-  min(@processor.next_check() else never_due, if @needs_plan { @next_plan_at } else { never_due })
+  min(
+    @processor.timing.next_check() else never_due,
+    if @needs_plan { @next_plan_at } else { never_due },
+  )
 }
 
 pub fn Session.unanswered_count(self) -> Size { @link.in_flight_count() }
@@ -311,7 +315,7 @@ fn Session.start_next_build(edit self, catalog: Catalog) -> FileId? {
 
         return id
       }
-      :waits_for(input) => @processor.backlog.block(candidate, input)
+      :waits_for(input) => @processor.block(candidate, input)
       :not_buildable => {}  // It was ordered under an earlier plan, or has been given up.
     }
   }
@@ -367,7 +371,7 @@ pub fn Session.receive(edit self, catalog: Catalog, report: Report) -> Notice? f
   claim @link.speed == if report is :link(speed) { speed } else { old @link.speed }
   claim @processor.core_count
     == if report is :cores(count) { count } else { old @processor.core_count }
-  claim report is :speed(_) or expects_no_longer(old @processor, @processor)
+  claim report is :speed(_) or expects_no_longer(old @processor.timing, @processor.timing)
 
   // A piece counts if it's the next of its file and has the right checksum, and not otherwise.
   claim every id: FileId {

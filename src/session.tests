@@ -280,8 +280,8 @@ fn Workstation.check_late_builds(self, catalog: Catalog, processor: Processor) {
   if @has_lowered_cores and round_trip >= 1s { return }
   margin = if @has_lowered_cores { round_trip } else { latency + @conditions.planning_time }
   for id in processor.jobs.files() {
-    if not processor.is_late(id) { continue }
-    timed = (processor.time_left(id, catalog.recipe(id).work, @now) else 0) * 1us
+    if not processor.timing.is_late(id) { continue }
+    timed = (processor.timing.time_left(id, catalog.recipe(id).work, @now) else 0) * 1us
     expect @start_times.get(id) is some(started_at) and timed <= @now - started_at + margin
   }
 }
@@ -294,9 +294,9 @@ fn Workstation.check_running_builds(edit self, catalog: Catalog, session: Sessio
   _ = processor.check_timers(@now)
   heard_until = (@reports.first()?.0 else MonotonicTime.distant_future()) - @conditions.report_delay
   for RunningBuild { file, .. } in @running {
-    if @start_times[file] >= heard_until or processor.is_late(file) { continue }
+    if @start_times[file] >= heard_until or processor.timing.is_late(file) { continue }
     if session.inventory.stage(file) is not :building { continue }
-    time_left = processor.time_left(file, catalog.recipe(file).work, @now) else continue
+    time_left = processor.timing.time_left(file, catalog.recipe(file).work, @now) else continue
     expect time_left <= (@times_left.get(file) else time_left)
     @times_left[file] = time_left
   }
@@ -779,7 +779,7 @@ test "a damaged piece is sent again at once if there's nothing else to do" {
   expect sync([source(0, 1000)], [0], conditions).took < 11s
 }
 
-test "a good build isn't given up while a cancel of the one before it is still on its way" {
+test "a good build isn't canceled while a cancel of the one before it is still on its way" {
   files: List<File> = [
     derived(0, 2_000_000, 100, []),
     derived(1, 2_000_000, 100, []),

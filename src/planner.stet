@@ -43,9 +43,9 @@ pub fn choose(problem: Problem) -> Plan {
 
   fallback = download_only(problem)
   schedule = arrange(problem, search(problem))
-  wins_tie = not problem.earlier_builds.is_empty() and count_turns(problem, schedule) > 0
+  spares_builds = not problem.builds_to_spare.is_empty() and count_turns(problem, schedule) > 0
   if finish_time(problem, schedule) is some(time)
-      and (time < fallback.time or (time == fallback.time and wins_tie)) {
+      and (time < fallback.time or (time == fallback.time and spares_builds)) {
     return Plan { schedule, time, download_only_time: fallback.time }
   }
 
@@ -137,7 +137,7 @@ fn search(problem: Problem) -> List<Bool> {
 
   if too_many is some(builds) { split_difference(problem, too_few, builds, edit best) }
   try_keeping_turns(problem, edit best)
-  try_carrying_on(problem, edit best)
+  try_sparing_builds(problem, edit best)
   polish(problem, edit best)
   best.builds
 }
@@ -170,11 +170,11 @@ fn try_keeping_turns(problem: Problem, edit best: Trial) {
   if builds != best.builds { best.keep_if_better(try_out(problem, builds)) }
 }
 
-// Tries the earlier plan's builds, with whatever has been asked for since downloaded.
-fn try_carrying_on(problem: Problem, edit best: Trial) {
-  if problem.earlier_builds.is_empty() { return }
+// Tries carrying on with the builds to spare, with whatever has been asked for since downloaded.
+fn try_sparing_builds(problem: Problem, edit best: Trial) {
+  if problem.builds_to_spare.is_empty() { return }
   var builds = List.filled(problem.items.size, false)
-  for id in problem.earlier_builds { builds[id] = problem.items[id].build_time is not none }
+  for id in problem.builds_to_spare { builds[id] = problem.items[id].build_time is not none }
 
   best.keep_if_better(try_out(problem, builds))
 }

@@ -53,15 +53,15 @@ pub fn Processor.speed(self) -> BuildSpeed { @timing.pace.speed }
 
 pub fn Processor.set_speed(edit self, speed: BuildSpeed) { @timing.set_speed(speed) }
 
-// If builds only run one at a time, their order makes no difference to a plan, so there are none
-// unless it's to prefer them.
-pub fn Processor.turns(self, is_preferred: Bool) -> Map<FileId, Turn> {
+pub fn Processor.runs_one_at_a_time(self) -> Bool { @core_count == 1 and @timing.timers.size <= 1 }
+
+// Where each ordered build stands in the workstation's queue.
+pub fn Processor.turns(self) -> Map<FileId, Turn> {
   claim every id, turn in result {
     if turn.is_surplus { is_surplus(self, id) }
   }
 
   var turns = Map<FileId, Turn>()
-  if @core_count == 1 and @timing.timers.size <= 1 and not is_preferred { return turns }
   for position, job in @jobs.queue {
     turns[job.file] = Turn {
       position,

@@ -106,6 +106,12 @@ fn Session.reach(self, catalog: Catalog, missing: [FileId], now: MonotonicTime) 
   reached
 }
 
+// The planner keeps the builds that have turns in their order, and breaks ties in their favor. It
+// needs neither when builds run one at a time, unless it's to spare them.
+fn Session.turns(self) -> Map<FileId, Turn> {
+  if @processor.runs_one_at_a_time() and not @spares_builds { Map() } else { @processor.turns() }
+}
+
 pub fn Session.outlook(self, catalog: Catalog, now: MonotonicTime) -> Outlook {
   claim describes(result, self, catalog)
 
@@ -114,7 +120,7 @@ pub fn Session.outlook(self, catalog: Catalog, now: MonotonicTime) -> Outlook {
   files = reached.keys().sorted()
   prove every id in reached { files.has(id) }
 
-  turns = @processor.turns(is_preferred: @has_new_wants)
+  turns = @turns()
   var item_ids = Map<FileId, ItemId>(), items = List<Item>()
   items.reserve(files.size)
   for at, id in files {
@@ -146,8 +152,8 @@ pub fn Session.outlook(self, catalog: Catalog, now: MonotonicTime) -> Outlook {
 
   wanted = missing.map(id => item_ids.get(id) else panic("each wanted file was reached"))
   var problem = Problem { items, wanted, core_count: @processor.core_count }
-  if @has_new_wants {
-    problem.earlier_builds = @processor.backlog.planned.filter_map(id => item_ids.get(id))
+  if @spares_builds {
+    problem.builds_to_spare = @processor.backlog.planned.filter_map(id => item_ids.get(id))
   }
 
   Outlook { problem, files, taken_at: now }
@@ -238,7 +244,7 @@ pub fn Session.follow(
     :plan(plan.time, plan.download_only_time, downloads.size, builds.size),
   ]
 
-  (@needs_plan, @has_new_wants) = (false, false)
+  (@needs_plan, @spares_builds) = (false, false)
   @next_plan_at = now + (now - outlook.taken_at) * rest_per_plan
   notices.append(@cancel_builds_except(catalog, builds))
   @link.follow(downloads)

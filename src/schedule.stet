@@ -34,9 +34,9 @@ pub data Problem {
   wanted: List<ItemId>,
   core_count: CoreCount = 1,
 
-  // If more files have been asked for, the builds of the plan so far. Those that have turns are
-  // only to be canceled for a plan that's quicker than carrying on with these.
-  earlier_builds: List<ItemId> = [],
+  // The plan that follows a `want` spares the builds of the plan before it. It only cancels one
+  // that has a turn if that's quicker than carrying on with them all.
+  builds_to_spare: List<ItemId> = [],
 }
 
 pub fn Problem.build_time(self, id: ItemId) -> Micros {

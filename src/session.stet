@@ -14,7 +14,7 @@ import ./messages { Notice, Refusal, Report, size_of_build_line }
 import ./pace { BuildSpeed }
 import ./planner { Plan, solves }
 import ./processor { Processor, can_time_build, has_free_core, has_nothing_to_start, is_surplus }
-import ./schedule { CoreCount, Item, ItemId, Micros, Problem, can_start }
+import ./schedule { CoreCount, Item, ItemId, Micros, Problem, Turn, can_start }
 import ./timing { expects_no_longer }
 
 // A file can't be downloaded once the same piece has arrived damaged this many times.
@@ -61,7 +61,7 @@ pub type Session {
   processor: Processor,
   damage_counts: Map<FileId, Size> = Map(),  // for each file's first unconfirmed piece
   needs_plan: Bool = true,
-  has_new_wants: Bool = false,  // The latest plan was made before a missing file was asked for.
+  spares_builds: Bool = false,  // The next plan does, since it follows a `want` (see Problem).
   next_plan_at: MonotonicTime = MonotonicTime.distant_past(),
 }
   claim every method { only_moves_forward(old @inventory, @inventory) }
@@ -494,7 +494,7 @@ fn Session.receive_want(edit self, id: FileId) fails Refusal {
     fail :unavailable(id)
   }
 
-  if @wanted.add(id) and not @inventory.has(id) { (@needs_plan, @has_new_wants) = (true, true) }
+  if @wanted.add(id) and not @inventory.has(id) { (@needs_plan, @spares_builds) = (true, true) }
 }
 
 fn Session.receive_build(edit self, catalog: Catalog, id: FileId, checksum: Checksum?) -> Notice?

@@ -13,14 +13,17 @@ pub table Stage | is_verified: Bool {
   built         | true
 }
 
+// Why a file can't be downloaded.
+pub type DownloadFailure = damaged | unavailable
+
 pub type Inventory {
   stages: Map<FileId, Stage> = Map(),
   confirmed_counts: Map<FileId, Size> = Map(),
   unchecked_counts: Map<FileId, Size> = Map(),  // A build's inputs after this many were verified.
-  given_up: Set<FileId> = Set(),
+  given_up: Map<FileId, DownloadFailure> = Map(),
 }
   // A file that was given up is never verified, so it's never an input, and it's never being built.
-  claim every id in @given_up { @stage(id) is :missing | :download_only }
+  claim every id, _ in @given_up { @stage(id) is :missing | :download_only }
 
   claim every method { only_moves_forward(old self, self) }
   claim every method except [confirm_piece] { keeps_piece_counts(old self, self) }
@@ -62,15 +65,17 @@ pub fn Inventory.has(self, id: FileId) -> Bool {
 
 pub fn Inventory.is_given_up(self, id: FileId) -> Bool { @given_up.has(id) }
 
+pub fn Inventory.why_given_up(self, id: FileId) -> DownloadFailure? { @given_up.get(id) }
+
 // Rules the file out for good, unless it's verified already.
-pub fn Inventory.give_up(edit self, id: FileId) {
+pub fn Inventory.give_up(edit self, id: FileId, reason: DownloadFailure) {
   require @stage(id) is not :building
   claim every other: FileId {
     @stage(other) == (old self).stage(other)
       and @is_given_up(other) == ((old self).is_given_up(other) or (other == id and not @has(id)))
   }
 
-  if not @has(id) { @given_up.add(id) }
+  if not @has(id) { @given_up[id] = reason }
 }
 
 // How many of the file's pieces have arrived intact, counting from its start.

@@ -4,7 +4,9 @@ part replanning, progress
 
 import ./backlog { is_blocked_on, is_candidate }
 import ./catalog { Catalog, Checksum, FileId }
-import ./inventory { Inventory, has_all_inputs, keeps_piece_counts, only_moves_forward }
+import ./inventory {
+  DownloadFailure, Inventory, has_all_inputs, keeps_piece_counts, only_moves_forward,
+}
 import ./jobs { Job, has_orders_within, is_ordered }
 import ./link {
   Link, LinkSpeed, Piece, carries, has_true_window, is_latest, is_queued, max_pieces_in_flight,
@@ -338,7 +340,7 @@ pub fn Session.withdraw(edit self, catalog: Catalog, piece: Piece) -> Notice? fa
 
   if @wanted.has(piece.file) { fail :unavailable(piece.file) }
   @link.take_back(catalog, piece)
-  @give_up(catalog, piece.file)
+  @give_up(catalog, piece.file, :unavailable)
 }
 
 // The file is given up unless it's verified, any build of it is canceled, and a new plan is coming.
@@ -350,7 +352,7 @@ spec fn has_given_up(was: Session, now: Session, id: FileId, notice: Notice?) ->
 
 // Carries on without a file that isn't wanted. It may be being built, if the piece that went wrong
 // was sent under an earlier plan.
-fn Session.give_up(edit self, catalog: Catalog, id: FileId) -> Notice? {
+fn Session.give_up(edit self, catalog: Catalog, id: FileId, reason: DownloadFailure) -> Notice? {
   proved require not @wanted.has(id)
 
   is_building = @inventory.stage(id) is :building
@@ -359,7 +361,7 @@ fn Session.give_up(edit self, catalog: Catalog, id: FileId) -> Notice? {
     @inventory.end_build(catalog, id, none)
   }
 
-  @inventory.give_up(id)
+  @inventory.give_up(id, reason)
   @link.skip_rest(id, catalog.files[id])
   @needs_plan = true
   if is_building { :cancel(id) } else { none }
@@ -489,9 +491,10 @@ pub fn Session.receive(edit self, catalog: Catalog, report: Report) -> Notice? f
 
 // A file that was given up stays so, and ends the session as it would have if it had been wanted.
 fn Session.receive_want(edit self, id: FileId) fails Refusal {
-  if @inventory.is_given_up(id) {
-    if @damage_counts.get(id) == max_damage_count { fail :damaged(id) }
-    fail :unavailable(id)
+  match @inventory.why_given_up(id) {
+    some(:damaged) => fail :damaged(id)
+    some(:unavailable) => fail :unavailable(id)
+    none => {}
   }
 
   if @wanted.add(id) and not @inventory.has(id) { (@needs_plan, @spares_builds) = (true, true) }
@@ -535,7 +538,7 @@ fn Session.receive_piece(edit self, catalog: Catalog, piece: Piece, checksum: Ch
       @damage_counts[piece.file] = damage_count
       if damage_count == max_damage_count {
         if @wanted.has(piece.file) { fail :damaged(piece.file) }
-        return @give_up(catalog, piece.file)
+        return @give_up(catalog, piece.file, :damaged)
       }
 
       @link.continue_from(piece)

@@ -24,6 +24,7 @@ pub type Link {
   pub readonly planned: ProofOnly<List<FileId>> = proof_only([]),  // the latest plan's downloads
   queue: Deque<FileId> = Deque(),                                  // what's left of them
   sent_counts: Map<FileId, Size> = Map(),
+  given_up: Set<FileId> = Set(),  // These are passed over, even if they're in the queue.
   in_flight: Deque<Piece> = Deque(),
   bytes_in_flight: Size = 0,
   pub readonly total_answered: Size = 0,
@@ -60,6 +61,8 @@ pub spec fn pieces_sent(link: Link) -> Int { link.total_answered + link.in_fligh
 
 pub spec fn is_queued(link: Link, id: FileId) -> Bool { link.queue.items().has(id) }
 
+pub spec fn passes_over(link: Link, id: FileId) -> Bool { link.given_up.has(id) }
+
 pub spec fn is_latest(link: Link, piece: Piece) -> Bool { link.in_flight.items().last() == piece }
 
 pub fn Link.new(speed: LinkSpeed) -> Link { Link { speed } }
@@ -76,6 +79,10 @@ pub fn Link.sent_pieces(self, id: FileId) -> Size { @sent_counts.get(id) else 0 
 
 pub fn Link.has_sent_all(self, id: FileId, file: File) -> Bool {
   @sent_pieces(id) == file.piece_checksums.size
+}
+
+pub fn Link.has_more_to_send(self, id: FileId, file: File) -> Bool {
+  not @has_sent_all(id, file) and not @given_up.has(id)
 }
 
 // The fewest whole microseconds in which a link of this speed carries these bytes.
@@ -107,10 +114,8 @@ pub fn Link.follow(edit self, take downloads: List<FileId>) {
 // Makes this the next piece of its file to be sent.
 pub fn Link.continue_from(edit self, piece: Piece) { @sent_counts[piece.file] = piece.index }
 
-// Sends no more of the file, as if it had all been sent.
-pub fn Link.skip_rest(edit self, id: FileId, file: File) {
-  @sent_counts[id] = file.piece_checksums.size
-}
+// Sends no more of the file.
+pub fn Link.give_up(edit self, id: FileId) { @given_up.add(id) }
 
 fn Link.window_size(self) -> Size { max(@speed / windows_per_second, min_window_size) }
 
@@ -130,10 +135,11 @@ pub fn Link.next_piece(edit self, catalog: Catalog) -> Piece? {
     }
   }
 
-  // A file only leaves the queue when it has all been sent, and nothing more of it is sent then.
+  // A file only leaves the queue when it has all been sent or is given up, and nothing more of it
+  // is sent then.
   claim every id: FileId {
     if catalog.files.get(id) is some(file) and is_queued(old self, id) {
-      is_queued(self, id) or @has_sent_all(id, file)
+      is_queued(self, id) or not @has_more_to_send(id, file)
     }
   }
 
@@ -143,6 +149,7 @@ pub fn Link.next_piece(edit self, catalog: Catalog) -> Piece? {
     }
   }
 
+  claim if result is some(piece) { not passes_over(self, piece.file) }
   claim pieces_sent(self) == pieces_sent(old self) + if result is none { 0 } else { 1 }
 
   // A quiet link always has room.
@@ -150,13 +157,13 @@ pub fn Link.next_piece(edit self, catalog: Catalog) -> Piece? {
     @queue.is_empty()
   }
 
-  // It's the next piece of the first file in the queue that hasn't all been sent.
+  // It's the next piece of the first file in the queue that has more to send.
   claim if result is some(piece) {
     piece.index == (old self).sent_pieces(piece.file)
       and @queue.first() == piece.file
       and @queue.size <= old @queue.size
       and every id in (old @queue).items()[..old @queue.size - @queue.size] {
-        catalog.files.get(id) is some(file) and (old self).has_sent_all(id, file)
+        catalog.files.get(id) is some(file) and not (old self).has_more_to_send(id, file)
       }
   }
 
@@ -164,7 +171,7 @@ pub fn Link.next_piece(edit self, catalog: Catalog) -> Piece? {
 
   loop {
     id = try @queue.first()
-    if @has_sent_all(id, catalog.files[id]) {
+    if not @has_more_to_send(id, catalog.files[id]) {
       @queue.pop_front()
       continue
     }
@@ -188,6 +195,7 @@ pub fn Link.take_back(edit self, catalog: Catalog, piece: Piece) {
   }
 
   @in_flight.pop_back()
+  @continue_from(piece)
   @bytes_in_flight -= piece.size(catalog)
 }
 

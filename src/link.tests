@@ -40,6 +40,14 @@ test "an answered piece gives back all of its room in the window" {
   expect link.is_quiet() and link.bytes_in_flight == 0
 }
 
+test "a file that's given up is passed over, and what's left of it still counts as unsent" {
+  var link = Link.new(1_000_000)
+  link.follow([2, 1])
+  link.take_back(files(), link.next_piece(files()) else panic("the link is quiet"))
+  link.give_up(2)
+  expect link.drain() == [(1, 0), (1, 1)] and not link.has_sent_all(2, files().files[2])
+}
+
 test "only the unsent part of a file takes time" {
   var link = Link.new(10_000)
   expect link.download_time(1, files().files[1]) == 7_000_000

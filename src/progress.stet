@@ -11,12 +11,10 @@ spec fn loses_no_piece(session: Session, catalog: Catalog) -> Bool {
   }
 }
 
-// The link has nothing more to send of a file that was given up.
-spec fn skips_given_up(session: Session, catalog: Catalog) -> Bool {
+// The link passes over each file that was given up, and no other that's missing.
+spec fn skips_given_up(session: Session) -> Bool {
   every id: FileId {
-    if session.inventory.is_given_up(id) {
-      catalog.files.get(id) is some(file) and session.link.has_sent_all(id, file)
-    }
+    session.inventory.has(id) or passes_over(session.link, id) == session.inventory.is_given_up(id)
   }
 }
 
@@ -64,7 +62,7 @@ spec fn loses_no_build(session: Session, catalog: Catalog) -> Bool {
 
 pub spec fn is_on_track(session: Session, catalog: Catalog) -> Bool {
   loses_no_piece(session, catalog)
-    and skips_given_up(session, catalog)
+    and skips_given_up(session)
     and loses_no_build(session, catalog)
     and has_orders_within(session.processor.jobs, pieces_sent(session.link))
     and (session.needs_plan or keeps_to_plan(session, catalog))

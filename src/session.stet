@@ -10,7 +10,7 @@ import ./inventory {
 import ./jobs { Job, has_orders_within, is_ordered }
 import ./link {
   Link, LinkSpeed, Piece, carries, has_true_window, is_latest, is_queued, max_pieces_in_flight,
-  pieces_sent, transfer_time, unsent_time,
+  passes_over, pieces_sent, transfer_time, unsent_time,
 }
 import ./messages { Notice, Refusal, Report, size_of_build_line }
 import ./pace { BuildSpeed }
@@ -362,7 +362,7 @@ fn Session.give_up(edit self, catalog: Catalog, id: FileId, reason: DownloadFail
   }
 
   @inventory.give_up(id, reason)
-  @link.skip_rest(id, catalog.files[id])
+  @link.give_up(id)
   @needs_plan = true
   if is_building { :cancel(id) } else { none }
 }

@@ -143,18 +143,31 @@ pub fn piece_line(catalog: Catalog, piece: Piece) -> Text {
   "piece {file.name} {piece.offset()} {piece.size(catalog)} {checksum}\n"
 }
 
-pub fn build_line(catalog: Catalog, id: FileId) -> Text {
+// Passes the line to `write` a little at a time, so that it can be measured without being made.
+fn write_build_line(catalog: Catalog, id: FileId, write: fn(Str)) {
   recipe = catalog.recipe(id)
-  var line = "build {catalog.files[id].name} {recipe.tool}"
-  for input in recipe.inputs { line.add(" {catalog.files[input].name}") }
+  write("build ")
+  write(catalog.files[id].name)
+  write(" ")
+  write(recipe.tool)
+  for input in recipe.inputs {
+    write(" ")
+    write(catalog.files[input].name)
+  }
 
-  line + "\n"
+  write("\n")
+}
+
+pub fn build_line(catalog: Catalog, id: FileId) -> Text {
+  var line = ""
+  write_build_line(catalog, id, text => line.add(text))
+  line
 }
 
 pub fn size_of_build_line(catalog: Catalog, id: FileId) -> Size {
-  recipe = catalog.recipe(id)
-  size_of_inputs = recipe.inputs.sum(input => 1 + catalog.files[input].name.size)
-  "build  \n".size + catalog.files[id].name.size + recipe.tool.size + size_of_inputs
+  var size: Size = 0
+  write_build_line(catalog, id, text => { size += text.size })
+  size
 }
 
 pub fn done_line() -> Text { "done\n" }

@@ -10,24 +10,56 @@ import server/scenarios {
 
 with scenarios
 
+const arguments = "--listen 127.0.0.1:8090 --files files --recipes recipes.txt"
+
+// Runs the scene against a server that publishes these files, each a name and its contents.
+fn with_files(recipes: Str, files: [(Text, Text)], scene: fn()) {
+  paths = files.map(file => "files/{file.0}")
+  var disk: List<(Str, [u8])> = [("recipes.txt", recipes)]
+  for at, file in files { disk.push((paths[at], file.1)) }
+
+  scenarios.run(main, settings: arguments.words().list(), files: disk, scene)
+}
+
 // The hull is two full pieces and a short one.
 const model = "v 0 0 0"
 const hull: Text = "a".repeat(65_536) + "b".repeat(65_536) + "end"
 
-fn with_server(scenario: fn()) {
-  scenarios.run(
-    main,
-    settings: ["--listen", "127.0.0.1:8090", "--files", "files", "--recipes", "recipes.txt"],
-    files: [
-      ("recipes.txt", "car.hull hull 1000 car.obj\ncar.tags tag 1000 car.hull\n"),
-      ("files/car.obj", model),
-      ("files/car.hull", hull),
-      ("files/car.tags", ""),
-      ("files/secret", "x"),
-    ],
-    scenario,
-  )
+fn with_car(scene: fn()) {
+  files: List<(Text, Text)> = [
+    ("car.obj", model),
+    ("car.hull", hull),
+    ("car.tags", ""),
+    ("secret", "x"),
+  ]
+  with_files("car.hull hull 1000 car.obj\ncar.tags tag 1000 car.hull\n", files, scene)
 }
+
+// What a file holds if only its size matters.
+fn filler(name: Str, size: Size) -> Text { name.repeat(size.ceil_div(name.size))[..size] }
+
+// Publishes files of filler. Each size comes with the names of the files that have it.
+fn with_sizes(recipes: Str, sizes: [(Text, Size)], scene: fn()) {
+  var files = List<(Text, Text)>()
+  for (names, size) in sizes {
+    for name in names.words() { files.push((name, filler(name, size))) }
+  }
+
+  with_files(recipes, files, scene)
+}
+
+// On the link that `ask_for` reports, a small file takes a second, and a large one ten.
+const small = 1_000_000
+const large = 10_000_000
+
+// What the server sends for a whole piece of filler.
+fn filler_piece(name: Str, index: Size) -> Text {
+  offset = index * 65_536
+  piece(name, offset, filler(name, offset + 65_536)[offset..])
+}
+
+// The report of a good build of filler.
+fn built(name: Str, size: Size, ms: Int) -> Text { "built {name} {sum(filler(name, size))} {ms}\n" }
 
 // Sends text on the named connection, which stays open, and returns what arrives within a second.
 fn send(connection: Str, text: Str) -> Text {
@@ -61,7 +93,7 @@ fn hull_piece(index: Size) -> Text { piece("car.hull", index * 65_536, hull_part
 fn got_hull(index: Size) -> Text { got("car.hull", index * 65_536, hull_part(index)) }
 
 test "stat gives a file's size and checksum" {
-  with_server(() => {
+  with_car(() => {
     expect send("a", "stat car.hull\n") == "file car.hull 131075 {sum(hull)}\n"
     expect send("a", "stat car.tags\n")
       == "file car.tags 0 e3b0c44298fc1c149afbf4c8996fb92427ae41e4649b934ca495991b7852b855\n"
@@ -69,14 +101,14 @@ test "stat gives a file's size and checksum" {
 }
 
 test "only the files that the recipes name are published" {
-  with_server(() => {
+  with_car(() => {
     expect send_last("a", "stat secret\n") == "error unknown_file secret\n"
     expect send_last("b", "want ../recipes.txt\n") == "error unknown_file ../recipes.txt\n"
   })
 }
 
 test "a bad line closes the connection" {
-  with_server(() => {
+  with_car(() => {
     expect send_last("a", "hello\nstat car.obj\n") == "error bad_line\n"
     expect send_last("b", "stat {"x".repeat(600)}\n") == "error bad_line\n"
   })
@@ -84,15 +116,15 @@ test "a bad line closes the connection" {
 
 test "the server doesn't start with a missing file or a bad recipe" {
   (recipes, reason) = each(("a hull 5 lost", "lost"), ("a hull 5 a", "a is built from itself"))
-  scenarios.run(main, autostart: false, files: [("recipes", recipes), ("files/a", "")], () => {
+  scenarios.run(main, autostart: false, files: [("recipes.txt", recipes), ("files/a", "")], () => {
     since = checkpoint()
-    _ = run_command("--listen 127.0.0.1:8090 --files files --recipes recipes")
+    _ = run_command(arguments)
     expect since.exit_codes() == [1] and since.was_logged(reason)
   })
 }
 
 test "a shutdown doesn't wait for an idle workstation" {
-  with_server(() => {
+  with_car(() => {
     _ = send("a", "stat car.obj\n")
     since = checkpoint()
     send_sigterm()
@@ -102,7 +134,7 @@ test "a shutdown doesn't wait for an idle workstation" {
 }
 
 test "files are sent in pieces, as the earlier ones are answered" {
-  with_server(() => {
+  with_car(() => {
     expect send("a", "link 10000\nwant car.hull\nwant car.tags\nwant car.hull\nstart\n")
       == "plan 13108 13108 2 0\n" + hull_piece(0) + hull_piece(1)
     expect send("a", got_hull(0)) == hull_piece(2) + piece("car.tags", 0, "")
@@ -112,7 +144,7 @@ test "files are sent in pieces, as the earlier ones are answered" {
 }
 
 test "a held file isn't sent, unless it's out of date" {
-  with_server(() => {
+  with_car(() => {
     request = "link 10000\nwant car.obj\nhave notes.txt {sum("")}\nhave car.obj {sum(model)}\n"
     expect send_last("a", "{request}start\n") == "plan 0 0 0 0\ndone\n"
     expect send("b", "{request}have car.obj {sum("old")}\nstart\n")
@@ -121,7 +153,7 @@ test "a held file isn't sent, unless it's out of date" {
 }
 
 test "a damaged piece is sent again, but not forever" {
-  with_server(() => {
+  with_car(() => {
     offer = "plan 1 1 1 0\n" + piece("car.obj", 0, model)
     for name in ["a", "b"] {
       expect send(name, "link 10000\nwant car.obj\nstart\n") == offer
@@ -134,7 +166,7 @@ test "a damaged piece is sent again, but not forever" {
 }
 
 test "a file that has changed on the server's disk isn't sent" {
-  with_server(() => {
+  with_car(() => {
     match each("v 1 1 1", "v", "gone") {
       "gone" => remove_file("files/car.obj")
       contents => write_file("files/car.obj", contents)
@@ -146,7 +178,7 @@ test "a file that has changed on the server's disk isn't sent" {
 }
 
 test "a request or an answer that makes no sense is refused" {
-  with_server(() => {
+  with_car(() => {
     expect send_last("a", "want car.obj\nstart\n") == "error no_link_speed\n"
     expect send_last("b", "link 9999\n") == "error bad_line\n"
     expect send_last("c", "have car.obj 12ab\n") == "error bad_line\n"
@@ -156,7 +188,7 @@ test "a request or an answer that makes no sense is refused" {
 }
 
 test "a line with a bad number or checksum is refused, before the start or after it" {
-  with_server(() => {
+  with_car(() => {
     line = each(
       "speed -1",
       "speed 1000001",
@@ -182,7 +214,7 @@ test "a line with a bad number or checksum is refused, before the start or after
 }
 
 test "a line may have 512 bytes and end in CR LF, before the start or after it" {
-  with_server(() => {
+  with_car(() => {
     opening = each("", "link 10000\nwant car.obj\nstart\n")
     longest = "speed 0".pad_end(512)
     _ = send("a", opening + longest + "\r")
@@ -192,7 +224,7 @@ test "a line may have 512 bytes and end in CR LF, before the start or after it" 
 }
 
 test "an answer may come right behind the start" {
-  with_server(() => {
+  with_car(() => {
     expect send_last("a", "link 10000\nwant car.obj\nstart\n" + got("car.obj", 0, model))
       == "plan 1 1 1 0\n" + piece("car.obj", 0, model) + complete("car.obj", model) + "done\n"
   })
@@ -201,7 +233,7 @@ test "an answer may come right behind the start" {
 const builder = "link 10000\nspeed 100\n"
 
 test "a build is ordered once its input has arrived" {
-  with_server(() => {
+  with_car(() => {
     expect send("a", "{builder}want car.hull\nstart\n")
       == "plan 1001 13108 1 1\n" + piece("car.obj", 0, model)
     expect send("a", got("car.obj", 0, model))
@@ -211,7 +243,7 @@ test "a build is ordered once its input has arrived" {
 }
 
 test "a build that fails or has the wrong checksum is downloaded instead" {
-  with_server(() => {
+  with_car(() => {
     expect send("a", "{builder}have car.obj {sum(model)}\nwant car.hull\nstart\n")
       == "plan 1000 13108 0 1\nbuild car.hull hull car.obj\n"
     expect send("a", each("built car.hull {sum("bent")} 1000\n", "failed car.hull\n"))
@@ -224,14 +256,14 @@ test "a build that fails or has the wrong checksum is downloaded instead" {
 }
 
 test "a build that wasn't ordered is refused" {
-  with_server(() => {
+  with_car(() => {
     _ = send("a", "{builder}want car.hull\nstart\n")
     expect send_last("a", "built car.hull {sum(hull)} 1\n") == "error unexpected\n"
   })
 }
 
 test "a build that wasn't ordered is refused even if its file was downloaded" {
-  with_server(() => {
+  with_car(() => {
     _ = send("a", "{builder}want car.hull\nstart\n")
     _ = send("a", got("car.obj", 0, model))
     report = each("built car.obj {sum(model)} 1\n", "failed car.obj\n")
@@ -240,7 +272,7 @@ test "a build that wasn't ordered is refused even if its file was downloaded" {
 }
 
 test "workstations that ask at the same time each get their own plan" {
-  with_server(() => {
+  with_car(() => {
     requests = ["link 10000\n", builder, "{builder}have car.obj {sum(model)}\n"]
     replies = simulate(only: [], () => {
       tasks.map_index(3, i => send("client-{i}", "{requests[i]}want car.hull\nstart\n"))
@@ -261,7 +293,7 @@ fn start_building(connection: Str) {
 }
 
 test "a build is accepted however long it says that it took" {
-  with_server(() => {
+  with_car(() => {
     start_building("a")
     reply = send_last("a", "built car.hull {sum(hull)} {each(0, Int.max_value())}\n")
     expect reply == "accept car.hull\nplan 0 0 0 0\ndone\n"
@@ -269,7 +301,7 @@ test "a build is accepted however long it says that it took" {
 }
 
 test "a good build is accepted even if the next line is refused" {
-  with_server(() => {
+  with_car(() => {
     start_building("a")
     expect send_last("a", "built car.hull {sum(hull)} 1000\nfailed car.tags\n")
       == "accept car.hull\nerror unexpected\n"
@@ -277,7 +309,7 @@ test "a good build is accepted even if the next line is refused" {
 }
 
 test "each report is answered, whatever ends the session straight after it" {
-  with_server(() => {
+  with_car(() => {
     (report, answer) = each(
       ("built car.hull {sum(hull)} 1000\n", "accept car.hull\n"),
       ("failed car.hull\n", "reject car.hull\n"),
@@ -297,7 +329,7 @@ test "each report is answered, whatever ends the session straight after it" {
 }
 
 test "a finished download is completed even if the next file is unavailable" {
-  with_server(() => {
+  with_car(() => {
     _ = send("a", "{builder}want car.hull\nwant car.tags\nstart\n")
     remove_file("files/car.hull")
     expect send_last("a", "speed 0\n" + got("car.obj", 0, model))
@@ -306,7 +338,7 @@ test "a finished download is completed even if the next file is unavailable" {
 }
 
 test "a late build carries on while it's still the better bet" {
-  with_server(() => {
+  with_car(() => {
     start_building("a")
     wait(2500ms)
     expect send("a", "") == "plan 2250 13108 0 1\n"
@@ -315,7 +347,7 @@ test "a late build carries on while it's still the better bet" {
 }
 
 test "a build that hangs is canceled, and its file is downloaded" {
-  with_server(() => {
+  with_car(() => {
     start_building("a")
     wait(15s)
     expect not send("a", "").contains("cancel")
@@ -330,7 +362,7 @@ test "a build that hangs is canceled, and its file is downloaded" {
 }
 
 test "a report that crosses with a cancel has no answer, even once the file is downloaded" {
-  with_server(() => {
+  with_car(() => {
     report = each(
       "built car.hull {sum(hull)} 1\n",
       "built car.hull {sum("bent")} 1\n",
@@ -346,7 +378,7 @@ test "a report that crosses with a cancel has no answer, even once the file is d
 }
 
 test "a workstation can change its speeds partway" {
-  with_server(() => {
+  with_car(() => {
     start_building("a")
     (change, plan) = each(("speed 0", "plan 13108 13108"), ("link 1000000", "plan 132 132"))
     expect send("a", "{change}\n").starts_with("{plan} 1 0\ncancel car.hull\n" + hull_piece(0))
@@ -354,7 +386,7 @@ test "a workstation can change its speeds partway" {
 }
 
 test "a running build is timed by the speed that the workstation said last" {
-  with_server(() => {
+  with_car(() => {
     _ = send("a", "link 10000\nspeed 10\nhave car.obj {sum(model)}\nwant car.hull\nstart\n")
 
     // The build had nearly 10 s to go. Now it has 10 ms, so it's late in about a second.
@@ -365,7 +397,7 @@ test "a running build is timed by the speed that the workstation said last" {
 }
 
 test "a workstation that doesn't answer a piece is dropped" {
-  with_server(() => {
+  with_car(() => {
     _ = send("a", "link 10000\nwant car.obj\nstart\n")
     wait(55s)
     expect send("a", "") == ""
@@ -375,21 +407,15 @@ test "a workstation that doesn't answer a piece is dropped" {
 }
 
 test "a workstation may be silent through a long build" {
-  large = "x".repeat(2 << 20)
-  scenarios.run(
-    main,
-    settings: ["--listen", "127.0.0.1:8090", "--files", "files", "--recipes", "recipes.txt"],
-    files: [("recipes.txt", "terrain erode 150000"), ("files/terrain", large)],
-    () => {
-      expect send("a", "{builder}want terrain\nstart\n").ends_with("build terrain erode\n")
-      wait(150s)
-      expect send_last("a", "built terrain {sum(large)} 150000\n") == "accept terrain\ndone\n"
-    },
-  )
+  with_sizes("terrain erode 150000", [("terrain", 2 << 20)], () => {
+    expect send("a", "{builder}want terrain\nstart\n").ends_with("build terrain erode\n")
+    wait(150s)
+    expect send_last("a", built("terrain", 2 << 20, 150_000)) == "accept terrain\ndone\n"
+  })
 }
 
 test "a shutdown doesn't wait for a build" {
-  with_server(() => {
+  with_car(() => {
     start_building("a")
     since = checkpoint()
     send_sigterm()
@@ -399,7 +425,7 @@ test "a shutdown doesn't wait for a build" {
 }
 
 test "an unfinished download carries on from its first bad piece" {
-  with_server(() => {
+  with_car(() => {
     first = "link 10000\nwant car.hull\npart car.hull 0 {sum(hull_part(0))}\n"
     second = "part car.hull 65536 {sum(hull_part(1))}\n"
     rest = "part car.hull 131072 {sum("end")}\npart other 0 {sum("")}\nstart\n"
@@ -414,7 +440,7 @@ test "an unfinished download carries on from its first bad piece" {
 }
 
 test "a download whose pieces were all kept still ends with its last piece and complete" {
-  with_server(() => {
+  with_car(() => {
     parts = "part car.obj 0 {sum(model)}\npart car.obj 65536 {sum("")}\n"
     expect send("a", "{builder}want car.hull\n{parts}start\n")
       == "plan 1001 13108 1 1\n" + piece("car.obj", 0, model)
@@ -582,33 +608,19 @@ test "and does so whatever happens to the files that it didn't ask for" (
   sync_chain(seed, wanted, harms)
 }
 
-fn with_files(recipes: Str, files: [(Text, Text)], scenario: fn()) {
-  scenarios.run(main, autostart: false, files: [("recipes.txt", recipes)], () => {
-    for (name, contents) in files { write_file("files/{name}", contents) }
+const obj_size = 100_000
+const hull_size = 4_000_000
 
-    start(["--listen", "127.0.0.1:8090", "--files", "files", "--recipes", "recipes.txt"])
-    scenario()
-  })
+fn with_two_hulls(scene: fn()) {
+  recipes = "car.hull t 200 car.obj\nrock.hull t 200 rock.obj\n"
+  with_sizes(recipes, [("car.obj rock.obj", obj_size), ("car.hull rock.hull", hull_size)], scene)
 }
 
-const big_model: Text = "m".repeat(100_000)
-
-fn big_hull() -> Text { "h".repeat(4_000_000) }
-
-fn with_two_hulls(scenario: fn()) {
-  files: List<(Text, Text)> = [
-    ("car.obj", big_model),
-    ("rock.obj", big_model),
-    ("car.hull", big_hull()),
-    ("rock.hull", big_hull()),
-  ]
-
-  with_files("car.hull t 200 car.obj\nrock.hull t 200 rock.obj\n", files, scenario)
+fn change_car_model() {
+  write_file("files/car.obj", "oops" + filler("car.obj", obj_size)[4..])
 }
 
-fn change_car_model() { write_file("files/car.obj", "oops" + big_model[4..]) }
-
-// Runs a session to its end, and returns the server's lines. Each build makes the big hull, and
+// Runs a session to its end, and returns the server's lines. Each build makes its hull, and
 // the piece that's named by `damaged`, as "NAME OFFSET", never arrives intact.
 fn transcript(connection: Str, request: Str, damaged: Str = "") -> List<Text> {
   var lines = List<Text>(), unsent = "link 2000000\nspeed 100\n{request}start\n"
@@ -627,7 +639,7 @@ fn transcript(connection: Str, request: Str, damaged: Str = "") -> List<Text> {
           saved = if damaged == "{name} {offset}" { sum("noise") } else { checksum }
           unsent.add("got {name} {offset} {saved}\n")
         }
-        ["build", name, ..] => unsent.add("built {name} {sum(big_hull())} 200\n")
+        ["build", name, ..] => unsent.add(built(name, hull_size, 200))
         else => {}
       }
     }
@@ -644,7 +656,8 @@ fn expect_car_hull_downloaded(lines: [Text]) {
   expect lines.last() == "done" and starting(lines, "build").is_empty()
   expect starting(lines, "plan").last() == "plan 2000 2000 1 0"
   expect starting(lines, "piece car.hull").size == 62
-  expect starting(lines, "complete") == ["complete car.hull 4000000 {sum(big_hull())}"]
+  expect starting(lines, "complete")
+    == ["complete car.hull 4000000 {sum(filler("car.hull", hull_size))}"]
 }
 
 test "a session does without an input that has changed or gone, and a later one tries it again" {
@@ -655,7 +668,7 @@ test "a session does without an input that has changed or gone, and a later one 
     expect_car_hull_downloaded(transcript("a", "want car.hull\n"))
     expect since.log_lines().count(line => line.contains("car.obj")) == 1
 
-    write_file("files/car.obj", big_model)
+    write_file("files/car.obj", filler("car.obj", obj_size))
     lines = transcript("b", "want car.hull\n")
     expect lines[0] == "plan 250 2000 1 1"
     expect lines.last_items(3) == ["build car.hull t car.obj", "accept car.hull", "done"]
@@ -685,7 +698,7 @@ test "a build that doesn't need the changed input is still used" {
 test "a held input is used even if the server's copy has changed" {
   with_two_hulls(() => {
     change_car_model()
-    expect transcript("a", "have car.obj {sum(big_model)}\nwant car.hull\n")
+    expect transcript("a", "have car.obj {sum(filler("car.obj", obj_size))}\nwant car.hull\n")
       == ["plan 200 2000 0 1", "build car.hull t car.obj", "accept car.hull", "done"]
   })
 }
@@ -715,22 +728,18 @@ fn expect_silent_in_a_minute(connection: Str) {
 fn slow_builder() -> Text { "link 100000\nspeed 100\nhave s {sum("s")}\n" }
 
 test "new plans don't keep a dead workstation connected" {
-  large = "x".repeat(30_000_000)
-  with_files("a t 1000 s\nbig t 86400000\n", [("s", "s"), ("a", large), ("big", large)], () => {
+  with_sizes("a t 1000 s\nbig t 86400000\n", [("s", 1), ("a big", 30_000_000)], () => {
     expect send("a", "{slow_builder()}want a\nwant big\nstart\n")
-      == "plan 300000 600000 1 1\nbuild a t s\n"
-        + piece("big", 0, large[..65_536])
-        + piece("big", 65_536, large[..65_536])
+      == "plan 300000 600000 1 1\nbuild a t s\n" + filler_piece("big", 0) + filler_piece("big", 1)
     expect_silent_in_a_minute("a")
   })
 }
 
 test "a workstation that dies in a build has a minute from the pieces that replace it" {
-  large = "x".repeat(10_000_000)
-  with_files("a t 50000 s\n", [("s", "s"), ("a", large)], () => {
+  with_sizes("a t 50000 s\n", [("s", 1), ("a", large)], () => {
     since = checkpoint()
     expect send("a", "{slow_builder()}want a\nstart\n").ends_with("build a t s\n")
-    pieces = piece("a", 0, large[..65_536]) + piece("a", 65_536, large[..65_536])
+    pieces = filler_piece("a", 0) + filler_piece("a", 1)
     expect read_until("a", "", pieces).ends_with("cancel a\n" + pieces)
     expect (checkpoint().at - since.at - 143_000).abs() < 1000
     expect_silent_in_a_minute("a")
@@ -792,8 +801,7 @@ data Remark { is_answer: Bool, pause_within: Seconds?, pause_after: Seconds }
 type Remarks = List<Remark> where it.size <= 8
 
 fn dawdle(build_time: Seconds, wants_download: Bool, remarks: [Remark]) {
-  files: List<(Text, Text)> = [("a", "a".repeat(1_200_000)), ("b", "b".repeat(200_000))]
-  with_files("a t {1000 * build_time}\nb t 86400000\n", files, () => {
+  with_sizes("a t {1000 * build_time}\nb t 86400000\n", [("a", 1_200_000), ("b", 200_000)], () => {
     var station = Dawdler { spoke_at: checkpoint().at }
     wants = if wants_download { "want a\nwant b\n" } else { "want a\n" }
     station.say_and_pause("{builder}{wants}start\n", 1000)
@@ -833,8 +841,7 @@ test "half a line is no reason to drop it, and a pause may end just as its minut
 }
 
 test "a send that it doesn't read gives a dead workstation no more time" {
-  files: List<(Text, Text)> = [("a", "a".repeat(350_000)), ("b", "b")]
-  with_files("a t 1000\nb t 86400000\n", files, () => {
+  with_sizes("a t 1000\nb t 86400000\n", [("a", 350_000), ("b", 1)], () => {
     expect send("a", "{builder}want a\nwant b\nstart\n")
       .ends_with("build a t\n" + piece("b", 0, "b"))
 
@@ -844,14 +851,10 @@ test "a send that it doesn't read gives a dead workstation no more time" {
   })
 }
 
-fn large_shape() -> Text { "x".repeat(10_000_000) }
-
-// Publishes a source s, and a file of this size for each recipe.
-fn with_shapes(recipes: [Str], size: Size, scenario: fn()) {
-  var files: List<(Text, Text)> = [("s", "s")]
-  for recipe in recipes { files.push((recipe.cut(' ').0, "x".repeat(size))) }
-
-  with_files(recipes.join("\n"), files, scenario)
+// Publishes a source s of one byte, and a file of this size for each recipe.
+fn with_shapes(recipes: [Text], size: Size, scene: fn()) {
+  names = recipes.map(recipe => recipe.cut(' ').0).join(" ")
+  with_sizes(recipes.join("\n"), [("s", 1), (names, size)], scene)
 }
 
 // Says these lines and wants these files. It has s, and a link of 1 MB a second.
@@ -863,7 +866,7 @@ fn ask_for(connection: Str, lines: Str, names: Str) -> Text {
 const four_orders = "build a t s\nbuild b t s\nbuild c t s\nbuild d t s\n"
 
 test "the plan is for the number of cores that was said last" {
-  with_shapes(["a t 1000 s", "b t 1000 s", "c t 1000 s", "d t 1000 s"], 10_000_000, () => {
+  with_shapes(["a t 1000 s", "b t 1000 s", "c t 1000 s", "d t 1000 s"], large, () => {
     cases: List<(Text, Text)> = [
       ("", "plan 4000 40000 0 4"),
       ("cores 1\n", "plan 4000 40000 0 4"),
@@ -874,15 +877,14 @@ test "the plan is for the number of cores that was said last" {
 
     for at, (lines, plan) in cases { expect ask_for("{at}", lines, "a b c d").cut('\n').0 == plan }
 
-    checksum = sum(large_shape())
     for count in ["4", "256"] {
       name = "with {count}"
       expect ask_for(name, "cores {count}\n", "a b c d") == "plan 1000 40000 0 4\n" + four_orders
       for file in ["d", "c", "b"] {
-        expect send(name, "built {file} {checksum} 1000\n") == "accept {file}\n"
+        expect send(name, built(file, large, 1000)) == "accept {file}\n"
       }
 
-      expect send_last(name, "built a {checksum} 1000\n") == "accept a\ndone\n"
+      expect send_last(name, built("a", large, 1000)) == "accept a\ndone\n"
     }
   })
 }
@@ -890,7 +892,7 @@ test "the plan is for the number of cores that was said last" {
 test "more cores build more of the files" {
   names = "a b c d e f g h i"
   recipes = names.words().map(name => "{name} t 2000 s")
-  with_shapes(recipes.map(recipe => recipe[..]), 1_000_000, () => {
+  with_shapes(recipes, small, () => {
     expect ask_for("a", "", names).starts_with("plan 6000 9000 6 3\n")
     expect ask_for("b", "cores 7\n", names).starts_with("plan 2000 9000 2 7\n")
   })
@@ -903,31 +905,23 @@ test "more cores don't shorten one build" {
 }
 
 test "or a chain of builds" {
-  with_shapes(["a t 1000 s", "b t 1000 a", "c t 1000 b"], 10_000_000, () => {
-    checksum = sum(large_shape())
+  with_shapes(["a t 1000 s", "b t 1000 a", "c t 1000 b"], large, () => {
     expect ask_for("a", "cores 8\n", "c") == "plan 3000 10000 0 3\nbuild a t s\n"
-    expect send("a", "built a {checksum} 1000\n") == "accept a\nbuild b t a\n"
-    expect send("a", "built b {checksum} 1000\n") == "accept b\nbuild c t b\n"
-    expect send_last("a", "built c {checksum} 1000\n") == "accept c\ndone\n"
+    expect send("a", built("a", large, 1000)) == "accept a\nbuild b t a\n"
+    expect send("a", built("b", large, 1000)) == "accept b\nbuild c t b\n"
+    expect send_last("a", built("c", large, 1000)) == "accept c\ndone\n"
   })
 }
 
 test "a core waits for its build's input" {
-  model_bytes = "m".repeat(1_000_000)
-  files: List<(Text, Text)> = [
-    ("m", model_bytes),
-    ("n", model_bytes),
-    ("a", large_shape()),
-    ("b", large_shape()),
-  ]
-  with_files("a t 3000 m\nb t 3000 n\n", files, () => {
+  with_sizes("a t 3000 m\nb t 3000 n\n", [("m n", small), ("a b", large)], () => {
     expect ask_for("a", "", "a b").starts_with("plan 7000 20000 2 2\n")
     expect ask_for("b", "cores 2\n", "a b").starts_with("plan 5000 20000 2 2\n")
   })
 }
 
 test "the number of cores can be raised or lowered partway" {
-  with_shapes(["a t 2000 s", "b t 2000 s", "c t 2000 s", "d t 2000 s"], 10_000_000, () => {
+  with_shapes(["a t 2000 s", "b t 2000 s", "c t 2000 s", "d t 2000 s"], large, () => {
     if each(false, true) {
       expect ask_for("a", "", "a b c d") == "plan 8000 40000 0 4\nbuild a t s\nbuild b t s\n"
       expect send("a", "cores 4\n") == "plan 2000 40000 0 4\nbuild c t s\nbuild d t s\n"
@@ -939,45 +933,35 @@ test "the number of cores can be raised or lowered partway" {
     }
 
     wait(1s)
-    checksum = sum(large_shape())
-    reports = ["a", "b", "c", "d"].map(name => "built {name} {checksum} 2000\n").join("")
+    reports = ["a", "b", "c", "d"].map(name => built(name, large, 2000)).join("")
     expect send_last("a", reports) == "accept a\naccept b\naccept c\naccept d\ndone\n"
   })
 }
 
 test "a running build is slowed by a speed line, and not by another build's time" {
-  small = "p".repeat(1_000_000)
-  files: List<(Text, Text)> = [("s", "s"), ("level", large_shape()), ("p0", small)]
-  with_files("level t 4000 s\np0 t 100 s\n", files, () => {
+  with_sizes("level t 4000 s\np0 t 100 s\n", [("s", 1), ("level", large), ("p0", small)], () => {
     expect ask_for("a", "cores 2\n", "level p0")
       == "plan 4000 11000 0 2\nbuild level t s\nbuild p0 t s\n"
 
     // After 1100 ms, 25 is the speed that has been measured already.
-    reply = send("a", "built p0 {sum(small)} {each(100, 1100)}\n")
+    reply = send("a", built("p0", small, each(100, 1100)))
     expect reply.starts_with("accept p0\n") and not reply.contains("cancel")
     expect send("a", "speed 25\n").starts_with("plan 10000 10000 1 0\ncancel level\npiece level")
   })
 }
 
-fn model_contents() -> Text { "m".repeat(1_000_000) }
-
 // Publishes the shapes a to g, the models m and n, and these sources of one byte each.
-fn with_level(sources: [Text], scenario: fn()) {
+fn with_level(sources: [Text], scene: fn()) {
   var recipes =
     "a t 2000 s\nb t 2000 s\nc t 1000 m\nd t 1000 m\ne t 1000 n\nf t 1000 s\ng t 1000 f\n"
-  var files: List<(Text, Text)> = [("s", "s"), ("m", model_contents()), ("n", model_contents())]
-  for name in "a b c d e f g".words() { files.push((name, large_shape())) }
-  for name in sources { files.push((name, "s")) }
-
+  var sizes: List<(Text, Size)> = [("s", 1), ("m n", small), ("a b c d e f g", large)]
   if not sources.is_empty() {
     recipes.add("pack t 1000 {sources.join(" ")}\n")
-    files.push(("pack", ""))
+    sizes += [(sources.join(" "), 1), ("pack", 0)]
   }
 
-  with_files(recipes, files, scenario)
+  with_sizes(recipes, sizes, scene)
 }
-
-fn built(name: Str, ms: Int) -> Text { "built {name} {sum(large_shape())} {ms}\n" }
 
 // Answers the pieces in this reply and those that follow, until no more come. Returns the server's
 // lines, with just the name and offset of a piece or the name of a complete file.
@@ -1004,7 +988,7 @@ fn take_pieces(connection: Str, take reply: Text) -> List<Text> {
   }
 }
 
-fn model_pieces(name: Str) -> List<Text> {
+fn small_pieces(name: Str) -> List<Text> {
   List.filled_by(16, index => "piece {name} {index * 65_536}")
 }
 
@@ -1017,14 +1001,15 @@ test "a file that's asked for partway is planned with the others" {
     expect words[3].to_int() is some(estimate) and 3800 <= estimate <= 4000
     expect words[4..].join(" ") == "20000 0 2 build b t s"
     wait(1700ms)
-    expect send("a", built("a", 2000)) == "accept a\n"
+    expect send("a", built("a", large, 2000)) == "accept a\n"
     wait(1800ms)
-    expect send_last("a", built("b", 2000)) == "accept b\ndone\n"
+    expect send_last("a", built("b", large, 2000)) == "accept b\ndone\n"
 
     expect ask_for("b", "cores 2\n", "a") == "plan 2000 10000 0 1\nbuild a t s\n"
     expect send("b", "want b\n") == "added b\nplan 2000 20000 0 2\nbuild b t s\n"
     wait(1700ms)
-    expect send_last("b", built("a", 2000) + built("b", 2000)) == "accept a\naccept b\ndone\n"
+    expect send_last("b", built("a", large, 2000) + built("b", large, 2000))
+      == "accept a\naccept b\ndone\n"
   })
 }
 
@@ -1032,31 +1017,31 @@ test "asking for a file that's wanted or held only gets its answer" {
   with_level([], () => {
     _ = ask_for("a", "", "a")
     expect send("a", "want a\nwant s\nwant a\n") == "added a\nadded s\nadded a\n"
-    expect send_last("a", built("a", 2000)) == "accept a\ndone\n"
+    expect send_last("a", built("a", large, 2000)) == "accept a\ndone\n"
   })
 }
 
 test "an input that has arrived isn't sent again, whatever is asked for" {
   with_level([], () => {
     lines = take_pieces("a", ask_for("a", "", "c"))
-    expect lines == ["plan 2000 10000 1 1"] + model_pieces("m") + ["complete m", "build c t m"]
+    expect lines == ["plan 2000 10000 1 1"] + small_pieces("m") + ["complete m", "build c t m"]
     later = take_pieces("a", send("a", "want d\nwant m\n"))
     expect later.size == 4 and later[..2] == ["added d", "added m"] and later[3] == "build d t m"
     expect later[2].starts_with("plan") and later[2].ends_with(" 20000 0 2")
-    expect send("a", built("c", 1000)) == "accept c\n"
-    expect send_last("a", built("d", 1000)) == "accept d\ndone\n"
+    expect send("a", built("c", large, 1000)) == "accept c\n"
+    expect send_last("a", built("d", large, 1000)) == "accept d\ndone\n"
   })
 }
 
 test "a file that's asked for partway is resumed from the pieces that were listed" {
   with_level([], () => {
-    checksum = sum(model_contents()[..65_536])
+    checksum = sum(filler("m", 65_536))
     parts = List.filled_by(8, index => "part m {index * 65_536} {checksum}\n").join("")
     _ = ask_for("a", parts, "a")
     lines = take_pieces("a", send("a", "want m\n"))
     expect lines[0] == "added m" and lines[1].ends_with(" 10476 1 1")
-    expect lines[2..] == model_pieces("m")[8..] + ["complete m"]
-    expect send_last("a", built("a", 2000)) == "accept a\ndone\n"
+    expect lines[2..] == small_pieces("m")[8..] + ["complete m"]
+    expect send_last("a", built("a", large, 2000)) == "accept a\ndone\n"
   })
 }
 
@@ -1066,8 +1051,8 @@ test "an input that's asked for while it builds is only ordered once" {
     reply = send("a", "want f\n")
     expect reply.starts_with("added f\nplan") and reply.ends_with(" 20000 0 2\n")
     expect reply.lines().size == 2
-    expect send("a", built("f", 1000)) == "accept f\nbuild g t f\n"
-    expect send_last("a", built("g", 1000)) == "accept g\ndone\n"
+    expect send("a", built("f", large, 1000)) == "accept f\nbuild g t f\n"
+    expect send_last("a", built("g", large, 1000)) == "accept g\ndone\n"
   })
 }
 
@@ -1076,7 +1061,7 @@ test "a download carries on when another is asked for" {
     first = ask_for("a", "speed 0\n", "m")
     lines = take_pieces("a", first + send("a", "want n\n"))
     expect starting(lines, "plan") == ["plan 1000 1000 1 0", "plan 1738 1738 2 0"]
-    expect starting(lines, "piece") == model_pieces("m") + model_pieces("n")
+    expect starting(lines, "piece") == small_pieces("m") + small_pieces("n")
     expect lines.filter(line => not line.starts_with("p"))
       == ["added n", "complete m", "complete n", "done"]
   })
@@ -1089,7 +1074,7 @@ test "only a proper want of a known file may be added to a request" {
       ("want", "error bad_line"),
       ("want b c", "error bad_line"),
       ("stat b", "error bad_line"),
-      ("have b {sum(large_shape())}", "error bad_line"),
+      ("have b {sum(filler("b", large))}", "error bad_line"),
       ("part m 0 {sum("")}", "error bad_line"),
       ("want b\nwant nothing\nwant c", "added b\nerror unknown_file nothing"),
     ]
@@ -1106,7 +1091,7 @@ test "a thousand files can be asked for in one go" {
   with_level(names.sorted(), () => {
     _ = ask_for("a", "", "a")
     reply = send("a", names.map(name => "want {name}\n").join(""))
-    lines = take_pieces("a", reply + send("a", built("a", 2000)))
+    lines = take_pieces("a", reply + send("a", built("a", large, 2000)))
     expect starting(lines, "added") == names.map(name => "added {name}")
     expect starting(lines, "complete").sorted() == names.map(name => "complete {name}").sorted()
     expect starting(lines, "piece").size == 1000 and starting(lines, "cancel").is_empty()
@@ -1115,7 +1100,7 @@ test "a thousand files can be asked for in one go" {
 }
 
 test "a want is in time behind the last report, and too late after done" {
-  with_server(() => {
+  with_car(() => {
     start_building("a")
     expect send("a", "built car.hull {sum(hull)} 1000\nwant car.tags\n")
       == "accept car.hull\nadded car.tags\nplan 0 0 1 0\n" + piece("car.tags", 0, "")
@@ -1126,7 +1111,7 @@ test "a want is in time behind the last report, and too late after done" {
 }
 
 test "asking for a file that was given up ends the session, for the reason that it was" {
-  with_server(() => {
+  with_car(() => {
     (damage_count, is_deleted, reason) =
       each((5, false, "damaged"), (0, true, "unavailable"), (4, true, "unavailable"))
     var unsent = "{builder}want car.hull\nstart\n"
@@ -1143,7 +1128,7 @@ test "asking for a file that was given up ends the session, for the reason that 
 }
 
 test "an input that has been asked for is no longer given up" {
-  with_server(() => {
+  with_car(() => {
     _ = send("a", "{builder}want car.hull\nstart\n")
     for _ in 0..4 { _ = send("a", got("car.obj", 0, "noise")) }
 
@@ -1158,7 +1143,7 @@ test "an input that has been asked for is no longer given up" {
 }
 
 test "a workstation that never says start is dropped after a minute" {
-  with_server(() => {
+  with_car(() => {
     expect send("a", "link 10000\nwant car.obj\n") == ""
     wait(57500ms)
     expect send("a", "") == ""  // This listens until half a second before the minute ends.
@@ -1167,33 +1152,32 @@ test "a workstation that never says start is dropped after a minute" {
 }
 
 test "an input that a recipe names twice is sent once" {
-  files: List<(Text, Text)> = [("m", model_contents()), ("a", large_shape())]
-  with_files("a t 1000 m m\n", files, () => {
+  with_sizes("a t 1000 m m\n", [("m", small), ("a", large)], () => {
     expect take_pieces("a", send("a", "link 1000000\nspeed 100\nwant a\nstart\n"))
-      == ["plan 2000 10000 1 1"] + model_pieces("m") + ["complete m", "build a t m m"]
-    expect send_last("a", built("a", 1000)) == "accept a\ndone\n"
+      == ["plan 2000 10000 1 1"] + small_pieces("m") + ["complete m", "build a t m m"]
+    expect send_last("a", built("a", large, 1000)) == "accept a\ndone\n"
   })
 }
 
 test "a wanted file that's gone from the server can be built, and is unavailable if that's wrong" {
-  with_shapes(["a t 1000 s"], 10_000_000, () => {
+  with_shapes(["a t 1000 s"], large, () => {
     remove_file("files/a")
     for name in ["a", "b"] {
       expect ask_for(name, "", "a") == "plan 1000 10000 0 1\nbuild a t s\n"
     }
 
-    expect send_last("a", built("a", 1000)) == "accept a\ndone\n"
+    expect send_last("a", built("a", large, 1000)) == "accept a\ndone\n"
     expect send_last("b", "built a {sum("bent")} 1000\n") == "reject a\nerror unavailable a\n"
   })
 }
 
 test "a download gives way to a build when the workstation begins to build" {
-  with_shapes(["a t 1000 s", "b t 100 s"], 1_000_000, () => {
-    (checksum, part) = (sum("x".repeat(1_000_000)), "x".repeat(65_536))
+  with_shapes(["a t 1000 s", "b t 100 s"], small, () => {
+    part = filler("a", 65_536)
     expect ask_for("a", "link 100000\nspeed 0\n", "a b")
-      == "plan 20000 20000 2 0\n" + piece("a", 0, part) + piece("a", 65_536, part)
+      == "plan 20000 20000 2 0\n" + filler_piece("a", 0) + filler_piece("a", 1)
     expect send("a", "speed 100\n") == "plan 1100 18690 0 2\nbuild a t s\nbuild b t s\n"
-    expect send("a", "built a {checksum} 1000\nbuilt b {checksum} 100\n") == "accept a\naccept b\n"
+    expect send("a", built("a", small, 1000) + built("b", small, 100)) == "accept a\naccept b\n"
     expect send("a", got("a", 0, part)) == ""
     expect send_last("a", got("a", 65_536, part)) == "done\n"
   })

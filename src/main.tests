@@ -73,6 +73,35 @@ fn send_last(connection: Str, text: Str) -> Text {
   reply.bytes().utf8_lossy()
 }
 
+// One of the server's lines, and the piece that follows it, if it's a `piece` line.
+data Message { line: Text, piece: PieceSent? }
+data PieceSent { name: Text, offset: Int, contents: Text }
+
+// Expects whole messages, and pieces that have the checksums that they're sent with.
+fn messages_in(reply: Str) -> List<Message> {
+  var messages = List<Message>(), rest = reply
+  while not rest.is_empty() {
+    (line, after) = rest.cut('\n')
+    rest = after else panic("a reply has whole lines")
+    var sent: PieceSent? = none
+    if line.words().list() is ["piece", name, offset, size_digits, checksum] {
+      size = size_digits.to_int() else panic("it's a number")
+      expect sum(rest[..size]) == checksum
+      sent = PieceSent {
+        name,
+        offset: offset.to_int() else panic("it's a number"),
+        contents: rest[..size],
+      }
+
+      rest = rest[size..]
+    }
+
+    messages.push(Message { line, piece: sent })
+  }
+
+  messages
+}
+
 fn sum(contents: Str) -> Text { codec.hex(sha256.sha256(contents)) }
 
 // What the server sends for a piece, and the workstation's answer to it.
@@ -503,22 +532,17 @@ fn Workstation.build(edit self, name: Str) {
 
 // Returns true if the server has said `done`.
 fn Workstation.obey(edit self, reply: Str) -> Bool {
-  var rest = reply
-  while not rest.is_empty() {
-    (line, after) = rest.cut('\n')
-    rest = after else panic("a reply has whole lines")
+  for Message { line, piece: sent } in messages_in(reply) {
+    if sent is some(PieceSent { name, offset, contents }) {
+      expect contents == published(name)[offset..offset + contents.size]
+      is_damaged = @noisy_pieces.has((name, offset)) or @has_mishap()
+      @pieces[(name, offset)] = if is_damaged { "noise" } else { contents }
+      @unsent.add(got(name, offset, @pieces[(name, offset)]))
+      continue
+    }
+
     words = line.words().list()
     match words {
-      ["piece", name, digits, size_digits, checksum] => {
-        offset = digits.to_int() else panic("it's a number")
-        size = size_digits.to_int() else panic("it's a number")
-        expect rest[..size] == published(name)[offset..offset + size]
-        expect sum(rest[..size]) == checksum
-        is_damaged = @noisy_pieces.has((name, offset)) or @has_mishap()
-        @pieces[(name, offset)] = if is_damaged { "noise" } else { rest[..size] }
-        @unsent.add(got(name, offset, @pieces[(name, offset)]))
-        rest = rest[size..]
-      }
       ["complete", name, ..] => {
         var whole = ""
         while @pieces.swap_remove((name, whole.size)) is some(bytes) { whole.add(bytes) }
@@ -626,21 +650,12 @@ fn transcript(connection: Str, request: Str, damaged: Str = "") -> List<Text> {
   var lines = List<Text>(), unsent = "link 2000000\nspeed 100\n{request}start\n"
   loop {
     reply = write_bytes(connection, replace(edit unsent, ""), 1s)
-    text = reply.bytes().utf8_lossy()
-    var rest = text[..]
-    while rest.cut('\n') is (line, some(after)) {
+    for Message { line, piece: sent } in messages_in(reply.bytes().utf8_lossy()) {
       lines.push(line)
-      rest = after
-      match line.words().list() {
-        ["piece", name, offset, size_digits, checksum] => {
-          size = size_digits.to_int() else panic("it's a number")
-          expect sum(rest[..size]) == checksum
-          rest = rest[size..]
-          saved = if damaged == "{name} {offset}" { sum("noise") } else { checksum }
-          unsent.add("got {name} {offset} {saved}\n")
-        }
-        ["build", name, ..] => unsent.add(built(name, hull_size, 200))
-        else => {}
+      if sent is some(PieceSent { name, offset, contents }) {
+        unsent.add(got(name, offset, if damaged == "{name} {offset}" { "noise" } else { contents }))
+      } else if line.words().list() is ["build", name, ..] {
+        unsent.add(built(name, hull_size, 200))
       }
     }
 
@@ -772,21 +787,14 @@ fn Dawdler.say_and_pause(edit self, text: Str, pause_ms: Int) {
     now = checkpoint().at
     if @due_at() is some(due_at) { expect now <= due_at + 250 }
 
-    received = reply.bytes().utf8_lossy()
-    var rest = received[..]
-    while rest.cut('\n') is (line, some(after)) {
-      rest = after
-      match line.words().list() {
-        ["piece", name, offset, size, checksum] => {
-          @owed.push_back((now, "got {name} {offset} {checksum}\n"))
-          rest = rest[size.to_int() else panic("it's a number")..]
-        }
-        ["error", reason, ..] => {
-          expect reason == "silent" and @due_at() is some(due_at) and now >= due_at - 250
-          @has_ended = true
-        }
-        ["done"] => @has_ended = true
-        else => {}
+    for Message { line, piece: sent } in messages_in(reply.bytes().utf8_lossy()) {
+      if sent is some(PieceSent { name, offset, contents }) {
+        @owed.push_back((now, got(name, offset, contents)))
+      } else if line.starts_with("error") {
+        expect line == "error silent" and @due_at() is some(due_at) and now >= due_at - 250
+        @has_ended = true
+      } else if line == "done" {
+        @has_ended = true
       }
     }
 
@@ -968,18 +976,15 @@ fn with_level(sources: [Text], scene: fn()) {
 fn take_pieces(connection: Str, take reply: Text) -> List<Text> {
   var lines = List<Text>()
   loop {
-    var answers = "", rest = reply[..]
-    while rest.cut('\n') is (line, some(after)) {
-      rest = after
-      match line.words().list() {
-        ["piece", name, offset, size_digits, _] => {
-          size = size_digits.to_int() else panic("it's a number")
-          lines.push("piece {name} {offset}")
-          answers.add("got {name} {offset} {sum(rest[..size])}\n")
-          rest = rest[size..]
-        }
-        ["complete", name, ..] => lines.push("complete {name}")
-        else => lines.push(line)
+    var answers = ""
+    for Message { line, piece: sent } in messages_in(reply) {
+      if sent is some(PieceSent { name, offset, contents }) {
+        lines.push("piece {name} {offset}")
+        answers.add(got(name, offset, contents))
+      } else if line.words().list() is ["complete", name, ..] {
+        lines.push("complete {name}")
+      } else {
+        lines.push(line)
       }
     }
 

@@ -31,7 +31,7 @@ fn Drive.is_intact(self, piece: Piece) -> Bool {
 type Change = link(LinkSpeed) | speed(BuildSpeed) | cores(CoreCount) | want(u8) | reconnect
 
 data Conditions {
-  faults: List<Fault>,
+  faults: List<Fault> = [],           // of each file's build. Those past the end have none.
   damage: Map<Piece, Size> = Map(),   // how many times each piece arrives damaged
   unreadable: Set<Piece> = Set(),     // on the server
   changes: List<(u8, Change)> = [],   // each with the number of steps since the one before
@@ -41,6 +41,8 @@ data Conditions {
   planning_time: Duration = 0s,
   report_delay: Duration = 0s,
 }
+
+fn Conditions.fault_of(self, id: FileId) -> Fault { @faults.get(id) else :none_at_all }
 
 fn Conditions.can_cause(self, refusal: Refusal) -> Bool {
   match refusal {
@@ -163,7 +165,7 @@ fn Workstation.start_builds(edit self, catalog: Catalog) {
 fn Workstation.start_build(edit self, catalog: Catalog, file: FileId) {
   @start_times[file] = @now
   usual = 100ms * catalog.recipe(file).work / @conditions.build_speed
-  took = match @conditions.faults[file] {
+  took = match @conditions.fault_of(file) {
     :slow(factor) => usual * Int(factor)
     :hangs => 24h * 3650
     else => usual
@@ -175,7 +177,7 @@ fn Workstation.start_build(edit self, catalog: Catalog, file: FileId) {
 
 fn Workstation.finish_build(edit self) {
   build = @running.remove(0)
-  fault = @conditions.faults[build.file]
+  fault = @conditions.fault_of(build.file)
   if fault is :crashes { return @report(:failed(build.file)) }
   checksum = if fault is :wrong { wrong_checksum } else { file_checksum(build.file) }
   @disk.outputs[build.file] = checksum
@@ -606,7 +608,7 @@ test "each change, at each step, meets each fault of a build" {
 
 test "only one piece's fifth damaged arrival ends a session" {
   files: List<File> = [source(0, 3 * piece_size)]
-  var conditions = Conditions { faults: [:none_at_all] }
+  var conditions = Conditions {}
 
   // A copy that follows a damaged piece is ignored, so just four of each piece's copies count.
   for index in 0..3 {
@@ -658,7 +660,7 @@ test "a file that lost its input is still downloaded and built from, if that pay
     derived(2, 90 * piece_size, 10, [1]),
   ]
 
-  var conditions = Conditions { faults: List.filled(3, :none_at_all) }
+  var conditions = Conditions {}
   expect sync(files, [2], conditions).built.keys() == [1, 2]
   conditions.unreadable.add(Piece { file: 0, index: 0 })
   expect sync(files, [2], conditions).built.keys() == [2]
@@ -719,7 +721,6 @@ test "builds that were running when cores were taken back are planned to run on"
 test "a build isn't late if its order crossed with a lower number of cores" {
   files = List.filled_by(4, id => derived(id, 10_000_000, 2000, []))
   outcome = sync(files, [0, 1, 2, 3], Conditions {
-    faults: List.filled(4, :none_at_all),
     changes: [(0, :cores(1))],
     report_delay: each(0ms, 900ms),
     core_count: 4,
@@ -770,7 +771,6 @@ test "the work is shared out again when the workstation reports a new speed" {
 
 test "a damaged piece is sent again at once if there's nothing else to do" {
   conditions = Conditions {
-    faults: [:none_at_all],
     damage: Map.of_pairs([(Piece { file: 0, index: 0 }, 1)]),
     planning_time: 5s,
   }
@@ -787,23 +787,30 @@ test "a good build isn't canceled while a cancel of the one before it is still o
   ]
 
   // The source file takes up the link for the first 20 s.
-  conditions = Conditions { faults: [:hangs, :none_at_all, :none_at_all], link_speed: 10_000 }
+  conditions = Conditions { faults: [:hangs], link_speed: 10_000 }
   expect sync(files, [0, 1, 2], conditions).built.keys() == [1]
 }
 
-// Wants each file that has a recipe, and holds the first file if that has none.
-fn sync_derived(take files: List<File>, take conditions: Conditions) -> Outcome {
-  var wanted = List<FileId>(), disk = Drive {}
-  for id, file in files {
-    if file.recipe is not none {
-      wanted.push(id)
-    } else if id == 0 {
-      disk.hold(file, id, :current, [])
-    }
-  }
+// Holds the first file, which is a source. By default it wants each file that has a recipe.
+fn sync_from_source(
+  take files: List<File>,
+  take conditions: Conditions,
+  wanted: List<FileId>? = none,
+  said_link_speed: LinkSpeed = 1_000_000,
+  said_build_speed: BuildSpeed = 100,
+) -> Outcome {
+  all: List<FileId> = List.filled_by(files.size, id => id)
+  asked_for = wanted else all.filter(id => files[id].recipe is not none)
+  disk = Drive { placed: Map.of_pairs([(0, file_checksum(0))]) }
+  sync(files, asked_for, conditions, disk, said_link_speed, said_build_speed)
+}
 
-  conditions.faults.grow_to(files.size, :none_at_all)
-  sync(files, wanted, conditions, disk)
+// A source, and a file of each size that's built from it with that much work.
+fn source_and_shapes(shapes: [(Size, Work)]) -> List<File> {
+  var files: List<File> = [source(0, 1)]
+  for (size, work) in shapes { files.push(derived(files.size, size, work, [0])) }
+
+  files
 }
 
 // A chain of ten builds of a second, and enough others to keep three more cores as busy.
@@ -820,15 +827,13 @@ fn chain_among_others(work: Work) -> List<File> {
 
 test "a chain keeps its place among builds that could be ordered ahead of it" {
   (work, limit) = each((2000, 10_100ms), (1000, 10_100ms), (50, 11s))
-  outcome = sync_derived(chain_among_others(work), Conditions { faults: [], core_count: 4 })
+  outcome = sync_from_source(chain_among_others(work), Conditions { core_count: 4 })
   expect outcome.first_estimate == 10s and outcome.plan_count == 1 and outcome.took < limit
 }
 
 // A source, and a file of 10 MB that's built from it with each of these amounts of work.
 fn large_shapes(works: [Work]) -> List<File> {
-  List.filled_by(1 + works.size, id => {
-    if id == 0 { source(0, 1) } else { derived(id, 10_000_000, works[id - 1], [0]) }
-  })
+  source_and_shapes(works.map(work => (10_000_000, work)))
 }
 
 fn is_about(time: Duration, expected: Duration) -> Bool { (time - expected).abs() < 100ms }
@@ -838,37 +843,32 @@ test "a long build doesn't run on alone at the end, however the files are listed
   works.insert(each(0..=3), 3000)
   for at in 0..3 { wanted.swap(at, each(at..4)) }
 
-  files = large_shapes(works)
-  var disk = Drive {}
-  disk.hold(files[0], 0, :current, [])
-  outcome =
-    sync(files, wanted, Conditions { faults: List.filled(5, :none_at_all), core_count: 2 }, disk)
+  outcome = sync_from_source(large_shapes(works), Conditions { core_count: 2 }, wanted)
   expect outcome.first_estimate == 3s and outcome.built.size == 4
   expect outcome.plan_count == 1 and is_about(outcome.took, 3s)
 }
 
 test "builds that wait for a core aren't late, and side by side they look no slower" {
-  outcome =
-    sync_derived(large_shapes(List.filled(6, 1000)), Conditions { faults: [], core_count: 2 })
+  outcome = sync_from_source(large_shapes(List.filled(6, 1000)), Conditions { core_count: 2 })
   expect outcome.first_estimate == 3s and outcome.built.size == 6
   expect outcome.plan_count == 1 and is_about(outcome.took, 3s)
 }
 
 test "a hung build holds only its own core, and is canceled when it would be if it were alone" {
   conditions = Conditions { faults: [:none_at_all, :none_at_all, :hangs], core_count: 2 }
-  outcome = sync_derived(large_shapes(List.filled(6, 1000)), conditions)
+  outcome = sync_from_source(large_shapes(List.filled(6, 1000)), conditions)
   expect outcome.built.keys() == [1, 3, 4, 5, 6] and is_about(outcome.built[6], 5s)
   expect outcome.canceled.keys() == [2] and is_about(outcome.canceled[2], 11_400ms)
 
-  alone = sync_derived(large_shapes([1000]), Conditions { faults: [:none_at_all, :hangs] })
+  alone = sync_from_source(large_shapes([1000]), Conditions { faults: [:none_at_all, :hangs] })
   expect alone.canceled[1] == outcome.canceled[2]
 }
 
 test "more cores are used at once, and fewer stop no running build" {
   // The change comes after the plan and the first orders have arrived.
   (core_count, change) = each<(CoreCount, (u8, Change))>((1, (3, :cores(4))), (4, (5, :cores(1))))
-  conditions = Conditions { faults: [], core_count, changes: [change] }
-  outcome = sync_derived(large_shapes(List.filled(4, 2000)), conditions)
+  conditions = Conditions { core_count, changes: [change] }
+  outcome = sync_from_source(large_shapes(List.filled(4, 2000)), conditions)
   expect outcome.plan_count == 2 and outcome.built.size == 4 and is_about(outcome.took, 2s)
 }
 
@@ -879,11 +879,7 @@ test "the link and eight cores share a level's hulls" {
 
   wanted: List<FileId> = List.filled_by(64, at => 64 + at)
   (core_count, estimate, limit) = each((1, 8810ms, 9100ms), (8, 2850ms, 3200ms))
-  conditions = Conditions {
-    faults: List.filled(128, :none_at_all),
-    link_speed: 10_000_000,
-    core_count,
-  }
+  conditions = Conditions { link_speed: 10_000_000, core_count }
 
   outcome = sync(files, wanted, conditions, said_link_speed: 10_000_000)
   expect outcome.first_estimate == estimate and outcome.took < limit and outcome.canceled.is_empty()
@@ -896,36 +892,39 @@ test "eight cores come near one that's eight times as fast" {
     derived(id, 50_000 + rng.below(150_000), 100 + rng.below(600), [id - 160])
   })
 
-  eight = sync_derived(files, Conditions { faults: [], core_count: 8 })
-  fast = sync_derived(files, Conditions { faults: [], changes: [(0, :speed(800))] })
+  eight = sync_from_source(files, Conditions { core_count: 8 })
+  fast = sync_from_source(files, Conditions { changes: [(0, :speed(800))] })
   expect eight.took < fast.took * 11 / 10 and eight.plan_count == 1
 }
 
-// A source s, which is held, and the other files of `with_level` in main.tests.
+// The files of `with_level` in scenes/wants.tests. The source s is held.
 type LevelFile = s | m | n | a | b | c | d | e | f | g
+
+fn LevelFile.published(self) -> File {
+  match self {
+    :s => source(Int(self), 1)
+    :m | :n => source(Int(self), 1_000_000)
+    :a | :b => @built_from(:s, 2000)
+    :c | :d => @built_from(:m, 1000)
+    :e => @built_from(:n, 1000)
+    :f => @built_from(:s, 1000)
+    :g => @built_from(:f, 1000)
+  }
+}
+
+fn LevelFile.built_from(self, input: LevelFile, work: Work) -> File {
+  derived(Int(self), 10_000_000, work, [Int(input)])
+}
 
 // Asks for the first file, and for the others after this many steps.
 fn sync_level(first: LevelFile, steps: u8, later: [LevelFile], core_count: CoreCount) -> Outcome {
-  var files: List<File> = [source(0, 1), source(1, 1_000_000), source(2, 1_000_000)]
-  for (work, input) in [
-    (2000, 0),
-    (2000, 0),
-    (1000, 1),
-    (1000, 1),
-    (1000, 2),
-    (1000, 0),
-    (1000, 8),
-  ] {
-    files.push(derived(files.size, 10_000_000, work, [input]))
-  }
-
-  var conditions = Conditions { faults: List.filled(10, :none_at_all), core_count }, disk = Drive {}
+  var conditions = Conditions { core_count }
   for at, file in later {
     conditions.changes.push((if at == 0 { steps } else { 0 }, :want(u8(Int(file)))))
   }
 
-  disk.hold(files[0], 0, :current, [])
-  sync(files, [Int(first)], conditions, disk)
+  wanted: List<FileId> = [Int(first)]
+  sync_from_source(LevelFile.all.map(file => file.published()), conditions, wanted)
 }
 
 test "a file that's asked for partway only adds its own work" {
@@ -1008,7 +1007,7 @@ fn sync_after_cold_start(level: File, fault: Fault, small_count: Size) -> Outcom
     faults.push(:slow(11))
   }
 
-  sync_derived(files, Conditions { faults, core_count: 1 + small_count })
+  sync_from_source(files, Conditions { faults, core_count: 1 + small_count })
 }
 
 test "a delay in small builds doesn't cancel a long one that's on time" {
@@ -1043,7 +1042,7 @@ test "no build that's on time is expected to take longer because of the others" 
     report_delay: 1ms * rng.below(300),
   }
 
-  _ = sync_derived(files, conditions)
+  _ = sync_from_source(files, conditions)
 }
 
 // Wants these files, whose only input is held. The link is as fast as it's said to be.
@@ -1054,20 +1053,9 @@ fn sync_independent(
   speed: BuildSpeed = 100,
   report_delay: Duration = 0s,
 ) -> Outcome {
-  var files: List<File> = [source(0, 1)], disk = Drive {}
-  for (size, work) in shapes { files.push(derived(files.size, size, work, [0])) }
-
-  disk.hold(files[0], 0, :current, [])
-  conditions = Conditions {
-    faults: List.filled(files.size, :none_at_all),
-    link_speed,
-    build_speed: max(speed, 1),
-    core_count,
-    report_delay,
-  }
-
-  wanted: List<FileId> = List.filled_by(shapes.size, at => 1 + at)
-  sync(files, wanted, conditions, disk, said_link_speed: link_speed, said_build_speed: speed)
+  conditions = Conditions { link_speed, build_speed: max(speed, 1), core_count, report_delay }
+  files = source_and_shapes(shapes)
+  sync_from_source(files, conditions, said_link_speed: link_speed, said_build_speed: speed)
 }
 
 test "a slow link and the processor are busy together" {

@@ -60,7 +60,7 @@ pub type Session {
   pub readonly wanted: Set<FileId>,
   pub readonly inventory: Inventory,
   link: Link,
-  processor: Processor,
+  pub readonly processor: Processor,
   damage_counts: Map<FileId, Size> = Map(),  // for each file's first unconfirmed piece
   needs_plan: Bool = true,
   spares_builds: Bool = false,  // The next plan does, since it follows a `want` (see Problem).

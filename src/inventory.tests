@@ -65,7 +65,7 @@ test "inputs that arrive backward don't keep the server busy" {
   build_promptly(List.filled_by(input_count, at => input_count - 1 - at))
 }
 
-test "nor do inputs that arrive in any other order" {
+test "inputs that arrive in runs from any place in a recipe don't keep the server busy" {
   var shuffled: List<FileId> = List.filled_by(input_count, id => id), rng = random.new(1)
   rng.shuffle(edit shuffled)
 

@@ -23,7 +23,7 @@ test "identical files are split between the link and the processor" {
   expect plan.schedule.builds.size == 300 and plan.time == 6000
 }
 
-test "more cores take a larger share" {
+test "more cores take a larger share of identical files" {
   (core_count, build_count, time) = each((2, 450, 4500), (8, 720, 1800), (178, 890, 100))
   plan = choose(wanting_rest(0, List.filled(900, derived(10, 20, [])), core_count))
   expect plan.schedule.builds.size == build_count and plan.time == time
@@ -54,7 +54,7 @@ test "long builds are downloaded while short ones are built, however good their 
   expect plan.time <= 64_000 and plan.schedule.builds.all(id => id >= 20)
 }
 
-test "so is the end of a long chain" {
+test "the end of a long chain is downloaded while short builds are built" {
   var problem = wanting_rest(0, List.filled(4000, derived(100, 4000, [])), 256)
   for _ in 0..20 {
     problem.items.push(derived(9000, 3000, []))

@@ -17,7 +17,7 @@ fn total_price(problem: Problem, builds: [Bool], price: Int) -> Int {
   total
 }
 
-test "no other choice is cheaper" (
+test "no choice of builds is cheaper than the one that a price proposes" (
   sketches: List<Sketch>,
   quarter_price: u8,
   choices: u8,

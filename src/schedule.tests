@@ -59,7 +59,7 @@ test "a long build starts first, wherever it's listed" {
   expect time_on_two_cores(items) == 30
 }
 
-test "so does a chain of short builds, and no core waits for its next step" {
+test "a chain of short builds starts first, and no core waits for its next step" {
   var items = List.filled(2, derived(999, 20, [])) + List.filled(1, derived(999, 10, []))
   for id in 3..6 { items.push(derived(999, 10, [id - 1])) }
 

@@ -67,28 +67,28 @@ test "a plan for recipes with many inputs fits in a connection's memory" {
   plan_drawn_catalog(300, 300, 300)
 }
 
-test "so does a plan for any other shape of catalog" {
+test "a plan for any shape of catalog fits in a connection's memory" {
   (source_count, derived_count) = each((1, 200), (200, 1), (100, 100), (2100, 2100), (1, 8200))
   plan_drawn_catalog(source_count, derived_count, each(0, 8200, 33_000, 70_000) / derived_count)
 }
 
-test "so does a plan for several cores" {
+test "a plan for several cores fits in a connection's memory" {
   (source_count, derived_count, inputs_each) =
     each((300, 300, 440), (2100, 2100, 32), (1, 8200, 1), (1, 8200, 8))
   plan_drawn_catalog(source_count, derived_count, inputs_each, each(4, 256), each(false, true))
 }
 
-test "even where lists have just doubled in size, in a large catalog" {
+test "a large plan whose lists have just doubled in size fits in a connection's memory" {
   plan_drawn_catalog(1, 66_000, 1, 256)
 }
 
-test "and a new plan while the most builds are ordered" {
+test "a new plan fits in a connection's memory while 4,096 builds are ordered" {
   catalog = Catalog.new(List.filled_by(4200, id => derived(id, 50_000, 1 + id % 50, [])))
   request = Request { link_speed: 10_000, build_speed: 100, core_count: 256 }
   expect plan_twice(catalog, request, :all_builds).build_count == 4096
 }
 
-test "or while nearly all of them are, to outlast the pieces" {
+test "a new plan fits in a connection's memory while nearly every build is ordered" {
   (count, core_count) = each((8300, 1), (33_000, 256))
   catalog = Catalog.new(List.filled_by(count, id => {
     if id == 0 { source(0, 1_000_000) } else { derived(id, 50_000, 1 + id % 2, []) }

@@ -14,7 +14,7 @@ test "with no surprises, one plan is enough, and its estimate comes true" {
   expect outcome.first_estimate == 50500ms and (outcome.took - 50500ms).abs() < 100ms
 }
 
-test "the same, on several cores" {
+test "on several cores, one plan is enough, and its estimate comes true" {
   (core_count, limit) = each((3, 26s), (8, 13s), (256, 2s))
   outcome = sync_shapes(:none_at_all, core_count: core_count)
   expect outcome.plan_count == 1 and outcome.first_estimate <= limit
@@ -71,7 +71,7 @@ test "a plan whose inputs are held ends within a tenth over its estimate" (seed:
   expect outcome.took <= max(outcome.first_estimate, 60s) * 11 / 10
 }
 
-test "and so does one whose builds are so short that hundreds end while a piece arrives" {
+test "a plan ends within a tenth over its estimate if hundreds of builds end during a piece" {
   outcome = sync_independent(List<(Size, Work)>.filled(5000, (1000, 20)), 10_000, 1)
   expect outcome.first_estimate >= 60s and outcome.took <= outcome.first_estimate * 11 / 10
 }

@@ -126,18 +126,20 @@ fn sync_busily(seed: u64, is_troubled: Bool, core_count: CoreCount, want_count: 
   _ = sync(files, List.filled_by(15 - want_count, at => 15 + at), conditions, disk)
 }
 
-test "the same, in busy sessions with deep recipes" {
+test "every wanted file arrives in busy sessions with deep recipes" {
   sync_busily(u64(each(0..40)), each(false, true), each(1, 4))
 }
 
-test "the same, with any seed" (seed: u64) { sync_busily(seed, true, each(1, 2, 6)) }
+test "every wanted file arrives in a troubled session with any seed" (seed: u64) {
+  sync_busily(seed, true, each(1, 2, 6))
+}
 
-test "the same, while it asks for more files" (seed: u64) {
+test "every wanted file arrives while a busy workstation asks for more" (seed: u64) {
   sync_busily(seed, each(false, true), each(1, 4), want_count: 10)
 }
 
 // A model, a hull of three pieces that's built from it, and a tree that's built from the hull.
-test "each change, at each step, meets each fault of a build" {
+test "every wanted file arrives when each change, at each step, meets each fault of a build" {
   files: List<File> = [
     source(0, 1000),
     derived(1, 3 * piece_size, 50, [0]),

@@ -59,7 +59,7 @@ test "a delay in small builds doesn't cancel a long one that's on time" {
   expect outcome.canceled.is_empty() and outcome.built.size == 1 + small_count
 }
 
-test "the long one is still canceled if it hangs, but not before it's late" {
+test "a long build that hangs beside delayed small ones is canceled, but not before it's late" {
   outcome = sync_after_cold_start(derived(1, 10_000_000, 4000, [0]), :hangs, 1)
   expect outcome.built.keys() == [2] and outcome.canceled.keys() == [1]
   expect is_about(outcome.canceled[1], 13_500ms) and is_about(outcome.took, 23_500ms)

@@ -4,16 +4,17 @@ two minutes.
 
 Run it as `stet build && slow/clock.py tmp/main`.
 """
-import hashlib
 import queue
 import socket
-import subprocess
 import sys
 import tempfile
 import threading
 import time
 from concurrent.futures import ThreadPoolExecutor
 from pathlib import Path
+
+sys.path.insert(0, str(Path(__file__).resolve().parent.parent / "test"))
+from harness import serving, write_zeros, zeros_checksum
 
 # Each has a link speed, a number of cores, and the size, WORK and real milliseconds of each file.
 CASES = {
@@ -30,7 +31,7 @@ def follow(address, link, cores, files):
     """Returns the first plan's words, and how long it took. Nothing may be canceled."""
     connection, orders, sending = socket.create_connection(address), queue.Queue(), threading.Lock()
     connection.setsockopt(socket.IPPROTO_TCP, socket.TCP_NODELAY, 1)
-    checksums = {size: hashlib.sha256(bytes(size)).hexdigest() for size in {f[0] for f in files}}
+    checksums = {size: zeros_checksum(size) for size in {f[0] for f in files}}
 
     def send(line):
         with sending:
@@ -45,7 +46,7 @@ def follow(address, link, cores, files):
     for _ in range(cores):
         threading.Thread(target=run_builds, daemon=True).start()
     wants = "".join(f"want {n}\n" for n in range(len(files)))
-    send(f"link {link}\nspeed 100\ncores {cores}\nhave s {hashlib.sha256().hexdigest()}")
+    send(f"link {link}\nspeed 100\ncores {cores}\nhave s {zeros_checksum(0)}")
     send(f"{wants}start")
     began, link_free_at, plans, stream = time.monotonic(), 0, [], connection.makefile("rb")
     while (line := stream.readline()) != b"done\n":
@@ -71,19 +72,10 @@ def follow(address, link, cores, files):
 def is_on_time(title):
     link, cores, files = CASES[title]
     with tempfile.TemporaryDirectory() as folder:
-        Path(folder, "s").touch()
-        for n, (size, _, _) in enumerate(files):
-            with open(Path(folder, str(n)), "wb") as file:
-                file.truncate(size)
-        recipes = Path(folder, "recipes")
-        recipes.write_text("".join(f"{n} t {work} s\n" for n, (_, work, _) in enumerate(files)))
-        options = ["--listen", "127.0.0.1:0", "--files", folder, "--recipes", recipes]
-        server = subprocess.Popen([sys.argv[1], *options], stdout=subprocess.PIPE)
-        try:
-            address = ("127.0.0.1", int(server.stdout.readline().rsplit(b":", 1)[1]))
+        write_zeros(folder, {"s": 0} | {n: size for n, (size, _, _) in enumerate(files)})
+        recipes = [f"{n} t {work} s" for n, (_, work, _) in enumerate(files)]
+        with serving(folder, recipes, program=sys.argv[1]) as address:
             plan, took = follow(address, link, cores, files)
-        finally:
-            server.terminate()
     print(f"{title}: {' '.join(plan)} took {took:.1f} s")
     return took <= int(plan[1]) / 1000 * 1.1
 

@@ -33,6 +33,21 @@ def test_edited_input_that_is_built_along_the_way_is_left():
         assert contents_of(mine) == server.files | edits
 
 
+def test_request_for_an_unknown_file_changes_nothing():
+    with publishing({"a": b"published"}, ["a hull 86400000"]) as server:
+        run = server.start(mine := new_folder({"a": b"my edits"}), "a", "nothing")
+        output, _ = run.communicate(timeout=100)
+        assert output == "error unknown_file nothing\n" and run.returncode == 1, output
+        assert contents_of(mine) == {"a": b"my edits"}
+
+
+def test_done_discards_an_unfinished_download_of_another_file():
+    with publishing({"a": b"a", "b": b"bbb"}, ["a hull 86400000", "b hull 86400000"]) as server:
+        mine = new_folder({".unverified/downloads/b": b"b"})
+        assert "complete a" in server.fetch(mine, "a")
+        assert os.listdir(mine) == ["a"] and contents_of(mine) == {"a": b"a"}
+
+
 def hold(rng, path, published, is_wanted):
     """Leaves something at the path, or in its way, or nothing."""
     elsewhere = new_folder({"file": b"my edits"})

@@ -12,7 +12,7 @@ from contextlib import contextmanager, suppress
 from threading import Thread
 
 from harness import new_folder, run_tests
-from harness_example import example_command, new_tools, wait_until
+from harness_example import contents_of, example_command, new_tools, wait_until
 
 BROKEN_TOOLS = {
     "no-interpreter": 'echo shape > "$1"\n',
@@ -114,6 +114,16 @@ def test_only_a_whole_line_puts_a_file_in_place_wherever_the_connection_breaks()
                 tell(server, "reject a\n" + line[:size])
             placed = [path.name for path in folder.iterdir() if path.is_file()]
             assert placed == (["ab"] if size == len(line) else []), line[:size]
+
+
+def test_piece_with_an_unsafe_name_is_written_nowhere():
+    parent = new_folder()
+    for name in ["../x", f"{parent}/x"]:
+        with session(parent / "mine", stderr=subprocess.PIPE) as (server, run):
+            tell(server, f"piece {name} 0 2 00\nx\n")
+            errors = run.communicate(timeout=30)[1].decode()
+        assert run.returncode == 1 and f"unsafe name: {name}" in errors, errors
+        assert not contents_of(parent)
 
 
 ACCEPTED = "accept a\ndone\n"

@@ -59,32 +59,145 @@ def files_in(folder):
             yield name, path
 
 
-def wait_for_turn(folder):
-    """Locks the folder until this process ends, however it does. Tools don't inherit the lock."""
-    folder.mkdir(parents=True, exist_ok=True)
-    lock = os.open(folder, os.O_RDONLY)
-    try:
-        fcntl.flock(lock, fcntl.LOCK_EX | fcntl.LOCK_NB)
-    except BlockingIOError:
-        print(f"waiting for another run in {folder} to end", file=sys.stderr)
-        fcntl.flock(lock, fcntl.LOCK_EX)
+class Folder:
+    """The user's files, and those in .unverified/ that aren't yet fit to join them."""
+
+    def __init__(self, root, wanted):
+        self.root, self.wanted = root, set(wanted)
+        self.unverified = root / UNVERIFIED
+        self.downloads = self.unverified / "downloads"
+        self.builds = self.unverified / "builds"
+        # An earlier run's tools may still be writing, so each run builds in a folder of its own.
+        this_run = self.builds / uuid.uuid4().hex
+        self.outputs = this_run / "outputs"  # what the tools write
+        self.copies = this_run / "copies"  # of those, which are checked and put in place
+        self.stand_ins = {}  # the published copy of each input whose place is taken
+
+    def take_turn(self):
+        """Waits for other runs to end, and clears away their builds. The lock lasts until this
+        process ends, however it does, and tools don't inherit it."""
+        self.root.mkdir(parents=True, exist_ok=True)
+        lock = os.open(self.root, os.O_RDONLY)
+        try:
+            fcntl.flock(lock, fcntl.LOCK_EX | fcntl.LOCK_NB)
+        except BlockingIOError:
+            print(f"waiting for another run in {self.root} to end", file=sys.stderr)
+            fcntl.flock(lock, fcntl.LOCK_EX)
+        shutil.rmtree(self.builds, ignore_errors=True)
+
+    def held_files(self):
+        for name, path in files_in(self.root):
+            if not name.startswith(f"{UNVERIFIED}/"):
+                yield name, checksum(pieces(path))
+
+    def held_pieces(self):
+        for name, path in files_in(self.downloads):
+            for index, piece in enumerate(pieces(path)):
+                yield name, index * PIECE_SIZE, checksum([piece])
+
+    def save_piece(self, name, offset, contents):
+        """Returns the checksum of what was saved."""
+        file = os.open(to_write(self.downloads, name), os.O_WRONLY | os.O_CREAT, 0o666)
+        written = os.pwrite(file, contents, offset)
+        os.close(file)
+        return checksum([contents[:written]])
+
+    def input_path(self, name):
+        return self.stand_ins.get(name) or inside(self.root, name)
+
+    def output_path(self, name):
+        return to_write(self.outputs, name)
+
+    def copy_output(self, name):
+        """Returns the copy's checksum. A program that the tool started can't change the copy."""
+        output = inside(self.outputs, name)
+        result = checksum(pieces(shutil.copy(output, to_write(self.copies, name))))
+        output.unlink()
+        return result
+
+    def place_download(self, name, size):
+        os.truncate(inside(self.downloads, name), size)
+        self.put_in_place(name, inside(self.downloads, name))
+
+    def place_build(self, name):
+        self.put_in_place(name, inside(self.copies, name))
+
+    def put_in_place(self, name, verified):
+        """An edited file looks just like an old one, so only one that was asked for is replaced."""
+        if name in self.wanted or is_vacant(inside(self.root, name)):
+            verified.replace(to_write(self.root, name))
+        else:
+            self.stand_ins[name] = verified
+
+    def discard_unverified(self):
+        shutil.rmtree(self.unverified, ignore_errors=True)
+
+
+class Tools:
+    """Starts and stops the tools' processes, for several threads at once."""
+
+    def __init__(self, root):
+        self.root = root
+        self.lock = threading.Lock()  # guards the three fields below
+        self.processes = {}
+        self.canceled = set()
+        self.has_stopped = False
+
+    def start(self, name, tool, paths):
+        """Returns the process that builds the file, or None if it's no longer to be built."""
+        command = [inside(self.root, tool), *paths]
+        with self.lock:
+            if name in self.canceled or self.has_stopped:
+                return None
+            self.processes[name] = subprocess.Popen(command)
+            return self.processes[name]
+
+    def cancel(self, name):
+        with self.lock:
+            self.canceled.add(name)
+            if name in self.processes:
+                self.processes[name].kill()
+
+    def stop(self):
+        with self.lock:
+            self.has_stopped = True
+            for process in self.processes.values():
+                process.kill()
 
 
 class Workstation:
-    def __init__(self, folder, tools, wanted):
-        self.folder, self.tools, self.wanted = folder, tools, wanted
-        self.unverified = folder / UNVERIFIED
-        self.downloads = self.unverified / "downloads"
-        # An earlier run's tools may still be writing, so each run builds in a folder of its own.
-        self.scratch = self.unverified / "builds" / uuid.uuid4().hex
-        self.outputs, self.builds = self.scratch / "outputs", self.scratch / "copies"
-        self.stand_ins = {}  # the published copy of each input whose place is taken
+    """Speaks the protocol, from the request to `done`."""
+
+    def __init__(self, folder, tools, link, speed, cores):
+        self.folder, self.tools = folder, tools
+        self.link, self.speed, self.cores = link, speed, cores
         self.orders = queue.Queue()
-        self.sending = threading.Lock()
-        self.starting = threading.Lock()  # guards the three fields below
-        self.canceled = set()
-        self.running = {}
-        self.has_stopped = False
+        self.send_lock = threading.Lock()
+        self.socket = None
+
+    def fetch(self, address, names):
+        """Returns whether every file has arrived."""
+        # Reading the folder can take longer than the server would wait, so it comes first.
+        request = list(self.request_lines(names))
+        self.connect(address)
+        for line in request:
+            self.send(line)
+        for _ in range(self.cores):
+            threading.Thread(target=self.run_builds, daemon=True).start()
+        try:
+            return self.follow_server()
+        finally:
+            self.tools.stop()
+
+    def request_lines(self, names):
+        yield from [f"link {self.link}", f"speed {self.speed}", f"cores {self.cores}"]
+        for name, result in self.folder.held_files():
+            yield f"have {name} {result}"
+        for name, offset, result in self.folder.held_pieces():
+            yield f"part {name} {offset} {result}"
+        for name in names:
+            yield f"want {name}"
+        yield "start"
 
     def connect(self, address):
         host, port = address.rsplit(":", 1)
@@ -92,68 +205,10 @@ class Workstation:
         self.socket.setsockopt(socket.IPPROTO_TCP, socket.TCP_NODELAY, 1)
 
     def send(self, line):
-        with self.sending:
+        with self.send_lock:
             self.socket.sendall(f"{line}\n".encode())
 
-    def holdings(self):
-        for name, path in files_in(self.folder):
-            if not name.startswith(f"{UNVERIFIED}/"):
-                yield f"have {name} {checksum(pieces(path))}"
-        for name, path in files_in(self.downloads):
-            for index, piece in enumerate(pieces(path)):
-                yield f"part {name} {index * PIECE_SIZE} {checksum([piece])}"
-
-    def build(self, name, tool, *inputs):
-        output, began = to_write(self.outputs, name), time.monotonic()
-        paths = [self.stand_ins.get(i) or inside(self.folder, i) for i in inputs]
-        command = [inside(self.tools, tool), output, *paths]
-        with self.starting:
-            if name in self.canceled or self.has_stopped:
-                return
-            process = self.running[name] = subprocess.Popen(command)
-        if process.wait() != 0:
-            return self.send(f"failed {name}")
-        # A program that the tool started can outlive it, so it's a copy that's checked and kept.
-        result = checksum(pieces(shutil.copy(output, to_write(self.builds, name))))
-        output.unlink()
-        self.send(f"built {name} {result} {round((time.monotonic() - began) * 1000)}")
-
-    def run_builds(self):
-        for name, *recipe in iter(self.orders.get, None):
-            try:
-                self.build(name, *recipe)
-            except OSError:
-                self.send(f"failed {name}")
-
-    def cancel(self, name):
-        with self.starting:
-            self.canceled.add(name)
-            if name in self.running:
-                self.running[name].kill()
-
-    def stop(self):
-        with self.starting:
-            self.has_stopped = True
-            for process in self.running.values():
-                process.kill()
-
-    def save_piece(self, name, offset, contents):
-        file = os.open(to_write(self.downloads, name), os.O_WRONLY | os.O_CREAT, 0o666)
-        written = os.pwrite(file, contents, offset)
-        os.close(file)
-        self.send(f"got {name} {offset} {checksum([contents[:written]])}")
-
-    def put_in_place(self, name, verified):
-        """An edited file looks just like an old one, so only one that was asked for is replaced."""
-        if name in self.wanted or is_vacant(inside(self.folder, name)):
-            verified.replace(to_write(self.folder, name))
-        else:
-            self.stand_ins[name] = verified
-
-    def follow_orders(self, core_count):
-        """Returns whether every file has arrived."""
-        for _ in range(core_count):
-            threading.Thread(target=self.run_builds, daemon=True).start()
+    def follow_server(self):
         stream = self.socket.makefile("rb")
         for line in stream:
             if not line.endswith(b"\n"):
@@ -163,20 +218,42 @@ class Workstation:
                 print(*words[:2] if words[0] == "complete" else words, flush=True)
             match words:
                 case ["piece", name, offset, size, _]:
-                    self.save_piece(name, int(offset), stream.read(int(size)))
+                    result = self.folder.save_piece(name, int(offset), stream.read(int(size)))
+                    self.send(f"got {name} {offset} {result}")
                 case ["complete", name, size, _]:
-                    os.truncate(inside(self.downloads, name), int(size))
-                    self.put_in_place(name, inside(self.downloads, name))
+                    self.folder.place_download(name, int(size))
                 case ["build", *order]:
                     self.orders.put(order)
                 case ["accept", name]:
-                    self.put_in_place(name, inside(self.builds, name))
+                    self.folder.place_build(name)
+                case ["reject", _]:
+                    pass  # Its copy is never used or put in place, and is discarded at `done`.
                 case ["cancel", name]:
-                    self.cancel(name)
+                    self.tools.cancel(name)
                 case ["done"]:
-                    shutil.rmtree(self.unverified, ignore_errors=True)
+                    self.folder.discard_unverified()
                     return True
+                case _:
+                    pass  # A `plan` needs no answer, and the server hangs up after an `error`.
         return False
+
+    def run_builds(self):
+        while True:
+            name, tool, *inputs = self.orders.get()
+            try:
+                self.build(name, tool, inputs)
+            except OSError:
+                self.send(f"failed {name}")
+
+    def build(self, name, tool, inputs):
+        output, began = self.folder.output_path(name), time.monotonic()
+        process = self.tools.start(name, tool, [output, *map(self.folder.input_path, inputs)])
+        if process is None:
+            return
+        if process.wait() != 0:
+            return self.send(f"failed {name}")
+        result = self.folder.copy_output(name)
+        self.send(f"built {name} {result} {round((time.monotonic() - began) * 1000)}")
 
 
 def main():
@@ -192,21 +269,10 @@ def main():
     if any(name.split("/")[0] == UNVERIFIED for name in options.names):
         parser.error(f"no file can be kept in {UNVERIFIED}")
 
-    station = Workstation(options.folder.resolve(), options.tools.resolve(), set(options.names))
-    wait_for_turn(station.folder)
-    shutil.rmtree(station.scratch.parent, ignore_errors=True)  # Earlier runs' builds are no use.
-    holdings = list(station.holdings())  # This can take longer than the server would wait.
-    station.connect(options.server)
-    station.send(f"link {options.link}\nspeed {options.speed}\ncores {options.cores}")
-    for line in holdings:
-        station.send(line)
-    for name in options.names:
-        station.send(f"want {name}")
-    station.send("start")
-    try:
-        sys.exit(0 if station.follow_orders(options.cores) else 1)
-    finally:
-        station.stop()
+    folder, tools = Folder(options.folder.resolve(), options.names), Tools(options.tools.resolve())
+    folder.take_turn()
+    station = Workstation(folder, tools, options.link, options.speed, options.cores)
+    sys.exit(0 if station.fetch(options.server, options.names) else 1)
 
 
 if __name__ == "__main__":

@@ -21,7 +21,7 @@
 - A plan downloads one file at a time, at the link speed that the workstation said last, and builds one on each core. Of several cores, a free one takes the build that has the longest chain of work ahead of it, once the builds that have been ordered have had their turns.
 - If building would take exactly as long as downloading everything, nothing is built. Any other tie, on several cores, goes to the plan that cancels fewer builds.
 - The plan that follows a `want` spares the builds that were ordered. It only cancels one if that's quicker than carrying on with the planned builds and downloading the new files. Every tie then goes to the plan that cancels fewer, on one core too, and even against downloading everything.
-- After `cores` is lowered, a build that's still running is planned to run on, and the next one to wait until fewer than that many are running.
+- After `cores` is lowered, a build that's still running is planned to run on, and the next one to wait until fewer than that many are running. One that has lost its core, and has been timed for under a second, is taken to be waiting.
 - A new plan waits ten times as long as the last one took to make. Work goes on under the old one meanwhile, and the wait ends as soon as that work runs out.
 
 ### Ordering builds
@@ -32,9 +32,10 @@
 ### Timing builds
 - Each build is timed from when a core is free for it and its order, and any cancel since, has reached the workstation. It's late once it has taken a quarter longer than expected, plus a second. It's then taken to be half done, and is canceled when a new plan does better without it.
 - The build speed is measured from the times of accepted builds, and changes at most fourfold at a step. A plan that cancels any late builds halves it once.
-- A `speed` line, or a higher measured speed, applies to what's left of a running build. A lower measured speed only applies to builds that don't yet have both their order and a core, such as the one that takes over a slow build's core.
+- A `speed` line, or a higher measured speed, applies at once, but only to what's left of a running build. A lower measured speed only applies to builds that don't yet have both their order and a core, such as the one that takes over a slow build's core.
 
 ### Downloads
+- A quarter of a second's worth of pieces may be unanswered, but at least 128 KiB and at most 256 pieces. On the slowest link, an order can wait 20 s behind them.
 - After a damaged piece, its file is sent again from that piece on. A resumed download is always sent its last piece.
 - If a file is given up while it's being built, that build is canceled at once. A file whose input was given up can still be downloaded, and other files can then be built from it.
 
@@ -45,4 +46,4 @@
 ### The example
 - An input that was downloaded or built along the way isn't put in place if anything else is there, even a folder, a broken link or a file that appeared during the run.
 - It refuses to be asked for a name in .unverified/. At `done` it discards all that's there, even a killed run's download of some other file.
-- If the server names a file or a tool by an absolute path, or one with `..` in it, the example doesn't use that path. For a piece, it says that the name is unsafe and exits with 1.
+- If it's sent a piece whose name is absolute or has a `..` step, it writes nothing, says that the name is unsafe and exits with 1.

@@ -1,9 +1,20 @@
 # Download It or Rebuild It
 
-A TCP server that decides which derived game files a workstation should download and which it should rebuild, so that its link and all of its cores are busy together. The workstation says what it holds, what it wants, how fast it is and how many cores it has. The server sends checked pieces and build orders, and makes a new plan when a build is slow or wrong, until every file is there.
+Many of a game's files are derived from smaller ones, as a collision hull is from a model. A workstation that needs such a file can download it, or download its inputs and build it. This TCP server decides which is quicker for each file, so that the workstation's link and all of its cores are busy together.
+
+The workstation says what it holds, what it wants and how fast it is. The server then sends it checked pieces of some files and orders to build the rest. If a build is slow or comes out wrong, the server makes a new plan, until every file is there.
+
+## Recipes
+You give the server a folder of files, and a file of *recipes* that say how the derived ones are made. This recipe says that the tool `hull` makes car.hull from car.obj in 300 ms:
+
+    car.hull hull 300 car.obj
+
+Each line is `OUTPUT TOOL WORK INPUT...`, and a line that begins with `#` is a comment. WORK is how many milliseconds the build takes on a reference machine of your choice, up to a day. An input can be another recipe's output. A name is a relative path of up to 255 bytes, with no spaces, colons or backslashes.
+
+The server never runs a recipe itself. So its folder has to hold every file that the recipes name, derived ones too, and not as symbolic links. Nothing else in it is served. The server reads them all at the start, so restart it to publish a change. It takes up to 100,000 files, 1,000,000 inputs and 1 TiB. If it can't start, it says why on standard error, and exits with 2 for a bad option or 1 for anything else.
 
 ## Try it
-This publishes three collision hulls, and has the example workstation fetch them into tmp/mine. It needs Python 3.10.
+Run these commands in the project's folder. They publish the three hulls in example/recipes.txt, and have the example workstation fetch them into tmp/mine. You need Python 3.10 or later.
 
     stet build
     mkdir -p tmp/published
@@ -16,31 +27,14 @@ This publishes three collision hulls, and has the example workstation fetch them
     example/workstation.py --link 10000000 --tools example/tools 127.0.0.1:7070 tmp/mine car.hull rock.hull tree.hull
     kill $!
 
-The first line from the server is `plan 601 1200 3 2`: 601 ms in place of 1200 ms, by downloading two models and a hull, and building the other two hulls. With `--cores 4`, the example runs up to four tools at once, and it's `plan 301 1200 3 3`.
+The workstation prints what the server tells it, from `plan 601 1200 3 2` to `done`. That plan takes 601 ms, where downloading the three hulls would take 1200 ms. It downloads three files, which are two models and a hull, and builds the other two hulls. If you remove tmp/mine and add `--cores 4`, the workstation runs up to four tools at once, and the plan is `plan 301 1200 3 3`.
 
-The example only replaces the files that you ask for. It can't tell an edited file from an old one, so **an old input is only updated by asking for it.** Until then, a build that needs it uses a published copy, which is kept in the folder's .unverified/ and discarded at `done`. An input that you lacked stays.
+## The example workstation
+example/workstation.py is a whole client, for you to use or copy. It runs a tool as `TOOLS/NAME OUTPUT INPUT...`, and keeps a file in the folder's .unverified/ until the server has verified it.
 
-Runs in one folder take turns. A later one says on standard error that it's waiting, and begins once the earlier has ended. One that's killed holds up nothing, and its downloads resume. Its tools may run on, but each run builds in a folder of its own, and only a copy of a tool's output is put in place.
+It only replaces the files that you ask for. It can't tell an edited file from an old one, so **an old input is only updated by asking for it.** Until then, a build that needs it uses a published copy, which is discarded at `done`. An input that you lacked stays.
 
-## Limits
-- There's no sign-in or encryption. Anyone who can reach the port can fetch every file that the recipes name, so listen only on a network that you trust.
-- A workstation is believed. A file counts as verified when it reports the right checksum, so one that lies spoils only its own files.
-- The server holds every derived file. It never runs a recipe itself, and doesn't start if a file is missing.
-- A wanted file whose download fails ends the session, even if it could be built. So does asking for a file that was given up.
-- A search for a plan is stopped after five seconds of processor time. The plan is then to download everything, which cancels the ordered builds, even after a `want`.
-- Estimates leave out the pieces on their way, though an order to build waits behind them: a quarter of a second's worth, or up to 20 s on the slowest link. Builds whose inputs are there are ordered far enough ahead to cover that, so a plan of a minute or more with only such builds ends within a tenth over its estimate. A build can't be ordered before its inputs are verified, so a long chain of short builds beside a download can still take longer by the clock than downloading would. A chain of 100 builds of 0.1 s is estimated at 10 s and takes 17 s, where downloading takes 12 s. Each step of a chain may also wait behind the builds that were ordered ahead of it.
-- Estimates also leave out the protocol's own lines, which take about 170 bytes for a small file and 25 for a build, if names are short. Where those are over a tenth of what the link carries, as with files of under 2,000 bytes, a plan can run more than a tenth over. So can one whose orders alone would overload the link, since only 30 s of them go ahead of a piece.
-- Ordering further ahead on a slow link leaves a new plan less freedom, since a build that it cancels can then only be downloaded. In simulated sessions on eight cores whose builds were slower than was said, that cost up to a quarter more time, though most were quicker.
-- The server can't tell a hiccup from a slow machine, so other builds' slowness never lengthens the time expected of one that's running. On a machine that really is slow, a long build therefore runs until it's late itself, and only then is weighed against a download. A `speed` line applies to it at once.
-- A workstation doesn't say when it starts a build, so if a lower `cores` crosses with orders, the server can't tell whether they had started. A build that has lost its core, and has been timed for under a second, is taken to be waiting. If it was running after all, the estimate is too long, a hang is noticed later, and the new plan can cancel it. Eight builds of 2 s, on eight cores lowered to one after half a second, had three canceled and took 9.5 s. With a round trip of over a second, a build that was waiting can be taken to be running, and so be late.
-- Each caller keeps enough memory to plan the whole catalog, for as long as it's connected, and those that don't fit are told `busy`. For the largest catalog that's about 100 callers in 24 GiB, however little they want. The checksums in `part` lines aren't counted, and take 0.5 MB for each GiB that's resumed. Nor are `want` lines that are waiting to be read. The server holds enough of those to ask for every file once, so a workstation may send them all before it reads an answer. That's 26 MB for 100,000 of the longest names, and as much again for the answers.
-- Planning 100,000 files for 256 cores takes from 0.6 to 2.2 times as long as for one, on the catalogs that were tried. It's longest where far more of them are then built.
-- A changed file is only noticed when it's about to be sent, so a chain of changed files can take a plan for each. A chain of 100 cost 0.3 s, and one of 1,000 cost 38 s.
-
-## Recipes
-Each line of the recipes file is `OUTPUT TOOL WORK INPUT...`, and a line that begins with `#` is a comment. WORK is how many milliseconds the build takes on a reference machine of your choice, up to a day. An input can be another recipe's output. A name is a relative path of up to 255 bytes, with no spaces, colons or backslashes.
-
-The `--files` folder has to hold every file that the recipes name, derived ones too, and not as symbolic links. Nothing else in it is served. The server reads them all at the start, so restart it to publish a change. It takes up to 100,000 files, 1,000,000 inputs and 1 TiB.
+Runs in one folder take turns. A later one says on standard error that it's waiting, and begins once the earlier has ended. One that's killed holds up nothing, and its downloads resume. Its tools may run on, but they can't change a file that a later run puts in place.
 
 ## The protocol
 Each message is a line of words. A checksum (SUM) is SHA-256 in hex. Files are sent in pieces of 65,536 bytes, and an empty file has one empty piece.
@@ -88,63 +82,79 @@ It may also send `want NAME` at any time. Each is answered with `added NAME`, in
 
 If a file that isn't wanted is damaged or unavailable in those ways, it's *given up*, and the session goes on under a new plan. For the rest of that session the file is neither sent nor built, and nothing is built from it. Its pieces that are on their way are answered as usual, and never complete it. A `want` for it gets `added`, and then the `damaged` or `unavailable` that it was spared. The server logs a changed or unreadable file either way.
 
-## How it's built
-- recipes, catalog and pieces read what's published.
-- schedule orders the work and estimates its time, with timetable for when each core is free. pricing finds the builds that pay for their shared inputs, as a minimum cut. planner adjusts the price until the link and the processor finish together.
-- For several cores, spreading starts long builds and chains early, and trimming takes out those that are too long for any number of cores.
-- inventory knows which files are verified or given up. link, processor and pace track what's in progress, and session joins them, with no input or output. Its part replanning deals with the planner, and its part progress says why it can't stall.
-- messages and talk put a session on a socket, and inbox holds what the workstation has sent and times its silence.
+## Limits
+**Trust**
+- There's no sign-in or encryption. Anyone who can reach the port can fetch every published file, so listen only on a network that you trust.
+- The server believes a workstation's checksums. One that lies spoils only its own files.
+
+**Plans**
+- The search for a plan is stopped after five seconds of processor time. The plan is then to download everything, which cancels the ordered builds, even after a `want`. Deep catalogs, such as 300 layers of 300 files, can reach that limit, and the workstation isn't told.
+- Estimates leave out round trips, and the time that an order waits behind pieces. So a chain of short builds beside a download can take longer than downloading would: one of 100 was estimated at 10 s and took 17 s.
+- Estimates also leave out the protocol's own lines. A plan can run more than a tenth over if its files are under 2,000 bytes, or its orders alone would overload the link.
+- A tool that's always wrong is still tried, which can take three times as long as downloading.
+- A slow machine is noticed late. A long build runs until it's late itself, and on a slow link, the builds that were ordered far ahead can cost up to a quarter more time.
+- If a lower `cores` crosses with orders, the server has to guess which builds had started. It can then cancel one that began under a second before, or, over a round trip of more than a second, take a waiting one to be late.
+
+**Files on the server**
+- A wanted file whose download fails ends the session, even if it could be built.
+- A changed file is only noticed when it's about to be sent, so a chain of changed files can take a plan for each. A chain of 1,000 cost 38 s.
+
+**Connections**
+- Each caller has memory set aside to plan the whole catalog, and those that don't fit are told `busy`. For the largest catalog, about 100 callers fit in 24 GiB. That leaves out `part` lines, at 0.5 MB for each GiB resumed, and `want` lines and their answers, at up to 52 MB.
+- A workstation may send a `want` for every file before it reads an answer. But sending 100,000 `stat` lines that way gets the connection reset.
+- A live workstation can be dropped as `silent` if a tunnel buffers over a minute of `build` lines ahead of a piece.
+
+**The example**
+- A wanted file that's a symbolic link to another wanted file can be wrong after `done`.
+- Files in a linked subfolder are downloaded on every run, and can't be put in place if it's on another drive.
+- Files whose names have U+3000, U+200C or U+00AD are downloaded on every run.
+- Its `cancel` stops a tool, but not a program that the tool started.
 
 ## What's proved and what's tested
-The numbers are those of the rules in NOTES.md. All of the proofs share these gaps:
-- They're about the server's record of a session. It believes the catalog's checksums and the workstation's, and can't see what's on the workstation's drive. Nothing is proved of the example workstation.
-- They begin with a request or a report that has been parsed, and end with the server's decision. That the server acts on every line that it reads, and sends every order that it decides on, is only tested.
-- They leave out time on the wire. An estimate takes a piece that has been sent to have arrived, and an order counts from when it's given. So a core can be idle while its order waits behind pieces, and a plan can take longer by the clock than downloading would (see Limits).
-- They don't rule out a panic, which would end that connection.
+`stet prove` checks the proofs, and `stet test --scripts` runs the tests. The rule numbers below are those in NOTES.md.
 
-Proved of files:
-- A file is only verified by a matching checksum: of a held copy, of an ordered build, or of each of its pieces in turn. A piece counts only if it's the next of its file, and a `part` or a `got` has its checksum. `part` lines alone never verify a file. (5)
-- A report that verifies a file is answered with `complete` or `accept` for that file. Neither is sent at any other time.
-- A build is only ordered when all of its inputs are verified. (1)
-- `done` is only said when every wanted file is verified. (4)
-- A build that fails or has the wrong checksum is rejected, and calls for a new plan. After that or a cancel, only a download can verify the file, and further reports of its build are ignored. Each later plan downloads it, if it's wanted or is an input of that plan's builds. (2)
-- Once a file is given up, it isn't verified, sent, ordered or planned for the rest of the session, and any build of it is canceled. (7)
-- Only a file that the workstation asked for can end a session with `damaged` or `unavailable`. A wanted file is never given up. (part of 6)
+The proofs are about what the server decides, from a line that has been parsed to the order that follows. They believe the checksums that the server has and is told, they leave out time on the wire, and they don't rule out a panic, which would end that connection. Nothing is proved of the example workstation.
 
-Proved of asking partway:
-- Each `want` that the server gets to before `done` is answered with `added`, if the name is known. The file is then wanted like any other, unless it was given up, which ends the session. No file is added or wanted without being asked for. (11)
-- A `want` calls for a new plan if its file is neither wanted nor verified, and not otherwise. The server forgets nothing that has been sent, ordered or verified.
-- A verified file stays verified, is in no later plan, and is never ordered to be built. That no more of it is sent under the plan that verified it is only tested. (11)
+### Proved
+**Only verified files are used.** A file is only verified by a matching checksum of a held copy, of an ordered build, or of each of its pieces in turn (rule 5). The workstation is told to put a file in place just when its report verifies that file. A build is only ordered once all of its inputs are verified (rule 1), and `done` is only said once every wanted file is (rule 4).
 
-Proved of plans:
-- A `plan` line has the chosen plan's estimate, and the time that the unsent bytes of the missing wanted files would take at the latest link speed. The first is never more than the second, or than downloading every wanted file whole, even if the search was stopped. (3)
-- An estimate leaves time for the plan's downloads, one after another, and for each build to wait for its inputs and a free core. The exception is a build that's taken to be running already, on a core that a lower `cores` took back. The time allowed for each build is only tested. (1)
-- Nothing is sent or ordered unless it's in the latest plan. A new plan cancels the ordered builds that it lacks, and no others.
-- A plan halves the build speed once at most.
+**A bad build is downloaded instead.** A build that fails or has the wrong checksum is rejected, and only a download can then verify its file. Each later plan downloads that file, if it's wanted or is an input of the plan's builds (rule 2).
 
-Proved of waiting:
-- While the server counts fewer orders than cores, it orders a planned build whose inputs are verified before it waits or sends a piece. That leaves out `speed 0`, and files that were given up. That it counts only the builds in progress is only tested. (9)
-- A build's timer only starts when there are fewer orders ahead of it than cores. (part of 10)
-- Once a build is being timed, nothing but a `speed` line puts off when it's expected to end. That covers other builds' times, and the halving for a late one. That the same holds of a build which starts before it can be timed, and that plans and lateness go by that expected end, is only tested. (10)
-- A session only waits when a piece is still to be answered, a new plan is coming, or a build is being timed. It only puts a plan off while a piece or a build is outstanding. (part of 6)
-- Sending more pieces never gives a silent workstation more time. It has at least a minute from the first piece, and no deadline with no piece to answer. That it's then dropped is only tested. (part of 8)
+**Trouble with a file that you didn't ask for doesn't end your session.** Only a file that you asked for can end it with `damaged` or `unavailable` (part of rule 6). A file that's given up is never verified, sent, ordered or planned again in that session, and any build of it is canceled (rule 7).
 
-Checked on every call:
-- The search's plan brings every wanted file, and puts each build after its inputs. Otherwise the plan is to download everything. This check is proved.
-- The search's plan also has to be estimated to beat downloading. After a `want`, a tie will do if it keeps an ordered build. On several cores, and after a `want`, ordered builds have to keep their turns. How ties and turns are checked is only tested.
-- A piece is only sent if it has the checksum that it had when the server started. (5)
-- At the start, each file in the catalog has the right number of piece checksums, and comes after its inputs.
+**A plan is never estimated to take longer than downloading** (rule 3). Its estimate leaves time for each download, and for each build to wait for its inputs and a free core, unless it's taken to be running on a core that was taken back (rule 1). Nothing is sent or ordered unless the latest plan has it, and a new plan cancels just the ordered builds that it lacks.
 
-Only tested:
-- That every session ends with all its files (6): that a plan which is called for is made, waits end on time, a hung build is canceled, and replanning doesn't go on forever. A simulated workstation checks each order against what's on its drive. Its builds are slow, hung, failed and wrong, while any of its pieces are damaged up to four times, its reports are late, and it holds old files, resumes downloads, reconnects, asks for more files and changes its speeds and its number of cores. The files that it doesn't want may be unreadable, or damaged any number of times. A smaller one does much the same with real bytes, against the whole server, while those files are overwritten, cut short and deleted.
-- That the fifth damaged arrival is the one that gives a file up, and that the builds which don't depend on it are still used.
-- That a silent workstation is dropped after its minute, and no sooner (8). One whose build hangs pauses between lines and within them, and keeps its own account of the minute. slow/silence.py, which is run by hand, times it on real sockets that are read slowly or not at all.
-- That the simulated workstation's builds are never late for time that they spent waiting for a core (10). If it lowers `cores`, that's for a round trip of under a second (see Limits).
-- Working out build times and when a build is late, and the order in which a plan's work is done. That a plan whose inputs are held ends within a tenth over its estimate, on drawn links, cores and files. slow/clock.py, which is run by hand, times that on real sockets. Estimates can be far too short for a chain of short builds (see Limits).
-- That `added` lines come in the order asked, and which error a `want` gets for a file that was given up.
-- That the plan after a `want` only cancels a build if it's quicker than carrying on, with the new files downloaded. There may be some other plan, as quick, that cancels none.
-- That plans are good. The search is a heuristic, and needn't find the best one.
-- Reading the recipes, taking the checksums, parsing and wording the protocol's lines, and that lines and pieces reach the socket in order. That includes the answer to a report that's followed by an error.
-- That a plan fits in the memory that's set aside for its connection.
-- The example workstation, with several tools at once, tools that can't run and a connection that breaks. That it only changes the files that were asked for (12), in drawn folders with edits, links and other things in the way, and that crowds of runs in one folder all end with their files. That a program which a run left behind can't change a file, however that run ended (13).
-- The built server, with each of these in turn: real tools, 200 callers at once, 100,000 files on one core and on 256, as many asked for partway or ordered at once, 1,000 changed inputs and a file of 4 GiB. A catalog of 1 TiB has only been tried by hand, where it took 11 minutes to start on four cores, and 530 MB.
+**You can ask for more partway.** A `want` of a known file that the server gets to before `done` is answered with `added`, and the file is then wanted like any other, unless it was given up. A verified file stays verified, is in no later plan, and is never ordered to be built (rule 11).
+
+**The server doesn't wait for nothing.** While it counts fewer orders than cores, it orders any planned build whose inputs are verified, unless the speed is 0 or the file was given up (rule 9). It only waits when a piece is to be answered, a new plan is coming or a build is being timed (part of rule 6).
+
+**A build is timed by itself.** Its timer only starts when there are fewer orders ahead of it than cores. From then on, only a `speed` line puts off when it's expected to end (part of rule 10).
+
+**Sending more never gives a silent workstation more time.** It has at least a minute from the first piece, and no deadline when it has no piece to answer (part of rule 8).
+
+### Checked on every call
+A piece is only sent if it still has the checksum that it had when the server started (rule 5). A plan from the search is only used if it brings every wanted file, puts each build after its inputs, and is estimated to be no slower than downloading. Otherwise the plan is to download everything.
+
+### Only tested
+- Every session ends with all of its files (rule 6). Simulated workstations try that with slow, hung and wrong builds, damaged pieces, old files, reconnections, later requests, and changes of speed and cores.
+- Plans are good, though the search needn't find the best one. A plan of a minute or more whose inputs are held ends within a tenth over its estimate, apart from the limits above. The time allowed for each build, the order of the work, ties and the sparing of builds after a `want` are tested too.
+- A silent workstation is dropped after its minute, and no sooner (rule 8).
+- The server counts only the builds in progress as orders (rule 9). A build is never late for time that it spent waiting for a core, within the limit above on lowering `cores`, and one that starts before it can be timed isn't slowed by the others (rule 10).
+- The fifth damaged arrival is the one that gives a file up, and a `want` for a file that was given up gets the right error. No more of a file is sent under the plan that verified it (rule 11).
+- The server reads the recipes, takes the checksums, and parses and words each line correctly. It acts on every line, and sends every order and answer, in order.
+- The example only changes the files that were asked for (rule 12), and no other run or leftover tool spoils a file that it has put in place (rule 13).
+- A plan fits in its connection's memory, and the built server copes with 100,000 files, 200 callers and a file of 4 GiB. A catalog of 1 TiB has only been tried by hand, and took 11 minutes to start.
+
+## How it's built
+These are the modules in src/:
+- recipes, catalog and pieces read what's published.
+- planner chooses a plan. It adjusts the price of processor time until the link and the cores finish together, and pricing finds the builds that pay at each price. schedule orders the work and estimates its time, with timetable. For several cores, spreading starts long builds early, and trimming takes out those that are too long.
+- session follows one workstation, with no input or output. Its part replanning deals with the planner, and its part progress says why it can't stall. inventory knows which files are verified or given up, link tracks the downloads, and processor tracks the builds.
+- processor joins backlog, which chooses the next build, jobs, which holds those that were ordered, and timing, which times them with timer and pace. Its part lookahead decides how many to order ahead.
+- messages and talk put a session on a socket, and inbox holds what the workstation has sent and times its silence.
+
+A module's own tests are beside it. The others have a file for each subject:
+- src/simulation/ runs whole sessions against a simulated workstation, which checks each order against what's on its drive.
+- src/scenes/ runs the whole server, with real bytes, on a simulated network, disk and clock.
+- test/ has scripts that run the built server and the example.
+- slow/ times plans and silence on real sockets. Run those by hand, as in `stet build && slow/clock.py tmp/main`.

@@ -106,8 +106,8 @@ fn Session.reach(self, catalog: Catalog, missing: [FileId], now: MonotonicTime) 
   reached
 }
 
-// The planner keeps the builds that have turns in their order, and breaks ties in their favor. It
-// needs neither when builds run one at a time, unless it's to spare them.
+// The planner keeps builds that have turns in their order, and on a tie it cancels fewer of them.
+// When builds run one at a time, their order doesn't matter, so they only get turns to be spared.
 fn Session.turns(self) -> Map<FileId, Turn> {
   if @processor.runs_one_at_a_time() and not @spares_builds { Map() } else { @processor.turns() }
 }

@@ -10,8 +10,7 @@ pub type Timing {
   pub readonly pace: Pace,
   pub readonly timers: Map<FileId, Timer> = Map(),
 
-  // The pace can't slow a build below its floor. It gets one if the pace changes while it's
-  // running.
+  // A build that's running when the pace changes gets a floor, below which no pace can slow it.
   floors: Map<FileId, BuildSpeed> = Map(),
 }
   // No floor outlasts `speed 0`.
